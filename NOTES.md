@@ -1,0 +1,19 @@
+# Notes
+
+## Open questions
+SPEC.md leaves these open. Each has the answer that the package uses.
+
+- **Which rule shares a tie?** An observation that equals t members could have any of t + 1 ranks,
+  and each of them gets 1/(t + 1) of it. Nothing is drawn at random.
+- **How few events are too few?** Fewer than 30, unless the caller chooses another number.
+- **How large a fault is worth a diagnosis?** The caller's policy says, and README.md lists its
+  defaults. They were tried on simulated weather only, so a forecaster should look them over.
+
+## Rules that must always hold
+1. My rank counts are exactly those of a plain count, member by member.
+2. A tie, such as zero rainfall, is shared in the same way every time, and favors no rank.
+3. Reordering the members never changes a count.
+4. A station group with too few observed events gets no diagnosis for that event.
+5. Each case is counted once, in its own station group, and a batch that's refused changes nothing.
+6. A missing value never gets into a score, and is never dropped unless I ask for that.
+7. A sound ensemble isn't blamed, and a biased one isn't called overconfident for its bias.

@@ -1,0 +1,3 @@
+# ensemble
+
+A Stet package that checks whether an ensemble of weather forecasts is as uncertain as it should be.

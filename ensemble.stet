@@ -1,0 +1,3 @@
+// Checks whether an ensemble of weather forecasts is as uncertain as it should be.
+
+pub module
