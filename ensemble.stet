@@ -1,3 +1,105 @@
 // Checks whether an ensemble of weather forecasts is as uncertain as it should be.
+//
+// A case is one observation, at one station and time, along with each member's forecast of it. Make
+// a Verifier for each quantity and lead time, add cases to it in batches, and ask for its reports.
 
 pub module
+
+import ./core/group
+import ./core/ranks
+import ./core/report
+
+pub type Terrain = group.Terrain
+pub type MemberCount = ranks.MemberCount
+pub type RankCount = ranks.RankCount
+pub type Errors = group.Errors
+pub type Report = report.Report
+
+// Why a batch was refused. Cases and members are numbered from 0.
+pub type BadBatch =
+  | member_count(expected: Int, found: Int)
+  | terrain_count(expected: Int, found: Int)
+  | member_size(member: Int, expected: Int, found: Int)
+  | missing_observation(case: Int)
+  | missing_forecast(member: Int, case: Int)
+
+BadBatch is Shown {
+  fn text(self) -> Text {
+    match self {
+      :member_count(expected, found) => "expected {expected} members, but got {found}"
+      :terrain_count(expected, found) => "expected {expected} terrains, but got {found}"
+      :member_size(member, expected, found) =>
+        "expected {expected} values from member {member}, but got {found}"
+      :missing_observation(case) => "the observation of case {case} is NaN or infinite"
+      :missing_forecast(member, case) => "member {member} of case {case} is NaN or infinite"
+    }
+  }
+}
+
+// Keeps tallies and sums, and none of the cases themselves.
+pub type Verifier { pub readonly member_count: MemberCount, groups: List<group.Group> }
+
+pub fn Verifier.new(member_count: MemberCount) -> Verifier {
+  Verifier { member_count, groups: Terrain.all.map(_ => group.Group.new(member_count)) }
+}
+
+// Adds a batch. Case i is `observed[i]`, at a station in `terrains[i]`, and member m forecast
+// `members[m][i]` for it. The whole batch is refused if any value is NaN or infinite.
+pub fn Verifier.add(edit self, terrains: [Terrain], observed: [F32], members: [[F32]])
+    fails BadBatch {
+  claim succeeds == (@fits(terrains, observed, members) and is_complete(observed, members))
+  claim if fails { identical(self, old self) }
+
+  @check_sizes(terrains, observed, members)
+  if first_missing(observed) is some(case) { fail :missing_observation(case) }
+  for member, values in members {
+    if first_missing(values) is some(case) { fail :missing_forecast(member, case) }
+  }
+
+  group.add_cases(edit @groups, terrains, observed, members)
+}
+
+// Like `add`, but leaves out each case whose observation or any of whose members is NaN or
+// infinite. A report says how many were left out.
+pub fn Verifier.add_skipping_missing(
+  edit self,
+  terrains: [Terrain],
+  observed: [F32],
+  members: [[F32]],
+) fails BadBatch {
+  claim succeeds == @fits(terrains, observed, members)
+  claim if fails { identical(self, old self) }
+
+  @check_sizes(terrains, observed, members)
+  group.add_cases(edit @groups, terrains, observed, members)
+}
+
+// Reports on the cases that have been added so far for one group of stations.
+pub fn Verifier.report(self, terrain: Terrain) -> Report {
+  report.of(terrain, @groups[Int(terrain)])
+}
+
+fn Verifier.check_sizes(self, terrains: [Terrain], observed: [F32], members: [[F32]])
+    fails BadBatch {
+  if members.size != @member_count { fail :member_count(@member_count, members.size) }
+  if terrains.size != observed.size { fail :terrain_count(observed.size, terrains.size) }
+  for member, values in members {
+    if values.size != observed.size { fail :member_size(member, observed.size, values.size) }
+  }
+}
+
+simd fn first_missing(values: [F32]) -> Int? { values.find_where(value => not value.is_finite()) }
+
+// The claims above are written in terms of these definitions.
+
+pub spec fn Verifier.fits(self, terrains: [Terrain], observed: [F32], members: [[F32]]) -> Bool {
+  members.size == @member_count
+    and terrains.size == observed.size
+    and every values in members { values.size == observed.size }
+}
+
+pub spec fn is_complete(observed: [F32], members: [[F32]]) -> Bool {
+  (every value in observed { value.is_finite() }) and every values in members {
+    every value in values { value.is_finite() }
+  }
+}

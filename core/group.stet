@@ -1,0 +1,102 @@
+// All that's known about one group of stations, and the loop that adds a batch to it.
+import ./block
+import ./ranks { MemberCount, RankTally }
+
+pub type Terrain = coastal | valley | mountain
+
+pub data Group {
+  ranks: RankTally,
+  cases: Int = 0,
+  skipped: Int = 0,
+  error_sum: F64 = 0.0,
+  squared_error_sum: F64 = 0.0,
+  variance_sum: F64 = 0.0,
+}
+
+// These are in the unit of the values, apart from the ratio.
+pub data Errors {
+  // The mean of the ensemble's mean minus the observation. It's positive if forecasts are too high.
+  bias: F64,
+
+  // The root mean square of the same difference.
+  rmse: F64,
+
+  // The square root of the members' mean variance.
+  spread: F64,
+
+  // The spread over the RMSE, adjusted so that it's near 1 for a sound ensemble of any size. It's
+  // none if there was no error at all.
+  spread_to_error: F64?,
+}
+
+pub fn Group.new(member_count: MemberCount) -> Group {
+  Group { ranks: RankTally.new(member_count) }
+}
+
+pub fn Group.errors(self) -> Errors? {
+  if @cases == 0 { return none }
+
+  cases = F64(@cases)
+  rmse = (@squared_error_sum / cases).sqrt()
+  spread = (@variance_sum / cases).sqrt()
+
+  // The mean of a few members has some error of its own, even if they're drawn perfectly.
+  small_ensemble = (1.0 + 1.0 / F64(@ranks.member_count)).sqrt()
+  Errors {
+    bias: @error_sum / cases,
+    rmse,
+    spread,
+    spread_to_error: if rmse > 0.0 { small_ensemble * spread / rmse } else { none },
+  }
+}
+
+const wide = 32
+const narrow = 8
+
+// Adds each case to its terrain's group, or counts it as skipped there if it has a missing value.
+// `groups` is in the order of Terrain's cases.
+pub simd fn add_cases(
+  edit groups: [Group],
+  terrains: [Terrain],
+  observed: [F32],
+  members: [[F32]],
+) {
+  var at: Size = 0
+  while at + wide <= observed.size {
+    add_block<wide>(edit groups, terrains, observed, members, at)
+    at += wide
+  }
+
+  while at + narrow <= observed.size {
+    add_block<narrow>(edit groups, terrains, observed, members, at)
+    at += narrow
+  }
+
+  for last in at..observed.size { add_block<1>(edit groups, terrains, observed, members, last) }
+}
+
+// The sums are added in the order of the cases, so they don't depend on where batches were cut.
+inline fn add_block<n>(
+  edit groups: [Group],
+  terrains: [Terrain],
+  observed: [F32],
+  members: [[F32]],
+  at: Size,
+) {
+  ranks = block.ranks<n>(members, observed, at)
+  moments = block.moments<n>(members, observed, at)
+  for k, terrain in terrains[at..at + n] {
+    edit group = groups[Int(terrain)]
+    error = moments.error[k]
+    if not error.is_finite() {
+      group.skipped += 1
+      continue
+    }
+
+    group.cases += 1
+    group.ranks.add(ranks.below[k], ranks.tied[k])
+    group.error_sum += error
+    group.squared_error_sum += error * error
+    group.variance_sum += moments.variance[k]
+  }
+}
