@@ -5,6 +5,7 @@
 
 pub module
 
+import ./core/events
 import ./core/group
 import ./core/ranks
 import ./core/report
@@ -13,7 +14,16 @@ pub type Terrain = group.Terrain
 pub type MemberCount = ranks.MemberCount
 pub type RankCount = ranks.RankCount
 pub type Errors = group.Errors
+pub type Event = events.Event
+pub type Comparison = events.Comparison
+pub type Threshold = events.Threshold
+pub type Outcomes = events.Outcomes
+pub type Scores = events.Scores
 pub type Report = report.Report
+pub type EventReport = report.EventReport
+
+// For temperatures in degrees Celsius.
+pub const frost: Event = Event { name: "frost", when: :below, threshold: 0.0 }
 
 // Why a batch was refused. Cases and members are numbered from 0.
 pub type BadBatch =
@@ -37,10 +47,15 @@ BadBatch is Shown {
 }
 
 // Keeps tallies and sums, and none of the cases themselves.
-pub type Verifier { pub readonly member_count: MemberCount, groups: List<group.Group> }
+pub type Verifier {
+  pub readonly member_count: MemberCount,
+  events: List<Event>,
+  groups: List<group.Group>,
+}
 
-pub fn Verifier.new(member_count: MemberCount) -> Verifier {
-  Verifier { member_count, groups: Terrain.all.map(_ => group.Group.new(member_count)) }
+pub fn Verifier.new(member_count: MemberCount, events: [Event] = []) -> Verifier {
+  groups = Terrain.all.map(_ => group.Group.new(member_count, events.size))
+  Verifier { member_count, events, groups }
 }
 
 // Adds a batch. Case i is `observed[i]`, at a station in `terrains[i]`, and member m forecast
@@ -56,7 +71,7 @@ pub fn Verifier.add(edit self, terrains: [Terrain], observed: [F32], members: [[
     if first_missing(values) is some(case) { fail :missing_forecast(member, case) }
   }
 
-  group.add_cases(edit @groups, terrains, observed, members)
+  group.add_cases(edit @groups, @events, terrains, observed, members)
 }
 
 // Like `add`, but leaves out each case whose observation or any of whose members is NaN or
@@ -71,12 +86,12 @@ pub fn Verifier.add_skipping_missing(
   claim if fails { identical(self, old self) }
 
   @check_sizes(terrains, observed, members)
-  group.add_cases(edit @groups, terrains, observed, members)
+  group.add_cases(edit @groups, @events, terrains, observed, members)
 }
 
 // Reports on the cases that have been added so far for one group of stations.
 pub fn Verifier.report(self, terrain: Terrain) -> Report {
-  report.of(terrain, @groups[Int(terrain)])
+  report.of(terrain, @groups[Int(terrain)], @events)
 }
 
 fn Verifier.check_sizes(self, terrains: [Terrain], observed: [F32], members: [[F32]])

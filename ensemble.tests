@@ -32,6 +32,23 @@ test "forecasts with no error have no ratio of spread to error" {
     == Errors { bias: 0.0, rmse: 0.0, spread: 0.0, spread_to_error: none }
 }
 
+test "each event is tallied by the number of members that forecast it" {
+  var verifier =
+    Verifier.new(2, [frost, Event { name: "warm", when: :at_or_above, threshold: 5.0 }])
+  verifier.add_skipping_missing(
+    [:valley, :valley, :valley, :valley, :coastal],
+    [-1.0, 0.0, 5.0, -1.0, -1.0],
+    [[-2.0, -1.0, 4.0, nan, 1.0], [-3.0, 1.0, 5.0, -1.0, 1.0]],
+  )
+
+  [cold, warm] = verifier.report(:valley).events else panic("there are two events")
+  expect cold.event == frost and cold.happened == 1
+  expect cold.outcomes.map(row => (row.cases, row.happened)) == [(1, 0), (1, 0), (1, 1)]
+  expect warm.outcomes.map(row => (row.cases, row.happened)) == [(2, 0), (1, 1), (0, 0)]
+  expect verifier.report(:coastal).events[0].scores?.brier == 1.0
+  expect verifier.report(:mountain).events[0].scores is none
+}
+
 test "a batch whose sizes don't agree is refused" {
   var verifier = Verifier.new(2)
   expect verifier.add([:valley], [1.0], [[1.0]]) fails :member_count(2, 1)

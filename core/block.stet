@@ -39,6 +39,25 @@ pub inline fn ranks<n>(members: [[F32]], observed: [F32], at: Size) -> Ranks<n> 
   Ranks { below, tied }
 }
 
+// Counts the members whose values pass a test.
+pub inline fn count<n>(members: [[F32]], at: Size, passes: pure fn(F32) -> Bool) -> [u32; n] {
+  require members.size <= 0xffff_ffff
+
+  claim every k in 0..n { result[k] == members.count(member => passes(member[at + k])) }
+
+  var counts = [u32(0); n]
+  for done, member in members {
+    invariant every k in 0..n {
+      counts[k] == members[..done].count(each => passes(each[at + k]))
+    }
+
+    row = member[at..at + n]
+    for k in 0..n { counts[k] = counts[k] +% u32(passes(row[k])) }
+  }
+
+  counts
+}
+
 // The error is the members' mean minus the observation, and the variance is the members' own, with
 // a divisor of one less than their number.
 pub data Moments<n> { error: [F64; n], variance: [F64; n] }

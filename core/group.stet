@@ -1,11 +1,16 @@
 // All that's known about one group of stations, and the loop that adds a batch to it.
 import ./block
+import ./events { Event, Outcomes, votes }
 import ./ranks { MemberCount, RankTally }
 
 pub type Terrain = coastal | valley | mountain
 
 pub data Group {
   ranks: RankTally,
+
+  // Indexed by the event, and then by the number of members that forecast it.
+  outcomes: List<List<Outcomes>>,
+
   cases: Int = 0,
   skipped: Int = 0,
   error_sum: F64 = 0.0,
@@ -29,8 +34,11 @@ pub data Errors {
   spread_to_error: F64?,
 }
 
-pub fn Group.new(member_count: MemberCount) -> Group {
-  Group { ranks: RankTally.new(member_count) }
+pub fn Group.new(member_count: MemberCount, event_count: Size) -> Group {
+  Group {
+    ranks: RankTally.new(member_count),
+    outcomes: List.filled(event_count, List.filled(member_count + 1, Outcomes {})),
+  }
 }
 
 pub fn Group.errors(self) -> Errors? {
@@ -57,27 +65,31 @@ const narrow = 8
 // `groups` is in the order of Terrain's cases.
 pub simd fn add_cases(
   edit groups: [Group],
+  events: [Event],
   terrains: [Terrain],
   observed: [F32],
   members: [[F32]],
 ) {
   var at: Size = 0
   while at + wide <= observed.size {
-    add_block<wide>(edit groups, terrains, observed, members, at)
+    add_block<wide>(edit groups, events, terrains, observed, members, at)
     at += wide
   }
 
   while at + narrow <= observed.size {
-    add_block<narrow>(edit groups, terrains, observed, members, at)
+    add_block<narrow>(edit groups, events, terrains, observed, members, at)
     at += narrow
   }
 
-  for last in at..observed.size { add_block<1>(edit groups, terrains, observed, members, last) }
+  for last in at..observed.size {
+    add_block<1>(edit groups, events, terrains, observed, members, last)
+  }
 }
 
 // The sums are added in the order of the cases, so they don't depend on where batches were cut.
 inline fn add_block<n>(
   edit groups: [Group],
+  events: [Event],
   terrains: [Terrain],
   observed: [F32],
   members: [[F32]],
@@ -98,5 +110,16 @@ inline fn add_block<n>(
     group.error_sum += error
     group.squared_error_sum += error * error
     group.variance_sum += moments.variance[k]
+  }
+
+  for index, event in events {
+    voters = votes<n>(event, members, at)
+    for k, terrain in terrains[at..at + n] {
+      if not moments.error[k].is_finite() { continue }
+
+      edit row = groups[Int(terrain)].outcomes[index][voters[k]]
+      row.cases += 1
+      row.happened += Int(event.happens(observed[at + k]))
+    }
   }
 }

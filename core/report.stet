@@ -1,4 +1,5 @@
 // Turns a group's tallies into what a forecaster reads.
+import ./events { Event, Outcomes, Scores, scores }
 import ./group { Errors, Group, Terrain }
 import ./ranks { RankCount }
 
@@ -17,9 +18,26 @@ pub data Report {
 
   // This is none if there are no cases.
   errors: Errors?,
+
+  // These are in the order that the Verifier was given them.
+  events: List<EventReport>,
 }
 
-pub fn of(terrain: Terrain, group: Group) -> Report {
+pub data EventReport {
+  event: Event,
+
+  // The number of cases in which the event was observed.
+  happened: Int,
+
+  // `outcomes[k]` is about the cases in which k members forecast the event. These are the points of
+  // a reliability diagram.
+  outcomes: List<Outcomes>,
+
+  // This is none if there are no cases.
+  scores: Scores?,
+}
+
+pub fn of(terrain: Terrain, group: Group, events: [Event]) -> Report {
   rank_counts = group.ranks.counts()
   Report {
     terrain,
@@ -28,5 +46,11 @@ pub fn of(terrain: Terrain, group: Group) -> Report {
     histogram: ranks.histogram(rank_counts, group.ranks.member_count),
     rank_counts,
     errors: group.errors(),
+    events: List.filled_by(events.size, index => of_event(events[index], group.outcomes[index])),
   }
+}
+
+fn of_event(event: Event, outcomes: [Outcomes]) -> EventReport {
+  happened = outcomes.sum(row => row.happened)
+  EventReport { event, happened, outcomes, scores: scores(outcomes) }
 }

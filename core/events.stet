@@ -1,0 +1,87 @@
+// Events such as frost, and the scores of the probabilities that an ensemble gives them. The
+// probability of an event is the share of the members that forecast it.
+import ./block
+
+pub type Comparison = below | at_or_below | above | at_or_above
+pub type Threshold = F32 where it.is_finite()
+
+// The event happens when a value is `when` the threshold, as in "below 0".
+pub data Event { name: Text, when: Comparison, threshold: Threshold }
+
+pub inline fn Event.happens(self, value: F32) -> Bool {
+  match @when {
+    :below => value < @threshold
+    :at_or_below => value <= @threshold
+    :above => value > @threshold
+    :at_or_above => value >= @threshold
+  }
+}
+
+// Counts the members that forecast the event, for each case of a block. The comparison is chosen
+// here, outside the vector loop.
+pub inline fn votes<n>(event: Event, members: [[F32]], at: Size) -> [u32; n] {
+  claim every k in 0..n {
+    result[k] == members.count(member => event.happens(member[at + k]))
+  }
+
+  threshold: F32 = event.threshold
+  match event.when {
+    :below => block.count<n>(members, at, value => value < threshold)
+    :at_or_below => block.count<n>(members, at, value => value <= threshold)
+    :above => block.count<n>(members, at, value => value > threshold)
+    :at_or_above => block.count<n>(members, at, value => value >= threshold)
+  }
+}
+
+// The cases in which some number of members forecast an event, and how many of them it happened in.
+// A list of these is indexed by that number, from 0 to all the members.
+pub data Outcomes { cases: Int = 0, happened: Int = 0 }
+
+pub data Scores {
+  // How often the event happened, and its mean probability.
+  observed_rate: F64,
+  forecast_rate: F64,
+
+  // The mean squared error of the probabilities, which is 0 at best and 1 at worst. It equals
+  // reliability - resolution + uncertainty.
+  brier: F64,
+  reliability: F64,
+  resolution: F64,
+  uncertainty: F64,
+
+  // This is 1 at best, and 0 if always forecasting the observed rate would have done as well. It's
+  // none if the event always or never happened.
+  skill: F64?,
+}
+
+// Returns none if there are no cases.
+pub fn scores(outcomes: [Outcomes]) -> Scores? {
+  cases = F64(outcomes.sum(row => row.cases))
+  if cases == 0.0 { return none }
+
+  observed_rate = F64(outcomes.sum(row => row.happened)) / cases
+  var forecast = 0.0, squared_error = 0.0, reliability = 0.0, resolution = 0.0
+  for voters, row in outcomes {
+    if row.cases == 0 { continue }
+
+    probability = F64(voters) / F64(outcomes.size - 1)
+    rate = F64(row.happened) / F64(row.cases)
+    forecast += F64(row.cases) * probability
+    squared_error += F64(row.happened) * (1.0 - probability).powi(2)
+    squared_error += F64(row.cases - row.happened) * probability.powi(2)
+    reliability += F64(row.cases) * (probability - rate).powi(2)
+    resolution += F64(row.cases) * (rate - observed_rate).powi(2)
+  }
+
+  brier = squared_error / cases
+  uncertainty = observed_rate * (1.0 - observed_rate)
+  Scores {
+    observed_rate,
+    forecast_rate: forecast / cases,
+    brier,
+    reliability: reliability / cases,
+    resolution: resolution / cases,
+    uncertainty,
+    skill: if uncertainty > 0.0 { 1.0 - brier / uncertainty } else { none },
+  }
+}
