@@ -1,0 +1,88 @@
+// The plain version, which the tests and the benchmark compare the package with. It takes one case
+// at a time, straight from the definitions, and calls none of the package's code.
+import ensemble { Event, Outcomes, RankCount, Terrain }
+
+pub data Case { terrain: Terrain, observed: F32, members: List<F32> }
+
+pub data Summary {
+  cases: Int = 0,
+  skipped: Int = 0,
+  ranks: Map<(Int, Int), Int> = Map(),
+  histogram: List<F64>,
+  error_sum: F64 = 0.0,
+  squared_error_sum: F64 = 0.0,
+  variance_sum: F64 = 0.0,
+  outcomes: List<List<Outcomes>>,
+  brier_sums: List<F64>,
+}
+
+pub fn summarize(cases: [Case], terrain: Terrain, member_count: Size, events: [Event]) -> Summary {
+  var summary = Summary {
+    histogram: List.filled(member_count + 1, 0.0),
+    outcomes: events.map(_ => List.filled(member_count + 1, Outcomes {})),
+    brier_sums: events.map(_ => 0.0),
+  }
+
+  for case in cases {
+    if case.terrain != terrain { continue }
+    if case.observed.is_finite() and case.members.all(value => value.is_finite()) {
+      summary.add(case, events)
+    } else {
+      summary.skipped += 1
+    }
+  }
+
+  summary
+}
+
+pub fn Summary.rank_counts(self) -> List<RankCount> {
+  counts = @ranks.map(((below, tied), cases) => RankCount { below, tied, cases })
+  counts.sorted_by(count => (count.tied, count.below))
+}
+
+fn Summary.add(edit self, case: Case, events: [Event]) {
+  @cases += 1
+  lowest = case.members.count(value => value < case.observed)
+  highest = case.members.count(value => value <= case.observed)
+  @ranks.increment((lowest, highest - lowest))
+  for rank in lowest..=highest { @histogram[rank] += 1.0 / F64(highest - lowest + 1) }
+
+  size = F64(case.members.size)
+  var total = 0.0, squares = 0.0
+  for value in case.members { total += F64(value) }
+  mean = total / size
+  for value in case.members { squares += (F64(value) - mean).powi(2) }
+  @error_sum += mean - F64(case.observed)
+  @squared_error_sum += (mean - F64(case.observed)).powi(2)
+  @variance_sum += squares / (size - 1.0)
+
+  for index, event in events {
+    voters = case.members.count(value => happens(event, value))
+    happened = if happens(event, case.observed) { 1 } else { 0 }
+    @outcomes[index][voters].cases += 1
+    @outcomes[index][voters].happened += happened
+    @brier_sums[index] += (F64(voters) / size - F64(happened)).powi(2)
+  }
+}
+
+fn happens(event: Event, value: F32) -> Bool {
+  if value == event.threshold { return event.when is :at_or_below | :at_or_above }
+  (value < event.threshold) == (event.when is :below | :at_or_below)
+}
+
+// Gives the package the same cases, in the layout that it takes.
+pub data Batch { terrains: List<Terrain>, observed: List<F32>, values: List<List<F32>> }
+
+pub fn Batch.of(cases: [Case], member_count: Size) -> Batch {
+  Batch {
+    terrains: cases.map(case => case.terrain),
+    observed: cases.map(case => case.observed),
+    values: List.filled_by(member_count, member => cases.map(case => case.members[member])),
+  }
+}
+
+pub fn Batch.members(self) -> List<[F32]> {
+  var rows = List<[F32]>()
+  for row in @values { rows.push(row) }
+  rows
+}

@@ -1,0 +1,120 @@
+import ensemble { Comparison, Event, Report, Terrain, Verifier }
+import random
+import ./plain { Batch, Case }
+
+const events: List<Event> =
+  Comparison.all.map(when => Event { name: when.name, when, threshold: 0.0 })
+
+type Weather = temperature | rain | gaps | extremes
+
+// These reach past two wide blocks and three narrow ones.
+type CaseCount = Int where 0 <= it <= 100
+type FewMembers = Int where 2 <= it <= 52
+
+fn draw(weather: Weather, edit rng: random.Rng) -> F32 {
+  (normal, _) = rng.normal32_pair()
+  odd: [F32] = match weather {
+    :temperature => return 5.0 * normal
+    :rain => return if normal < 0.3 { 0.0 } else { (3.0 * normal).round() }
+    :gaps => [F32.nan(), F32.infinity(), -F32.infinity()]
+    :extremes => [F32.max_value(), F32.min_value(), 1e-45, -1e-45, 0.0, -0.0]
+  }
+
+  chance = if weather is :gaps { 0.02 } else { 0.7 }
+  if rng.chance(chance) { odd[rng.below(odd.size)] } else { normal }
+}
+
+fn cases_of(weather: Weather, count: Size, member_count: Size, seed: u32) -> List<Case> {
+  var rng = random.new(seed)
+  List.filled_by(count, _ => Case {
+    terrain: Terrain.all[rng.below(3)],
+    observed: draw(weather, edit rng),
+    members: List.filled_by(member_count, _ => draw(weather, edit rng)),
+  })
+}
+
+fn reports_of(batches: [[Case]], member_count: Size) -> List<Report> {
+  var verifier = Verifier.new(member_count, events)
+  for cases in batches {
+    batch = Batch.of(cases, member_count)
+    verifier.add_skipping_missing(batch.terrains, batch.observed, batch.members())
+  }
+
+  Terrain.all.map(terrain => verifier.report(terrain))
+}
+
+fn expect_plain_answers(cases: [Case], member_count: Size) {
+  for report in reports_of([cases], member_count) {
+    summary = plain.summarize(cases, report.terrain, member_count, events)
+    expect (report.cases, report.skipped) == (summary.cases, summary.skipped)
+    expect report.rank_counts == summary.rank_counts()
+    expect report.events.map(event => event.outcomes) == summary.outcomes
+
+    // The rest are sums of floats, which the two versions add in different orders.
+    for rank, share in summary.histogram { expect (report.histogram[rank] - share).abs() < 1e-10 }
+    expect (report.errors is none) == (summary.cases == 0)
+    errors = report.errors else continue
+    count = F64(summary.cases)
+    rmse = (summary.squared_error_sum / count).sqrt()
+    spread = (summary.variance_sum / count).sqrt()
+    tolerance = 1e-12 * (rmse + spread)
+    expect (errors.bias - summary.error_sum / count).abs() <= tolerance
+    expect (errors.rmse - rmse).abs() <= tolerance
+    expect (errors.spread - spread).abs() <= tolerance
+    for index, event in report.events {
+      expect event.scores is some(scores)
+        and (scores.brier - summary.brier_sums[index] / count).abs() < 1e-12
+    }
+  }
+}
+
+test "the answers are the plain version's" (
+  weather: Weather,
+  count: CaseCount,
+  member_count: FewMembers,
+  seed: u32,
+) {
+  expect_plain_answers(cases_of(weather, count, member_count, seed), member_count)
+}
+
+test "a batch of any size has each of its cases counted once" {
+  expect_plain_answers(cases_of(:rain, each(0..=73), 3, 1), 3)
+}
+
+test "an ensemble may have more members than 16 bits can count" {
+  members = List.filled_by(70_000, index => F32(index))
+  expect_plain_answers([Case { terrain: :valley, observed: 69_000.0, members }], members.size)
+}
+
+test "reordering members changes no count" (
+  weather: Weather,
+  count: CaseCount,
+  member_count: FewMembers,
+  seed: u32,
+) {
+  cases = cases_of(weather, count, member_count, seed)
+  var shuffled = copy cases, rng = random.stream(seed, 1)
+  for edit case in shuffled { rng.shuffle(edit case.members) }
+  expect without_sums(reports_of([shuffled], member_count))
+    == without_sums(reports_of([cases], member_count))
+}
+
+test "reordering cases changes no count" (weather: Weather, count: CaseCount, seed: u32) {
+  cases = cases_of(weather, count, 5, seed)
+  expect without_sums(reports_of([cases.reversed()], 5)) == without_sums(reports_of([cases], 5))
+}
+
+// Spread and error may differ in their last digits when the order changes.
+fn without_sums(reports: [Report]) -> List<Report> {
+  reports.map(report => Report { ..report, errors: none })
+}
+
+test "cutting a batch in two changes nothing at all" (
+  weather: Weather,
+  first: CaseCount,
+  second: CaseCount,
+  seed: u32,
+) {
+  cases = cases_of(weather, first + second, 5, seed)
+  expect reports_of([cases[..first], cases[first..]], 5) == reports_of([cases], 5)
+}
