@@ -1,0 +1,44 @@
+// Says how sure a count can make us, and whether that's sure enough to name a fault.
+
+pub data Interval { low: F64, high: F64 }
+
+// Where a quantity lies, compared with the range that's tolerated.
+pub type Finding = under | within | over | unclear
+
+// Asks for the whole interval to be on one side of a limit. So a few cases give no verdict, and a
+// harmless flaw doesn't become a fault however many there are.
+pub fn Interval.against(self, tolerated: Interval) -> Finding {
+  if @high < tolerated.low { return :under }
+  if @low > tolerated.high { return :over }
+  if tolerated.low <= @low and @high <= tolerated.high { :within } else { :unclear }
+}
+
+// Wilson's interval for the share of hits, reaching `z` standard errors each way. The counts
+// needn't be whole numbers. With no cases, it runs from 0 to 1.
+pub fn share(hits: F64, misses: F64, z: F64) -> Interval {
+  Interval { low: lowest_share(hits, misses, z), high: 1.0 - lowest_share(misses, hits, z) }
+}
+
+// This form of the bound has no subtraction, so rounding can't make it negative.
+fn lowest_share(hits: F64, misses: F64, z: F64) -> F64 {
+  if hits == 0.0 { return 0.0 }
+
+  cases = hits + misses
+  reach = z * (hits * misses / cases + z * z / 4.0).sqrt()
+  hits * hits / (cases * (hits + z * z / 2.0 + reach))
+}
+
+// Returns the point that has this share of the standard normal distribution below it.
+pub fn normal_quantile(share_below: F64) -> F64 {
+  if share_below <= 0.0 { return -F64.infinity() }
+  if share_below >= 1.0 { return F64.infinity() }
+
+  // No F64 is small enough for its point to be past 40, and 60 halvings leave less than 1e-16.
+  var low = -40.0, high = 40.0
+  for _ in 0..60 {
+    middle = (low + high) / 2.0
+    if (-middle / F64(2).sqrt()).erfc() / 2.0 < share_below { low = middle } else { high = middle }
+  }
+
+  (low + high) / 2.0
+}

@@ -1,0 +1,38 @@
+fn finding(low: F64, high: F64) -> Finding {
+  Interval { low, high }.against(Interval { low: 4.0, high: 6.0 })
+}
+
+test "a verdict needs the whole interval" {
+  expect finding(1.0, 3.0) == :under
+  expect finding(7.0, 9.0) == :over
+  expect finding(4.0, 6.0) == :within
+  expect finding(3.0, 4.0) == :unclear
+  expect finding(6.0, 7.0) == :unclear
+  expect finding(1.0, 9.0) == :unclear
+}
+
+// From Newcombe (1998), "Two-sided confidence intervals for the single proportion".
+test "Wilson's interval has its published values" {
+  (hits, cases, low, high) = each(
+    (81.0, 263.0, 0.2553, 0.3662),
+    (15.0, 148.0, 0.0624, 0.1605),
+    (0.0, 20.0, 0.0, 0.1611),
+    (1.0, 29.0, 0.0061, 0.1718),
+  )
+
+  interval = share(hits, cases - hits, 1.96)
+  expect (interval.low - low).abs() < 5e-5 and (interval.high - high).abs() < 5e-5
+}
+
+expect share(0.0, 0.0, 2.5) == Interval { low: 0.0, high: 1.0 }
+
+test "an interval holds the share that was seen" (hits: u32, misses: u32) {
+  if hits == 0 and misses == 0 { return }
+  interval = share(F64(hits), F64(misses), 2.5)
+  expect 0.0 <= interval.low <= F64(hits) / (F64(hits) + F64(misses)) <= interval.high <= 1.0
+}
+
+test "the normal quantiles have their published values" {
+  (below, point) = each((0.5, 0.0), (0.25, -0.6744898), (0.975, 1.9599640), (1e-9, -5.9978070))
+  expect (normal_quantile(below) - point).abs() < 1e-7
+}
