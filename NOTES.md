@@ -17,3 +17,10 @@ SPEC.md leaves these open. Each has the answer that the package uses.
 5. Each case is counted once, in its own station group, and a batch that's refused changes nothing.
 6. A missing value never gets into a score, and is never dropped unless I ask for that.
 7. A sound ensemble isn't blamed, and a biased one isn't called overconfident for its bias.
+
+## Other rules
+- A case in which every member equals the observation is in the histogram, but isn't evidence for a
+  diagnosis.
+- If over 80% of the observations fall in one half of the ensemble, its confidence is `unclear`.
+- If an observation ties with over 5% of the members on average, as with rain, a fault of confidence
+  has to show at both ends of the histogram, and only an unbiased ensemble is called `calibrated`.

@@ -5,6 +5,7 @@
 
 pub module
 
+import ./core/diagnosis
 import ./core/events
 import ./core/group
 import ./core/ranks
@@ -19,6 +20,10 @@ pub type Comparison = events.Comparison
 pub type Threshold = events.Threshold
 pub type Outcomes = events.Outcomes
 pub type Scores = events.Scores
+pub type Policy = diagnosis.Policy
+pub type Diagnosis = diagnosis.Diagnosis
+pub type Bias = diagnosis.Bias
+pub type Confidence = diagnosis.Confidence
 pub type Report = report.Report
 pub type EventReport = report.EventReport
 
@@ -90,8 +95,8 @@ pub fn Verifier.add_skipping_missing(
 }
 
 // Reports on the cases that have been added so far for one group of stations.
-pub fn Verifier.report(self, terrain: Terrain) -> Report {
-  report.of(terrain, @groups[Int(terrain)], @events)
+pub fn Verifier.report(self, terrain: Terrain, policy: Policy = Policy {}) -> Report {
+  report.of(terrain, @groups[Int(terrain)], @events, policy)
 }
 
 fn Verifier.check_sizes(self, terrains: [Terrain], observed: [F32], members: [[F32]])

@@ -1,4 +1,5 @@
 // Turns a group's tallies into what a forecaster reads.
+import ./diagnosis { Diagnosis, Policy, of_ranks }
 import ./events { Event, Outcomes, Scores, scores }
 import ./group { Errors, Group, Terrain }
 import ./ranks { RankCount }
@@ -19,6 +20,9 @@ pub data Report {
   // This is none if there are no cases.
   errors: Errors?,
 
+  // What the ranks say about the forecasts as a whole.
+  diagnosis: Diagnosis,
+
   // These are in the order that the Verifier was given them.
   events: List<EventReport>,
 }
@@ -37,7 +41,7 @@ pub data EventReport {
   scores: Scores?,
 }
 
-pub fn of(terrain: Terrain, group: Group, events: [Event]) -> Report {
+pub fn of(terrain: Terrain, group: Group, events: [Event], policy: Policy) -> Report {
   rank_counts = group.ranks.counts()
   Report {
     terrain,
@@ -46,6 +50,7 @@ pub fn of(terrain: Terrain, group: Group, events: [Event]) -> Report {
     histogram: ranks.histogram(rank_counts, group.ranks.member_count),
     rank_counts,
     errors: group.errors(),
+    diagnosis: of_ranks(rank_counts, group.ranks.member_count, policy),
     events: List.filled_by(events.size, index => of_event(events[index], group.outcomes[index])),
   }
 }

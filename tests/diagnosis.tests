@@ -1,0 +1,86 @@
+import ensemble { Bias, Confidence, Diagnosis, Policy, Report, Verifier }
+import ./plain { Batch, Case }
+import ./weather { Model, Quantity }
+
+const unclear = Diagnosis { bias: :unclear, confidence: :unclear }
+
+fn report_on(cases: [Case], policy: Policy = Policy {}) -> Report {
+  member_count = cases[0].members.size
+  batch = Batch.of(cases, member_count)
+  var verifier = Verifier.new(member_count)
+  verifier.add(batch.terrains, batch.observed, batch.members())
+  verifier.report(:valley, policy)
+}
+
+fn repeated(count: Size, observed: F32, members: [F32]) -> List<Case> {
+  List.filled(count, Case { terrain: :valley, observed, members })
+}
+
+test "each flaw that's planted is named, and no other" {
+  quantity = each(Quantity.all)
+  (bias, named_bias) = each((-0.5, Bias.too_low), (0.0, Bias.unbiased), (0.5, Bias.too_high))
+  (spread, confidence) = each(
+    (0.6, Confidence.overconfident),
+    (1.0, Confidence.calibrated),
+    (1.6, Confidence.underconfident),
+  )
+
+  cases = Model { quantity, bias: F32(bias), spread: F32(spread) }.cases(20_000, 1)
+
+  // The ties of dry days keep a bias this large from being told apart from a wrong spread.
+  named = if quantity is :rain and bias != 0.0 { Confidence.unclear } else { confidence }
+  expect report_on(cases).diagnosis == Diagnosis { bias: named_bias, confidence: named }
+}
+
+// Both of these were once called overconfident.
+test "rain that's forecast too low isn't called overconfident for it" {
+  model =
+    each(Model { quantity: :rain, bias: -0.8 }, Model { quantity: :rain, bias: -1.5, spread: 1.6 })
+
+  diagnosis = report_on(model.cases(200_000, 1)).diagnosis
+  expect diagnosis == Diagnosis { bias: :too_low, confidence: :unclear }
+}
+
+test "biased rain is still overconfident if that shows at both ends" {
+  cases = Model { quantity: :rain, bias: 0.25, spread: 0.4 }.cases(200_000, 1)
+  expect report_on(cases).diagnosis == Diagnosis { bias: :too_high, confidence: :overconfident }
+}
+
+test "a sound ensemble isn't blamed, however few its members or cases" {
+  model = Model { quantity: each(Quantity.all), member_count: each(2, 3, 10, 51) }
+  diagnosis = report_on(model.cases(each(1, 10, 100, 1000, 10_000), 2)).diagnosis
+  expect diagnosis.bias is :unbiased | :unclear
+  expect diagnosis.confidence is :calibrated | :unclear
+}
+
+test "a bias of any size isn't taken for a wrong spread" {
+  bias: F32 = each(-273.0, -3.0, -1.5, -0.8, 0.8, 1.5, 3.0, 273.0)
+  model = Model { quantity: each(Quantity.all), member_count: each(2, 30), bias }
+  diagnosis = report_on(model.cases(20_000, 3)).diagnosis
+  expect diagnosis.bias == if bias < 0.0 { Bias.too_low } else { Bias.too_high }
+  expect diagnosis.confidence is :calibrated | :unclear
+}
+
+test "members that all agree are overconfident" {
+  cases = Model { spread: 0.0 }.cases(2000, 4)
+  expect report_on(cases).diagnosis == Diagnosis { bias: :unbiased, confidence: :overconfident }
+}
+
+test "no cases, or only dry days that everyone forecast, say nothing" {
+  expect Verifier.new(30).report(:valley).diagnosis == unclear
+  expect report_on(repeated(10_000, 0.0, [0.0, 0.0, 0.0])).diagnosis == unclear
+}
+
+test "a dry spell doesn't hide the faults of the wet days" {
+  cases = repeated(10_000, 0.0, [0.0, 0.0, 0.0]) + repeated(100, 1.0, [2.0, 3.0, 4.0])
+  expect report_on(cases).diagnosis.bias == :too_high
+}
+
+test "the policy sets the evidence that's needed, and the flaws that are tolerated" {
+  cases = Model { bias: 0.5, spread: 0.6 }.cases(5000, 5)
+  expect report_on(cases).diagnosis == Diagnosis { bias: :too_high, confidence: :overconfident }
+  expect report_on(cases, Policy { cases_per_sample: 500.0 }).diagnosis == unclear
+  expect report_on(cases, Policy { standard_errors: 50.0 }).diagnosis == unclear
+  expect report_on(cases, Policy { bias_tolerance: 0.3, spread_tolerance: 2.5 }).diagnosis
+    == Diagnosis { bias: :unbiased, confidence: :calibrated }
+}
