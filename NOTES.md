@@ -24,3 +24,4 @@ SPEC.md leaves these open. Each has the answer that the package uses.
 - If over 80% of the observations fall in one half of the ensemble, its confidence is `unclear`.
 - If an observation ties with over 5% of the members on average, as with rain, a fault of confidence
   has to show at both ends of the histogram, and only an unbiased ensemble is called `calibrated`.
+- An event's fault of confidence has to show both in its misses and in its false alarms.

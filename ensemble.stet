@@ -96,6 +96,12 @@ pub fn Verifier.add_skipping_missing(
 
 // Reports on the cases that have been added so far for one group of stations.
 pub fn Verifier.report(self, terrain: Terrain, policy: Policy = Policy {}) -> Report {
+  // An event has a diagnosis exactly when this group has observed it often enough.
+  claim every event in result.events {
+    event.happened == event.outcomes.sum(row => row.happened)
+      and (event.diagnosis is none) == (event.happened < policy.min_events)
+  }
+
   report.of(terrain, @groups[Int(terrain)], @events, policy)
 }
 

@@ -1,10 +1,12 @@
 // Names an ensemble's faults. It reads only whole counts, so the order of the members or of the
 // cases can't change a diagnosis.
 import math
+import ./events { Outcomes }
 import ./evidence { Finding, Interval, normal_quantile }
 import ./ranks { MemberCount, RankCount }
 
-// Whether the forecasts are higher or lower than what's observed.
+// Whether the forecasts are higher or lower than what's observed. For an event it's about the
+// probabilities, so `too_low` means that the event is forecast too seldom.
 pub type Bias = too_low | unbiased | too_high | unclear
 
 // An overconfident ensemble's members agree with each other more than they do with the weather.
@@ -15,6 +17,9 @@ pub data Diagnosis { bias: Bias, confidence: Confidence }
 
 // How much evidence a diagnosis needs, and how large a flaw is tolerated.
 pub data Policy {
+  // An event that a group has observed fewer times than this gets no diagnosis there.
+  min_events: Int = 30,
+
   // How far past a tolerance, or inside it, a share has to be.
   standard_errors: F64 = 2.5,
 
@@ -27,14 +32,20 @@ pub data Policy {
 
   // The factor by which the spread may be too small or too large.
   spread_tolerance: F64 = 1.15,
+
+  // The factor by which the odds of an event may be too short or too long.
+  odds_tolerance: F64 = 1.25,
 }
-  where standard_errors > 0.0
+  where min_events >= 1
+    and standard_errors > 0.0
     and standard_errors.is_finite()
     and cases_per_sample >= 1.0
     and cases_per_sample.is_finite()
     and 0.0 <= bias_tolerance <= 0.5
     and spread_tolerance >= 1.0
     and spread_tolerance.is_finite()
+    and odds_tolerance >= 1.0
+    and odds_tolerance.is_finite()
 
 fn Policy.share(self, hits: F64, misses: F64) -> Interval {
   evidence.share(hits / @cases_per_sample, misses / @cases_per_sample, @standard_errors)
@@ -58,7 +69,7 @@ pub fn of_ranks(all_counts: [RankCount], member_count: MemberCount, policy: Poli
   lower = math.sum(bins[..half]) + middle
   upper = math.sum(bins[bins.size - half..]) + middle
   even = Interval { low: 0.5 - policy.bias_tolerance, high: 0.5 + policy.bias_tolerance }
-  bias = bias_from_upper_share(policy.share(upper, lower).against(even))
+  bias = bias_from(policy.share(upper, lower).against(even))
 
   cases = lower + upper
   if max(lower, upper) > lopsided_share * cases { return Diagnosis { bias, confidence: :unclear } }
@@ -81,8 +92,9 @@ pub fn of_ranks(all_counts: [RankCount], member_count: MemberCount, policy: Poli
   Diagnosis { bias, confidence }
 }
 
-// The finding is about how often the observation is on the high side.
-table bias_from_upper_share(finding: Finding) -> Bias {
+// The finding is about how often the observation is in the upper half, or how often an event
+// happens.
+table bias_from(finding: Finding) -> Bias {
   :under   => :too_high
   :within  => :unbiased
   :over    => :too_low
@@ -117,4 +129,65 @@ fn Tails.relative_spread(self) -> Interval {
     low: (normal_quantile(@bottom.high) + normal_quantile(@top.high)) / flat,
     high: (normal_quantile(@bottom.low) + normal_quantile(@top.low)) / flat,
   }
+}
+
+// Returns none if the event was observed too few times.
+pub fn of_event(outcomes: [Outcomes], policy: Policy) -> Diagnosis? {
+  claim (result is none) == (outcomes.sum(row => row.happened) < policy.min_events)
+
+  if outcomes.sum(row => row.happened) < policy.min_events { return none }
+
+  var all = Trials {}
+  for voters, row in outcomes {
+    all.add(row.happened, row.cases - row.happened, F64(voters) / F64(outcomes.size - 1))
+  }
+
+  // A bias brings more surprises of one kind and fewer of the other, so the two have to agree.
+  opposite = outcomes.reversed().map(row => Outcomes { ..row, happened: row.cases - row.happened })
+  confidence: Confidence = match (
+    surprises(outcomes).against(policy),
+    surprises(opposite).against(policy),
+  ) {
+    (:over, :over) => :overconfident
+    (:within, :within) => :calibrated
+    (:under, :under) => :underconfident
+    else => :unclear
+  }
+
+  Diagnosis { bias: bias_from(all.against(policy)), confidence }
+}
+
+// Takes the observation as one more member, and looks at the cases where a minority of them all had
+// the event. If j of n did, a sound ensemble gives the observation a chance of exactly j/n to be
+// one of them. The forecast's own probability would blame a small ensemble just for being small.
+fn surprises(outcomes: [Outcomes]) -> Trials {
+  var trials = Trials {}
+  for minority in 1..outcomes.size.ceil_div(2) {
+    without = outcomes[minority].cases - outcomes[minority].happened
+    trials.add(outcomes[minority - 1].happened, without, F64(minority) / F64(outcomes.size))
+  }
+
+  trials
+}
+
+// How often something happened and didn't, and how often each was expected.
+type Trials { hits: Int = 0, misses: Int = 0, expected_hits: F64 = 0.0, expected_misses: F64 = 0.0 }
+
+fn Trials.add(edit self, hits: Int, misses: Int, chance: F64) {
+  @hits += hits
+  @misses += misses
+  @expected_hits += F64(hits + misses) * chance
+  @expected_misses += F64(hits + misses) * (1.0 - chance)
+}
+
+// Finds whether there were more hits or fewer than were expected.
+fn Trials.against(self, policy: Policy) -> Finding {
+  if @hits + @misses == 0 { return :unclear }
+
+  tolerated = Interval {
+    low: @expected_hits / (@expected_hits + @expected_misses * policy.odds_tolerance),
+    high: @expected_hits / (@expected_hits + @expected_misses / policy.odds_tolerance),
+  }
+
+  policy.share(F64(@hits), F64(@misses)).against(tolerated)
 }

@@ -1,5 +1,5 @@
 // Turns a group's tallies into what a forecaster reads.
-import ./diagnosis { Diagnosis, Policy, of_ranks }
+import ./diagnosis { Diagnosis, Policy }
 import ./events { Event, Outcomes, Scores, scores }
 import ./group { Errors, Group, Terrain }
 import ./ranks { RankCount }
@@ -39,6 +39,9 @@ pub data EventReport {
 
   // This is none if there are no cases.
   scores: Scores?,
+
+  // This is none if the event was observed fewer times than the policy asks for.
+  diagnosis: Diagnosis?,
 }
 
 pub fn of(terrain: Terrain, group: Group, events: [Event], policy: Policy) -> Report {
@@ -50,12 +53,21 @@ pub fn of(terrain: Terrain, group: Group, events: [Event], policy: Policy) -> Re
     histogram: ranks.histogram(rank_counts, group.ranks.member_count),
     rank_counts,
     errors: group.errors(),
-    diagnosis: of_ranks(rank_counts, group.ranks.member_count, policy),
-    events: List.filled_by(events.size, index => of_event(events[index], group.outcomes[index])),
+    diagnosis: diagnosis.of_ranks(rank_counts, group.ranks.member_count, policy),
+    events: List.filled_by(
+      events.size,
+      index => of_event(events[index], group.outcomes[index], policy),
+    ),
   }
 }
 
-fn of_event(event: Event, outcomes: [Outcomes]) -> EventReport {
+fn of_event(event: Event, outcomes: [Outcomes], policy: Policy) -> EventReport {
   happened = outcomes.sum(row => row.happened)
-  EventReport { event, happened, outcomes, scores: scores(outcomes) }
+  EventReport {
+    event,
+    happened,
+    outcomes,
+    scores: scores(outcomes),
+    diagnosis: diagnosis.of_event(outcomes, policy),
+  }
 }

@@ -1,13 +1,14 @@
-import ensemble { Bias, Confidence, Diagnosis, Policy, Report, Verifier }
+import ensemble { Bias, Confidence, Diagnosis, Event, Policy, Report, Verifier }
 import ./plain { Batch, Case }
 import ./weather { Model, Quantity }
 
+const wet = Event { name: "wet", when: :above, threshold: 0.0 }
 const unclear = Diagnosis { bias: :unclear, confidence: :unclear }
 
 fn report_on(cases: [Case], policy: Policy = Policy {}) -> Report {
   member_count = cases[0].members.size
   batch = Batch.of(cases, member_count)
-  var verifier = Verifier.new(member_count)
+  var verifier = Verifier.new(member_count, [ensemble.frost, wet])
   verifier.add(batch.terrains, batch.observed, batch.members())
   verifier.report(:valley, policy)
 }
@@ -48,9 +49,11 @@ test "biased rain is still overconfident if that shows at both ends" {
 
 test "a sound ensemble isn't blamed, however few its members or cases" {
   model = Model { quantity: each(Quantity.all), member_count: each(2, 3, 10, 51) }
-  diagnosis = report_on(model.cases(each(1, 10, 100, 1000, 10_000), 2)).diagnosis
-  expect diagnosis.bias is :unbiased | :unclear
-  expect diagnosis.confidence is :calibrated | :unclear
+  report = report_on(model.cases(each(1, 10, 100, 1000, 10_000), 2))
+  for diagnosis in [report.diagnosis] + report.events.filter_map(event => event.diagnosis) {
+    expect diagnosis.bias is :unbiased | :unclear
+    expect diagnosis.confidence is :calibrated | :unclear
+  }
 }
 
 test "a bias of any size isn't taken for a wrong spread" {
@@ -83,4 +86,57 @@ test "the policy sets the evidence that's needed, and the flaws that are tolerat
   expect report_on(cases, Policy { standard_errors: 50.0 }).diagnosis == unclear
   expect report_on(cases, Policy { bias_tolerance: 0.3, spread_tolerance: 2.5 }).diagnosis
     == Diagnosis { bias: :unbiased, confidence: :calibrated }
+}
+
+fn frost_diagnosis(cases: [Case], policy: Policy = Policy {}) -> Diagnosis? {
+  report_on(cases, policy).events[0].diagnosis
+}
+
+test "an event's confidence is named, with few members or many" {
+  (spread, confidence) = each(
+    (0.5, Confidence.overconfident),
+    (1.0, Confidence.calibrated),
+    (2.0, Confidence.underconfident),
+  )
+
+  cases = Model { member_count: each(2, 5, 30), spread: F32(spread) }.cases(20_000, 6)
+  expect frost_diagnosis(cases) == Diagnosis { bias: :unbiased, confidence }
+}
+
+test "a warm bias forecasts frost too seldom, and isn't called overconfident" {
+  bias: F32 = each(0.8, 2.0, 273.0)
+  warm = Model { bias }.cases(20_000, 7)
+  expect frost_diagnosis(warm) == Diagnosis { bias: :too_low, confidence: :unclear }
+  cold = Model { bias: -bias }.cases(20_000, 7)
+  expect frost_diagnosis(cold) == Diagnosis { bias: :too_high, confidence: :unclear }
+}
+
+test "an event that's always forecast and always happens isn't blamed" {
+  expect frost_diagnosis(repeated(each(30, 49, 10_000), -5.0, [-4.0, -6.0])) == unclear
+}
+
+test "the thirtieth observed event brings a diagnosis" {
+  false_alarms = repeated(1000, 1.0, [-1.0, -1.0])
+  expect frost_diagnosis(false_alarms + repeated(each(0, 29), -1.0, [-1.0, -1.0])) is none
+  expect frost_diagnosis(false_alarms + repeated(30, -1.0, [-1.0, -1.0]))?.bias == :too_high
+}
+
+test "the policy sets how many events are needed, and the odds that are tolerated" {
+  five = repeated(5, -1.0, [-1.0, -1.0])
+  expect frost_diagnosis(five, Policy { min_events: 6 }) is none
+  expect frost_diagnosis(five, Policy { min_events: 5 }) == unclear
+
+  warm = Model { bias: 0.8 }.cases(20_000, 7)
+  expect frost_diagnosis(warm, Policy { odds_tolerance: 5.0 })
+    == Diagnosis { bias: :unbiased, confidence: :calibrated }
+}
+
+test "events in another group, or in skipped cases, don't help toward a diagnosis" {
+  in_valley = repeated(29, -1.0, [-1.0, -1.0]) + repeated(10, -1.0, [-1.0, F32.nan()])
+  on_coast = repeated(30, -1.0, [-1.0, -1.0]).map(case => Case { ..case, terrain: :coastal })
+  batch = Batch.of(in_valley + on_coast, 2)
+  var verifier = Verifier.new(2, [ensemble.frost])
+  verifier.add_skipping_missing(batch.terrains, batch.observed, batch.members())
+  expect verifier.report(:valley).events[0].diagnosis is none
+  expect verifier.report(:coastal).events[0].diagnosis is not none
 }
