@@ -98,3 +98,22 @@ test "a refusal says what was wrong" {
   expect "{BadBatch.missing_observation(7)}" == "the observation of case 7 is NaN or infinite"
   expect "{BadBatch.missing_forecast(2, 7)}" == "member 2 of case 7 is NaN or infinite"
 }
+
+test "a report prints only what's known" {
+  var verifier = Verifier.new(3, [frost])
+  verifier.add_skipping_missing(
+    [:valley, :coastal],
+    [1.0, nan],
+    [[2.0, 0.0], [3.0, 0.0], [4.0, 0.0]],
+  )
+  expect "{verifier.report(:mountain)}" == "mountain: 0 cases"
+  expect "{verifier.report(:coastal)}" == "coastal: 0 cases, and 1 skipped"
+  expect "{verifier.report(:valley)}" == """
+    valley: 1 case
+      ranks  █___
+        bias 2.00, RMSE 2.00, spread 1.00, spread/error 0.58
+        bias unclear, confidence unclear
+      frost: observed 0 times, Brier score 0.000
+        too few events for a diagnosis
+    """
+}

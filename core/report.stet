@@ -2,6 +2,7 @@
 import ./diagnosis { Diagnosis, Policy }
 import ./events { Event, Outcomes, Scores, scores }
 import ./group { Errors, Group, Terrain }
+import ./printing
 import ./ranks { RankCount }
 
 pub data Report {
@@ -25,6 +26,10 @@ pub data Report {
 
   // These are in the order that the Verifier was given them.
   events: List<EventReport>,
+}
+
+pub Report is Shown {
+  fn text(self) -> Text { printing.text_of(self) }
 }
 
 pub data EventReport {

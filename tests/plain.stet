@@ -81,8 +81,4 @@ pub fn Batch.of(cases: [Case], member_count: Size) -> Batch {
   }
 }
 
-pub fn Batch.members(self) -> List<[F32]> {
-  var rows = List<[F32]>()
-  for row in @values { rows.push(row) }
-  rows
-}
+pub fn Batch.members(self) -> List<[F32]> { @values.map(row => row[..]) }

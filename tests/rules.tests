@@ -46,6 +46,7 @@ fn reports_of(batches: [[Case]], member_count: Size) -> List<Report> {
 fn expect_plain_answers(cases: [Case], member_count: Size) {
   for report in reports_of([cases], member_count) {
     summary = plain.summarize(cases, report.terrain, member_count, events)
+    expect "{report}".starts_with(report.terrain.name)
     expect (report.cases, report.skipped) == (summary.cases, summary.skipped)
     expect report.rank_counts == summary.rank_counts()
     expect report.events.map(event => event.outcomes) == summary.outcomes
