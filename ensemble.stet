@@ -21,6 +21,7 @@ pub type Threshold = events.Threshold
 pub type Outcomes = events.Outcomes
 pub type Scores = events.Scores
 pub type Policy = diagnosis.Policy
+pub type Factor = diagnosis.Factor
 pub type Diagnosis = diagnosis.Diagnosis
 pub type Bias = diagnosis.Bias
 pub type Confidence = diagnosis.Confidence

@@ -10,10 +10,12 @@ import ./ranks { MemberCount, RankCount }
 pub type Bias = too_low | unbiased | too_high | unclear
 
 // An overconfident ensemble's members agree with each other more than they do with the weather.
-pub type Confidence = overconfident | calibrated | underconfident | unclear
+pub type Confidence = overconfident | about_right | underconfident | unclear
 
 // A part is `unclear` if the cases can neither show a fault nor rule one out.
 pub data Diagnosis { bias: Bias, confidence: Confidence }
+
+pub type Factor = F64 where it >= 1.0 and it.is_finite()
 
 // How much evidence a diagnosis needs, and how large a flaw is tolerated.
 pub data Policy {
@@ -25,27 +27,24 @@ pub data Policy {
 
   // How many cases are worth one that's independent. Raise it if stations are close enough, or
   // times near enough, to have the same errors.
-  cases_per_sample: F64 = 1.0,
+  cases_per_sample: Factor = 1.0,
 
   // How far from a half the share of observations in the ensemble's lower half may be.
   bias_tolerance: F64 = 0.05,
 
   // The factor by which the spread may be too small or too large.
-  spread_tolerance: F64 = 1.15,
+  spread_tolerance: Factor = 1.15,
 
-  // The factor by which the odds of an event may be too short or too long.
-  odds_tolerance: F64 = 1.25,
+  // The factor by which an event's overall odds may be off.
+  event_bias_tolerance: Factor = 1.1,
+
+  // The factor by which the odds that most members are wrong about an event may be off.
+  event_confidence_tolerance: Factor = 1.25,
 }
   where min_events >= 1
+    and 0.0 <= bias_tolerance <= 0.5
     and standard_errors > 0.0
     and standard_errors.is_finite()
-    and cases_per_sample >= 1.0
-    and cases_per_sample.is_finite()
-    and 0.0 <= bias_tolerance <= 0.5
-    and spread_tolerance >= 1.0
-    and spread_tolerance.is_finite()
-    and odds_tolerance >= 1.0
-    and odds_tolerance.is_finite()
 
 fn Policy.share(self, hits: F64, misses: F64) -> Interval {
   evidence.share(hits / @cases_per_sample, misses / @cases_per_sample, @standard_errors)
@@ -85,7 +84,7 @@ pub fn of_ranks(all_counts: [RankCount], member_count: MemberCount, policy: Poli
   confidence: Confidence = match spread {
     :under if not is_blurred or tails.are_both(:over) => :overconfident
     :over if not is_blurred or tails.are_both(:under) => :underconfident
-    :within if not is_blurred or bias is :unbiased => :calibrated
+    :within if not is_blurred or bias is :unbiased => :about_right
     else => :unclear
   }
 
@@ -144,17 +143,16 @@ pub fn of_event(outcomes: [Outcomes], policy: Policy) -> Diagnosis? {
 
   // A bias brings more surprises of one kind and fewer of the other, so the two have to agree.
   opposite = outcomes.reversed().map(row => Outcomes { ..row, happened: row.cases - row.happened })
-  confidence: Confidence = match (
-    surprises(outcomes).against(policy),
-    surprises(opposite).against(policy),
-  ) {
+  misses = surprises(outcomes).against(policy.event_confidence_tolerance, policy)
+  false_alarms = surprises(opposite).against(policy.event_confidence_tolerance, policy)
+  confidence: Confidence = match (misses, false_alarms) {
     (:over, :over) => :overconfident
-    (:within, :within) => :calibrated
+    (:within, :within) => :about_right
     (:under, :under) => :underconfident
     else => :unclear
   }
 
-  Diagnosis { bias: bias_from(all.against(policy)), confidence }
+  Diagnosis { bias: bias_from(all.against(policy.event_bias_tolerance, policy)), confidence }
 }
 
 // Takes the observation as one more member, and looks at the cases where a minority of them all had
@@ -181,12 +179,12 @@ fn Trials.add(edit self, hits: Int, misses: Int, chance: F64) {
 }
 
 // Finds whether there were more hits or fewer than were expected.
-fn Trials.against(self, policy: Policy) -> Finding {
+fn Trials.against(self, odds_tolerance: Factor, policy: Policy) -> Finding {
   if @hits + @misses == 0 { return :unclear }
 
   tolerated = Interval {
-    low: @expected_hits / (@expected_hits + @expected_misses * policy.odds_tolerance),
-    high: @expected_hits / (@expected_hits + @expected_misses / policy.odds_tolerance),
+    low: @expected_hits / (@expected_hits + @expected_misses * odds_tolerance),
+    high: @expected_hits / (@expected_hits + @expected_misses / odds_tolerance),
   }
 
   policy.share(F64(@hits), F64(@misses)).against(tolerated)

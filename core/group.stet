@@ -29,8 +29,8 @@ pub data Errors {
   // The square root of the members' mean variance.
   spread: F64,
 
-  // The spread over the RMSE, adjusted so that it's near 1 for a sound ensemble of any size. It's
-  // none if there was no error at all.
+  // The spread over the RMSE, adjusted so that it's near 1 for a sound ensemble of any size. A bias
+  // lowers it too. It's none if there was no error at all.
   spread_to_error: F64?,
 }
 

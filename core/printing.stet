@@ -51,10 +51,11 @@ fn diagnosis_text(diagnosis: Diagnosis, subject: Str = "forecasts") -> Text {
     :unclear => "bias unclear"
   }
 
-  confidence = if diagnosis.confidence is :unclear {
-    "confidence unclear"
-  } else {
-    diagnosis.confidence.name
+  confidence = match diagnosis.confidence {
+    :overconfident => "overconfident"
+    :about_right => "confidence about right"
+    :underconfident => "underconfident"
+    :unclear => "confidence unclear"
   }
 
   "{bias}, {confidence}"

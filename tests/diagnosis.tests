@@ -22,7 +22,7 @@ test "each flaw that's planted is named, and no other" {
   (bias, named_bias) = each((-0.5, Bias.too_low), (0.0, Bias.unbiased), (0.5, Bias.too_high))
   (spread, confidence) = each(
     (0.6, Confidence.overconfident),
-    (1.0, Confidence.calibrated),
+    (1.0, Confidence.about_right),
     (1.6, Confidence.underconfident),
   )
 
@@ -52,7 +52,7 @@ test "a sound ensemble isn't blamed, however few its members or cases" {
   report = report_on(model.cases(each(1, 10, 100, 1000, 10_000), 2))
   for diagnosis in [report.diagnosis] + report.events.filter_map(event => event.diagnosis) {
     expect diagnosis.bias is :unbiased | :unclear
-    expect diagnosis.confidence is :calibrated | :unclear
+    expect diagnosis.confidence is :about_right | :unclear
   }
 }
 
@@ -61,7 +61,7 @@ test "a bias of any size isn't taken for a wrong spread" {
   model = Model { quantity: each(Quantity.all), member_count: each(2, 30), bias }
   diagnosis = report_on(model.cases(20_000, 3)).diagnosis
   expect diagnosis.bias == if bias < 0.0 { Bias.too_low } else { Bias.too_high }
-  expect diagnosis.confidence is :calibrated | :unclear
+  expect diagnosis.confidence is :about_right | :unclear
 }
 
 test "members that all agree are overconfident" {
@@ -85,7 +85,7 @@ test "the policy sets the evidence that's needed, and the flaws that are tolerat
   expect report_on(cases, Policy { cases_per_sample: 500.0 }).diagnosis == unclear
   expect report_on(cases, Policy { standard_errors: 50.0 }).diagnosis == unclear
   expect report_on(cases, Policy { bias_tolerance: 0.3, spread_tolerance: 2.5 }).diagnosis
-    == Diagnosis { bias: :unbiased, confidence: :calibrated }
+    == Diagnosis { bias: :unbiased, confidence: :about_right }
 }
 
 fn frost_diagnosis(cases: [Case], policy: Policy = Policy {}) -> Diagnosis? {
@@ -95,7 +95,7 @@ fn frost_diagnosis(cases: [Case], policy: Policy = Policy {}) -> Diagnosis? {
 test "an event's confidence is named, with few members or many" {
   (spread, confidence) = each(
     (0.5, Confidence.overconfident),
-    (1.0, Confidence.calibrated),
+    (1.0, Confidence.about_right),
     (2.0, Confidence.underconfident),
   )
 
@@ -127,8 +127,10 @@ test "the policy sets how many events are needed, and the odds that are tolerate
   expect frost_diagnosis(five, Policy { min_events: 5 }) == unclear
 
   warm = Model { bias: 0.8 }.cases(20_000, 7)
-  expect frost_diagnosis(warm, Policy { odds_tolerance: 5.0 })
-    == Diagnosis { bias: :unbiased, confidence: :calibrated }
+  expect frost_diagnosis(warm, Policy {
+    event_bias_tolerance: 5.0,
+    event_confidence_tolerance: 5.0,
+  }) == Diagnosis { bias: :unbiased, confidence: :about_right }
 }
 
 test "events in another group, or in skipped cases, don't help toward a diagnosis" {
