@@ -58,8 +58,9 @@ pub fn Group.errors(self) -> Errors? {
   }
 }
 
-const wide = 32
-const narrow = 8
+// The sizes of the blocks. The narrow ones are for what is left at the end of a batch.
+pub const wide = 32
+pub const narrow = 8
 
 // Adds each case to its terrain's group, or counts it as skipped there if it has a missing value.
 // `groups` is in the order of Terrain's cases.

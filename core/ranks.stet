@@ -23,9 +23,23 @@ pub fn RankTally.new(member_count: MemberCount) -> RankTally {
 pub inline fn RankTally.add(edit self, below: u32, tied: u32) {
   require Int(below) + Int(tied) <= @member_count
 
+  // The case is counted once, and nowhere else.
+  claim @cases_at(below, tied) == (old self).cases_at(below, tied) + 1
+  claim every other_below: u32 {
+    every other_tied: u32 {
+      (other_below == below and other_tied == tied)
+        or @cases_at(other_below, other_tied) == (old self).cases_at(other_below, other_tied)
+    }
+  }
+
   edit row = @rows[tied]
   if below >= row.size { row.grow_to(Int(below) + 1, 0) }
   row[below] += 1
+}
+
+pub spec fn RankTally.cases_at(self, below: Int, tied: Int) -> Int {
+  row = @rows.get(tied) else return 0
+  row.get(below) else 0
 }
 
 // Returns the counts that aren't zero, ordered by `tied` and then by `below`.

@@ -1,0 +1,50 @@
+// Laws about more than one call. This file is only here for its proofs, and users can't import it.
+import ./core/block
+import ./core/events { Event, votes }
+import ./core/group { narrow, wide }
+
+// Reordering the members changes no case's rank, ties or votes, in a block of any size that's used.
+pub fn order_is_ignored(a: [[F32]], b: [[F32]], observed: [F32], event: Event, at: Size) -> Bool {
+  claim if is_permutation(a, b) { result }
+
+  counts_agree<wide>(a, b, observed, event, at)
+    and counts_agree<narrow>(a, b, observed, event, at)
+    and counts_agree<1>(a, b, observed, event, at)
+}
+
+fn counts_agree<n>(a: [[F32]], b: [[F32]], observed: [F32], event: Event, at: Size) -> Bool {
+  require every member in a { at + n <= member.size }
+  require every member in b { at + n <= member.size }
+
+  claim if is_permutation(a, b) { result }
+
+  first = block.ranks<n>(a, observed, at)
+  second = block.ranks<n>(b, observed, at)
+  first_votes = votes<n>(event, a, at)
+  second_votes = votes<n>(event, b, at)
+  for k in 0..n {
+    seen = observed[at + k]
+    proof same_count(a, b, at + k, value => value < seen)
+    proof same_count(a, b, at + k, value => value == seen)
+    proof same_count(a, b, at + k, value => event.happens(value))
+    if first.below[k] != second.below[k] or first.tied[k] != second.tied[k] { return false }
+    if first_votes[k] != second_votes[k] { return false }
+  }
+
+  true
+}
+
+proof fn same_count(a: [[F32]], b: [[F32]], case: Int, passes: fn(F32) -> Bool) {
+  require every member in a { 0 <= case < member.size }
+  require every member in b { 0 <= case < member.size }
+
+  claim if is_permutation(a, b) {
+    a.count(member => passes(member[case])) == b.count(member => passes(member[case]))
+  }
+
+  permutation_sum(a, b, member => if 0 <= case < member.size and passes(member[case]) {
+    1
+  } else {
+    0
+  })
+}
