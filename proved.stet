@@ -24,6 +24,8 @@ fn counts_agree<n>(a: [[F32]], b: [[F32]], observed: [F32], event: Event, at: Si
   second_votes = votes<n>(event, b, at)
   for k in 0..n {
     seen = observed[at + k]
+
+    // Each of the three is a count of the members that pass some test.
     proof same_count(a, b, at + k, value => value < seen)
     proof same_count(a, b, at + k, value => value == seen)
     proof same_count(a, b, at + k, value => event.happens(value))
@@ -41,10 +43,4 @@ proof fn same_count(a: [[F32]], b: [[F32]], case: Int, passes: fn(F32) -> Bool) 
   claim if is_permutation(a, b) {
     a.count(member => passes(member[case])) == b.count(member => passes(member[case]))
   }
-
-  permutation_sum(a, b, member => if 0 <= case < member.size and passes(member[case]) {
-    1
-  } else {
-    0
-  })
 }
