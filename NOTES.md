@@ -16,7 +16,8 @@ SPEC.md leaves these open. Each has the answer that the package uses.
 4. A station group with too few observed events gets no diagnosis for that event.
 5. Each case is counted once, in its own station group, and a batch that's refused changes nothing.
 6. A missing value never gets into a score, and is never dropped unless I ask for that.
-7. A sound ensemble isn't blamed, and a biased one isn't called overconfident for its bias.
+7. A sound ensemble is blamed only by rare chance, and a biased one isn't called overconfident for
+   its bias.
 
 ## Other rules
 - A case in which every member equals the observation is in the histogram, but isn't evidence for a

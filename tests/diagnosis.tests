@@ -56,6 +56,20 @@ test "a sound ensemble isn't blamed, however few its members or cases" {
   }
 }
 
+test "chance blames a sound ensemble in under 1% of diagnoses" {
+  model = Model { quantity: each(Quantity.all), member_count: each(2, 10) }
+  diagnoses = List.filled_by(500, seed => report_on(model.cases(200, seed))).flat_map(report => {
+    [report.diagnosis] + report.events.filter_map(event => event.diagnosis)
+  })
+
+  blamed = diagnoses.count(diagnosis => {
+    diagnosis.bias is :too_low | :too_high
+      or diagnosis.confidence is :overconfident | :underconfident
+  })
+
+  expect diagnoses.size >= 1000 and 100 * blamed < diagnoses.size
+}
+
 test "a bias of any size isn't taken for a wrong spread" {
   bias: F32 = each(-273.0, -3.0, -1.5, -0.8, 0.8, 1.5, 3.0, 273.0)
   model = Model { quantity: each(Quantity.all), member_count: each(2, 30), bias }
@@ -141,4 +155,13 @@ test "events in another group, or in skipped cases, don't help toward a diagnosi
   verifier.add_skipping_missing(batch.terrains, batch.observed, batch.members())
   expect verifier.report(:valley).events[0].diagnosis is none
   expect verifier.report(:coastal).events[0].diagnosis is not none
+}
+
+test "under any policy, forecasts that are always too warm are never called too cold" (
+  policy: Policy,
+  count: u8,
+) {
+  report = report_on(repeated(Int(count) + 1, -1.0, [1.0, 2.0]), policy)
+  expect report.diagnosis.bias != :too_low and report.diagnosis.confidence == :unclear
+  expect report.events[0].diagnosis?.bias != Bias.too_high
 }
