@@ -1,3 +1,109 @@
 # ensemble
 
 A Stet package that checks whether an ensemble of weather forecasts is as uncertain as it should be.
+Give it forecasts and station observations. For coastal, valley and mountain stations separately, it
+returns a rank histogram, spread and error, Brier scores for events such as frost, and a diagnosis of
+bias and overconfidence.
+
+## Using it
+Add it to your project with `stet add PATH_TO_THIS_FOLDER weather/ensemble`.
+
+```stet
+import weather/ensemble { Verifier }
+
+fn main() {
+  var verifier = Verifier.new(3, [ensemble.frost])
+  verifier.add(
+    [:coastal, :valley, :valley],  // The terrain of each case's station.
+    [4.0, -3.0, 0.5],  // What was observed.
+    [
+      [3.5, -1.0, 0.5],  // The first member's forecast for each case.
+      [4.2, 0.5, 1.0],
+      [5.0, -2.0, 2.0],
+    ],
+  )
+
+  report = verifier.report(:valley)
+  Console.print("{report.histogram}")  // [1.5, 0.5, 0, 0]
+  Console.print("{report}")
+}
+```
+
+A *case* is one observation, with each member's forecast of it. Make a verifier for each quantity and
+lead time, and add as many batches as you like. It keeps tallies, and not the cases. If a model gives
+you one flat list, a member at a time, pass `values.chunks(case_count).list()`, which copies no values.
+
+| Call | What it does |
+|-|-|
+| `Verifier.new(member_count, events)` | Needs at least 2 members. An event is like `Event { name: "wet", when: :at_or_above, threshold: 0.1 }`, and `ensemble.frost` is below 0 °C. |
+| `add(terrains, observed, members)` | Adds a batch, or fails with `BadBatch` if its sizes disagree or a value is NaN or infinite. |
+| `add_skipping_missing(…)` | Leaves out each case that has such a value, and counts it as `skipped`. Turn fill values such as -999 into NaN first. |
+| `report(terrain, policy)` | Returns a `Report`, which you can print. core/report.stet describes its fields. The policy is optional. |
+
+**Ties.** An observation that equals t members gives 1/(t + 1) to each of the t + 1 ranks that it could
+have. `rank_counts` has the whole numbers behind the histogram. Only equal values tie, so round a
+model's rain to the gauge's resolution, or its traces of drizzle will look like a wet bias.
+
+demo/main.stet verifies a year of made-up forecasts. Run it with
+`stet build demo/main.stet -o tmp/demo && tmp/demo`. This is part of what it prints:
+
+```text
+valley: 36,153 cases, and 347 skipped
+  ranks  █▇▆▅▅▅▄▄▄▄▃▃▃▃▃▃▃▃▃▂▂▂▂▂▂▂▂▂▂▁▁
+    bias 0.88, RMSE 1.76, spread 1.50, spread/error 0.87
+    forecasts too high, confidence about right
+  frost: observed 14,702 times, Brier score 0.048, skill 0.80
+    probabilities too low, confidence unclear
+  severe cold: observed 23 times, Brier score 0.000, skill 0.23
+    too few events for a diagnosis
+mountain: 36,108 cases, and 392 skipped
+  ranks  █▃▂▂▂▂▂▁▁▁▁▁▁▁▁▁▁▁▁▁▁▁▁▁▂▂▂▂▂▃█
+    bias 0.01, RMSE 1.50, spread 0.75, spread/error 0.51
+    unbiased, overconfident
+  frost: observed 23,106 times, Brier score 0.045, skill 0.81
+    unbiased, overconfident
+  severe cold: observed 820 times, Brier score 0.011, skill 0.51
+    probabilities too low, overconfident
+```
+
+## Diagnoses
+The ranks and each event get a `bias` (`too_low`, `unbiased` or `too_high`) and a `confidence`
+(`overconfident`, `about_right` or `underconfident`). Either is `unclear` if the cases can neither show
+a fault nor rule one out, and ruling one out takes thousands of them. The ranks' bias comes from the
+histogram's halves, and their confidence from its outer quarters. A strong bias, or any bias in rain,
+often leaves the confidence unclear.
+
+| `Policy` field | Default | Meaning |
+|-|-|-|
+| `min_events` | 30 | An event that a group observed fewer times gets scores, but no diagnosis. |
+| `standard_errors` | 2.5 | How far past a tolerance, or inside it, the evidence has to be. |
+| `cases_per_sample` | 1 | How many cases are worth one independent case. **Raise it if nearby stations or times share their errors,** or verdicts will come too soon. |
+| `bias_tolerance` | 0.05 | 45% to 55% of the observations may be in the ensemble's lower half. |
+| `spread_tolerance` | 1.15 | The factor by which the spread may be off. |
+| `event_bias_tolerance` | 1.1 | The factor by which an event's overall odds may be off. |
+| `event_confidence_tolerance` | 1.25 | The same, for the odds that most members are wrong about it. |
+
+## Speed
+With 30 members and two events, a case takes 20 to 40 ns on one core of a Xeon with AVX-512, and about
+300 ns in the plain version. `add` takes about half as long again as `add_skipping_missing`, since it
+first looks for missing values. To measure yours, run
+`stet build bench/main.stet -o tmp/bench && tmp/bench 1000000 30`.
+
+## What's proved
+These hold for every call that returns.
+- For each case, the vector code finds exactly how many members are below the observation, equal it,
+  and forecast each event. Reordering the members changes none of those numbers.
+- Adding a rank to a tally raises its count by one, and changes no other.
+- A batch is accepted exactly when its sizes agree and, for `add`, all its values are finite. One
+  that's refused changes nothing.
+- An event has a diagnosis exactly when its report counts at least `min_events` observed events.
+
+## What's only tested
+- Taking each case to its group's tallies, observed events included, and skipping missing values. Whole
+  reports are compared with the plain version in tests/plain.stet, and under reordering of members and
+  of cases. test/vectors.sh compares the counts with the real vector instructions.
+- The histogram's sharing of ties, spread, error and Brier scores. Spread and error are sums of
+  floats, so their last digits can depend on the order of members or cases. No diagnosis uses them.
+- Which diagnosis is given. That's tested on simulated temperature and rain with known flaws, and
+  hasn't been tried on real forecasts. In those tests, chance blames a sound ensemble in under 1% of
+  diagnoses.
