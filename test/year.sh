@@ -1,0 +1,10 @@
+#!/bin/sh
+# Runs a whole year, and compares every report, to its last digit, with what the package gave before
+# it was tuned.
+set -e
+mkdir -p tmp
+stet build bench/year.stet -o tmp/year-wide
+stet build bench/year.stet --no-avx512 -o tmp/year-narrow
+for year in tmp/year-wide tmp/year-narrow; do
+  test "$("$year" 1 61)" = "digest 14728613908097134507"
+done
