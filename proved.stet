@@ -1,36 +1,35 @@
 // Laws about more than one call. This file is only here for its proofs, and users can't import it.
 import ./core/block
-import ./core/events { Event, votes }
 import ./core/group { narrow, wide }
 
 // Reordering the members changes no case's rank, ties or votes, in a block of any size that's used.
-pub fn order_is_ignored(a: [[F32]], b: [[F32]], observed: [F32], event: Event, at: Size) -> Bool {
+pub fn order_is_ignored(a: [[F32]], b: [[F32]], observed: [F32], limit: F32, at: Size) -> Bool {
   claim if is_permutation(a, b) { result }
 
-  counts_agree<wide>(a, b, observed, event, at)
-    and counts_agree<narrow>(a, b, observed, event, at)
-    and counts_agree<1>(a, b, observed, event, at)
+  counts_agree<wide>(a, b, observed, limit, at)
+    and counts_agree<narrow>(a, b, observed, limit, at)
+    and counts_agree<1>(a, b, observed, limit, at)
 }
 
-fn counts_agree<n>(a: [[F32]], b: [[F32]], observed: [F32], event: Event, at: Size) -> Bool {
+fn counts_agree<n>(a: [[F32]], b: [[F32]], observed: [F32], limit: F32, at: Size) -> Bool {
   require every member in a { at + n <= member.size }
   require every member in b { at + n <= member.size }
 
   claim if is_permutation(a, b) { result }
 
-  first = block.ranks<n>(a, observed, at)
-  second = block.ranks<n>(b, observed, at)
-  first_votes = votes<n>(event, a, at)
-  second_votes = votes<n>(event, b, at)
+  first = block.measure<n, 1>(a, observed, [limit], at, at)
+  second = block.measure<n, 1>(b, observed, [limit], at, at)
+  first_under = block.count_under<n>(a, limit, at)
+  second_under = block.count_under<n>(b, limit, at)
   for k in 0..n {
     seen = observed[at + k]
 
     // Each of the three is a count of the members that pass some test.
     proof same_count(a, b, at + k, value => value < seen)
     proof same_count(a, b, at + k, value => value == seen)
-    proof same_count(a, b, at + k, value => event.happens(value))
+    proof same_count(a, b, at + k, value => value < limit)
     if first.below[k] != second.below[k] or first.tied[k] != second.tied[k] { return false }
-    if first_votes[k] != second_votes[k] { return false }
+    if first.under[0][k] != second.under[0][k] or first_under[k] != second_under[k] { return false }
   }
 
   true

@@ -1,6 +1,5 @@
 // Events such as frost, and the scores of the probabilities that an ensemble gives them. The
 // probability of an event is the share of the members that forecast it.
-import ./block
 
 pub type Comparison = below | at_or_below | above | at_or_above
 pub type Threshold = F32 where it.is_finite()
@@ -8,30 +7,18 @@ pub type Threshold = F32 where it.is_finite()
 // The event happens when a value is `when` the threshold, as in "below 0".
 pub data Event { name: Text, when: Comparison, threshold: Threshold }
 
-pub inline fn Event.happens(self, value: F32) -> Bool {
+// Returns the number that divides the values for which the event happens from the rest, so that the
+// vector code needs only one kind of comparison.
+pub fn Event.limit(self) -> F32 {
+  threshold: F32 = @threshold
   match @when {
-    :below => value < @threshold
-    :at_or_below => value <= @threshold
-    :above => value > @threshold
-    :at_or_above => value >= @threshold
+    :below | :at_or_above => threshold
+    :at_or_below | :above => threshold.nextafter(F32.infinity())
   }
 }
 
-// Counts the members that forecast the event, for each case of a block. The comparison is chosen
-// here, outside the vector loop.
-pub inline fn votes<n>(event: Event, members: [[F32]], at: Size) -> [u32; n] {
-  claim every k in 0..n {
-    result[k] == members.count(member => event.happens(member[at + k]))
-  }
-
-  threshold: F32 = event.threshold
-  match event.when {
-    :below => block.count<n>(members, at, value => value < threshold)
-    :at_or_below => block.count<n>(members, at, value => value <= threshold)
-    :above => block.count<n>(members, at, value => value > threshold)
-    :at_or_above => block.count<n>(members, at, value => value >= threshold)
-  }
-}
+// Whether it's the values under the limit for which the event happens, or all the others.
+pub fn Event.happens_under_limit(self) -> Bool { @when is :below | :at_or_below }
 
 // The cases in which some number of members forecast an event, and how many of them it happened in.
 // A list of these is indexed by that number, from 0 to all the members.

@@ -2,9 +2,14 @@ fn outcomes_of(rows: [(Int, Int)]) -> List<Outcomes> {
   rows.map(((cases, happened)) => Outcomes { cases, happened })
 }
 
-fn votes_at_zero(when: Comparison) -> [u32; 3] {
+fn happens(event: Event, value: F32) -> Bool {
+  (value < event.limit()) == event.happens_under_limit()
+}
+
+fn votes_at_zero(when: Comparison) -> List<Int> {
   event = Event { name: "test", when, threshold: 0.0 }
-  votes<3>(event, [[-1e-45, 0.0, 1e-45], [-1.0, -0.0, 1.0]], 0)
+  cases: [[F32; 2]] = [[-1e-45, -1.0], [0.0, -0.0], [1e-45, 1.0]]
+  cases.map(members => members.count(value => happens(event, value)))
 }
 
 test "a value on the threshold counts only where the comparison says so" {
@@ -12,6 +17,18 @@ test "a value on the threshold counts only where the comparison says so" {
   expect votes_at_zero(:at_or_below) == [2, 2, 0]
   expect votes_at_zero(:above) == [0, 0, 2]
   expect votes_at_zero(:at_or_above) == [0, 2, 2]
+}
+
+test "the limit divides the values as the comparison does, even beside an extreme threshold" {
+  threshold: F32 = each(0.0, -0.0, 1e-45, -1e-45, 0.1, -15.0, F32.max_value(), F32.min_value())
+  value = threshold.nextafter(each(F32.min_value(), threshold, F32.max_value()))
+  when = each(Comparison.all)
+  expect happens(Event { name: "test", when, threshold }, value) == match when {
+    :below => value < threshold
+    :at_or_below => value <= threshold
+    :above => value > threshold
+    :at_or_above => value >= threshold
+  }
 }
 
 test "scores, worked by hand" {

@@ -1,6 +1,6 @@
 // All that's known about one group of stations, and the loop that adds a batch to it.
 import ./block
-import ./events { Event, Outcomes, votes }
+import ./events { Event, Outcomes }
 import ./ranks { MemberCount, RankTally }
 
 pub type Terrain = coastal | valley | mountain
@@ -59,68 +59,108 @@ pub fn Group.errors(self) -> Errors? {
 }
 
 // The sizes of the blocks. The narrow ones are for what is left at the end of a batch.
-pub const wide = 32
-pub const narrow = 8
+pub const wide = 16
+pub const narrow = 4
+
+// How many cases ahead of a block to fetch.
+const fetch_distance = 48
 
 // Adds each case to its terrain's group, or counts it as skipped there if it has a missing value.
 // `groups` is in the order of Terrain's cases.
-pub simd fn add_cases(
+pub fn add_cases(
   edit groups: [Group],
   events: [Event],
+  terrains: [Terrain],
+  observed: [F32],
+  members: [[F32]],
+) {
+  limits = events.map(event => event.limit())
+  match events.size {
+    0 => add_blocks<0>(edit groups, events, limits, terrains, observed, members)
+    1 => add_blocks<1>(edit groups, events, limits, terrains, observed, members)
+    2 => add_blocks<2>(edit groups, events, limits, terrains, observed, members)
+    3 => add_blocks<3>(edit groups, events, limits, terrains, observed, members)
+    4 => add_blocks<4>(edit groups, events, limits, terrains, observed, members)
+    5 => add_blocks<5>(edit groups, events, limits, terrains, observed, members)
+    else => add_blocks<6>(edit groups, events, limits, terrains, observed, members)
+  }
+
+  add_rest(edit groups, events, limits, terrains, observed, members)
+}
+
+// The first e events are counted in the same pass as the ranks, and any others in a pass each.
+simd fn add_blocks<e>(
+  edit groups: [Group],
+  events: [Event],
+  limits: [F32],
   terrains: [Terrain],
   observed: [F32],
   members: [[F32]],
 ) {
   var at: Size = 0
   while at + wide <= observed.size {
-    add_block<wide>(edit groups, events, terrains, observed, members, at)
+    add_block<wide, e>(edit groups, events, limits, terrains, observed, members, at)
     at += wide
   }
+}
 
+simd fn add_rest(
+  edit groups: [Group],
+  events: [Event],
+  limits: [F32],
+  terrains: [Terrain],
+  observed: [F32],
+  members: [[F32]],
+) {
+  var at: Size = observed.size - observed.size % wide
   while at + narrow <= observed.size {
-    add_block<narrow>(edit groups, events, terrains, observed, members, at)
+    add_block<narrow, 0>(edit groups, events, limits, terrains, observed, members, at)
     at += narrow
   }
 
   for last in at..observed.size {
-    add_block<1>(edit groups, events, terrains, observed, members, last)
+    add_block<1, 0>(edit groups, events, limits, terrains, observed, members, last)
   }
 }
 
 // The sums are added in the order of the cases, so they don't depend on where batches were cut.
-inline fn add_block<n>(
+inline fn add_block<n, e>(
   edit groups: [Group],
   events: [Event],
+  limits: [F32],
   terrains: [Terrain],
   observed: [F32],
   members: [[F32]],
   at: Size,
 ) {
-  ranks = block.ranks<n>(members, observed, at)
-  moments = block.moments<n>(members, observed, at)
+  var first_limits = [F32(0); e]
+  first_limits.copy_from(limits[..e])
+  measures = block.measure<n, e>(members, observed, first_limits, at, at + fetch_distance)
   for k, terrain in terrains[at..at + n] {
     edit group = groups[Int(terrain)]
-    error = moments.error[k]
+    error = measures.error[k]
     if not error.is_finite() {
       group.skipped += 1
       continue
     }
 
     group.cases += 1
-    group.ranks.add(ranks.below[k], ranks.tied[k])
+    group.ranks.add(measures.below[k], measures.tied[k])
     group.error_sum += error
     group.squared_error_sum += error * error
-    group.variance_sum += moments.variance[k]
+    group.variance_sum += measures.variance[k]
   }
 
-  for index, event in events {
-    voters = votes<n>(event, members, at)
+  for index, limit in limits {
+    under = if index < e { measures.under[index] } else { block.count_under<n>(members, limit, at) }
+    happens_under = events[index].happens_under_limit()
     for k, terrain in terrains[at..at + n] {
-      if not moments.error[k].is_finite() { continue }
+      if not measures.error[k].is_finite() { continue }
 
-      edit row = groups[Int(terrain)].outcomes[index][voters[k]]
+      voters = if happens_under { Int(under[k]) } else { members.size - under[k] }
+      edit row = groups[Int(terrain)].outcomes[index][voters]
       row.cases += 1
-      row.happened += Int(event.happens(observed[at + k]))
+      row.happened += Int((observed[at + k] < limit) == happens_under)
     }
   }
 }

@@ -2,12 +2,12 @@ import ensemble { Comparison, Event, Report, Terrain, Verifier }
 import random
 import ./plain { Batch, Case }
 
-const events: List<Event> =
+const events_at_zero: List<Event> =
   Comparison.all.map(when => Event { name: when.name, when, threshold: 0.0 })
 
 type Weather = temperature | rain | gaps | extremes
 
-// These reach past two wide blocks and three narrow ones.
+// These reach past several wide blocks.
 type CaseCount = Int where 0 <= it <= 100
 type FewMembers = Int where 2 <= it <= 52
 
@@ -33,7 +33,11 @@ fn cases_of(weather: Weather, count: Size, member_count: Size, seed: u32) -> Lis
   })
 }
 
-fn reports_of(batches: [[Case]], member_count: Size) -> List<Report> {
+fn reports_of(
+  batches: [[Case]],
+  member_count: Size,
+  events: [Event] = events_at_zero,
+) -> List<Report> {
   var verifier = Verifier.new(member_count, events)
   for cases in batches {
     batch = Batch.of(cases, member_count)
@@ -43,8 +47,8 @@ fn reports_of(batches: [[Case]], member_count: Size) -> List<Report> {
   Terrain.all.map(terrain => verifier.report(terrain))
 }
 
-fn expect_plain_answers(cases: [Case], member_count: Size) {
-  for report in reports_of([cases], member_count) {
+fn expect_plain_answers(cases: [Case], member_count: Size, events: [Event] = events_at_zero) {
+  for report in reports_of([cases], member_count, events) {
     summary = plain.summarize(cases, report.terrain, member_count, events)
     expect "{report}".starts_with(report.terrain.name)
     expect (report.cases, report.skipped) == (summary.cases, summary.skipped)
@@ -80,6 +84,14 @@ test "the answers are the plain version's" (
 
 test "a batch of any size has each of its cases counted once" {
   expect_plain_answers(cases_of(:rain, each(0..=73), 3, 1), 3)
+}
+
+test "there may be any number of events" {
+  events = List.filled_by(each(0..=12), index => {
+    Event { name: "{index}", when: Comparison.all[index % 4], threshold: F32(index / 2) }
+  })
+
+  expect_plain_answers(cases_of(:rain, each(3, 7, 53), 9, 1), 9, events)
 }
 
 test "an ensemble may have more members than 16 bits can count" {
