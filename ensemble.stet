@@ -10,8 +10,9 @@ import ./core/events
 import ./core/group
 import ./core/ranks
 import ./core/report
+import ./core/terrain
 
-pub type Terrain = group.Terrain
+pub type Terrain = terrain.Terrain
 pub type MemberCount = ranks.MemberCount
 pub type RankCount = ranks.RankCount
 pub type Errors = group.Errors
@@ -56,12 +57,11 @@ BadBatch is Shown {
 pub type Verifier {
   pub readonly member_count: MemberCount,
   events: List<Event>,
-  groups: List<group.Group>,
+  groups: group.Groups,
 }
 
 pub fn Verifier.new(member_count: MemberCount, events: [Event] = []) -> Verifier {
-  groups = Terrain.all.map(_ => group.Group.new(member_count, events.size))
-  Verifier { member_count, events, groups }
+  Verifier { member_count, events, groups: group.Groups.new(member_count, events) }
 }
 
 // Adds a batch. Case i is `observed[i]`, at a station in `terrains[i]`, and member m forecast
@@ -77,7 +77,7 @@ pub fn Verifier.add(edit self, terrains: [Terrain], observed: [F32], members: [[
     if first_missing(values) is some(case) { fail :missing_forecast(member, case) }
   }
 
-  group.add_cases(edit @groups, @events, terrains, observed, members)
+  group.add_cases(edit @groups, terrains, observed, members)
 }
 
 // Like `add`, but leaves out each case whose observation or any of whose members is NaN or
@@ -92,7 +92,7 @@ pub fn Verifier.add_skipping_missing(
   claim if fails { identical(self, old self) }
 
   @check_sizes(terrains, observed, members)
-  group.add_cases(edit @groups, @events, terrains, observed, members)
+  group.add_cases(edit @groups, terrains, observed, members)
 }
 
 // Reports on the cases that have been added so far for one group of stations.
@@ -103,7 +103,7 @@ pub fn Verifier.report(self, terrain: Terrain, policy: Policy = Policy {}) -> Re
       and (event.diagnosis is none) == (event.happened < policy.min_events)
   }
 
-  report.of(terrain, @groups[Int(terrain)], @events, policy)
+  report.of(terrain, @groups, @events, policy)
 }
 
 fn Verifier.check_sizes(self, terrains: [Terrain], observed: [F32], members: [[F32]])

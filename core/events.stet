@@ -1,5 +1,8 @@
 // Events such as frost, and the scores of the probabilities that an ensemble gives them. The
 // probability of an event is the share of the members that forecast it.
+import ./counts { Counts }
+import ./ranks { MemberCount }
+import ./terrain { Terrain, terrain_count }
 
 pub type Comparison = below | at_or_below | above | at_or_above
 pub type Threshold = F32 where it.is_finite()
@@ -23,6 +26,49 @@ pub fn Event.happens_under_limit(self) -> Bool { @when is :below | :at_or_below 
 // The cases in which some number of members forecast an event, and how many of them it happened in.
 // A list of these is indexed by that number, from 0 to all the members.
 pub data Outcomes { cases: Int = 0, happened: Int = 0 }
+
+// Counts cases by how many members were under each event's limit, and whether the observation was.
+pub type EventTally {
+  member_count: MemberCount,
+  pub readonly limits: List<F32>,
+
+  // Indexed by the event, the terrain, the members under the limit, and then the observation.
+  table: Counts,
+}
+
+pub fn EventTally.new(member_count: MemberCount, events: [Event]) -> EventTally {
+  EventTally {
+    member_count,
+    limits: events.map(event => event.limit()),
+    table: Counts.new(events.size * terrain_count * 2 * (member_count + 1)),
+  }
+}
+
+pub inline fn EventTally.add(edit self, index: Int, terrain: Terrain, under: u32, observed: F32) {
+  require under <= @member_count
+
+  @table.increment(@line_start(index, terrain) + 2 * Int(under) + Int(observed < @limits[index]))
+}
+
+fn EventTally.line_size(self) -> Size { 2 * (@member_count + 1) }
+
+fn EventTally.line_start(self, index: Int, terrain: Terrain) -> Int {
+  (index * terrain_count + Int(terrain)) * @line_size()
+}
+
+// `event` is the one that was at `index` when the tally was made.
+pub fn EventTally.outcomes(self, index: Int, event: Event, terrain: Terrain) -> List<Outcomes> {
+  line = @table.range(@line_start(index, terrain), @line_size())
+  happens_under = event.happens_under_limit()
+  List.filled_by(@member_count + 1, voters => {
+    under = if happens_under { voters } else { @member_count - voters }
+    (seen_over, seen_under) = (line[2 * under], line[2 * under + 1])
+    Outcomes {
+      cases: seen_over + seen_under,
+      happened: if happens_under { seen_under } else { seen_over },
+    }
+  })
+}
 
 pub data Scores {
   // How often the event happened, and its mean probability.

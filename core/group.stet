@@ -1,21 +1,17 @@
-// All that's known about one group of stations, and the loop that adds a batch to it.
+// All that's known about the groups of stations, and the loop that adds a batch to them.
 import ./block
-import ./events { Event, Outcomes }
+import ./events { Event, EventTally }
 import ./ranks { MemberCount, RankTally }
+import ./terrain { Terrain, terrain_count }
 
-pub type Terrain = coastal | valley | mountain
-
-pub data Group {
+// The arrays are in the order of Terrain's cases.
+pub data Groups {
   ranks: RankTally,
-
-  // Indexed by the event, and then by the number of members that forecast it.
-  outcomes: List<List<Outcomes>>,
-
-  cases: Int = 0,
-  skipped: Int = 0,
-  error_sum: F64 = 0.0,
-  squared_error_sum: F64 = 0.0,
-  variance_sum: F64 = 0.0,
+  events: EventTally,
+  skipped: [Int; terrain_count] = [0; terrain_count],
+  error_sums: [F64; terrain_count] = [0.0; terrain_count],
+  squared_error_sums: [F64; terrain_count] = [0.0; terrain_count],
+  variance_sums: [F64; terrain_count] = [0.0; terrain_count],
 }
 
 // These are in the unit of the values, apart from the ratio.
@@ -34,24 +30,22 @@ pub data Errors {
   spread_to_error: F64?,
 }
 
-pub fn Group.new(member_count: MemberCount, event_count: Size) -> Group {
-  Group {
-    ranks: RankTally.new(member_count),
-    outcomes: List.filled(event_count, List.filled(member_count + 1, Outcomes {})),
-  }
+pub fn Groups.new(member_count: MemberCount, events: [Event]) -> Groups {
+  Groups { ranks: RankTally.new(member_count), events: EventTally.new(member_count, events) }
 }
 
-pub fn Group.errors(self) -> Errors? {
-  if @cases == 0 { return none }
+// `case_count` is the number of cases that the terrain's ranks hold.
+pub fn Groups.errors(self, terrain: Terrain, case_count: Int) -> Errors? {
+  if case_count == 0 { return none }
 
-  cases = F64(@cases)
-  rmse = (@squared_error_sum / cases).sqrt()
-  spread = (@variance_sum / cases).sqrt()
+  cases = F64(case_count)
+  rmse = (@squared_error_sums[Int(terrain)] / cases).sqrt()
+  spread = (@variance_sums[Int(terrain)] / cases).sqrt()
 
   // The mean of a few members has some error of its own, even if they're drawn perfectly.
   small_ensemble = (1.0 + 1.0 / F64(@ranks.member_count)).sqrt()
   Errors {
-    bias: @error_sum / cases,
+    bias: @error_sums[Int(terrain)] / cases,
     rmse,
     spread,
     spread_to_error: if rmse > 0.0 { small_ensemble * spread / rmse } else { none },
@@ -66,101 +60,72 @@ pub const narrow = 4
 const fetch_distance = 48
 
 // Adds each case to its terrain's group, or counts it as skipped there if it has a missing value.
-// `groups` is in the order of Terrain's cases.
-pub fn add_cases(
-  edit groups: [Group],
-  events: [Event],
-  terrains: [Terrain],
-  observed: [F32],
-  members: [[F32]],
-) {
-  limits = events.map(event => event.limit())
-  match events.size {
-    0 => add_blocks<0>(edit groups, events, limits, terrains, observed, members)
-    1 => add_blocks<1>(edit groups, events, limits, terrains, observed, members)
-    2 => add_blocks<2>(edit groups, events, limits, terrains, observed, members)
-    3 => add_blocks<3>(edit groups, events, limits, terrains, observed, members)
-    4 => add_blocks<4>(edit groups, events, limits, terrains, observed, members)
-    5 => add_blocks<5>(edit groups, events, limits, terrains, observed, members)
-    else => add_blocks<6>(edit groups, events, limits, terrains, observed, members)
+pub fn add_cases(edit groups: Groups, terrains: [Terrain], observed: [F32], members: [[F32]]) {
+  match groups.events.limits.size {
+    0 => add_blocks<0>(edit groups, terrains, observed, members)
+    1 => add_blocks<1>(edit groups, terrains, observed, members)
+    2 => add_blocks<2>(edit groups, terrains, observed, members)
+    3 => add_blocks<3>(edit groups, terrains, observed, members)
+    4 => add_blocks<4>(edit groups, terrains, observed, members)
+    5 => add_blocks<5>(edit groups, terrains, observed, members)
+    else => add_blocks<6>(edit groups, terrains, observed, members)
   }
 
-  add_rest(edit groups, events, limits, terrains, observed, members)
+  add_rest(edit groups, terrains, observed, members)
 }
 
 // The first e events are counted in the same pass as the ranks, and any others in a pass each.
-simd fn add_blocks<e>(
-  edit groups: [Group],
-  events: [Event],
-  limits: [F32],
-  terrains: [Terrain],
-  observed: [F32],
-  members: [[F32]],
-) {
+simd fn add_blocks<e>(edit groups: Groups, terrains: [Terrain], observed: [F32], members: [[F32]]) {
   var at: Size = 0
   while at + wide <= observed.size {
-    add_block<wide, e>(edit groups, events, limits, terrains, observed, members, at)
+    add_block<wide, e>(edit groups, terrains, observed, members, at)
     at += wide
   }
 }
 
-simd fn add_rest(
-  edit groups: [Group],
-  events: [Event],
-  limits: [F32],
-  terrains: [Terrain],
-  observed: [F32],
-  members: [[F32]],
-) {
+simd fn add_rest(edit groups: Groups, terrains: [Terrain], observed: [F32], members: [[F32]]) {
   var at: Size = observed.size - observed.size % wide
   while at + narrow <= observed.size {
-    add_block<narrow, 0>(edit groups, events, limits, terrains, observed, members, at)
+    add_block<narrow, 0>(edit groups, terrains, observed, members, at)
     at += narrow
   }
 
   for last in at..observed.size {
-    add_block<1, 0>(edit groups, events, limits, terrains, observed, members, last)
+    add_block<1, 0>(edit groups, terrains, observed, members, last)
   }
 }
 
 // The sums are added in the order of the cases, so they don't depend on where batches were cut.
 inline fn add_block<n, e>(
-  edit groups: [Group],
-  events: [Event],
-  limits: [F32],
+  edit groups: Groups,
   terrains: [Terrain],
   observed: [F32],
   members: [[F32]],
   at: Size,
 ) {
   var first_limits = [F32(0); e]
-  first_limits.copy_from(limits[..e])
+  first_limits.copy_from(groups.events.limits[..e])
   measures = block.measure<n, e>(members, observed, first_limits, at, at + fetch_distance)
   for k, terrain in terrains[at..at + n] {
-    edit group = groups[Int(terrain)]
     error = measures.error[k]
     if not error.is_finite() {
-      group.skipped += 1
+      groups.skipped[Int(terrain)] += 1
       continue
     }
 
-    group.cases += 1
-    group.ranks.add(measures.below[k], measures.tied[k])
-    group.error_sum += error
-    group.squared_error_sum += error * error
-    group.variance_sum += measures.variance[k]
+    groups.ranks.add(terrain, measures.below[k], measures.tied[k])
+    groups.error_sums[Int(terrain)] += error
+    groups.squared_error_sums[Int(terrain)] += error * error
+    groups.variance_sums[Int(terrain)] += measures.variance[k]
   }
 
-  for index, limit in limits {
+  for index in 0..groups.events.limits.size {
+    limit = groups.events.limits[index]
     under = if index < e { measures.under[index] } else { block.count_under<n>(members, limit, at) }
-    happens_under = events[index].happens_under_limit()
     for k, terrain in terrains[at..at + n] {
-      if not measures.error[k].is_finite() { continue }
-
-      voters = if happens_under { Int(under[k]) } else { members.size - under[k] }
-      edit row = groups[Int(terrain)].outcomes[index][voters]
-      row.cases += 1
-      row.happened += Int((observed[at + k] < limit) == happens_under)
+      if measures.error[k].is_finite() {
+        groups.events.add(index, terrain, under[k], observed[at + k])
+      }
     }
   }
 }

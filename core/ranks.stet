@@ -1,4 +1,6 @@
 // Counts where observations fall among the members of an ensemble.
+import ./counts { Counts }
+import ./terrain { Terrain, terrain_count }
 
 // One member has no spread. The upper limit is what a vector lane can count.
 pub type MemberCount = Int where 2 <= it <= 0xffff_ffff
@@ -11,46 +13,57 @@ pub data RankCount { below: Int, tied: Int, cases: Int }
 pub type RankTally {
   pub readonly member_count: MemberCount,
 
-  // Indexed by `tied` and then by `below`. A row grows as it's needed, because most of the full
-  // triangle is never used, and it would be huge for a large ensemble.
-  rows: List<List<Int>>,
+  // Each terrain has a line of `member_count + 1` cells in each row. Row 0 is for the cases with no
+  // member below, by `tied`, because dry days have ties of every width. The rest are in row
+  // `tied + 1`, by `below`. Their ties are narrow, so rows are only added as they're needed.
+  table: Counts = Counts.new(0),
+  max_rows: u32,
+
+  // The cases that are past `max_rows`. The full table would be huge for a large ensemble.
+  overflow: Map<(Terrain, u32, u32), Int> = Map(),
 }
+
+const max_cells = 0xffff
 
 pub fn RankTally.new(member_count: MemberCount) -> RankTally {
-  RankTally { member_count, rows: List.filled(member_count + 1, List<Int>()) }
+  RankTally { member_count, max_rows: u32(max_cells / (terrain_count * (member_count + 1))) }
 }
 
-pub inline fn RankTally.add(edit self, below: u32, tied: u32) {
+pub fn RankTally.add(edit self, terrain: Terrain, below: u32, tied: u32) {
   require Int(below) + Int(tied) <= @member_count
 
-  // The case is counted once, and nowhere else.
-  claim @cases_at(below, tied) == (old self).cases_at(below, tied) + 1
-  claim every other_below: u32 {
-    every other_tied: u32 {
-      (other_below == below and other_tied == tied)
-        or @cases_at(other_below, other_tied) == (old self).cases_at(other_below, other_tied)
-    }
+  (row, place) = if below == 0 { (0, tied) } else { (Int(tied) + 1, below) }
+  if row >= @max_rows {
+    @overflow.increment((terrain, below, tied))
+    return
   }
 
-  edit row = @rows[tied]
-  if below >= row.size { row.grow_to(Int(below) + 1, 0) }
-  row[below] += 1
+  cell = @line_start(row, terrain) + place
+  if cell >= @table.size() { @table.grow_to((row + 1) * @row_size()) }
+  @table.increment(cell)
 }
 
-pub spec fn RankTally.cases_at(self, below: Int, tied: Int) -> Int {
-  row = @rows.get(tied) else return 0
-  row.get(below) else 0
+fn RankTally.row_size(self) -> Size { terrain_count * (@member_count + 1) }
+
+fn RankTally.line_start(self, row: Int, terrain: Terrain) -> Int {
+  row * @row_size() + Int(terrain) * (@member_count + 1)
 }
 
-// Returns the counts that aren't zero, ordered by `tied` and then by `below`.
-pub fn RankTally.counts(self) -> List<RankCount> {
+// Returns a terrain's counts that aren't zero, ordered by `tied` and then by `below`.
+pub fn RankTally.counts(self, terrain: Terrain) -> List<RankCount> {
   var counts = List<RankCount>()
-  for tied, row in @rows {
-    for below, cases in row {
+  for row in 0..@table.size() / @row_size() {
+    for place, cases in @table.range(@line_start(row, terrain), @member_count + 1) {
+      (below, tied) = if row == 0 { (0, place) } else { (place, row - 1) }
       if cases > 0 { counts.push(RankCount { below, tied, cases }) }
     }
   }
 
+  for (of, below, tied), cases in @overflow {
+    if of == terrain { counts.push(RankCount { below, tied, cases }) }
+  }
+
+  counts.sort_by(count => (count.tied, count.below))
   counts
 }
 

@@ -1,7 +1,7 @@
 fn histogram_of(member_count: MemberCount, cases: [(u32, u32)]) -> List<F64> {
   var tally = RankTally.new(member_count)
-  for (below, tied) in cases { tally.add(below, tied) }
-  histogram(tally.counts(), member_count)
+  for (below, tied) in cases { tally.add(:valley, below, tied) }
+  histogram(tally.counts(:valley), member_count)
 }
 
 test "an observation with no tie has one rank" {
@@ -27,4 +27,24 @@ test "no case is lost, and their order doesn't matter" (picks: List<(u8, u8)>) {
   var total = 0.0
   for bin in bins { total += bin }
   expect (total - F64(cases.size)).abs() < 1e-9
+}
+
+// The sizes have a full table, one of a few rows, one of a single row, and none.
+test "each case is counted once, and nowhere else" (picks: List<(Terrain, u8, u8)>) {
+  member_count = each(20, 5000, 20_000, 30_000)
+  cases = picks.map(((terrain, below, tied)) => (terrain, u32(below % 4), u32(tied % 6)))
+  var tally = RankTally.new(member_count)
+  for (terrain, below, tied) in cases { tally.add(terrain, below, tied) }
+
+  for terrain in Terrain.all {
+    var expected = List<RankCount>()
+    for tied in 0..6 {
+      for below in 0..4 {
+        count = cases.count(case => case == (terrain, u32(below), u32(tied)))
+        if count > 0 { expected.push(RankCount { below, tied, cases: count }) }
+      }
+    }
+
+    expect tally.counts(terrain) == expected
+  }
 }

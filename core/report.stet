@@ -1,9 +1,10 @@
 // Turns a group's tallies into what a forecaster reads.
 import ./diagnosis { Diagnosis, Policy }
 import ./events { Event, Outcomes, Scores, scores }
-import ./group { Errors, Group, Terrain }
+import ./group { Errors, Groups }
 import ./printing
 import ./ranks { RankCount }
+import ./terrain { Terrain }
 
 pub data Report {
   terrain: Terrain,
@@ -49,20 +50,20 @@ pub data EventReport {
   diagnosis: Diagnosis?,
 }
 
-pub fn of(terrain: Terrain, group: Group, events: [Event], policy: Policy) -> Report {
-  rank_counts = group.ranks.counts()
+pub fn of(terrain: Terrain, groups: Groups, events: [Event], policy: Policy) -> Report {
+  rank_counts = groups.ranks.counts(terrain)
+  cases = rank_counts.sum(count => count.cases)
   Report {
     terrain,
-    cases: group.cases,
-    skipped: group.skipped,
-    histogram: ranks.histogram(rank_counts, group.ranks.member_count),
+    cases,
+    skipped: groups.skipped[Int(terrain)],
+    histogram: ranks.histogram(rank_counts, groups.ranks.member_count),
+    errors: groups.errors(terrain, cases),
+    diagnosis: diagnosis.of_ranks(rank_counts, groups.ranks.member_count, policy),
     rank_counts,
-    errors: group.errors(),
-    diagnosis: diagnosis.of_ranks(rank_counts, group.ranks.member_count, policy),
-    events: List.filled_by(
-      events.size,
-      index => of_event(events[index], group.outcomes[index], policy),
-    ),
+    events: List.filled_by(events.size, index => {
+      of_event(events[index], groups.events.outcomes(index, events[index], terrain), policy)
+    }),
   }
 }
 
