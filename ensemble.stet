@@ -8,6 +8,7 @@ pub module
 import ./core/diagnosis
 import ./core/events
 import ./core/group
+import ./core/part { Batch }
 import ./core/ranks
 import ./core/report
 import ./core/terrain
@@ -77,7 +78,7 @@ pub fn Verifier.add(edit self, terrains: [Terrain], observed: [F32], members: [[
     if first_missing(values) is some(case) { fail :missing_forecast(member, case) }
   }
 
-  group.add_cases(edit @groups, terrains, observed, members)
+  @groups.add(Batch { terrains, observed, members })
 }
 
 // Like `add`, but leaves out each case whose observation or any of whose members is NaN or
@@ -92,7 +93,7 @@ pub fn Verifier.add_skipping_missing(
   claim if fails { identical(self, old self) }
 
   @check_sizes(terrains, observed, members)
-  group.add_cases(edit @groups, terrains, observed, members)
+  @groups.add(Batch { terrains, observed, members })
 }
 
 // Reports on the cases that have been added so far for one group of stations.

@@ -1,6 +1,7 @@
 // Laws about more than one call. This file is only here for its proofs, and users can't import it.
 import ./core/block
-import ./core/group { narrow, wide }
+import ./core/group { narrow }
+import ./core/part { wide }
 
 // Reordering the members changes no case's rank, ties or votes, in a block of any size that's used.
 pub fn order_is_ignored(a: [[F32]], b: [[F32]], observed: [F32], limit: F32, at: Size) -> Bool {

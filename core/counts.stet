@@ -24,6 +24,22 @@ pub inline fn Counts.increment(edit self, cell: Int) {
   if low == 0 { @carries.increment(cell) }
 }
 
+pub simd fn Counts.add_each(edit self, amounts: [u8]) {
+  require amounts.size == @size()
+
+  edit low = @low[..amounts.size]
+  var has_carry: u16 = 0
+  for cell, amount in amounts {
+    low[cell] = low[cell] +% u16(amount)
+    has_carry |= u16(low[cell] < amount)
+  }
+
+  if has_carry == 0 { return }
+  for cell, amount in amounts {
+    if low[cell] < amount { @carries.increment(cell) }
+  }
+}
+
 // Returns the counts of `size` cells in a row.
 pub fn Counts.range(self, start: Int, size: Size) -> List<Int> {
   var counts = @low[start..start + size].map(low => Int(low))

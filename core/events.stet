@@ -1,8 +1,8 @@
 // Events such as frost, and the scores of the probabilities that an ensemble gives them. The
 // probability of an event is the share of the members that forecast it.
 import ./counts { Counts }
-import ./ranks { MemberCount }
-import ./terrain { Terrain, terrain_count }
+import ./ranks { FewMembers, MemberCount }
+import ./terrain { Group, Terrain, terrain_count }
 
 pub type Comparison = below | at_or_below | above | at_or_above
 pub type Threshold = F32 where it.is_finite()
@@ -48,6 +48,29 @@ pub inline fn EventTally.add(edit self, index: Int, terrain: Terrain, under: u32
   require under <= @member_count
 
   @table.increment(@line_start(index, terrain) + 2 * Int(under) + Int(observed < @limits[index]))
+}
+
+// Adds a number of cases to each cell.
+pub fn EventTally.add_counts(edit self, counts: [u8]) { @table.add_each(counts) }
+
+// How many cells each event has.
+pub fn cell_count(member_count: FewMembers) -> Size { terrain_count * 2 * (member_count + 1) }
+
+// Returns the cell that `add` would choose for each of n cases, among those of one event.
+pub inline fn cells<n>(
+  member_count: FewMembers,
+  groups: [Group; n],
+  under: [u32; n],
+  observed: [F32; n],
+  limit: F32,
+) -> [u32; n] {
+  var cells = [u32(0); n]
+  for k in 0..n {
+    pair = groups[k] * u32(member_count + 1) + u32(u16(under[k]))
+    cells[k] = pair + pair + u32(observed[k] < limit)
+  }
+
+  cells
 }
 
 fn EventTally.line_size(self) -> Size { 2 * (@member_count + 1) }

@@ -1,6 +1,7 @@
 // All that's known about the groups of stations, and the loop that adds a batch to them.
 import ./block
 import ./events { Event, EventTally }
+import ./part { Batch, Part, wide }
 import ./ranks { MemberCount, RankTally }
 import ./terrain { Terrain, terrain_count }
 
@@ -9,9 +10,9 @@ pub data Groups {
   ranks: RankTally,
   events: EventTally,
   skipped: [Int; terrain_count] = [0; terrain_count],
-  error_sums: [F64; terrain_count] = [0.0; terrain_count],
-  squared_error_sums: [F64; terrain_count] = [0.0; terrain_count],
-  variance_sums: [F64; terrain_count] = [0.0; terrain_count],
+  error_sums: [F64; 4] = [0.0; 4],
+  squared_error_sums: [F64; 4] = [0.0; 4],
+  variance_sums: [F64; 4] = [0.0; 4],
 }
 
 // These are in the unit of the values, apart from the ratio.
@@ -52,80 +53,87 @@ pub fn Groups.errors(self, terrain: Terrain, case_count: Int) -> Errors? {
   }
 }
 
-// The sizes of the blocks. The narrow ones are for what is left at the end of a batch.
-pub const wide = 16
-pub const narrow = 4
-
-// How many cases ahead of a block to fetch.
-const fetch_distance = 48
-
 // Adds each case to its terrain's group, or counts it as skipped there if it has a missing value.
-pub fn add_cases(edit groups: Groups, terrains: [Terrain], observed: [F32], members: [[F32]]) {
-  match groups.events.limits.size {
-    0 => add_blocks<0>(edit groups, terrains, observed, members)
-    1 => add_blocks<1>(edit groups, terrains, observed, members)
-    2 => add_blocks<2>(edit groups, terrains, observed, members)
-    3 => add_blocks<3>(edit groups, terrains, observed, members)
-    4 => add_blocks<4>(edit groups, terrains, observed, members)
-    5 => add_blocks<5>(edit groups, terrains, observed, members)
-    else => add_blocks<6>(edit groups, terrains, observed, members)
-  }
+pub fn Groups.add(edit self, batch: Batch) {
+  size = batch.observed.size
+  layout = @ranks.layout() else return @add_directly(batch)
+  if size < wide { return @add_directly(batch) }
 
-  add_rest(edit groups, terrains, observed, members)
-}
-
-// The first e events are counted in the same pass as the ranks, and any others in a pass each.
-simd fn add_blocks<e>(edit groups: Groups, terrains: [Terrain], observed: [F32], members: [[F32]]) {
-  var at: Size = 0
-  while at + wide <= observed.size {
-    add_block<wide, e>(edit groups, terrains, observed, members, at)
-    at += wide
-  }
-}
-
-simd fn add_rest(edit groups: Groups, terrains: [Terrain], observed: [F32], members: [[F32]]) {
-  var at: Size = observed.size - observed.size % wide
-  while at + narrow <= observed.size {
-    add_block<narrow, 0>(edit groups, terrains, observed, members, at)
-    at += narrow
-  }
-
-  for last in at..observed.size {
-    add_block<1, 0>(edit groups, terrains, observed, members, last)
+  blocks = size.ceil_div(wide)
+  part_count = blocks.ceil_div(part.max_blocks)
+  for index in 0..part_count {
+    start = wide * (index * blocks / part_count)
+    end = min(wide * ((index + 1) * blocks / part_count), size)
+    @add_part(part.measure(batch, start, end - start, layout, @events.limits), batch.terrains)
   }
 }
 
 // The sums are added in the order of the cases, so they don't depend on where batches were cut.
-inline fn add_block<n, e>(
-  edit groups: Groups,
-  terrains: [Terrain],
-  observed: [F32],
-  members: [[F32]],
-  at: Size,
-) {
-  var first_limits = [F32(0); e]
-  first_limits.copy_from(groups.events.limits[..e])
-  measures = block.measure<n, e>(members, observed, first_limits, at, at + fetch_distance)
+simd fn Groups.add_part(edit self, part: Part, terrains: [Terrain]) {
+  // Each terrain has a lane, and gets a zero from the others' cases.
+  var errors = @error_sums, squared_errors = @squared_error_sums, variances = @variance_sums
+  for case, terrain in terrains[part.start..part.start + part.size] {
+    weights = lane_weights[Int(terrain)]
+    for k in 0..4 {
+      error = weights[k] * part.errors[case]
+      errors[k] += error
+      squared_errors[k] += error * error
+      variances[k] += weights[k] * part.variances[case]
+    }
+  }
+
+  (@error_sums, @squared_error_sums, @variance_sums) = (errors, squared_errors, variances)
+  for cell in part.rank_cells[..part.size] { @ranks.add_cell(cell) }
+  for (terrain, below, tied) in part.other_ranks { @ranks.add(terrain, below, tied) }
+  for group, skipped in part.skipped { @skipped[group] += skipped }
+  @events.add_counts(part.event_counts)
+}
+
+const lane_weights: [[F64; 4]; terrain_count] = [
+  [1.0, 0.0, 0.0, 0.0],
+  [0.0, 1.0, 0.0, 0.0],
+  [0.0, 0.0, 1.0, 0.0],
+]
+
+// The size of the blocks for a batch that's too small for a wide one.
+pub const narrow = 4
+
+// Adds the cases to the tallies one by one, for a tiny batch or a huge ensemble.
+simd fn Groups.add_directly(edit self, batch: Batch) {
+  var at: Size = 0
+  while at + wide <= batch.observed.size {
+    @add_block<wide>(batch, at)
+    at += wide
+  }
+
+  while at + narrow <= batch.observed.size {
+    @add_block<narrow>(batch, at)
+    at += narrow
+  }
+
+  for last in at..batch.observed.size { @add_block<1>(batch, last) }
+}
+
+inline fn Groups.add_block<n>(edit self, batch: Batch, at: Size) {
+  Batch { terrains, observed, members } = batch
+  measures = block.measure<n, 0>(members, observed, [], at, at + n)
   for k, terrain in terrains[at..at + n] {
     error = measures.error[k]
     if not error.is_finite() {
-      groups.skipped[Int(terrain)] += 1
+      @skipped[Int(terrain)] += 1
       continue
     }
 
-    groups.ranks.add(terrain, measures.below[k], measures.tied[k])
-    groups.error_sums[Int(terrain)] += error
-    groups.squared_error_sums[Int(terrain)] += error * error
-    groups.variance_sums[Int(terrain)] += measures.variance[k]
+    @ranks.add(terrain, measures.below[k], measures.tied[k])
+    @error_sums[Int(terrain)] += error
+    @squared_error_sums[Int(terrain)] += error * error
+    @variance_sums[Int(terrain)] += measures.variance[k]
   }
 
-  for index in 0..groups.events.limits.size {
-    limit = groups.events.limits[index]
-    under = if index < e { measures.under[index] } else { block.count_under<n>(members, limit, at) }
+  for index in 0..@events.limits.size {
+    under = block.count_under<n>(members, @events.limits[index], at)
     for k, terrain in terrains[at..at + n] {
-      if measures.error[k].is_finite() {
-        groups.events.add(index, terrain, under[k], observed[at + k])
-      }
+      if measures.error[k].is_finite() { @events.add(index, terrain, under[k], observed[at + k]) }
     }
   }
 }

@@ -1,6 +1,6 @@
 // Counts where observations fall among the members of an ensemble.
 import ./counts { Counts }
-import ./terrain { Terrain, terrain_count }
+import ./terrain { Group, Terrain, terrain_count }
 
 // One member has no spread. The upper limit is what a vector lane can count.
 pub type MemberCount = Int where 2 <= it <= 0xffff_ffff
@@ -17,29 +17,65 @@ pub type RankTally {
   // member below, by `tied`, because dry days have ties of every width. The rest are in row
   // `tied + 1`, by `below`. Their ties are narrow, so rows are only added as they're needed.
   table: Counts = Counts.new(0),
-  max_rows: u32,
+  max_rows: u16,
 
   // The cases that are past `max_rows`. The full table would be huge for a large ensemble.
   overflow: Map<(Terrain, u32, u32), Int> = Map(),
 }
 
-const max_cells = 0xffff
+// The table ends before this, so a cell's number fits in 16 bits.
+pub const no_cell = 0xffff
 
 pub fn RankTally.new(member_count: MemberCount) -> RankTally {
-  RankTally { member_count, max_rows: u32(max_cells / (terrain_count * (member_count + 1))) }
+  RankTally { member_count, max_rows: u16(no_cell / (terrain_count * (member_count + 1))) }
 }
 
 pub fn RankTally.add(edit self, terrain: Terrain, below: u32, tied: u32) {
   require Int(below) + Int(tied) <= @member_count
 
   (row, place) = if below == 0 { (0, tied) } else { (Int(tied) + 1, below) }
-  if row >= @max_rows {
+  if row < @max_rows {
+    @add_cell(u16(@line_start(row, terrain) + place))
+  } else {
     @overflow.increment((terrain, below, tied))
-    return
+  }
+}
+
+// Few enough members that vector code can work out a case's cells in 32 bits.
+pub type FewMembers = Int where 2 <= it < 0x4000
+
+pub data RankLayout { member_count: FewMembers, max_rows: u16 }
+
+pub fn RankTally.layout(self) -> RankLayout? {
+  RankLayout { member_count: try FewMembers.of(@member_count), max_rows: @max_rows }
+}
+
+// Returns the cell that `add` would choose for each of n cases, or `no_cell` if it has none.
+pub inline fn RankLayout.cells<n>(
+  self,
+  groups: [Group; n],
+  below: [u32; n],
+  tied: [u32; n],
+) -> [u16; n] {
+  var cells = [u16(0); n]
+  for k in 0..n {
+    (under, equal) = (u32(u16(below[k])), u32(u16(tied[k])))
+    row = if under == 0 { 0 } else { equal + 1 }
+    place = if under == 0 { equal } else { under }
+    cell = (row * terrain_count + groups[k]) * u32(@member_count + 1) + place
+    cells[k] = u16(if row < @max_rows { cell } else { no_cell })
   }
 
-  cell = @line_start(row, terrain) + place
-  if cell >= @table.size() { @table.grow_to((row + 1) * @row_size()) }
+  cells
+}
+
+// Counts a case in its cell, unless that's `no_cell`.
+pub inline fn RankTally.add_cell(edit self, cell: u16) {
+  if cell >= @table.size() {
+    if cell == no_cell { return }
+    @table.grow_to((Int(cell) + 1).round_up(@row_size()))
+  }
+
   @table.increment(cell)
 }
 

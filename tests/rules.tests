@@ -86,6 +86,22 @@ test "a batch of any size has each of its cases counted once" {
   expect_plain_answers(cases_of(:rain, each(0..=73), 3, 1), 3)
 }
 
+test "a batch of several parts has each of its cases counted once" {
+  count = each(239, 240, 241, 255, 256, 257, 481, 700, 961)
+  expect_plain_answers(cases_of(each(Weather.all), count, 6, 1), 6)
+}
+
+test "a part's counts hold even if all its cases are alike" {
+  dry = Case { terrain: :coastal, observed: 0.0, members: [0.0, 0.0] }
+  expect_plain_answers(List.filled(each(240, 256, 960), dry), 2)
+}
+
+// These are on each side of a full table of ranks, and of the most members that a part can have.
+test "a large ensemble's wide ties are counted" {
+  member_count = each(146, 147, 400, 16_383, 16_384)
+  expect_plain_answers(cases_of(:extremes, 21, member_count, 1), member_count, [ensemble.frost])
+}
+
 test "there may be any number of events" {
   events = List.filled_by(each(0..=12), index => {
     Event { name: "{index}", when: Comparison.all[index % 4], threshold: F32(index / 2) }
