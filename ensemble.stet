@@ -69,16 +69,19 @@ pub fn Verifier.new(member_count: MemberCount, events: [Event] = []) -> Verifier
 // `members[m][i]` for it. The whole batch is refused if any value is NaN or infinite.
 pub fn Verifier.add(edit self, terrains: [Terrain], observed: [F32], members: [[F32]])
     fails BadBatch {
-  claim succeeds == (@fits(terrains, observed, members) and is_complete(observed, members))
-  claim if fails { identical(self, old self) }
+  tested claim succeeds == (@fits(terrains, observed, members) and is_complete(observed, members))
+  tested claim if fails { identical(self, old self) }
 
   @check_sizes(terrains, observed, members)
+  batch = Batch { terrains, observed, members }
+  if @groups.try_add_complete(batch) { return }
+
   if first_missing(observed) is some(case) { fail :missing_observation(case) }
   for member, values in members {
     if first_missing(values) is some(case) { fail :missing_forecast(member, case) }
   }
 
-  @groups.add(Batch { terrains, observed, members })
+  @groups.add(batch)
 }
 
 // Like `add`, but leaves out each case whose observation or any of whose members is NaN or

@@ -1,7 +1,7 @@
 // All that's known about the groups of stations, and the loop that adds a batch to them.
 import ./block
 import ./events { Event, EventTally }
-import ./part { Batch, Part, wide }
+import ./part { Batch, Part, Plan, wide }
 import ./ranks { MemberCount, RankTally }
 import ./terrain { Terrain, terrain_count }
 
@@ -53,20 +53,37 @@ pub fn Groups.errors(self, terrain: Terrain, case_count: Int) -> Errors? {
   }
 }
 
+// How many parts are measured before they're added, which bounds the memory that a batch needs.
+const parts_at_once = 32
+
 // Adds each case to its terrain's group, or counts it as skipped there if it has a missing value.
 pub fn Groups.add(edit self, batch: Batch) {
-  size = batch.observed.size
-  layout = @ranks.layout() else return @add_directly(batch)
-  if size < wide { return @add_directly(batch) }
-
-  blocks = size.ceil_div(wide)
-  part_count = blocks.ceil_div(part.max_blocks)
-  for index in 0..part_count {
-    start = wide * (index * blocks / part_count)
-    end = min(wide * ((index + 1) * blocks / part_count), size)
-    @add_part(part.measure(batch, start, end - start, layout, @events.limits), batch.terrains)
+  plan = @plan(batch) else return @add_directly(batch)
+  for first in 0..plan.part_count by parts_at_once {
+    parts = plan.measure(batch, first, min(parts_at_once, plan.part_count - first), @events.limits)
+    for part in parts { @add_part(part, batch.terrains) }
   }
 }
+
+// Adds a batch that has no missing value, without a pass to look for them first. Returns false, and
+// changes nothing, if there is one or the batch doesn't suit parts.
+pub fn Groups.try_add_complete(edit self, batch: Batch) -> Bool {
+  plan = @plan(batch) else return false
+  if plan.part_count > parts_at_once {
+    var draft = copy self
+    draft.add(batch)
+    if draft.skipped != @skipped { return false }
+    self = draft
+    return true
+  }
+
+  parts = plan.measure(batch, 0, plan.part_count, @events.limits)
+  if parts.any(part => part.skipped.sum() > 0) { return false }
+  for part in parts { @add_part(part, batch.terrains) }
+  true
+}
+
+fn Groups.plan(self, batch: Batch) -> Plan? { Plan.new(batch.observed.size, try @ranks.layout()) }
 
 // The sums are added in the order of the cases, so they don't depend on where batches were cut.
 simd fn Groups.add_part(edit self, part: Part, terrains: [Terrain]) {

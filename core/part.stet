@@ -35,8 +35,29 @@ pub data Part {
 
 pub data Batch { terrains: [Terrain], observed: [F32], members: [[F32]] }
 
-// Measures `size` cases from `start` on.
-pub fn measure(batch: Batch, start: Size, size: Size, layout: RankLayout, limits: [F32]) -> Part {
+// How a batch is cut into parts of nearly the same size.
+pub type Plan { layout: RankLayout, size: Size, pub readonly part_count: Size }
+
+// Returns none if the batch is smaller than a block.
+pub fn Plan.new(size: Size, layout: RankLayout) -> Plan? {
+  if size < wide { return none }
+  Plan { layout, size, part_count: size.ceil_div(max_cases) }
+}
+
+fn Plan.start_of(self, index: Int) -> Size {
+  blocks = @size.ceil_div(wide)
+  min(wide * (index * (blocks / @part_count) + min(index, blocks % @part_count)), @size)
+}
+
+// Measures `count` of the parts, from `first` on.
+pub fn Plan.measure(self, batch: Batch, first: Size, count: Size, limits: [F32]) -> List<Part> {
+  List.filled_by(count, index => {
+    start = @start_of(first + index)
+    measure_part(batch, start, @start_of(first + index + 1) - start, @layout, limits)
+  })
+}
+
+fn measure_part(batch: Batch, start: Size, size: Size, layout: RankLayout, limits: [F32]) -> Part {
   require wide <= size <= max_cases
 
   event_counts = List.filled(limits.size * events.cell_count(layout.member_count), u8(0))

@@ -147,3 +147,36 @@ test "cutting a batch in two changes nothing at all" (
   cases = cases_of(weather, first + second, 5, seed)
   expect reports_of([cases[..first], cases[first..]], 5) == reports_of([cases], 5)
 }
+
+// The sizes are too small for a part, a few parts, and more parts than are measured at once.
+test "one missing value anywhere refuses a batch of any size, and changes nothing" {
+  count = each(15, 16, 17, 700, 7681)
+  cases = cases_of(:rain, count, 3, 1)
+  good = Batch.of(cases, 3)
+  var verifier = Verifier.new(3, events_at_zero)
+  verifier.add(good.terrains, good.observed, good.members())
+
+  for at in [0, count / 2, count - 1] {
+    var bad = copy good
+    bad.values[2][at] = F32.infinity()
+    expect verifier.add(bad.terrains, bad.observed, bad.members()) fails :missing_forecast(2, at)
+    bad.observed[count - 1] = F32.nan()
+    expect verifier.add(bad.terrains, bad.observed, bad.members()) fails :missing_observation(_)
+  }
+
+  expect Terrain.all.map(terrain => verifier.report(terrain)) == reports_of([cases], 3)
+}
+
+test "a batch is refused exactly when it has a missing value" (
+  weather: Weather,
+  count: CaseCount,
+  seed: u32,
+) {
+  cases = cases_of(weather, count, 2, seed)
+  batch = Batch.of(cases, 2)
+  var verifier = Verifier.new(2, events_at_zero), is_refused = false
+  verifier.add(batch.terrains, batch.observed, batch.members()) catch _ { is_refused = true }
+  expect is_refused == (batch.observed + batch.values.flatten()).any(value => not value.is_finite())
+  expect Terrain.all.map(terrain => verifier.report(terrain))
+    == reports_of(if is_refused { [] } else { [cases] }, 2)
+}
