@@ -1,6 +1,6 @@
 // Laws about more than one call. This file is only here for its proofs, and users can't import it.
 import ./core/block
-import ./core/group { narrow }
+import ./core/group { medium, narrow }
 import ./core/part { wide }
 
 // Reordering the members changes no case's rank, ties or votes, in a block of any size that's used.
@@ -8,6 +8,7 @@ pub fn order_is_ignored(a: [[F32]], b: [[F32]], observed: [F32], limit: F32, at:
   claim if is_permutation(a, b) { result }
 
   counts_agree<wide>(a, b, observed, limit, at)
+    and counts_agree<medium>(a, b, observed, limit, at)
     and counts_agree<narrow>(a, b, observed, limit, at)
     and counts_agree<1>(a, b, observed, limit, at)
 }

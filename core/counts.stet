@@ -9,8 +9,6 @@ pub type Counts { low: List<u16>, carries: Map<Int, Int> = Map() }
 
 pub fn Counts.new(size: Size) -> Counts { Counts { low: List.filled(size, 0) } }
 
-pub fn Counts.size(self) -> Size { @low.size }
-
 // Adds empty cells. Tables seldom grow, so this leaves no spare room.
 pub fn Counts.grow_to(edit self, size: Size) {
   var low = List.filled(size, u16(0))
@@ -24,9 +22,8 @@ pub inline fn Counts.increment(edit self, cell: Int) {
   if low == 0 { @carries.increment(cell) }
 }
 
+// Adds an amount to each of the first cells.
 pub simd fn Counts.add_each(edit self, amounts: [u8]) {
-  require amounts.size == @size()
-
   edit low = @low[..amounts.size]
   var has_carry: u16 = 0
   for cell, amount in amounts {

@@ -53,12 +53,16 @@ pub inline fn EventTally.add(edit self, index: Int, terrain: Terrain, under: u32
 // Adds a number of cases to each cell.
 pub fn EventTally.add_counts(edit self, counts: [u8]) { @table.add_each(counts) }
 
+pub type FirstCell = u32 where it < 1 << 31
+
 // How many cells each event has.
 pub fn cell_count(member_count: FewMembers) -> Size { terrain_count * 2 * (member_count + 1) }
 
-// Returns the cell that `add` would choose for each of n cases, among those of one event.
+// Returns the cell that `add` would choose for each of n cases, if the event's cells start at
+// `first`.
 pub inline fn cells<n>(
   member_count: FewMembers,
+  first: FirstCell,
   groups: [Group; n],
   under: [u32; n],
   observed: [F32; n],
@@ -67,7 +71,7 @@ pub inline fn cells<n>(
   var cells = [u32(0); n]
   for k in 0..n {
     pair = groups[k] * u32(member_count + 1) + u32(u16(under[k]))
-    cells[k] = pair + pair + u32(observed[k] < limit)
+    cells[k] = first + pair + pair + u32(observed[k] < limit)
   }
 
   cells

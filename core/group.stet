@@ -1,7 +1,8 @@
 // All that's known about the groups of stations, and the loop that adds a batch to them.
 import ./block
 import ./events { Event, EventTally }
-import ./part { Batch, Part, Plan, wide }
+import ./part { Batch, Part, wide }
+import ./plan { Plan }
 import ./ranks { MemberCount, RankTally }
 import ./terrain { Terrain, terrain_count }
 
@@ -58,17 +59,17 @@ const parts_at_once = 32
 
 // Adds each case to its terrain's group, or counts it as skipped there if it has a missing value.
 pub fn Groups.add(edit self, batch: Batch) {
-  plan = @plan(batch) else return @add_directly(batch)
+  plan = Plan.new(batch.observed.size, batch.members.size) else return @add_directly(batch)
   for first in 0..plan.part_count by parts_at_once {
     parts = plan.measure(batch, first, min(parts_at_once, plan.part_count - first), @events.limits)
-    for part in parts { @add_part(part, batch.terrains) }
+    @add_parts(parts, batch.terrains)
   }
 }
 
 // Adds a batch that has no missing value, without a pass to look for them first. Returns false, and
 // changes nothing, if there is one or the batch doesn't suit parts.
 pub fn Groups.try_add_complete(edit self, batch: Batch) -> Bool {
-  plan = @plan(batch) else return false
+  plan = Plan.new(batch.observed.size, batch.members.size) else return false
   if plan.part_count > parts_at_once {
     var draft = copy self
     draft.add(batch)
@@ -78,32 +79,38 @@ pub fn Groups.try_add_complete(edit self, batch: Batch) -> Bool {
   }
 
   parts = plan.measure(batch, 0, plan.part_count, @events.limits)
-  if parts.any(part => part.skipped.sum() > 0) { return false }
-  for part in parts { @add_part(part, batch.terrains) }
+  if parts.any(part => part.skipped.any(count => count > 0)) { return false }
+  @add_parts(parts, batch.terrains)
   true
 }
 
-fn Groups.plan(self, batch: Batch) -> Plan? { Plan.new(batch.observed.size, try @ranks.layout()) }
+fn Groups.add_parts(edit self, parts: [Part], terrains: [Terrain]) {
+  for index, part in parts {
+    if parts.get(index + 1) is some(next) { next.prefetch() }
+    @add_part(part, terrains)
+  }
+}
 
 // The sums are added in the order of the cases, so they don't depend on where batches were cut.
 simd fn Groups.add_part(edit self, part: Part, terrains: [Terrain]) {
   // Each terrain has a lane, and gets a zero from the others' cases.
   var errors = @error_sums, squared_errors = @squared_error_sums, variances = @variance_sums
+  (case_errors, case_variances) = (part.errors()[..part.size], part.variances()[..part.size])
   for case, terrain in terrains[part.start..part.start + part.size] {
     weights = lane_weights[Int(terrain)]
     for k in 0..4 {
-      error = weights[k] * part.errors[case]
+      error = weights[k] * case_errors[case]
       errors[k] += error
       squared_errors[k] += error * error
-      variances[k] += weights[k] * part.variances[case]
+      variances[k] += weights[k] * case_variances[case]
     }
   }
 
   (@error_sums, @squared_error_sums, @variance_sums) = (errors, squared_errors, variances)
-  for cell in part.rank_cells[..part.size] { @ranks.add_cell(cell) }
-  for (terrain, below, tied) in part.other_ranks { @ranks.add(terrain, below, tied) }
+  @ranks.add_counts(part.rank_counts())
+  for cell in part.other_cells { @ranks.add_cell(cell) }
   for group, skipped in part.skipped { @skipped[group] += skipped }
-  @events.add_counts(part.event_counts)
+  @events.add_counts(part.event_counts())
 }
 
 const lane_weights: [[F64; 4]; terrain_count] = [
@@ -112,23 +119,24 @@ const lane_weights: [[F64; 4]; terrain_count] = [
   [0.0, 0.0, 1.0, 0.0],
 ]
 
-// The size of the blocks for a batch that's too small for a wide one.
+// The sizes of the blocks for what's too small for a wide one.
+pub const medium = 8
 pub const narrow = 4
 
 // Adds the cases to the tallies one by one, for a tiny batch or a huge ensemble.
 simd fn Groups.add_directly(edit self, batch: Batch) {
   var at: Size = 0
-  while at + wide <= batch.observed.size {
-    @add_block<wide>(batch, at)
-    at += wide
-  }
+  @add_blocks<wide>(batch, edit at)
+  @add_blocks<medium>(batch, edit at)
+  @add_blocks<narrow>(batch, edit at)
+  @add_blocks<1>(batch, edit at)
+}
 
-  while at + narrow <= batch.observed.size {
-    @add_block<narrow>(batch, at)
-    at += narrow
+inline fn Groups.add_blocks<n>(edit self, batch: Batch, edit at: Size) {
+  while at + n <= batch.observed.size {
+    @add_block<n>(batch, at)
+    at += n
   }
-
-  for last in at..batch.observed.size { @add_block<1>(batch, last) }
 }
 
 inline fn Groups.add_block<n>(edit self, batch: Batch, at: Size) {

@@ -3,7 +3,7 @@
 import masks
 import ./block
 import ./events
-import ./ranks { RankLayout, no_cell }
+import ./ranks { FewMembers }
 import ./terrain { Group, Terrain, terrain_count }
 
 // The cases in a block.
@@ -11,122 +11,130 @@ pub const wide = 16
 
 // A part counts in bytes, so it has fewer than 256 cases.
 pub const max_blocks = 15
-pub const max_cases = max_blocks * wide
 
-// How many cases ahead of a block to fetch.
-const fetch_distance = 32
-
-pub data Part {
-  start: Size,
-  size: Size,
-
-  // These have an item for each case. A case with a missing value has zeros, and `ranks.no_cell`.
-  errors: [F64; max_cases] = [0.0; max_cases],
-  variances: [F64; max_cases] = [0.0; max_cases],
-  rank_cells: [u16; max_cases] = [0; max_cases],
-
-  // What to add to each cell of the events' table.
-  event_counts: List<u8>,
-
-  // The cases with a missing value in each terrain, and the ranks that have no cell.
-  skipped: [Int; terrain_count] = [0; terrain_count],
-  other_ranks: List<(Terrain, u32, u32)> = [],
-}
+// How many cases ahead of a block's start to fetch, which is to the end of the block after next.
+const fetch_distance = 3 * wide - 1
+const cache_line = 64
 
 pub data Batch { terrains: [Terrain], observed: [F32], members: [[F32]] }
 
-// How a batch is cut into parts of nearly the same size.
-pub type Plan { layout: RankLayout, size: Size, pub readonly part_count: Size }
+pub type Part {
+  pub readonly start: Size,
+  pub readonly size: Size,
+  member_count: FewMembers,
 
-// Returns none if the batch is smaller than a block.
-pub fn Plan.new(size: Size, layout: RankLayout) -> Plan? {
-  if size < wide { return none }
-  Plan { layout, size, part_count: size.ceil_div(max_cases) }
+  // The cases with a missing value in each terrain.
+  pub readonly skipped: [u8; terrain_count] = [0; terrain_count],
+
+  // Each case's error, and then each one's variance. A case with a missing value has zeros.
+  moments: List<F64> = [],
+
+  // What to add to the first rows of the ranks' table, and then to the events' table.
+  counts: List<u8> = [],
+
+  // The cells of the ranks that are past those rows.
+  pub readonly other_cells: List<u32> = [],
 }
 
-fn Plan.start_of(self, index: Int) -> Size {
-  blocks = @size.ceil_div(wide)
-  min(wide * (index * (blocks / @part_count) + min(index, blocks % @part_count)), @size)
+pub fn Part.errors(self) -> [F64] { @moments[..@size] }
+pub fn Part.variances(self) -> [F64] { @moments[@size..] }
+pub fn Part.rank_counts(self) -> [u8] { @counts[..ranks.cell_count(@member_count)] }
+pub fn Part.event_counts(self) -> [u8] { @counts[ranks.cell_count(@member_count)..] }
+
+pub fn Part.new(start: Size, size: Size, member_count: FewMembers) -> Part {
+  Part { start, size, member_count }
 }
 
-// Measures `count` of the parts, from `first` on.
-pub fn Plan.measure(self, batch: Batch, first: Size, count: Size, limits: [F32]) -> List<Part> {
-  List.filled_by(count, index => {
-    start = @start_of(first + index)
-    measure_part(batch, start, @start_of(first + index + 1) - start, @layout, limits)
-  })
+// Gets the part's memory without writing to it, so that another core needn't allocate any, nor
+// fetch it from this one's cache.
+pub fn Part.reserve(edit self, event_count: Size) {
+  @moments.reserve(2 * @size)
+  @counts.reserve(@cell_count(event_count))
+  @other_cells.reserve(@size)
 }
 
-fn measure_part(batch: Batch, start: Size, size: Size, layout: RankLayout, limits: [F32]) -> Part {
-  require wide <= size <= max_cases
-
-  event_counts = List.filled(limits.size * events.cell_count(layout.member_count), u8(0))
-  var part = Part { start, size, event_counts }
-  match limits.size {
-    0 => part.fill<0>(batch, layout, limits)
-    1 => part.fill<1>(batch, layout, limits)
-    2 => part.fill<2>(batch, layout, limits)
-    3 => part.fill<3>(batch, layout, limits)
-    4 => part.fill<4>(batch, layout, limits)
-    5 => part.fill<5>(batch, layout, limits)
-    else => part.fill<6>(batch, layout, limits)
-  }
-
-  part
+// Starts to fetch what another core has measured.
+pub fn Part.prefetch(self) {
+  for at in 0..@moments.size by cache_line / 8 { @moments.prefetch(at) }
+  for at in 0..@counts.size by cache_line { @counts.prefetch(at) }
+  @other_cells.prefetch(0)
 }
 
-// The first e events are counted in the same pass as the ranks, and any others in a pass each.
-simd fn Part.fill<e>(edit self, batch: Batch, layout: RankLayout, limits: [F32]) {
-  Batch { terrains, observed, members } = batch
-  for member in members {
+fn Part.cell_count(self, event_count: Size) -> Size {
+  ranks.cell_count(@member_count) + event_count * events.cell_count(@member_count)
+}
+
+pub fn Part.measure(edit self, batch: Batch, limits: [F32]) {
+  for member in batch.members {
     for ahead in 0..fetch_distance by wide { member.prefetch(@start + ahead) }
   }
 
+  @moments.grow_to(2 * @size, 0.0)
+  @counts.grow_to(@cell_count(limits.size), 0)
+  match limits.size {
+    0 => @fill<0>(batch, limits)
+    1 => @fill<1>(batch, limits)
+    2 => @fill<2>(batch, limits)
+    3 => @fill<3>(batch, limits)
+    4 => @fill<4>(batch, limits)
+    5 => @fill<5>(batch, limits)
+    else => @fill<6>(batch, limits)
+  }
+}
+
+// The first e events are counted in the same pass as the ranks, and any others in a pass each.
+simd fn Part.fill<e>(edit self, batch: Batch, limits: [F32]) {
+  require wide <= @size <= max_blocks * wide
+
+  Batch { terrains, observed, members } = batch
+  (start, size, member_count) = (@start, @size, @member_count)
   var first_limits = [F32(0); e]
   first_limits.copy_from(limits[..e])
-  cell_count = events.cell_count(layout.member_count)
-  edit counts = @event_counts[..]
-  for done in 0..@size by wide {
+  edit counts = @counts[..]
+  edit moments = @moments[..]
+  for done in 0..size by wide {
     // The last block may overlap the one before it.
-    offset = min(done, @size - wide)
+    offset = min(done, size - wide)
     new_lanes = u64(0xffff) >> (done - offset) << (done - offset)
-    at = @start + offset
-    next = @start + min(offset + fetch_distance, @size - 1)
+    at = start + offset
+    next = start + min(offset + fetch_distance, size - 1)
     measures = block.measure<wide, e>(members, observed, first_limits, at, next)
+    moments[offset..offset + wide].copy_from(measures.error)
+    moments[size + offset..size + offset + wide].copy_from(measures.variance)
 
-    var groups: [Group; wide] = [0; wide]
+    var groups: [Group; wide] = [0; wide], seen = [F32(0); wide], cells = [[u32(0); wide]; e]
     block_terrains = terrains[at..at + wide]
     for k in 0..wide { groups[k] = u32(Int(block_terrains[k])) }
-    rank_cells = layout.cells<wide>(groups, measures.below, measures.tied)
-    @errors[offset..offset + wide].copy_from(measures.error)
-    @variances[offset..offset + wide].copy_from(measures.variance)
-    @rank_cells[offset..offset + wide].copy_from(rank_cells)
-
-    var seen = [F32(0); wide], cells = [[u32(0); wide]; e]
     seen.copy_from(observed[at..at + wide])
+    rank_cells = ranks.cells<wide>(member_count, groups, measures.below, measures.tied)
     for j in 0..e {
-      cells[j] = events.cells<wide>(layout.member_count, groups, measures.under[j], seen, limits[j])
+      first = u32(ranks.cell_count(member_count) + j * events.cell_count(member_count))
+      cells[j] =
+        events.cells<wide>(member_count, first, groups, measures.under[j], seen, first_limits[j])
     }
 
     complete = u64(masks.bitmask_x16(k => measures.error[k].is_finite()))
-    placed = u64(masks.bitmask_x16(k => rank_cells[k] != no_cell))
-    each_lane(complete & new_lanes, k => {
-      for j in 0..e { counts[j * cell_count + cells[j][k]] += 1 }
+    in_first_rows = u64(masks.bitmask_x16(k => rank_cells[k] < u32(ranks.cell_count(member_count))))
+    each_lane(complete & new_lanes & in_first_rows, k => {
+      counts[rank_cells[k]] += 1
+      for j in 0..e { counts[cells[j][k]] += 1 }
+    })
+
+    each_lane(complete & new_lanes & ~in_first_rows, k => {
+      @other_cells.push(rank_cells[k])
+      for j in 0..e { counts[cells[j][k]] += 1 }
     })
 
     for j in e..limits.size {
       under = block.count_under<wide>(members, limits[j], at)
-      more = events.cells<wide>(layout.member_count, groups, under, seen, limits[j])
-      each_lane(complete & new_lanes, k => { counts[j * cell_count + more[k]] += 1 })
+      more = events.cells<wide>(member_count, 0, groups, under, seen, limits[j])
+      first = ranks.cell_count(member_count) + j * events.cell_count(member_count)
+      each_lane(complete & new_lanes, k => { counts[first + more[k]] += 1 })
     }
 
-    each_lane(complete & ~placed & new_lanes, k => {
-      @other_ranks.push((block_terrains[k], measures.below[k], measures.tied[k]))
-    })
-
-    each_lane(~complete & new_lanes, k => { @skipped[Int(block_terrains[k])] += 1 })
     each_lane(~complete & 0xffff, k => {
-      (@errors[offset + k], @variances[offset + k], @rank_cells[offset + k]) = (0.0, 0.0, no_cell)
+      (moments[offset + k], moments[size + offset + k]) = (0.0, 0.0)
+      if offset + k >= done { @skipped[groups[k]] += 1 }
     })
   }
 }

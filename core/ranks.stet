@@ -16,67 +16,73 @@ pub type RankTally {
   // Each terrain has a line of `member_count + 1` cells in each row. Row 0 is for the cases with no
   // member below, by `tied`, because dry days have ties of every width. The rest are in row
   // `tied + 1`, by `below`. Their ties are narrow, so rows are only added as they're needed.
-  table: Counts = Counts.new(0),
-  max_rows: u16,
+  table: Counts,
+  row_count: Size = first_rows,
 
-  // The cases that are past `max_rows`. The full table would be huge for a large ensemble.
+  // The cases that are past the table. The full table would be huge for a large ensemble.
   overflow: Map<(Terrain, u32, u32), Int> = Map(),
 }
 
-// The table ends before this, so a cell's number fits in 16 bits.
-pub const no_cell = 0xffff
+// The table always has its first rows, which hold nearly all cases. It grows up to `max_cells`.
+const first_rows = 4
+const max_cells = 0x1_0000
 
 pub fn RankTally.new(member_count: MemberCount) -> RankTally {
-  RankTally { member_count, max_rows: u16(no_cell / (terrain_count * (member_count + 1))) }
+  RankTally { member_count, table: Counts.new(first_rows * terrain_count * (member_count + 1)) }
 }
 
 pub fn RankTally.add(edit self, terrain: Terrain, below: u32, tied: u32) {
   require Int(below) + Int(tied) <= @member_count
 
   (row, place) = if below == 0 { (0, tied) } else { (Int(tied) + 1, below) }
-  if row < @max_rows {
-    @add_cell(u16(@line_start(row, terrain) + place))
-  } else {
-    @overflow.increment((terrain, below, tied))
+  if row >= @row_count {
+    if row >= max_cells / @row_size() {
+      @overflow.increment((terrain, below, tied))
+      return
+    }
+
+    @row_count = row + 1
+    @table.grow_to(@row_count * @row_size())
   }
+
+  @table.increment(@line_start(row, terrain) + place)
 }
+
+// Counts a case by its cell, which is past the first rows.
+pub inline fn RankTally.add_cell(edit self, cell: u32) {
+  if cell < @row_count * @row_size() { return @table.increment(cell) }
+
+  (line, below) = (Int(cell) / (@member_count + 1), Int(cell) % (@member_count + 1))
+  @add(Terrain.all[line % terrain_count], u32(below), u32(line / terrain_count - 1))
+}
+
+// Adds a number of cases to each cell of the first rows.
+pub fn RankTally.add_counts(edit self, counts: [u8]) { @table.add_each(counts) }
 
 // Few enough members that vector code can work out a case's cells in 32 bits.
 pub type FewMembers = Int where 2 <= it < 0x4000
 
-pub data RankLayout { member_count: FewMembers, max_rows: u16 }
-
-pub fn RankTally.layout(self) -> RankLayout? {
-  RankLayout { member_count: try FewMembers.of(@member_count), max_rows: @max_rows }
+// How many cells the first rows have.
+pub fn cell_count(member_count: FewMembers) -> Size {
+  first_rows * terrain_count * (member_count + 1)
 }
 
-// Returns the cell that `add` would choose for each of n cases, or `no_cell` if it has none.
-pub inline fn RankLayout.cells<n>(
-  self,
+// Returns the cell that `add` would choose for each of n cases, if the table had every row.
+pub inline fn cells<n>(
+  member_count: FewMembers,
   groups: [Group; n],
   below: [u32; n],
   tied: [u32; n],
-) -> [u16; n] {
-  var cells = [u16(0); n]
+) -> [u32; n] {
+  var cells = [u32(0); n]
   for k in 0..n {
     (under, equal) = (u32(u16(below[k])), u32(u16(tied[k])))
     row = if under == 0 { 0 } else { equal + 1 }
     place = if under == 0 { equal } else { under }
-    cell = (row * terrain_count + groups[k]) * u32(@member_count + 1) + place
-    cells[k] = u16(if row < @max_rows { cell } else { no_cell })
+    cells[k] = (row * terrain_count + groups[k]) * u32(member_count + 1) + place
   }
 
   cells
-}
-
-// Counts a case in its cell, unless that's `no_cell`.
-pub inline fn RankTally.add_cell(edit self, cell: u16) {
-  if cell >= @table.size() {
-    if cell == no_cell { return }
-    @table.grow_to((Int(cell) + 1).round_up(@row_size()))
-  }
-
-  @table.increment(cell)
 }
 
 fn RankTally.row_size(self) -> Size { terrain_count * (@member_count + 1) }
@@ -88,7 +94,7 @@ fn RankTally.line_start(self, row: Int, terrain: Terrain) -> Int {
 // Returns a terrain's counts that aren't zero, ordered by `tied` and then by `below`.
 pub fn RankTally.counts(self, terrain: Terrain) -> List<RankCount> {
   var counts = List<RankCount>()
-  for row in 0..@table.size() / @row_size() {
+  for row in 0..@row_count {
     for place, cases in @table.range(@line_start(row, terrain), @member_count + 1) {
       (below, tied) = if row == 0 { (0, place) } else { (place, row - 1) }
       if cases > 0 { counts.push(RankCount { below, tied, cases }) }

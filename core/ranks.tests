@@ -29,9 +29,9 @@ test "no case is lost, and their order doesn't matter" (picks: List<(u8, u8)>) {
   expect (total - F64(cases.size)).abs() < 1e-9
 }
 
-// The sizes have a full table, one of a few rows, one of a single row, and none.
+// The tables can grow for all these ties, for some of them, or not at all.
 test "each case is counted once, and nowhere else" (picks: List<(Terrain, u8, u8)>) {
-  member_count = each(20, 5000, 20_000, 30_000)
+  member_count = each(20, 4000, 20_000)
   cases = picks.map(((terrain, below, tied)) => (terrain, u32(below % 4), u32(tied % 6)))
   var tally = RankTally.new(member_count)
   for (terrain, below, tied) in cases { tally.add(terrain, below, tied) }

@@ -6,5 +6,7 @@ mkdir -p tmp
 stet build bench/year.stet -o tmp/year-wide
 stet build bench/year.stet --no-avx512 -o tmp/year-narrow
 for year in tmp/year-wide tmp/year-narrow; do
-  test "$("$year" 1 61)" = "digest 14728613908097134507"
+  for cores in 1 2 4; do
+    test "$(STET_CORES=$cores "$year" 1 61)" = "digest 14728613908097134507"
+  done
 done

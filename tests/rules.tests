@@ -91,6 +91,11 @@ test "a batch of several parts has each of its cases counted once" {
   expect_plain_answers(cases_of(each(Weather.all), count, 6, 1), 6)
 }
 
+test "a batch that's shared among cores has the plain version's answers" {
+  (count, member_count) = each((113, 110), (250, 51), (700, 18))
+  expect_plain_answers(cases_of(each(Weather.all), count, member_count, 1), member_count)
+}
+
 test "a part's counts hold even if all its cases are alike" {
   dry = Case { terrain: :coastal, observed: 0.0, members: [0.0, 0.0] }
   expect_plain_answers(List.filled(each(240, 256, 960), dry), 2)
