@@ -2,7 +2,7 @@
 // cases can't change a diagnosis.
 import math
 import ./events { Outcomes }
-import ./evidence { Finding, Interval, normal_quantile }
+import ./evidence { Finding, Interval, normal_quantile, rough_normal_quantile }
 import ./ranks { MemberCount, RankCount }
 
 // Whether the forecasts are higher or lower than what's observed. For an event it's about the
@@ -75,7 +75,7 @@ pub fn of_ranks(all_counts: [RankCount], member_count: MemberCount, policy: Poli
 
   tails = Tails.of(bins, policy)
   tolerated = Interval { low: 1.0 / policy.spread_tolerance, high: policy.spread_tolerance }
-  spread = tails.relative_spread().against(tolerated)
+  spread = tails.rough_finding(tolerated) else tails.relative_spread().against(tolerated)
 
   // Sharing wide ties evens out one end of the histogram more than the other, so a bias no longer
   // drops out of the relative spread. Then a fault has to show at both ends, as a bias never does.
@@ -127,6 +127,28 @@ fn Tails.relative_spread(self) -> Interval {
   Interval {
     low: (normal_quantile(@bottom.high) + normal_quantile(@top.high)) / flat,
     high: (normal_quantile(@bottom.low) + normal_quantile(@top.low)) / flat,
+  }
+}
+
+// Compares the relative spread with what's tolerated, by rough quantiles. Returns none if the exact
+// ones could give another finding.
+fn Tails.rough_finding(self, tolerated: Interval) -> Finding? {
+  low = try @rough_spread(@bottom.high, @top.high)
+  high = try @rough_spread(@bottom.low, @top.low)
+  widest = Interval { low: low.low, high: high.high }.against(tolerated)
+  narrowest = Interval { low: low.high, high: high.low }.against(tolerated)
+  if widest == narrowest { widest } else { none }
+}
+
+// Returns an interval that holds one end of the relative spread.
+fn Tails.rough_spread(self, bottom_share: F64, top_share: F64) -> Interval? {
+  bottom = try rough_normal_quantile(bottom_share)
+  top = try rough_normal_quantile(top_share)
+  flat = try rough_normal_quantile(@flat)
+  (least, most) = (bottom.low + top.low, bottom.high + top.high)
+  Interval {
+    low: min(most / (2.0 * flat.low), most / (2.0 * flat.high)),
+    high: max(least / (2.0 * flat.low), least / (2.0 * flat.high)),
   }
 }
 

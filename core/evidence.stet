@@ -37,8 +37,27 @@ pub fn normal_quantile(share_below: F64) -> F64 {
   var low = -40.0, high = 40.0
   for _ in 0..60 {
     middle = (low + high) / 2.0
-    if (-middle / F64(2).sqrt()).erfc() / 2.0 < share_below { low = middle } else { high = middle }
+    if normal_share(middle) < share_below { low = middle } else { high = middle }
   }
 
   (low + high) / 2.0
+}
+
+fn normal_share(point: F64) -> F64 { (-point / F64(2).sqrt()).erfc() / 2.0 }
+
+// The points from -2.5 to 2.5 that `normal_quantile` can reach in its first 13 halvings.
+const step = 80.0 / 8192.0
+const steps_each_way = 256
+
+const shares_at_steps: List<F64> =
+  List.filled_by(2 * steps_each_way + 1, index => normal_share(step * F64(index - steps_each_way)))
+
+// Returns a narrow interval that holds `normal_quantile(share_below)`, in a small part of the time.
+// Returns none for a share that's close to 0 or 1.
+pub fn rough_normal_quantile(share_below: F64) -> Interval? {
+  index = shares_at_steps.partition_point(share => share < share_below)
+  if index == 0 or index == shares_at_steps.size { return none }
+
+  high = step * F64(index - steps_each_way)
+  Interval { low: high - step, high }
 }

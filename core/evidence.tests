@@ -36,3 +36,14 @@ test "the normal quantiles have their published values" {
   (below, point) = each((0.5, 0.0), (0.25, -0.6744898), (0.975, 1.9599640), (1e-9, -5.9978070))
   expect (normal_quantile(below) - point).abs() < 1e-7
 }
+
+test "a rough quantile holds the exact one, even beside a step" {
+  for at_step in shares_at_steps[1..shares_at_steps.size - 1] {
+    for below in [at_step.nextafter(0.0), at_step, at_step.nextafter(1.0)] {
+      rough = rough_normal_quantile(below) else panic("it's inside the table")
+      expect rough.low <= normal_quantile(below) <= rough.high
+    }
+  }
+}
+
+expect rough_normal_quantile(0.0) is none and rough_normal_quantile(1.0) is none

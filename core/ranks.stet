@@ -91,16 +91,23 @@ fn RankTally.line_start(self, row: Int, terrain: Terrain) -> Int {
   row * @row_size() + Int(terrain) * (@member_count + 1)
 }
 
+fn RankTally.line(self, row: Int, terrain: Terrain) -> List<Int> {
+  @table.range(@line_start(row, terrain), @member_count + 1)
+}
+
 // Returns a terrain's counts that aren't zero, ordered by `tied` and then by `below`.
 pub fn RankTally.counts(self, terrain: Terrain) -> List<RankCount> {
   var counts = List<RankCount>()
-  for row in 0..@row_count {
-    for place, cases in @table.range(@line_start(row, terrain), @member_count + 1) {
-      (below, tied) = if row == 0 { (0, place) } else { (place, row - 1) }
+  for tied, none_below in @line(0, terrain) {
+    if none_below > 0 { counts.push(RankCount { below: 0, tied, cases: none_below }) }
+    if tied + 1 >= @row_count { continue }
+
+    for below, cases in @line(tied + 1, terrain) {
       if cases > 0 { counts.push(RankCount { below, tied, cases }) }
     }
   }
 
+  if @overflow.is_empty() { return counts }
   for (of, below, tied), cases in @overflow {
     if of == terrain { counts.push(RankCount { below, tied, cases }) }
   }
