@@ -3,7 +3,7 @@
 import math
 import ./events { Outcomes }
 import ./evidence { Finding, Interval, normal_quantile, rough_normal_quantile }
-import ./ranks { MemberCount, RankCount }
+import ./ranks { RankCount }
 
 // Whether the forecasts are higher or lower than what's observed. For an event it's about the
 // probabilities, so `too_low` means that the event is forecast too seldom.
@@ -57,11 +57,8 @@ const lopsided_share = 0.8
 // Ties are wide if the observation equals more than this share of the members, on average.
 const wide_tie_share = 0.05
 
-pub fn of_ranks(all_counts: [RankCount], member_count: MemberCount, policy: Policy) -> Diagnosis {
-  // A case in which everything ties says nothing, and a dry spell would hide the wet days' faults.
-  counts = all_counts.filter(count => count.tied < member_count)
-  bins = ranks.histogram(counts, member_count)
-
+// `bins` is the histogram of the counts.
+pub fn of_ranks(counts: [RankCount], bins: [F64], policy: Policy) -> Diagnosis {
   // If there's a middle rank, half of it is on each side.
   half = bins.size / 2
   middle = math.sum(bins[half..bins.size - half]) / 2.0
@@ -80,7 +77,7 @@ pub fn of_ranks(all_counts: [RankCount], member_count: MemberCount, policy: Poli
   // Sharing wide ties evens out one end of the histogram more than the other, so a bias no longer
   // drops out of the relative spread. Then a fault has to show at both ends, as a bias never does.
   tied_members = math.sum_of(counts, count => F64(count.cases) * F64(count.tied))
-  is_blurred = tied_members > wide_tie_share * F64(member_count) * cases
+  is_blurred = tied_members > wide_tie_share * F64(bins.size - 1) * cases
   confidence: Confidence = match spread {
     :under if not is_blurred or tails.are_both(:over) => :overconfident
     :over if not is_blurred or tails.are_both(:under) => :underconfident
@@ -160,13 +157,13 @@ pub fn of_event(outcomes: [Outcomes], policy: Policy) -> Diagnosis? {
 
   var all = Trials {}
   for voters, row in outcomes {
-    all.add(row.happened, row.cases - row.happened, F64(voters) / F64(outcomes.size - 1))
+    all.add(row.happened, row.did_not_happen(), F64(voters) / F64(outcomes.size - 1))
   }
 
   // A bias brings more surprises of one kind and fewer of the other, so the two have to agree.
-  opposite = outcomes.reversed().map(row => Outcomes { ..row, happened: row.cases - row.happened })
-  misses = surprises(outcomes).against(policy.event_confidence_tolerance, policy)
-  false_alarms = surprises(opposite).against(policy.event_confidence_tolerance, policy)
+  (missed, false_alarm) = surprises(outcomes)
+  misses = missed.against(policy.event_confidence_tolerance, policy)
+  false_alarms = false_alarm.against(policy.event_confidence_tolerance, policy)
   confidence: Confidence = match (misses, false_alarms) {
     (:over, :over) => :overconfident
     (:within, :within) => :about_right
@@ -180,14 +177,19 @@ pub fn of_event(outcomes: [Outcomes], policy: Policy) -> Diagnosis? {
 // Takes the observation as one more member, and looks at the cases where a minority of them all had
 // the event. If j of n did, a sound ensemble gives the observation a chance of exactly j/n to be
 // one of them. The forecast's own probability would blame a small ensemble just for being small.
-fn surprises(outcomes: [Outcomes]) -> Trials {
-  var trials = Trials {}
+//
+// The second result is the same for the cases where a minority didn't have the event.
+fn surprises(outcomes: [Outcomes]) -> (Trials, Trials) {
+  var with_event = Trials {}, without_event = Trials {}
   for minority in 1..outcomes.size.ceil_div(2) {
-    without = outcomes[minority].cases - outcomes[minority].happened
-    trials.add(outcomes[minority - 1].happened, without, F64(minority) / F64(outcomes.size))
+    chance = F64(minority) / F64(outcomes.size)
+    with_event.add(outcomes[minority - 1].happened, outcomes[minority].did_not_happen(), chance)
+
+    majority = outcomes.size - minority
+    without_event.add(outcomes[majority].did_not_happen(), outcomes[majority - 1].happened, chance)
   }
 
-  trials
+  (with_event, without_event)
 }
 
 // How often something happened and didn't, and how often each was expected.

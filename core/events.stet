@@ -27,6 +27,8 @@ pub fn Event.happens_under_limit(self) -> Bool { @when is :below | :at_or_below 
 // A list of these is indexed by that number, from 0 to all the members.
 pub data Outcomes { cases: Int = 0, happened: Int = 0 }
 
+internal fn Outcomes.did_not_happen(self) -> Int { @cases - @happened }
+
 // Counts cases by how many members were under each event's limit, and whether the observation was.
 pub type EventTally {
   member_count: MemberCount,

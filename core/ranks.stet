@@ -120,10 +120,11 @@ pub fn RankTally.counts(self, terrain: Terrain) -> List<RankCount> {
 // observation that equals t members is shared equally among the t + 1 ranks that it could have.
 pub fn histogram(counts: [RankCount], member_count: MemberCount) -> List<F64> {
   var bins = List.filled(member_count + 1, 0.0)
-  for count in counts {
-    share = F64(count.cases) / F64(count.tied + 1)
-    for edit bin in bins[count.below..=count.below + count.tied] { bin += share }
-  }
-
+  for count in counts { share_out(count, edit bins) }
   bins
+}
+
+pub inline fn share_out(count: RankCount, edit bins: [F64]) {
+  share = F64(count.cases) / F64(count.tied + 1)
+  for edit bin in bins[count.below..=count.below + count.tied] { bin += share }
 }

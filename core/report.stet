@@ -53,13 +53,22 @@ pub data EventReport {
 pub fn of(terrain: Terrain, groups: Groups, events: [Event], policy: Policy) -> Report {
   rank_counts = groups.ranks.counts(terrain)
   cases = rank_counts.sum(count => count.cases)
+
+  // A case in which everything ties says nothing, and a dry spell would hide the wet days' faults.
+  // So the diagnosis is made before those cases, which come last, go into the histogram.
+  member_count = groups.ranks.member_count
+  telling = rank_counts.partition_point(count => count.tied < member_count)
+  var histogram = ranks.histogram(rank_counts[..telling], member_count)
+  of_ranks = diagnosis.of_ranks(rank_counts[..telling], histogram, policy)
+  for count in rank_counts[telling..] { ranks.share_out(count, edit histogram) }
+
   Report {
     terrain,
     cases,
     skipped: groups.skipped[Int(terrain)],
-    histogram: ranks.histogram(rank_counts, groups.ranks.member_count),
+    histogram,
     errors: groups.errors(terrain, cases),
-    diagnosis: diagnosis.of_ranks(rank_counts, groups.ranks.member_count, policy),
+    diagnosis: of_ranks,
     rank_counts,
     events: List.filled_by(events.size, index => {
       of_event(events[index], groups.events.outcomes(index, events[index], terrain), policy)
@@ -67,13 +76,13 @@ pub fn of(terrain: Terrain, groups: Groups, events: [Event], policy: Policy) -> 
   }
 }
 
-fn of_event(event: Event, outcomes: [Outcomes], policy: Policy) -> EventReport {
+fn of_event(event: Event, take outcomes: List<Outcomes>, policy: Policy) -> EventReport {
   happened = outcomes.sum(row => row.happened)
   EventReport {
     event,
     happened,
-    outcomes,
     scores: scores(outcomes),
     diagnosis: diagnosis.of_event(outcomes, policy),
+    outcomes,
   }
 }
