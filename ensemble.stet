@@ -69,8 +69,10 @@ pub fn Verifier.new(member_count: MemberCount, events: [Event] = []) -> Verifier
 // `members[m][i]` for it. The whole batch is refused if any value is NaN or infinite.
 pub fn Verifier.add(edit self, terrains: [Terrain], observed: [F32], members: [[F32]])
     fails BadBatch {
-  tested claim succeeds == (@fits(terrains, observed, members) and is_complete(observed, members))
-  tested claim if fails { identical(self, old self) }
+  claim if @fits(terrains, observed, members) and is_complete(observed, members) { succeeds }
+  claim if succeeds { @fits(terrains, observed, members) }
+  tested claim if succeeds { is_complete(observed, members) }
+  claim if fails { identical(self, old self) }
 
   @check_sizes(terrains, observed, members)
   batch = Batch { terrains, observed, members }

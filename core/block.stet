@@ -30,12 +30,12 @@ pub inline fn measure<n, e>(
 ) -> Measures<n, e> {
   require 2 <= members.size <= 0xffff_ffff
 
-  tested claim every k in 0..n {
+  claim every k in 0..n {
     result.below[k] == members.count(member => member[at + k] < observed[at + k])
       and result.tied[k] == members.count(member => member[at + k] == observed[at + k])
   }
 
-  tested claim every j in 0..e {
+  claim every j in 0..e {
     every k in 0..n {
       result.under[j][k] == members.count(member => member[at + k] < limits[j])
     }
@@ -59,7 +59,18 @@ pub inline fn measure<n, e>(
   first = members[0][at..at + n]
   for k in 0..n { origin[k] = F64(first[k]) }
 
-  for member in members {
+  for done, member in members {
+    invariant every k in 0..n {
+      below[k] == members[..done].count(each => each[at + k] < observed[at + k])
+        and tied[k] == members[..done].count(each => each[at + k] == observed[at + k])
+    }
+
+    invariant every j in 0..e {
+      every k in 0..n {
+        under[j][k] == members[..done].count(each => each[at + k] < limits[j])
+      }
+    }
+
     member.prefetch(next)
     row = member[at..at + n]
     for k in 0..n {
@@ -67,8 +78,15 @@ pub inline fn measure<n, e>(
       tied[k] = tied[k] +% u32(row[k] == seen[k])
     }
 
+    spec before = under
     for j in 0..e {
-      for k in 0..n { under[j][k] = under[j][k] +% u32(row[k] < limits[j]) }
+      invariant every i in 0..e {
+        every k in 0..n {
+          under[i][k] == if i < j { before[i][k] +% u32(row[k] < limits[i]) } else { before[i][k] }
+        }
+      }
+
+      under[j] = with_row<n>(under[j], row, limits[j])
     }
 
     for k in 0..n {
@@ -88,6 +106,17 @@ pub inline fn measure<n, e>(
   }
 
   Measures { below, tied, under, error, variance }
+}
+
+// Adds one to the count of each lane whose value is under the limit.
+inline fn with_row<n>(counts: [u32; n], row: [F32], limit: F32) -> [u32; n] {
+  require row.size == n
+
+  claim every k in 0..n { result[k] == counts[k] +% u32(row[k] < limit) }
+
+  var sums = [u32(0); n]
+  for k in 0..n { sums[k] = counts[k] +% u32(row[k] < limit) }
+  sums
 }
 
 // Counts the members that are under one more limit.
