@@ -84,24 +84,39 @@ often leaves the confidence unclear.
 | `event_confidence_tolerance` | 1.25 | The same, for the odds that most members are wrong about it. |
 
 ## Speed
-With 30 members and two events, a case takes 20 to 40 ns on one core of a Xeon with AVX-512, and about
-300 ns in the plain version. `add` takes about half as long again as `add_skipping_missing`, since it
-first looks for missing values. To measure yours, run
-`stet build bench/main.stet -o tmp/bench && tmp/bench 1000000 30`.
+bench/year.stet times a year of 700 stations at 60 lead times, for temperature (30 members, three
+events) and rain (51 members, five events), with monthly reports. That's 31 million cases. On a shared
+Xeon, where times vary by a fifth:
+
+| | AVX-512 | AVX2 |
+|-|-|-|
+| Four cores | 0.75 s | 1.1 s |
+| One core | 1.3 s | 1.9 s |
+
+Its 120 verifiers hold under 1 MB in all. To measure yours, run
+`stet build bench/year.stet -o tmp/year && tmp/year`. bench/main.stet times other sizes, beside the
+plain version.
+
+A batch of about 12,000 forecasts or more is usually shared among the cores, which changes no digit of
+a report. That takes over twice the CPU time, and gains little if the batch was only just written, so
+set `STET_CORES=1` if other programs need the cores. If you have many verifiers, giving each core whole
+ones with `verifiers.parallel_each(…)` is twice as fast again.
 
 ## What's proved
 These hold for every call that returns.
 - For each case, the vector code finds exactly how many members are below the observation, equal it,
-  and forecast each event. Reordering the members changes none of those numbers.
-- Adding a rank to a tally raises its count by one, and changes no other.
-- A batch is accepted exactly when its sizes agree and, for `add`, all its values are finite. One
-  that's refused changes nothing.
+  and are under each event's limit. Reordering the members changes none of those numbers.
+- A batch whose sizes don't agree is refused. One whose sizes agree is accepted, as long as all its
+  values are finite or it's added by `add_skipping_missing`. One that's refused changes nothing.
 - An event has a diagnosis exactly when its report counts at least `min_events` observed events.
 
 ## What's only tested
-- Taking each case to its group's tallies, observed events included, and skipping missing values. Whole
-  reports are compared with the plain version in tests/plain.stet, and under reordering of members and
-  of cases. test/vectors.sh compares the counts with the real vector instructions.
+- That `add` refuses every batch with a missing value.
+- Turning an event's threshold into a limit, and the members under it into those that forecast it.
+- Taking each case to its group's tallies and counting it there once, observed events included, and
+  skipping missing values. Whole reports are compared with the plain version in tests/plain.stet, and
+  under reordering of members and of cases. test/vectors.sh compares the counts with the real vector
+  instructions, and test/year.sh checks a year's reports to the last digit on 1, 2 and 4 cores.
 - The histogram's sharing of ties, spread, error and Brier scores. Spread and error are sums of
   floats, so their last digits can depend on the order of members or cases. No diagnosis uses them.
 - Which diagnosis is given. That's tested on simulated temperature and rain with known flaws, and

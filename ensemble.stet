@@ -78,6 +78,7 @@ pub fn Verifier.add(edit self, terrains: [Terrain], observed: [F32], members: [[
   batch = Batch { terrains, observed, members }
   if @groups.try_add_complete(batch) { return }
 
+  // Either a value is missing, or the batch is tiny or the ensemble huge.
   if first_missing(observed) is some(case) { fail :missing_observation(case) }
   for member, values in members {
     if first_missing(values) is some(case) { fail :missing_forecast(member, case) }

@@ -62,7 +62,6 @@ fn timed(name: Str, batches: [Batch], member_count: MemberCount) -> List<Report>
   reports = Terrain.all.map(terrain => verifier.report(terrain))
   middle = Clock.monotonic()
 
-  // This way makes one more pass over a batch, to look for missing values.
   var strict = Verifier.new(member_count, events)
   for batch in batches { strict.add(batch.terrains, batch.observed, batch.members()) }
   strict_reports = Terrain.all.map(terrain => strict.report(terrain))

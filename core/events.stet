@@ -55,6 +55,7 @@ pub inline fn EventTally.add(edit self, index: Int, terrain: Terrain, under: u32
 // Adds a number of cases to each cell.
 pub fn EventTally.add_counts(edit self, counts: [u8]) { @table.add_each(counts) }
 
+// Leaves room in 32 bits for the cells that follow it.
 pub type FirstCell = u32 where it < 1 << 31
 
 // How many cells each event has.

@@ -6,14 +6,17 @@ import ./plan { Plan }
 import ./ranks { MemberCount, RankTally }
 import ./terrain { Terrain, terrain_count }
 
+// A sum for each terrain, and a spare one that makes them a whole vector.
+const sum_lanes = terrain_count + 1
+
 // The arrays are in the order of Terrain's cases.
 pub data Groups {
   ranks: RankTally,
   events: EventTally,
   skipped: [Int; terrain_count] = [0; terrain_count],
-  error_sums: [F64; 4] = [0.0; 4],
-  squared_error_sums: [F64; 4] = [0.0; 4],
-  variance_sums: [F64; 4] = [0.0; 4],
+  error_sums: [F64; sum_lanes] = [0.0; sum_lanes],
+  squared_error_sums: [F64; sum_lanes] = [0.0; sum_lanes],
+  variance_sums: [F64; sum_lanes] = [0.0; sum_lanes],
 }
 
 // These are in the unit of the values, apart from the ratio.
@@ -70,6 +73,8 @@ pub fn Groups.add(edit self, batch: Batch) {
 // changes nothing, if there is one or the batch doesn't suit parts.
 pub fn Groups.try_add_complete(edit self, batch: Batch) -> Bool {
   plan = Plan.new(batch.observed.size, batch.members.size) else return false
+
+  // A large batch isn't measured all at once, so it goes into a copy of the tallies.
   if plan.part_count > parts_at_once {
     var draft = copy self
     draft.add(batch)
@@ -98,7 +103,7 @@ simd fn Groups.add_part(edit self, part: Part, terrains: [Terrain]) {
   (case_errors, case_variances) = (part.errors()[..part.size], part.variances()[..part.size])
   for case, terrain in terrains[part.start..part.start + part.size] {
     weights = lane_weights[Int(terrain)]
-    for k in 0..4 {
+    for k in 0..sum_lanes {
       error = weights[k] * case_errors[case]
       errors[k] += error
       squared_errors[k] += error * error
@@ -113,7 +118,7 @@ simd fn Groups.add_part(edit self, part: Part, terrains: [Terrain]) {
   @events.add_counts(part.event_counts())
 }
 
-const lane_weights: [[F64; 4]; terrain_count] = [
+const lane_weights: [[F64; sum_lanes]; terrain_count] = [
   [1.0, 0.0, 0.0, 0.0],
   [0.0, 1.0, 0.0, 0.0],
   [0.0, 0.0, 1.0, 0.0],

@@ -64,6 +64,7 @@ fn Part.cell_count(self, event_count: Size) -> Size {
   ranks.cell_count(@member_count) + event_count * events.cell_count(@member_count)
 }
 
+// `limits` has each event's limit.
 pub fn Part.measure(edit self, batch: Batch, limits: [F32]) {
   for member in batch.members {
     for ahead in 0..fetch_distance by wide { member.prefetch(@start + ahead) }
@@ -113,6 +114,7 @@ simd fn Part.fill<e>(edit self, batch: Batch, limits: [F32]) {
         events.cells<wide>(member_count, first, groups, measures.under[j], seen, first_limits[j])
     }
 
+    // Two loops are faster than one with a branch that can't be predicted.
     complete = u64(masks.bitmask_x16(k => measures.error[k].is_finite()))
     in_first_rows = u64(masks.bitmask_x16(k => rank_cells[k] < u32(ranks.cell_count(member_count))))
     each_lane(complete & new_lanes & in_first_rows, k => {
@@ -132,6 +134,7 @@ simd fn Part.fill<e>(edit self, batch: Batch, limits: [F32]) {
       each_lane(complete & new_lanes, k => { counts[first + more[k]] += 1 })
     }
 
+    // This includes the overlap, whose moments have just been written again.
     each_lane(~complete & 0xffff, k => {
       (moments[offset + k], moments[size + offset + k]) = (0.0, 0.0)
       if offset + k >= done { @skipped[groups[k]] += 1 }
