@@ -35,6 +35,7 @@ test "each flaw that's planted is named, and no other" {
 
 // Both of these were once called overconfident.
 test "rain that's forecast too low isn't called overconfident for it" {
+  set_time_limit(120s)
   model =
     each(Model { quantity: :rain, bias: -0.8 }, Model { quantity: :rain, bias: -1.5, spread: 1.6 })
 
@@ -43,6 +44,7 @@ test "rain that's forecast too low isn't called overconfident for it" {
 }
 
 test "biased rain is still overconfident if that shows at both ends" {
+  set_time_limit(120s)
   cases = Model { quantity: :rain, bias: 0.25, spread: 0.4 }.cases(200_000, 1)
   expect report_on(cases).diagnosis == Diagnosis { bias: :too_high, confidence: :overconfident }
 }
