@@ -3,6 +3,8 @@
 // block.
 //
 // `members` has a row for each member, and each row has a value for each case.
+import ./cases { column, is_complete }
+import ./moments { error_of, error_shows_missing, offset_sum, square_sum, variance_of }
 
 pub data Measures<n, e> {
   // The members that are below the observation, that equal it, and that are under each of e limits.
@@ -41,9 +43,15 @@ pub inline fn measure<n, e>(
     }
   }
 
-  tested claim every k in 0..n {
-    result.error[k].is_finite()
-      == (observed[at + k].is_finite() and every member in members { member[at + k].is_finite() })
+  claim every k in 0..n {
+    identical(result.error[k], error_of(observed[at + k], column(members, at + k)))
+      and identical(result.variance[k], variance_of(column(members, at + k)))
+  }
+
+  claim every k in 0..n {
+    result.error[k].is_finite() == is_complete(observed[at + k], column(members, at + k))
+  } by {
+    error_shows_missing(observed[at + k], column(members, at + k))
   }
 
   tested claim every k in 0..n {
@@ -69,6 +77,11 @@ pub inline fn measure<n, e>(
       every k in 0..n {
         under[j][k] == members[..done].count(each => each[at + k] < limits[j])
       }
+    }
+
+    invariant every k in 0..n {
+      identical(sum[k], offset_sum(column(members, at + k)[..done], origin[k]))
+        and identical(squares[k], square_sum(column(members, at + k)[..done], origin[k]))
     }
 
     member.prefetch(next)
