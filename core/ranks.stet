@@ -8,6 +8,13 @@ pub type MemberCount = Int where 2 <= it <= 0xffff_ffff
 // The number of cases in which `below` members were under the observation and `tied` equaled it.
 pub data RankCount { below: Int, tied: Int, cases: Int }
 
+// What a tally tells cases apart by.
+pub data Rank { terrain: Terrain, below: u32, tied: u32 }
+
+pub spec fn Rank.fits(self, member_count: Int) -> Bool {
+  @below <= member_count and @tied <= member_count
+}
+
 // Ties are kept as whole counts, and only shared out when a histogram is asked for. So the result
 // doesn't depend on the order in which the cases came.
 pub type RankTally {
@@ -20,29 +27,58 @@ pub type RankTally {
   row_count: Size = first_rows,
 
   // The cases that are past the table. The full table would be huge for a large ensemble.
-  overflow: Map<(Terrain, u32, u32), Int> = Map(),
+  overflow: Map<Rank, Int> = Map(),
 }
+  claim first_rows <= @row_count <= row_limit(@member_count)
+  claim @table.size() == cell_at(@member_count, @row_count, 0, 0)
+  claim every rank, cases in @overflow {
+    rank.fits(@member_count) and rank.row() >= row_limit(@member_count) and cases > 0
+  }
 
 // The table always has its first rows, which hold nearly all cases. It grows up to `max_cells`.
 const first_rows = 4
 const max_cells = 0x1_0000
 
+// The number of cases that the tally holds of one rank.
+pub spec fn RankTally.cases_at(self, rank: Rank) -> Int {
+  opaque
+
+  if rank.row() < @row_count {
+    @table.at(rank.cell(@member_count))
+  } else {
+    @overflow.get(rank) else 0
+  }
+}
+
 pub fn RankTally.new(member_count: MemberCount) -> RankTally {
+  claim result.member_count == member_count
+  claim every rank: Rank {
+    if rank.fits(member_count) { result.cases_at(rank) == 0 }
+  }
+
   RankTally { member_count, table: Counts.new(first_rows * terrain_count * (member_count + 1)) }
 }
 
 pub fn RankTally.add(edit self, terrain: Terrain, below: u32, tied: u32) {
   require Int(below) + Int(tied) <= @member_count
 
+  // The case is counted once, and nowhere else.
+  claim @member_count == old @member_count
+  claim every rank: Rank {
+    if rank.fits(@member_count) {
+      @cases_at(rank) == (old self).cases_at(rank) + Int(rank == Rank { terrain, below, tied })
+    }
+  }
+
   (row, place) = if below == 0 { (0, tied) } else { (Int(tied) + 1, below) }
   if row >= @row_count {
     if row >= max_cells / @row_size() {
-      @overflow.increment((terrain, below, tied))
+      @overflow.get_or_insert(Rank { terrain, below, tied }, 0) += 1
       return
     }
 
+    @table.grow_to((row + 1) * @row_size())
     @row_count = row + 1
-    @table.grow_to(@row_count * @row_size())
   }
 
   @table.increment(@line_start(row, terrain) + place)
@@ -50,6 +86,13 @@ pub fn RankTally.add(edit self, terrain: Terrain, below: u32, tied: u32) {
 
 // Counts a case by its cell, which is past the first rows.
 pub inline fn RankTally.add_cell(edit self, cell: u32) {
+  claim @member_count == old @member_count
+  claim every rank: Rank {
+    if rank.fits(@member_count) and is_later_cell(@member_count, cell) {
+      @cases_at(rank) == (old self).cases_at(rank) + Int(rank.cell(@member_count) == cell)
+    }
+  }
+
   if cell < @row_count * @row_size() { return @table.increment(cell) }
 
   (line, below) = (Int(cell) / (@member_count + 1), Int(cell) % (@member_count + 1))
@@ -57,7 +100,16 @@ pub inline fn RankTally.add_cell(edit self, cell: u32) {
 }
 
 // Adds a number of cases to each cell of the first rows.
-pub fn RankTally.add_counts(edit self, counts: [u8]) { @table.add_each(counts) }
+pub fn RankTally.add_counts(edit self, counts: [u8]) {
+  claim @member_count == old @member_count
+  claim every rank: Rank {
+    if rank.fits(@member_count) {
+      @cases_at(rank) == (old self).cases_at(rank) + (counts.get(rank.cell(@member_count)) else 0)
+    }
+  }
+
+  @table.add_each(counts)
+}
 
 // Few enough members that vector code can work out a case's cells in 32 bits.
 pub type FewMembers = Int where 2 <= it < 0x4000
@@ -108,8 +160,10 @@ pub fn RankTally.counts(self, terrain: Terrain) -> List<RankCount> {
   }
 
   if @overflow.is_empty() { return counts }
-  for (of, below, tied), cases in @overflow {
-    if of == terrain { counts.push(RankCount { below, tied, cases }) }
+  for rank, cases in @overflow {
+    if rank.terrain == terrain {
+      counts.push(RankCount { below: rank.below, tied: rank.tied, cases })
+    }
   }
 
   counts.sort_by(count => (count.tied, count.below))
@@ -127,4 +181,64 @@ pub fn histogram(counts: [RankCount], member_count: MemberCount) -> List<F64> {
 pub inline fn share_out(count: RankCount, edit bins: [F64]) {
   share = F64(count.cases) / F64(count.tied + 1)
   for edit bin in bins[count.below..=count.below + count.tied] { bin += share }
+}
+
+// The table's layout, as the claims describe it.
+
+pub spec fn Rank.row(self) -> Int {
+  if @below == 0 { 0 } else { @tied + 1 }
+}
+
+pub spec fn Rank.place(self) -> Int {
+  if @below == 0 { @tied } else { @below }
+}
+
+pub spec fn Rank.cell(self, member_count: Int) -> Int {
+  cell_at(member_count, @row(), Int(@terrain), @place())
+}
+
+pub spec fn cell_at(member_count: Int, row: Int, group: Int, place: Int) -> Int {
+  (row * terrain_count + group) * (member_count + 1) + place
+}
+
+// Whether some rank has this cell, past the first rows.
+pub spec fn is_later_cell(member_count: Int, cell: Int) -> Bool {
+  cell >= cell_at(member_count, first_rows, 0, 0) and cell % (member_count + 1) != 0
+}
+
+// The most rows that a table can have.
+spec fn row_limit(member_count: Int) -> Int {
+  max(first_rows, max_cells / (terrain_count * (max(member_count, 0) + 1)))
+}
+
+// No two ranks share a cell.
+pub proof fn cells_differ(member_count: Int, a: Rank, b: Rank) {
+  require a.fits(member_count), b.fits(member_count)
+
+  about a.cell(member_count), b.cell(member_count)
+
+  claim (a.cell(member_count) == b.cell(member_count)) == (a == b)
+
+  scaling_keeps_order(
+    a.row() * terrain_count + Int(a.terrain),
+    b.row() * terrain_count + Int(b.terrain),
+    member_count + 1,
+  )
+}
+
+// A table with some number of rows has the cells of just those rows.
+pub proof fn cell_is_in_row(member_count: Int, rank: Rank, row_count: Int) {
+  require rank.fits(member_count)
+
+  about rank.cell(member_count), cell_at(member_count, row_count, 0, 0)
+
+  claim rank.cell(member_count) >= 0
+  claim (rank.cell(member_count) < cell_at(member_count, row_count, 0, 0))
+    == (rank.row() < row_count)
+
+  scaling_keeps_order(
+    rank.row() * terrain_count + Int(rank.terrain),
+    row_count * terrain_count,
+    member_count + 1,
+  )
 }
