@@ -13,6 +13,8 @@ import ./core/ranks
 import ./core/report
 import ./core/terrain
 
+pub type Rank = ranks.Rank
+
 pub type Terrain = terrain.Terrain
 pub type MemberCount = ranks.MemberCount
 pub type RankCount = ranks.RankCount

@@ -144,29 +144,71 @@ fn RankTally.line_start(self, row: Int, terrain: Terrain) -> Int {
 }
 
 fn RankTally.line(self, row: Int, terrain: Terrain) -> List<Int> {
+  claim result.size == @member_count + 1
+  claim every rank: Rank {
+    if rank.fits(@member_count) and rank.terrain == terrain and rank.row() == row < @row_count {
+      result[rank.place()] == @cases_at(rank) >= 0
+    }
+  }
+
   @table.range(@line_start(row, terrain), @member_count + 1)
 }
 
 // Returns a terrain's counts that aren't zero, ordered by `tied` and then by `below`.
 pub fn RankTally.counts(self, terrain: Terrain) -> List<RankCount> {
-  var counts = List<RankCount>()
-  for tied, none_below in @line(0, terrain) {
-    if none_below > 0 { counts.push(RankCount { below: 0, tied, cases: none_below }) }
-    if tied + 1 >= @row_count { continue }
-
-    for below, cases in @line(tied + 1, terrain) {
-      if cases > 0 { counts.push(RankCount { below, tied, cases }) }
+  claim is_in_order(result)
+  claim every count in result { @has_count(terrain, count) }
+  claim every rank: Rank {
+    if rank.fits(@member_count) and rank.terrain == terrain and @cases_at(rank) != 0 {
+      is_listed(result, rank)
     }
   }
 
+  var counts = @table_counts(terrain)
   if @overflow.is_empty() { return counts }
   for rank, cases in @overflow {
+    invariant counts.all_distinct(count => (count.tied, count.below))
+    invariant every count in counts {
+      @has_count(terrain, count) and not _rest.has(count.rank(terrain))
+    }
+
+    invariant every each: Rank {
+      if each.fits(@member_count) and each.terrain == terrain and @cases_at(each) != 0 {
+        _rest.has(each) or is_listed(counts, each)
+      }
+    }
+
     if rank.terrain == terrain {
       counts.push(RankCount { below: rank.below, tied: rank.tied, cases })
     }
   }
 
   counts.sort_by(count => (count.tied, count.below))
+  counts
+}
+
+fn RankTally.table_counts(self, terrain: Terrain) -> List<RankCount> {
+  claim is_in_order(result)
+  claim @lists_table_before(result, terrain, @member_count + 1, 0)
+
+  var counts = List<RankCount>()
+  for tied, none_below in @line(0, terrain) {
+    invariant is_in_order(counts) and @lists_table_before(counts, terrain, tied, 0)
+
+    prove none_below == @cases_at(Rank { terrain, below: 0, tied: u32(tied) })
+    if none_below > 0 { counts.push(RankCount { below: 0, tied, cases: none_below }) }
+    if tied + 1 >= @row_count { continue }
+
+    line = @line(tied + 1, terrain)
+    for below in 1..line.size {
+      invariant is_in_order(counts) and @lists_table_before(counts, terrain, tied, below)
+
+      cases = line[below]
+      prove cases == @cases_at(Rank { terrain, below: u32(below), tied: u32(tied) })
+      if cases > 0 { counts.push(RankCount { below, tied, cases }) }
+    }
+  }
+
   counts
 }
 
@@ -181,6 +223,55 @@ pub fn histogram(counts: [RankCount], member_count: MemberCount) -> List<F64> {
 pub inline fn share_out(count: RankCount, edit bins: [F64]) {
   share = F64(count.cases) / F64(count.tied + 1)
   for edit bin in bins[count.below..=count.below + count.tied] { bin += share }
+}
+
+// By `tied` and then by `below`, with no rank twice.
+pub spec fn is_in_order(counts: [RankCount]) -> Bool {
+  every j in 0..counts.size {
+    every i in 0..j { counts[i].is_before(counts[j].tied, counts[j].below) }
+  }
+}
+
+pub spec fn RankCount.is_before(self, tied: Int, below: Int) -> Bool {
+  @tied < tied or (@tied == tied and @below < below)
+}
+
+pub spec fn is_listed(counts: [RankCount], rank: Rank) -> Bool {
+  any count in counts { count.below == rank.below and count.tied == rank.tied }
+}
+
+pub spec fn RankCount.rank(self, terrain: Terrain) -> Rank {
+  Rank { terrain, below: u32.of(@below) else 0, tied: u32.of(@tied) else 0 }
+}
+
+pub spec fn RankTally.has_count(self, terrain: Terrain, count: RankCount) -> Bool {
+  0 <= count.below <= @member_count
+    and 0 <= count.tied <= @member_count
+    and count.cases == @cases_at(count.rank(terrain)) > 0
+}
+
+// Whether these are the counts in the table for the ranks that come before one.
+spec fn RankTally.lists_table_before(
+  self,
+  counts: [RankCount],
+  terrain: Terrain,
+  tied: Int,
+  below: Int,
+) -> Bool {
+  (every count in counts {
+    @has_count(terrain, count)
+      and count.rank(terrain).row() < @row_count
+      and count.is_before(tied, below)
+  })
+    and every rank: Rank {
+      if rank.fits(@member_count)
+          and rank.terrain == terrain
+          and rank.row() < @row_count
+          and (rank.tied < tied or (rank.tied == tied and rank.below < below))
+          and @cases_at(rank) != 0 {
+        is_listed(counts, rank)
+      }
+    }
 }
 
 // The table's layout, as the claims describe it.
