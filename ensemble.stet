@@ -12,6 +12,9 @@ import ./core/part { Batch }
 import ./core/ranks
 import ./core/report
 import ./core/terrain
+import ./core/cases
+
+pub type Case = cases.Case
 
 pub type Rank = ranks.Rank
 

@@ -1,5 +1,6 @@
 // Events such as frost, and the scores of the probabilities that an ensemble gives them. The
 // probability of an event is the share of the members that forecast it.
+import ./cases { Case }
 import ./counts { Counts }
 import ./ranks { FewMembers, MemberCount }
 import ./terrain { Group, Terrain, terrain_count }
@@ -10,9 +11,23 @@ pub type Threshold = F32 where it.is_finite()
 // The event happens when a value is `when` the threshold, as in "below 0".
 pub data Event { name: Text, when: Comparison, threshold: Threshold }
 
+pub spec fn Event.happens(self, value: F32) -> Bool {
+  match @when {
+    :below => value < @threshold
+    :at_or_below => value <= @threshold
+    :above => value > @threshold
+    :at_or_above => value >= @threshold
+  }
+}
+
+// The number of members that forecast the event.
+pub spec fn Event.votes(self, case: Case) -> Int { case.members.count(value => @happens(value)) }
+
 // Returns the number that divides the values for which the event happens from the rest, so that the
 // vector code needs only one kind of comparison.
 pub fn Event.limit(self) -> F32 {
+  claim @is_divided_by(result)
+
   threshold: F32 = @threshold
   match @when {
     :below | :at_or_above => threshold
@@ -22,6 +37,25 @@ pub fn Event.limit(self) -> F32 {
 
 // Whether it's the values under the limit for which the event happens, or all the others.
 pub fn Event.happens_under_limit(self) -> Bool { @when is :below | :at_or_below }
+
+pub spec fn Event.is_divided_by(self, limit: F32) -> Bool {
+  every value: F32 {
+    if value.is_finite() {
+      @happens(value) == ((value < limit) == @happens_under_limit())
+    }
+  }
+}
+
+// For each of the four comparisons, the members under the limit give an event's votes.
+pub proof fn limit_gives_votes(event: Event, limit: F32, case: Case) {
+  require event.is_divided_by(limit)
+  require every value in case.members { value.is_finite() }
+
+  spec under = case.members_under(limit)
+
+  claim event.votes(case)
+    == if event.happens_under_limit() { under } else { case.members.size - under }
+}
 
 // The cases in which some number of members forecast an event, and how many of them it happened in.
 // A list of these is indexed by that number, from 0 to all the members.
