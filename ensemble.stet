@@ -15,9 +15,6 @@ import ./core/terrain
 import ./core/cases
 
 pub type Case = cases.Case
-
-pub type Rank = ranks.Rank
-
 pub type Terrain = terrain.Terrain
 pub type MemberCount = ranks.MemberCount
 pub type RankCount = ranks.RankCount

@@ -38,7 +38,7 @@ pub fn Event.limit(self) -> F32 {
 // Whether it's the values under the limit for which the event happens, or all the others.
 pub fn Event.happens_under_limit(self) -> Bool { @when is :below | :at_or_below }
 
-pub spec fn Event.is_divided_by(self, limit: F32) -> Bool {
+internal spec fn Event.is_divided_by(self, limit: F32) -> Bool {
   every value: F32 {
     if value.is_finite() {
       @happens(value) == ((value < limit) == @happens_under_limit())
@@ -65,14 +65,30 @@ internal fn Outcomes.did_not_happen(self) -> Int { @cases - @happened }
 
 // Counts cases by how many members were under each event's limit, and whether the observation was.
 pub type EventTally {
-  member_count: MemberCount,
+  pub readonly member_count: MemberCount,
   pub readonly limits: List<F32>,
 
   // Indexed by the event, the terrain, the members under the limit, and then the observation.
   table: Counts,
 }
+  claim @table.size() == cells_before(@member_count, @limits.size)
+
+// What a tally tells cases apart by. A case is in one slot for each event.
+pub data Slot { index: Size, terrain: Terrain, under: Size, is_observed_under: Bool }
+
+pub spec fn Slot.fits(self, member_count: Int, event_count: Int) -> Bool {
+  @index < event_count and @under <= member_count
+}
+
+pub spec fn EventTally.has(self, slot: Slot) -> Bool { slot.fits(@member_count, @limits.size) }
+pub spec fn EventTally.cases_at(self, slot: Slot) -> Int { @table.at(slot.cell(@member_count)) }
 
 pub fn EventTally.new(member_count: MemberCount, events: [Event]) -> EventTally {
+  claim result.member_count == member_count and result.is_for(events)
+  claim every slot: Slot {
+    if result.has(slot) { result.cases_at(slot) == 0 }
+  }
+
   EventTally {
     member_count,
     limits: events.map(event => event.limit()),
@@ -80,14 +96,41 @@ pub fn EventTally.new(member_count: MemberCount, events: [Event]) -> EventTally 
   }
 }
 
+pub spec fn EventTally.is_for(self, events: [Event]) -> Bool {
+  @limits.size == events.size and every i, event in events { event.is_divided_by(@limits[i]) }
+}
+
 pub inline fn EventTally.add(edit self, index: Int, terrain: Terrain, under: u32, observed: F32) {
   require under <= @member_count
+
+  // The case is counted once, and nowhere else.
+  claim @member_count == old @member_count and identical(@limits, old @limits)
+  claim every slot: Slot {
+    if @has(slot) {
+      @cases_at(slot)
+        == (old self).cases_at(slot) + Int(
+          slot.index == index
+            and slot.terrain == terrain
+            and slot.under == under
+            and slot.is_observed_under == (observed < @limits[index])
+        )
+    }
+  }
 
   @table.increment(@line_start(index, terrain) + 2 * Int(under) + Int(observed < @limits[index]))
 }
 
 // Adds a number of cases to each cell.
-pub fn EventTally.add_counts(edit self, counts: [u8]) { @table.add_each(counts) }
+pub fn EventTally.add_counts(edit self, counts: [u8]) {
+  claim @member_count == old @member_count and identical(@limits, old @limits)
+  claim every slot: Slot {
+    if @has(slot) {
+      @cases_at(slot) == (old self).cases_at(slot) + (counts.get(slot.cell(@member_count)) else 0)
+    }
+  }
+
+  @table.add_each(counts)
+}
 
 // Leaves room in 32 bits for the cells that follow it.
 pub type FirstCell = u32 where it < 1 << 31
@@ -122,6 +165,11 @@ fn EventTally.line_start(self, index: Int, terrain: Terrain) -> Int {
 
 // `event` is the one that was at `index` when the tally was made.
 pub fn EventTally.outcomes(self, index: Int, event: Event, terrain: Terrain) -> List<Outcomes> {
+  claim result.size == @member_count + 1
+  claim if 0 <= index < @limits.size {
+    every voters, row in result { @gives(row, index, event, terrain, voters) }
+  }
+
   line = @table.range(@line_start(index, terrain), @line_size())
   happens_under = event.happens_under_limit()
   List.filled_by(@member_count + 1, voters => {
@@ -132,6 +180,62 @@ pub fn EventTally.outcomes(self, index: Int, event: Event, terrain: Terrain) -> 
       happened: if happens_under { seen_under } else { seen_over },
     }
   })
+}
+
+// Whether `row` has the cases of the two slots in which that many members forecast the event.
+pub spec fn EventTally.gives(
+  self,
+  row: Outcomes,
+  index: Size,
+  event: Event,
+  terrain: Terrain,
+  voters: Int,
+) -> Bool {
+  require 0 <= voters <= @member_count
+
+  happens_under = event.happens_under_limit()
+  under = if happens_under { voters } else { @member_count - voters }
+  row.happened == @cases_at(Slot { index, terrain, under, is_observed_under: happens_under })
+    and row.cases - row.happened
+      == @cases_at(Slot { index, terrain, under, is_observed_under: not happens_under })
+}
+
+// The table's layout, as the claims describe it.
+
+pub spec fn Slot.cell(self, member_count: Int) -> Int {
+  cells_before(member_count, @index)
+    + own_cell(member_count, Int(@terrain), @under, @is_observed_under)
+}
+
+pub spec fn cells_before(member_count: Int, index: Int) -> Int {
+  index * (terrain_count * 2 * (member_count + 1))
+}
+
+// A slot's place among its event's cells.
+pub spec fn own_cell(member_count: Int, group: Int, under: Int, is_observed_under: Bool) -> Int {
+  2 * (group * (member_count + 1) + under) + Int(is_observed_under)
+}
+
+// No two slots share a cell.
+pub proof fn cells_differ(member_count: Int, a: Slot, b: Slot) {
+  require a.under <= member_count, b.under <= member_count
+
+  about a.cell(member_count), b.cell(member_count)
+
+  claim (a.cell(member_count) == b.cell(member_count)) == (a == b)
+
+  scaling_keeps_order(a.index, b.index, terrain_count * 2 * (member_count + 1))
+}
+
+pub proof fn cell_is_in_event(member_count: Int, slot: Slot, index: Int) {
+  require slot.under <= member_count
+
+  about slot.cell(member_count), cells_before(member_count, index)
+
+  claim slot.cell(member_count) >= 0
+  claim (slot.cell(member_count) < cells_before(member_count, index)) == (slot.index < index)
+
+  scaling_keeps_order(slot.index, index, terrain_count * 2 * (member_count + 1))
 }
 
 pub data Scores {

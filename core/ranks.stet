@@ -232,7 +232,7 @@ pub spec fn is_in_order(counts: [RankCount]) -> Bool {
   }
 }
 
-pub spec fn RankCount.is_before(self, tied: Int, below: Int) -> Bool {
+internal spec fn RankCount.is_before(self, tied: Int, below: Int) -> Bool {
   @tied < tied or (@tied == tied and @below < below)
 }
 
@@ -240,7 +240,7 @@ pub spec fn is_listed(counts: [RankCount], rank: Rank) -> Bool {
   any count in counts { count.below == rank.below and count.tied == rank.tied }
 }
 
-pub spec fn RankCount.rank(self, terrain: Terrain) -> Rank {
+internal spec fn RankCount.rank(self, terrain: Terrain) -> Rank {
   Rank { terrain, below: u32.of(@below) else 0, tied: u32.of(@tied) else 0 }
 }
 
