@@ -1,8 +1,10 @@
 // Measures a run of neighboring cases, and leaves what the tallies need in a compact form. This
 // changes no tally, so a batch can still be refused afterward.
+import arrays
 import masks
 import ./block
 import ./events
+import ./lanes
 import ./ranks { FewMembers }
 import ./terrain { Group, Terrain, terrain_count }
 
@@ -117,35 +119,37 @@ simd fn Part.fill<e>(edit self, batch: Batch, limits: [F32]) {
     // Two loops are faster than one with a branch that can't be predicted.
     complete = u64(masks.bitmask_x16(k => measures.error[k].is_finite()))
     in_first_rows = u64(masks.bitmask_x16(k => rank_cells[k] < u32(ranks.cell_count(member_count))))
-    each_lane(complete & new_lanes & in_first_rows, k => {
-      counts[rank_cells[k]] += 1
-      for j in 0..e { counts[cells[j][k]] += 1 }
-    })
-
-    each_lane(complete & new_lanes & ~in_first_rows, k => {
-      @other_cells.push(rank_cells[k])
-      for j in 0..e { counts[cells[j][k]] += 1 }
-    })
+    counted = complete & new_lanes
+    lanes.count_with_rows<e>(edit counts, counted & in_first_rows, rank_cells, cells)
+    lanes.list_with_rows<e>(
+      edit counts,
+      edit @other_cells,
+      counted & ~in_first_rows,
+      rank_cells,
+      cells,
+    )
 
     for j in e..limits.size {
       under = block.count_under<wide>(members, limits[j], at)
       more = events.cells<wide>(member_count, 0, groups, under, seen, limits[j])
       first = ranks.cell_count(member_count) + j * events.cell_count(member_count)
-      each_lane(complete & new_lanes, k => { counts[first + more[k]] += 1 })
+      lanes.count(edit counts, first, counted, more)
     }
 
-    // This includes the overlap, whose moments have just been written again.
-    each_lane(~complete & 0xffff, k => {
-      (moments[offset + k], moments[size + offset + k]) = (0.0, 0.0)
-      if offset + k >= done { @skipped[groups[k]] += 1 }
-    })
+    if complete != 0xffff {
+      lanes.count(edit @skipped, 0, ~complete & new_lanes, arrays.map(groups, group => u32(group)))
+
+      // This includes the overlap, whose moments have just been written again.
+      clear(edit moments, offset, size, ~complete & 0xffff)
+    }
   }
 }
 
-inline fn each_lane(lanes: u64, visit: fn(Int)) {
-  var left = lanes
+inline fn clear(edit moments: [F64], offset: Size, size: Size, missing: u64) {
+  var left = missing
   while left != 0 {
-    visit(masks.first_set_bit(left))
+    at = offset + masks.first_set_bit(left)
+    (moments[at], moments[size + at]) = (0.0, 0.0)
     left = masks.clear_first_set_bit(left)
   }
 }
