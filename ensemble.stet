@@ -62,6 +62,7 @@ pub type Verifier {
   events: List<Event>,
   groups: group.Groups,
 }
+  claim @groups.ranks.member_count == @member_count
 
 pub fn Verifier.new(member_count: MemberCount, events: [Event] = []) -> Verifier {
   Verifier { member_count, events, groups: group.Groups.new(member_count, events) }

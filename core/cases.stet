@@ -18,3 +18,46 @@ pub spec fn Case.is_counted_in(self, terrain: Terrain) -> Bool {
 }
 
 pub spec fn Case.members_under(self, limit: F32) -> Int { @members.count(value => value < limit) }
+pub spec fn Case.members_below(self) -> Int { @members_under(@observed) }
+pub spec fn Case.members_tied(self) -> Int { @members.count(value => value == @observed) }
+
+// The cases of a batch. Case i is `observed[i]`, at a station in `terrains[i]`.
+pub spec fn cases_of(terrains: [Terrain], observed: [F32], members: [[F32]]) -> [Case] {
+  opaque
+
+  claim result.size == min(terrains.size, observed.size)
+  claim every i, case in result {
+    identical(case, Case {
+      terrain: terrains[i],
+      observed: observed[i],
+      members: column(members, i),
+    })
+  }
+
+  range_list(0, min(terrains.size, observed.size)).map(i => {
+    Case { terrain: terrains[i], observed: observed[i], members: column(members, i) }
+  })
+}
+
+// How many of a group's cases have `below` members under the observation, and `tied` equal to it.
+pub spec fn count_at_rank(cases: [Case], terrain: Terrain, below: Int, tied: Int) -> Int {
+  cases.count(case => {
+    case.is_counted_in(terrain) and case.members_below() == below and case.members_tied() == tied
+  })
+}
+
+// How many of a group's cases have a missing value.
+pub spec fn count_missing(cases: [Case], terrain: Terrain) -> Int {
+  cases.count(case => case.terrain == terrain and not is_complete(case.observed, case.members))
+}
+
+// The vector code counts rows of a batch, and that's the same as counting a case's members.
+pub proof fn rows_are_members(members: [[F32]], at: Int) {
+  require every member in members { 0 <= at < member.size }
+
+  claim every limit: F32 {
+    column(members, at).count(value => value < limit) == members.count(member => member[at] < limit)
+      and column(members, at).count(value => value == limit)
+        == members.count(member => member[at] == limit)
+  }
+}

@@ -80,6 +80,17 @@ pub spec fn Slot.fits(self, member_count: Int, event_count: Int) -> Bool {
   @index < event_count and @under <= member_count
 }
 
+// `limit` is that of the slot's event.
+pub spec fn Slot.has(self, case: Case, limit: F32) -> Bool {
+  case.is_counted_in(@terrain)
+    and case.members_under(limit) == @under
+    and (case.observed < limit) == @is_observed_under
+}
+
+pub spec fn Slot.count_in(self, cases: [Case], limit: F32) -> Int {
+  cases.count(case => @has(case, limit))
+}
+
 pub spec fn EventTally.has(self, slot: Slot) -> Bool { slot.fits(@member_count, @limits.size) }
 pub spec fn EventTally.cases_at(self, slot: Slot) -> Int { @table.at(slot.cell(@member_count)) }
 
@@ -148,6 +159,12 @@ pub inline fn cells<n>(
   observed: [F32; n],
   limit: F32,
 ) -> [u32; n] {
+  claim every k in 0..n {
+    if under[k] <= member_count {
+      result[k] == first + own_cell(member_count, groups[k], under[k], observed[k] < limit)
+    }
+  }
+
   var cells = [u32(0); n]
   for k in 0..n {
     pair = groups[k] * u32(member_count + 1) + u32(u16(under[k]))
@@ -216,6 +233,10 @@ pub spec fn own_cell(member_count: Int, group: Int, under: Int, is_observed_unde
   2 * (group * (member_count + 1) + under) + Int(is_observed_under)
 }
 
+pub spec fn own_cell_of(member_count: Int, case: Case, limit: F32) -> Int {
+  own_cell(member_count, Int(case.terrain), case.members_under(limit), case.observed < limit)
+}
+
 // No two slots share a cell.
 pub proof fn cells_differ(member_count: Int, a: Slot, b: Slot) {
   require a.under <= member_count, b.under <= member_count
@@ -236,6 +257,29 @@ pub proof fn cell_is_in_event(member_count: Int, slot: Slot, index: Int) {
   claim (slot.cell(member_count) < cells_before(member_count, index)) == (slot.index < index)
 
   scaling_keeps_order(slot.index, index, terrain_count * 2 * (member_count + 1))
+}
+
+// A complete case is in the cell of its own slot, and of no other.
+pub proof fn case_has_cell(member_count: MemberCount, case: Case, index: Size, limit: F32) {
+  require case.members.size == member_count
+
+  spec cell = cells_before(member_count, index) + own_cell_of(member_count, case, limit)
+
+  claim cell >= 0
+  claim every slot: Slot {
+    if slot.under <= member_count and case.is_counted_in(case.terrain) {
+      (cell == slot.cell(member_count)) == (slot.index == index and slot.has(case, limit))
+    }
+  }
+
+  own = Slot {
+    index,
+    terrain: case.terrain,
+    under: case.members_under(limit),
+    is_observed_under: case.observed < limit,
+  }
+
+  prove own.under <= member_count and cell == own.cell(member_count)
 }
 
 pub data Scores {

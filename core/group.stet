@@ -62,6 +62,8 @@ const parts_at_once = 32
 
 // Adds each case to its terrain's group, or counts it as skipped there if it has a missing value.
 pub fn Groups.add(edit self, batch: Batch) {
+  proved require batch.fits(@ranks.member_count)
+
   plan = Plan.new(batch.observed.size, batch.members.size) else return @add_directly(batch)
   for first in 0..plan.part_count by parts_at_once {
     parts = plan.measure(batch, first, min(parts_at_once, plan.part_count - first), @events.limits)
@@ -72,6 +74,8 @@ pub fn Groups.add(edit self, batch: Batch) {
 // Adds a batch that has no missing value, without a pass to look for them first. Returns false, and
 // changes nothing, if there is one or the batch doesn't suit parts.
 pub fn Groups.try_add_complete(edit self, batch: Batch) -> Bool {
+  proved require batch.fits(@ranks.member_count)
+
   plan = Plan.new(batch.observed.size, batch.members.size) else return false
 
   // A large batch isn't measured all at once, so it goes into a copy of the tallies.

@@ -16,6 +16,8 @@ pub spec fn hits_in_rows(lanes: u64, rows: [[u32]], cell: Int) -> Int {
   rows.sum(row => hits(lanes, row, cell))
 }
 
+pub spec fn times_listed(list: [u32], cell: Int) -> Int { list.count(each => each == cell) }
+
 // Counts each lane in its cell of `cells`, and in its cell of each row.
 pub inline fn count_with_rows<e>(
   edit counts: [u8],
@@ -56,8 +58,8 @@ pub inline fn list_with_rows<e>(
     counts[cell] == (old counts)[cell] + hits_in_rows(lanes, rows, cell)
   }
 
-  claim every cell: u32 {
-    list.count_of(cell) == (old list).count_of(cell) + hits(lanes, cells, cell)
+  claim every cell: Int {
+    times_listed(list, cell) == times_listed(old list, cell) + hits(lanes, cells, cell)
   }
 
   var left = lanes
@@ -67,9 +69,9 @@ pub inline fn list_with_rows<e>(
         == (old counts)[cell] + hits_in_rows(lanes, rows, cell)
     }
 
-    invariant every cell: u32 {
-      list.count_of(cell) + hits(left, cells, cell)
-        == (old list).count_of(cell) + hits(lanes, cells, cell)
+    invariant every cell: Int {
+      times_listed(list, cell) + hits(left, cells, cell)
+        == times_listed(old list, cell) + hits(lanes, cells, cell)
     }
 
     k = masks.first_set_bit(left)
@@ -178,5 +180,59 @@ proof fn lane_in_rows(lanes: u64, rest: u64, k: Int, rows: [[u32]], cell: Int) {
 proof fn no_lanes(cells: [u32], rows: [[u32]]) {
   claim every cell: Int {
     hits(0, cells, cell) == 0 and hits_in_rows(0, rows, cell) == 0
+  }
+}
+
+// If the lanes in a cell are those of the items from `first` on that pass a test, they count those.
+pub proof fn hits_count<T: Exact>(
+  lanes: u64,
+  cells: [u32],
+  cell: Int,
+  items: [T],
+  first: Int,
+  passes: fn(T) -> Bool,
+) {
+  require 0 <= first <= items.size == cells.size
+  require every k in 0..items.size {
+    (has_bit(lanes, k) and cells[k] == cell) == (k >= first and passes(items[k]))
+  }
+
+  claim hits(lanes, cells, cell) == items[first..].count(passes)
+
+  unfold hits(lanes, cells, cell)
+  prove every n in 0..=items.size {
+    range_list(0, n).count(k => has_bit(lanes, k) and cells[k] == cell)
+      == items[min(first, n)..n].count(passes)
+  }
+}
+
+pub proof fn no_hits(lanes: u64, cells: [u32], cell: Int) {
+  require every k in 0..cells.size { not has_bit(lanes, k) or cells[k] != cell }
+
+  claim hits(lanes, cells, cell) == 0
+}
+
+// `only` is the one row that may have the cell, if it's a row at all.
+pub proof fn hits_in_one_row(lanes: u64, rows: [[u32]], cell: Int, only: Int) {
+  require every j in 0..rows.size { j == only or hits(lanes, rows[j], cell) == 0 }
+
+  claim hits_in_rows(lanes, rows, cell)
+    == if 0 <= only < rows.size { hits(lanes, rows[only], cell) } else { 0 }
+
+  if rows.size > 0 { hits_in_one_row(lanes, rows[..rows.size - 1], cell, only) }
+}
+
+// Lanes that are counted in two loops add up.
+pub proof fn hits_split(all: u64, first: u64, rest: u64, rows: [[u32]], cell: Int) {
+  require every row in rows { row.size == wide }
+  require every k in 0..wide {
+    Int(has_bit(all, k)) == Int(has_bit(first, k)) + Int(has_bit(rest, k))
+  }
+
+  claim hits_in_rows(all, rows, cell)
+    == hits_in_rows(first, rows, cell) + hits_in_rows(rest, rows, cell)
+
+  prove every row in rows {
+    hits(all, row, cell) == hits(first, row, cell) + hits(rest, row, cell)
   }
 }

@@ -1,11 +1,15 @@
 // Measures a run of neighboring cases, and leaves what the tallies need in a compact form. This
 // changes no tally, so a batch can still be refused afterward.
+part proofs/part
+
 import arrays
 import masks
 import ./block
-import ./events
-import ./lanes
-import ./ranks { FewMembers }
+import ./cases { Case, cases_of, column, count_missing, is_complete, rows_are_members }
+import ./events { Slot }
+import ./lanes { hits, hits_in_rows, times_listed }
+import ./moments { error_of, variance_of }
+import ./ranks { FewMembers, Rank, first_rows_size }
 import ./terrain { Group, Terrain, terrain_count }
 
 // The cases in a block.
@@ -20,10 +24,18 @@ const cache_line = 64
 
 pub data Batch { terrains: [Terrain], observed: [F32], members: [[F32]] }
 
+pub spec fn Batch.fits(self, member_count: Int) -> Bool {
+  @members.size == member_count
+    and @terrains.size == @observed.size
+    and every values in @members { values.size == @observed.size }
+}
+
+pub spec fn Batch.cases(self) -> [Case] { cases_of(@terrains, @observed, @members) }
+
 pub type Part {
   pub readonly start: Size,
   pub readonly size: Size,
-  member_count: FewMembers,
+  pub readonly member_count: FewMembers,
 
   // The cases with a missing value in each terrain.
   pub readonly skipped: [u8; terrain_count] = [0; terrain_count],
@@ -42,6 +54,30 @@ pub fn Part.errors(self) -> [F64] { @moments[..@size] }
 pub fn Part.variances(self) -> [F64] { @moments[@size..] }
 pub fn Part.rank_counts(self) -> [u8] { @counts[..ranks.cell_count(@member_count)] }
 pub fn Part.event_counts(self) -> [u8] { @counts[ranks.cell_count(@member_count)..] }
+
+pub spec fn Part.is_blank(self) -> Bool {
+  @moments.is_empty()
+    and @counts.is_empty()
+    and @other_cells.is_empty()
+    and every count in @skipped { count == 0 }
+}
+
+// Whether the part has just these cases, each of them once. `limits` has each event's limit.
+pub spec fn Part.has(self, cases: [Case], limits: [F32]) -> Bool {
+  opaque
+
+  cases.size == @size
+    and has_moments(@moments, @size, cases)
+    and has_skipped(@skipped, cases)
+    and @counts.size
+      == first_rows_size(@member_count) + events.cells_before(@member_count, limits.size)
+    and has_ranks(@member_count, @counts, @other_cells, cases)
+    and has_events(@member_count, @counts, limits, 0, limits.size, cases)
+}
+
+pub spec fn Part.is_of(self, batch: Batch, limits: [F32]) -> Bool {
+  @start + @size <= batch.cases().size and @has(batch.cases()[@start..@start + @size], limits)
+}
 
 pub fn Part.new(start: Size, size: Size, member_count: FewMembers) -> Part {
   Part { start, size, member_count }
@@ -68,6 +104,11 @@ fn Part.cell_count(self, event_count: Size) -> Size {
 
 // `limits` has each event's limit.
 pub fn Part.measure(edit self, batch: Batch, limits: [F32]) {
+  proved require @is_blank() and batch.fits(@member_count) and @start + @size <= batch.observed.size
+
+  claim @start == old @start and @size == old @size and @member_count == old @member_count
+  claim @is_of(batch, limits)
+
   for member in batch.members {
     for ahead in 0..fetch_distance by wide { member.prefetch(@start + ahead) }
   }
@@ -88,6 +129,11 @@ pub fn Part.measure(edit self, batch: Batch, limits: [F32]) {
 // The first e events are counted in the same pass as the ranks, and any others in a pass each.
 simd fn Part.fill<e>(edit self, batch: Batch, limits: [F32]) {
   require wide <= @size <= max_blocks * wide
+  proved require batch.fits(@member_count) and @start + @size <= batch.observed.size
+  proved require @is_zeroed(limits)
+
+  claim @start == old @start and @size == old @size and @member_count == old @member_count
+  claim @is_of(batch, limits)
 
   Batch { terrains, observed, members } = batch
   (start, size, member_count) = (@start, @size, @member_count)
@@ -95,61 +141,213 @@ simd fn Part.fill<e>(edit self, batch: Batch, limits: [F32]) {
   first_limits.copy_from(limits[..e])
   edit counts = @counts[..]
   edit moments = @moments[..]
-  for done in 0..size by wide {
+  spec cases = batch.cases()[start..start + size]
+  var done: Size = 0
+  while done < size {
+    invariant done <= size
+    invariant has_moments(moments, size, cases[..done])
+    invariant has_skipped(@skipped, cases[..done])
+    invariant has_ranks(member_count, counts, @other_cells, cases[..done])
+    invariant has_events(member_count, counts, limits, 0, limits.size, cases[..done])
+
     // The last block may overlap the one before it.
     offset = min(done, size - wide)
-    new_lanes = u64(0xffff) >> (done - offset) << (done - offset)
+    new_lanes = lanes_from(done - offset)
     at = start + offset
     next = start + min(offset + fetch_distance, size - 1)
     measures = block.measure<wide, e>(members, observed, first_limits, at, next)
-    moments[offset..offset + wide].copy_from(measures.error)
-    moments[size + offset..size + offset + wide].copy_from(measures.variance)
 
-    var groups: [Group; wide] = [0; wide], seen = [F32(0); wide], cells = [[u32(0); wide]; e]
+    var groups: [Group; wide] = [0; wide], seen = [F32(0); wide]
     block_terrains = terrains[at..at + wide]
     for k in 0..wide { groups[k] = u32(Int(block_terrains[k])) }
     seen.copy_from(observed[at..at + wide])
-    rank_cells = ranks.cells<wide>(member_count, groups, measures.below, measures.tied)
-    for j in 0..e {
-      first = u32(ranks.cell_count(member_count) + j * events.cell_count(member_count))
-      cells[j] =
-        events.cells<wide>(member_count, first, groups, measures.under[j], seen, first_limits[j])
+    complete = u64(masks.bitmask_x16(k => measures.error[k].is_finite()))
+    counted = complete & new_lanes
+
+    spec step = Step { member_count, cases, done, offset }
+    prove step.is_valid()
+    prove every k in 0..wide {
+      identical(step.lane(k), Case {
+        terrain: terrains[at + k],
+        observed: observed[at + k],
+        members: column(members, at + k),
+      })
     }
 
-    // Two loops are faster than one with a branch that can't be predicted.
-    complete = u64(masks.bitmask_x16(k => measures.error[k].is_finite()))
-    in_first_rows = u64(masks.bitmask_x16(k => rank_cells[k] < u32(ranks.cell_count(member_count))))
-    counted = complete & new_lanes
-    lanes.count_with_rows<e>(edit counts, counted & in_first_rows, rank_cells, cells)
-    lanes.list_with_rows<e>(
+    prove every k in 0..wide {
+      measures.below[k] == step.lane(k).members_below()
+        and measures.tied[k] == step.lane(k).members_tied()
+        and every j in 0..e {
+          measures.under[j][k] == step.lane(k).members_under(limits[j])
+        }
+    } by {
+      rows_are_members(members, at + k)
+    }
+
+    prove step.has_complete(complete)
+    prove step.has_counted(counted)
+
+    put_moments<e>(edit moments, size, offset, measures, complete, proof_only(step))
+    if complete != 0xffff {
+      count_skipped(edit @skipped, groups, ~complete & new_lanes, proof_only(step))
+    } else {
+      proof none_skipped(@skipped, step)
+    }
+
+    count_block<e>(
       edit counts,
       edit @other_cells,
-      counted & ~in_first_rows,
-      rank_cells,
-      cells,
+      member_count,
+      groups,
+      seen,
+      measures,
+      first_limits,
+      counted,
+      proof_only(step),
+      proof_only(limits),
     )
-
     for j in e..limits.size {
+      invariant has_ranks(member_count, counts, @other_cells, step.after())
+      invariant has_events(member_count, counts, limits, 0, j, step.after())
+      invariant has_events(member_count, counts, limits, j, limits.size, step.before())
+
       under = block.count_under<wide>(members, limits[j], at)
       more = events.cells<wide>(member_count, 0, groups, under, seen, limits[j])
       first = ranks.cell_count(member_count) + j * events.cell_count(member_count)
+      spec before = counts
       lanes.count(edit counts, first, counted, more)
+      proof {
+        prove every k in 0..wide { under[k] == step.lane(k).members_under(limits[j]) } by {
+          rows_are_members(members, at + k)
+        }
+
+        prove step.has_under(under, limits[j])
+        prove step.has_event_cells(more, first, j, limits[j])
+        event_is_counted(step, counted, before, counts, @other_cells, limits, j, more)
+      }
     }
 
-    if complete != 0xffff {
-      lanes.count(edit @skipped, 0, ~complete & new_lanes, arrays.map(groups, group => u32(group)))
-
-      // This includes the overlap, whose moments have just been written again.
-      clear(edit moments, offset, size, ~complete & 0xffff)
-    }
+    done = offset + wide
   }
 }
 
-inline fn clear(edit moments: [F64], offset: Size, size: Size, missing: u64) {
-  var left = missing
-  while left != 0 {
-    at = offset + masks.first_set_bit(left)
+// Returns a mask of the lanes from `first` on.
+inline fn lanes_from(first: Int) -> u64 {
+  require 0 <= first < wide
+
+  claim every k in 0..64 { has_bit(result, k) == (first <= k < wide) }
+
+  u64(0xffff) >> first << first
+}
+
+// A case with a missing value gets zeros, even in the overlap, which is written again.
+inline fn put_moments<e>(
+  edit moments: [F64],
+  size: Size,
+  offset: Size,
+  measures: block.Measures<wide, e>,
+  complete: u64,
+  step: ProofOnly<Step>,
+) {
+  proved require step.is_valid() and step.offset == offset and step.cases.size == size
+  proved require step.has_moments(measures.error, measures.variance) and step.has_complete(complete)
+  proved require has_moments(moments, size, step.before())
+
+  claim has_moments(moments, size, step.after())
+
+  moments[offset..offset + wide].copy_from(measures.error)
+  moments[size + offset..size + offset + wide].copy_from(measures.variance)
+  var missing = ~complete & 0xffff
+  while missing != 0 {
+    invariant missing <= 0xffff
+    invariant every i in 0..offset + wide {
+      if i >= offset and has_bit(missing, i - offset) {
+        not has_bit(complete, i - offset)
+      } else {
+        are_moments_of(moments[i], moments[size + i], step.cases[i])
+      }
+    }
+
+    at = offset + masks.first_set_bit(missing)
     (moments[at], moments[size + at]) = (0.0, 0.0)
-    left = masks.clear_first_set_bit(left)
+    missing = masks.clear_first_set_bit(missing)
+  }
+}
+
+inline fn count_skipped(
+  edit skipped: [u8],
+  groups: [Group; wide],
+  missing: u64,
+  step: ProofOnly<Step>,
+) {
+  proved require step.is_valid() and step.has_groups(groups) and step.has_missing(missing)
+  proved require has_skipped(skipped, step.before())
+
+  claim has_skipped(skipped, step.after())
+
+  cells = arrays.map(groups, group => u32(group))
+  lanes.count(edit skipped, 0, missing, cells)
+  prove every terrain: Terrain {
+    count_missing(step.after(), terrain)
+      == count_missing(step.before(), terrain) + hits(missing, cells, Int(terrain))
+  } by {
+    missing_hits(step, missing, cells, terrain)
+  }
+}
+
+// Counts a block's ranks, and its first e events.
+inline fn count_block<e>(
+  edit counts: [u8],
+  edit other_cells: List<u32>,
+  member_count: FewMembers,
+  groups: [Group; wide],
+  seen: [F32; wide],
+  measures: block.Measures<wide, e>,
+  first_limits: [F32; e],
+  counted: u64,
+  step: ProofOnly<Step>,
+  limits: ProofOnly<List<F32>>,
+) {
+  proved require step.is_valid() and step.member_count == member_count and step.has_counted(counted)
+  proved require step.has_groups(groups)
+    and step.has_observed(seen)
+    and step.has_ranks(measures.below, measures.tied)
+  proved require e <= limits.size and every j in 0..e {
+    identical(first_limits[j], limits[j]) and step.has_under(measures.under[j], limits[j])
+  }
+
+  proved require has_ranks(member_count, counts, other_cells, step.before())
+  proved require has_events(member_count, counts, limits, 0, limits.size, step.before())
+
+  claim has_ranks(member_count, counts, other_cells, step.after())
+  claim has_events(member_count, counts, limits, 0, e, step.after())
+  claim has_events(member_count, counts, limits, e, limits.size, step.before())
+
+  rank_cells = ranks.cells<wide>(member_count, groups, measures.below, measures.tied)
+  var rows = [[u32(0); wide]; e]
+  for j in 0..e {
+    invariant every i in 0..j { step.has_event_cells(rows[i], 0, i, limits[i]) }
+
+    first = u32(ranks.cell_count(member_count) + j * events.cell_count(member_count))
+    rows[j] =
+      events.cells<wide>(member_count, first, groups, measures.under[j], seen, first_limits[j])
+  }
+
+  // Two loops are faster than one with a branch that can't be predicted.
+  in_first_rows = u64(masks.bitmask_x16(k => rank_cells[k] < u32(ranks.cell_count(member_count))))
+  (early, later) = (counted & in_first_rows, counted & ~in_first_rows)
+  spec (counts_before, others_before) = (counts, other_cells)
+  lanes.count_with_rows<e>(edit counts, early, rank_cells, rows)
+  lanes.list_with_rows<e>(edit counts, edit other_cells, later, rank_cells, rows)
+  proof {
+    prove step.has_rank_cells(rank_cells)
+    prove step.has_rows(rows, limits)
+    prove step.splits(counted, early, later, rank_cells)
+    prove is_counted(counts_before, counts, early, later, rank_cells, rows)
+    ranks_are_counted(
+      step, counted, early, later, rank_cells, rows, limits, counts_before, counts, others_before,
+      other_cells,
+    )
+    events_are_counted(step, counted, early, later, rank_cells, rows, limits, counts_before, counts)
   }
 }

@@ -10,14 +10,18 @@ const min_values_to_share = 12_000
 const usual_core_count = 4
 
 pub type Plan {
-  member_count: FewMembers,
-  size: Size,
+  pub readonly member_count: FewMembers,
+  pub readonly size: Size,
   is_shared: Bool,
   pub readonly part_count: Size,
 }
+  claim wide <= @size <= @part_count * max_blocks * wide
+  claim @part_count == 1 or 2 * @part_count <= @size.ceil_div(wide)
 
 // Returns none if the batch is smaller than a block, or has too many members for a part.
 pub fn Plan.new(size: Size, member_count: Size) -> Plan? {
+  claim if result is some(plan) { plan.size == size and plan.member_count == member_count }
+
   if size < wide { return none }
 
   // With two blocks for each part, even the last has a whole one.
@@ -27,7 +31,11 @@ pub fn Plan.new(size: Size, member_count: Size) -> Plan? {
   Plan { member_count: try FewMembers.of(member_count), size, is_shared, part_count }
 }
 
-fn Plan.start_of(self, index: Size) -> Size {
+pub fn Plan.start_of(self, index: Size) -> Size {
+  require index <= @part_count
+
+  claim never panics
+
   if index == 0 { return 0 }
   if index == @part_count { return @size }
 
@@ -39,8 +47,23 @@ fn Plan.start_of(self, index: Size) -> Size {
   wide * (first + (index - 1) * (rest / others) + min(index - 1, rest % others))
 }
 
+// The parts cover the batch, and each has from one block to the most that it can count.
+pub proof fn parts_fit(plan: Plan, index: Size) {
+  require index < plan.part_count
+
+  claim plan.start_of(0) == 0 and plan.start_of(plan.part_count) == plan.size
+  claim plan.start_of(index + 1) <= plan.size
+  claim wide <= plan.start_of(index + 1) - plan.start_of(index) <= max_blocks * wide
+}
+
 // Measures `count` of the parts, from `first` on.
 pub fn Plan.measure(self, batch: Batch, first: Size, count: Size, limits: [F32]) -> List<Part> {
+  proved require batch.fits(@member_count) and batch.observed.size == @size
+  proved require first + count <= @part_count
+
+  claim result.size == count
+  claim every index, part in result { @has_part(first + index, part) and part.is_of(batch, limits) }
+
   var parts = List.filled_by(count, index => {
     start = @start_of(first + index)
     Part.new(start, @start_of(first + index + 1) - start, @member_count)
@@ -54,4 +77,11 @@ pub fn Plan.measure(self, batch: Batch, first: Size, count: Size, limits: [F32])
   }
 
   parts
+}
+
+pub spec fn Plan.has_part(self, index: Size, part: Part) -> Bool {
+  index < @part_count
+    and part.member_count == @member_count
+    and part.start == @start_of(index)
+    and part.start + part.size == @start_of(index + 1) <= @size
 }

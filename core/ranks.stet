@@ -1,4 +1,5 @@
 // Counts where observations fall among the members of an ensemble.
+import ./cases { Case, count_at_rank }
 import ./counts { Counts }
 import ./terrain { Group, Terrain, terrain_count }
 
@@ -13,6 +14,10 @@ pub data Rank { terrain: Terrain, below: u32, tied: u32 }
 
 pub spec fn Rank.fits(self, member_count: Int) -> Bool {
   @below <= member_count and @tied <= member_count
+}
+
+pub spec fn Rank.count_in(self, cases: [Case]) -> Int {
+  count_at_rank(cases, @terrain, @below, @tied)
 }
 
 // Ties are kept as whole counts, and only shared out when a histogram is asked for. So the result
@@ -126,6 +131,12 @@ pub inline fn cells<n>(
   below: [u32; n],
   tied: [u32; n],
 ) -> [u32; n] {
+  claim every k in 0..n {
+    if below[k] <= member_count and tied[k] <= member_count {
+      result[k] == cell_for(member_count, groups[k], below[k], tied[k])
+    }
+  }
+
   var cells = [u32(0); n]
   for k in 0..n {
     (under, equal) = (u32(u16(below[k])), u32(u16(tied[k])))
@@ -288,13 +299,29 @@ pub spec fn Rank.cell(self, member_count: Int) -> Int {
   cell_at(member_count, @row(), Int(@terrain), @place())
 }
 
+pub spec fn cell_for(member_count: Int, group: Int, below: Int, tied: Int) -> Int {
+  opaque
+
+  if below == 0 {
+    cell_at(member_count, 0, group, tied)
+  } else {
+    cell_at(member_count, tied + 1, group, below)
+  }
+}
+
+pub spec fn cell_of(member_count: Int, case: Case) -> Int {
+  cell_for(member_count, Int(case.terrain), case.members_below(), case.members_tied())
+}
+
 pub spec fn cell_at(member_count: Int, row: Int, group: Int, place: Int) -> Int {
   (row * terrain_count + group) * (member_count + 1) + place
 }
 
+pub spec fn first_rows_size(member_count: Int) -> Int { cell_at(member_count, first_rows, 0, 0) }
+
 // Whether some rank has this cell, past the first rows.
 pub spec fn is_later_cell(member_count: Int, cell: Int) -> Bool {
-  cell >= cell_at(member_count, first_rows, 0, 0) and cell % (member_count + 1) != 0
+  cell >= first_rows_size(member_count) and cell % (member_count + 1) != 0
 }
 
 // The most rows that a table can have.
@@ -332,4 +359,30 @@ pub proof fn cell_is_in_row(member_count: Int, rank: Rank, row_count: Int) {
     row_count * terrain_count,
     member_count + 1,
   )
+}
+
+// A case is in the cell of its own rank, and of no other.
+pub proof fn case_has_cell(member_count: MemberCount, case: Case) {
+  require case.members.size == member_count
+
+  spec cell = cell_of(member_count, case)
+
+  claim 0 <= cell < first_rows_size(member_count) or is_later_cell(member_count, cell)
+  claim every rank: Rank {
+    if rank.fits(member_count) {
+      (cell == rank.cell(member_count))
+        == (case.terrain == rank.terrain
+          and case.members_below() == rank.below
+          and case.members_tied() == rank.tied)
+    }
+  }
+
+  own = Rank {
+    terrain: case.terrain,
+    below: u32(case.members_below()),
+    tied: u32(case.members_tied()),
+  }
+
+  prove own.fits(member_count) and cell == own.cell(member_count)
+  prove cell % (member_count + 1) == own.place()
 }
