@@ -5,6 +5,7 @@
 
 pub module
 
+import ./core/cases { cases_of }
 import ./core/diagnosis
 import ./core/events
 import ./core/group
@@ -12,7 +13,6 @@ import ./core/part { Batch }
 import ./core/ranks
 import ./core/report
 import ./core/terrain
-import ./core/cases
 
 pub type Case = cases.Case
 pub type Terrain = terrain.Terrain
@@ -62,9 +62,12 @@ pub type Verifier {
   events: List<Event>,
   groups: group.Groups,
 }
-  claim @groups.ranks.member_count == @member_count
+  claim @groups.ranks.member_count == @member_count and @groups.events.is_for(@events)
 
 pub fn Verifier.new(member_count: MemberCount, events: [Event] = []) -> Verifier {
+  claim result.cases().is_empty()
+  claim result.member_count == member_count and identical(result.event_list(), events)
+
   Verifier { member_count, events, groups: group.Groups.new(member_count, events) }
 }
 
@@ -72,14 +75,16 @@ pub fn Verifier.new(member_count: MemberCount, events: [Event] = []) -> Verifier
 // `members[m][i]` for it. The whole batch is refused if any value is NaN or infinite.
 pub fn Verifier.add(edit self, terrains: [Terrain], observed: [F32], members: [[F32]])
     fails BadBatch {
-  claim if @fits(terrains, observed, members) and is_complete(observed, members) { succeeds }
-  claim if succeeds { @fits(terrains, observed, members) }
-  tested claim if succeeds { is_complete(observed, members) }
+  claim succeeds == (@fits(terrains, observed, members) and is_complete(observed, members))
+  claim if succeeds { @extends(old self, cases_of(terrains, observed, members)) }
   claim if fails { identical(self, old self) }
 
   @check_sizes(terrains, observed, members)
   batch = Batch { terrains, observed, members }
-  if @groups.try_add_complete(batch) { return }
+  if @groups.try_add_complete(batch) {
+    proof values_are_complete(terrains, observed, members)
+    return
+  }
 
   // Either a value is missing, or the batch is tiny or the ensemble huge.
   if first_missing(observed) is some(case) { fail :missing_observation(case) }
@@ -99,6 +104,7 @@ pub fn Verifier.add_skipping_missing(
   members: [[F32]],
 ) fails BadBatch {
   claim succeeds == @fits(terrains, observed, members)
+  claim if succeeds { @extends(old self, cases_of(terrains, observed, members)) }
   claim if fails { identical(self, old self) }
 
   @check_sizes(terrains, observed, members)
@@ -129,6 +135,18 @@ simd fn first_missing(values: [F32]) -> Int? { values.find_where(value => not va
 
 // The claims above are written in terms of these definitions.
 
+// Every case that the verifier has accepted, in order, along with those that it skipped.
+pub spec fn Verifier.cases(self) -> [Case] { @groups.cases }
+
+pub spec fn Verifier.event_list(self) -> [Event] { @events }
+
+// Whether this is the earlier verifier, with some more cases.
+pub spec fn Verifier.extends(self, earlier: Verifier, added: [Case]) -> Bool {
+  identical(@cases(), earlier.cases() + added)
+    and @member_count == earlier.member_count
+    and identical(@events, earlier.events)
+}
+
 pub spec fn Verifier.fits(self, terrains: [Terrain], observed: [F32], members: [[F32]]) -> Bool {
   members.size == @member_count
     and terrains.size == observed.size
@@ -138,5 +156,24 @@ pub spec fn Verifier.fits(self, terrains: [Terrain], observed: [F32], members: [
 pub spec fn is_complete(observed: [F32], members: [[F32]]) -> Bool {
   (every value in observed { value.is_finite() }) and every values in members {
     every value in values { value.is_finite() }
+  }
+}
+
+proof fn values_are_complete(terrains: [Terrain], observed: [F32], members: [[F32]]) {
+  require terrains.size == observed.size, every values in members { values.size == observed.size }
+  require cases.are_complete(cases_of(terrains, observed, members))
+
+  claim is_complete(observed, members)
+
+  prove every i in 0..observed.size {
+    cases.is_complete(observed[i], cases.column(members, i))
+  } by {
+    prove identical(cases_of(terrains, observed, members)[i].observed, observed[i])
+  }
+
+  prove every m, values in members {
+    every i, value in values {
+      identical(cases.column(members, i)[m], value) and value.is_finite()
+    }
   }
 }

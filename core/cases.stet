@@ -13,6 +13,10 @@ pub spec fn is_complete(observed: F32, members: [F32]) -> Bool {
   observed.is_finite() and every value in members { value.is_finite() }
 }
 
+pub spec fn are_complete(cases: [Case]) -> Bool {
+  every case in cases { is_complete(case.observed, case.members) }
+}
+
 pub spec fn Case.is_counted_in(self, terrain: Terrain) -> Bool {
   @terrain == terrain and is_complete(@observed, @members)
 }

@@ -1,22 +1,43 @@
 // All that's known about the groups of stations, and the loop that adds a batch to them.
+part proofs/group
+
 import ./block
-import ./events { Event, EventTally }
-import ./part { Batch, Part, wide }
+import ./cases { Case, are_complete, column, count_missing, is_complete, rows_are_members }
+import ./events { Event, EventTally, Slot }
+import ./lanes { times_listed }
+import ./moments { Sums, error_of, sums_of, variance_of }
+import ./part { Batch, Part, are_moments_of, wide }
 import ./plan { Plan }
-import ./ranks { MemberCount, RankTally }
+import ./ranks { MemberCount, Rank, RankTally }
 import ./terrain { Terrain, terrain_count }
 
 // A sum for each terrain, and a spare one that makes them a whole vector.
 const sum_lanes = terrain_count + 1
 
 // The arrays are in the order of Terrain's cases.
-pub data Groups {
-  ranks: RankTally,
-  events: EventTally,
-  skipped: [Int; terrain_count] = [0; terrain_count],
+pub type Groups {
+  // Every case that has been added, in order. Only claims read it, so it takes no memory.
+  pub readonly cases: ProofOnly<List<Case>> = proof_only([]),
+
+  pub readonly ranks: RankTally,
+  pub readonly events: EventTally,
+  pub readonly skipped: [Int; terrain_count] = [0; terrain_count],
   error_sums: [F64; sum_lanes] = [0.0; sum_lanes],
   squared_error_sums: [F64; sum_lanes] = [0.0; sum_lanes],
   variance_sums: [F64; sum_lanes] = [0.0; sum_lanes],
+}
+  claim @events.member_count == @ranks.member_count
+  claim every case in @cases { case.members.size == @ranks.member_count }
+  claim has_ranks(@ranks, @cases)
+  claim has_events(@events, @cases)
+  claim has_skipped(@skipped, @cases)
+  claim has_sums(@error_sums, @squared_error_sums, @variance_sums, @cases)
+
+// Whether these are the earlier groups, with some more cases.
+pub spec fn Groups.extends(self, earlier: Groups, cases: [Case]) -> Bool {
+  identical(@cases, earlier.cases + cases)
+    and @ranks.member_count == earlier.ranks.member_count
+    and identical(@events.limits, earlier.events.limits)
 }
 
 // These are in the unit of the values, apart from the ratio.
@@ -36,6 +57,9 @@ pub data Errors {
 }
 
 pub fn Groups.new(member_count: MemberCount, events: [Event]) -> Groups {
+  claim result.cases.is_empty()
+  claim result.ranks.member_count == member_count and result.events.is_for(events)
+
   Groups { ranks: RankTally.new(member_count), events: EventTally.new(member_count, events) }
 }
 
@@ -64,10 +88,17 @@ const parts_at_once = 32
 pub fn Groups.add(edit self, batch: Batch) {
   proved require batch.fits(@ranks.member_count)
 
+  claim @extends(old self, batch.cases())
+
   plan = Plan.new(batch.observed.size, batch.members.size) else return @add_directly(batch)
-  for first in 0..plan.part_count by parts_at_once {
-    parts = plan.measure(batch, first, min(parts_at_once, plan.part_count - first), @events.limits)
-    @add_parts(parts, batch.terrains)
+  var first: Size = 0
+  while first < plan.part_count {
+    invariant first <= plan.part_count and plan.start_of(first) <= plan.size
+    invariant @extends(old self, batch.cases()[..plan.start_of(first)])
+
+    count = min(parts_at_once, plan.part_count - first)
+    @add_parts(plan.measure(batch, first, count, @events.limits), batch)
+    first += count
   }
 }
 
@@ -76,57 +107,154 @@ pub fn Groups.add(edit self, batch: Batch) {
 pub fn Groups.try_add_complete(edit self, batch: Batch) -> Bool {
   proved require batch.fits(@ranks.member_count)
 
+  claim if result {
+    @extends(old self, batch.cases()) and are_complete(batch.cases())
+  } else {
+    identical(self, old self)
+  }
+
   plan = Plan.new(batch.observed.size, batch.members.size) else return false
 
   // A large batch isn't measured all at once, so it goes into a copy of the tallies.
+  spec before = self
   if plan.part_count > parts_at_once {
     var draft = copy self
     draft.add(batch)
     if draft.skipped != @skipped { return false }
     self = draft
+    proof none_missing(before, self, batch.cases())
     return true
   }
 
   parts = plan.measure(batch, 0, plan.part_count, @events.limits)
   if parts.any(part => part.skipped.any(count => count > 0)) { return false }
-  @add_parts(parts, batch.terrains)
+  @add_parts(parts, batch)
+  proof none_missing(before, self, batch.cases())
   true
 }
 
-fn Groups.add_parts(edit self, parts: [Part], terrains: [Terrain]) {
+// The parts follow each other in the batch.
+fn Groups.add_parts(edit self, parts: [Part], batch: Batch) {
+  proved require parts.size > 0 and batch.fits(@ranks.member_count)
+  proved require every part in parts {
+    part.member_count == @ranks.member_count and part.is_of(batch, @events.limits)
+  }
+
+  proved require every i in 1..parts.size {
+    parts[i].start == parts[i - 1].start + parts[i - 1].size
+  }
+
+  claim parts[0].start <= end_of(parts, parts.size) <= batch.cases().size
+  claim @extends(old self, batch.cases()[parts[0].start..end_of(parts, parts.size)])
+  claim if every part in parts { skips_none(part) } { @skipped == old @skipped }
+
   for index, part in parts {
+    invariant parts[0].start <= end_of(parts, index) <= batch.cases().size
+    invariant @extends(old self, batch.cases()[parts[0].start..end_of(parts, index)])
+    invariant if every each in parts { skips_none(each) } { @skipped == old @skipped }
+
     if parts.get(index + 1) is some(next) { next.prefetch() }
-    @add_part(part, terrains)
+    @add_part(part, batch)
   }
 }
 
 // The sums are added in the order of the cases, so they don't depend on where batches were cut.
-simd fn Groups.add_part(edit self, part: Part, terrains: [Terrain]) {
+simd fn Groups.add_part(edit self, part: Part, batch: Batch) {
+  proved require batch.fits(@ranks.member_count)
+  proved require part.member_count == @ranks.member_count and part.is_of(batch, @events.limits)
+
+  spec added = batch.cases()[part.start..part.start + part.size]
+
+  claim @extends(old self, added)
+  claim if skips_none(part) { @skipped == old @skipped }
+
   // Each terrain has a lane, and gets a zero from the others' cases.
   var errors = @error_sums, squared_errors = @squared_error_sums, variances = @variance_sums
   (case_errors, case_variances) = (part.errors()[..part.size], part.variances()[..part.size])
-  for case, terrain in terrains[part.start..part.start + part.size] {
-    weights = lane_weights[Int(terrain)]
+  prove every i, case in added { are_moments_of(case_errors[i], case_variances[i], case) }
+  for case, terrain in batch.terrains[part.start..part.start + part.size] {
+    invariant has_sums(errors, squared_errors, variances, @cases + added[..case])
+
+    spec before = (errors, squared_errors, variances)
+    is_own = own_lanes[Int(terrain)]
     for k in 0..sum_lanes {
-      error = weights[k] * case_errors[case]
+      error = if is_own[k] != 0 { case_errors[case] } else { 0.0 }
       errors[k] += error
       squared_errors[k] += error * error
-      variances[k] += weights[k] * case_variances[case]
+      variances[k] += if is_own[k] != 0 { case_variances[case] } else { 0.0 }
+    }
+
+    prove every group: Terrain {
+      identical(
+        lane_of(errors, squared_errors, variances, group),
+        with_moments(
+          lane_of(before.0, before.1, before.2, group),
+          group == terrain,
+          case_errors[case],
+          case_variances[case],
+        ),
+      )
+    }
+
+    prove identical(@cases + added[..case + 1], @cases + added[..case] + [added[case]])
+    prove every group: Terrain {
+      identical(
+        lane_of(errors, squared_errors, variances, group),
+        sums_of(@cases + added[..case] + [added[case]], group),
+      )
+    } by {
+      sums_take_case(
+        @cases + added[..case],
+        added[case],
+        case_errors[case],
+        case_variances[case],
+        group,
+      )
     }
   }
 
   (@error_sums, @squared_error_sums, @variance_sums) = (errors, squared_errors, variances)
-  @ranks.add_counts(part.rank_counts())
-  for cell in part.other_cells { @ranks.add_cell(cell) }
+  proof part.shows(added, @events.limits)
+  add_ranks(edit @ranks, part)
   for group, skipped in part.skipped { @skipped[group] += skipped }
   @events.add_counts(part.event_counts())
+  proof {
+    prove has_ranks(@ranks, @cases + added)
+    prove has_events(@events, @cases + added)
+    prove has_skipped(@skipped, @cases + added)
+  }
+
+  @cases = proof_only(@cases + added)
 }
 
-const lane_weights: [[F64; sum_lanes]; terrain_count] = [
-  [1.0, 0.0, 0.0, 0.0],
-  [0.0, 1.0, 0.0, 0.0],
-  [0.0, 0.0, 1.0, 0.0],
-]
+const own_lanes: [[u64; sum_lanes]; terrain_count] = [[1, 0, 0, 0], [0, 1, 0, 0], [0, 0, 1, 0]]
+
+inline fn add_ranks(edit tally: RankTally, part: Part) {
+  proved require part.member_count == tally.member_count
+  proved require every cell in part.other_cells { ranks.is_later_cell(tally.member_count, cell) }
+
+  claim tally.member_count == old tally.member_count
+  claim every rank: Rank {
+    if rank.fits(tally.member_count) {
+      tally.cases_at(rank) == (old tally).cases_at(rank) + part.cases_at(rank)
+    }
+  }
+
+  tally.add_counts(part.rank_counts())
+  spec before = tally
+  for done, cell in part.other_cells {
+    invariant tally.member_count == before.member_count
+    invariant every rank: Rank {
+      if rank.fits(before.member_count) {
+        tally.cases_at(rank)
+          == before.cases_at(rank)
+            + times_listed(part.other_cells[..done], rank.cell(before.member_count))
+      }
+    }
+
+    tally.add_cell(cell)
+  }
+}
 
 // The sizes of the blocks for what's too small for a wide one.
 pub const medium = 8
@@ -134,6 +262,10 @@ pub const narrow = 4
 
 // Adds the cases to the tallies one by one, for a tiny batch or a huge ensemble.
 simd fn Groups.add_directly(edit self, batch: Batch) {
+  proved require batch.fits(@ranks.member_count)
+
+  claim @extends(old self, batch.cases())
+
   var at: Size = 0
   @add_blocks<wide>(batch, edit at)
   @add_blocks<medium>(batch, edit at)
@@ -142,32 +274,88 @@ simd fn Groups.add_directly(edit self, batch: Batch) {
 }
 
 inline fn Groups.add_blocks<n>(edit self, batch: Batch, edit at: Size) {
+  proved require batch.fits(@ranks.member_count) and at <= batch.observed.size
+
+  claim old at <= at <= batch.observed.size < at + n
+  claim @extends(old self, batch.cases()[old at..at])
+
   while at + n <= batch.observed.size {
+    invariant old at <= at <= batch.observed.size
+    invariant @extends(old self, batch.cases()[old at..at])
+
     @add_block<n>(batch, at)
     at += n
   }
 }
 
 inline fn Groups.add_block<n>(edit self, batch: Batch, at: Size) {
+  proved require batch.fits(@ranks.member_count) and at + n <= batch.observed.size
+
+  spec added = batch.cases()[at..at + n]
+
+  claim @extends(old self, added)
+
   Batch { terrains, observed, members } = batch
   measures = block.measure<n, 0>(members, observed, [], at, at + n)
+  prove every k, case in added {
+    identical(case, Case {
+      terrain: terrains[at + k],
+      observed: observed[at + k],
+      members: column(members, at + k),
+    })
+  }
+
   for k, terrain in terrains[at..at + n] {
+    invariant @ranks.member_count == old @ranks.member_count
+    invariant has_ranks(@ranks, @cases + added[..k])
+    invariant has_skipped(@skipped, @cases + added[..k])
+    invariant has_sums(@error_sums, @squared_error_sums, @variance_sums, @cases + added[..k])
+
+    spec before = (@ranks, @error_sums, @squared_error_sums, @variance_sums)
+    prove identical(@cases + added[..k + 1], @cases + added[..k] + [added[k]])
+    proof rows_are_members(members, at + k)
     error = measures.error[k]
-    if not error.is_finite() {
+    if error.is_finite() {
+      @ranks.add(terrain, measures.below[k], measures.tied[k])
+      @error_sums[Int(terrain)] += error
+      @squared_error_sums[Int(terrain)] += error * error
+      @variance_sums[Int(terrain)] += measures.variance[k]
+    } else {
       @skipped[Int(terrain)] += 1
-      continue
     }
 
-    @ranks.add(terrain, measures.below[k], measures.tied[k])
-    @error_sums[Int(terrain)] += error
-    @squared_error_sums[Int(terrain)] += error * error
-    @variance_sums[Int(terrain)] += measures.variance[k]
+    proof {
+      ranks_take_case(before.0, @ranks, @cases + added[..k], added[k])
+      prove every group: Terrain {
+        identical(
+          lane_of(@error_sums, @squared_error_sums, @variance_sums, group),
+          sums_of(@cases + added[..k] + [added[k]], group),
+        )
+      } by {
+        one_more(@cases + added[..k], added[k], group)
+      }
+    }
   }
 
   for index in 0..@events.limits.size {
+    invariant @events.member_count == old @events.member_count
+      and identical(@events.limits, old @events.limits)
+    invariant has_events_up_to(@events, @cases, added, index, 0)
+
     under = block.count_under<n>(members, @events.limits[index], at)
     for k, terrain in terrains[at..at + n] {
+      invariant @events.member_count == old @events.member_count
+        and identical(@events.limits, old @events.limits)
+      invariant has_events_up_to(@events, @cases, added, index, k)
+
+      spec before = @events
       if measures.error[k].is_finite() { @events.add(index, terrain, under[k], observed[at + k]) }
+      proof {
+        rows_are_members(members, at + k)
+        events_take_case(before, @events, @cases, added, index, k)
+      }
     }
   }
+
+  @cases = proof_only(@cases + added)
 }

@@ -1,18 +1,22 @@
 // A case's error and variance, as formulas for claims. They round just where the vector code does,
 // so they give its answers to the last digit.
-import ./cases { is_complete }
+import ./cases { Case, is_complete }
+import ./terrain { Terrain }
 
 // The members' mean minus the observation.
 pub spec fn error_of(observed: F32, members: [F32]) -> F64 {
   origin = origin_of(members)
-  origin - F64(observed) + offset_sum(members, origin) * (1.0 / F64(members.size))
+  origin - F64(observed) + offset_sum(members, origin) * one_over(members.size)
 }
 
 pub spec fn variance_of(members: [F32]) -> F64 {
   sum = offset_sum(members, origin_of(members))
   squares = square_sum(members, origin_of(members))
-  (squares - sum * (sum * (1.0 / F64(members.size)))) * (1.0 / F64(members.size - 1))
+  (squares - sum * (sum * one_over(members.size))) * one_over(members.size - 1)
 }
+
+// No ensemble has more members than this, but a proof's lists may.
+spec fn one_over(count: Int) -> F64 { 1.0 / F64(max(0, min(count, 0xffff_ffff))) }
 
 spec fn origin_of(members: [F32]) -> F64 { F64(members.first() else 0.0) }
 
@@ -25,6 +29,27 @@ pub spec fn square_sum(members: [F32], origin: F64) -> F64 {
   last = members.last() else return 0.0
   offset = F64(last) - origin
   offset.mul_add(offset, square_sum(members[..members.size - 1], origin))
+}
+
+pub spec data Sums { errors: F64 = 0.0, squared_errors: F64 = 0.0, variances: F64 = 0.0 }
+
+// Adds up a group's cases in order, and leaves out those with a missing value.
+pub spec fn sums_of(cases: [Case], terrain: Terrain) -> Sums {
+  // So adding a zero changes nothing.
+  claim not identical(result.errors, -0.0)
+    and not identical(result.squared_errors, -0.0)
+    and not identical(result.variances, -0.0)
+
+  last = cases.last() else return Sums {}
+  sums = sums_of(cases[..cases.size - 1], terrain)
+  if not last.is_counted_in(terrain) { return sums }
+
+  error = error_of(last.observed, last.members)
+  Sums {
+    errors: sums.errors + error,
+    squared_errors: sums.squared_errors + error * error,
+    variances: sums.variances + variance_of(last.members),
+  }
 }
 
 // This is how the vector code finds missing values.

@@ -79,6 +79,33 @@ pub spec fn Part.is_of(self, batch: Batch, limits: [F32]) -> Bool {
   @start + @size <= batch.cases().size and @has(batch.cases()[@start..@start + @size], limits)
 }
 
+pub spec fn Part.cases_at(self, rank: Rank) -> Int {
+  cases_at(@member_count, @counts, @other_cells, rank)
+}
+
+// What `has` means to whoever adds the part to the tallies.
+pub proof fn Part.shows(self, cases: [Case], limits: [F32]) {
+  require @has(cases, limits)
+
+  claim every terrain: Terrain { @skipped[Int(terrain)] == count_missing(cases, terrain) }
+  claim every cell in @other_cells { ranks.is_later_cell(@member_count, cell) }
+  claim every rank: Rank {
+    if rank.fits(@member_count) { @cases_at(rank) == rank.count_in(cases) }
+  }
+
+  claim every slot: Slot {
+    if slot.fits(@member_count, limits.size) {
+      (@event_counts().get(slot.cell(@member_count)) else 0)
+        == slot.count_in(cases, limits[slot.index])
+    }
+  }
+
+  unfold @has(cases, limits)
+  unfold has_ranks(@member_count, @counts, @other_cells, cases)
+  unfold has_events(@member_count, @counts, limits, 0, limits.size, cases)
+  prove every cell in @other_cells { times_listed(@other_cells, cell) > 0 }
+}
+
 pub fn Part.new(start: Size, size: Size, member_count: FewMembers) -> Part {
   Part { start, size, member_count }
 }

@@ -1,0 +1,173 @@
+// Why the tallies hold each case once.
+part of group
+
+spec fn has_ranks(tally: RankTally, cases: [Case]) -> Bool {
+  every rank: Rank {
+    if rank.fits(tally.member_count) { tally.cases_at(rank) == rank.count_in(cases) }
+  }
+}
+
+spec fn has_events(tally: EventTally, cases: [Case]) -> Bool {
+  every slot: Slot {
+    if tally.has(slot) {
+      tally.cases_at(slot) == slot.count_in(cases, tally.limits[slot.index])
+    }
+  }
+}
+
+spec fn has_skipped(skipped: [Int; terrain_count], cases: [Case]) -> Bool {
+  every terrain: Terrain { skipped[Int(terrain)] == count_missing(cases, terrain) }
+}
+
+spec fn has_sums(errors: Lanes, squares: Lanes, variances: Lanes, cases: [Case]) -> Bool {
+  every terrain: Terrain {
+    identical(lane_of(errors, squares, variances, terrain), sums_of(cases, terrain))
+  }
+}
+
+type Lanes = [F64; sum_lanes]
+
+spec fn lane_of(errors: Lanes, squares: Lanes, variances: Lanes, terrain: Terrain) -> Sums {
+  Sums {
+    errors: errors[Int(terrain)],
+    squared_errors: squares[Int(terrain)],
+    variances: variances[Int(terrain)],
+  }
+}
+
+// Adding parts.
+
+// Where the first `count` parts end.
+spec fn end_of(parts: [Part], count: Int) -> Int {
+  require 0 <= count <= parts.size, parts.size > 0
+
+  if count == 0 { parts[0].start } else { parts[count - 1].start + parts[count - 1].size }
+}
+
+spec fn skips_none(part: Part) -> Bool {
+  every count in part.skipped { count == 0 }
+}
+
+proof fn none_missing(before: Groups, after: Groups, added: [Case]) {
+  require after.extends(before, added), after.skipped == before.skipped
+  require has_skipped(before.skipped, before.cases), has_skipped(after.skipped, after.cases)
+
+  claim are_complete(added)
+
+  prove every terrain: Terrain { count_missing(added, terrain) == 0 }
+  prove every case in added { is_complete(case.observed, case.members) } by {
+    prove count_missing(added, case.terrain) == 0
+  }
+}
+
+spec fn with_moments(sums: Sums, is_own: Bool, error: F64, variance: F64) -> Sums {
+  own_error = if is_own { error } else { 0.0 }
+  Sums {
+    errors: sums.errors + own_error,
+    squared_errors: sums.squared_errors + own_error * own_error,
+    variances: sums.variances + if is_own { variance } else { 0.0 },
+  }
+}
+
+proof fn one_more(cases: [Case], case: Case, terrain: Terrain) {
+  claim identical(
+    sums_of(cases + [case], terrain),
+    if case.is_counted_in(terrain) {
+      with_moments(
+        sums_of(cases, terrain),
+        true,
+        error_of(case.observed, case.members),
+        variance_of(case.members),
+      )
+    } else {
+      sums_of(cases, terrain)
+    },
+  )
+
+  prove identical((cases + [case])[..cases.size], cases)
+}
+
+// Another group's case, or one with a missing value, only adds zeros.
+proof fn sums_take_case(cases: [Case], case: Case, error: F64, variance: F64, terrain: Terrain) {
+  require are_moments_of(error, variance, case)
+
+  claim identical(
+    sums_of(cases + [case], terrain),
+    with_moments(sums_of(cases, terrain), terrain == case.terrain, error, variance),
+  )
+
+  unfold are_moments_of(error, variance, case)
+  one_more(cases, case, terrain)
+  sums = sums_of(cases, terrain)
+  zero_adds_nothing(sums.errors)
+  zero_adds_nothing(sums.squared_errors)
+  zero_adds_nothing(sums.variances)
+}
+
+proof fn zero_adds_nothing(sum: F64) {
+  require not identical(sum, -0.0)
+
+  claim identical(sum + 0.0, sum) and identical(sum + 0.0 * 0.0, sum)
+}
+
+// Adding cases one by one.
+
+proof fn ranks_take_case(before: RankTally, after: RankTally, cases: [Case], case: Case) {
+  require has_ranks(before, cases), after.member_count == before.member_count
+  require every rank: Rank {
+    if rank.fits(after.member_count) {
+      after.cases_at(rank)
+        == before.cases_at(rank) + Int(
+          case.is_counted_in(rank.terrain)
+            and case.members_below() == rank.below
+            and case.members_tied() == rank.tied
+        )
+    }
+  }
+
+  claim has_ranks(after, cases + [case])
+}
+
+// The events before `index` have all the added cases, and that one has the first `count` of them.
+spec fn has_events_up_to(
+  tally: EventTally,
+  cases: [Case],
+  added: [Case],
+  index: Int,
+  count: Int,
+) -> Bool {
+  0 <= count <= added.size and every slot: Slot {
+    if tally.has(slot) {
+      tally.cases_at(slot)
+        == slot.count_in(cases, tally.limits[slot.index])
+          + if slot.index < index {
+            slot.count_in(added, tally.limits[slot.index])
+          } else if slot.index == index {
+            slot.count_in(added[..count], tally.limits[slot.index])
+          } else {
+            0
+          }
+    }
+  }
+}
+
+proof fn events_take_case(
+  before: EventTally,
+  after: EventTally,
+  cases: [Case],
+  added: [Case],
+  index: Int,
+  count: Int,
+) {
+  require has_events_up_to(before, cases, added, index, count), count < added.size
+  require after.member_count == before.member_count, identical(after.limits, before.limits)
+  require every slot: Slot {
+    if after.has(slot) {
+      after.cases_at(slot)
+        == before.cases_at(slot)
+          + Int(slot.index == index and slot.has(added[count], after.limits[slot.index]))
+    }
+  }
+
+  claim has_events_up_to(after, cases, added, index, count + 1)
+}
