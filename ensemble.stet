@@ -5,10 +5,11 @@
 
 pub module
 
-import ./core/cases { cases_of }
+import ./core/cases { cases_of, count_complete, count_missing }
 import ./core/diagnosis
 import ./core/events
 import ./core/group
+import ./core/moments { sums_of }
 import ./core/part { Batch }
 import ./core/ranks
 import ./core/report
@@ -113,6 +114,16 @@ pub fn Verifier.add_skipping_missing(
 
 // Reports on the cases that have been added so far for one group of stations.
 pub fn Verifier.report(self, terrain: Terrain, policy: Policy = Policy {}) -> Report {
+  // Each of the group's cases is either counted once, at its plain rank, or skipped.
+  claim result.terrain == terrain
+  claim result.cases == count_complete(@cases(), terrain)
+  claim result.skipped == count_missing(@cases(), terrain)
+  claim ranks.are_rank_counts(result.rank_counts, @cases(), terrain)
+  claim result.rank_counts.sum(count => count.cases) == result.cases
+
+  // Spread and error come from the counted cases alone.
+  claim group.are_errors(result.errors, sums_of(@cases(), terrain), result.cases, @member_count)
+
   // An event has a diagnosis exactly when this group has observed it often enough.
   claim every event in result.events {
     event.happened == event.outcomes.sum(row => row.happened)

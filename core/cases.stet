@@ -43,6 +43,11 @@ pub spec fn cases_of(terrains: [Terrain], observed: [F32], members: [[F32]]) -> 
   })
 }
 
+// How many of a group's cases have no missing value.
+pub spec fn count_complete(cases: [Case], terrain: Terrain) -> Int {
+  cases.count(case => case.is_counted_in(terrain))
+}
+
 // How many of a group's cases have `below` members under the observation, and `tied` equal to it.
 pub spec fn count_at_rank(cases: [Case], terrain: Terrain, below: Int, tied: Int) -> Int {
   cases.count(case => {

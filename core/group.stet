@@ -2,13 +2,16 @@
 part proofs/group
 
 import ./block
-import ./cases { Case, are_complete, column, count_missing, is_complete, rows_are_members }
+import ./cases {
+  Case, are_complete, column, count_at_rank, count_complete, count_missing, is_complete,
+  rows_are_members,
+}
 import ./events { Event, EventTally, Slot }
 import ./lanes { times_listed }
 import ./moments { Sums, error_of, sums_of, variance_of }
 import ./part { Batch, Part, are_moments_of, wide }
 import ./plan { Plan }
-import ./ranks { MemberCount, Rank, RankTally }
+import ./ranks { MemberCount, Rank, RankCount, RankTally }
 import ./terrain { Terrain, terrain_count }
 
 // A sum for each terrain, and a spare one that makes them a whole vector.
@@ -63,8 +66,29 @@ pub fn Groups.new(member_count: MemberCount, events: [Event]) -> Groups {
   Groups { ranks: RankTally.new(member_count), events: EventTally.new(member_count, events) }
 }
 
+pub fn Groups.rank_counts(self, terrain: Terrain) -> List<RankCount> {
+  claim ranks.are_rank_counts(result, @cases, terrain)
+  claim result.sum(count => count.cases) == count_complete(@cases, terrain)
+
+  counts = @ranks.counts(terrain)
+  proof {
+    prove every case in @cases {
+      if case.is_counted_in(terrain) { ranks.is_listed(counts, rank_of(case)) }
+    } by {
+      case_is_at_rank(@ranks, @cases, case)
+    }
+
+    prove ranks.are_rank_counts(counts, @cases, terrain)
+    ranks_add_up(counts, @cases, terrain)
+  }
+
+  counts
+}
+
 // `case_count` is the number of cases that the terrain's ranks hold.
 pub fn Groups.errors(self, terrain: Terrain, case_count: Int) -> Errors? {
+  claim are_errors(result, sums_of(@cases, terrain), case_count, @ranks.member_count)
+
   if case_count == 0 { return none }
 
   cases = F64(case_count)
@@ -79,6 +103,23 @@ pub fn Groups.errors(self, terrain: Terrain, case_count: Int) -> Errors? {
     spread,
     spread_to_error: if rmse > 0.0 { small_ensemble * spread / rmse } else { none },
   }
+}
+
+// Whether these are the errors of a group that has those sums.
+pub spec fn are_errors(
+  errors: Errors?,
+  sums: Sums,
+  case_count: Int,
+  member_count: MemberCount,
+) -> Bool {
+  some(found) = errors else return case_count == 0
+  cases = F64(case_count)
+  ratio = (1.0 + 1.0 / F64(member_count)).sqrt() * found.spread / found.rmse
+  case_count != 0
+    and identical(found.bias, sums.errors / cases)
+    and identical(found.rmse, (sums.squared_errors / cases).sqrt())
+    and identical(found.spread, (sums.variances / cases).sqrt())
+    and identical(found.spread_to_error, if found.rmse > 0.0 { some(ratio) } else { none })
 }
 
 // How many parts are measured before they're added, which bounds the memory that a batch needs.

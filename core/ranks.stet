@@ -236,6 +236,21 @@ pub inline fn share_out(count: RankCount, edit bins: [F64]) {
   for edit bin in bins[count.below..=count.below + count.tied] { bin += share }
 }
 
+// Whether these are the counts that a plain count of a group's cases gives, member by member.
+pub spec fn are_rank_counts(counts: [RankCount], cases: [Case], terrain: Terrain) -> Bool {
+  is_in_order(counts)
+    and (every count in counts {
+      count.cases == count_at_rank(cases, terrain, count.below, count.tied) > 0
+    })
+    and every case in cases {
+      if case.is_counted_in(terrain) {
+        any count in counts {
+          count.below == case.members_below() and count.tied == case.members_tied()
+        }
+      }
+    }
+}
+
 // By `tied` and then by `below`, with no rank twice.
 pub spec fn is_in_order(counts: [RankCount]) -> Bool {
   every j in 0..counts.size {

@@ -1,7 +1,9 @@
 // Turns a group's tallies into what a forecaster reads.
+import ./cases { count_complete, count_missing }
 import ./diagnosis { Diagnosis, Policy }
 import ./events { Event, Outcomes, Scores, scores }
-import ./group { Errors, Groups }
+import ./group { Errors, Groups, are_errors }
+import ./moments { sums_of }
 import ./printing
 import ./ranks { RankCount }
 import ./terrain { Terrain }
@@ -51,7 +53,18 @@ pub data EventReport {
 }
 
 pub fn of(terrain: Terrain, groups: Groups, events: [Event], policy: Policy) -> Report {
-  rank_counts = groups.ranks.counts(terrain)
+  claim result.terrain == terrain
+  claim result.cases == count_complete(groups.cases, terrain)
+  claim result.skipped == count_missing(groups.cases, terrain)
+  claim ranks.are_rank_counts(result.rank_counts, groups.cases, terrain)
+  claim are_errors(
+    result.errors,
+    sums_of(groups.cases, terrain),
+    result.cases,
+    groups.ranks.member_count,
+  )
+
+  rank_counts = groups.rank_counts(terrain)
   cases = rank_counts.sum(count => count.cases)
 
   // A case in which everything ties says nothing, and a dry spell would hide the wet days' faults.

@@ -171,3 +171,61 @@ proof fn events_take_case(
 
   claim has_events_up_to(after, cases, added, index, count + 1)
 }
+
+// Reading the ranks back.
+
+spec fn rank_of(case: Case) -> Rank {
+  Rank {
+    terrain: case.terrain,
+    below: u32.of(case.members_below()) else 0,
+    tied: u32.of(case.members_tied()) else 0,
+  }
+}
+
+proof fn case_is_at_rank(tally: RankTally, cases: [Case], case: Case) {
+  require has_ranks(tally, cases), case.members.size == tally.member_count
+  require case.is_counted_in(case.terrain), any each in cases { identical(each, case) }
+
+  claim rank_of(case).fits(tally.member_count) and tally.cases_at(rank_of(case)) > 0
+  claim rank_of(case).below == case.members_below() and rank_of(case).tied == case.members_tied()
+}
+
+// Each case is at just one of the ranks that are listed.
+proof fn ranks_add_up(counts: [RankCount], cases: [Case], terrain: Terrain) {
+  require ranks.are_rank_counts(counts, cases, terrain)
+
+  claim counts.sum(count => count.cases) == count_complete(cases, terrain)
+
+  prove every case in cases {
+    counts.sum(count => Int(is_at(case, terrain, count))) == Int(case.is_counted_in(terrain))
+  } by {
+    listed_once(counts, case, terrain)
+  }
+
+  prove every count in counts {
+    count.cases == cases.sum(case => Int(is_at(case, terrain, count)))
+  }
+
+  sum_by_rows_or_columns(
+    counts,
+    cases,
+    (count, case) => Int(is_at(case, terrain, count)),
+    count => count.cases,
+    case => Int(case.is_counted_in(terrain)),
+  )
+}
+
+spec fn is_at(case: Case, terrain: Terrain, count: RankCount) -> Bool {
+  case.is_counted_in(terrain)
+    and case.members_below() == count.below
+    and case.members_tied() == count.tied
+}
+
+proof fn listed_once(counts: [RankCount], case: Case, terrain: Terrain) {
+  require ranks.is_in_order(counts)
+
+  claim counts.sum(count => Int(is_at(case, terrain, count)))
+    == Int(any count in counts { is_at(case, terrain, count) })
+
+  if counts.size > 0 { listed_once(counts[..counts.size - 1], case, terrain) }
+}
