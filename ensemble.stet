@@ -124,10 +124,26 @@ pub fn Verifier.report(self, terrain: Terrain, policy: Policy = Policy {}) -> Re
   // Spread and error come from the counted cases alone.
   claim group.are_errors(result.errors, sums_of(@cases(), terrain), result.cases, @member_count)
 
+  // Each event's cases are counted by the members that forecast it.
+  claim result.events.size == @events.size
+  claim every index, each in result.events {
+    identical(each.event, @events[index])
+      and each.outcomes.size == @member_count + 1
+      and events.are_outcomes(each.outcomes, each.event, @cases(), terrain)
+  }
+
   // An event has a diagnosis exactly when this group has observed it often enough.
-  claim every event in result.events {
-    event.happened == event.outcomes.sum(row => row.happened)
-      and (event.diagnosis is none) == (event.happened < policy.min_events)
+  claim every each in result.events {
+    each.happened == each.outcomes.sum(row => row.happened)
+      and each.happened == events.count_observed(each.event, @cases(), terrain)
+      and (each.diagnosis is none) == (each.happened < policy.min_events)
+  }
+
+  // No forecaster is told about an event that the group's own stations hardly ever saw.
+  claim every each in result.events {
+    each.diagnosis is none
+      or @cases().count(case => case.terrain == terrain and each.event.happens(case.observed))
+        >= policy.min_events
   }
 
   report.of(terrain, @groups, @events, policy)

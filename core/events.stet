@@ -61,6 +61,41 @@ pub proof fn limit_gives_votes(event: Event, limit: F32, case: Case) {
 // A list of these is indexed by that number, from 0 to all the members.
 pub data Outcomes { cases: Int = 0, happened: Int = 0 }
 
+// Whether these are the outcomes that a plain count of a group's cases gives, member by member.
+pub spec fn are_outcomes(
+  outcomes: [Outcomes],
+  event: Event,
+  cases: [Case],
+  terrain: Terrain,
+) -> Bool {
+  every voters, row in outcomes {
+    row.cases == count_with_votes(event, cases, terrain, voters)
+      and row.happened == count_observed_with_votes(event, cases, terrain, voters)
+  }
+}
+
+pub spec fn count_with_votes(event: Event, cases: [Case], terrain: Terrain, voters: Int) -> Int {
+  cases.count(case => case.is_counted_in(terrain) and event.votes(case) == voters)
+}
+
+pub spec fn count_observed_with_votes(
+  event: Event,
+  cases: [Case],
+  terrain: Terrain,
+  voters: Int,
+) -> Int {
+  cases.count(
+    case => case.is_counted_in(terrain)
+      and event.votes(case) == voters
+      and event.happens(case.observed)
+  )
+}
+
+// How many times a group observed the event, in the cases that have no missing value.
+pub spec fn count_observed(event: Event, cases: [Case], terrain: Terrain) -> Int {
+  cases.count(case => case.is_counted_in(terrain) and event.happens(case.observed))
+}
+
 internal fn Outcomes.did_not_happen(self) -> Int { @cases - @happened }
 
 // Counts cases by how many members were under each event's limit, and whether the observation was.

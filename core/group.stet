@@ -6,7 +6,7 @@ import ./cases {
   Case, are_complete, column, count_at_rank, count_complete, count_missing, is_complete,
   rows_are_members,
 }
-import ./events { Event, EventTally, Slot }
+import ./events { Event, EventTally, Outcomes, Slot }
 import ./lanes { times_listed }
 import ./moments { Sums, error_of, sums_of, variance_of }
 import ./part { Batch, Part, are_moments_of, wide }
@@ -83,6 +83,29 @@ pub fn Groups.rank_counts(self, terrain: Terrain) -> List<RankCount> {
   }
 
   counts
+}
+
+// `event` is the one that was at `index` when the groups were made.
+pub fn Groups.outcomes(self, index: Size, event: Event, terrain: Terrain) -> List<Outcomes> {
+  proved require index < @events.limits.size and event.is_divided_by(@events.limits[index])
+
+  claim result.size == @ranks.member_count + 1
+  claim events.are_outcomes(result, event, @cases, terrain)
+  claim result.sum(row => row.happened) == events.count_observed(event, @cases, terrain)
+
+  outcomes = @events.outcomes(index, event, terrain)
+  proof {
+    prove every voters, row in outcomes {
+      row.cases == events.count_with_votes(event, @cases, terrain, voters)
+        and row.happened == events.count_observed_with_votes(event, @cases, terrain, voters)
+    } by {
+      row_is_plain(@events, @cases, row, index, event, terrain, voters)
+    }
+
+    outcomes_add_up(outcomes, event, @cases, terrain)
+  }
+
+  outcomes
 }
 
 // `case_count` is the number of cases that the terrain's ranks hold.

@@ -1,7 +1,7 @@
 // Turns a group's tallies into what a forecaster reads.
-import ./cases { count_complete, count_missing }
+import ./cases { Case, count_complete, count_missing }
 import ./diagnosis { Diagnosis, Policy }
-import ./events { Event, Outcomes, Scores, scores }
+import ./events { Event, Outcomes, Scores, are_outcomes, count_observed, scores }
 import ./group { Errors, Groups, are_errors }
 import ./moments { sums_of }
 import ./printing
@@ -52,7 +52,15 @@ pub data EventReport {
   diagnosis: Diagnosis?,
 }
 
+internal spec fn EventReport.is_of(self, cases: [Case], terrain: Terrain, policy: Policy) -> Bool {
+  are_outcomes(@outcomes, @event, cases, terrain)
+    and @happened == count_observed(@event, cases, terrain) == @outcomes.sum(row => row.happened)
+    and (@diagnosis is none) == (@happened < policy.min_events)
+}
+
 pub fn of(terrain: Terrain, groups: Groups, events: [Event], policy: Policy) -> Report {
+  proved require groups.events.is_for(events)
+
   claim result.terrain == terrain
   claim result.cases == count_complete(groups.cases, terrain)
   claim result.skipped == count_missing(groups.cases, terrain)
@@ -63,6 +71,12 @@ pub fn of(terrain: Terrain, groups: Groups, events: [Event], policy: Policy) -> 
     result.cases,
     groups.ranks.member_count,
   )
+  claim result.events.size == events.size
+  claim every index, each in result.events {
+    identical(each.event, events[index])
+      and each.outcomes.size == groups.ranks.member_count + 1
+      and each.is_of(groups.cases, terrain, policy)
+  }
 
   rank_counts = groups.rank_counts(terrain)
   cases = rank_counts.sum(count => count.cases)
@@ -84,7 +98,7 @@ pub fn of(terrain: Terrain, groups: Groups, events: [Event], policy: Policy) -> 
     diagnosis: of_ranks,
     rank_counts,
     events: List.filled_by(events.size, index => {
-      of_event(events[index], groups.events.outcomes(index, events[index], terrain), policy)
+      of_event(events[index], groups.outcomes(index, events[index], terrain), policy)
     }),
   }
 }

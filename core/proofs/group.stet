@@ -229,3 +229,54 @@ proof fn listed_once(counts: [RankCount], case: Case, terrain: Terrain) {
 
   if counts.size > 0 { listed_once(counts[..counts.size - 1], case, terrain) }
 }
+
+// Reading the events back.
+
+proof fn row_is_plain(
+  tally: EventTally,
+  cases: [Case],
+  row: Outcomes,
+  index: Size,
+  event: Event,
+  terrain: Terrain,
+  voters: Size,
+) {
+  require has_events(tally, cases), every case in cases { case.members.size == tally.member_count }
+  require index < tally.limits.size, event.is_divided_by(tally.limits[index])
+  require voters <= tally.member_count, tally.gives(row, index, event, terrain, voters)
+
+  claim row.cases == events.count_with_votes(event, cases, terrain, voters)
+  claim row.happened == events.count_observed_with_votes(event, cases, terrain, voters)
+
+  limit = tally.limits[index]
+  happens_under = event.happens_under_limit()
+  under = if happens_under { voters } else { tally.member_count - voters }
+  seen = Slot { index, terrain, under, is_observed_under: happens_under }
+  not_seen = Slot { index, terrain, under, is_observed_under: not happens_under }
+  prove every case in cases {
+    if case.is_counted_in(terrain) {
+      (event.votes(case) == voters) == (case.members_under(limit) == under)
+    }
+  } by {
+    events.limit_gives_votes(event, limit, case)
+  }
+
+  prove seen.count_in(cases, limit)
+    == events.count_observed_with_votes(event, cases, terrain, voters)
+  prove seen.count_in(cases, limit) + not_seen.count_in(cases, limit)
+    == events.count_with_votes(event, cases, terrain, voters)
+}
+
+// Each case has just one number of votes.
+proof fn outcomes_add_up(outcomes: [Outcomes], event: Event, cases: [Case], terrain: Terrain) {
+  require events.are_outcomes(outcomes, event, cases, terrain)
+  require every case in cases { case.members.size < outcomes.size }
+
+  claim outcomes.sum(row => row.happened) == events.count_observed(event, cases, terrain)
+
+  prove every n in 0..=outcomes.size {
+    outcomes[..n].sum(row => row.happened) == cases.count(
+      case => case.is_counted_in(terrain) and event.votes(case) < n and event.happens(case.observed)
+    )
+  }
+}
