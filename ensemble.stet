@@ -121,6 +121,10 @@ pub fn Verifier.report(self, terrain: Terrain, policy: Policy = Policy {}) -> Re
   claim ranks.are_rank_counts(result.rank_counts, @cases(), terrain)
   claim result.rank_counts.sum(count => count.cases) == result.cases
 
+  // A tie is shared equally among the ranks that it could have.
+  claim result.histogram.size == @member_count + 1
+  claim ranks.is_histogram(result.histogram, result.rank_counts)
+
   // Spread and error come from the counted cases alone.
   claim group.are_errors(result.errors, sums_of(@cases(), terrain), result.cases, @member_count)
 

@@ -226,14 +226,40 @@ fn RankTally.table_counts(self, terrain: Terrain) -> List<RankCount> {
 // Returns the number of cases at each rank, from 0 (under all the members) to `member_count`. An
 // observation that equals t members is shared equally among the t + 1 ranks that it could have.
 pub fn histogram(counts: [RankCount], member_count: MemberCount) -> List<F64> {
+  claim result.size == member_count + 1 and is_histogram(result, counts)
+
   var bins = List.filled(member_count + 1, 0.0)
-  for count in counts { share_out(count, edit bins) }
+  for done, count in counts {
+    invariant bins.size == member_count + 1 and is_histogram(bins, counts[..done])
+
+    share_out(count, edit bins)
+  }
+
   bins
 }
 
 pub inline fn share_out(count: RankCount, edit bins: [F64]) {
+  claim every rank, bin in bins { identical(bin, with_share((old bins)[rank], count, rank)) }
+
   share = F64(count.cases) / F64(count.tied + 1)
   for edit bin in bins[count.below..=count.below + count.tied] { bin += share }
+}
+
+pub spec fn is_histogram(bins: [F64], counts: [RankCount]) -> Bool {
+  every rank, bin in bins { identical(bin, shares_of(counts, rank)) }
+}
+
+// Adds up one rank's shares of the counts.
+pub spec fn shares_of(counts: [RankCount], rank: Int) -> F64 {
+  last = counts.last() else return 0.0
+  with_share(shares_of(counts[..counts.size - 1], rank), last, rank)
+}
+
+// Each rank that a count could have gets the same share of it, and no other gets any.
+pub spec fn with_share(bin: F64, count: RankCount, rank: Int) -> F64 {
+  if rank < count.below or rank > count.below + count.tied { return bin }
+
+  bin + F64(count.cases) / F64(min(count.tied + 1, Int.max_value()))
 }
 
 // Whether these are the counts that a plain count of a group's cases gives, member by member.

@@ -5,7 +5,7 @@ import ./events { Event, Outcomes, Scores, are_outcomes, count_observed, scores 
 import ./group { Errors, Groups, are_errors }
 import ./moments { sums_of }
 import ./printing
-import ./ranks { RankCount }
+import ./ranks { MemberCount, RankCount }
 import ./terrain { Terrain }
 
 pub data Report {
@@ -71,6 +71,8 @@ pub fn of(terrain: Terrain, groups: Groups, events: [Event], policy: Policy) -> 
     result.cases,
     groups.ranks.member_count,
   )
+  claim result.histogram.size == groups.ranks.member_count + 1
+  claim ranks.is_histogram(result.histogram, result.rank_counts)
   claim result.events.size == events.size
   claim every index, each in result.events {
     identical(each.event, events[index])
@@ -80,27 +82,41 @@ pub fn of(terrain: Terrain, groups: Groups, events: [Event], policy: Policy) -> 
 
   rank_counts = groups.rank_counts(terrain)
   cases = rank_counts.sum(count => count.cases)
-
-  // A case in which everything ties says nothing, and a dry spell would hide the wet days' faults.
-  // So the diagnosis is made before those cases, which come last, go into the histogram.
-  member_count = groups.ranks.member_count
-  telling = rank_counts.partition_point(count => count.tied < member_count)
-  var histogram = ranks.histogram(rank_counts[..telling], member_count)
-  of_ranks = diagnosis.of_ranks(rank_counts[..telling], histogram, policy)
-  for count in rank_counts[telling..] { ranks.share_out(count, edit histogram) }
-
+  (histogram, of_all) = of_ranks(rank_counts, groups.ranks.member_count, policy)
   Report {
     terrain,
     cases,
     skipped: groups.skipped[Int(terrain)],
     histogram,
     errors: groups.errors(terrain, cases),
-    diagnosis: of_ranks,
+    diagnosis: of_all,
     rank_counts,
     events: List.filled_by(events.size, index => {
       of_event(events[index], groups.outcomes(index, events[index], terrain), policy)
     }),
   }
+}
+
+// Returns the histogram, and what it says about the forecasts.
+fn of_ranks(
+  counts: [RankCount],
+  member_count: MemberCount,
+  policy: Policy,
+) -> (List<F64>, Diagnosis) {
+  claim result.0.size == member_count + 1 and ranks.is_histogram(result.0, counts)
+
+  // A case in which everything ties says nothing, and a dry spell would hide the wet days' faults.
+  // So the diagnosis is made before those cases, which come last, go into the histogram.
+  telling = counts.partition_point(count => count.tied < member_count)
+  var histogram = ranks.histogram(counts[..telling], member_count)
+  found = diagnosis.of_ranks(counts[..telling], histogram, policy)
+  for at in telling..counts.size {
+    invariant histogram.size == member_count + 1 and ranks.is_histogram(histogram, counts[..at])
+
+    ranks.share_out(counts[at], edit histogram)
+  }
+
+  (histogram, found)
 }
 
 fn of_event(event: Event, take outcomes: List<Outcomes>, policy: Policy) -> EventReport {
