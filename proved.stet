@@ -1,7 +1,85 @@
 // Laws about more than one call. This file is only here for its proofs, and users can't import it.
+part core/proofs/laws
+
 import ./core/block
+import ./core/cases { Case, cases_of, column, count_at_rank, count_complete, count_missing }
+import ./core/events { Event, Outcomes, count_observed_with_votes, count_with_votes }
 import ./core/group { medium, narrow }
 import ./core/part { wide }
+import ./core/ranks { RankCount, are_rank_counts }
+import ./ensemble { Policy, Report, Terrain, Verifier }
+
+// Reordering the members changes nothing in a report but its sums of floats. Each case's members
+// may be in an order of their own.
+pub proof fn members_may_be_reordered(a: Verifier, b: Verifier, terrain: Terrain, policy: Policy) {
+  require have_same_settings(a, b), are_reordered(a.cases(), b.cases())
+
+  claim agree_but_for_errors(a.report(terrain, policy), b.report(terrain, policy))
+
+  reordered_count_alike(a.cases(), b.cases(), terrain)
+  reports_agree(a, b, terrain, policy)
+}
+
+// Nor does reordering the cases.
+pub proof fn cases_may_be_reordered(a: Verifier, b: Verifier, terrain: Terrain, policy: Policy) {
+  require have_same_settings(a, b), is_permutation(a.cases(), b.cases())
+
+  claim agree_but_for_errors(a.report(terrain, policy), b.report(terrain, policy))
+
+  shuffled_count_alike(a.cases(), b.cases(), terrain)
+  reports_agree(a, b, terrain, policy)
+}
+
+// The same cases give the same report to its last digit, however they were cut into batches.
+pub proof fn batches_are_ignored(a: Verifier, b: Verifier, terrain: Terrain, policy: Policy) {
+  require have_same_settings(a, b), identical(a.cases(), b.cases())
+
+  claim identical(a.report(terrain, policy), b.report(terrain, policy))
+
+  reports_agree(a, b, terrain, policy)
+}
+
+// The first law again, through the real calls, for a batch whose rows come in another order.
+pub fn rows_may_be_reordered(
+  start: Verifier,
+  terrains: [Terrain],
+  observed: [F32],
+  a: [[F32]],
+  b: [[F32]],
+  terrain: Terrain,
+  policy: Policy,
+) -> ProofOnly<Bool> {
+  claim if is_permutation(a, b) and start.fits(terrains, observed, a) { succeeds and result }
+
+  var first = copy start, second = copy start
+  first.add_skipping_missing(terrains, observed, a)
+  second.add_skipping_missing(terrains, observed, b)
+  (one, other) = (first.report(terrain, policy), second.report(terrain, policy))
+  proof if is_permutation(a, b) {
+    batches_are_reordered(start.cases(), terrains, observed, a, b)
+    members_may_be_reordered(first, second, terrain, policy)
+  }
+
+  proof_only(agree_but_for_errors(one, other))
+}
+
+spec fn have_same_settings(a: Verifier, b: Verifier) -> Bool {
+  a.member_count == b.member_count and identical(a.event_list(), b.event_list())
+}
+
+spec fn are_reordered(a: [Case], b: [Case]) -> Bool {
+  a.size == b.size and every i in 0..a.size { is_reordered(a[i], b[i]) }
+}
+
+spec fn is_reordered(a: Case, b: Case) -> Bool {
+  a.terrain == b.terrain
+    and identical(a.observed, b.observed)
+    and is_permutation(a.members, b.members)
+}
+
+spec fn agree_but_for_errors(a: Report, b: Report) -> Bool {
+  identical(Report { ..a, errors: none }, Report { ..b, errors: none })
+}
 
 // Reordering the members changes no case's rank, ties or votes, in a block of any size that's used.
 pub fn order_is_ignored(a: [[F32]], b: [[F32]], observed: [F32], limit: F32, at: Size) -> Bool {

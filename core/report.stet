@@ -80,6 +80,13 @@ pub fn of(terrain: Terrain, groups: Groups, events: [Event], policy: Policy) -> 
       and each.is_of(groups.cases, terrain, policy)
   }
 
+  // The rest is worked out from the whole counts alone.
+  claim identical(
+    (result.histogram, result.diagnosis),
+    of_ranks(result.rank_counts, groups.ranks.member_count, policy),
+  )
+  claim every each in result.events { identical(each, of_event(each.event, each.outcomes, policy)) }
+
   rank_counts = groups.rank_counts(terrain)
   cases = rank_counts.sum(count => count.cases)
   (histogram, of_all) = of_ranks(rank_counts, groups.ranks.member_count, policy)
@@ -98,7 +105,7 @@ pub fn of(terrain: Terrain, groups: Groups, events: [Event], policy: Policy) -> 
 }
 
 // Returns the histogram, and what it says about the forecasts.
-fn of_ranks(
+pub fn of_ranks(
   counts: [RankCount],
   member_count: MemberCount,
   policy: Policy,
@@ -119,7 +126,7 @@ fn of_ranks(
   (histogram, found)
 }
 
-fn of_event(event: Event, take outcomes: List<Outcomes>, policy: Policy) -> EventReport {
+pub fn of_event(event: Event, take outcomes: List<Outcomes>, policy: Policy) -> EventReport {
   happened = outcomes.sum(row => row.happened)
   EventReport {
     event,

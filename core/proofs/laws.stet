@@ -1,0 +1,130 @@
+// Why two verifiers whose cases are alike give the same reports.
+part of proved
+
+spec fn count_alike(a: [Case], b: [Case], terrain: Terrain) -> Bool {
+  count_complete(a, terrain) == count_complete(b, terrain)
+    and count_missing(a, terrain) == count_missing(b, terrain)
+    and (every count: RankCount {
+      count_at_rank(a, terrain, count.below, count.tied)
+        == count_at_rank(b, terrain, count.below, count.tied)
+    })
+    and every event: Event {
+      every voters: Size {
+        count_with_votes(event, a, terrain, voters) == count_with_votes(event, b, terrain, voters)
+          and count_observed_with_votes(event, a, terrain, voters)
+            == count_observed_with_votes(event, b, terrain, voters)
+      }
+    }
+}
+
+proof fn reordered_case(a: Case, b: Case) {
+  require is_reordered(a, b)
+
+  claim cases.is_complete(a.observed, a.members) == cases.is_complete(b.observed, b.members)
+  claim a.members_below() == b.members_below() and a.members_tied() == b.members_tied()
+  claim every event: Event { event.votes(a) == event.votes(b) }
+}
+
+proof fn reordered_count_alike(a: [Case], b: [Case], terrain: Terrain) {
+  require are_reordered(a, b)
+
+  claim count_alike(a, b, terrain)
+
+  if a.size > 0 {
+    reordered_count_alike(a[..a.size - 1], b[..b.size - 1], terrain)
+    reordered_case(a[a.size - 1], b[b.size - 1])
+  }
+}
+
+proof fn shuffled_count_alike(a: [Case], b: [Case], terrain: Terrain) {
+  require is_permutation(a, b)
+
+  claim count_alike(a, b, terrain)
+}
+
+proof fn batches_are_reordered(
+  earlier: [Case],
+  terrains: [Terrain],
+  observed: [F32],
+  a: [[F32]],
+  b: [[F32]],
+) {
+  require is_permutation(a, b)
+
+  claim are_reordered(
+    earlier + cases_of(terrains, observed, a),
+    earlier + cases_of(terrains, observed, b),
+  )
+
+  prove every i in 0..observed.size { is_permutation(column(a, i), column(b, i)) }
+  prove are_reordered(cases_of(terrains, observed, a), cases_of(terrains, observed, b))
+}
+
+proof fn reports_agree(a: Verifier, b: Verifier, terrain: Terrain, policy: Policy) {
+  require have_same_settings(a, b), count_alike(a.cases(), b.cases(), terrain)
+
+  claim agree_but_for_errors(a.report(terrain, policy), b.report(terrain, policy))
+
+  (one, other) = (a.report(terrain, policy), b.report(terrain, policy))
+  rank_counts_agree(one.rank_counts, other.rank_counts, a.cases(), b.cases(), terrain)
+  prove identical(one.histogram, other.histogram) and identical(one.diagnosis, other.diagnosis)
+  prove every i in 0..one.events.size { identical(one.events[i], other.events[i]) } by {
+    prove identical(one.events[i].event, other.events[i].event)
+    outcomes_agree(
+      one.events[i].outcomes,
+      other.events[i].outcomes,
+      one.events[i].event,
+      a.cases(),
+      b.cases(),
+      terrain,
+    )
+  }
+
+  prove identical(one.events, other.events)
+}
+
+proof fn outcomes_agree(
+  one: List<Outcomes>,
+  other: List<Outcomes>,
+  event: Event,
+  a: [Case],
+  b: [Case],
+  terrain: Terrain,
+) {
+  require count_alike(a, b, terrain), one.size == other.size <= 1 << 48
+  require events.are_outcomes(one, event, a, terrain), events.are_outcomes(other, event, b, terrain)
+
+  claim identical(one, other)
+
+  prove every voters in 0..one.size { identical(one[voters], other[voters]) }
+}
+
+proof fn rank_counts_agree(
+  one: [RankCount],
+  other: [RankCount],
+  a: [Case],
+  b: [Case],
+  terrain: Terrain,
+) {
+  require count_alike(a, b, terrain),
+    are_rank_counts(one, a, terrain),
+    are_rank_counts(other, b, terrain)
+
+  claim identical(one, other)
+
+  prove every count in one { other.has(count) } by { is_listed(count, other, b, terrain) }
+  prove every count in other { one.has(count) } by { is_listed(count, one, a, terrain) }
+
+  same_members_sorted(
+    one,
+    other,
+    (x, y) => x.tied < y.tied or (x.tied == y.tied and x.below < y.below),
+  )
+}
+
+proof fn is_listed(count: RankCount, counts: [RankCount], all: [Case], terrain: Terrain) {
+  require are_rank_counts(counts, all, terrain),
+    count.cases == count_at_rank(all, terrain, count.below, count.tied) > 0
+
+  claim counts.has(count)
+}
