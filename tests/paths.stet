@@ -1,0 +1,137 @@
+// Takes each path of the vector code, and panics if an answer isn't the plain version's.
+// test/paths.sh builds this, since the other tests run vector code a lane at a time.
+import ensemble { BadBatch, Comparison, Event, Report, Terrain, Verifier }
+import ./awkward { Weather, cases_of }
+import ./plain { Batch, Case }
+
+// Each number of events up to six has a loop of its own, and the rest take a pass each.
+const event_counts = [0, 1, 2, 3, 4, 5, 6, 7, 8, 13]
+
+type Shape { cases: Size, members: Size }
+
+const shapes = [
+  Shape { cases: 0, members: 2 },
+
+  // These are too small for a part, and take blocks of 8, 4 and 1.
+  Shape { cases: 15, members: 9 },
+
+  // One block, a last block that overlaps, a full part, and two parts.
+  Shape { cases: 16, members: 9 },
+  Shape { cases: 17, members: 2 },
+  Shape { cases: 47, members: 9 },
+  Shape { cases: 240, members: 2 },
+  Shape { cases: 241, members: 3 },
+
+  // Parts that are shared among cores, and more of them than are measured at once.
+  Shape { cases: 700, members: 30 },
+  Shape { cases: 7700, members: 3 },
+
+  // Too many members for a part.
+  Shape { cases: 29, members: 16_384 },
+]
+
+const missing_values = [F32.nan(), F32.infinity(), -F32.infinity()]
+
+fn main() {
+  for event_count in event_counts {
+    // The thresholds are values that rain often has, and each differs from the one before it.
+    events = List.filled_by(event_count, index => {
+      Event { name: "{index}", when: Comparison.all[index % 4], threshold: F32(index % 3) }
+    })
+
+    for shape in shapes {
+      for weather in Weather.all {
+        cases = cases_of(weather, shape.cases, shape.members, u32(event_count))
+        check_batch(cases, shape.members, events)
+      }
+
+      check_each_gap(shape, events)
+    }
+  }
+}
+
+// Puts one missing value in each lane of the first and the last block in turn, so also where the
+// last overlaps. It's in the observation, or in the first, a middle or the last member.
+fn check_each_gap(shape: Shape, events: [Event]) {
+  complete = cases_of(:rain, shape.cases, shape.members, 1)
+  for at in 0..shape.cases {
+    if 16 <= at < shape.cases - 16 { continue }
+
+    // The large shapes share the lanes out among the numbers of events.
+    if shape.cases * shape.members > 20_000 and at % 9 != events.size % 9 { continue }
+
+    for turn, member in [none, some(0), some(shape.members / 2), some(shape.members - 1)] {
+      var cases = copy complete
+      missing = missing_values[(at + turn) % missing_values.size]
+      if member is some(index) {
+        cases[at].members[index] = missing
+      } else {
+        cases[at].observed = missing
+      }
+
+      check_batch(cases, shape.members, events)
+    }
+  }
+}
+
+// Both ways to add a batch start from a verifier that has some cases, so a refusal has something to
+// leave alone.
+fn check_batch(cases: [Case], member_count: Size, events: [Event]) {
+  what = "{cases.size} cases, {member_count} members and {events.size} events"
+  earlier = cases_of(:rain, 3, member_count, 2)
+  first = Batch.of(earlier, member_count)
+  var strict = Verifier.new(member_count, events)
+  strict.add(first.terrains, first.observed, first.members())
+  var lenient = copy strict
+  before = reports_of(strict)
+
+  batch = Batch.of(cases, member_count)
+  lenient.add_skipping_missing(batch.terrains, batch.observed, batch.members())
+  reports = reports_of(lenient)
+  all = earlier + cases
+  for report in reports {
+    summary = plain.summarize(all, report.terrain, member_count, events)
+    if difference(report, summary) is some(field) { panic("{what}: wrong {field}") }
+  }
+
+  var refusal: BadBatch? = none
+  strict.add(batch.terrains, batch.observed, batch.members()) catch e { refusal = e }
+  if refusal != first_gap(batch) { panic("{what}: add should refuse just a missing value") }
+  if reports_of(strict) != if refusal is none { reports } else { before } {
+    panic("{what}: add should count all of a batch or none of it")
+  }
+}
+
+fn reports_of(verifier: Verifier) -> List<Report> {
+  Terrain.all.map(terrain => verifier.report(terrain))
+}
+
+fn first_gap(batch: Batch) -> BadBatch? {
+  for case, value in batch.observed {
+    if not value.is_finite() { return :missing_observation(case) }
+  }
+
+  for member, values in batch.values {
+    for case, value in values {
+      if not value.is_finite() { return :missing_forecast(member, case) }
+    }
+  }
+
+  none
+}
+
+// Names a part of the report that isn't the plain version's.
+fn difference(report: Report, summary: plain.Summary) -> Text? {
+  if (report.cases, report.skipped) != (summary.cases, summary.skipped) { return "cases" }
+  if report.rank_counts != summary.rank_counts() { return "ranks" }
+  if report.events.map(event => event.outcomes) != summary.outcomes { return "events" }
+  if (report.errors is none) != (summary.cases == 0) { return "errors" }
+
+  // These are sums of floats, which the two versions add in different orders.
+  errors = try report.errors
+  count = F64(summary.cases)
+  rmse = (summary.squared_error_sum / count).sqrt()
+  spread = (summary.variance_sum / count).sqrt()
+  gaps = [errors.bias - summary.error_sum / count, errors.rmse - rmse, errors.spread - spread]
+  if gaps.all(gap => gap.abs() <= 1e-12 * (rmse + spread)) { none } else { "errors" }
+}
