@@ -195,16 +195,4 @@ proof fn values_are_complete(terrains: [Terrain], observed: [F32], members: [[F3
   require cases.are_complete(cases_of(terrains, observed, members))
 
   claim is_complete(observed, members)
-
-  prove every i in 0..observed.size {
-    cases.is_complete(observed[i], cases.column(members, i))
-  } by {
-    prove identical(cases_of(terrains, observed, members)[i].observed, observed[i])
-  }
-
-  prove every m, values in members {
-    every i, value in values {
-      identical(cases.column(members, i)[m], value) and value.is_finite()
-    }
-  }
 }

@@ -54,10 +54,6 @@ pub simd fn Counts.add_each(edit self, amounts: [u8]) {
   edit low = @low[..amounts.size]
   var has_carry: u16 = 0
   for cell, amount in amounts {
-    invariant every i in 0..amounts.size {
-      low[i] == if i < cell { before.low[i] +% u16(amounts[i]) } else { before.low[i] }
-    }
-
     invariant if has_carry == 0 {
       every i in 0..cell { low[i] >= amounts[i] }
     }
@@ -68,7 +64,6 @@ pub simd fn Counts.add_each(edit self, amounts: [u8]) {
 
   if has_carry == 0 { return }
   for cell, amount in amounts {
-    invariant every i, times in @carries { 0 <= i < before.size() and times >= 0 }
     invariant every i in 0..before.size() {
       (@carries.get(i) else 0)
         == (before.carries.get(i) else 0) + Int(i < cell and low[i] < amounts[i])
@@ -85,7 +80,6 @@ pub fn Counts.range(self, start: Int, size: Size) -> List<Int> {
 
   var counts = @low[start..start + size].map(low => Int(low))
   for cell, times in @carries {
-    invariant counts.size == size
     invariant every i in 0..size {
       counts[i] == if _rest.has(start + i) { Int(@low[start + i]) } else { @at(start + i) }
     }

@@ -279,8 +279,6 @@ pub proof fn cells_differ(member_count: Int, a: Slot, b: Slot) {
   about a.cell(member_count), b.cell(member_count)
 
   claim (a.cell(member_count) == b.cell(member_count)) == (a == b)
-
-  scaling_keeps_order(a.index, b.index, terrain_count * 2 * (member_count + 1))
 }
 
 pub proof fn cell_is_in_event(member_count: Int, slot: Slot, index: Int) {
@@ -290,8 +288,6 @@ pub proof fn cell_is_in_event(member_count: Int, slot: Slot, index: Int) {
 
   claim slot.cell(member_count) >= 0
   claim (slot.cell(member_count) < cells_before(member_count, index)) == (slot.index < index)
-
-  scaling_keeps_order(slot.index, index, terrain_count * 2 * (member_count + 1))
 }
 
 // A complete case is in the cell of its own slot, and of no other.
@@ -306,15 +302,6 @@ pub proof fn case_has_cell(member_count: MemberCount, case: Case, index: Size, l
       (cell == slot.cell(member_count)) == (slot.index == index and slot.has(case, limit))
     }
   }
-
-  own = Slot {
-    index,
-    terrain: case.terrain,
-    under: case.members_under(limit),
-    is_observed_under: case.observed < limit,
-  }
-
-  prove own.under <= member_count and cell == own.cell(member_count)
 }
 
 pub data Scores {

@@ -74,11 +74,8 @@ pub fn Groups.rank_counts(self, terrain: Terrain) -> List<RankCount> {
   proof {
     prove every case in @cases {
       if case.is_counted_in(terrain) { ranks.is_listed(counts, rank_of(case)) }
-    } by {
-      case_is_at_rank(@ranks, @cases, case)
     }
 
-    prove ranks.are_rank_counts(counts, @cases, terrain)
     ranks_add_up(counts, @cases, terrain)
   }
 
@@ -157,7 +154,6 @@ pub fn Groups.add(edit self, batch: Batch) {
   plan = Plan.new(batch.observed.size, batch.members.size) else return @add_directly(batch)
   var first: Size = 0
   while first < plan.part_count {
-    invariant first <= plan.part_count and plan.start_of(first) <= plan.size
     invariant @extends(old self, batch.cases()[..plan.start_of(first)])
 
     count = min(parts_at_once, plan.part_count - first)
@@ -193,6 +189,8 @@ pub fn Groups.try_add_complete(edit self, batch: Batch) -> Bool {
   parts = plan.measure(batch, 0, plan.part_count, @events.limits)
   if parts.any(part => part.skipped.any(count => count > 0)) { return false }
   @add_parts(parts, batch)
+
+  // Nothing more was skipped, so nothing was missing.
   proof none_missing(before, self, batch.cases())
   true
 }
@@ -214,8 +212,9 @@ fn Groups.add_parts(edit self, parts: [Part], batch: Batch) {
 
   for index, part in parts {
     invariant parts[0].start <= end_of(parts, index) <= batch.cases().size
+
+    // Each part takes up where the one before it ended.
     invariant @extends(old self, batch.cases()[parts[0].start..end_of(parts, index)])
-    invariant if every each in parts { skips_none(each) } { @skipped == old @skipped }
 
     if parts.get(index + 1) is some(next) { next.prefetch() }
     @add_part(part, batch)
@@ -306,15 +305,8 @@ inline fn add_ranks(edit tally: RankTally, part: Part) {
 
   tally.add_counts(part.rank_counts())
   spec before = tally
-  for done, cell in part.other_cells {
+  for cell in part.other_cells {
     invariant tally.member_count == before.member_count
-    invariant every rank: Rank {
-      if rank.fits(before.member_count) {
-        tally.cases_at(rank)
-          == before.cases_at(rank)
-            + times_listed(part.other_cells[..done], rank.cell(before.member_count))
-      }
-    }
 
     tally.add_cell(cell)
   }
@@ -344,9 +336,6 @@ inline fn Groups.add_blocks<n>(edit self, batch: Batch, edit at: Size) {
   claim @extends(old self, batch.cases()[old at..at])
 
   while at + n <= batch.observed.size {
-    invariant old at <= at <= batch.observed.size
-    invariant @extends(old self, batch.cases()[old at..at])
-
     @add_block<n>(batch, at)
     at += n
   }

@@ -154,8 +154,6 @@ proof fn lane_in_row(lanes: u64, rest: u64, k: Int, cells: [u32], cell: Int) {
   claim hits(lanes, cells, cell)
     == hits(rest, cells, cell) + Int(k < cells.size and cells[k] == cell)
 
-  unfold hits(lanes, cells, cell)
-  unfold hits(rest, cells, cell)
   if k < cells.size {
     count_differs_at(
       range_list(0, cells.size),
@@ -199,17 +197,10 @@ pub proof fn hits_count<T: Exact>(
 
   claim hits(lanes, cells, cell) == items[first..].count(passes)
 
-  unfold hits(lanes, cells, cell)
   prove every n in 0..=items.size {
     range_list(0, n).count(k => has_bit(lanes, k) and cells[k] == cell)
       == items[min(first, n)..n].count(passes)
   }
-}
-
-pub proof fn no_hits(lanes: u64, cells: [u32], cell: Int) {
-  require every k in 0..cells.size { not has_bit(lanes, k) or cells[k] != cell }
-
-  claim hits(lanes, cells, cell) == 0
 }
 
 // `only` is the one row that may have the cell, if it's a row at all.

@@ -99,11 +99,6 @@ pub proof fn Part.shows(self, cases: [Case], limits: [F32]) {
         == slot.count_in(cases, limits[slot.index])
     }
   }
-
-  unfold @has(cases, limits)
-  unfold has_ranks(@member_count, @counts, @other_cells, cases)
-  unfold has_events(@member_count, @counts, limits, 0, limits.size, cases)
-  prove every cell in @other_cells { times_listed(@other_cells, cell) > 0 }
 }
 
 pub fn Part.new(start: Size, size: Size, member_count: FewMembers) -> Part {
@@ -286,7 +281,6 @@ inline fn put_moments<e>(
   moments[size + offset..size + offset + wide].copy_from(measures.variance)
   var missing = ~complete & 0xffff
   while missing != 0 {
-    invariant missing <= 0xffff
     invariant every i in 0..offset + wide {
       if i >= offset and has_bit(missing, i - offset) {
         not has_bit(complete, i - offset)

@@ -206,7 +206,6 @@ fn RankTally.table_counts(self, terrain: Terrain) -> List<RankCount> {
   for tied, none_below in @line(0, terrain) {
     invariant is_in_order(counts) and @lists_table_before(counts, terrain, tied, 0)
 
-    prove none_below == @cases_at(Rank { terrain, below: 0, tied: u32(tied) })
     if none_below > 0 { counts.push(RankCount { below: 0, tied, cases: none_below }) }
     if tied + 1 >= @row_count { continue }
 
@@ -215,7 +214,6 @@ fn RankTally.table_counts(self, terrain: Terrain) -> List<RankCount> {
       invariant is_in_order(counts) and @lists_table_before(counts, terrain, tied, below)
 
       cases = line[below]
-      prove cases == @cases_at(Rank { terrain, below: u32(below), tied: u32(tied) })
       if cases > 0 { counts.push(RankCount { below, tied, cases }) }
     }
   }
@@ -377,12 +375,6 @@ pub proof fn cells_differ(member_count: Int, a: Rank, b: Rank) {
   about a.cell(member_count), b.cell(member_count)
 
   claim (a.cell(member_count) == b.cell(member_count)) == (a == b)
-
-  scaling_keeps_order(
-    a.row() * terrain_count + Int(a.terrain),
-    b.row() * terrain_count + Int(b.terrain),
-    member_count + 1,
-  )
 }
 
 // A table with some number of rows has the cells of just those rows.
@@ -394,12 +386,6 @@ pub proof fn cell_is_in_row(member_count: Int, rank: Rank, row_count: Int) {
   claim rank.cell(member_count) >= 0
   claim (rank.cell(member_count) < cell_at(member_count, row_count, 0, 0))
     == (rank.row() < row_count)
-
-  scaling_keeps_order(
-    rank.row() * terrain_count + Int(rank.terrain),
-    row_count * terrain_count,
-    member_count + 1,
-  )
 }
 
 // A case is in the cell of its own rank, and of no other.
@@ -417,13 +403,4 @@ pub proof fn case_has_cell(member_count: MemberCount, case: Case) {
           and case.members_tied() == rank.tied)
     }
   }
-
-  own = Rank {
-    terrain: case.terrain,
-    below: u32(case.members_below()),
-    tied: u32(case.members_tied()),
-  }
-
-  prove own.fits(member_count) and cell == own.cell(member_count)
-  prove cell % (member_count + 1) == own.place()
 }

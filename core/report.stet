@@ -117,11 +117,7 @@ pub fn of_ranks(
   telling = counts.partition_point(count => count.tied < member_count)
   var histogram = ranks.histogram(counts[..telling], member_count)
   found = diagnosis.of_ranks(counts[..telling], histogram, policy)
-  for at in telling..counts.size {
-    invariant histogram.size == member_count + 1 and ranks.is_histogram(histogram, counts[..at])
-
-    ranks.share_out(counts[at], edit histogram)
-  }
+  for at in telling..counts.size { ranks.share_out(counts[at], edit histogram) }
 
   (histogram, found)
 }

@@ -53,11 +53,6 @@ proof fn none_missing(before: Groups, after: Groups, added: [Case]) {
   require has_skipped(before.skipped, before.cases), has_skipped(after.skipped, after.cases)
 
   claim are_complete(added)
-
-  prove every terrain: Terrain { count_missing(added, terrain) == 0 }
-  prove every case in added { is_complete(case.observed, case.members) } by {
-    prove count_missing(added, case.terrain) == 0
-  }
 }
 
 spec fn with_moments(sums: Sums, is_own: Bool, error: F64, variance: F64) -> Sums {
@@ -83,8 +78,6 @@ proof fn one_more(cases: [Case], case: Case, terrain: Terrain) {
       sums_of(cases, terrain)
     },
   )
-
-  prove identical((cases + [case])[..cases.size], cases)
 }
 
 // Another group's case, or one with a missing value, only adds zeros.
@@ -96,8 +89,6 @@ proof fn sums_take_case(cases: [Case], case: Case, error: F64, variance: F64, te
     with_moments(sums_of(cases, terrain), terrain == case.terrain, error, variance),
   )
 
-  unfold are_moments_of(error, variance, case)
-  one_more(cases, case, terrain)
   sums = sums_of(cases, terrain)
   zero_adds_nothing(sums.errors)
   zero_adds_nothing(sums.squared_errors)
@@ -182,29 +173,11 @@ spec fn rank_of(case: Case) -> Rank {
   }
 }
 
-proof fn case_is_at_rank(tally: RankTally, cases: [Case], case: Case) {
-  require has_ranks(tally, cases), case.members.size == tally.member_count
-  require case.is_counted_in(case.terrain), any each in cases { identical(each, case) }
-
-  claim rank_of(case).fits(tally.member_count) and tally.cases_at(rank_of(case)) > 0
-  claim rank_of(case).below == case.members_below() and rank_of(case).tied == case.members_tied()
-}
-
 // Each case is at just one of the ranks that are listed.
 proof fn ranks_add_up(counts: [RankCount], cases: [Case], terrain: Terrain) {
   require ranks.are_rank_counts(counts, cases, terrain)
 
   claim counts.sum(count => count.cases) == count_complete(cases, terrain)
-
-  prove every case in cases {
-    counts.sum(count => Int(is_at(case, terrain, count))) == Int(case.is_counted_in(terrain))
-  } by {
-    listed_once(counts, case, terrain)
-  }
-
-  prove every count in counts {
-    count.cases == cases.sum(case => Int(is_at(case, terrain, count)))
-  }
 
   sum_by_rows_or_columns(
     counts,
@@ -219,15 +192,6 @@ spec fn is_at(case: Case, terrain: Terrain, count: RankCount) -> Bool {
   case.is_counted_in(terrain)
     and case.members_below() == count.below
     and case.members_tied() == count.tied
-}
-
-proof fn listed_once(counts: [RankCount], case: Case, terrain: Terrain) {
-  require ranks.is_in_order(counts)
-
-  claim counts.sum(count => Int(is_at(case, terrain, count)))
-    == Int(any count in counts { is_at(case, terrain, count) })
-
-  if counts.size > 0 { listed_once(counts[..counts.size - 1], case, terrain) }
 }
 
 // Reading the events back.

@@ -55,9 +55,6 @@ proof fn batches_are_reordered(
     earlier + cases_of(terrains, observed, a),
     earlier + cases_of(terrains, observed, b),
   )
-
-  prove every i in 0..observed.size { is_permutation(column(a, i), column(b, i)) }
-  prove are_reordered(cases_of(terrains, observed, a), cases_of(terrains, observed, b))
 }
 
 proof fn reports_agree(a: Verifier, b: Verifier, terrain: Terrain, policy: Policy) {
@@ -67,7 +64,6 @@ proof fn reports_agree(a: Verifier, b: Verifier, terrain: Terrain, policy: Polic
 
   (one, other) = (a.report(terrain, policy), b.report(terrain, policy))
   rank_counts_agree(one.rank_counts, other.rank_counts, a.cases(), b.cases(), terrain)
-  prove identical(one.histogram, other.histogram) and identical(one.diagnosis, other.diagnosis)
   prove every i in 0..one.events.size { identical(one.events[i], other.events[i]) } by {
     prove identical(one.events[i].event, other.events[i].event)
     outcomes_agree(
@@ -79,8 +75,6 @@ proof fn reports_agree(a: Verifier, b: Verifier, terrain: Terrain, policy: Polic
       terrain,
     )
   }
-
-  prove identical(one.events, other.events)
 }
 
 proof fn outcomes_agree(
@@ -95,8 +89,6 @@ proof fn outcomes_agree(
   require events.are_outcomes(one, event, a, terrain), events.are_outcomes(other, event, b, terrain)
 
   claim identical(one, other)
-
-  prove every voters in 0..one.size { identical(one[voters], other[voters]) }
 }
 
 proof fn rank_counts_agree(
@@ -112,19 +104,6 @@ proof fn rank_counts_agree(
 
   claim identical(one, other)
 
-  prove every count in one { other.has(count) } by { is_listed(count, other, b, terrain) }
-  prove every count in other { one.has(count) } by { is_listed(count, one, a, terrain) }
-
-  same_members_sorted(
-    one,
-    other,
-    (x, y) => x.tied < y.tied or (x.tied == y.tied and x.below < y.below),
-  )
-}
-
-proof fn is_listed(count: RankCount, counts: [RankCount], all: [Case], terrain: Terrain) {
-  require are_rank_counts(counts, all, terrain),
-    count.cases == count_at_rank(all, terrain, count.below, count.tied) > 0
-
-  claim counts.has(count)
+  prove every count in one { other.has(count) }
+  prove every count in other { one.has(count) }
 }

@@ -224,10 +224,6 @@ proof fn none_skipped(skipped: [u8], step: Step) {
   require every k in 0..wide { step.is_complete(k) }
 
   claim has_skipped(skipped, step.after())
-
-  prove every case in step.added() { is_complete(case.observed, case.members) }
-
-  step_adds(step)
 }
 
 spec fn Step.block(self) -> [Case] {
@@ -254,7 +250,6 @@ proof fn missing_hits(step: Step, missing: u64, groups: [u32; wide], terrain: Te
   claim count_missing(step.after(), terrain)
     == count_missing(step.before(), terrain) + hits(missing, groups, Int(terrain))
 
-  step_adds(step)
   lanes.hits_count(missing, groups, Int(terrain), step.block(), step.done - step.offset, case => {
     case.terrain == terrain and not is_complete(case.observed, case.members)
   })
@@ -272,6 +267,8 @@ proof fn rank_hits(step: Step, counted: u64, early: u64, later: u64, cells: [u32
     == rank.count_in(step.before()) + hits(if is_early { early } else { later }, cells, cell)
 
   step_adds(step)
+
+  // No two ranks share a cell.
   prove every k in 0..wide {
     (cells[k] == cell)
       == (step.lane(k).terrain == rank.terrain
@@ -310,11 +307,7 @@ proof fn event_misses_ranks(
 
   claim hits(mask, cells, cell - first) == 0
 
-  prove every k in 0..wide { first + cells[k] != cell } by {
-    events.case_has_cell(step.member_count, step.lane(k), index, limit)
-  }
-
-  lanes.no_hits(mask, cells, cell - first)
+  prove every k in 0..wide { first + cells[k] != cell }
 }
 
 // The lanes in a slot's cell are the new cases of that slot, and there are none for another event.
@@ -342,6 +335,8 @@ proof fn slot_hits(
     }
 
   step_adds(step)
+
+  // No two slots share a cell.
   prove every k in 0..wide {
     if step.is_complete(k) {
       (cells[k] == cell) == (slot.index == index and slot.has(step.lane(k), limit))
@@ -359,8 +354,6 @@ proof fn slot_hits(
       step.done - step.offset,
       case => slot.has(case, limit),
     )
-  } else {
-    lanes.no_hits(counted, cells, cell)
   }
 }
 
@@ -379,8 +372,6 @@ proof fn rows_miss_ranks(step: Step, mask: u64, rows: [[u32]], limits: [F32], ce
   prove every j in 0..rows.size { hits(mask, rows[j], cell) == 0 } by {
     event_misses_ranks(step, mask, rows[j], 0, j, limits[j], cell)
   }
-
-  lanes.hits_in_one_row(mask, rows, cell, -1)
 }
 
 proof fn ranks_are_counted(
@@ -413,24 +404,18 @@ proof fn ranks_are_counted(
   claim has_ranks(member_count, after, others_after, step.after())
 
   unfold has_ranks(member_count, before, others_before, step.before())
-  unfold has_ranks(member_count, after, others_after, step.after())
   prove every k in 0..wide {
     cells[k] < first_rows_size(member_count) or ranks.is_later_cell(member_count, cells[k])
-  } by {
-    ranks.case_has_cell(member_count, step.lane(k))
   }
 
   prove every cell: Int {
     if not ranks.is_later_cell(member_count, cell) { hits(later, cells, cell) == 0 }
-  } by {
-    lanes.no_hits(later, cells, cell)
   }
 
   prove every cell in 0..first_rows_size(member_count) {
     after[cell] == before[cell] + hits(early, cells, cell)
   } by {
     rows_miss_ranks(step, early, rows, limits, cell)
-    rows_miss_ranks(step, later, rows, limits, cell)
   }
 
   prove every rank: Rank {
@@ -439,8 +424,6 @@ proof fn ranks_are_counted(
     }
   } by {
     rank_hits(step, counted, early, later, cells, rank)
-    prove 0 <= rank.cell(member_count) < 1 << 32
-    prove rank.count_in(step.before()) == cases_at(member_count, before, others_before, rank)
   }
 }
 
@@ -478,9 +461,6 @@ proof fn events_are_counted(
     }
   } by {
     cell = first_rows_size(member_count) + slot.cell(member_count)
-    prove has_slot(member_count, before, limits, slot, step.before())
-    prove slot.cell(member_count) >= 0
-    lanes.no_hits(early, cells, cell)
     lanes.hits_split(counted, early, later, rows, cell)
     prove every j in 0..rows.size { j == slot.index or hits(counted, rows[j], cell) == 0 } by {
       slot_hits(step, counted, rows[j], 0, j, limits[j], slot)
@@ -522,13 +502,6 @@ proof fn event_is_counted(
   claim has_events(member_count, after, limits, 0, index + 1, step.after())
   claim has_events(member_count, after, limits, index + 1, limits.size, step.before())
 
-  unfold has_ranks(member_count, before, others, step.after())
-  prove every cell in 0..first_rows_size(member_count) { after[cell] == before[cell] } by {
-    event_misses_ranks(step, counted, cells, first, index, limits[index], cell)
-  }
-
-  unfold has_events(member_count, before, limits, 0, index, step.after())
-  unfold has_events(member_count, before, limits, index, limits.size, step.before())
   prove every slot: Slot {
     if slot.fits(member_count, limits.size) {
       has_slot(
