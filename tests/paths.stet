@@ -1,4 +1,4 @@
-// Takes each path of the vector code, and panics if an answer isn't the plain version's.
+// Takes each path of the vector code, and fails if an answer isn't the plain version's.
 // test/paths.sh builds this, since the other tests run vector code a lane at a time.
 import ensemble { BadBatch, Comparison, Event, Report, Terrain, Verifier }
 import ./awkward { Weather, cases_of }
@@ -29,6 +29,12 @@ const shapes = [
   // Too many members for a part.
   Shape { cases: 29, members: 16_384 },
 ]
+
+type Mismatch { batch: Text, problem: Text }
+
+Mismatch is Shown {
+  fn text(self) -> Text { "{@batch}: {@problem}" }
+}
 
 const missing_values = [F32.nan(), F32.infinity(), -F32.infinity()]
 
@@ -91,14 +97,19 @@ fn check_batch(cases: [Case], member_count: Size, events: [Event]) {
   all = earlier + cases
   for report in reports {
     summary = plain.summarize(all, report.terrain, member_count, events)
-    if difference(report, summary) is some(field) { panic("{what}: wrong {field}") }
+    if difference(report, summary) is some(field) {
+      fail Mismatch { batch: what, problem: "wrong {field}" }
+    }
   }
 
   var refusal: BadBatch? = none
   strict.add(batch.terrains, batch.observed, batch.members()) catch e { refusal = e }
-  if refusal != first_gap(batch) { panic("{what}: add should refuse just a missing value") }
+  if refusal != first_gap(batch) {
+    fail Mismatch { batch: what, problem: "add should refuse just a missing value" }
+  }
+
   if reports_of(strict) != if refusal is none { reports } else { before } {
-    panic("{what}: add should count all of a batch or none of it")
+    fail Mismatch { batch: what, problem: "add should count all of a batch or none of it" }
   }
 }
 
