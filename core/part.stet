@@ -2,7 +2,6 @@
 // changes no tally, so a batch can still be refused afterward.
 part proofs/part
 
-import arrays
 import masks
 import ./block
 import ./cases { Case, cases_of, column, count_missing, is_complete, rows_are_members }
@@ -306,7 +305,8 @@ inline fn count_skipped(
 
   claim has_skipped(skipped, step.after())
 
-  cells = arrays.map(groups, group => u32(group))
+  var cells = [u32(0); wide]
+  for k in 0..wide { cells[k] = groups[k] }
   lanes.count(edit skipped, 0, missing, cells)
   prove every terrain: Terrain {
     count_missing(step.after(), terrain)
