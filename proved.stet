@@ -5,6 +5,7 @@ import ./core/block
 import ./core/cases { Case, cases_of, column, count_at_rank, count_complete, count_missing }
 import ./core/events { Event, Outcomes, count_observed_with_votes, count_with_votes }
 import ./core/group { medium, narrow }
+import ./core/moments { sums_of }
 import ./core/part { wide }
 import ./core/ranks { RankCount, are_rank_counts }
 import ./ensemble { Policy, Report, Terrain, Verifier }
@@ -36,6 +37,17 @@ pub proof fn batches_are_ignored(a: Verifier, b: Verifier, terrain: Terrain, pol
 
   claim identical(a.report(terrain, policy), b.report(terrain, policy))
 
+  reports_agree(a, b, terrain, policy)
+}
+
+// A report is what it would have been without the cases that have a missing value, apart from its
+// count of them.
+pub proof fn missing_values_stay_out(a: Verifier, b: Verifier, terrain: Terrain, policy: Policy) {
+  require have_same_settings(a, b), identical(b.cases(), complete_ones(a.cases()))
+
+  claim identical(Report { ..a.report(terrain, policy), skipped: 0 }, b.report(terrain, policy))
+
+  complete_ones_count_alike(a.cases(), terrain)
   reports_agree(a, b, terrain, policy)
 }
 
@@ -75,6 +87,10 @@ spec fn is_reordered(a: Case, b: Case) -> Bool {
   a.terrain == b.terrain
     and identical(a.observed, b.observed)
     and is_permutation(a.members, b.members)
+}
+
+spec fn complete_ones(all: [Case]) -> [Case] {
+  all.filter(case => cases.is_complete(case.observed, case.members))
 }
 
 spec fn agree_but_for_errors(a: Report, b: Report) -> Bool {

@@ -3,7 +3,6 @@ part of proved
 
 spec fn count_alike(a: [Case], b: [Case], terrain: Terrain) -> Bool {
   count_complete(a, terrain) == count_complete(b, terrain)
-    and count_missing(a, terrain) == count_missing(b, terrain)
     and (every count: RankCount {
       count_at_rank(a, terrain, count.below, count.tied)
         == count_at_rank(b, terrain, count.below, count.tied)
@@ -28,7 +27,7 @@ proof fn reordered_case(a: Case, b: Case) {
 proof fn reordered_count_alike(a: [Case], b: [Case], terrain: Terrain) {
   require are_reordered(a, b)
 
-  claim count_alike(a, b, terrain)
+  claim count_alike(a, b, terrain) and count_missing(a, terrain) == count_missing(b, terrain)
 
   if a.size > 0 {
     reordered_count_alike(a[..a.size - 1], b[..b.size - 1], terrain)
@@ -39,7 +38,15 @@ proof fn reordered_count_alike(a: [Case], b: [Case], terrain: Terrain) {
 proof fn shuffled_count_alike(a: [Case], b: [Case], terrain: Terrain) {
   require is_permutation(a, b)
 
-  claim count_alike(a, b, terrain)
+  claim count_alike(a, b, terrain) and count_missing(a, terrain) == count_missing(b, terrain)
+}
+
+proof fn complete_ones_count_alike(all: [Case], terrain: Terrain) {
+  claim count_alike(all, complete_ones(all), terrain)
+  claim count_missing(complete_ones(all), terrain) == 0
+  claim identical(sums_of(all, terrain), sums_of(complete_ones(all), terrain))
+
+  if all.size > 0 { complete_ones_count_alike(all[..all.size - 1], terrain) }
 }
 
 proof fn batches_are_reordered(
@@ -60,7 +67,10 @@ proof fn batches_are_reordered(
 proof fn reports_agree(a: Verifier, b: Verifier, terrain: Terrain, policy: Policy) {
   require have_same_settings(a, b), count_alike(a.cases(), b.cases(), terrain)
 
-  claim agree_but_for_errors(a.report(terrain, policy), b.report(terrain, policy))
+  claim agree_but_for_errors(
+    Report { ..a.report(terrain, policy), skipped: 0 },
+    Report { ..b.report(terrain, policy), skipped: 0 },
+  )
 
   (one, other) = (a.report(terrain, policy), b.report(terrain, policy))
   rank_counts_agree(one.rank_counts, other.rank_counts, a.cases(), b.cases(), terrain)
