@@ -20,8 +20,6 @@ SPEC.md leaves these open. Each has the answer that the package uses.
    its bias.
 
 ## Other rules
-- A report is the same to its last digit however the cases are cut into batches, and on any number of
-  cores.
 - A case in which every member equals the observation is in the histogram, but isn't evidence for a
   diagnosis.
 - If over 80% of the observations fall in one half of the ensemble, its confidence is `unclear`.

@@ -103,22 +103,40 @@ set `STET_CORES=1` if other programs need the cores. If you have many verifiers,
 ones with `verifiers.parallel_each(…)` is twice as fast again.
 
 ## What's proved
-These hold for every call that returns.
-- For each case, the vector code finds exactly how many members are below the observation, equal it,
-  and are under each event's limit. Reordering the members changes none of those numbers.
-- A batch whose sizes don't agree is refused. One whose sizes agree is accepted, as long as all its
-  values are finite or it's added by `add_skipping_missing`. One that's refused changes nothing.
-- An event has a diagnosis exactly when its report counts at least `min_events` observed events.
+These hold for any batches, ensemble and events, on any number of cores. They're claims on `new`,
+`add`, `add_skipping_missing` and `report` in ensemble.stet, and laws in proved.stet. They compare a
+report with a list of all the cases that were added, which only proofs keep (core/cases.stet).
+
+- **Refusals.** `add` accepts a batch exactly when its sizes agree and no value is missing, and
+  `add_skipping_missing` exactly when its sizes agree. A batch that's refused changes nothing.
+- **Ranks.** A report's rank counts are those of a plain count, member by member. Each case is counted
+  once, in its own group, or is counted as skipped there if it has a missing value.
+- **Ties.** The histogram gives the same share of a tie to each rank that it could have, and none to
+  any other.
+- **Events.** For each of the four comparisons, a case is counted under exactly the number of members
+  that forecast the event, and as happened exactly if its observation meets the comparison.
+- **Rare events.** An event has a diagnosis exactly when the group really observed it at least
+  `min_events` times, not counting skipped cases.
+- **Missing values.** A case that has one changes nothing in a report but `skipped`. It's in no count,
+  score or diagnosis, and adds nothing to bias, RMSE or spread.
+- **Order.** Reordering the members, or the cases, changes nothing in a report but its `errors`. Those
+  are sums of floats, so their last digits can depend on the order.
+- **Batches.** A report is the same to its last digit however the cases were cut into batches.
+
+**Where the proofs stop.** They cover the calls that return. Indexes and overflows, such as that of a
+part's counts in bytes, are checked at run time wherever the compiler can't rule them out. So a bug
+there would panic, and not miscount, and it's only tested that no batch panics. The proofs are about
+the source, and not about the instructions or the threads that it's compiled to.
 
 ## What's only tested
-- That `add` refuses every batch with a missing value.
-- Turning an event's threshold into a limit, and the members under it into those that forecast it.
-- Taking each case to its group's tallies and counting it there once, observed events included, and
-  skipping missing values. Whole reports are compared with the plain version in tests/plain.stet, and
-  under reordering of members and of cases. test/vectors.sh compares the counts with the real vector
-  instructions, and test/year.sh checks a year's reports to the last digit on 1, 2 and 4 cores.
-- The histogram's sharing of ties, spread, error and Brier scores. Spread and error are sums of
-  floats, so their last digits can depend on the order of members or cases. No diagnosis uses them.
+- That the real vector instructions give those answers, with and without AVX-512. test/paths.sh
+  compares them with the plain version in tests/plain.stet for 0 to 8 and 13 events, on each size of
+  block, with missing values in each lane and with refused batches. test/vectors.sh does so for large
+  batches, and test/year.sh checks a year's reports to the last digit on 1, 2 and 4 cores.
+- That the formulas for bias, RMSE, spread and the Brier scores are the right ones, and that rounding
+  doesn't spoil them or make a variance negative. The proofs only say which cases go into them. They're
+  compared with the plain version, and with examples worked by hand.
+- Which reason a refusal gives, and how a report is printed.
 - Which diagnosis is given. That's tested on simulated temperature and rain with known flaws, and
   hasn't been tried on real forecasts. In those tests, chance blames a sound ensemble in under 1% of
   diagnoses.
