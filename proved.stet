@@ -27,7 +27,6 @@ pub proof fn cases_may_be_reordered(a: Verifier, b: Verifier, terrain: Terrain, 
 
   claim agree_but_for_errors(a.report(terrain, policy), b.report(terrain, policy))
 
-  shuffled_count_alike(a.cases(), b.cases(), terrain)
   reports_agree(a, b, terrain, policy)
 }
 

@@ -182,6 +182,8 @@ pub fn Groups.try_add_complete(edit self, batch: Batch) -> Bool {
     draft.add(batch)
     if draft.skipped != @skipped { return false }
     self = draft
+
+    // Nothing more was skipped, so nothing was missing.
     proof none_missing(before, self, batch.cases())
     return true
   }
@@ -211,8 +213,6 @@ fn Groups.add_parts(edit self, parts: [Part], batch: Batch) {
   claim if every part in parts { skips_none(part) } { @skipped == old @skipped }
 
   for index, part in parts {
-    invariant parts[0].start <= end_of(parts, index) <= batch.cases().size
-
     // Each part takes up where the one before it ended.
     invariant @extends(old self, batch.cases()[parts[0].start..end_of(parts, index)])
 

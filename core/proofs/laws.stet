@@ -35,12 +35,6 @@ proof fn reordered_count_alike(a: [Case], b: [Case], terrain: Terrain) {
   }
 }
 
-proof fn shuffled_count_alike(a: [Case], b: [Case], terrain: Terrain) {
-  require is_permutation(a, b)
-
-  claim count_alike(a, b, terrain) and count_missing(a, terrain) == count_missing(b, terrain)
-}
-
 proof fn complete_ones_count_alike(all: [Case], terrain: Terrain) {
   claim count_alike(all, complete_ones(all), terrain)
   claim count_missing(complete_ones(all), terrain) == 0
@@ -115,5 +109,4 @@ proof fn rank_counts_agree(
   claim identical(one, other)
 
   prove every count in one { other.has(count) }
-  prove every count in other { one.has(count) }
 }

@@ -267,14 +267,13 @@ proof fn rank_hits(step: Step, counted: u64, early: u64, later: u64, cells: [u32
     == rank.count_in(step.before()) + hits(if is_early { early } else { later }, cells, cell)
 
   step_adds(step)
-
-  // No two ranks share a cell.
   prove every k in 0..wide {
     (cells[k] == cell)
       == (step.lane(k).terrain == rank.terrain
         and step.lane(k).members_below() == rank.below
         and step.lane(k).members_tied() == rank.tied)
   } by {
+    // No two ranks share a cell.
     ranks.case_has_cell(step.member_count, step.lane(k))
   }
 
@@ -335,13 +334,12 @@ proof fn slot_hits(
     }
 
   step_adds(step)
-
-  // No two slots share a cell.
   prove every k in 0..wide {
     if step.is_complete(k) {
       (cells[k] == cell) == (slot.index == index and slot.has(step.lane(k), limit))
     }
   } by {
+    // No two slots share a cell.
     events.case_has_cell(step.member_count, step.lane(k), index, limit)
   }
 
@@ -448,7 +446,6 @@ proof fn events_are_counted(
   claim has_events(member_count, after, limits, 0, rows.size, step.after())
   claim has_events(member_count, after, limits, rows.size, limits.size, step.before())
 
-  unfold has_events(member_count, before, limits, 0, limits.size, step.before())
   prove every slot: Slot {
     if slot.fits(member_count, limits.size) {
       has_slot(
