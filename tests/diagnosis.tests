@@ -1,4 +1,5 @@
 import ensemble { Bias, Confidence, Diagnosis, Event, Policy, Report, Verifier }
+import random
 import ./plain { Batch, Case }
 import ./weather { Model, Quantity }
 
@@ -78,6 +79,30 @@ test "a bias of any size isn't taken for a wrong spread" {
   diagnosis = report_on(model.cases(20_000, 3)).diagnosis
   expect diagnosis.bias == if bias < 0.0 { Bias.too_low } else { Bias.too_high }
   expect diagnosis.confidence is :about_right | :unclear
+}
+
+// Wind speeds are skewed. These are in m/s, and each member is drawn just as the observation is.
+fn wind_cases(count: Size, member_count: Size, bias: F32) -> List<Case> {
+  var rng = random.new(1)
+  List.filled_by(count, _ => {
+    outlook = 5.0 * (0.4 * rng.normal()).exp()
+    speeds = List.filled_by(member_count + 1, _ => F32(outlook * (0.5 * rng.normal()).exp()))
+    Case { terrain: :valley, observed: speeds[0], members: speeds[1..].map(speed => speed + bias) }
+  })
+}
+
+test "wind that's forecast too high or too low isn't blamed for its spread" {
+  (bias, named_bias) = each((1.4, Bias.too_high), (-1.4, Bias.too_low))
+  expect report_on(wind_cases(20_000, 10, F32(bias))).diagnosis
+    == Diagnosis { bias: named_bias, confidence: :unclear }
+}
+
+test "traces of drizzle look like a wet bias, and not like overconfidence" {
+  cases = Model { quantity: :rain }.cases(2000, 1).map(case => {
+    Case { ..case, members: case.members.map(amount => amount + 0.001) }
+  })
+
+  expect report_on(cases).diagnosis == Diagnosis { bias: :too_high, confidence: :unclear }
 }
 
 test "members that all agree are overconfident" {
