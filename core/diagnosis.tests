@@ -21,3 +21,27 @@ test "a rough finding is the exact one, and most findings can be rough" (seed: u
 
   expect rough_count >= 20
 }
+
+// Moves a percentage of one rank's cases up by some ranks.
+type Move { from: u8, distance: u8, percent: u8 }
+
+// Whatever the weather's distribution, and however much a bias varies, forecasts that are too low
+// only ever move observations to higher ranks. Those that are too high give the mirror image.
+test "a bias of any shape is never taken for a wrong spread" (rank_count: u8, moves: List<Move>) {
+  size = 3 + Int(rank_count) % 60
+  var bins = List.filled(size, each(10.0, 1000.0, 1e6))
+  for move in moves {
+    from = Int(move.from) % size
+    moved = (bins[from] * F64(move.percent % 101) / 100.0).floor()
+    bins[from] -= moved
+    bins[min(from + move.distance, size - 1)] += moved
+  }
+
+  for histogram in [bins, bins.reversed()] {
+    counts = List.filled_by(size, below => {
+      RankCount { below, tied: 0, cases: histogram[below].to_int() else panic("it's whole") }
+    })
+
+    expect of_ranks(counts, histogram, Policy {}).confidence is :about_right | :unclear
+  }
+}
