@@ -23,6 +23,8 @@ SPEC.md leaves these open. Each has the answer that the package uses.
 - A case in which every member equals the observation is in the histogram, but isn't evidence for a
   diagnosis.
 - If over 80% of the observations fall in one half of the ensemble, its confidence is `unclear`.
-- If an observation ties with over 5% of the members on average, as with rain, a fault of confidence
-  has to show at both ends of the histogram, and only an unbiased ensemble is called `about_right`.
+- A fault of confidence has to show at both ends of the histogram, in each one's outer quarter or its
+  outermost rank.
+- If an observation ties with over 5% of the members on average, as with rain, only an unbiased
+  ensemble is called `about_right`.
 - An event's fault of confidence has to show both in its misses and in its false alarms.

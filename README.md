@@ -70,8 +70,8 @@ mountain: 36,108 cases, and 392 skipped
 The ranks and each event get a `bias` (`too_low`, `unbiased` or `too_high`) and a `confidence`
 (`overconfident`, `about_right` or `underconfident`). Either is `unclear` if the cases can neither show
 a fault nor rule one out, and ruling one out takes thousands of them. The ranks' bias comes from the
-histogram's halves, and their confidence from its outer quarters. A strong bias, or any bias in rain,
-often leaves the confidence unclear.
+histogram's halves, and their confidence from its two ends. A bias often leaves the confidence unclear,
+above all if it's strong, the members are few or the quantity is rain.
 
 | `Policy` field | Default | Meaning |
 |-|-|-|

@@ -70,17 +70,20 @@ pub fn of_ranks(counts: [RankCount], bins: [F64], policy: Policy) -> Diagnosis {
   cases = lower + upper
   if max(lower, upper) > lopsided_share * cases { return Diagnosis { bias, confidence: :unclear } }
 
-  tails = Tails.of(bins, policy)
+  quarters = Tails.of(bins, max(1, bins.size / 4), policy)
+  outermost = Tails.of(bins, 1, policy)
   tolerated = Interval { low: 1.0 / policy.spread_tolerance, high: policy.spread_tolerance }
-  spread = tails.rough_finding(tolerated) else tails.relative_spread().against(tolerated)
+  spread = quarters.rough_finding(tolerated) else quarters.relative_spread().against(tolerated)
 
-  // Sharing wide ties evens out one end of the histogram more than the other, so a bias no longer
-  // drops out of the relative spread. Then a fault has to show at both ends, as a bias never does.
+  // Sharing wide ties evens out one end of the histogram more than the other.
   tied_members = math.sum_of(counts, count => F64(count.cases) * F64(count.tied))
   is_blurred = tied_members > wide_tie_share * F64(bins.size - 1) * cases
+
+  // With wide ties or skewed weather, such as wind, a bias changes the relative spread too. So a
+  // fault has to show at both ends, as a bias never does.
   confidence: Confidence = match spread {
-    :under if not is_blurred or tails.are_both(:over) => :overconfident
-    :over if not is_blurred or tails.are_both(:under) => :underconfident
+    :under if shows_at_both_ends([quarters, outermost], :over) => :overconfident
+    :over if shows_at_both_ends([quarters, outermost], :under) => :underconfident
     :within if not is_blurred or bias is :unbiased => :about_right
     else => :unclear
   }
@@ -97,12 +100,11 @@ table bias_from(finding: Finding) -> Bias {
   :unclear => :unclear
 }
 
-// The shares of the cases in the outer quarters of a histogram, and what each would be if it were
-// flat.
+// The shares of the cases in some ranks at each end of a histogram, and what each would be if it
+// were flat.
 type Tails { bottom: Interval, top: Interval, flat: F64 }
 
-fn Tails.of(bins: [F64], policy: Policy) -> Tails {
-  width = max(1, bins.size / 4)
+fn Tails.of(bins: [F64], width: Size, policy: Policy) -> Tails {
   Tails {
     bottom: policy.share(math.sum(bins[..width]), math.sum(bins[width..])),
     top: policy.share(math.sum(bins[bins.size - width..]), math.sum(bins[..bins.size - width])),
@@ -110,14 +112,20 @@ fn Tails.of(bins: [F64], policy: Policy) -> Tails {
   }
 }
 
-fn Tails.are_both(self, finding: Finding) -> Bool {
-  flat = Interval { low: @flat, high: @flat }
-  @bottom.against(flat) == finding and @top.against(flat) == finding
+// A bias leaves too few cases at one end and too many at the other, however many ranks are taken.
+// So each end may show the finding in any of the tails.
+fn shows_at_both_ends(all: [Tails], finding: Finding) -> Bool {
+  all.any(tails => tails.against_flat(tails.bottom) == finding)
+    and all.any(tails => tails.against_flat(tails.top) == finding)
+}
+
+fn Tails.against_flat(self, share: Interval) -> Finding {
+  share.against(Interval { low: @flat, high: @flat })
 }
 
 // Estimates the ensemble's spread over the spread that it should have. A bias alone puts more cases
-// in the two tails together. But on the normal distribution's scale it moves one as far up as the
-// other down, so it drops out of their sum.
+// in the two tails together. But if the errors are normal, it moves one as far up as the other down
+// on that distribution's scale, so it drops out of their sum.
 fn Tails.relative_spread(self) -> Interval {
   // This is negative, so the high ends of the shares give the low end of the result.
   flat = 2.0 * normal_quantile(@flat)

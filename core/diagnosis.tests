@@ -13,7 +13,7 @@ test "a rough finding is the exact one, and most findings can be rough" (seed: u
 
     tolerance = [1.0, 1.01, 1.15, 2.0][rng.below(4)]
     tolerated = Interval { low: 1.0 / tolerance, high: tolerance }
-    tails = Tails.of(bins, Policy {})
+    tails = Tails.of(bins, max(1, size / 4), Policy {})
     rough = tails.rough_finding(tolerated) else continue
     expect rough == tails.relative_spread().against(tolerated)
     rough_count += 1

@@ -29,8 +29,10 @@ test "each flaw that's planted is named, and no other" {
 
   cases = Model { quantity, bias: F32(bias), spread: F32(spread) }.cases(20_000, 1)
 
-  // The ties of dry days keep a bias this large from being told apart from a wrong spread.
-  named = if quantity is :rain and bias != 0.0 { Confidence.unclear } else { confidence }
+  // The ties of dry days keep a bias this large from being told apart from a wrong spread, unless
+  // members that are too wet and too close together still miss the heaviest rain.
+  is_hidden = quantity is :rain and bias != 0.0 and not (bias > 0.0 and spread < 1.0)
+  named = if is_hidden { Confidence.unclear } else { confidence }
   expect report_on(cases).diagnosis == Diagnosis { bias: named_bias, confidence: named }
 }
 
