@@ -158,6 +158,29 @@ test "an event that's always forecast and always happens isn't blamed" {
   expect frost_diagnosis(repeated(each(30, 49, 10_000), -5.0, [-4.0, -6.0])) == unclear
 }
 
+// If just one of eleven values is a thaw, it's the observation one time in eleven.
+test "a winter's one thaw that no member forecast is no fault, and thirty are" {
+  winter = repeated(300, -8.0, List.filled(10, F32(-8.0)))
+  thaw = repeated(1, 0.5, List.filled(10, F32(-1.0)))
+  expect frost_diagnosis(winter + thaw) == unclear
+  expect frost_diagnosis(winter + List.filled(30, thaw[0]))?.bias == :too_high
+}
+
+test "chance seldom blames a sound ensemble for frost, in a winter that has little else" {
+  model = Model { member_count: each(2, 10) }
+  diagnoses = List.filled_by(500, seed => {
+    frost_diagnosis(model.cases(200, seed).map(case => {
+      Case {
+        ..case,
+        observed: case.observed - 9.0,
+        members: case.members.map(value => value - 9.0),
+      }
+    })) else panic("it nearly always froze")
+  })
+
+  expect 100 * diagnoses.count(diagnosis => diagnosis.bias is :too_low | :too_high) < diagnoses.size
+}
+
 test "the thirtieth observed event brings a diagnosis" {
   false_alarms = repeated(1000, 1.0, [-1.0, -1.0])
   expect frost_diagnosis(false_alarms + repeated(each(0, 29), -1.0, [-1.0, -1.0])) is none
