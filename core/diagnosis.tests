@@ -45,3 +45,49 @@ test "a bias of any shape is never taken for a wrong spread" (rank_count: u8, mo
     expect of_ranks(counts, histogram, Policy {}).confidence is :about_right | :unclear
   }
 }
+
+// Some cases that are alike in how many values had the event, of the members and the observation
+// together. In a sound ensemble, the observation is as likely to be one of those as any member is.
+type Spell { cases: SpellLength, with_event: u8 }
+type SpellLength = Int where 0 <= it <= 20
+
+// Adds the spell's cases, with the event observed in `happened` of them. Returns the chance of
+// that.
+fn Spell.add_to(self, edit outcomes: [Outcomes], happened: Int) -> F64 {
+  with_event = 1 + Int(@with_event) % (outcomes.size - 1)
+  outcomes[with_event - 1].cases += happened
+  outcomes[with_event - 1].happened += happened
+  outcomes[with_event].cases += @cases - happened
+
+  share = F64(with_event) / F64(outcomes.size)
+  var chance = share.pow(F64(happened)) * (1.0 - share).pow(F64(@cases - happened))
+  for i in 0..happened { chance *= F64(@cases - i) / F64(i + 1) }
+  chance
+}
+
+// This goes through every way that two spells could turn out, so the chances are exact.
+test "a sound ensemble's chance of each fault in an event is at most what the policy allows" (
+  first: Spell,
+  second: Spell,
+  never_count: u8,
+  always_count: u8,
+) {
+  member_count = each(2, 3, 10, 51)
+  var too_low = 0.0, too_high = 0.0, overconfident = 0.0, underconfident = 0.0
+  for in_first in 0..=first.cases {
+    for in_second in 0..=second.cases {
+      var outcomes = List.filled(member_count + 1, Outcomes {})
+      outcomes[0] = Outcomes { cases: never_count }
+      outcomes[member_count] = Outcomes { cases: always_count, happened: always_count }
+      chance = first.add_to(edit outcomes, in_first) * second.add_to(edit outcomes, in_second)
+      found = of_event(outcomes, Policy { min_events: 1 }) else continue
+      if found.bias is :too_low { too_low += chance }
+      if found.bias is :too_high { too_high += chance }
+      if found.confidence is :overconfident { overconfident += chance }
+      if found.confidence is :underconfident { underconfident += chance }
+    }
+  }
+
+  // This much of the normal distribution is past the policy's 2.5 standard errors.
+  for chance in [too_low, too_high, overconfident, underconfident] { expect chance <= 0.00621 }
+}
