@@ -28,3 +28,5 @@ SPEC.md leaves these open. Each has the answer that the package uses.
 - If an observation ties with over 5% of the members on average, as with rain, only an unbiased
   ensemble is called `about_right`.
 - An event's fault of confidence has to show both in its misses and in its false alarms.
+- An event gets a fault only if chance can't explain it, with the observation taken as one more
+  member. So one surprise is never enough, even for an event that nearly always happens.

@@ -50,6 +50,11 @@ fn Policy.share(self, hits: F64, misses: F64) -> Interval {
   evidence.share(hits / @cases_per_sample, misses / @cases_per_sample, @standard_errors)
 }
 
+fn Policy.against_chance(self, hits: F64, misses: F64, chance: F64) -> Finding {
+  (sample_hits, sample_misses) = (hits / @cases_per_sample, misses / @cases_per_sample)
+  evidence.against_chance(sample_hits, sample_misses, chance, @standard_errors)
+}
+
 // With more of the observations than this on one side of the ensemble, what its ranks seem to say
 // about its spread may come from the bias alone.
 const lopsided_share = 0.8
@@ -100,27 +105,27 @@ table bias_from(finding: Finding) -> Bias {
   :unclear => :unclear
 }
 
-// The shares of the cases in some ranks at each end of a histogram, and what each would be if it
-// were flat.
-type Tails { bottom: Interval, top: Interval, flat: F64 }
+// The shares of the cases in some ranks at each end of a histogram, what each would be if it were
+// flat, and whether each is over or under that.
+type Tails { bottom: Interval, top: Interval, flat: F64, at_bottom: Finding, at_top: Finding }
 
 fn Tails.of(bins: [F64], width: Size, policy: Policy) -> Tails {
+  (bottom, above) = (math.sum(bins[..width]), math.sum(bins[width..]))
+  (top, below) = (math.sum(bins[bins.size - width..]), math.sum(bins[..bins.size - width]))
+  flat = F64(width) / F64(bins.size)
   Tails {
-    bottom: policy.share(math.sum(bins[..width]), math.sum(bins[width..])),
-    top: policy.share(math.sum(bins[bins.size - width..]), math.sum(bins[..bins.size - width])),
-    flat: F64(width) / F64(bins.size),
+    bottom: policy.share(bottom, above),
+    top: policy.share(top, below),
+    flat,
+    at_bottom: policy.against_chance(bottom, above, flat),
+    at_top: policy.against_chance(top, below, flat),
   }
 }
 
 // A bias leaves too few cases at one end and too many at the other, however many ranks are taken.
 // So each end may show the finding in any of the tails.
 fn shows_at_both_ends(all: [Tails], finding: Finding) -> Bool {
-  all.any(tails => tails.against_flat(tails.bottom) == finding)
-    and all.any(tails => tails.against_flat(tails.top) == finding)
-}
-
-fn Tails.against_flat(self, share: Interval) -> Finding {
-  share.against(Interval { low: @flat, high: @flat })
+  all.any(tails => tails.at_bottom == finding) and all.any(tails => tails.at_top == finding)
 }
 
 // Estimates the ensemble's spread over the spread that it should have. A bias alone puts more cases
@@ -168,10 +173,14 @@ pub fn of_event(outcomes: [Outcomes], policy: Policy) -> Diagnosis? {
     all.add(row.happened, row.did_not_happen(), F64(voters) / F64(outcomes.size - 1))
   }
 
+  // What's expected comes from a few members, so chance affects it as well as what's observed.
+  bias = split_cases(outcomes).confirm(all.against(policy.event_bias_tolerance, policy), policy)
+
   // A bias brings more surprises of one kind and fewer of the other, so the two have to agree.
   (missed, false_alarm) = surprises(outcomes)
-  misses = missed.against(policy.event_confidence_tolerance, policy)
-  false_alarms = false_alarm.against(policy.event_confidence_tolerance, policy)
+  tolerance = policy.event_confidence_tolerance
+  misses = missed.confirm(missed.against(tolerance, policy), policy)
+  false_alarms = false_alarm.confirm(false_alarm.against(tolerance, policy), policy)
   confidence: Confidence = match (misses, false_alarms) {
     (:over, :over) => :overconfident
     (:within, :within) => :about_right
@@ -179,12 +188,24 @@ pub fn of_event(outcomes: [Outcomes], policy: Policy) -> Diagnosis? {
     else => :unclear
   }
 
-  Diagnosis { bias: bias_from(all.against(policy.event_bias_tolerance, policy)), confidence }
+  Diagnosis { bias: bias_from(bias), confidence }
 }
 
-// Takes the observation as one more member, and looks at the cases where a minority of them all had
+// Takes the observation as one more member, and looks at the cases where only some of them all had
 // the event. If j of n did, a sound ensemble gives the observation a chance of exactly j/n to be
-// one of them. The forecast's own probability would blame a small ensemble just for being small.
+// one of them.
+fn split_cases(outcomes: [Outcomes]) -> Trials {
+  var trials = Trials {}
+  for with_event in 1..outcomes.size {
+    chance = F64(with_event) / F64(outcomes.size)
+    trials.add(outcomes[with_event - 1].happened, outcomes[with_event].did_not_happen(), chance)
+  }
+
+  trials
+}
+
+// Returns the split cases where a minority had the event. The forecast's own probability would
+// blame a small ensemble just for being small.
 //
 // The second result is the same for the cases where a minority didn't have the event.
 fn surprises(outcomes: [Outcomes]) -> (Trials, Trials) {
@@ -220,4 +241,16 @@ fn Trials.against(self, odds_tolerance: Factor, policy: Policy) -> Finding {
   }
 
   policy.share(F64(@hits), F64(@misses)).against(tolerated)
+}
+
+// Keeps a fault only if chance can't explain these trials, whose own chances have to be exact.
+fn Trials.confirm(self, finding: Finding, policy: Policy) -> Finding {
+  if finding is :within | :unclear { return finding }
+
+  chance = @expected_hits / (@expected_hits + @expected_misses)
+  if policy.against_chance(F64(@hits), F64(@misses), chance) == finding {
+    finding
+  } else {
+    :unclear
+  }
 }

@@ -28,6 +28,24 @@ fn lowest_share(hits: F64, misses: F64, z: F64) -> F64 {
   hits * hits / (cases * (hits + z * z / 2.0 + reach))
 }
 
+// Finds whether there are more hits or fewer than chance would give, if this is each case's mean
+// chance of one. Chance alone brings each finding no more often than a normal value is `z` standard
+// errors too high. Wilson's interval doesn't promise that where only a few hits are expected.
+pub fn against_chance(hits: F64, misses: F64, chance: F64, z: F64) -> Finding {
+  if are_too_many(hits, misses, chance, z) { return :over }
+  if are_too_many(misses, hits, 1.0 - chance, z) { :under } else { :unclear }
+}
+
+// With one hit taken for a miss, the likelihood ratio bounds the binomial tail at every size. See
+// Zubkov and Serov (2013), "A complete proof of universal inequalities for the distribution
+// function of the binomial law".
+fn are_too_many(hits: F64, misses: F64, chance: F64, z: F64) -> Bool {
+  (fewer, more) = (hits - 1.0, misses + 1.0)
+  (expected_hits, expected_misses) = ((hits + misses) * chance, (hits + misses) * (1.0 - chance))
+  fewer > expected_hits
+    and 2.0 * (fewer * (fewer / expected_hits).ln() + more * (more / expected_misses).ln()) > z * z
+}
+
 // Returns the point that has this share of the standard normal distribution below it.
 pub fn normal_quantile(share_below: F64) -> F64 {
   if share_below <= 0.0 { return -F64.infinity() }

@@ -32,6 +32,31 @@ test "an interval holds the share that was seen" (hits: u32, misses: u32) {
   expect 0.0 <= interval.low <= F64(hits) / (F64(hits) + F64(misses)) <= interval.high <= 1.0
 }
 
+test "chance seldom gives too many hits or too few, however few are expected" {
+  (cases, chance) = (each(1..=60), each(0.001, 0.02, 0.1, 0.25, 0.5, 0.9))
+  var over = 0.0, under = 0.0, exact = (1.0 - chance).pow(F64(cases))
+  for hits in 0..=cases {
+    found = against_chance(F64(hits), F64(cases - hits), chance, 2.5)
+    if found is :over { over += exact }
+    if found is :under { under += exact }
+    exact *= F64(cases - hits) / F64(hits + 1) * chance / (1.0 - chance)
+  }
+
+  expect max(over, under) <= 0.00621
+}
+
+// The standard error is 50.
+test "with many cases, hits are too many or too few from the standard errors that are asked for" {
+  (hits, expected) = each(
+    (4873.0, Finding.under),
+    (4876.0, Finding.unclear),
+    (5124.0, Finding.unclear),
+    (5127.0, Finding.over),
+  )
+
+  expect against_chance(hits, 10_000.0 - hits, 0.5, 2.5) == expected
+}
+
 test "the normal quantiles have their published values" {
   (below, point) = each((0.5, 0.0), (0.25, -0.6744898), (0.975, 1.9599640), (1e-9, -5.9978070))
   expect (normal_quantile(below) - point).abs() < 1e-7
