@@ -122,6 +122,31 @@ test "a dry spell doesn't hide the faults of the wet days" {
   expect report_on(cases).diagnosis.bias == :too_high
 }
 
+// Rain in tenths of a millimeter, from members that know how likely it is, but have `factor` times
+// too much of it. A `wetness` of 0 gives rain on half the days, and one of -1 on a sixth. `skill`
+// is from 0, if every day's forecast is the climate, to 1.
+data Showers { wetness: F64, skill: F64, factor: F64, member_count: Size }
+
+fn Showers.cases(self, count: Size, seed: Int) -> List<Case> {
+  var rng = random.new(seed)
+  luck = (1.0 - @skill * @skill).sqrt()
+  List.filled_by(count, _ => {
+    outlook = @wetness + @skill * rng.normal()
+    amounts =
+      List.filled_by(@member_count + 1, _ => 10.0 * max(0.0, outlook + luck * rng.normal()).powi(2))
+    Case {
+      terrain: :valley,
+      observed: F32(amounts[0].round_to(1)),
+      members: amounts[1..].map(amount => F32((@factor * amount).round_to(1))),
+    }
+  })
+}
+
+test "showers that are forecast four times too heavy or too light don't get the all-clear" {
+  showers = Showers { wetness: -0.7, skill: 0.3, factor: each(4.0, 0.25), member_count: 30 }
+  expect report_on(showers.cases(5000, 1)).diagnosis == unclear
+}
+
 test "the policy sets the evidence that's needed, and the flaws that are tolerated" {
   cases = Model { bias: 0.5, spread: 0.6 }.cases(5000, 5)
   expect report_on(cases).diagnosis == Diagnosis { bias: :too_high, confidence: :overconfident }
