@@ -147,6 +147,29 @@ test "showers that are forecast four times too heavy or too light don't get the 
   expect report_on(showers.cases(5000, 1)).diagnosis == unclear
 }
 
+type Tenths = Int where 0 <= it <= 9
+type SomeMembers = Int where 2 <= it <= 30
+
+test "rain that's three or more times off is never cleared, in any climate and with any skill" (
+  dryness: Tenths,
+  skill: Tenths,
+  excess: Tenths,
+  is_too_light: Bool,
+  member_count: SomeMembers,
+  seed: u32,
+) {
+  factor = 3.0 + F64(excess)
+  showers = Showers {
+    wetness: 0.5 - 0.25 * F64(dryness),
+    skill: F64(skill) / 10.0,
+    factor: if is_too_light { 1.0 / factor } else { factor },
+    member_count,
+  }
+
+  diagnosis = report_on(showers.cases(5000, seed)).diagnosis
+  expect diagnosis.bias != :unbiased and diagnosis.confidence != :about_right
+}
+
 test "the policy sets the evidence that's needed, and the flaws that are tolerated" {
   cases = Model { bias: 0.5, spread: 0.6 }.cases(5000, 5)
   expect report_on(cases).diagnosis == Diagnosis { bias: :too_high, confidence: :overconfident }
