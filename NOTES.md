@@ -26,7 +26,9 @@ SPEC.md leaves these open. Each has the answer that the package uses.
 - A fault of confidence has to show at both ends of the histogram, in each one's outer quarter or its
   outermost rank.
 - If an observation ties with over 5% of the members on average, as with rain, only an unbiased
-  ensemble is called `about_right`.
+  ensemble is called `about_right`. To be called `unbiased`, it has to meet `bias_tolerance` in just
+  the cases that could have fallen wholly in either half, which for rain are those where most members
+  are wet. So rain that most members seldom forecast stays `unclear`, even if it's sound.
 - An event's fault of confidence has to show both in its misses and in its false alarms.
 - An event gets a fault only if chance can't explain it, with the observation taken as one more
   member. So one surprise is never enough, even for an event that nearly always happens.

@@ -69,20 +69,24 @@ pub fn of_ranks(counts: [RankCount], bins: [F64], policy: Policy) -> Diagnosis {
   middle = math.sum(bins[half..bins.size - half]) / 2.0
   lower = math.sum(bins[..half]) + middle
   upper = math.sum(bins[bins.size - half..]) + middle
-  even = Interval { low: 0.5 - policy.bias_tolerance, high: 0.5 + policy.bias_tolerance }
-  bias = bias_from(policy.share(upper, lower).against(even))
-
   cases = lower + upper
+  tied_members = math.sum_of(counts, count => F64(count.cases) * F64(count.tied))
+  is_blurred = tied_members > wide_tie_share * F64(bins.size - 1) * cases
+
+  // Cases that can't show a bias even out the halves, so they mustn't help to rule one out.
+  share = policy.share(upper, lower)
+  able = if is_blurred { F64(cases_able_to_show_bias(counts, bins.size - 1)) / cases } else { 1.0 }
+  bias: Bias = match share.against(around_half(policy.bias_tolerance)) {
+    :within if share.against(around_half(able * policy.bias_tolerance)) != :within => :unclear
+    finding => bias_from(finding)
+  }
+
   if max(lower, upper) > lopsided_share * cases { return Diagnosis { bias, confidence: :unclear } }
 
   quarters = Tails.of(bins, max(1, bins.size / 4), policy)
   outermost = Tails.of(bins, 1, policy)
   tolerated = Interval { low: 1.0 / policy.spread_tolerance, high: policy.spread_tolerance }
   spread = quarters.rough_finding(tolerated) else quarters.relative_spread().against(tolerated)
-
-  // Sharing wide ties evens out one end of the histogram more than the other.
-  tied_members = math.sum_of(counts, count => F64(count.cases) * F64(count.tied))
-  is_blurred = tied_members > wide_tie_share * F64(bins.size - 1) * cases
 
   // With wide ties or skewed weather, such as wind, a bias changes the relative spread too. So a
   // fault has to show at both ends, as a bias never does.
@@ -94,6 +98,22 @@ pub fn of_ranks(counts: [RankCount], bins: [F64], policy: Policy) -> Diagnosis {
   }
 
   Diagnosis { bias, confidence }
+}
+
+fn around_half(reach: F64) -> Interval { Interval { low: 0.5 - reach, high: 0.5 + reach } }
+
+// Estimates the cases in which the observation could have been wholly in either half. If most
+// members are dry, any rain is in the upper half, however wrong the amounts that were forecast.
+// None of those cases is wholly in the lower half, so the smaller of the two counts leaves them
+// out.
+fn cases_able_to_show_bias(counts: [RankCount], member_count: Int) -> Int {
+  var lower = 0, upper = 0
+  for count in counts {
+    if 2 * (count.below + count.tied) < member_count { lower += count.cases }
+    if 2 * count.below > member_count { upper += count.cases }
+  }
+
+  2 * min(lower, upper)
 }
 
 // The finding is about how often the observation is in the upper half, or how often an event

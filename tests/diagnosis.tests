@@ -33,7 +33,11 @@ test "each flaw that's planted is named, and no other" {
   // members that are too wet and too close together still miss the heaviest rain.
   is_hidden = quantity is :rain and bias != 0.0 and not (bias > 0.0 and spread < 1.0)
   named = if is_hidden { Confidence.unclear } else { confidence }
-  expect report_on(cases).diagnosis == Diagnosis { bias: named_bias, confidence: named }
+
+  // Rain can't go below zero, so a spread this wide also forecasts a fifth too much of it.
+  is_too_wet = quantity is :rain and bias == 0.0 and spread > 1.0
+  expect report_on(cases).diagnosis
+    == Diagnosis { bias: if is_too_wet { :unclear } else { named_bias }, confidence: named }
 }
 
 // Both of these were once called overconfident.
