@@ -8,6 +8,22 @@ SPEC.md leaves these open. Each has the answer that the package uses.
 - **How few events are too few?** Fewer than 30, unless the caller chooses another number.
 - **How large a fault is worth a diagnosis?** The caller's policy says, and README.md lists its
   defaults. They were tried on simulated weather only, so a forecaster should look them over.
+- **Should cases be taken as independent by default?** They are. If 20 stations share their errors, a
+  sound ensemble is blamed about one time in six until `cases_per_sample` is raised. And `min_events`
+  ignores that field, so one cold night at 30 stations is enough for a diagnosis.
+- **Should opposite biases in one group be told apart from overconfidence?** They aren't, despite rule
+  7. Stations that are too warm and others that are too cold give the same ranks as too little spread,
+  and so do noisy observations. It would take tallies for each station, and a known observation error.
+- **Should a biased ensemble's confidence ever be `about_right`?** It can be, if ties are narrow. That
+  supposes normal errors, so in wind a high bias can hide a spread that's 1.6 times too wide. The
+  alternative is `unclear` whenever there's a bias.
+- **Should the amount of rain have a diagnosis of its own?** It has none. Where most members are
+  seldom wet, the ranks' bias is `unclear` even for four times too much, and only `errors.bias` and
+  the events show it.
+- **Should fill values and drizzle be left to the caller?** They are. A -999 in one case of a thousand
+  takes an RMSE from 1 to 26 without a warning. The alternative is a valid range and a resolution.
+- **Should a report print significant digits?** It prints fixed places, so rain in meters has an RMSE
+  of 0.00. The fields have every digit.
 
 ## Rules that must always hold
 1. My rank counts are exactly those of a plain count, member by member.

@@ -31,7 +31,8 @@ fn main() {
 
 A *case* is one observation, with each member's forecast of it. Make a verifier for each quantity and
 lead time, and add as many batches as you like. It keeps tallies, and not the cases. If a model gives
-you one flat list, a member at a time, pass `values.chunks(case_count).list()`, which copies no values.
+you one flat list, a member at a time, pass `values.chunks(case_count).list()`, which copies no values
+but needs at least one case.
 
 | Call | What it does |
 |-|-|
@@ -72,6 +73,12 @@ The ranks and each event get a `bias` (`too_low`, `unbiased` or `too_high`) and 
 a fault nor rule one out, and ruling one out takes thousands of them. The ranks' bias comes from the
 histogram's halves, and their confidence from its two ends. A bias often leaves the confidence unclear,
 above all if it's strong, the members are few or the quantity is rain.
+
+Ranks can't show everything:
+- Rain that most members seldom forecast usually has an `unclear` bias, whether it's sound or its
+  amounts are far off. Look at `errors.bias`, and add events for heavy rain.
+- Opposite biases at a group's stations look like overconfidence, and so does noise in the observations.
+- In skewed weather such as wind, a bias can make a wrong spread look `about_right`.
 
 | `Policy` field | Default | Meaning |
 |-|-|-|
@@ -120,7 +127,8 @@ report with a list of all the cases that were added, which only proofs keep (cor
 - **Missing values.** A case that has one changes nothing in a report but `skipped`. It's in no count,
   score or diagnosis, and adds nothing to bias, RMSE or spread.
 - **Order.** Reordering the members, or the cases, changes nothing in a report but its `errors`. Those
-  are sums of floats, so their last digits can depend on the order.
+  are sums of floats, so their rounding can depend on the order, and no proof says by how much. If
+  rounding is the only error, `spread_to_error` can be huge in one order and none in another.
 - **Batches.** A report is the same to its last digit however the cases were cut into batches.
 
 **Where the proofs stop.** They cover the calls that return. Indexes and overflows, such as that of a
@@ -137,6 +145,6 @@ the source, and not about the instructions or the threads that it's compiled to.
   doesn't spoil them or make a variance negative. The proofs only say which cases go into them. They're
   compared with the plain version, and with examples worked by hand.
 - Which reason a refusal gives, and how a report is printed.
-- Which diagnosis is given. That's tested on simulated temperature and rain with known flaws, and
-  hasn't been tried on real forecasts. In those tests, chance blames a sound ensemble in under 1% of
-  diagnoses.
+- Which diagnosis is given. That's tested on simulated temperature, rain and wind with known flaws,
+  and hasn't been tried on real forecasts. In those tests, whose cases are independent, chance blames
+  a sound ensemble in under 1% of diagnoses.
