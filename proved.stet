@@ -15,7 +15,9 @@ import ./ensemble { Policy, Report, Terrain, Verifier }
 pub proof fn members_may_be_reordered(a: Verifier, b: Verifier, terrain: Terrain, policy: Policy) {
   require have_same_settings(a, b), are_reordered(a.cases(), b.cases())
 
-  claim agree_but_for_errors(a.report(terrain, policy), b.report(terrain, policy))
+  claim if a.report(terrain, policy) returns one and b.report(terrain, policy) returns other {
+    agree_but_for_errors(one, other)
+  }
 
   reordered_count_alike(a.cases(), b.cases(), terrain)
   reports_agree(a, b, terrain, policy)
@@ -25,7 +27,9 @@ pub proof fn members_may_be_reordered(a: Verifier, b: Verifier, terrain: Terrain
 pub proof fn cases_may_be_reordered(a: Verifier, b: Verifier, terrain: Terrain, policy: Policy) {
   require have_same_settings(a, b), is_permutation(a.cases(), b.cases())
 
-  claim agree_but_for_errors(a.report(terrain, policy), b.report(terrain, policy))
+  claim if a.report(terrain, policy) returns one and b.report(terrain, policy) returns other {
+    agree_but_for_errors(one, other)
+  }
 
   reports_agree(a, b, terrain, policy)
 }
@@ -34,7 +38,9 @@ pub proof fn cases_may_be_reordered(a: Verifier, b: Verifier, terrain: Terrain, 
 pub proof fn batches_are_ignored(a: Verifier, b: Verifier, terrain: Terrain, policy: Policy) {
   require have_same_settings(a, b), identical(a.cases(), b.cases())
 
-  claim identical(a.report(terrain, policy), b.report(terrain, policy))
+  claim if a.report(terrain, policy) returns one and b.report(terrain, policy) returns other {
+    identical(one, other)
+  }
 
   reports_agree(a, b, terrain, policy)
 }
@@ -44,7 +50,9 @@ pub proof fn batches_are_ignored(a: Verifier, b: Verifier, terrain: Terrain, pol
 pub proof fn missing_values_stay_out(a: Verifier, b: Verifier, terrain: Terrain, policy: Policy) {
   require have_same_settings(a, b), identical(b.cases(), complete_ones(a.cases()))
 
-  claim identical(Report { ..a.report(terrain, policy), skipped: 0 }, b.report(terrain, policy))
+  claim if a.report(terrain, policy) returns one and b.report(terrain, policy) returns other {
+    identical(Report { ..one, skipped: 0 }, other)
+  }
 
   complete_ones_count_alike(a.cases(), terrain)
   reports_agree(a, b, terrain, policy)

@@ -61,23 +61,24 @@ proof fn batches_are_reordered(
 proof fn reports_agree(a: Verifier, b: Verifier, terrain: Terrain, policy: Policy) {
   require have_same_settings(a, b), count_alike(a.cases(), b.cases(), terrain)
 
-  claim agree_but_for_errors(
-    Report { ..a.report(terrain, policy), skipped: 0 },
-    Report { ..b.report(terrain, policy), skipped: 0 },
-  )
+  // Asking whether the calls return keeps this proof from depending on the diagnoses' code.
+  claim if a.report(terrain, policy) returns one and b.report(terrain, policy) returns other {
+    agree_but_for_errors(Report { ..one, skipped: 0 }, Report { ..other, skipped: 0 })
+  }
 
-  (one, other) = (a.report(terrain, policy), b.report(terrain, policy))
-  rank_counts_agree(one.rank_counts, other.rank_counts, a.cases(), b.cases(), terrain)
-  prove every i in 0..one.events.size { identical(one.events[i], other.events[i]) } by {
-    prove identical(one.events[i].event, other.events[i].event)
-    outcomes_agree(
-      one.events[i].outcomes,
-      other.events[i].outcomes,
-      one.events[i].event,
-      a.cases(),
-      b.cases(),
-      terrain,
-    )
+  if a.report(terrain, policy) returns one and b.report(terrain, policy) returns other {
+    rank_counts_agree(one.rank_counts, other.rank_counts, a.cases(), b.cases(), terrain)
+    prove every i in 0..one.events.size { identical(one.events[i], other.events[i]) } by {
+      prove identical(one.events[i].event, other.events[i].event)
+      outcomes_agree(
+        one.events[i].outcomes,
+        other.events[i].outcomes,
+        one.events[i].event,
+        a.cases(),
+        b.cases(),
+        terrain,
+      )
+    }
   }
 }
 
