@@ -228,6 +228,7 @@ pub fn histogram(counts: [RankCount], member_count: MemberCount) -> List<F64> {
 
   var bins = List.filled(member_count + 1, 0.0)
   for done, count in counts {
+    // The bins hold the shares of the counts so far.
     invariant bins.size == member_count + 1 and is_histogram(bins, counts[..done])
 
     share_out(count, edit bins)

@@ -266,7 +266,6 @@ proof fn rank_hits(step: Step, counted: u64, early: u64, later: u64, cells: [u32
   claim rank.count_in(step.after())
     == rank.count_in(step.before()) + hits(if is_early { early } else { later }, cells, cell)
 
-  step_adds(step)
   prove every k in 0..wide {
     (cells[k] == cell)
       == (step.lane(k).terrain == rank.terrain
