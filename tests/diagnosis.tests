@@ -103,6 +103,36 @@ test "wind that's forecast too high or too low isn't blamed for its spread" {
     == Diagnosis { bias: named_bias, confidence: :unclear }
 }
 
+// A wind speed whose mean is 5.666 m/s.
+fn draw_speed(edit rng: random.Rng) -> F64 { 5.0 * (0.5 * rng.normal()).exp() }
+
+test "a bias doesn't get wind's wrong spread the all-clear" {
+  (bias, factor, named_bias) = each((-2.0, 0.6, Bias.too_low), (3.0, 1.6, Bias.too_high))
+  var rng = random.new(1)
+  cases = List.filled_by(20_000, _ => Case {
+    terrain: :valley,
+    observed: F32(draw_speed(edit rng)),
+    members: List.filled_by(20, _ => F32(5.666 + bias + factor * (draw_speed(edit rng) - 5.666))),
+  })
+
+  expect report_on(cases).diagnosis == Diagnosis { bias: named_bias, confidence: :unclear }
+}
+
+// Diagnoses three members that have this many observations at each rank.
+fn diagnosis_of_ranks(counts: [Size; 4]) -> Diagnosis {
+  ranks = List.filled_by(4, rank => repeated(counts[rank], 3.5 + F32(rank), [4.0, 5.0, 6.0]))
+  report_on(ranks.flatten()).diagnosis
+}
+
+test "a bias takes away the all-clear, but not a fault of confidence" {
+  expect diagnosis_of_ranks([2500, 2500, 2500, 2500])
+    == Diagnosis { bias: :unbiased, confidence: :about_right }
+  expect diagnosis_of_ranks([5000, 1000, 1000, 3000])
+    == Diagnosis { bias: :too_high, confidence: :overconfident }
+  expect diagnosis_of_ranks([4300, 2600, 1900, 1200])
+    == Diagnosis { bias: :too_high, confidence: :unclear }
+}
+
 test "traces of drizzle look like a wet bias, and not like overconfidence" {
   cases = Model { quantity: :rain }.cases(2000, 1).map(case => {
     Case { ..case, members: case.members.map(amount => amount + 0.001) }
