@@ -125,6 +125,9 @@ pub fn Verifier.report(self, terrain: Terrain, policy: Policy = Policy {}) -> Re
   claim result.histogram.size == @member_count + 1
   claim ranks.is_histogram(result.histogram, result.rank_counts)
 
+  // A bias can hide a wrong spread, so nobody is told to trust the spread until one is ruled out.
+  claim if result.diagnosis.confidence is :about_right { result.diagnosis.bias is :unbiased }
+
   // Spread and error come from the counted cases alone.
   claim group.are_errors(result.errors, sums_of(@cases(), terrain), result.cases, @member_count)
 
