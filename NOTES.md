@@ -14,9 +14,6 @@ SPEC.md leaves these open. Each has the answer that the package uses.
 - **Should opposite biases in one group be told apart from overconfidence?** They aren't, despite rule
   7. Stations that are too warm and others that are too cold give the same ranks as too little spread,
   and so do noisy observations. It would take tallies for each station, and a known observation error.
-- **Should a biased ensemble's confidence ever be `about_right`?** It can be, if ties are narrow. That
-  supposes normal errors, so in wind a high bias can hide a spread that's 1.6 times too wide. The
-  alternative is `unclear` whenever there's a bias.
 - **Should the amount of rain have a diagnosis of its own?** It has none. Where most members are
   seldom wet, the ranks' bias is `unclear` even for four times too much, and only `errors.bias` and
   the events show it.
@@ -34,6 +31,7 @@ SPEC.md leaves these open. Each has the answer that the package uses.
 6. A missing value never gets into a score, and is never dropped unless I ask for that.
 7. A sound ensemble is blamed only by rare chance, and a biased one isn't called overconfident for
    its bias.
+8. The ranks never call my ensemble's confidence about right unless they also call it unbiased.
 
 ## Other rules
 - A case in which every member equals the observation is in the histogram, but isn't evidence for a
@@ -41,10 +39,10 @@ SPEC.md leaves these open. Each has the answer that the package uses.
 - If over 80% of the observations fall in one half of the ensemble, its confidence is `unclear`.
 - A fault of confidence has to show at both ends of the histogram, in each one's outer quarter or its
   outermost rank.
-- If an observation ties with over 5% of the members on average, as with rain, only an unbiased
-  ensemble is called `about_right`. To be called `unbiased`, it has to meet `bias_tolerance` in just
-  the cases that could have fallen wholly in either half, which for rain are those where most members
-  are wet. So rain that most members seldom forecast stays `unclear`, even if it's sound.
+- If an observation ties with over 5% of the members on average, as with rain, an ensemble is
+  only called `unbiased` if it meets `bias_tolerance` in just the cases that could have fallen wholly
+  in either half, which for rain are those where most members are wet. So rain that most members
+  seldom forecast stays `unclear`, even if it's sound.
 - An event's fault of confidence has to show both in its misses and in its false alarms.
 - An event gets a fault only if chance can't explain it, with the observation taken as one more
   member. So one surprise is never enough, even for an event that nearly always happens.

@@ -52,7 +52,7 @@ demo/main.stet verifies a year of made-up forecasts. Run it with
 valley: 36,153 cases, and 347 skipped
   ranks  █▇▆▅▅▅▄▄▄▄▃▃▃▃▃▃▃▃▃▂▂▂▂▂▂▂▂▂▂▁▁
     bias 0.88, RMSE 1.76, spread 1.50, spread/error 0.87
-    forecasts too high, confidence about right
+    forecasts too high, confidence unclear
   frost: observed 14,702 times, Brier score 0.048, skill 0.80
     probabilities too low, confidence unclear
   severe cold: observed 23 times, Brier score 0.000, skill 0.23
@@ -71,14 +71,15 @@ mountain: 36,108 cases, and 392 skipped
 The ranks and each event get a `bias` (`too_low`, `unbiased` or `too_high`) and a `confidence`
 (`overconfident`, `about_right` or `underconfident`). Either is `unclear` if the cases can neither show
 a fault nor rule one out, and ruling one out takes thousands of them. The ranks' bias comes from the
-histogram's halves, and their confidence from its two ends. A bias often leaves the confidence unclear,
-above all if it's strong, the members are few or the quantity is rain.
+histogram's halves, and their confidence from its two ends. They only call the confidence
+`about_right` if they also call the ensemble `unbiased`.
 
 Ranks can't show everything:
 - Rain that most members seldom forecast usually has an `unclear` bias, whether it's sound or its
   amounts are far off. Look at `errors.bias`, and add events for heavy rain.
 - Opposite biases at a group's stations look like overconfidence, and so does noise in the observations.
-- In skewed weather such as wind, a bias can make a wrong spread look `about_right`.
+- A bias can hide a wrong spread, above all if it's strong, the members are few or the weather is
+  skewed, as wind and rain are. The confidence is then `unclear`, so take the bias out and verify again.
 
 | `Policy` field | Default | Meaning |
 |-|-|-|

@@ -89,11 +89,11 @@ pub fn of_ranks(counts: [RankCount], bins: [F64], policy: Policy) -> Diagnosis {
   spread = quarters.rough_finding(tolerated) else quarters.relative_spread().against(tolerated)
 
   // With wide ties or skewed weather, such as wind, a bias changes the relative spread too. So a
-  // fault has to show at both ends, as a bias never does.
+  // fault has to show at both ends, as a bias never does, and an all-clear needs a bias ruled out.
   confidence: Confidence = match spread {
     :under if shows_at_both_ends([quarters, outermost], :over) => :overconfident
     :over if shows_at_both_ends([quarters, outermost], :under) => :underconfident
-    :within if not is_blurred or bias is :unbiased => :about_right
+    :within if bias is :unbiased => :about_right
     else => :unclear
   }
 

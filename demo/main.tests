@@ -12,7 +12,7 @@ test "the demo finds the flaws that it plants" {
     "unbiased, confidence about right",
     "unbiased, confidence about right",
     "too few events for a diagnosis",
-    "forecasts too high, confidence about right",
+    "forecasts too high, confidence unclear",
     "probabilities too low, confidence unclear",
     "too few events for a diagnosis",
     "unbiased, overconfident",

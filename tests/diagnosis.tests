@@ -32,7 +32,9 @@ test "each flaw that's planted is named, and no other" {
   // The ties of dry days keep a bias this large from being told apart from a wrong spread, unless
   // members that are too wet and too close together still miss the heaviest rain.
   is_hidden = quantity is :rain and bias != 0.0 and not (bias > 0.0 and spread < 1.0)
-  named = if is_hidden { Confidence.unclear } else { confidence }
+
+  // With a bias, even the right spread doesn't get the all-clear.
+  named = if is_hidden or (bias != 0.0 and spread == 1.0) { Confidence.unclear } else { confidence }
 
   // Rain can't go below zero, so a spread this wide also forecasts a fifth too much of it.
   is_too_wet = quantity is :rain and bias == 0.0 and spread > 1.0
@@ -84,7 +86,7 @@ test "a bias of any size isn't taken for a wrong spread" {
   model = Model { quantity: each(Quantity.all), member_count: each(2, 30), bias }
   diagnosis = report_on(model.cases(20_000, 3)).diagnosis
   expect diagnosis.bias == if bias < 0.0 { Bias.too_low } else { Bias.too_high }
-  expect diagnosis.confidence is :about_right | :unclear
+  expect diagnosis.confidence == :unclear
 }
 
 // Wind speeds are skewed. These are in m/s, and each member is drawn just as the observation is.
