@@ -19,8 +19,6 @@ SPEC.md leaves these open. Each has the answer that the package uses.
   the events show it.
 - **Should fill values and drizzle be left to the caller?** They are. A -999 in one case of a thousand
   takes an RMSE from 1 to 26 without a warning. The alternative is a valid range and a resolution.
-- **Should a report print significant digits?** It prints fixed places, so rain in meters has an RMSE
-  of 0.00. The fields have every digit.
 
 ## Rules that must always hold
 1. My rank counts are exactly those of a plain count, member by member.
@@ -32,6 +30,8 @@ SPEC.md leaves these open. Each has the answer that the package uses.
 7. A sound ensemble is blamed only by rare chance, and a biased one isn't called overconfident for
    its bias.
 8. The ranks never call my ensemble's confidence about right unless they also call it unbiased.
+9. In any unit, a printed report never shows a Brier score as zero, or both RMSE and spread as zero,
+   unless they are.
 
 ## Other rules
 - A case in which every member equals the observation is in the histogram, but isn't evidence for a

@@ -55,7 +55,7 @@ valley: 36,153 cases, and 347 skipped
     forecasts too high, confidence unclear
   frost: observed 14,702 times, Brier score 0.048, skill 0.80
     probabilities too low, confidence unclear
-  severe cold: observed 23 times, Brier score 0.000, skill 0.23
+  severe cold: observed 23 times, Brier score 0.00049, skill 0.23
     too few events for a diagnosis
 mountain: 36,108 cases, and 392 skipped
   ranks  █▃▂▂▂▂▂▁▁▁▁▁▁▁▁▁▁▁▁▁▁▁▁▁▂▂▂▂▂▃█
@@ -66,6 +66,11 @@ mountain: 36,108 cases, and 392 skipped
   severe cold: observed 820 times, Brier score 0.011, skill 0.51
     probabilities too low, overconfident
 ```
+
+Bias, RMSE and spread are printed with the fewest decimal places, and at least two, that show two
+significant digits of the larger of RMSE and spread. A Brier score gets the fewest that show two of its
+own, and at least three. Zeros get no extra places, and spread/error and skill always get two. No number
+has an exponent, and one that prints as zero has no minus sign. The report's fields have every digit.
 
 ## Diagnoses
 The ranks and each event get a `bias` (`too_low`, `unbiased` or `too_high`) and a `confidence`
@@ -145,7 +150,9 @@ the source, and not about the instructions or the threads that it's compiled to.
 - That the formulas for bias, RMSE, spread and the Brier scores are the right ones, and that rounding
   doesn't spoil them or make a variance negative. The proofs only say which cases go into them. They're
   compared with the plain version, and with examples worked by hand.
-- Which reason a refusal gives, and how a report is printed.
+- Which reason a refusal gives.
+- How a report is printed, and so that small scores don't print as zero. The tests read its numbers
+  back, in units from the smallest to the largest.
 - Which diagnosis is given. That's tested on simulated temperature, rain and wind with known flaws,
   and hasn't been tried on real forecasts. In those tests, whose cases are independent, chance blames
   a sound ensemble in under 1% of diagnoses.

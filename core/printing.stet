@@ -26,17 +26,18 @@ fn bars(histogram: [F64]) -> Text {
 }
 
 fn errors_text(errors: Errors) -> Text {
-  var text = "bias {errors.bias.to_fixed(2)}, RMSE {errors.rmse.to_fixed(2)}"
-  text.add(", spread {errors.spread.to_fixed(2)}")
-  if errors.spread_to_error is some(ratio) { text.add(", spread/error {ratio.to_fixed(2)}") }
+  places = places_to_show(max(errors.rmse, errors.spread), at_least: 2)
+  var text = "bias {decimal(errors.bias, places)}, RMSE {decimal(errors.rmse, places)}"
+  text.add(", spread {decimal(errors.spread, places)}")
+  if errors.spread_to_error is some(ratio) { text.add(", spread/error {decimal(ratio, 2)}") }
   text
 }
 
 fn event_text(report: EventReport) -> Text {
   var text = "{report.event.name}: observed {report.happened.with_noun("time", "times")}"
   if report.scores is some(scores) {
-    text.add(", Brier score {scores.brier.to_fixed(3)}")
-    if scores.skill is some(skill) { text.add(", skill {skill.to_fixed(2)}") }
+    text.add(", Brier score {decimal(scores.brier, places_to_show(scores.brier, at_least: 3))}")
+    if scores.skill is some(skill) { text.add(", skill {decimal(skill, 2)}") }
   }
 
   diagnosis = report.diagnosis else return text + "\n    too few events for a diagnosis"
@@ -59,4 +60,39 @@ fn diagnosis_text(diagnosis: Diagnosis, subject: Str = "forecasts") -> Text {
   }
 
   "{bias}, {confidence}"
+}
+
+// Returns the fewest places at which a value shows two significant digits, unless it's zero.
+fn places_to_show(value: F64, at_least: Size) -> Size {
+  var places = at_least
+  while value != 0.0 and significant_digits(decimal(value, places)) < 2 { places += 1 }
+  places
+}
+
+const leading_zeros = ascii_set("-0.")
+
+fn significant_digits(number: Str) -> Int {
+  number.trim_start_chars(leading_zeros).replace(".", "").size
+}
+
+// Writes a number with no exponent, and with no minus sign if it rounds to zero.
+fn decimal(value: F64, places: Size) -> Text {
+  number = if places <= 100 { value.to_fixed(places) } else { long_decimal(value, places) }
+  if significant_digits(number) == 0 { number.trim_prefix("-") } else { number }
+}
+
+// `to_fixed` stops at 100 places. That's enough for a verifier's own reports, but a caller may put
+// any number in a report's fields.
+fn long_decimal(value: F64, places: Size) -> Text {
+  (digits, exponent) = value.abs().decimal_digits() else return "{value}"
+  shift = exponent + places
+  units = if shift >= 0 {
+    "{digits}" + "0".repeat(shift)
+  } else {
+    F64.from_decimal(digits, shift).to_fixed(0)
+  }
+
+  var number = units.pad_start(places + 1, '0')
+  number.insert(number.size - places, ".")
+  if value < 0.0 { "-{number}" } else { number }
 }
