@@ -283,6 +283,37 @@ test "the policy sets how many events are needed, and the odds that are tolerate
   }) == Diagnosis { bias: :unbiased, confidence: :about_right }
 }
 
+// A thousand cases in which none of 30 members forecast frost.
+fn missed_frosts(count: Size) -> List<Case> {
+  members = List.filled_by(30, member => F32(member + 1))
+  repeated(count, -1.0, members) + repeated(1000 - count, 2.0, members)
+}
+
+test "thirty stations that share their weather need thirty cold nights, and not three" {
+  policy = Policy { cases_per_sample: 30.0 }
+  three_nights = report_on(missed_frosts(90), policy).events[0]
+  expect three_nights.happened == 90 and three_nights.scores?.brier == 0.09
+  expect three_nights.diagnosis is none
+  expect frost_diagnosis(missed_frosts(899), policy) is none
+  expect frost_diagnosis(missed_frosts(900), policy)
+    == Diagnosis { bias: :too_low, confidence: :unclear }
+}
+
+test "a diagnosis comes with the event that completes the last sample" {
+  (policy, needed) = each((Policy {}, 30), (Policy { min_events: 3, cases_per_sample: 2.5 }, 8))
+  expect frost_diagnosis(missed_frosts(needed - 1), policy) is none
+  expect frost_diagnosis(missed_frosts(needed), policy) is not none
+}
+
+test "a policy that asks for more events than there could be gives no diagnosis" {
+  policy = each(
+    Policy { cases_per_sample: 1e308 },
+    Policy { min_events: Int.max_value(), cases_per_sample: 2.0 },
+  )
+
+  expect frost_diagnosis(missed_frosts(1000), policy) is none
+}
+
 test "events in another group, or in skipped cases, don't help toward a diagnosis" {
   in_valley = repeated(29, -1.0, [-1.0, -1.0]) + repeated(10, -1.0, [-1.0, F32.nan()])
   on_coast = repeated(30, -1.0, [-1.0, -1.0]).map(case => Case { ..case, terrain: :coastal })
