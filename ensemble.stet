@@ -140,10 +140,12 @@ pub fn Verifier.report(self, terrain: Terrain, policy: Policy = Policy {}) -> Re
   }
 
   // An event has a diagnosis exactly when this group has observed it often enough.
+  spec needed = F64(policy.min_events) * policy.cases_per_sample
   claim every each in result.events {
     each.happened == each.outcomes.sum(row => row.happened)
       and each.happened == events.count_observed(each.event, @cases(), terrain)
-      and (each.diagnosis is none) == (each.happened < policy.min_events)
+      and (each.diagnosis is none)
+        == (each.happened < policy.min_events or F64(each.happened) < needed)
   }
 
   // No forecaster is told about an event that the group's own stations hardly ever saw.
@@ -151,6 +153,12 @@ pub fn Verifier.report(self, terrain: Terrain, policy: Policy = Policy {}) -> Re
     each.diagnosis is none
       or @cases().count(case => case.terrain == terrain and each.event.happens(case.observed))
         >= policy.min_events
+  }
+
+  // Nor about one that they saw on too few independent occasions. The margin is for rounding.
+  claim every each in result.events {
+    each.diagnosis is none
+      or F64(each.happened) / policy.cases_per_sample >= F64(policy.min_events) * (1.0 - 1e-14)
   }
 
   report.of(terrain, @groups, @events, policy)
