@@ -9,8 +9,7 @@ SPEC.md leaves these open. Each has the answer that the package uses.
 - **How large a fault is worth a diagnosis?** The caller's policy says, and README.md lists its
   defaults. They were tried on simulated weather only, so a forecaster should look them over.
 - **Should cases be taken as independent by default?** They are. If 20 stations share their errors, a
-  sound ensemble is blamed about one time in six until `cases_per_sample` is raised. And `min_events`
-  ignores that field, so one cold night at 30 stations is enough for a diagnosis.
+  sound ensemble is blamed about one time in six until `cases_per_sample` is raised.
 - **Should opposite biases in one group be told apart from overconfidence?** They aren't, despite rule
   7. Stations that are too warm and others that are too cold give the same ranks as too little spread,
   and so do noisy observations. It would take tallies for each station, and a known observation error.
@@ -24,7 +23,8 @@ SPEC.md leaves these open. Each has the answer that the package uses.
 1. My rank counts are exactly those of a plain count, member by member.
 2. A tie, such as zero rainfall, is shared in the same way every time, and favors no rank.
 3. Reordering the members never changes a count.
-4. A station group with too few observed events gets no diagnosis for that event.
+4. A group gets no diagnosis for an event until it has observed enough independent ones, as my policy
+   counts them.
 5. Each case is counted once, in its own station group, and a batch that's refused changes nothing.
 6. A missing value never gets into a score, and is never dropped unless I ask for that.
 7. A sound ensemble is blamed only by rare chance, and a biased one isn't called overconfident for

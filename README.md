@@ -88,7 +88,7 @@ Ranks can't show everything:
 
 | `Policy` field | Default | Meaning |
 |-|-|-|
-| `min_events` | 30 | An event that a group observed fewer times gets scores, but no diagnosis. |
+| `min_events` | 30 | An event that a group observed fewer than `min_events` × `cases_per_sample` times gets no diagnosis. Its counts and scores are still given, unscaled. |
 | `standard_errors` | 2.5 | How far past a tolerance, or inside it, the evidence has to be. |
 | `cases_per_sample` | 1 | How many cases are worth one independent case. **Raise it if nearby stations or times share their errors,** or verdicts will come too soon. |
 | `bias_tolerance` | 0.05 | 45% to 55% of the observations may be in the ensemble's lower half. |
@@ -129,7 +129,10 @@ report with a list of all the cases that were added, which only proofs keep (cor
 - **Events.** For each of the four comparisons, a case is counted under exactly the number of members
   that forecast the event, and as happened exactly if its observation meets the comparison.
 - **Rare events.** An event has a diagnosis exactly when the group really observed it at least
-  `min_events` times, not counting skipped cases.
+  `min_events` × `cases_per_sample` times, not counting skipped cases. That's a floating-point product,
+  and one that's too large to reach means no diagnosis.
+- **The all-clear.** The ranks' confidence is never `about_right` unless their bias is `unbiased`. That a
+  sound ensemble does get the all-clear is only tested.
 - **Missing values.** A case that has one changes nothing in a report but `skipped`. It's in no count,
   score or diagnosis, and adds nothing to bias, RMSE or spread.
 - **Order.** Reordering the members, or the cases, changes nothing in a report but its `errors`. Those

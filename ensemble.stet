@@ -140,12 +140,12 @@ pub fn Verifier.report(self, terrain: Terrain, policy: Policy = Policy {}) -> Re
   }
 
   // An event has a diagnosis exactly when this group has observed it often enough.
-  spec needed = F64(policy.min_events) * policy.cases_per_sample
   claim every each in result.events {
     each.happened == each.outcomes.sum(row => row.happened)
       and each.happened == events.count_observed(each.event, @cases(), terrain)
-      and (each.diagnosis is none)
-        == (each.happened < policy.min_events or F64(each.happened) < needed)
+      and (each.diagnosis is not none)
+        == (each.happened >= policy.min_events
+          and F64(each.happened) >= F64(policy.min_events) * policy.cases_per_sample)
   }
 
   // No forecaster is told about an event that the group's own stations hardly ever saw.

@@ -19,7 +19,8 @@ pub type Factor = F64 where it >= 1.0 and it.is_finite()
 
 // How much evidence a diagnosis needs, and how large a flaw is tolerated.
 pub data Policy {
-  // An event that a group has observed fewer times than this gets no diagnosis there.
+  // How many independent times a group has to observe an event to get a diagnosis of it. Each takes
+  // `cases_per_sample` cases.
   min_events: Int = 30,
 
   // How far past a tolerance, or inside it, a share has to be.
@@ -45,6 +46,14 @@ pub data Policy {
     and 0.0 <= bias_tolerance <= 0.5
     and standard_errors > 0.0
     and standard_errors.is_finite()
+
+// Whether an event that was observed this many times gets a diagnosis. The first test only matters
+// past 2^53, where two counts can round to the same float.
+internal fn Policy.has_enough_events(self, happened: Int) -> Bool {
+  claim if result { F64(happened) / @cases_per_sample >= F64(@min_events) * (1.0 - 1e-14) }
+
+  happened >= @min_events and F64(happened) >= F64(@min_events) * @cases_per_sample
+}
 
 fn Policy.share(self, hits: F64, misses: F64) -> Interval {
   evidence.share(hits / @cases_per_sample, misses / @cases_per_sample, @standard_errors)
@@ -184,9 +193,9 @@ fn Tails.rough_spread(self, bottom_share: F64, top_share: F64) -> Interval? {
 
 // Returns none if the event was observed too few times.
 pub fn of_event(outcomes: [Outcomes], policy: Policy) -> Diagnosis? {
-  claim (result is none) == (outcomes.sum(row => row.happened) < policy.min_events)
+  claim (result is not none) == policy.has_enough_events(outcomes.sum(row => row.happened))
 
-  if outcomes.sum(row => row.happened) < policy.min_events { return none }
+  if not policy.has_enough_events(outcomes.sum(row => row.happened)) { return none }
 
   var all = Trials {}
   for voters, row in outcomes {

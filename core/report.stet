@@ -55,7 +55,7 @@ pub data EventReport {
 internal spec fn EventReport.is_of(self, cases: [Case], terrain: Terrain, policy: Policy) -> Bool {
   are_outcomes(@outcomes, @event, cases, terrain)
     and @happened == count_observed(@event, cases, terrain) == @outcomes.sum(row => row.happened)
-    and (@diagnosis is none) == (@happened < policy.min_events)
+    and (@diagnosis is not none) == policy.has_enough_events(@happened)
 }
 
 pub fn of(terrain: Terrain, groups: Groups, events: [Event], policy: Policy) -> Report {
