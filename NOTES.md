@@ -1,23 +1,7 @@
 # Notes
 
 ## Open questions
-SPEC.md leaves these open. Each has the answer that the package uses.
-
-- **Which rule shares a tie?** An observation that equals t members could have any of t + 1 ranks,
-  and each of them gets 1/(t + 1) of it. Nothing is drawn at random.
-- **How few events are too few?** Fewer than 30, unless the caller chooses another number.
-- **How large a fault is worth a diagnosis?** The caller's policy says, and README.md lists its
-  defaults. They were tried on simulated weather only, so a forecaster should look them over.
-- **Should cases be taken as independent by default?** They are. If 20 stations share their errors, a
-  sound ensemble is blamed about one time in six until `cases_per_sample` is raised.
-- **Should opposite biases in one group be told apart from overconfidence?** They aren't, despite rule
-  7. Stations that are too warm and others that are too cold give the same ranks as too little spread,
-  and so do noisy observations. It would take tallies for each station, and a known observation error.
-- **Should the amount of rain have a diagnosis of its own?** It has none. Where most members are
-  seldom wet, the ranks' bias is `unclear` even for four times too much, and only `errors.bias` and
-  the events show it.
-- **Should fill values and drizzle be left to the caller?** They are. A -999 in one case of a thousand
-  takes an RMSE from 1 to 26 without a warning. The alternative is a valid range and a resolution.
+None.
 
 ## Rules that must always hold
 1. My rank counts are exactly those of a plain count, member by member.
@@ -28,7 +12,8 @@ SPEC.md leaves these open. Each has the answer that the package uses.
 5. Each case is counted once, in its own station group, and a batch that's refused changes nothing.
 6. A missing value never gets into a score, and is never dropped unless I ask for that.
 7. A sound ensemble is blamed only by rare chance, and a biased one isn't called overconfident for
-   its bias.
+   its bias. This supposes that the cases are as independent as my policy says, that the observations
+   are exact, and that the bias is in one direction.
 8. The ranks never call my ensemble's confidence about right unless they also call it unbiased.
 9. In any unit, a printed report never shows a Brier score as zero, or both RMSE and spread as zero,
    unless they are.

@@ -38,12 +38,15 @@ but needs at least one case.
 |-|-|
 | `Verifier.new(member_count, events)` | Needs at least 2 members. An event is like `Event { name: "wet", when: :at_or_above, threshold: 0.1 }`, and `ensemble.frost` is below 0 °C. |
 | `add(terrains, observed, members)` | Adds a batch, or fails with `BadBatch` if its sizes disagree or a value is NaN or infinite. |
-| `add_skipping_missing(…)` | Leaves out each case that has such a value, and counts it as `skipped`. Turn fill values such as -999 into NaN first. |
+| `add_skipping_missing(…)` | Leaves out each case that has such a value, and counts it as `skipped`. |
 | `report(terrain, policy)` | Returns a `Report`, which you can print. core/report.stet describes its fields. The policy is optional. |
 
 **Ties.** An observation that equals t members gives 1/(t + 1) to each of the t + 1 ranks that it could
 have. `rank_counts` has the whole numbers behind the histogram. Only equal values tie, so round a
 model's rain to the gauge's resolution, or its traces of drizzle will look like a wet bias.
+
+**Fill values.** Turn those such as -999 into NaN first, since any finite value is taken for weather. A
+-999 in one case of a thousand can make the RMSE dozens of times too large, without a warning.
 
 demo/main.stet verifies a year of made-up forecasts. Run it with
 `stet build demo/main.stet -o tmp/demo && tmp/demo`. This is part of what it prints:
@@ -80,11 +83,16 @@ histogram's halves, and their confidence from its two ends. They only call the c
 `about_right` if they also call the ensemble `unbiased`.
 
 Ranks can't show everything:
-- Rain that most members seldom forecast usually has an `unclear` bias, whether it's sound or its
-  amounts are far off. Look at `errors.bias`, and add events for heavy rain.
+- The amount of rain has no diagnosis of its own. Rain that most members seldom forecast usually has an
+  `unclear` bias, whether it's sound or its amounts are far off. Look at `errors.bias`, and add events
+  for heavy rain.
 - Opposite biases at a group's stations look like overconfidence, and so does noise in the observations.
 - A bias can hide a wrong spread, above all if it's strong, the members are few or the weather is
   skewed, as wind and rain are. The confidence is then `unclear`, so take the bias out and verify again.
+
+Cases are taken as independent unless your policy says otherwise. If 20 stations share their errors, a
+sound ensemble is blamed about one time in six until you raise `cases_per_sample`. The tolerances are
+yours to set too, and their defaults were only tried on simulated weather.
 
 | `Policy` field | Default | Meaning |
 |-|-|-|
@@ -154,8 +162,8 @@ the source, and not about the instructions or the threads that it's compiled to.
   doesn't spoil them or make a variance negative. The proofs only say which cases go into them. They're
   compared with the plain version, and with examples worked by hand.
 - Which reason a refusal gives.
-- How a report is printed, and so that small scores don't print as zero. The tests read its numbers
+- How a report is printed, including that small scores don't print as zero. The tests read its numbers
   back, in units from the smallest to the largest.
-- Which diagnosis is given. That's tested on simulated temperature, rain and wind with known flaws,
-  and hasn't been tried on real forecasts. In those tests, whose cases are independent, chance blames
-  a sound ensemble in under 1% of diagnoses.
+- Which diagnosis is given, apart from the rule about the all-clear. That's tested on simulated
+  temperature, rain and wind with known flaws, and hasn't been tried on real forecasts. In those tests,
+  whose cases are independent, chance blames a sound ensemble in under 1% of diagnoses.
