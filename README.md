@@ -72,8 +72,9 @@ mountain: 36,108 cases, and 392 skipped
 
 Bias, RMSE and spread are printed with the fewest decimal places, and at least two, that show two
 significant digits of the larger of RMSE and spread. A Brier score gets the fewest that show two of its
-own, and at least three. Zeros get no extra places, and spread/error and skill always get two. No number
-has an exponent, and one that prints as zero has no minus sign. The report's fields have every digit.
+own, and at least three. If the number that decides is zero, there are no extra places. Spread/error and
+skill always get two. No number has an exponent, and one that prints as zero has no minus sign. The
+report's fields have every digit.
 
 ## Diagnoses
 The ranks and each event get a `bias` (`too_low`, `unbiased` or `too_high`) and a `confidence`

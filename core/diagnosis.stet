@@ -50,7 +50,10 @@ pub data Policy {
 // Whether an event that was observed this many times gets a diagnosis. The first test only matters
 // past 2^53, where two counts can round to the same float.
 internal fn Policy.has_enough_events(self, happened: Int) -> Bool {
-  claim if result { F64(happened) / @cases_per_sample >= F64(@min_events) * (1.0 - 1e-14) }
+  // So there are `min_events` independent ones, but for rounding.
+  claim if result {
+    F64(happened) / @cases_per_sample >= F64(@min_events) * (1.0 - 1e-14)
+  }
 
   happened >= @min_events and F64(happened) >= F64(@min_events) * @cases_per_sample
 }
