@@ -6,6 +6,7 @@
 pub module
 
 import ./core/cases { cases_of, count_complete, count_missing }
+import ./core/description
 import ./core/diagnosis
 import ./core/events
 import ./core/group
@@ -18,6 +19,8 @@ import ./core/terrain
 pub type Case = cases.Case
 pub type Terrain = terrain.Terrain
 pub type MemberCount = ranks.MemberCount
+pub type Description = description.Description
+pub type Step = description.Step
 pub type RankCount = ranks.RankCount
 pub type Errors = group.Errors
 pub type Event = events.Event
@@ -64,12 +67,18 @@ pub type Verifier {
   groups: group.Groups,
 }
   claim @groups.ranks.member_count == @member_count and @groups.events.is_for(@events)
+  claim identical(@groups.cases, @groups.description.read_cases(@groups.raw_cases))
 
-pub fn Verifier.new(member_count: MemberCount, events: [Event] = []) -> Verifier {
-  claim result.cases().is_empty()
+pub fn Verifier.new(
+  member_count: MemberCount,
+  events: [Event] = [],
+  description: Description = Description {},
+) -> Verifier {
+  claim result.cases().is_empty() and result.raw_cases().is_empty()
+  claim identical(result.description(), description)
   claim result.member_count == member_count and identical(result.event_list(), events)
 
-  Verifier { member_count, events, groups: group.Groups.new(member_count, events) }
+  Verifier { member_count, events, groups: group.Groups.new(member_count, events, description) }
 }
 
 // Adds a batch. Case i is `observed[i]`, at a station in `terrains[i]`, and member m forecast
@@ -178,13 +187,19 @@ simd fn first_missing(values: [F32]) -> Int? { values.find_where(value => not va
 // The claims above are written in terms of these definitions.
 
 // Every case that the verifier has accepted, in order, along with those that it skipped.
+pub spec fn Verifier.raw_cases(self) -> [Case] { @groups.raw_cases }
+
+// The same cases, read as the description says.
 pub spec fn Verifier.cases(self) -> [Case] { @groups.cases }
 
+pub spec fn Verifier.description(self) -> Description { @groups.description }
 pub spec fn Verifier.event_list(self) -> [Event] { @events }
 
 // Whether this is the earlier verifier, with some more cases.
 pub spec fn Verifier.extends(self, earlier: Verifier, added: [Case]) -> Bool {
-  identical(@cases(), earlier.cases() + added)
+  identical(@raw_cases(), earlier.raw_cases() + added)
+    and identical(@cases(), earlier.cases() + @description().read_cases(added))
+    and identical(@description(), earlier.description())
     and @member_count == earlier.member_count
     and identical(@events, earlier.events)
 }

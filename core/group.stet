@@ -6,6 +6,7 @@ import ./cases {
   Case, are_complete, column, count_at_rank, count_complete, count_missing, is_complete,
   rows_are_members,
 }
+import ./description { Description }
 import ./events { Event, EventTally, Outcomes, Slot }
 import ./lanes { times_listed }
 import ./moments { Sums, error_of, sums_of, variance_of }
@@ -13,13 +14,18 @@ import ./part { Batch, Part, are_moments_of, wide }
 import ./plan { Plan }
 import ./ranks { MemberCount, Rank, RankCount, RankTally }
 import ./terrain { Terrain, terrain_count }
+import ./readings { Readings }
 
 // A sum for each terrain, and a spare one that makes them a whole vector.
 const sum_lanes = terrain_count + 1
 
 // The arrays are in the order of Terrain's cases.
 pub type Groups {
-  // Every case that has been added, in order. Only claims read it, so it takes no memory.
+  pub readonly description: Description,
+
+  // Every case that has been added, in order, as it was given and as it was read. Only claims use
+  // these, so they take no memory.
+  pub readonly raw_cases: ProofOnly<List<Case>> = proof_only([]),
   pub readonly cases: ProofOnly<List<Case>> = proof_only([]),
 
   pub readonly ranks: RankTally,
@@ -41,6 +47,12 @@ pub spec fn Groups.extends(self, earlier: Groups, cases: [Case]) -> Bool {
   identical(@cases, earlier.cases + cases)
     and @ranks.member_count == earlier.ranks.member_count
     and identical(@events.limits, earlier.events.limits)
+    and identical(@description, earlier.description)
+}
+
+// The same, for cases that had yet to be read.
+pub spec fn Groups.extends_raw(self, earlier: Groups, raw: [Case]) -> Bool {
+  identical(@raw_cases, earlier.raw_cases + raw) and @extends(earlier, @description.read_cases(raw))
 }
 
 // These are in the unit of the values, apart from the ratio.
@@ -59,11 +71,16 @@ pub data Errors {
   spread_to_error: F64?,
 }
 
-pub fn Groups.new(member_count: MemberCount, events: [Event]) -> Groups {
-  claim result.cases.is_empty()
+pub fn Groups.new(member_count: MemberCount, events: [Event], description: Description) -> Groups {
+  claim result.cases.is_empty() and result.raw_cases.is_empty()
+  claim identical(result.description, description)
   claim result.ranks.member_count == member_count and result.events.is_for(events)
 
-  Groups { ranks: RankTally.new(member_count), events: EventTally.new(member_count, events) }
+  Groups {
+    description,
+    ranks: RankTally.new(member_count),
+    events: EventTally.new(member_count, events),
+  }
 }
 
 pub fn Groups.rank_counts(self, terrain: Terrain) -> List<RankCount> {
@@ -149,15 +166,15 @@ const parts_at_once = 32
 pub fn Groups.add(edit self, batch: Batch) {
   proved require batch.fits(@ranks.member_count)
 
-  claim @extends(old self, batch.cases())
+  claim @extends_raw(old self, batch.cases())
 
   plan = Plan.new(batch.observed.size, batch.members.size) else return @add_directly(batch)
   var first: Size = 0
   while first < plan.part_count {
-    invariant @extends(old self, batch.cases()[..plan.start_of(first)])
+    invariant @extends_raw(old self, batch.cases()[..plan.start_of(first)])
 
     count = min(parts_at_once, plan.part_count - first)
-    @add_parts(plan.measure(batch, first, count, @events.limits), batch)
+    @add_parts(plan.measure(batch, first, count, @events.limits, @description), batch)
     first += count
   }
 }
@@ -168,7 +185,7 @@ pub fn Groups.try_add_complete(edit self, batch: Batch) -> Bool {
   proved require batch.fits(@ranks.member_count)
 
   claim if result {
-    @extends(old self, batch.cases()) and are_complete(batch.cases())
+    @extends_raw(old self, batch.cases()) and are_complete(@description.read_cases(batch.cases()))
   } else {
     identical(self, old self)
   }
@@ -184,16 +201,16 @@ pub fn Groups.try_add_complete(edit self, batch: Batch) -> Bool {
     self = draft
 
     // Nothing more was skipped, so nothing was missing.
-    proof none_missing(before, self, batch.cases())
+    proof none_missing(before, self, @description.read_cases(batch.cases()))
     return true
   }
 
-  parts = plan.measure(batch, 0, plan.part_count, @events.limits)
+  parts = plan.measure(batch, 0, plan.part_count, @events.limits, @description)
   if parts.any(part => part.skipped.any(count => count > 0)) { return false }
   @add_parts(parts, batch)
 
   // Nothing more was skipped, so nothing was missing.
-  proof none_missing(before, self, batch.cases())
+  proof none_missing(before, self, @description.read_cases(batch.cases()))
   true
 }
 
@@ -201,7 +218,7 @@ pub fn Groups.try_add_complete(edit self, batch: Batch) -> Bool {
 fn Groups.add_parts(edit self, parts: [Part], batch: Batch) {
   proved require parts.size > 0 and batch.fits(@ranks.member_count)
   proved require every part in parts {
-    part.member_count == @ranks.member_count and part.is_of(batch, @events.limits)
+    part.member_count == @ranks.member_count and part.is_of(batch, @events.limits, @description)
   }
 
   proved require every i in 1..parts.size {
@@ -209,12 +226,12 @@ fn Groups.add_parts(edit self, parts: [Part], batch: Batch) {
   }
 
   claim parts[0].start <= end_of(parts, parts.size) <= batch.cases().size
-  claim @extends(old self, batch.cases()[parts[0].start..end_of(parts, parts.size)])
+  claim @extends_raw(old self, batch.cases()[parts[0].start..end_of(parts, parts.size)])
   claim if every part in parts { skips_none(part) } { @skipped == old @skipped }
 
   for index, part in parts {
     // Each part takes up where the one before it ended.
-    invariant @extends(old self, batch.cases()[parts[0].start..end_of(parts, index)])
+    invariant @extends_raw(old self, batch.cases()[parts[0].start..end_of(parts, index)])
 
     if parts.get(index + 1) is some(next) { next.prefetch() }
     @add_part(part, batch)
@@ -224,12 +241,15 @@ fn Groups.add_parts(edit self, parts: [Part], batch: Batch) {
 // The sums are added in the order of the cases, so they don't depend on where batches were cut.
 simd fn Groups.add_part(edit self, part: Part, batch: Batch) {
   proved require batch.fits(@ranks.member_count)
-  proved require part.member_count == @ranks.member_count and part.is_of(batch, @events.limits)
+  proved require part.member_count == @ranks.member_count
+    and part.is_of(batch, @events.limits, @description)
 
-  spec added = batch.cases()[part.start..part.start + part.size]
+  spec raw = batch.cases()[part.start..part.start + part.size]
 
-  claim @extends(old self, added)
+  claim @extends_raw(old self, raw)
   claim if skips_none(part) { @skipped == old @skipped }
+
+  spec added = @description.read_cases(raw)
 
   // Each terrain has a lane, and gets a zero from the others' cases.
   var errors = @error_sums, squared_errors = @squared_error_sums, variances = @variance_sums
@@ -288,6 +308,7 @@ simd fn Groups.add_part(edit self, part: Part, batch: Batch) {
   }
 
   @cases = proof_only(@cases + added)
+  @raw_cases = proof_only(@raw_cases + raw)
 }
 
 const own_lanes: [[u64; sum_lanes]; terrain_count] = [[1, 0, 0, 0], [0, 1, 0, 0], [0, 0, 1, 0]]
@@ -317,7 +338,33 @@ pub const medium = 8
 pub const narrow = 4
 
 // Adds the cases to the tallies one by one, for a tiny batch or a huge ensemble.
-simd fn Groups.add_directly(edit self, batch: Batch) {
+fn Groups.add_directly(edit self, batch: Batch) {
+  proved require batch.fits(@ranks.member_count)
+
+  claim @extends_raw(old self, batch.cases())
+
+  if not @description.changes_values() {
+    @add_readings(batch)
+    @raw_cases = proof_only(@raw_cases + batch.cases())
+    return
+  }
+
+  // A huge ensemble is only copied a block at a time.
+  var at: Size = 0
+  while at < batch.observed.size {
+    invariant at <= batch.observed.size and @extends_raw(old self, batch.cases()[..at])
+
+    size = min(wide, batch.observed.size - at)
+    run = Readings.new(batch, at, size, @description)
+    members = run.members()
+    @add_readings(Batch { terrains: run.terrains, observed: run.observed, members })
+    @raw_cases = proof_only(@raw_cases + batch.cases()[at..at + size])
+    at += size
+  }
+}
+
+// The batch's values are taken as they are.
+simd fn Groups.add_readings(edit self, batch: Batch) {
   proved require batch.fits(@ranks.member_count)
 
   claim @extends(old self, batch.cases())

@@ -5,10 +5,12 @@ part proofs/part
 import masks
 import ./block
 import ./cases { Case, cases_of, column, count_missing, is_complete, rows_are_members }
+import ./description { Description }
 import ./events { Slot }
 import ./lanes { hits, hits_in_rows, times_listed }
 import ./moments { error_of, variance_of }
 import ./ranks { FewMembers, Rank, first_rows_size }
+import ./readings { Readings }
 import ./terrain { Group, Terrain, terrain_count }
 
 // The cases in a block.
@@ -74,8 +76,11 @@ pub spec fn Part.has(self, cases: [Case], limits: [F32]) -> Bool {
     and has_events(@member_count, @counts, limits, 0, limits.size, cases)
 }
 
-pub spec fn Part.is_of(self, batch: Batch, limits: [F32]) -> Bool {
-  @start + @size <= batch.cases().size and @has(batch.cases()[@start..@start + @size], limits)
+pub spec fn Part.is_of(self, batch: Batch, limits: [F32], description: Description) -> Bool {
+  if @start + @size > batch.cases().size { return false }
+
+  raw = batch.cases()[@start..@start + @size]
+  @has(description.read_cases(raw), limits)
 }
 
 pub spec fn Part.cases_at(self, rank: Rank) -> Int {
@@ -124,40 +129,54 @@ fn Part.cell_count(self, event_count: Size) -> Size {
 }
 
 // `limits` has each event's limit.
-pub fn Part.measure(edit self, batch: Batch, limits: [F32]) {
+pub fn Part.measure(edit self, batch: Batch, limits: [F32], description: Description) {
   proved require @is_blank() and batch.fits(@member_count) and @start + @size <= batch.observed.size
 
   claim @start == old @start and @size == old @size and @member_count == old @member_count
-  claim @is_of(batch, limits)
+  claim @is_of(batch, limits, description)
+
+  if not description.changes_values() { return @measure_readings(batch, @start, limits) }
+
+  run = Readings.new(batch, @start, @size, description)
+  members = run.members()
+  @measure_readings(Batch { terrains: run.terrains, observed: run.observed, members }, 0, limits)
+}
+
+// The batch's values are taken as they are, and the part's cases are those from `start` on.
+fn Part.measure_readings(edit self, batch: Batch, start: Size, limits: [F32]) {
+  proved require @is_blank() and batch.fits(@member_count) and start + @size <= batch.observed.size
+
+  claim @start == old @start and @size == old @size and @member_count == old @member_count
+  claim @has(batch.cases()[start..start + @size], limits)
 
   for member in batch.members {
-    for ahead in 0..fetch_distance by wide { member.prefetch(@start + ahead) }
+    for ahead in 0..fetch_distance by wide { member.prefetch(start + ahead) }
   }
 
   @moments.grow_to(2 * @size, 0.0)
   @counts.grow_to(@cell_count(limits.size), 0)
   match limits.size {
-    0 => @fill<0>(batch, limits)
-    1 => @fill<1>(batch, limits)
-    2 => @fill<2>(batch, limits)
-    3 => @fill<3>(batch, limits)
-    4 => @fill<4>(batch, limits)
-    5 => @fill<5>(batch, limits)
-    else => @fill<6>(batch, limits)
+    0 => @fill<0>(batch, start, limits)
+    1 => @fill<1>(batch, start, limits)
+    2 => @fill<2>(batch, start, limits)
+    3 => @fill<3>(batch, start, limits)
+    4 => @fill<4>(batch, start, limits)
+    5 => @fill<5>(batch, start, limits)
+    else => @fill<6>(batch, start, limits)
   }
 }
 
 // The first e events are counted in the same pass as the ranks, and any others in a pass each.
-simd fn Part.fill<e>(edit self, batch: Batch, limits: [F32]) {
+simd fn Part.fill<e>(edit self, batch: Batch, start: Size, limits: [F32]) {
   require wide <= @size <= max_blocks * wide
-  proved require batch.fits(@member_count) and @start + @size <= batch.observed.size
+  proved require batch.fits(@member_count) and start + @size <= batch.observed.size
   proved require @is_zeroed(limits)
 
   claim @start == old @start and @size == old @size and @member_count == old @member_count
-  claim @is_of(batch, limits)
+  claim @has(batch.cases()[start..start + @size], limits)
 
   Batch { terrains, observed, members } = batch
-  (start, size, member_count) = (@start, @size, @member_count)
+  (size, member_count) = (@size, @member_count)
   var first_limits = [F32(0); e]
   first_limits.copy_from(limits[..e])
   edit counts = @counts[..]

@@ -1,5 +1,6 @@
 // Cuts a batch into parts, and measures them on several cores if that's worth it. A case's answer
 // is the same in any part, so none of the choices here can change a report.
+import ./description { Description }
 import ./part { Batch, Part, max_blocks, wide }
 import ./ranks { FewMembers }
 
@@ -57,12 +58,21 @@ pub proof fn parts_fit(plan: Plan, index: Size) {
 }
 
 // Measures `count` of the parts, from `first` on.
-pub fn Plan.measure(self, batch: Batch, first: Size, count: Size, limits: [F32]) -> List<Part> {
+pub fn Plan.measure(
+  self,
+  batch: Batch,
+  first: Size,
+  count: Size,
+  limits: [F32],
+  description: Description,
+) -> List<Part> {
   proved require batch.fits(@member_count) and batch.observed.size == @size
   proved require first + count <= @part_count
 
   claim result.size == count
-  claim every index, part in result { @has_part(first + index, part) and part.is_of(batch, limits) }
+  claim every index, part in result {
+    @has_part(first + index, part) and part.is_of(batch, limits, description)
+  }
 
   var parts = List.filled_by(count, index => {
     start = @start_of(first + index)
@@ -71,9 +81,9 @@ pub fn Plan.measure(self, batch: Batch, first: Size, count: Size, limits: [F32])
 
   if @is_shared {
     for edit part in parts { part.reserve(limits.size) }
-    parts.parallel_each((_, edit part) => part.measure(batch, limits))
+    parts.parallel_each((_, edit part) => part.measure(batch, limits, description))
   } else {
-    for edit part in parts { part.measure(batch, limits) }
+    for edit part in parts { part.measure(batch, limits, description) }
   }
 
   parts

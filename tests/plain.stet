@@ -1,6 +1,6 @@
 // The plain version, which the tests and the benchmark compare the package with. It takes one case
 // at a time, straight from the definitions, and calls none of the package's code.
-import ensemble { Event, Outcomes, RankCount, Terrain }
+import ensemble { Description, Event, Outcomes, RankCount, Terrain }
 
 pub data Case { terrain: Terrain, observed: F32, members: List<F32> }
 
@@ -68,6 +68,24 @@ fn Summary.add(edit self, case: Case, events: [Event]) {
 fn happens(event: Event, value: F32) -> Bool {
   if value == event.threshold { return event.when is :at_or_below | :at_or_above }
   (value < event.threshold) == (event.when is :below | :at_or_below)
+}
+
+// Does by hand what a description asks for.
+pub fn cleaned(cases: [Case], description: Description) -> List<Case> {
+  cases.map(case => Case {
+    terrain: case.terrain,
+    observed: rounded(case.observed, description),
+    members: case.members.map(value => rounded(value, description)),
+  })
+}
+
+fn rounded(value: F32, description: Description) -> F32 {
+  step = description.step else return value
+  if not value.is_finite() { return value }
+
+  steps = (F64(value) / step).abs()
+  whole = if steps - steps.floor() < 0.5 { steps.floor() } else { steps.ceil() }
+  F32(whole * step).copysign(value)
 }
 
 // Gives the package the same cases, in the layout that it takes.
