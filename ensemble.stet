@@ -6,7 +6,7 @@
 pub module
 
 import ./core/cases { cases_of, count_complete, count_missing }
-import ./core/description
+import ./core/description { first_missing }
 import ./core/diagnosis
 import ./core/events
 import ./core/group
@@ -21,6 +21,7 @@ pub type Terrain = terrain.Terrain
 pub type MemberCount = ranks.MemberCount
 pub type Description = description.Description
 pub type Step = description.Step
+pub type Limit = description.Limit
 pub type RankCount = ranks.RankCount
 pub type Errors = group.Errors
 pub type Event = events.Event
@@ -46,6 +47,8 @@ pub type BadBatch =
   | member_size(member: Int, expected: Int, found: Int)
   | missing_observation(case: Int)
   | missing_forecast(member: Int, case: Int)
+  | observation_out_of_range(case: Int)
+  | forecast_out_of_range(member: Int, case: Int)
 
 BadBatch is Shown {
   fn text(self) -> Text {
@@ -56,6 +59,8 @@ BadBatch is Shown {
         "expected {expected} values from member {member}, but got {found}"
       :missing_observation(case) => "the observation of case {case} is NaN or infinite"
       :missing_forecast(member, case) => "member {member} of case {case} is NaN or infinite"
+      :observation_out_of_range(case) => "the observation of case {case} is out of range"
+      :forecast_out_of_range(member, case) => "member {member} of case {case} is out of range"
     }
   }
 }
@@ -82,31 +87,39 @@ pub fn Verifier.new(
 }
 
 // Adds a batch. Case i is `observed[i]`, at a station in `terrains[i]`, and member m forecast
-// `members[m][i]` for it. The whole batch is refused if any value is NaN or infinite.
+// `members[m][i]` for it. The whole batch is refused if any value is missing, which
+// means NaN, infinite or out of range.
 pub fn Verifier.add(edit self, terrains: [Terrain], observed: [F32], members: [[F32]])
     fails BadBatch {
-  claim succeeds == (@fits(terrains, observed, members) and is_complete(observed, members))
+  claim succeeds == (@fits(terrains, observed, members) and @is_complete(observed, members))
   claim if succeeds { @extends(old self, cases_of(terrains, observed, members)) }
   claim if fails { identical(self, old self) }
 
   @check_sizes(terrains, observed, members)
   batch = Batch { terrains, observed, members }
   if @groups.try_add_complete(batch) {
-    proof values_are_complete(terrains, observed, members)
+    proof values_are_complete(self, terrains, observed, members)
     return
   }
 
   // Either a value is missing, or the batch is tiny or the ensemble huge.
-  if first_missing(observed) is some(case) { fail :missing_observation(case) }
+  if first_missing(observed, @groups.description) is some(case) {
+    if observed[case].is_finite() { fail :observation_out_of_range(case) }
+    fail :missing_observation(case)
+  }
+
   for member, values in members {
-    if first_missing(values) is some(case) { fail :missing_forecast(member, case) }
+    if first_missing(values, @groups.description) is some(case) {
+      if values[case].is_finite() { fail :forecast_out_of_range(member, case) }
+      fail :missing_forecast(member, case)
+    }
   }
 
   @groups.add(batch)
 }
 
-// Like `add`, but leaves out each case whose observation or any of whose members is NaN or
-// infinite. A report says how many were left out.
+// Like `add`, but leaves out each case whose observation or any of whose members is missing. A
+// report says how many were left out.
 pub fn Verifier.add_skipping_missing(
   edit self,
   terrains: [Terrain],
@@ -182,8 +195,6 @@ fn Verifier.check_sizes(self, terrains: [Terrain], observed: [F32], members: [[F
   }
 }
 
-simd fn first_missing(values: [F32]) -> Int? { values.find_where(value => not value.is_finite()) }
-
 // The claims above are written in terms of these definitions.
 
 // Every case that the verifier has accepted, in order, along with those that it skipped.
@@ -210,15 +221,23 @@ pub spec fn Verifier.fits(self, terrains: [Terrain], observed: [F32], members: [
     and every values in members { values.size == observed.size }
 }
 
-pub spec fn is_complete(observed: [F32], members: [[F32]]) -> Bool {
-  (every value in observed { value.is_finite() }) and every values in members {
-    every value in values { value.is_finite() }
-  }
+pub spec fn Verifier.is_complete(self, observed: [F32], members: [[F32]]) -> Bool {
+  (every value in observed { @description().reading(value).is_finite() })
+    and every values in members {
+      every value in values { @description().reading(value).is_finite() }
+    }
 }
 
-proof fn values_are_complete(terrains: [Terrain], observed: [F32], members: [[F32]]) {
+proof fn values_are_complete(
+  verifier: Verifier,
+  terrains: [Terrain],
+  observed: [F32],
+  members: [[F32]],
+) {
   require terrains.size == observed.size, every values in members { values.size == observed.size }
-  require cases.are_complete(cases_of(terrains, observed, members))
+  require cases.are_complete(
+    verifier.description().read_cases(cases_of(terrains, observed, members))
+  )
 
-  claim is_complete(observed, members)
+  claim verifier.is_complete(observed, members)
 }

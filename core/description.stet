@@ -1,44 +1,117 @@
 // What a forecaster says about a quantity, and how that turns a raw value into the one that's
 // verified, which is its reading.
 import ./cases { Case }
+import ./terrain { Terrain, terrain_count }
 
 // This is 64-bit, since nine 32-bit tenths are more than a threshold of 0.9.
 pub type Step = F64 where 1e-12 <= it <= 1e12
 
+// This is 32-bit, so that it equals a reading that's written the same way. It isn't rounded.
+pub type Limit = F32 where it.is_finite()
+
 pub data Description {
   // The instrument's resolution. Each finite observation and forecast is first rounded to it.
   step: Step? = none,
-}
+
+  // A finite value that's outside these once it's rounded is out of range, and counts as missing.
+  lowest: Limit? = none,
+  highest: Limit? = none,
+} where (lowest else F32.min_value()) <= (highest else F32.max_value())
 
 // If it doesn't, a batch is measured where it lies.
-internal fn Description.changes_values(self) -> Bool { @step is not none }
-
-internal inline fn Description.reading(self, value: F32) -> F32 {
-  claim identical(result, @plain_reading(value))
-
-  if @step is some(step) { rounded(value, step) } else { value }
+internal fn Description.changes_values(self) -> Bool {
+  @step is not none or @lowest is not none or @highest is not none
 }
 
-// A value that isn't finite comes through as it is.
-pub inline fn rounded(value: F32, step: Step) -> F32 { F32((F64(value) / step).round() * step) }
+// Returns the readings of n values, and a 1 for each that's out of range, whose reading is NaN.
+internal inline fn Description.read<n>(self, values: [F32]) -> ([F32; n], [u32; n]) {
+  require values.size == n
+
+  claim every k in 0..n {
+    identical(result.0[k], @reading(values[k])) and result.1[k] == u32(@is_out_of_range(values[k]))
+  }
+
+  var readings = [F32(0); n], strays = [u32(0); n]
+  readings.copy_from(values)
+  if @step is some(step) {
+    // A value that isn't finite comes through this as it is.
+    for k in 0..n { readings[k] = F32((F64(values[k]) / step).round() * step) }
+  }
+
+  (lowest, highest) = (F32(@lowest else -F32.infinity()), F32(@highest else F32.infinity()))
+  for k in 0..n {
+    strays[k] = u32(values[k].is_finite() and (readings[k] < lowest or readings[k] > highest))
+  }
+
+  for k in 0..n {
+    readings[k] = if strays[k] != 0 { F32.nan() } else { readings[k] }
+  }
+
+  (readings, strays)
+}
+
+// Finds the first value that's NaN, infinite or out of range.
+pub simd fn first_missing(values: [F32], description: Description) -> Int? {
+  claim result == values.find_where(value => not description.reading(value).is_finite())
+
+  if not description.changes_values() { return values.find_where(value => not value.is_finite()) }
+
+  for at in 0..values.size {
+    (readings, _) = description.read<1>(values[at..at + 1])
+    if not readings[0].is_finite() { return at }
+  }
+
+  none
+}
 
 // The same rules, as the claims describe them.
 
-pub spec fn Description.plain_reading(self, value: F32) -> F32 {
-  opaque
-
+pub spec fn Description.rounded(self, value: F32) -> F32 {
   step = @step else return value
   if value.is_finite() { F32((F64(value) / step).round() * step) } else { value }
+}
+
+pub spec fn Description.is_out_of_range(self, value: F32) -> Bool {
+  opaque
+
+  is_under = @lowest is some(lowest) and @rounded(value) < lowest
+  is_over = @highest is some(highest) and @rounded(value) > highest
+  value.is_finite() and (is_under or is_over)
+}
+
+pub spec fn Description.reading(self, value: F32) -> F32 {
+  opaque
+
+  if @is_out_of_range(value) { F32.nan() } else { @rounded(value) }
 }
 
 pub spec fn Description.read_case(self, case: Case) -> Case {
   Case {
     terrain: case.terrain,
-    observed: @plain_reading(case.observed),
-    members: case.members.map(value => @plain_reading(value)),
+    observed: @reading(case.observed),
+    members: case.members.map(value => @reading(value)),
   }
 }
 
 pub spec fn Description.read_cases(self, cases: [Case]) -> [Case] {
   cases.map(case => @read_case(case))
+}
+
+pub spec fn Description.has_out_of_range(self, case: Case) -> Bool {
+  @is_out_of_range(case.observed) or any value in case.members { @is_out_of_range(value) }
+}
+
+// How many of a group's raw cases have a value that's out of range.
+pub spec fn Description.count_out_of_range(self, cases: [Case], terrain: Terrain) -> Int {
+  cases.count(case => case.terrain == terrain and @has_out_of_range(case))
+}
+
+internal spec fn Description.has_counts(
+  self,
+  out_of_range: [Int; terrain_count],
+  cases: [Case],
+) -> Bool {
+  every terrain: Terrain {
+    out_of_range[Int(terrain)] == @count_out_of_range(cases, terrain)
+  }
 }

@@ -31,6 +31,7 @@ pub type Groups {
   pub readonly ranks: RankTally,
   pub readonly events: EventTally,
   pub readonly skipped: [Int; terrain_count] = [0; terrain_count],
+  pub readonly out_of_range: [Int; terrain_count] = [0; terrain_count],
   error_sums: [F64; sum_lanes] = [0.0; sum_lanes],
   squared_error_sums: [F64; sum_lanes] = [0.0; sum_lanes],
   variance_sums: [F64; sum_lanes] = [0.0; sum_lanes],
@@ -40,6 +41,7 @@ pub type Groups {
   claim has_ranks(@ranks, @cases)
   claim has_events(@events, @cases)
   claim has_skipped(@skipped, @cases)
+  claim @description.has_counts(@out_of_range, @raw_cases)
   claim has_sums(@error_sums, @squared_error_sums, @variance_sums, @cases)
 
 // Whether these are the earlier groups, with some more cases.
@@ -300,6 +302,7 @@ simd fn Groups.add_part(edit self, part: Part, batch: Batch) {
   proof part.shows(added, @events.limits)
   add_ranks(edit @ranks, part)
   for group, skipped in part.skipped { @skipped[group] += skipped }
+  for group, count in part.out_of_range { @out_of_range[group] += count }
   @events.add_counts(part.event_counts())
   proof {
     prove has_ranks(@ranks, @cases + added)
@@ -358,6 +361,7 @@ fn Groups.add_directly(edit self, batch: Batch) {
     run = Readings.new(batch, at, size, @description)
     members = run.members()
     @add_readings(Batch { terrains: run.terrains, observed: run.observed, members })
+    for group, count in run.out_of_range { @out_of_range[group] += count }
     @raw_cases = proof_only(@raw_cases + batch.cases()[at..at + size])
     at += size
   }

@@ -41,6 +41,9 @@ pub type Part {
   // The cases with a missing value in each terrain.
   pub readonly skipped: [u8; terrain_count] = [0; terrain_count],
 
+  // Those of them that had a value out of range.
+  pub readonly out_of_range: [Int; terrain_count] = [0; terrain_count],
+
   // Each case's error, and then each one's variance. A case with a missing value has zeros.
   moments: List<F64> = [],
 
@@ -60,6 +63,7 @@ pub spec fn Part.is_blank(self) -> Bool {
   @moments.is_empty()
     and @counts.is_empty()
     and @other_cells.is_empty()
+    and (every count in @out_of_range { count == 0 })
     and every count in @skipped { count == 0 }
 }
 
@@ -80,7 +84,7 @@ pub spec fn Part.is_of(self, batch: Batch, limits: [F32], description: Descripti
   if @start + @size > batch.cases().size { return false }
 
   raw = batch.cases()[@start..@start + @size]
-  @has(description.read_cases(raw), limits)
+  @has(description.read_cases(raw), limits) and description.has_counts(@out_of_range, raw)
 }
 
 pub spec fn Part.cases_at(self, rank: Rank) -> Int {
@@ -138,6 +142,7 @@ pub fn Part.measure(edit self, batch: Batch, limits: [F32], description: Descrip
   if not description.changes_values() { return @measure_readings(batch, @start, limits) }
 
   run = Readings.new(batch, @start, @size, description)
+  @out_of_range = run.out_of_range
   members = run.members()
   @measure_readings(Batch { terrains: run.terrains, observed: run.observed, members }, 0, limits)
 }

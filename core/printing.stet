@@ -6,6 +6,10 @@ import ./report { EventReport, Report }
 pub fn text_of(report: Report) -> Text {
   var text = "{report.terrain.name}: {report.cases.with_noun("case", "cases")}"
   if report.skipped > 0 { text.add(", and {report.skipped.with_commas()} skipped") }
+  if report.out_of_range > 0 {
+    text.add(" ({report.out_of_range.with_commas()} out of range)")
+  }
+
   errors = report.errors else return text
 
   text.add("\n  ranks  {bars(report.histogram)}\n    {errors_text(errors)}")

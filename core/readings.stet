@@ -1,9 +1,9 @@
 // Reads a short run of a batch's cases as a description says. The copy stays in the cache while
 // it's measured, and the caller's lists aren't changed.
 import ./cases { Case, cases_of }
-import ./description { Description, rounded }
+import ./description { Description }
 import ./part { Batch, wide }
-import ./terrain { Terrain }
+import ./terrain { Terrain, terrain_count }
 
 pub type Readings {
   pub readonly terrains: [Terrain],
@@ -12,6 +12,9 @@ pub type Readings {
 
   // These are a member at a time.
   forecasts: List<F32>,
+
+  // The cases in each terrain that had any value out of range.
+  pub readonly out_of_range: [Int; terrain_count],
 }
   claim @terrains.size == @observed.size and @forecasts.size == @member_count * @observed.size
 
@@ -31,41 +34,52 @@ pub simd fn Readings.new(
 
   var observed = List.filled(size, F32(0))
   var forecasts = List.filled(batch.members.size * size, F32(0))
-  read_row(batch.observed[start..start + size], description, edit observed)
+  var strays = List.filled(size, u32(0))
+  read_row(batch.observed[start..start + size], description, edit observed, edit strays)
   for member, values in batch.members {
-    read_row(
-      values[start..start + size],
-      description,
-      edit forecasts[member * size..(member + 1) * size],
-    )
+    edit row = forecasts[member * size..(member + 1) * size]
+    read_row(values[start..start + size], description, edit row, edit strays)
   }
 
-  Readings {
-    terrains: batch.terrains[start..start + size],
-    observed,
-    member_count: batch.members.size,
-    forecasts,
+  terrains = batch.terrains[start..start + size]
+  var out_of_range = [0; terrain_count]
+  for case, terrain in terrains {
+    if strays[case] != 0 { out_of_range[Int(terrain)] += 1 }
   }
+
+  Readings { terrains, observed, member_count: batch.members.size, forecasts, out_of_range }
 }
 
-inline fn read_row(values: [F32], description: Description, edit readings: [F32]) {
+// Sets a case's place in `strays` if its value is out of range.
+inline fn read_row(
+  values: [F32],
+  description: Description,
+  edit readings: [F32],
+  edit strays: [u32],
+) {
   if values.size < wide {
-    for at in 0..values.size { read_block<1>(values, at, description, edit readings) }
+    for at in 0..values.size {
+      read_block<1>(values, at, description, edit readings, edit strays)
+    }
+
     return
   }
 
   // The last block may overlap the one before it.
   for done in 0..values.size by wide {
-    read_block<wide>(values, min(done, values.size - wide), description, edit readings)
+    read_block<wide>(values, min(done, values.size - wide), description, edit readings, edit strays)
   }
 }
 
-inline fn read_block<n>(values: [F32], at: Size, description: Description, edit readings: [F32]) {
-  var row = [F32(0); n]
-  row.copy_from(values[at..at + n])
-  if description.step is some(step) {
-    for k in 0..n { row[k] = rounded(row[k], step) }
-  }
-
-  readings[at..at + n].copy_from(row)
+inline fn read_block<n>(
+  values: [F32],
+  at: Size,
+  description: Description,
+  edit readings: [F32],
+  edit strays: [u32],
+) {
+  (found, new_strays) = description.read<n>(values[at..at + n])
+  readings[at..at + n].copy_from(found)
+  edit row = strays[at..at + n]
+  for k in 0..n { row[k] |= new_strays[k] }
 }

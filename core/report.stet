@@ -15,6 +15,9 @@ pub data Report {
   cases: Int,
   skipped: Int,
 
+  // How many of the skipped cases had any value out of range.
+  out_of_range: Int = 0,
+
   // The cases at each rank, from under all the members to over all of them, with ties shared.
   histogram: List<F64>,
 
@@ -64,6 +67,7 @@ pub fn of(terrain: Terrain, groups: Groups, events: [Event], policy: Policy) -> 
   claim result.terrain == terrain
   claim result.cases == count_complete(groups.cases, terrain)
   claim result.skipped == count_missing(groups.cases, terrain)
+  claim result.out_of_range == groups.description.count_out_of_range(groups.raw_cases, terrain)
   claim ranks.are_rank_counts(result.rank_counts, groups.cases, terrain)
   claim are_errors(
     result.errors,
@@ -94,6 +98,7 @@ pub fn of(terrain: Terrain, groups: Groups, events: [Event], policy: Policy) -> 
     terrain,
     cases,
     skipped: groups.skipped[Int(terrain)],
+    out_of_range: groups.out_of_range[Int(terrain)],
     histogram,
     errors: groups.errors(terrain, cases),
     diagnosis: of_all,

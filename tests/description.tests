@@ -1,11 +1,15 @@
 import ensemble {
-  Comparison, Description, Diagnosis, Errors, Event, RankCount, Report, Step, Terrain, Verifier,
+  Comparison, Description, Diagnosis, Errors, Event, Limit, RankCount, Report, Step, Terrain,
+  Verifier,
 }
 import random
+import sim
+import tasks
 import ./awkward { Weather, cases_of }
 import ./plain { Batch, Case }
 
-const rain = Description { step: 0.1 }
+const rain = Description { step: 0.1, lowest: 0.0, highest: 500.0 }
+const nan = F32.nan()
 
 const events_at_zero: List<Event> =
   Comparison.all.map(when => Event { name: when.name, when, threshold: 0.0 })
@@ -71,9 +75,69 @@ test "a step is from 1e-12 to 1e12" {
   expect Step.of(each(0.0, -0.1, 0.9e-12, 1.1e12, F64.nan(), F64.infinity())) is none
 }
 
+test "a limit is finite" {
+  expect Limit.of(each(F32.min_value(), F32.max_value())) is not none
+  expect Limit.of(each(nan, F32.infinity(), -F32.infinity())) is none
+}
+
+fn range_of(lowest: Limit, highest: Limit) -> Description { Description { lowest, highest } }
+
+test "a range may hold just one value, but can't be backward" {
+  sim.allow_panics(1)
+  expect report_on([case_of(4.0, [4.0, 4.0])], range_of(4.0, 4.0)).cases == 1
+  expect tasks.isolated(() => range_of(5.0, 4.0)) fails tasks.StopReport { .. }
+}
+
+const gappy: List<Case> = [
+  case_of(500.0, [1.0, 2.0, 500.04]),
+  case_of(1.0, [1.0, 9999.0, 3.0]),
+  case_of(-999.0, [1.0, 2.0, nan]),
+  case_of(nan, [1.0, 2.0, 3.0]),
+]
+
+fn refusal_of(cases: [Case]) -> Text {
+  var verifier = Verifier.new(3, [], rain), reason = ""
+  before = verifier.report(:valley)
+  add(edit verifier, cases) catch e { reason = "{e}" }
+  expect verifier.report(:valley) == before
+  reason
+}
+
+test "a refusal names the first missing value of either kind, and changes nothing" {
+  // With more cases behind them, they're measured in parts.
+  rest = List.filled(each(0, 30, 8000), gappy[0])
+  expect refusal_of(gappy + rest) == "the observation of case 2 is out of range"
+  expect refusal_of(gappy[..2] + rest) == "member 1 of case 1 is out of range"
+  expect refusal_of(gappy[2..].reversed() + rest) == "the observation of case 0 is NaN or infinite"
+}
+
+fn valley_skipping(cases: [Case]) -> Report { reports_skipping(cases, rain)[Int(Terrain.valley)] }
+
+test "a report says how many of its skipped cases were out of range" {
+  report = valley_skipping(gappy)
+  expect report.rank_counts == [RankCount { below: 2, tied: 1, cases: 1 }]
+  expect "{report}".lines()[0] == "valley: 1 case, and 3 skipped (2 out of range)"
+  expect "{valley_skipping(gappy[3..])}" == "valley: 0 cases, and 1 skipped"
+  expect "{valley_skipping(List.filled(1000, case_of(-999.0, [-999.0, 9999.0])))}"
+    == "valley: 0 cases, and 1,000 skipped (1,000 out of range)"
+}
+
+test "an infinite value is missing, but isn't out of range" {
+  case = case_of(1.0, [1.0, 2.0, each(F32.infinity(), -F32.infinity())])
+  expect refusal_of([case]) == "member 2 of case 0 is NaN or infinite"
+  expect "{valley_skipping([case])}" == "valley: 0 cases, and 1 skipped"
+}
+
+test "rounding doesn't make the largest values infinite" (step: Step) {
+  case = case_of(F32.max_value(), [F32.min_value(), F32.max_value()])
+  expect report_on([case], Description { step }) == report_on([case], Description {})
+}
+
 fn expect_as_cleaned_by_hand(cases: [Case], description: Description) {
-  expect reports_skipping(cases, description)
-    == reports_skipping(plain.cleaned(cases, description), Description {})
+  by_hand = reports_skipping(plain.cleaned(cases, description), Description {})
+  expect reports_skipping(cases, description) == by_hand.map(report => {
+    Report { ..report, out_of_range: plain.count_out_of_range(cases, report.terrain, description) }
+  })
 }
 
 type Few = Int where 2 <= it <= 40
@@ -94,7 +158,14 @@ test "a batch of any shape gives what cleaning by hand does" {
   (count, member_count) =
     each((1, 3), (15, 3), (16, 3), (17, 3), (241, 3), (700, 18), (7681, 2), (17, 16_384))
   cases = cases_of(each(Weather.all), count, member_count, 1)
-  expect_as_cleaned_by_hand(cases, Description { step: 0.4 })
+  expect_as_cleaned_by_hand(
+    cases,
+    each(
+      Description { step: 0.4 },
+      Description { highest: 4.0 },
+      Description { step: 0.4, lowest: -2.0, highest: 4.1 },
+    ),
+  )
 }
 
 test "a sound ensemble isn't called overconfident for a thermometer's whole degrees" {

@@ -74,9 +74,27 @@ fn happens(event: Event, value: F32) -> Bool {
 pub fn cleaned(cases: [Case], description: Description) -> List<Case> {
   cases.map(case => Case {
     terrain: case.terrain,
-    observed: rounded(case.observed, description),
-    members: case.members.map(value => rounded(value, description)),
+    observed: reading(case.observed, description),
+    members: case.members.map(value => reading(value, description)),
   })
+}
+
+pub fn count_out_of_range(cases: [Case], terrain: Terrain, description: Description) -> Int {
+  cases.count(case => {
+    case.terrain == terrain
+      and (is_out_of_range(case.observed, description)
+        or case.members.any(value => is_out_of_range(value, description)))
+  })
+}
+
+pub fn is_out_of_range(value: F32, description: Description) -> Bool {
+  if not value.is_finite() { return false }
+  if description.lowest is some(lowest) and rounded(value, description) < lowest { return true }
+  description.highest is some(highest) and rounded(value, description) > highest
+}
+
+fn reading(value: F32, description: Description) -> F32 {
+  if is_out_of_range(value, description) { F32.nan() } else { rounded(value, description) }
 }
 
 fn rounded(value: F32, description: Description) -> F32 {
