@@ -5,6 +5,7 @@
 
 pub module
 
+import ./core/amounts
 import ./core/cases { cases_of, count_complete, count_missing }
 import ./core/description { first_missing }
 import ./core/diagnosis
@@ -24,6 +25,7 @@ pub type Step = description.Step
 pub type Limit = description.Limit
 pub type RankCount = ranks.RankCount
 pub type Errors = group.Errors
+pub type Amounts = amounts.Amounts
 pub type Event = events.Event
 pub type Comparison = events.Comparison
 pub type Threshold = events.Threshold

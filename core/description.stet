@@ -16,6 +16,9 @@ pub data Description {
   // A finite value that's outside these once it's rounded is out of range, and counts as missing.
   lowest: Limit? = none,
   highest: Limit? = none,
+
+  // A value above this is wet. With one, a report also judges how much falls when it does rain.
+  dry_limit: Limit? = none,
 } where (lowest else F32.min_value()) <= (highest else F32.max_value())
 
 // If it doesn't, a batch is measured where it lies.

@@ -19,8 +19,8 @@ pub type Factor = F64 where it >= 1.0 and it.is_finite()
 
 // How much evidence a diagnosis needs, and how large a flaw is tolerated.
 pub data Policy {
-  // How many independent times a group has to observe an event to get a diagnosis of it. Each takes
-  // `cases_per_sample` cases.
+  // How many independent times a group has to observe an event, or have its amounts compared, to
+  // get a diagnosis of them. Each takes `cases_per_sample` cases.
   min_events: Int = 30,
 
   // How far past a tolerance, or inside it, a share has to be.
@@ -110,6 +110,15 @@ pub fn of_ranks(counts: [RankCount], bins: [F64], policy: Policy) -> Diagnosis {
   }
 
   Diagnosis { bias, confidence }
+}
+
+// `lower` and `upper` are the totals in each half. Returns none if too few cases were compared.
+pub fn of_amounts(compared: Int, lower: F64, upper: F64, policy: Policy) -> Bias? {
+  claim (result is not none) == policy.has_enough_events(compared)
+
+  if not policy.has_enough_events(compared) { return none }
+
+  bias_from(policy.share(upper, lower).against(around_half(policy.bias_tolerance)))
 }
 
 fn around_half(reach: F64) -> Interval { Interval { low: 0.5 - reach, high: 0.5 + reach } }

@@ -1,6 +1,7 @@
 // All that's known about the groups of stations, and the loop that adds a batch to them.
 part proofs/group
 
+import ./amounts { AmountTally }
 import ./block
 import ./cases {
   Case, are_complete, column, count_at_rank, count_complete, count_missing, is_complete,
@@ -30,6 +31,7 @@ pub type Groups {
 
   pub readonly ranks: RankTally,
   pub readonly events: EventTally,
+  pub readonly amounts: AmountTally = AmountTally.new(),
   pub readonly skipped: [Int; terrain_count] = [0; terrain_count],
   pub readonly out_of_range: [Int; terrain_count] = [0; terrain_count],
   error_sums: [F64; sum_lanes] = [0.0; sum_lanes],
@@ -304,6 +306,7 @@ simd fn Groups.add_part(edit self, part: Part, batch: Batch) {
   for group, skipped in part.skipped { @skipped[group] += skipped }
   for group, count in part.out_of_range { @out_of_range[group] += count }
   @events.add_counts(part.event_counts())
+  @amounts.add(part.compared)
   proof {
     prove has_ranks(@ranks, @cases + added)
     prove has_events(@events, @cases + added)
@@ -378,6 +381,9 @@ simd fn Groups.add_readings(edit self, batch: Batch) {
   @add_blocks<medium>(batch, edit at)
   @add_blocks<narrow>(batch, edit at)
   @add_blocks<1>(batch, edit at)
+  if @description.dry_limit is some(limit) {
+    @amounts.add(amounts.compare(batch, 0, batch.observed.size, limit))
+  }
 }
 
 inline fn Groups.add_blocks<n>(edit self, batch: Batch, edit at: Size) {

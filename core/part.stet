@@ -3,9 +3,10 @@
 part proofs/part
 
 import masks
+import ./amounts { Compared }
 import ./block
 import ./cases { Case, cases_of, column, count_missing, is_complete, rows_are_members }
-import ./description { Description }
+import ./description { Description, Limit }
 import ./events { Slot }
 import ./lanes { hits, hits_in_rows, times_listed }
 import ./moments { error_of, variance_of }
@@ -52,6 +53,9 @@ pub type Part {
 
   // The cells of the ranks that are past those rows.
   pub readonly other_cells: List<u32> = [],
+
+  // The cases whose amounts are compared.
+  pub readonly compared: List<Compared> = [],
 }
 
 pub fn Part.errors(self) -> [F64] { @moments[..@size] }
@@ -63,6 +67,7 @@ pub spec fn Part.is_blank(self) -> Bool {
   @moments.is_empty()
     and @counts.is_empty()
     and @other_cells.is_empty()
+    and @compared.is_empty()
     and (every count in @out_of_range { count == 0 })
     and every count in @skipped { count == 0 }
 }
@@ -139,16 +144,19 @@ pub fn Part.measure(edit self, batch: Batch, limits: [F32], description: Descrip
   claim @start == old @start and @size == old @size and @member_count == old @member_count
   claim @is_of(batch, limits, description)
 
-  if not description.changes_values() { return @measure_readings(batch, @start, limits) }
+  if not description.changes_values() {
+    return @measure_readings(batch, @start, limits, description.dry_limit)
+  }
 
   run = Readings.new(batch, @start, @size, description)
   @out_of_range = run.out_of_range
   members = run.members()
-  @measure_readings(Batch { terrains: run.terrains, observed: run.observed, members }, 0, limits)
+  readings = Batch { terrains: run.terrains, observed: run.observed, members }
+  @measure_readings(readings, 0, limits, description.dry_limit)
 }
 
 // The batch's values are taken as they are, and the part's cases are those from `start` on.
-fn Part.measure_readings(edit self, batch: Batch, start: Size, limits: [F32]) {
+fn Part.measure_readings(edit self, batch: Batch, start: Size, limits: [F32], dry_limit: Limit?) {
   proved require @is_blank() and batch.fits(@member_count) and start + @size <= batch.observed.size
 
   claim @start == old @start and @size == old @size and @member_count == old @member_count
@@ -169,6 +177,8 @@ fn Part.measure_readings(edit self, batch: Batch, start: Size, limits: [F32]) {
     5 => @fill<5>(batch, start, limits)
     else => @fill<6>(batch, start, limits)
   }
+
+  if dry_limit is some(limit) { @compared = amounts.compare(batch, start, @size, limit) }
 }
 
 // The first e events are counted in the same pass as the ranks, and any others in a pass each.

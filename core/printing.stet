@@ -1,5 +1,6 @@
 // Writes a report for a person to read.
-import ./diagnosis { Diagnosis }
+import ./amounts { Amounts }
+import ./diagnosis { Bias, Diagnosis }
 import ./group { Errors }
 import ./report { EventReport, Report }
 
@@ -14,6 +15,7 @@ pub fn text_of(report: Report) -> Text {
 
   text.add("\n  ranks  {bars(report.histogram)}\n    {errors_text(errors)}")
   text.add("\n    {diagnosis_text(report.diagnosis)}")
+  if report.amounts is some(amounts) { text.add("\n  {amounts_text(amounts)}") }
   for event in report.events { text.add("\n  {event_text(event)}") }
   text
 }
@@ -37,6 +39,12 @@ fn errors_text(errors: Errors) -> Text {
   text
 }
 
+fn amounts_text(amounts: Amounts) -> Text {
+  text = "amounts: compared in {amounts.compared.with_noun("case", "cases")}"
+  bias = amounts.bias else return text + "\n    too few cases for a diagnosis"
+  text + "\n    " + bias_text(bias, "amounts")
+}
+
 fn event_text(report: EventReport) -> Text {
   var text = "{report.event.name}: observed {report.happened.with_noun("time", "times")}"
   if report.scores is some(scores) {
@@ -48,14 +56,16 @@ fn event_text(report: EventReport) -> Text {
   text + "\n    " + diagnosis_text(diagnosis, "probabilities")
 }
 
-fn diagnosis_text(diagnosis: Diagnosis, subject: Str = "forecasts") -> Text {
-  bias: Text = match diagnosis.bias {
+fn bias_text(bias: Bias, subject: Str) -> Text {
+  match bias {
     :too_low => "{subject} too low"
     :unbiased => "unbiased"
     :too_high => "{subject} too high"
     :unclear => "bias unclear"
   }
+}
 
+fn diagnosis_text(diagnosis: Diagnosis, subject: Str = "forecasts") -> Text {
   confidence = match diagnosis.confidence {
     :overconfident => "overconfident"
     :about_right => "confidence about right"
@@ -63,7 +73,7 @@ fn diagnosis_text(diagnosis: Diagnosis, subject: Str = "forecasts") -> Text {
     :unclear => "confidence unclear"
   }
 
-  "{bias}, {confidence}"
+  "{bias_text(diagnosis.bias, subject)}, {confidence}"
 }
 
 // Returns the fewest places at which a value shows two significant digits, unless it's zero.

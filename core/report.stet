@@ -1,4 +1,5 @@
 // Turns a group's tallies into what a forecaster reads.
+import ./amounts { Amounts }
 import ./cases { Case, count_complete, count_missing }
 import ./diagnosis { Diagnosis, Policy }
 import ./events { Event, Outcomes, Scores, are_outcomes, count_observed, scores }
@@ -29,6 +30,9 @@ pub data Report {
 
   // What the ranks say about the forecasts as a whole.
   diagnosis: Diagnosis,
+
+  // How much falls when it does rain. This is none if the description has no dry limit.
+  amounts: Amounts? = none,
 
   // These are in the order that the Verifier was given them.
   events: List<EventReport>,
@@ -102,6 +106,9 @@ pub fn of(terrain: Terrain, groups: Groups, events: [Event], policy: Policy) -> 
     histogram,
     errors: groups.errors(terrain, cases),
     diagnosis: of_all,
+    amounts: groups.description.dry_limit.map(
+      _ => groups.amounts.amounts(terrain, groups.ranks.member_count, policy)
+    ),
     rank_counts,
     events: List.filled_by(events.size, index => {
       of_event(events[index], groups.outcomes(index, events[index], terrain), policy)

@@ -8,7 +8,7 @@ import tasks
 import ./awkward { Weather, cases_of }
 import ./plain { Batch, Case }
 
-const rain = Description { step: 0.1, lowest: 0.0, highest: 500.0 }
+const rain = Description { step: 0.1, lowest: 0.0, highest: 500.0, dry_limit: 0.0 }
 const nan = F32.nan()
 
 const events_at_zero: List<Event> =
@@ -48,6 +48,7 @@ test "traces of drizzle round to zero" {
   report = report_on([case_of(0.0, [-0.0001, 0.0004, 0.04])], rain)
   expect report.histogram == [0.25, 0.25, 0.25, 0.25]
   expect report.errors == Errors { bias: 0.0, rmse: 0.0, spread: 0.0, spread_to_error: none }
+  expect report.amounts?.compared == 0
 }
 
 test "a rounded value ties with the observation and the threshold that are written as it is" {
@@ -67,6 +68,7 @@ test "halves round away from zero" {
   expect report.histogram == [0.0, 0.5, 0.5, 0.0]
   expect report.errors is some(errors) and errors.bias.is_near(2.0 / 3.0, 1e-15)
   expect votes(report) == [(false, 1)]
+  expect report.amounts is none and not "{report}".contains("amounts")
   expect report == report_on([case_of(0.0, [-1.0, 0.0, 3.0])], Description {}, [ensemble.frost])
 }
 
@@ -134,7 +136,10 @@ test "rounding doesn't make the largest values infinite" (step: Step) {
 }
 
 fn expect_as_cleaned_by_hand(cases: [Case], description: Description) {
-  by_hand = reports_skipping(plain.cleaned(cases, description), Description {})
+  by_hand = reports_skipping(plain.cleaned(cases, description), Description {
+    dry_limit: description.dry_limit,
+  })
+
   expect reports_skipping(cases, description) == by_hand.map(report => {
     Report { ..report, out_of_range: plain.count_out_of_range(cases, report.terrain, description) }
   })
@@ -163,7 +168,7 @@ test "a batch of any shape gives what cleaning by hand does" {
     each(
       Description { step: 0.4 },
       Description { highest: 4.0 },
-      Description { step: 0.4, lowest: -2.0, highest: 4.1 },
+      Description { step: 0.4, lowest: -2.0, highest: 4.1, dry_limit: 0.4 },
     ),
   )
 }

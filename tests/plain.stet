@@ -4,6 +4,10 @@ import ensemble { Description, Event, Outcomes, RankCount, Terrain }
 
 pub data Case { terrain: Terrain, observed: F32, members: List<F32> }
 
+fn Case.is_complete(self) -> Bool {
+  @observed.is_finite() and @members.all(value => value.is_finite())
+}
+
 pub data Summary {
   cases: Int = 0,
   skipped: Int = 0,
@@ -25,11 +29,7 @@ pub fn summarize(cases: [Case], terrain: Terrain, member_count: Size, events: [E
 
   for case in cases {
     if case.terrain != terrain { continue }
-    if case.observed.is_finite() and case.members.all(value => value.is_finite()) {
-      summary.add(case, events)
-    } else {
-      summary.skipped += 1
-    }
+    if case.is_complete() { summary.add(case, events) } else { summary.skipped += 1 }
   }
 
   summary
@@ -68,6 +68,37 @@ fn Summary.add(edit self, case: Case, events: [Event]) {
 fn happens(event: Event, value: F32) -> Bool {
   if value == event.threshold { return event.when is :at_or_below | :at_or_above }
   (value < event.threshold) == (event.when is :below | :at_or_below)
+}
+
+pub data Amounts { compared: Int = 0, lower_half: F64 = 0.0, upper_half: F64 = 0.0 }
+
+pub fn amounts(cases: [Case], terrain: Terrain, dry_limit: F32) -> Amounts {
+  var total = Amounts {}
+  for case in cases {
+    if case.terrain != terrain or not case.is_complete() { continue }
+
+    wet = case.members.filter(value => value > dry_limit)
+    if case.observed <= dry_limit or wet.all(value => value == case.observed) { continue }
+
+    total.compared += 1
+    lowest = wet.count(value => value < case.observed)
+    highest = wet.count(value => value <= case.observed)
+    for rank in lowest..=highest {
+      upper = if 2 * rank == wet.size { 0.5 } else if 2 * rank > wet.size { 1.0 } else { 0.0 }
+      total.upper_half += upper / F64(highest - lowest + 1)
+      total.lower_half += (1.0 - upper) / F64(highest - lowest + 1)
+    }
+  }
+
+  total
+}
+
+pub fn Amounts.agrees_with(self, found: ensemble.Amounts) -> Bool {
+  // The two versions add their shares in different orders.
+  tolerance = 1e-12 * F64(@compared)
+  found.compared == @compared
+    and (found.lower_half - @lower_half).abs() <= tolerance
+    and (found.upper_half - @upper_half).abs() <= tolerance
 }
 
 // Does by hand what a description asks for.

@@ -1,0 +1,149 @@
+// Judges how much falls when it does rain, by ranking a wet observation among its wet members.
+//
+// An observation that equals t members is cut into 2 * (t + 1) pieces: two for each rank that it
+// could have, so that the middle rank can give one to each half. Pieces are whole numbers, so their
+// totals don't depend on the order of the cases.
+part proofs/amounts
+
+import ./cases { Case, column, is_complete }
+import ./description { Limit }
+import ./diagnosis { Bias, Policy }
+import ./group { narrow }
+import ./part { Batch, wide }
+import ./ranks { MemberCount }
+import ./terrain { Terrain, terrain_count }
+
+pub data Amounts {
+  // The counted cases whose observation is wet, and differs from at least one wet member.
+  compared: Int,
+
+  // How many of those observations were in each half of their wet members, with ties shared.
+  lower_half: F64,
+  upper_half: F64,
+
+  // This is none if fewer cases were compared than the policy asks for.
+  bias: Bias?,
+}
+
+pub data Pieces { lower: Int = 0, upper: Int = 0 }
+
+// What a tally needs of a case that's compared.
+pub data Compared { terrain: Terrain, tied: u32, pieces: Pieces }
+
+// Returns the compared cases among `size` of a batch's, from `start` on.
+pub simd fn compare(batch: Batch, start: Size, size: Size, dry_limit: Limit) -> List<Compared> {
+  proved require batch.fits(batch.members.size) and start + size <= batch.observed.size
+
+  var found = List<Compared>(), at = start
+  found.reserve(size)
+  compare_blocks<wide>(batch, edit at, start + size, dry_limit, edit found)
+  compare_blocks<narrow>(batch, edit at, start + size, dry_limit, edit found)
+  compare_blocks<1>(batch, edit at, start + size, dry_limit, edit found)
+  found
+}
+
+inline fn compare_blocks<n>(
+  batch: Batch,
+  edit at: Size,
+  end: Size,
+  dry_limit: Limit,
+  edit found: List<Compared>,
+) {
+  while at + n <= end {
+    counts = count_wet<n>(batch.members, batch.observed, dry_limit, at)
+    for k, observed in batch.observed[at..at + n] {
+      (wet, below, tied) = (counts.wet[k], counts.below[k], counts.tied[k])
+      if observed > dry_limit and tied < wet and observed.is_finite() and counts.missing[k] == 0 {
+        found.push(Compared {
+          terrain: batch.terrains[at + k],
+          tied,
+          pieces: Pieces.of_rank(below, tied, wet),
+        })
+      }
+    }
+
+    at += n
+  }
+}
+
+// For each of n cases, the members that are wet, wet and below the observation, equal to it, and
+// missing.
+type WetCounts<n> { wet: [u32; n], below: [u32; n], tied: [u32; n], missing: [u32; n] }
+
+inline fn count_wet<n>(
+  members: [[F32]],
+  observed: [F32],
+  dry_limit: F32,
+  at: Size,
+) -> WetCounts<n> {
+  require members.size <= 0xffff_ffff
+
+  var wet = [u32(0); n], below = [u32(0); n], tied = [u32(0); n], missing = [u32(0); n]
+  var seen = [F32(0); n]
+  seen.copy_from(observed[at..at + n])
+  for member in members {
+    row = member[at..at + n]
+    for k in 0..n {
+      wet[k] = wet[k] +% u32(row[k] > dry_limit)
+      below[k] = below[k] +% u32(dry_limit < row[k] < seen[k])
+      tied[k] = tied[k] +% u32(row[k] == seen[k])
+      missing[k] = missing[k] +% u32(not row[k].is_finite())
+    }
+  }
+
+  WetCounts { wet, below, tied, missing }
+}
+
+// The ranks from 0 to `wet` have 2 * (wet + 1) pieces in a row, and the first wet + 1 are the lower
+// half. The observation's own start at 2 * below.
+fn Pieces.of_rank(below: u32, tied: u32, wet: u32) -> Pieces {
+  claim result.lower == pieces_in(:lower, below, tied, wet)
+  claim result.upper == pieces_in(:upper, below, tied, wet)
+
+  all = 2 * (Int(tied) + 1)
+  lower = (Int(wet) + 1 - 2 * Int(below)).clamp(0, all)
+  Pieces { lower, upper: all - lower }
+}
+
+pub type AmountTally {
+  compared: [Int; terrain_count] = [0; terrain_count],
+
+  // Indexed by `tied`, and then by the terrain. It grows as wider ties come.
+  table: List<Pieces> = [],
+}
+
+pub fn AmountTally.new() -> AmountTally { AmountTally {} }
+
+pub fn AmountTally.add(edit self, cases: [Compared]) {
+  for case in cases {
+    cell = cell_of(case.terrain, case.tied)
+    if cell >= @table.size { @table.grow_to(cell + 1, Pieces {}) }
+    @table[cell].lower += case.pieces.lower
+    @table[cell].upper += case.pieces.upper
+    @compared[Int(case.terrain)] += 1
+  }
+}
+
+fn cell_of(terrain: Terrain, tied: u32) -> Size { Int(tied) * terrain_count + Int(terrain) }
+
+fn AmountTally.pieces(self, terrain: Terrain, tied: u32) -> Pieces {
+  @table.get(cell_of(terrain, tied)) else Pieces {}
+}
+
+pub fn AmountTally.amounts(
+  self,
+  terrain: Terrain,
+  member_count: MemberCount,
+  policy: Policy,
+) -> Amounts {
+  var lower_half = 0.0, upper_half = 0.0
+  for tied in 0..member_count {
+    pieces = @pieces(terrain, u32(tied))
+    lower_half += F64(pieces.lower) / F64(2 * (tied + 1))
+    upper_half += F64(pieces.upper) / F64(2 * (tied + 1))
+  }
+
+  compared = @compared[Int(terrain)]
+  bias = diagnosis.of_amounts(compared, lower_half, upper_half, policy)
+  Amounts { compared, lower_half, upper_half, bias }
+}
