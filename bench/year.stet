@@ -1,12 +1,13 @@
 // Times a forecast center's year: 700 stations at 60 lead times, for temperature and for rain, with
 // a batch for each verifier each day, and all the reports after each month.
 //
-//     year [YEARS [BATCHES]]
+//     year [YEARS [BATCHES [described]]]
 //
 // Making up the weather takes far longer than verifying it, so the days take turns with BATCHES
 // batches of each quantity. One stays in the processor's cache, and the default doesn't. The times
 // go to standard error, and a digest of every report goes to standard output, to compare builds by.
-import ensemble { Event, Report, Terrain, Verifier }
+// With `described`, both quantities have a step and a range, and rain has a dry limit.
+import ensemble { Description, Event, Report, Terrain, Verifier }
 import random
 import ../tests/weather { Model, Quantity }
 
@@ -16,6 +17,8 @@ const month_lengths = [31, 28, 31, 30, 31, 30, 31, 31, 30, 31, 30, 31]
 
 const temperature_model = Model { quantity: :temperature, member_count: 30 }
 
+const temperature_description = Description { step: 0.1, lowest: -60.0, highest: 50.0 }
+
 const temperature_events: List<Event> = [
   ensemble.frost,
   Event { name: "severe cold", when: :at_or_below, threshold: -6.0 },
@@ -23,6 +26,8 @@ const temperature_events: List<Event> = [
 ]
 
 const rain_model = Model { quantity: :rain, member_count: 51 }
+
+const rain_description = Description { step: 0.1, lowest: 0.0, highest: 500.0, dry_limit: 0.0 }
 
 const rain_events: List<Event> = [F32(0.1), 1.0, 5.0, 10.0, 25.0].map(threshold => {
   Event { name: "{threshold} mm", when: :at_or_above, threshold }
@@ -44,14 +49,15 @@ fn main() -> u8 {
   args = Env.args()
   years = if args.get(0) is some(arg) { arg.to_int() else 0 } else { 5 }
   batch_count = if args.get(1) is some(arg) { arg.to_int() else 0 } else { 241 }
-  if args.size > 2 or years < 1 or batch_count < 1 {
-    Log.line("usage: year [YEARS [BATCHES]], with at least 1 of each")
+  is_described = args.get(2) is some(arg) and arg == "described"
+  if args.size > 2 + Int(is_described) or years < 1 or batch_count < 1 {
+    Log.line("usage: year [YEARS [BATCHES [described]]], with at least 1 of each")
     return 2
   }
 
   weather = Weather.new(batch_count)
   var totals = Totals {}
-  for _ in 0..years { verify_year(weather, edit totals) }
+  for _ in 0..years { verify_year(weather, is_described, edit totals) }
 
   Console.print("digest {totals.digest}")
   whole = totals.temperature + totals.rain + totals.reports
@@ -62,10 +68,14 @@ fn main() -> u8 {
   0
 }
 
-fn verify_year(weather: Weather, edit totals: Totals) {
-  var temperatures =
-    List.filled(lead_count, Verifier.new(temperature_model.member_count, temperature_events))
-  var rains = List.filled(lead_count, Verifier.new(rain_model.member_count, rain_events))
+fn verify_year(weather: Weather, is_described: Bool, edit totals: Totals) {
+  temperature = if is_described { temperature_description } else { Description {} }
+  rain = if is_described { rain_description } else { Description {} }
+  var temperatures = List.filled(
+    lead_count,
+    Verifier.new(temperature_model.member_count, temperature_events, temperature),
+  )
+  var rains = List.filled(lead_count, Verifier.new(rain_model.member_count, rain_events, rain))
   var day = 0
   for length in month_lengths {
     for _ in 0..length {
@@ -106,6 +116,11 @@ fn Totals.digest_report(edit self, report: Report) {
   for bin in report.histogram { @mix_float(bin) }
   if report.errors is some(errors) {
     for value in [errors.bias, errors.rmse, errors.spread] { @mix_float(value) }
+  }
+
+  if report.amounts is some(amounts) {
+    for total in [amounts.lower_half, amounts.upper_half] { @mix_float(total) }
+    if amounts.bias is some(bias) { @mix(amounts.compared, Int(bias)) }
   }
 
   for event in report.events {

@@ -5,6 +5,9 @@ import ./description { Description }
 import ./part { Batch, wide }
 import ./terrain { Terrain, terrain_count }
 
+// A run's rows are too short for the processor to fetch ahead by itself.
+const rows_ahead = 4
+
 pub type Readings {
   pub readonly terrains: [Terrain],
   pub readonly observed: List<F32>,
@@ -37,6 +40,10 @@ pub simd fn Readings.new(
   var strays = List.filled(size, u32(0))
   read_row(batch.observed[start..start + size], description, edit observed, edit strays)
   for member, values in batch.members {
+    if batch.members.get(member + rows_ahead) is some(later) {
+      for at in start..start + size by wide { later.prefetch(at) }
+    }
+
     edit row = forecasts[member * size..(member + 1) * size]
     read_row(values[start..start + size], description, edit row, edit strays)
   }

@@ -8,5 +8,6 @@ stet build bench/year.stet --no-avx512 -o tmp/year-narrow
 for year in tmp/year-wide tmp/year-narrow; do
   for cores in 1 2 4; do
     test "$(STET_CORES=$cores "$year" 1 61)" = "digest 13209243026955370085"
+    test "$(STET_CORES=$cores "$year" 1 61 described)" = "digest 3944326333349118718"
   done
 done
