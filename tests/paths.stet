@@ -1,6 +1,6 @@
 // Takes each path of the vector code, and fails if an answer isn't the plain version's.
 // test/paths.sh builds this, since the other tests run vector code a lane at a time.
-import ensemble { BadBatch, Comparison, Event, Report, Terrain, Verifier }
+import ensemble { BadBatch, Comparison, Description, Event, Report, Terrain, Verifier }
 import ./awkward { Weather, cases_of }
 import ./plain { Batch, Case }
 
@@ -37,6 +37,19 @@ Mismatch is Shown {
 }
 
 const missing_values = [F32.nan(), F32.infinity(), -F32.infinity()]
+const fill_values: [F32] = [-999.0, 9999.0]
+
+const descriptions: List<Description> = [
+  Description { step: 0.1, lowest: 0.0, highest: 500.0, dry_limit: 0.0 },
+
+  // Rain comes in whole numbers, so this step leaves many exact halves.
+  Description { step: 2.0 },
+  Description { step: 1e-12 },
+  Description { step: 1e12 },
+  Description { lowest: -12.0 },
+  Description { highest: 16.0 },
+  Description { dry_limit: 2.0 },
+]
 
 fn main() {
   for event_count in event_counts {
@@ -45,20 +58,39 @@ fn main() {
       Event { name: "{index}", when: Comparison.all[index % 4], threshold: F32(index % 3) }
     })
 
-    for shape in shapes {
-      for weather in Weather.all {
-        cases = cases_of(weather, shape.cases, shape.members, u32(event_count))
-        check_batch(cases, shape.members, events)
-      }
-
-      check_each_gap(shape, events)
-    }
+    check_each_shape(events, Description {})
   }
+
+  for description in descriptions { check_each_shape([ensemble.frost], description) }
+  for step in [0.01, 0.1, 0.254, 1.0, 3.0] { check_halves(step) }
+}
+
+fn check_each_shape(events: [Event], description: Description) {
+  for shape in shapes {
+    for weather in Weather.all {
+      cases = cases_of(weather, shape.cases, shape.members, u32(events.size))
+      check_batch(cases, shape.members, events, description)
+    }
+
+    check_each_gap(shape, events, description)
+  }
+}
+
+// Rounds the values that are nearest to half a step, on each side of it and of zero.
+fn check_halves(step: F64) {
+  cases = List.filled_by(2000, index => {
+    half = F32((F64(index - 1000) + 0.5) * step)
+    members: List<F32> = [half.nextafter(-F32.infinity()), half.nextafter(F32.infinity())]
+    Case { terrain: Terrain.all[index % 3], observed: half, members }
+  })
+
+  check_batch(cases, 2, [], Description { step })
 }
 
 // Puts one missing value in each lane of the first and the last block in turn, so also where the
 // last overlaps. It's in the observation, or in the first, a middle or the last member.
-fn check_each_gap(shape: Shape, events: [Event]) {
+fn check_each_gap(shape: Shape, events: [Event], description: Description) {
+  gaps = fill_values.filter(value => plain.is_out_of_range(value, description)) + missing_values
   complete = cases_of(:rain, shape.cases, shape.members, 1)
   for at in 0..shape.cases {
     if 16 <= at < shape.cases - 16 { continue }
@@ -68,25 +100,25 @@ fn check_each_gap(shape: Shape, events: [Event]) {
 
     for turn, member in [none, some(0), some(shape.members / 2), some(shape.members - 1)] {
       var cases = copy complete
-      missing = missing_values[(at + turn) % missing_values.size]
+      missing = gaps[(at + turn) % gaps.size]
       if member is some(index) {
         cases[at].members[index] = missing
       } else {
         cases[at].observed = missing
       }
 
-      check_batch(cases, shape.members, events)
+      check_batch(cases, shape.members, events, description)
     }
   }
 }
 
 // Both ways to add a batch start from a verifier that has some cases, so a refusal has something to
 // leave alone.
-fn check_batch(cases: [Case], member_count: Size, events: [Event]) {
-  what = "{cases.size} cases, {member_count} members and {events.size} events"
+fn check_batch(cases: [Case], member_count: Size, events: [Event], description: Description) {
+  what = "{cases.size} cases, {member_count} members, {events.size} events and {description}"
   earlier = cases_of(:rain, 3, member_count, 2)
   first = Batch.of(earlier, member_count)
-  var strict = Verifier.new(member_count, events)
+  var strict = Verifier.new(member_count, events, description)
   strict.add(first.terrains, first.observed, first.members())
   var lenient = copy strict
   before = reports_of(strict)
@@ -95,8 +127,17 @@ fn check_batch(cases: [Case], member_count: Size, events: [Event]) {
   lenient.add_skipping_missing(batch.terrains, batch.observed, batch.members())
   reports = reports_of(lenient)
   all = earlier + cases
+  cleaned = plain.cleaned(all, description)
   for report in reports {
-    summary = plain.summarize(all, report.terrain, member_count, events)
+    summary = plain.summarize(cleaned, report.terrain, member_count, events)
+    if report.out_of_range != plain.count_out_of_range(all, report.terrain, description) {
+      fail Mismatch { batch: what, problem: "wrong count of cases out of range" }
+    }
+
+    if not has_plain_amounts(report, cleaned, description) {
+      fail Mismatch { batch: what, problem: "wrong amounts" }
+    }
+
     if difference(report, summary) is some(field) {
       fail Mismatch { batch: what, problem: "wrong {field}" }
     }
@@ -104,7 +145,7 @@ fn check_batch(cases: [Case], member_count: Size, events: [Event]) {
 
   var refusal: BadBatch? = none
   strict.add(batch.terrains, batch.observed, batch.members()) catch e { refusal = e }
-  if refusal != first_gap(batch) {
+  if refusal != first_gap(batch, description) {
     fail Mismatch { batch: what, problem: "add should refuse just a missing value" }
   }
 
@@ -117,18 +158,26 @@ fn reports_of(verifier: Verifier) -> List<Report> {
   Terrain.all.map(terrain => verifier.report(terrain))
 }
 
-fn first_gap(batch: Batch) -> BadBatch? {
+fn first_gap(batch: Batch, description: Description) -> BadBatch? {
   for case, value in batch.observed {
     if not value.is_finite() { return :missing_observation(case) }
+    if plain.is_out_of_range(value, description) { return :observation_out_of_range(case) }
   }
 
   for member, values in batch.values {
     for case, value in values {
       if not value.is_finite() { return :missing_forecast(member, case) }
+      if plain.is_out_of_range(value, description) { return :forecast_out_of_range(member, case) }
     }
   }
 
   none
+}
+
+fn has_plain_amounts(report: Report, cleaned: [Case], description: Description) -> Bool {
+  dry_limit = description.dry_limit else return report.amounts is none
+  report.amounts is some(found)
+    and plain.amounts(cleaned, report.terrain, dry_limit).agrees_with(found)
 }
 
 // Names a part of the report that isn't the plain version's.
