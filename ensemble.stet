@@ -145,6 +145,10 @@ pub fn Verifier.report(self, terrain: Terrain, policy: Policy = Policy {}) -> Re
   claim ranks.are_rank_counts(result.rank_counts, @cases(), terrain)
   claim result.rank_counts.sum(count => count.cases) == result.cases
 
+  // A case is only said to be out of range if it was skipped.
+  claim result.out_of_range == @description().count_out_of_range(@raw_cases(), terrain)
+  claim result.out_of_range <= result.skipped
+
   // A tie is shared equally among the ranks that it could have.
   claim result.histogram.size == @member_count + 1
   claim ranks.is_histogram(result.histogram, result.rank_counts)
@@ -185,6 +189,7 @@ pub fn Verifier.report(self, terrain: Terrain, policy: Policy = Policy {}) -> Re
       or F64(each.happened) / policy.cases_per_sample >= F64(policy.min_events) * (1.0 - 1e-14)
   }
 
+  proof description.out_of_range_is_missing(@description(), @raw_cases(), terrain)
   report.of(terrain, @groups, @events, policy)
 }
 

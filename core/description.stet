@@ -118,3 +118,28 @@ internal spec fn Description.has_counts(
     out_of_range[Int(terrain)] == @count_out_of_range(cases, terrain)
   }
 }
+
+internal proof fn Description.keeps_cases(self, cases: [Case]) {
+  require not @changes_values()
+
+  claim identical(@read_cases(cases), cases)
+  claim every terrain: Terrain { @count_out_of_range(cases, terrain) == 0 }
+
+  prove every case in cases {
+    identical(@read_case(case), case) and not @has_out_of_range(case)
+  }
+}
+
+pub proof fn out_of_range_is_missing(description: Description, raw: [Case], terrain: Terrain) {
+  claim description.count_out_of_range(raw, terrain)
+    <= cases.count_missing(description.read_cases(raw), terrain)
+
+  prove every case in raw {
+    if description.has_out_of_range(case) {
+      not cases.is_complete(
+        description.read_case(case).observed,
+        description.read_case(case).members,
+      )
+    }
+  }
+}

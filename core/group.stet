@@ -350,6 +350,7 @@ fn Groups.add_directly(edit self, batch: Batch) {
   claim @extends_raw(old self, batch.cases())
 
   if not @description.changes_values() {
+    proof @description.keeps_cases(batch.cases())
     @add_readings(batch)
     @raw_cases = proof_only(@raw_cases + batch.cases())
     return
@@ -363,6 +364,7 @@ fn Groups.add_directly(edit self, batch: Batch) {
     size = min(wide, batch.observed.size - at)
     run = Readings.new(batch, at, size, @description)
     members = run.members()
+    proof run.shows(members, batch, at, size, @description)
     @add_readings(Batch { terrains: run.terrains, observed: run.observed, members })
     for group, count in run.out_of_range { @out_of_range[group] += count }
     @raw_cases = proof_only(@raw_cases + batch.cases()[at..at + size])

@@ -145,14 +145,16 @@ pub fn Part.measure(edit self, batch: Batch, limits: [F32], description: Descrip
   claim @is_of(batch, limits, description)
 
   if not description.changes_values() {
+    proof description.keeps_cases(batch.cases()[@start..@start + @size])
     return @measure_readings(batch, @start, limits, description.dry_limit)
   }
 
   run = Readings.new(batch, @start, @size, description)
-  @out_of_range = run.out_of_range
   members = run.members()
+  proof run.shows(members, batch, @start, @size, description)
   readings = Batch { terrains: run.terrains, observed: run.observed, members }
   @measure_readings(readings, 0, limits, description.dry_limit)
+  @out_of_range = run.out_of_range
 }
 
 // The batch's values are taken as they are, and the part's cases are those from `start` on.

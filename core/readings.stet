@@ -1,5 +1,7 @@
 // Reads a short run of a batch's cases as a description says. The copy stays in the cache while
 // it's measured, and the caller's lists aren't changed.
+part proofs/readings
+
 import ./cases { Case, cases_of }
 import ./description { Description }
 import ./part { Batch, wide }
@@ -22,6 +24,8 @@ pub type Readings {
   claim @terrains.size == @observed.size and @forecasts.size == @member_count * @observed.size
 
 pub fn Readings.members(self) -> List<[F32]> {
+  claim @has_members(result)
+
   size = @observed.size
   List.filled_by(@member_count, member => @forecasts[member * size..(member + 1) * size])
 }
@@ -35,11 +39,22 @@ pub simd fn Readings.new(
 ) -> Readings {
   proved require batch.fits(batch.members.size) and start + size <= batch.observed.size
 
+  claim result.is_of(batch, start, size, description)
+  claim description.has_counts(result.out_of_range, batch.cases()[start..start + size])
+
   var observed = List.filled(size, F32(0))
   var forecasts = List.filled(batch.members.size * size, F32(0))
   var strays = List.filled(size, u32(0))
   read_row(batch.observed[start..start + size], description, edit observed, edit strays)
   for member, values in batch.members {
+    invariant has_rows(forecasts, batch.members[..member], start, size, description)
+    invariant every i in 0..size {
+      (strays[i] != 0)
+        == (description.is_out_of_range(batch.observed[start + i])
+          or batch.members[..member].count(each => description.is_out_of_range(each[start + i]))
+            > 0)
+    }
+
     if batch.members.get(member + rows_ahead) is some(later) {
       for at in start..start + size by wide { later.prefetch(at) }
     }
@@ -50,7 +65,11 @@ pub simd fn Readings.new(
 
   terrains = batch.terrains[start..start + size]
   var out_of_range = [0; terrain_count]
+  spec raw = batch.cases()[start..start + size]
+  prove every i, case in raw { (strays[i] != 0) == description.has_out_of_range(case) }
   for case, terrain in terrains {
+    invariant description.has_counts(out_of_range, raw[..case])
+
     if strays[case] != 0 { out_of_range[Int(terrain)] += 1 }
   }
 
@@ -64,8 +83,14 @@ inline fn read_row(
   edit readings: [F32],
   edit strays: [u32],
 ) {
+  require readings.size == values.size == strays.size
+
+  claim is_read_up_to(values.size, values, description, readings, old strays, strays)
+
   if values.size < wide {
     for at in 0..values.size {
+      invariant is_read_up_to(at, values, description, readings, old strays, strays)
+
       read_block<1>(values, at, description, edit readings, edit strays)
     }
 
@@ -74,6 +99,8 @@ inline fn read_row(
 
   // The last block may overlap the one before it.
   for done in 0..values.size by wide {
+    invariant is_read_up_to(done, values, description, readings, old strays, strays)
+
     read_block<wide>(values, min(done, values.size - wide), description, edit readings, edit strays)
   }
 }
@@ -85,6 +112,17 @@ inline fn read_block<n>(
   edit readings: [F32],
   edit strays: [u32],
 ) {
+  require readings.size == values.size == strays.size, at + n <= values.size
+
+  claim every i, value in values {
+    if at <= i < at + n {
+      identical(readings[i], description.reading(value))
+        and (strays[i] != 0) == ((old strays)[i] != 0 or description.is_out_of_range(value))
+    } else {
+      identical(readings[i], (old readings)[i]) and strays[i] == (old strays)[i]
+    }
+  }
+
   (found, new_strays) = description.read<n>(values[at..at + n])
   readings[at..at + n].copy_from(found)
   edit row = strays[at..at + n]

@@ -81,6 +81,7 @@ pub fn of(terrain: Terrain, groups: Groups, events: [Event], policy: Policy) -> 
   )
   claim result.histogram.size == groups.ranks.member_count + 1
   claim ranks.is_histogram(result.histogram, result.rank_counts)
+  claim if result.diagnosis.confidence is :about_right { result.diagnosis.bias is :unbiased }
   claim result.events.size == events.size
   claim every index, each in result.events {
     identical(each.event, events[index])
@@ -123,6 +124,7 @@ pub fn of_ranks(
   policy: Policy,
 ) -> (List<F64>, Diagnosis) {
   claim result.0.size == member_count + 1 and ranks.is_histogram(result.0, counts)
+  claim if result.1.confidence is :about_right { result.1.bias is :unbiased }
 
   // A case in which everything ties says nothing, and a dry spell would hide the wet days' faults.
   // So the diagnosis is made before those cases, which come last, go into the histogram.
