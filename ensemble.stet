@@ -159,6 +159,23 @@ pub fn Verifier.report(self, terrain: Terrain, policy: Policy = Policy {}) -> Re
   // Spread and error come from the counted cases alone.
   claim group.are_errors(result.errors, sums_of(@cases(), terrain), result.cases, @member_count)
 
+  // With a dry limit, and only then, the compared cases are ranked among their wet members. They
+  // get a verdict exactly when there are enough of them.
+  claim (result.amounts is none) == (@description().dry_limit is none)
+  claim if result.amounts is some(found) {
+    found.are_of(@cases(), terrain, @description().dry_limit, @member_count)
+      and (found.bias is not none)
+        == (found.compared >= policy.min_events
+          and F64(found.compared) >= F64(policy.min_events) * policy.cases_per_sample)
+  }
+
+  // No forecaster is told about the amount of rain where it hardly ever fell.
+  claim if result.amounts is some(found) and found.bias is not none {
+    @description().dry_limit is some(limit)
+      and @cases().count(case => case.terrain == terrain and case.observed > limit)
+        >= policy.min_events
+  }
+
   // Each event's cases are counted by the members that forecast it.
   claim result.events.size == @events.size
   claim every index, each in result.events {

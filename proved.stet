@@ -1,6 +1,7 @@
 // Laws about more than one call. This file is only here for its proofs, and users can't import it.
 part core/proofs/laws
 
+import ./core/amounts { Half, Pile, count_compared, is_compared_in, total_in }
 import ./core/block
 import ./core/cases { Case, cases_of, column, count_at_rank, count_complete, count_missing }
 import ./core/events { Event, Outcomes, count_observed_with_votes, count_with_votes }
@@ -8,54 +9,105 @@ import ./core/group { medium, narrow }
 import ./core/moments { sums_of }
 import ./core/part { wide }
 import ./core/ranks { RankCount, are_rank_counts }
-import ./ensemble { Policy, Report, Terrain, Verifier }
+import ./ensemble { Description, Limit, Policy, Report, Terrain, Verifier }
 
 // Reordering the members changes nothing in a report but its sums of floats. Each case's members
 // may be in an order of their own.
 pub proof fn members_may_be_reordered(a: Verifier, b: Verifier, terrain: Terrain, policy: Policy) {
-  require have_same_settings(a, b), are_reordered(a.cases(), b.cases())
+  require have_same_settings(a, b), are_reordered(a.raw_cases(), b.raw_cases())
 
   claim if a.report(terrain, policy) returns one and b.report(terrain, policy) returns other {
     agree_but_for_errors(one, other)
   }
 
+  readings_are_reordered(a.description(), a.raw_cases(), b.raw_cases(), terrain)
   reordered_count_alike(a.cases(), b.cases(), terrain)
+  reordered_compare_alike(a.cases(), b.cases(), terrain, a.description().dry_limit)
   reports_agree(a, b, terrain, policy)
+  amounts_agree(a, b, terrain, policy)
 }
 
 // Nor does reordering the cases.
 pub proof fn cases_may_be_reordered(a: Verifier, b: Verifier, terrain: Terrain, policy: Policy) {
-  require have_same_settings(a, b), is_permutation(a.cases(), b.cases())
+  require have_same_settings(a, b), is_permutation(a.raw_cases(), b.raw_cases())
 
   claim if a.report(terrain, policy) returns one and b.report(terrain, policy) returns other {
     agree_but_for_errors(one, other)
   }
 
   reports_agree(a, b, terrain, policy)
+  amounts_agree(a, b, terrain, policy)
 }
 
 // The same cases give the same report to its last digit, however they were cut into batches.
 pub proof fn batches_are_ignored(a: Verifier, b: Verifier, terrain: Terrain, policy: Policy) {
-  require have_same_settings(a, b), identical(a.cases(), b.cases())
+  require have_same_settings(a, b), identical(a.raw_cases(), b.raw_cases())
 
   claim if a.report(terrain, policy) returns one and b.report(terrain, policy) returns other {
     identical(one, other)
   }
 
   reports_agree(a, b, terrain, policy)
+  amounts_agree(a, b, terrain, policy)
 }
 
 // A report is what it would have been without the cases that have a missing value, apart from its
-// count of them.
+// counts of them.
 pub proof fn missing_values_stay_out(a: Verifier, b: Verifier, terrain: Terrain, policy: Policy) {
   require have_same_settings(a, b), identical(b.cases(), complete_ones(a.cases()))
 
   claim if a.report(terrain, policy) returns one and b.report(terrain, policy) returns other {
-    identical(Report { ..one, skipped: 0 }, other)
+    identical(Report { ..one, skipped: 0, out_of_range: 0 }, other)
   }
 
   complete_ones_count_alike(a.cases(), terrain)
+  complete_ones_compare_alike(a.cases(), terrain, a.description().dry_limit)
   reports_agree(a, b, terrain, policy)
+  amounts_agree(a, b, terrain, policy)
+}
+
+// A step and a range give the report that rounding each value by hand would, with NaN for those out
+// of range, apart from its count of them.
+pub proof fn cleaning_by_hand_agrees(a: Verifier, b: Verifier, terrain: Terrain, policy: Policy) {
+  require have_same_ensemble(a, b),
+    identical(b.raw_cases(), a.description().read_cases(a.raw_cases()))
+  require identical(b.description(), Description { dry_limit: a.description().dry_limit })
+
+  claim if a.report(terrain, policy) returns one and b.report(terrain, policy) returns other {
+    identical(Report { ..one, out_of_range: 0 }, other)
+  }
+
+  b.description().keeps_cases(b.raw_cases())
+  reports_agree(a, b, terrain, policy)
+  amounts_agree(a, b, terrain, policy)
+}
+
+// A dry limit changes nothing in a report but its amounts.
+pub proof fn dry_limit_is_for_amounts(a: Verifier, b: Verifier, terrain: Terrain, policy: Policy) {
+  require have_same_ensemble(a, b), identical(a.raw_cases(), b.raw_cases())
+  require identical(b.description(), Description { ..a.description(), dry_limit: none })
+
+  claim if a.report(terrain, policy) returns one and b.report(terrain, policy) returns other {
+    identical(Report { ..one, amounts: none }, other)
+  }
+
+  dry_limit_is_not_read(a.description(), b.description(), a.raw_cases(), terrain)
+  reports_agree(a, b, terrain, policy)
+}
+
+// A group's amounts are what they would have been with just its compared cases.
+pub proof fn only_compared_cases_count(a: Verifier, b: Verifier, terrain: Terrain, policy: Policy) {
+  spec dry_limit = a.description().dry_limit
+
+  require have_same_settings(a, b),
+    identical(b.cases(), compared_ones(a.cases(), terrain, dry_limit))
+
+  claim if a.report(terrain, policy) returns one and b.report(terrain, policy) returns other {
+    identical(one.amounts, other.amounts)
+  }
+
+  compared_ones_compare_alike(a.cases(), terrain, dry_limit)
+  amounts_agree(a, b, terrain, policy)
 }
 
 // The first law again, through the real calls, for a batch whose rows come in another order.
@@ -83,6 +135,10 @@ pub fn rows_may_be_reordered(
 }
 
 spec fn have_same_settings(a: Verifier, b: Verifier) -> Bool {
+  have_same_ensemble(a, b) and identical(a.description(), b.description())
+}
+
+spec fn have_same_ensemble(a: Verifier, b: Verifier) -> Bool {
   a.member_count == b.member_count and identical(a.event_list(), b.event_list())
 }
 
@@ -98,6 +154,10 @@ spec fn is_reordered(a: Case, b: Case) -> Bool {
 
 spec fn complete_ones(all: [Case]) -> [Case] {
   all.filter(case => cases.is_complete(case.observed, case.members))
+}
+
+spec fn compared_ones(all: [Case], terrain: Terrain, dry_limit: Limit?) -> [Case] {
+  all.filter(case => is_compared_in(case, terrain, dry_limit))
 }
 
 spec fn agree_but_for_errors(a: Report, b: Report) -> Bool {

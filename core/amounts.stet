@@ -34,11 +34,13 @@ pub data Compared { terrain: Terrain, tied: u32, pieces: Pieces }
 pub simd fn compare(batch: Batch, start: Size, size: Size, dry_limit: Limit) -> List<Compared> {
   proved require batch.fits(batch.members.size) and start + size <= batch.observed.size
 
+  claim are_compared(result, batch.cases()[start..start + size], dry_limit)
+
   var found = List<Compared>(), at = start
   found.reserve(size)
-  compare_blocks<wide>(batch, edit at, start + size, dry_limit, edit found)
-  compare_blocks<narrow>(batch, edit at, start + size, dry_limit, edit found)
-  compare_blocks<1>(batch, edit at, start + size, dry_limit, edit found)
+  compare_blocks<wide>(batch, edit at, start + size, dry_limit, edit found, proof_only(start))
+  compare_blocks<narrow>(batch, edit at, start + size, dry_limit, edit found, proof_only(start))
+  compare_blocks<1>(batch, edit at, start + size, dry_limit, edit found, proof_only(start))
   found
 }
 
@@ -48,17 +50,44 @@ inline fn compare_blocks<n>(
   end: Size,
   dry_limit: Limit,
   edit found: List<Compared>,
+  start: ProofOnly<Size>,
 ) {
+  proved require batch.fits(batch.members.size) and start <= at <= end <= batch.observed.size
+  proved require are_compared(found, batch.cases()[start..at], dry_limit)
+
+  claim start <= at <= end < at + n
+  claim are_compared(found, batch.cases()[start..at], dry_limit)
+
+  spec all = batch.cases()
   while at + n <= end {
+    invariant start <= at <= end and are_compared(found, all[start..at], dry_limit)
+
     counts = count_wet<n>(batch.members, batch.observed, dry_limit, at)
     for k, observed in batch.observed[at..at + n] {
-      (wet, below, tied) = (counts.wet[k], counts.below[k], counts.tied[k])
-      if observed > dry_limit and tied < wet and observed.is_finite() and counts.missing[k] == 0 {
-        found.push(Compared {
-          terrain: batch.terrains[at + k],
+      invariant are_compared(found, all[start..at + k], dry_limit)
+
+      spec before = found
+      (wet, below, tied, missing) =
+        (counts.wet[k], counts.below[k], counts.tied[k], counts.missing[k])
+      if observed > dry_limit and tied < wet and observed.is_finite() and missing == 0 {
+        pieces = Pieces.of_rank(below, tied, wet)
+        found.push(Compared { terrain: batch.terrains[at + k], tied, pieces })
+      }
+
+      proof {
+        rows_give_wet_counts(batch.members, batch.observed, at + k, all[at + k], dry_limit)
+        list_takes(
+          before,
+          found,
+          all[start..at + k],
+          all[at + k],
+          dry_limit,
+          wet,
+          below,
           tied,
-          pieces: Pieces.of_rank(below, tied, wet),
-        })
+          missing,
+        )
+        prove identical(all[start..at + k + 1], all[start..at + k] + [all[at + k]])
       }
     }
 
@@ -78,10 +107,24 @@ inline fn count_wet<n>(
 ) -> WetCounts<n> {
   require members.size <= 0xffff_ffff
 
+  claim every k in 0..n {
+    result.wet[k] == members.count(each => each[at + k] > dry_limit)
+      and result.below[k] == members.count(each => dry_limit < each[at + k] < observed[at + k])
+      and result.tied[k] == members.count(each => each[at + k] == observed[at + k])
+      and result.missing[k] == members.count(each => not each[at + k].is_finite())
+  }
+
   var wet = [u32(0); n], below = [u32(0); n], tied = [u32(0); n], missing = [u32(0); n]
   var seen = [F32(0); n]
   seen.copy_from(observed[at..at + n])
-  for member in members {
+  for done, member in members {
+    invariant every k in 0..n {
+      wet[k] == members[..done].count(each => each[at + k] > dry_limit)
+        and below[k] == members[..done].count(each => dry_limit < each[at + k] < observed[at + k])
+        and tied[k] == members[..done].count(each => each[at + k] == observed[at + k])
+        and missing[k] == members[..done].count(each => not each[at + k].is_finite())
+    }
+
     row = member[at..at + n]
     for k in 0..n {
       wet[k] = wet[k] +% u32(row[k] > dry_limit)
@@ -115,7 +158,11 @@ pub type AmountTally {
 pub fn AmountTally.new() -> AmountTally { AmountTally {} }
 
 pub fn AmountTally.add(edit self, cases: [Compared]) {
-  for case in cases {
+  claim @extends(old self, cases)
+
+  for done, case in cases {
+    invariant @extends(old self, cases[..done])
+
     cell = cell_of(case.terrain, case.tied)
     if cell >= @table.size { @table.grow_to(cell + 1, Pieces {}) }
     @table[cell].lower += case.pieces.lower
@@ -135,9 +182,20 @@ pub fn AmountTally.amounts(
   terrain: Terrain,
   member_count: MemberCount,
   policy: Policy,
+  cases: ProofOnly<List<Case>>,
+  dry_limit: ProofOnly<Limit>,
 ) -> Amounts {
+  proved require @holds(cases, dry_limit)
+
+  claim result.are_of(cases, terrain, dry_limit, member_count)
+  claim result.bias
+    == diagnosis.of_amounts(result.compared, result.lower_half, result.upper_half, policy)
+
   var lower_half = 0.0, upper_half = 0.0
   for tied in 0..member_count {
+    invariant identical(lower_half, total_in(:lower, cases, terrain, dry_limit, u32(tied)))
+    invariant identical(upper_half, total_in(:upper, cases, terrain, dry_limit, u32(tied)))
+
     pieces = @pieces(terrain, u32(tied))
     lower_half += F64(pieces.lower) / F64(2 * (tied + 1))
     upper_half += F64(pieces.upper) / F64(2 * (tied + 1))

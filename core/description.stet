@@ -41,6 +41,7 @@ internal inline fn Description.read<n>(self, values: [F32]) -> ([F32; n], [u32; 
     for k in 0..n { readings[k] = F32((F64(values[k]) / step).round() * step) }
   }
 
+  prove every k in 0..n { identical(readings[k], @rounded(values[k])) }
   (lowest, highest) = (F32(@lowest else -F32.infinity()), F32(@highest else F32.infinity()))
   for k in 0..n {
     strays[k] = u32(values[k].is_finite() and (readings[k] < lowest or readings[k] > highest))
@@ -119,7 +120,7 @@ internal spec fn Description.has_counts(
   }
 }
 
-internal proof fn Description.keeps_cases(self, cases: [Case]) {
+pub proof fn Description.keeps_cases(self, cases: [Case]) {
   require not @changes_values()
 
   claim identical(@read_cases(cases), cases)

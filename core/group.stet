@@ -1,13 +1,14 @@
 // All that's known about the groups of stations, and the loop that adds a batch to them.
 part proofs/group
 
-import ./amounts { AmountTally }
+import ./amounts { AmountTally, Amounts }
 import ./block
 import ./cases {
   Case, are_complete, column, count_at_rank, count_complete, count_missing, is_complete,
   rows_are_members,
 }
 import ./description { Description }
+import ./diagnosis { Policy }
 import ./events { Event, EventTally, Outcomes, Slot }
 import ./lanes { times_listed }
 import ./moments { Sums, error_of, sums_of, variance_of }
@@ -31,7 +32,7 @@ pub type Groups {
 
   pub readonly ranks: RankTally,
   pub readonly events: EventTally,
-  pub readonly amounts: AmountTally = AmountTally.new(),
+  amount_tally: AmountTally = AmountTally.new(),
   pub readonly skipped: [Int; terrain_count] = [0; terrain_count],
   pub readonly out_of_range: [Int; terrain_count] = [0; terrain_count],
   error_sums: [F64; sum_lanes] = [0.0; sum_lanes],
@@ -42,6 +43,7 @@ pub type Groups {
   claim every case in @cases { case.members.size == @ranks.member_count }
   claim has_ranks(@ranks, @cases)
   claim has_events(@events, @cases)
+  claim @amount_tally.holds(@cases, @description.dry_limit)
   claim has_skipped(@skipped, @cases)
   claim @description.has_counts(@out_of_range, @raw_cases)
   claim has_sums(@error_sums, @squared_error_sums, @variance_sums, @cases)
@@ -124,6 +126,19 @@ pub fn Groups.outcomes(self, index: Size, event: Event, terrain: Terrain) -> Lis
   }
 
   outcomes
+}
+
+// Returns none if there's no dry limit.
+pub fn Groups.amounts(self, terrain: Terrain, policy: Policy) -> Amounts? {
+  claim (result is none) == (@description.dry_limit is none)
+  claim if result is some(found) {
+    found.are_of(@cases, terrain, @description.dry_limit, @ranks.member_count)
+      and found.bias
+        == diagnosis.of_amounts(found.compared, found.lower_half, found.upper_half, policy)
+  }
+
+  limit = try @description.dry_limit
+  @amount_tally.amounts(terrain, @ranks.member_count, policy, @cases, proof_only(limit))
 }
 
 // `case_count` is the number of cases that the terrain's ranks hold.
@@ -306,8 +321,16 @@ simd fn Groups.add_part(edit self, part: Part, batch: Batch) {
   for group, skipped in part.skipped { @skipped[group] += skipped }
   for group, count in part.out_of_range { @out_of_range[group] += count }
   @events.add_counts(part.event_counts())
-  @amounts.add(part.compared)
+  @amount_tally.add(part.compared)
   proof {
+    amounts.tally_takes(
+      old @amount_tally,
+      @amount_tally,
+      part.compared,
+      @cases,
+      added,
+      @description.dry_limit,
+    )
     prove has_ranks(@ranks, @cases + added)
     prove has_events(@events, @cases + added)
     prove has_skipped(@skipped, @cases + added)
@@ -383,9 +406,6 @@ simd fn Groups.add_readings(edit self, batch: Batch) {
   @add_blocks<medium>(batch, edit at)
   @add_blocks<narrow>(batch, edit at)
   @add_blocks<1>(batch, edit at)
-  if @description.dry_limit is some(limit) {
-    @amounts.add(amounts.compare(batch, 0, batch.observed.size, limit))
-  }
 }
 
 inline fn Groups.add_blocks<n>(edit self, batch: Batch, edit at: Size) {
@@ -467,6 +487,12 @@ inline fn Groups.add_block<n>(edit self, batch: Batch, at: Size) {
         events_take_case(before, @events, @cases, added, index, k)
       }
     }
+  }
+
+  if @description.dry_limit is some(limit) {
+    compared = amounts.compare(batch, at, n, limit)
+    @amount_tally.add(compared)
+    proof amounts.tally_takes(old @amount_tally, @amount_tally, compared, @cases, added, limit)
   }
 
   @cases = proof_only(@cases + added)

@@ -89,7 +89,9 @@ pub spec fn Part.is_of(self, batch: Batch, limits: [F32], description: Descripti
   if @start + @size > batch.cases().size { return false }
 
   raw = batch.cases()[@start..@start + @size]
-  @has(description.read_cases(raw), limits) and description.has_counts(@out_of_range, raw)
+  @has(description.read_cases(raw), limits)
+    and amounts.are_compared(@compared, description.read_cases(raw), description.dry_limit)
+    and description.has_counts(@out_of_range, raw)
 }
 
 pub spec fn Part.cases_at(self, rank: Rank) -> Int {
@@ -163,6 +165,7 @@ fn Part.measure_readings(edit self, batch: Batch, start: Size, limits: [F32], dr
 
   claim @start == old @start and @size == old @size and @member_count == old @member_count
   claim @has(batch.cases()[start..start + @size], limits)
+  claim amounts.are_compared(@compared, batch.cases()[start..start + @size], dry_limit)
 
   for member in batch.members {
     for ahead in 0..fetch_distance by wide { member.prefetch(start + ahead) }

@@ -82,6 +82,7 @@ pub fn of(terrain: Terrain, groups: Groups, events: [Event], policy: Policy) -> 
   claim result.histogram.size == groups.ranks.member_count + 1
   claim ranks.is_histogram(result.histogram, result.rank_counts)
   claim if result.diagnosis.confidence is :about_right { result.diagnosis.bias is :unbiased }
+  claim identical(result.amounts, groups.amounts(terrain, policy))
   claim result.events.size == events.size
   claim every index, each in result.events {
     identical(each.event, events[index])
@@ -107,9 +108,7 @@ pub fn of(terrain: Terrain, groups: Groups, events: [Event], policy: Policy) -> 
     histogram,
     errors: groups.errors(terrain, cases),
     diagnosis: of_all,
-    amounts: groups.description.dry_limit.map(
-      _ => groups.amounts.amounts(terrain, groups.ranks.member_count, policy)
-    ),
+    amounts: groups.amounts(terrain, policy),
     rank_counts,
     events: List.filled_by(events.size, index => {
       of_event(events[index], groups.outcomes(index, events[index], terrain), policy)

@@ -59,11 +59,14 @@ proof fn batches_are_reordered(
 }
 
 proof fn reports_agree(a: Verifier, b: Verifier, terrain: Terrain, policy: Policy) {
-  require have_same_settings(a, b), count_alike(a.cases(), b.cases(), terrain)
+  require have_same_ensemble(a, b), count_alike(a.cases(), b.cases(), terrain)
 
   // Asking whether the calls return keeps this proof from depending on the diagnoses' code.
   claim if a.report(terrain, policy) returns one and b.report(terrain, policy) returns other {
-    agree_but_for_errors(Report { ..one, skipped: 0 }, Report { ..other, skipped: 0 })
+    agree_but_for_errors(
+      Report { ..one, skipped: 0, out_of_range: 0, amounts: none },
+      Report { ..other, skipped: 0, out_of_range: 0, amounts: none },
+    )
   }
 
   if a.report(terrain, policy) returns one and b.report(terrain, policy) returns other {
@@ -110,4 +113,112 @@ proof fn rank_counts_agree(
   claim identical(one, other)
 
   prove every count in one { other.has(count) }
+}
+
+// Descriptions.
+
+proof fn readings_are_reordered(description: Description, a: [Case], b: [Case], terrain: Terrain) {
+  require are_reordered(a, b)
+
+  claim are_reordered(description.read_cases(a), description.read_cases(b))
+  claim description.count_out_of_range(a, terrain) == description.count_out_of_range(b, terrain)
+
+  prove every i in 0..a.size {
+    is_reordered(description.read_case(a[i]), description.read_case(b[i]))
+  } by {
+    permutation_map(a[i].members, b[i].members, value => description.reading(value))
+  }
+
+  prove every i in 0..a.size {
+    description.has_out_of_range(a[i]) == description.has_out_of_range(b[i])
+  }
+}
+
+proof fn dry_limit_is_not_read(a: Description, b: Description, raw: [Case], terrain: Terrain) {
+  require identical(b, Description { ..a, dry_limit: none })
+
+  claim identical(a.read_cases(raw), b.read_cases(raw))
+  claim a.count_out_of_range(raw, terrain) == b.count_out_of_range(raw, terrain)
+
+  prove every value: F32 { a.is_out_of_range(value) == b.is_out_of_range(value) }
+  prove every value: F32 { identical(a.reading(value), b.reading(value)) }
+  prove every case in raw { identical(a.read_case(case), b.read_case(case)) }
+}
+
+// Amounts.
+
+spec fn compare_alike(a: [Case], b: [Case], terrain: Terrain, dry_limit: Limit?) -> Bool {
+  count_compared(a, terrain, dry_limit) == count_compared(b, terrain, dry_limit)
+    and every pile: Pile {
+      if pile.terrain == terrain { pile.size_in(a, dry_limit) == pile.size_in(b, dry_limit) }
+    }
+}
+
+proof fn reordered_compare_alike(a: [Case], b: [Case], terrain: Terrain, dry_limit: Limit?) {
+  require are_reordered(a, b)
+
+  claim compare_alike(a, b, terrain, dry_limit)
+
+  if a.size > 0 {
+    reordered_compare_alike(a[..a.size - 1], b[..b.size - 1], terrain, dry_limit)
+    reordered_pieces(a[a.size - 1], b[b.size - 1], dry_limit)
+  }
+}
+
+proof fn reordered_pieces(a: Case, b: Case, dry_limit: Limit?) {
+  require is_reordered(a, b)
+
+  claim every terrain: Terrain {
+    is_compared_in(a, terrain, dry_limit) == is_compared_in(b, terrain, dry_limit)
+  }
+
+  claim every pile: Pile { pile.pieces_of(a, dry_limit) == pile.pieces_of(b, dry_limit) }
+}
+
+proof fn complete_ones_compare_alike(all: [Case], terrain: Terrain, dry_limit: Limit?) {
+  claim compare_alike(all, complete_ones(all), terrain, dry_limit)
+
+  if all.size > 0 {
+    complete_ones_compare_alike(all[..all.size - 1], terrain, dry_limit)
+  }
+}
+
+proof fn compared_ones_compare_alike(all: [Case], terrain: Terrain, dry_limit: Limit?) {
+  claim compare_alike(all, compared_ones(all, terrain, dry_limit), terrain, dry_limit)
+
+  if all.size > 0 {
+    compared_ones_compare_alike(all[..all.size - 1], terrain, dry_limit)
+  }
+}
+
+proof fn totals_agree(
+  half: Half,
+  a: [Case],
+  b: [Case],
+  terrain: Terrain,
+  dry_limit: Limit?,
+  width: u32,
+) {
+  require compare_alike(a, b, terrain, dry_limit)
+
+  claim identical(
+    total_in(half, a, terrain, dry_limit, width),
+    total_in(half, b, terrain, dry_limit, width),
+  )
+
+  if width > 0 { totals_agree(half, a, b, terrain, dry_limit, width - 1) }
+}
+
+proof fn amounts_agree(a: Verifier, b: Verifier, terrain: Terrain, policy: Policy) {
+  spec dry_limit = a.description().dry_limit
+
+  require a.member_count == b.member_count, identical(b.description().dry_limit, dry_limit)
+  require compare_alike(a.cases(), b.cases(), terrain, dry_limit)
+
+  claim if a.report(terrain, policy) returns one and b.report(terrain, policy) returns other {
+    identical(one.amounts, other.amounts)
+  }
+
+  totals_agree(:lower, a.cases(), b.cases(), terrain, dry_limit, u32(a.member_count))
+  totals_agree(:upper, a.cases(), b.cases(), terrain, dry_limit, u32(a.member_count))
 }
