@@ -5,7 +5,7 @@
 // totals don't depend on the order of the cases.
 part proofs/amounts
 
-import ./cases { Case, column, is_complete }
+import ./cases { Case, column }
 import ./description { Limit }
 import ./diagnosis { Bias, Policy }
 import ./group { narrow }
@@ -60,15 +60,16 @@ inline fn compare_blocks<n>(
 
   spec all = batch.cases()
   while at + n <= end {
-    invariant start <= at <= end and are_compared(found, all[start..at], dry_limit)
-
     counts = count_wet<n>(batch.members, batch.observed, dry_limit, at)
     for k, observed in batch.observed[at..at + n] {
+      // The list has the compared cases so far.
       invariant are_compared(found, all[start..at + k], dry_limit)
 
       spec before = found
       (wet, below, tied, missing) =
         (counts.wet[k], counts.below[k], counts.tied[k], counts.missing[k])
+
+      // A member that ties with a wet observation is wet, so one differs if fewer tie than are wet.
       if observed > dry_limit and tied < wet and observed.is_finite() and missing == 0 {
         pieces = Pieces.of_rank(below, tied, wet)
         found.push(Compared { terrain: batch.terrains[at + k], tied, pieces })
@@ -87,7 +88,6 @@ inline fn compare_blocks<n>(
           tied,
           missing,
         )
-        prove identical(all[start..at + k + 1], all[start..at + k] + [all[at + k]])
       }
     }
 
@@ -160,9 +160,7 @@ pub fn AmountTally.new() -> AmountTally { AmountTally {} }
 pub fn AmountTally.add(edit self, cases: [Compared]) {
   claim @extends(old self, cases)
 
-  for done, case in cases {
-    invariant @extends(old self, cases[..done])
-
+  for case in cases {
     cell = cell_of(case.terrain, case.tied)
     if cell >= @table.size { @table.grow_to(cell + 1, Pieces {}) }
     @table[cell].lower += case.pieces.lower

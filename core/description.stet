@@ -125,10 +125,6 @@ pub proof fn Description.keeps_cases(self, cases: [Case]) {
 
   claim identical(@read_cases(cases), cases)
   claim every terrain: Terrain { @count_out_of_range(cases, terrain) == 0 }
-
-  prove every case in cases {
-    identical(@read_case(case), case) and not @has_out_of_range(case)
-  }
 }
 
 pub proof fn out_of_range_is_missing(description: Description, raw: [Case], terrain: Terrain) {

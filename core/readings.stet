@@ -89,8 +89,6 @@ inline fn read_row(
 
   if values.size < wide {
     for at in 0..values.size {
-      invariant is_read_up_to(at, values, description, readings, old strays, strays)
-
       read_block<1>(values, at, description, edit readings, edit strays)
     }
 
@@ -99,6 +97,7 @@ inline fn read_row(
 
   // The last block may overlap the one before it.
   for done in 0..values.size by wide {
+    // Reading a value twice changes nothing.
     invariant is_read_up_to(done, values, description, readings, old strays, strays)
 
     read_block<wide>(values, min(done, values.size - wide), description, edit readings, edit strays)

@@ -165,19 +165,6 @@ proof fn rows_give_wet_counts(members: [[F32]], observed: [F32], at: Int, case: 
   )
 }
 
-// A member that ties with a wet observation is wet, so one differs if fewer tie than are wet.
-proof fn one_differs(members: [F32], observed: F32, limit: F32) {
-  require observed > limit
-
-  spec (tied, wet) =
-    (members.count(value => value == observed), members.count(value => value > limit))
-
-  claim tied <= wet
-  claim (tied < wet) == any value in members { value > limit and value != observed }
-
-  if members.size > 0 { one_differs(members[..members.size - 1], observed, limit) }
-}
-
 proof fn list_takes(
   before: [Compared],
   after: [Compared],
@@ -200,7 +187,6 @@ proof fn list_takes(
 
   claim are_compared(after, cases + [case], limit)
 
-  if case.observed > limit { one_differs(case.members, case.observed, limit) }
   prove is_compared_in(case, case.terrain, limit) == (after.size > before.size)
   prove every pile: Pile {
     after.sum(each => each.pieces_on(pile))

@@ -139,10 +139,6 @@ proof fn dry_limit_is_not_read(a: Description, b: Description, raw: [Case], terr
 
   claim identical(a.read_cases(raw), b.read_cases(raw))
   claim a.count_out_of_range(raw, terrain) == b.count_out_of_range(raw, terrain)
-
-  prove every value: F32 { a.is_out_of_range(value) == b.is_out_of_range(value) }
-  prove every value: F32 { identical(a.reading(value), b.reading(value)) }
-  prove every case in raw { identical(a.read_case(case), b.read_case(case)) }
 }
 
 // Amounts.

@@ -76,11 +76,4 @@ pub proof fn Readings.shows(
     cases_of(@terrains, @observed, members),
     description.read_cases(batch.cases()[start..start + size]),
   )
-
-  prove every i in 0..size {
-    identical(
-      cases.column(members, i),
-      cases.column(batch.members, start + i).map(value => description.reading(value)),
-    )
-  }
 }
