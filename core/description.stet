@@ -1,6 +1,7 @@
 // What a forecaster says about a quantity, and how that turns a raw value into the one that's
 // verified, which is its reading.
 import ./cases { Case }
+import ./part { wide }
 import ./terrain { Terrain, terrain_count }
 
 // This is 64-bit, since nine 32-bit tenths are more than a threshold of 0.9.
@@ -55,12 +56,35 @@ internal inline fn Description.read<n>(self, values: [F32]) -> ([F32; n], [u32; 
 }
 
 // Finds the first value that's NaN, infinite or out of range.
-pub simd fn first_missing(values: [F32], description: Description) -> Int? {
+pub inline fn first_missing(values: [F32], description: Description) -> Int? {
   claim result == values.find_where(value => not description.reading(value).is_finite())
 
-  if not description.changes_values() { return values.find_where(value => not value.is_finite()) }
+  if description.changes_values() {
+    first_missing_reading(values, description)
+  } else {
+    first_not_finite(values)
+  }
+}
 
-  for at in 0..values.size {
+simd fn first_not_finite(values: [F32]) -> Int? {
+  values.find_where(value => not value.is_finite())
+}
+
+simd fn first_missing_reading(values: [F32], description: Description) -> Int? {
+  claim result == values.find_where(value => not description.reading(value).is_finite())
+
+  var start: Size = 0
+  while start + wide <= values.size {
+    // Only whole blocks of good values are passed over.
+    invariant start <= values.size
+      and every i in 0..start { description.reading(values[i]).is_finite() }
+
+    (readings, _) = description.read<wide>(values[start..start + wide])
+    if not readings.all(reading => reading.is_finite()) { break }
+    start += wide
+  }
+
+  for at in start..values.size {
     (readings, _) = description.read<1>(values[at..at + 1])
     if not readings[0].is_finite() { return at }
   }
