@@ -3,7 +3,7 @@
 A Stet package that checks whether an ensemble of weather forecasts is as uncertain as it should be.
 Give it forecasts and station observations. For coastal, valley and mountain stations separately, it
 returns a rank histogram, spread and error, Brier scores for events such as frost, and a diagnosis of
-bias and overconfidence.
+bias and overconfidence. It can clean raw data for you, and judge the amount of rain.
 
 ## Using it
 Add it to your project with `stet add PATH_TO_THIS_FOLDER weather/ensemble`.
@@ -36,17 +36,17 @@ but needs at least one case.
 
 | Call | What it does |
 |-|-|
-| `Verifier.new(member_count, events)` | Needs at least 2 members. An event is like `Event { name: "wet", when: :at_or_above, threshold: 0.1 }`, and `ensemble.frost` is below 0 °C. |
-| `add(terrains, observed, members)` | Adds a batch, or fails with `BadBatch` if its sizes disagree or a value is NaN or infinite. |
+| `Verifier.new(member_count, events, description)` | Needs at least 2 members, and the rest is optional. An event is like `Event { name: "wet", when: :at_or_above, threshold: 0.1 }`, and `ensemble.frost` is below 0 °C. |
+| `add(terrains, observed, members)` | Adds a batch, or fails with `BadBatch` if its sizes disagree or a value is missing, which means NaN, infinite or out of range. |
 | `add_skipping_missing(…)` | Leaves out each case that has such a value, and counts it as `skipped`. |
 | `report(terrain, policy)` | Returns a `Report`, which you can print. core/report.stet describes its fields. The policy is optional. |
 
 **Ties.** An observation that equals t members gives 1/(t + 1) to each of the t + 1 ranks that it could
-have. `rank_counts` has the whole numbers behind the histogram. Only equal values tie, so round a
-model's rain to the gauge's resolution, or its traces of drizzle will look like a wet bias.
+have. `rank_counts` has the whole numbers behind the histogram. Only equal values tie, so give rain a
+`step` (see Raw data), or a model's traces of drizzle will look like a wet bias.
 
-**Fill values.** Turn those such as -999 into NaN first, since any finite value is taken for weather. A
--999 in one case of a thousand can make the RMSE dozens of times too large, without a warning.
+**Fill values.** Give a range that leaves out those such as -999, or they're taken for weather. A -999
+in one case of a thousand can make the RMSE dozens of times too large, without a warning.
 
 demo/main.stet verifies a year of made-up forecasts. Run it with
 `stet build demo/main.stet -o tmp/demo && tmp/demo`. This is part of what it prints:
@@ -76,6 +76,55 @@ own, and at least three. If the number that decides is zero, there are no extra 
 skill always get two. No number has an exponent, and one that prints as zero has no minus sign. The
 report's fields have every digit.
 
+## Raw data
+Describe the quantity, and the verifier cleans each value as it reads it. Your lists aren't changed.
+
+```stet
+import weather/ensemble { Description, Verifier }
+
+fn main() {
+  rain = Description { step: 0.1, lowest: 0.0, highest: 500.0, dry_limit: 0.0 }
+  var verifier = Verifier.new(3, [], rain)
+  verifier.add_skipping_missing(
+    [:valley, :valley, :valley, :valley],
+    [0.0, 2.0, 5.0, -999.0],  // The last gauge sent a fill value.
+    [
+      [-0.0001, 0.0002, 0.0007, 1.0],  // The model's traces round to zero.
+      [0.0004, 3.04, 0.98, 2.0],
+      [0.04, 3.96, 6.01, 3.0],
+    ],
+  )
+
+  Console.print("{verifier.report(:valley)}")
+}
+```
+
+```text
+valley: 3 cases, and 1 skipped (1 out of range)
+  ranks  ▂██▂
+    bias -0.78, RMSE 1.55, spread 2.21, spread/error 1.65
+    bias unclear, confidence unclear
+  amounts: compared in 2 cases
+    too few cases for a diagnosis
+```
+
+| `Description` field | Meaning |
+|-|-|
+| `step` | The instrument's resolution, from 1e-12 to 1e12. Each finite observation and forecast is first rounded to it, with halves away from zero, as `F32((F64(value) / step).round() * step)`. Everything uses the rounded values. Thresholds and limits aren't rounded. |
+| `lowest`, `highest` | A finite value that's under the lowest or over the highest, once rounded, is out of range and counts as missing. `add` gives it a reason of its own. A report's `out_of_range` says how many skipped cases had one, so that you notice a range that's too tight. |
+| `dry_limit` | A value above it is wet. With one, a report also has `amounts`, and nothing else in it changes. |
+
+Each field is optional. A description can't be made with a step outside its bounds, a limit that isn't
+finite, or a lowest value over the highest. Trying to is a panic, as with a bad policy. So if the numbers
+come from outside, check them with `Step.of`, `Limit.of` and `lowest <= highest`.
+
+**Amounts** are about how much falls when it does rain. A counted case is *compared* if its observation
+is wet, and at least one wet member differs from it. The observation is ranked among the wet members
+alone, with ties shared as usual, and a middle rank is half in each half. `amounts` has the number
+`compared`, and the totals `lower_half` and `upper_half`. From `min_events` × `cases_per_sample` compared
+cases on, it also has a `bias`, which comes from the upper half's share by the interval and the policy
+that the ranks' bias uses. To judge how often it rains, add an event.
+
 ## Diagnoses
 The ranks and each event get a `bias` (`too_low`, `unbiased` or `too_high`) and a `confidence`
 (`overconfident`, `about_right` or `underconfident`). Either is `unclear` if the cases can neither show
@@ -84,9 +133,8 @@ histogram's halves, and their confidence from its two ends. They only call the c
 `about_right` if they also call the ensemble `unbiased`.
 
 Ranks can't show everything:
-- The amount of rain has no diagnosis of its own. Rain that most members seldom forecast usually has an
-  `unclear` bias, whether it's sound or its amounts are far off. Look at `errors.bias`, and add events
-  for heavy rain.
+- Rain that most members seldom forecast usually has an `unclear` bias, whether it's sound or its
+  amounts are far off. Give it a dry limit and look at `amounts`, and add events for heavy rain.
 - Opposite biases at a group's stations look like overconfidence, and so does noise in the observations.
 - A bias can hide a wrong spread, above all if it's strong, the members are few or the weather is
   skewed, as wind and rain are. The confidence is then `unclear`, so take the bias out and verify again.
@@ -97,10 +145,10 @@ yours to set too, and their defaults were only tried on simulated weather.
 
 | `Policy` field | Default | Meaning |
 |-|-|-|
-| `min_events` | 30 | An event that a group observed fewer than `min_events` × `cases_per_sample` times gets no diagnosis. Its counts and scores are still given, unscaled. |
+| `min_events` | 30 | An event that a group observed fewer than `min_events` × `cases_per_sample` times gets no diagnosis. Its counts and scores are still given, unscaled. The same goes for amounts, and their compared cases. |
 | `standard_errors` | 2.5 | How far past a tolerance, or inside it, the evidence has to be. |
 | `cases_per_sample` | 1 | How many cases are worth one independent case. **Raise it if nearby stations or times share their errors,** or verdicts will come too soon. |
-| `bias_tolerance` | 0.05 | 45% to 55% of the observations may be in the ensemble's lower half. |
+| `bias_tolerance` | 0.05 | 45% to 55% of the observations may be in the ensemble's lower half, or for amounts, in its wet members'. |
 | `spread_tolerance` | 1.15 | The factor by which the spread may be off. |
 | `event_bias_tolerance` | 1.1 | The factor by which an event's overall odds may be off. |
 | `event_confidence_tolerance` | 1.25 | The same, for the odds that most members are wrong about it. |
@@ -119,15 +167,28 @@ Its 120 verifiers hold under 1 MB in all. To measure yours, run
 `stet build bench/year.stet -o tmp/year && tmp/year`. bench/main.stet times other sizes, beside the
 plain version.
 
+`tmp/year 5 241 described` gives both quantities a step and a range, and rain a dry limit. These times
+are from another machine, a shared EPYC, and each is the median of seven runs:
+
+| | AVX-512 | AVX2 |
+|-|-|-|
+| Four cores, with descriptions | 0.75 s | 1.05 s |
+| Four cores, without | 0.45 s | 0.55 s |
+| One core, with descriptions | 1.4 s | 2.15 s |
+| One core, without | 0.57 s | 0.95 s |
+
+A described verifier still keeps only tallies. While it adds a batch, each core rounds a copy of at most
+240 cases at a time.
+
 A batch of about 12,000 forecasts or more is usually shared among the cores, which changes no digit of
 a report. That takes over twice the CPU time, and gains little if the batch was only just written, so
 set `STET_CORES=1` if other programs need the cores. If you have many verifiers, giving each core whole
 ones with `verifiers.parallel_each(…)` is twice as fast again.
 
 ## What's proved
-These hold for any batches, ensemble and events, on any number of cores. They're claims on `new`,
-`add`, `add_skipping_missing` and `report` in ensemble.stet, and laws in proved.stet. They compare a
-report with a list of all the cases that were added, which only proofs keep (core/cases.stet).
+These hold for any batches, ensemble, events and description, on any number of cores. They're claims on
+`new`, `add`, `add_skipping_missing` and `report` in ensemble.stet, and laws in proved.stet. They
+compare a report with a list of all the cases that were added, which only proofs keep (core/cases.stet).
 
 - **Refusals.** `add` accepts a batch exactly when its sizes agree and no value is missing, and
   `add_skipping_missing` exactly when its sizes agree. A batch that's refused changes nothing.
@@ -142,8 +203,15 @@ report with a list of all the cases that were added, which only proofs keep (cor
   and one that's too large to reach means no diagnosis.
 - **The all-clear.** The ranks' confidence is never `about_right` unless their bias is `unbiased`. That a
   sound ensemble does get the all-clear is only tested.
-- **Missing values.** A case that has one changes nothing in a report but `skipped`. It's in no count,
-  score or diagnosis, and adds nothing to bias, RMSE or spread.
+- **Steps and ranges.** A report is, to its last digit, the one that you'd get by rounding each value by
+  the formula above and putting NaN for those out of range, apart from `out_of_range`. That's exactly
+  the number of the group's cases that had such a value, and is never more than `skipped`.
+- **Amounts.** A report has them exactly when there's a dry limit, which changes nothing else in it. Their
+  count and totals are those of a plain count, rank by rank (core/proofs/amounts.stet), and only the
+  group's compared cases affect them. There's a verdict exactly when those reach `min_events` ×
+  `cases_per_sample`. The choice of verdict is only tested.
+- **Missing values.** A case that has one changes nothing in a report but `skipped` and `out_of_range`.
+  It's in no count, score or diagnosis, and adds nothing to bias, RMSE or spread.
 - **Order.** Reordering the members, or the cases, changes nothing in a report but its `errors`. Those
   are sums of floats, so their rounding can depend on the order, and no proof says by how much. If
   rounding is the only error, `spread_to_error` can be huge in one order and none in another.
@@ -157,8 +225,10 @@ the source, and not about the instructions or the threads that it's compiled to.
 ## What's only tested
 - That the real vector instructions give those answers, with and without AVX-512. test/paths.sh
   compares them with the plain version in tests/plain.stet for 0 to 8 and 13 events, on each size of
-  block, with missing values in each lane and with refused batches. test/vectors.sh does so for large
-  batches, and test/year.sh checks a year's reports to the last digit on 1, 2 and 4 cores.
+  block, with missing values in each lane and with refused batches, and for each part of a description.
+  test/vectors.sh does so for large batches, and test/year.sh checks a year's reports to the last digit
+  on 1, 2 and 4 cores, with and without descriptions.
+- That rounding to a step never makes a finite value infinite, and so missing.
 - That the formulas for bias, RMSE, spread and the Brier scores are the right ones, and that rounding
   doesn't spoil them or make a variance negative. The proofs only say which cases go into them. They're
   compared with the plain version, and with examples worked by hand.
@@ -167,4 +237,5 @@ the source, and not about the instructions or the threads that it's compiled to.
   back, in units from the smallest to the largest.
 - Which diagnosis is given, apart from the rule about the all-clear. That's tested on simulated
   temperature, rain and wind with known flaws, and hasn't been tried on real forecasts. In those tests,
-  whose cases are independent, chance blames a sound ensemble in under 1% of diagnoses.
+  whose cases are independent, chance blames a sound ensemble in under 1% of diagnoses. That goes for
+  amounts too, with gauges that read in steps of 0.1, 1 and 5.
