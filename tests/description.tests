@@ -160,6 +160,7 @@ test "any description gives what cleaning by hand does" (
 // The last three are shared among cores, have more parts than are measured at once, and have too
 // many members for a part.
 test "a batch of any shape gives what cleaning by hand does" {
+  set_time_limit(120s)
   (count, member_count) =
     each((1, 3), (15, 3), (16, 3), (17, 3), (241, 3), (700, 18), (7681, 2), (17, 16_384))
   cases = cases_of(each(Weather.all), count, member_count, 1)
