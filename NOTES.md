@@ -1,7 +1,12 @@
 # Notes
 
 ## Open questions
-None.
+- **Should verifiers whose descriptions differ be merged?** The ticket on merging names no refusal for
+  them, and says that the receiver keeps its own settings. But tallies can't be rounded, cut to a range
+  or compared again, so the receiver would break rules 1, 6, 10 or 11. For now such a merge is refused
+  with "the descriptions differ", unless the verifier that's merged in is empty. That includes a
+  receiver that only lacks the other's dry limit, since it could neither gain the other's amounts nor,
+  if it's empty, give the other's reports.
 
 ## Rules that must always hold
 1. My rank counts are exactly those of a plain count, member by member.
@@ -25,6 +30,9 @@ None.
 12. A dry limit changes nothing in a report but its amounts.
 13. A sound ensemble's amounts are blamed only by rare chance, however coarse the gauge, if my cases are
     as independent as my policy says.
+14. Merging never changes the verifier that's merged in, and a merge that's refused changes nothing.
+15. The order in which I merge months into a season changes nothing in its reports but the rounding of
+    bias, RMSE, spread and spread/error.
 
 ## Other rules
 - A case in which every member equals the observation is in the histogram, but isn't evidence for a
@@ -42,3 +50,5 @@ None.
 - A range and a dry limit are 32-bit, as values and thresholds are. So a reading of 0.1 is dry at a dry
   limit of 0.1, and in range at a highest value of 0.1.
 - A dry limit may lie outside the range.
+- A verifier is empty if it has neither counted nor skipped a case.
+- For a merge, a threshold or a limit of -0 is the same as one of 0.
