@@ -73,6 +73,20 @@ pub simd fn Counts.add_each(edit self, amounts: [u8]) {
   }
 }
 
+// Adds the counts of a table that's no larger to the first cells.
+pub fn Counts.merge(edit self, other: Counts) {
+  claim other.size() <= @size() == (old self).size()
+  claim every cell in 0..@size() { @at(cell) == (old self).at(cell) + other.at(cell) }
+
+  for cell, amount in other.low {
+    low = @low[cell] +% amount
+    @low[cell] = low
+    if low < amount { @carries.get_or_insert(cell, 0) += 1 }
+  }
+
+  for cell, times in other.carries { @carries.get_or_insert(cell, 0) += times }
+}
+
 // Returns the counts of `size` cells in a row.
 pub fn Counts.range(self, start: Int, size: Size) -> List<Int> {
   claim result.size == size and 0 <= start <= @size() - size

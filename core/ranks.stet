@@ -116,6 +116,25 @@ pub fn RankTally.add_counts(edit self, counts: [u8]) {
   @table.add_each(counts)
 }
 
+pub fn RankTally.merge(edit self, other: RankTally) {
+  proved require other.member_count == @member_count
+
+  claim @member_count == old @member_count
+  claim every rank: Rank {
+    if rank.fits(@member_count) {
+      @cases_at(rank) == (old self).cases_at(rank) + other.cases_at(rank)
+    }
+  }
+
+  if other.row_count > @row_count {
+    @table.grow_to(other.row_count * @row_size())
+    @row_count = other.row_count
+  }
+
+  @table.merge(other.table)
+  for rank, cases in other.overflow { @overflow.get_or_insert(rank, 0) += cases }
+}
+
 // Few enough members that vector code can work out a case's cells in 32 bits.
 pub type FewMembers = Int where 2 <= it < 0x4000
 

@@ -48,3 +48,21 @@ test "each case is counted once, and nowhere else" (picks: List<(Terrain, u8, u8
     expect tally.counts(terrain) == expected
   }
 }
+
+fn tally_of(member_count: MemberCount, picks: [(Terrain, u8, u8)]) -> RankTally {
+  var tally = RankTally.new(member_count)
+  for (terrain, below, tied) in picks { tally.add(terrain, u32(below % 4), u32(tied % 6)) }
+  tally
+}
+
+// Either table may have more rows, and either tally may have cases past its table.
+test "a merged tally counts as one that had all the cases" (
+  first: List<(Terrain, u8, u8)>,
+  second: List<(Terrain, u8, u8)>,
+) {
+  member_count = each(20, 4000, 20_000)
+  var merged = tally_of(member_count, first)
+  merged.merge(tally_of(member_count, second))
+  whole = tally_of(member_count, first + second)
+  for terrain in Terrain.all { expect merged.counts(terrain) == whole.counts(terrain) }
+}
