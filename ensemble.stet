@@ -67,6 +67,18 @@ BadBatch is Shown {
   }
 }
 
+// Why a merge was refused. It's the receiver's member count that's expected.
+pub type BadMerge = member_count(expected: Int, found: Int) | events_differ
+
+BadMerge is Shown {
+  fn text(self) -> Text {
+    match self {
+      :member_count(expected, found) => "expected {expected} members, but got {found}"
+      :events_differ => "the events differ"
+    }
+  }
+}
+
 // Keeps tallies and sums, and none of the cases themselves.
 pub type Verifier {
   pub readonly member_count: MemberCount,
@@ -136,7 +148,15 @@ pub fn Verifier.add_skipping_missing(
   @groups.add(Batch { terrains, observed, members })
 }
 
-// Reports on the cases that have been added so far for one group of stations.
+// Adds all that another verifier has tallied, so that reports cover the cases of both. The two need
+// the same member count, and the same events in the same order.
+pub fn Verifier.merge(edit self, other: Verifier) fails BadMerge {
+  if other.member_count != @member_count { fail :member_count(@member_count, other.member_count) }
+  if other.events != @events { fail :events_differ }
+  @groups.merge(other.groups)
+}
+
+// Reports on the cases that have been added or merged in so far for one group of stations.
 pub fn Verifier.report(self, terrain: Terrain, policy: Policy = Policy {}) -> Report {
   // Each of the group's cases is either counted once, at its plain rank, or skipped.
   claim result.terrain == terrain

@@ -169,6 +169,17 @@ pub fn AmountTally.add(edit self, cases: [Compared]) {
   }
 }
 
+// The other tally has to be for the same dry limit.
+pub fn AmountTally.merge(edit self, other: AmountTally) {
+  @table.grow_to(other.table.size, Pieces {})
+  for cell, pieces in other.table {
+    @table[cell].lower += pieces.lower
+    @table[cell].upper += pieces.upper
+  }
+
+  for group, count in other.compared { @compared[group] += count }
+}
+
 fn cell_of(terrain: Terrain, tied: u32) -> Size { Int(tied) * terrain_count + Int(terrain) }
 
 fn AmountTally.pieces(self, terrain: Terrain, tied: u32) -> Pieces {

@@ -178,6 +178,20 @@ pub fn EventTally.add_counts(edit self, counts: [u8]) {
   @table.add_each(counts)
 }
 
+// The other tally has to be for the same events.
+pub fn EventTally.merge(edit self, other: EventTally) {
+  proved require other.member_count == @member_count and other.limits.size == @limits.size
+
+  claim @member_count == old @member_count and identical(@limits, old @limits)
+  claim every slot: Slot {
+    if @has(slot) {
+      @cases_at(slot) == (old self).cases_at(slot) + other.cases_at(slot)
+    }
+  }
+
+  @table.merge(other.table)
+}
+
 // Leaves room in 32 bits for the cells that follow it.
 pub type FirstCell = u32 where it < 1 << 31
 

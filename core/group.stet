@@ -178,6 +178,23 @@ pub spec fn are_errors(
     and identical(found.spread_to_error, if found.rmse > 0.0 { some(ratio) } else { none })
 }
 
+// Adds all that the other groups have tallied, terrain by terrain.
+pub fn Groups.merge(edit self, other: Groups) {
+  @ranks.merge(other.ranks)
+  @events.merge(other.events)
+  @amount_tally.merge(other.amount_tally)
+  for group in 0..terrain_count {
+    @skipped[group] += other.skipped[group]
+    @out_of_range[group] += other.out_of_range[group]
+    @error_sums[group] += other.error_sums[group]
+    @squared_error_sums[group] += other.squared_error_sums[group]
+    @variance_sums[group] += other.variance_sums[group]
+  }
+
+  @cases = proof_only(@cases + other.cases)
+  @raw_cases = proof_only(@raw_cases + other.raw_cases)
+}
+
 // How many parts are measured before they're added, which bounds the memory that a batch needs.
 const parts_at_once = 32
 

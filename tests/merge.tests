@@ -1,0 +1,172 @@
+import ensemble {
+  Amounts, BadMerge, Description, Diagnosis, Event, Policy, Report, Terrain, Verifier, frost,
+}
+import ./plain { Batch, Case }
+
+const rain = Description { step: 0.1, lowest: 0.0, highest: 500.0, dry_limit: 0.0 }
+
+fn case_of(observed: F32, members: [F32]) -> Case { Case { terrain: :valley, observed, members } }
+
+fn add(edit verifier: Verifier, cases: [Case]) {
+  batch = Batch.of(cases, verifier.member_count)
+  verifier.add_skipping_missing(batch.terrains, batch.observed, batch.members())
+}
+
+fn with_cases(take verifier: Verifier, cases: [Case]) -> Verifier {
+  add(edit verifier, cases)
+  verifier
+}
+
+fn frost_verifier(cases: [Case]) -> Verifier { with_cases(Verifier.new(3, [frost]), cases) }
+fn rain_verifier(cases: [Case]) -> Verifier { with_cases(Verifier.new(3, [], rain), cases) }
+
+fn merged(take receiver: Verifier, other: Verifier) -> Verifier {
+  receiver.merge(other)
+  receiver
+}
+
+fn reports_of(verifier: Verifier) -> List<Report> {
+  Terrain.all.map(terrain => verifier.report(terrain))
+}
+
+const january_cases: List<Case> = [case_of(-3.0, [-1.0, 0.5, -2.0])]
+
+const february_cases: List<Case> = [
+  case_of(0.5, [0.5, 1.0, 2.0]),
+  Case { terrain: :coastal, observed: 4.0, members: [3.5, 4.2, 5.0] },
+]
+
+test "January gains February's cases, and the two stay apart" {
+  var january = frost_verifier(january_cases), february = frost_verifier(february_cases)
+  before = reports_of(february)
+  january.merge(february)
+  expect reports_of(january).map(report => report.cases) == [1, 2, 0]
+  expect "{january.report(:valley)}" == """
+    valley: 2 cases
+      ranks  █▃__
+        bias 1.42, RMSE 1.60, spread 1.04, spread/error 0.75
+        bias unclear, confidence unclear
+      frost: observed 1 time, Brier score 0.056, skill 0.78
+        too few events for a diagnosis
+    """
+  expect reports_of(february) == before
+
+  add(edit february, january_cases)
+  expect january.report(:valley).cases == 2 and february.report(:valley).cases == 2
+  add(edit january, january_cases)
+  expect january.report(:valley).cases == 3 and february.report(:valley).cases == 2
+}
+
+test "errors come from the totals, and not from the mean of two reports" {
+  one = frost_verifier([case_of(1.0, [1.0, 4.0, 7.0])])
+  three = frost_verifier(List.filled(3, case_of(5.0, [3.0, 4.0, 5.0])))
+  report = each(merged(one, three), merged(three, one)).report(:valley)
+  expect report.histogram == [0.5, 0.5, 1.5, 1.5]
+  errors = report.errors else panic("there are cases")
+  expect errors.bias == 0.0 and errors.rmse == F64(3).sqrt() and errors.spread == F64(3).sqrt()
+}
+
+fn frosts(count: Size) -> List<Case> { List.filled(count, case_of(-1.0, [-2.0, 0.0, 1.0])) }
+
+test "an event gets its diagnosis once the months have observed it often enough between them" {
+  var season = merged(frost_verifier(frosts(20)), frost_verifier(frosts(9)))
+  too_few = season.report(:valley).events[0]
+  expect too_few.happened == 29 and too_few.diagnosis is none
+
+  if each(true, false) {
+    add(edit season, frosts(1))
+  } else {
+    season.merge(frost_verifier(frosts(1)))
+  }
+
+  report = season.report(:valley)
+  expect report.events[0].diagnosis == Diagnosis { bias: :too_low, confidence: :unclear }
+  expect "{report}".ends_with("probabilities too low, confidence unclear")
+  expect season.report(:valley, Policy { cases_per_sample: 2.0 }).events[0].diagnosis is none
+}
+
+test "amounts add up, and so do the cases that were skipped or out of range" {
+  one = rain_verifier([
+    case_of(2.0, [0.0, 3.0, 4.0]),
+    case_of(2.0, [0.0, 1.0, 3.0]),
+    case_of(-999.0, [1.0, 2.0, 3.0]),
+  ])
+  other = rain_verifier([
+    case_of(1.0, [1.0, 1.0, 5.0]),
+    case_of(5.0, [0.0, 0.0, 1.0]),
+    case_of(0.0, [1.0, 2.0, 3.0]),
+    case_of(1.0, [1.0, 9999.0, 3.0]),
+    case_of(F32.nan(), [1.0, 2.0, 3.0]),
+  ])
+
+  report = each(merged(one, other), merged(other, one)).report(:valley)
+  expect "{report}".lines()[0] == "valley: 5 cases, and 3 skipped (2 out of range)"
+  expect report.amounts
+    == Amounts { compared: 4, lower_half: 13.0 / 6.0, upper_half: 11.0 / 6.0, bias: none }
+}
+
+test "the amounts' verdict is made afresh" {
+  high = rain_verifier(List.filled(500, case_of(1.0, [0.0, 2.0, 3.0])))
+  low = rain_verifier(List.filled(500, case_of(4.0, [0.0, 2.0, 3.0])))
+  expect high.report(:valley).amounts?.bias == :too_high
+  expect low.report(:valley).amounts?.bias == :too_low
+  expect merged(high, low).report(:valley).amounts
+    == Amounts { compared: 1000, lower_half: 500.0, upper_half: 500.0, bias: :unbiased }
+}
+
+test "counts go on past 16 bits, in any order" {
+  month = frost_verifier(frosts(40_000))
+  months = [month, month, with_cases(month, [case_of(2.0, [2.0, 2.0, 2.0])])]
+  for order in [[0, 1, 2], [0, 2, 1], [1, 0, 2], [1, 2, 0], [2, 0, 1], [2, 1, 0]] {
+    var season = frost_verifier([])
+    for index in order { season.merge(months[index]) }
+    report = season.report(:valley)
+    expect report.cases == 120_001 and report.events[0].happened == 120_000
+    expect report.histogram == [0.25, 120_000.25, 0.25, 0.25]
+    expect reports_of(merged(season, frost_verifier([]))) == reports_of(season)
+  }
+}
+
+fn expect_refusal(take receiver: Verifier, other: Verifier, reason: BadMerge) {
+  before = (reports_of(receiver), reports_of(other))
+  var found: BadMerge? = none
+  receiver.merge(other) catch e { found = e }
+  expect found == reason
+  expect (reports_of(receiver), reports_of(other)) == before
+}
+
+fn merged_january() -> Verifier {
+  merged(frost_verifier(january_cases), frost_verifier(february_cases))
+}
+
+test "another member count is refused, whatever else differs" {
+  events: List<Event> = each([frost], [])
+  cases = List.filled(each(0, 1), case_of(1.0, [1.0, 2.0, 3.0, 4.0]))
+  four = with_cases(Verifier.new(4, events, each(Description {}, rain)), cases)
+  expect_refusal(merged_january(), four, :member_count(3, 4))
+}
+
+const warm = Event { name: "warm", when: :above, threshold: 5.0 }
+
+test "other events are refused" {
+  events: List<Event> = each(
+    [],
+    [frost, frost],
+    [Event { ..frost, name: "Frost" }],
+    [Event { ..frost, when: :at_or_below }],
+    [Event { ..frost, when: :at_or_above }],
+    [Event { ..frost, threshold: -1.0 }],
+  )
+
+  other = with_cases(Verifier.new(3, events, each(Description {}, rain)), frosts(each(0, 1)))
+  expect_refusal(merged_january(), other, :events_differ)
+}
+
+test "events in another order are refused" {
+  expect_refusal(Verifier.new(3, [frost, warm]), Verifier.new(3, [warm, frost]), :events_differ)
+}
+
+test "a refusal says what differs" {
+  expect "{BadMerge.member_count(3, 4)}" == "expected 3 members, but got 4"
+  expect "{BadMerge.events_differ}" == "the events differ"
+}
