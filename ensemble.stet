@@ -68,13 +68,14 @@ BadBatch is Shown {
 }
 
 // Why a merge was refused. It's the receiver's member count that's expected.
-pub type BadMerge = member_count(expected: Int, found: Int) | events_differ
+pub type BadMerge = member_count(expected: Int, found: Int) | events_differ | descriptions_differ
 
 BadMerge is Shown {
   fn text(self) -> Text {
     match self {
       :member_count(expected, found) => "expected {expected} members, but got {found}"
       :events_differ => "the events differ"
+      :descriptions_differ => "the descriptions differ"
     }
   }
 }
@@ -149,10 +150,18 @@ pub fn Verifier.add_skipping_missing(
 }
 
 // Adds all that another verifier has tallied, so that reports cover the cases of both. The two need
-// the same member count, and the same events in the same order.
+// the same member count, the same events in the same order and, unless the other is empty, the same
+// description.
 pub fn Verifier.merge(edit self, other: Verifier) fails BadMerge {
   if other.member_count != @member_count { fail :member_count(@member_count, other.member_count) }
   if other.events != @events { fail :events_differ }
+
+  // Tallies can't be rounded, cut to a range or compared again as this description would have them.
+  if other.groups.description != @groups.description {
+    if other.groups.is_empty() { return }
+    fail :descriptions_differ
+  }
+
   @groups.merge(other.groups)
 }
 

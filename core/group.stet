@@ -105,6 +105,11 @@ pub fn Groups.rank_counts(self, terrain: Terrain) -> List<RankCount> {
   counts
 }
 
+// Whether no case has been counted or skipped.
+pub fn Groups.is_empty(self) -> Bool {
+  Terrain.all.all(terrain => @skipped[Int(terrain)] == 0 and @rank_counts(terrain).is_empty())
+}
+
 // `event` is the one that was at `index` when the groups were made.
 pub fn Groups.outcomes(self, index: Size, event: Event, terrain: Terrain) -> List<Outcomes> {
   proved require index < @events.limits.size and event.is_divided_by(@events.limits[index])

@@ -1,5 +1,6 @@
 import ensemble {
-  Amounts, BadMerge, Description, Diagnosis, Event, Policy, Report, Terrain, Verifier, frost,
+  Amounts, BadMerge, Comparison, Description, Diagnosis, Event, Policy, Report, Terrain, Verifier,
+  frost,
 }
 import ./plain { Batch, Case }
 
@@ -166,7 +167,48 @@ test "events in another order are refused" {
   expect_refusal(Verifier.new(3, [frost, warm]), Verifier.new(3, [warm, frost]), :events_differ)
 }
 
+const unlike_rain: List<Description> = [
+  Description {},
+  Description { ..rain, step: none },
+  Description { ..rain, step: 1.0 },
+  Description { ..rain, lowest: none },
+  Description { ..rain, lowest: 1.0 },
+  Description { ..rain, highest: none },
+  Description { ..rain, highest: 100.0 },
+  Description { ..rain, dry_limit: none },
+  Description { ..rain, dry_limit: 0.2 },
+]
+
+test "cases that were read by another description are refused, even if they were skipped" {
+  unlike = unlike_rain[each(0..unlike_rain.size)]
+  (own, others) = each((rain, unlike), (unlike, rain))
+  case = Case { terrain: each(Terrain.all), observed: each(2.0, -999.0), members: [1.0, 2.0, 3.0] }
+  receiver = with_cases(Verifier.new(3, [], own), List.filled(each(0, 1), case))
+  expect_refusal(receiver, with_cases(Verifier.new(3, [], others), [case]), :descriptions_differ)
+}
+
+test "an empty verifier may have any description, and the receiver keeps its own" {
+  cases = [case_of(0.14, [0.06, 0.2, 200.0]), case_of(-999.0, [1.0, 2.0, 3.0])]
+  earlier = cases[..each(0, 2)]
+  empty = Verifier.new(3, [], unlike_rain[each(0..unlike_rain.size)])
+  season = merged(rain_verifier(earlier), empty)
+  expect reports_of(season) == reports_of(rain_verifier(earlier))
+  expect reports_of(with_cases(season, cases)) == reports_of(rain_verifier(earlier + cases))
+}
+
+fn at_zero(zero: F32, cases: [Case]) -> Verifier {
+  events = Comparison.all.map(when => Event { name: when.name, when, threshold: zero })
+  with_cases(Verifier.new(3, events, Description { highest: zero, dry_limit: zero }), cases)
+}
+
+test "a threshold or a limit of -0 is the same as one of 0" {
+  cases = [case_of(0.0, [-1e-45, -0.0, 0.0]), case_of(-0.0, [-1.0, 0.0, 1e-45])]
+  expect reports_of(merged(at_zero(0.0, []), at_zero(-0.0, cases)))
+    == reports_of(at_zero(0.0, cases))
+}
+
 test "a refusal says what differs" {
   expect "{BadMerge.member_count(3, 4)}" == "expected 3 members, but got 4"
   expect "{BadMerge.events_differ}" == "the events differ"
+  expect "{BadMerge.descriptions_differ}" == "the descriptions differ"
 }
