@@ -1,6 +1,6 @@
 #!/bin/sh
 # Runs every path of the vector code on the real instructions, with and without AVX-512: each number
-# of events, each part of a description, missing values in each lane, and refused batches.
+# of events, each part of a description, missing values in each lane, refused batches and merges.
 set -e
 mkdir -p tmp
 stet build tests/paths.stet -o tmp/paths-wide

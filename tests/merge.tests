@@ -2,6 +2,8 @@ import ensemble {
   Amounts, BadMerge, Comparison, Description, Diagnosis, Event, Policy, Report, Terrain, Verifier,
   frost,
 }
+import random
+import ./awkward { Weather, cases_of }
 import ./plain { Batch, Case }
 
 const rain = Description { step: 0.1, lowest: 0.0, highest: 500.0, dry_limit: 0.0 }
@@ -211,4 +213,74 @@ test "a refusal says what differs" {
   expect "{BadMerge.member_count(3, 4)}" == "expected 3 members, but got 4"
   expect "{BadMerge.events_differ}" == "the events differ"
   expect "{BadMerge.descriptions_differ}" == "the descriptions differ"
+}
+
+fn without_errors(verifier: Verifier) -> List<Report> {
+  reports_of(verifier).map(report => Report { ..report, errors: none })
+}
+
+fn expect_same_but_for_rounding(found: Verifier, expected: Verifier) {
+  expect without_errors(found) == without_errors(expected)
+  for terrain in Terrain.all {
+    (one, other) = (found.report(terrain).errors, expected.report(terrain).errors)
+    expect (one is none) == (other is none)
+    a = one else continue
+    b = other else continue
+    expect (a.bias - b.bias).abs() <= 1e-12 * b.rmse
+    expect (a.rmse - b.rmse).abs() <= 1e-12 * b.rmse
+    expect (a.spread - b.spread).abs() <= 1e-12 * b.spread
+    expect (a.spread_to_error is none) == (b.spread_to_error is none)
+    if a.spread_to_error is some(ratio) and b.spread_to_error is some(other_ratio) {
+      expect (ratio - other_ratio).abs() <= 1e-12 * other_ratio
+    }
+  }
+}
+
+type MonthSize = Int where 0 <= it <= 40
+type FewMembers = Int where 2 <= it <= 12
+
+const descriptions: List<Description> = [
+  Description {},
+  rain,
+  Description { step: 2.0, highest: 6.0, dry_limit: -1.0 },
+]
+
+test "months that are merged or added, in any order or grouping, give one verifier's reports" (
+  months: [(Weather, MonthSize); 5],
+  member_count: FewMembers,
+  seed: u32,
+) {
+  var rng = random.new(seed)
+  empty = Verifier.new(member_count, [frost, warm], descriptions[rng.below(descriptions.size)])
+  var whole = copy empty, seasons = List.filled(3, empty)
+  for index, (weather, size) in months {
+    cases = cases_of(weather, size, member_count, seed +% u32(index))
+    add(edit whole, cases)
+    edit season = seasons[rng.below(seasons.size)]
+    if rng.chance(0.5) { season.merge(with_cases(empty, cases)) } else { add(edit season, cases) }
+  }
+
+  expect_same_but_for_rounding(merged(merged(seasons[0], seasons[1]), seasons[2]), whole)
+  expect_same_but_for_rounding(merged(seasons[2], merged(seasons[1], seasons[0])), whole)
+}
+
+test "merging with an empty verifier, either way, changes no digit" (
+  description: Description,
+  weather: Weather,
+  size: MonthSize,
+  seed: u32,
+) {
+  empty = Verifier.new(5, [frost, warm], description)
+  month = with_cases(empty, cases_of(weather, size, 5, seed))
+  expect reports_of(merged(month, empty)) == reports_of(month)
+  expect reports_of(merged(empty, month)) == reports_of(month)
+}
+
+test "a verifier that's merged into itself has each case twice, however large its counts get" {
+  var verifier = with_cases(Verifier.new(3, [frost], rain), [case_of(2.0, [0.0, 3.0, 4.0])])
+  before = verifier.report(:valley)
+  for _ in 0..50 { verifier.merge(verifier) }
+  report = verifier.report(:valley)
+  expect report.cases == 1 << 50 and report.events[0].outcomes[0].cases == 1 << 50
+  expect report.amounts?.lower_half == F64(1 << 50) and report.errors == before.errors
 }

@@ -70,6 +70,7 @@ fn check_each_shape(events: [Event], description: Description) {
     for weather in Weather.all {
       cases = cases_of(weather, shape.cases, shape.members, u32(events.size))
       check_batch(cases, shape.members, events, description)
+      check_merge(cases, shape.members, events, description)
     }
 
     check_each_gap(shape, events, description)
@@ -126,7 +127,41 @@ fn check_batch(cases: [Case], member_count: Size, events: [Event], description: 
   batch = Batch.of(cases, member_count)
   lenient.add_skipping_missing(batch.terrains, batch.observed, batch.members())
   reports = reports_of(lenient)
-  all = earlier + cases
+  check_reports(reports, earlier + cases, member_count, events, description, what)
+
+  var refusal: BadBatch? = none
+  strict.add(batch.terrains, batch.observed, batch.members()) catch e { refusal = e }
+  if refusal != first_gap(batch, description) {
+    fail Mismatch { batch: what, problem: "add should refuse just a missing value" }
+  }
+
+  if reports_of(strict) != if refusal is none { reports } else { before } {
+    fail Mismatch { batch: what, problem: "add should count all of a batch or none of it" }
+  }
+}
+
+// Cuts the cases into three months, and merges those into a season.
+fn check_merge(cases: [Case], member_count: Size, events: [Event], description: Description) {
+  what = "a merge of {cases.size} cases, {member_count} members and {description}"
+  var season = Verifier.new(member_count, events, description)
+  for third in 0..3 {
+    batch = Batch.of(cases[third * cases.size / 3..(third + 1) * cases.size / 3], member_count)
+    var month = Verifier.new(member_count, events, description)
+    month.add_skipping_missing(batch.terrains, batch.observed, batch.members())
+    season.merge(month)
+  }
+
+  check_reports(reports_of(season), cases, member_count, events, description, what)
+}
+
+fn check_reports(
+  reports: [Report],
+  all: [Case],
+  member_count: Size,
+  events: [Event],
+  description: Description,
+  what: Str,
+) {
   cleaned = plain.cleaned(all, description)
   for report in reports {
     summary = plain.summarize(cleaned, report.terrain, member_count, events)
@@ -141,16 +176,6 @@ fn check_batch(cases: [Case], member_count: Size, events: [Event], description: 
     if difference(report, summary) is some(field) {
       fail Mismatch { batch: what, problem: "wrong {field}" }
     }
-  }
-
-  var refusal: BadBatch? = none
-  strict.add(batch.terrains, batch.observed, batch.members()) catch e { refusal = e }
-  if refusal != first_gap(batch, description) {
-    fail Mismatch { batch: what, problem: "add should refuse just a missing value" }
-  }
-
-  if reports_of(strict) != if refusal is none { reports } else { before } {
-    fail Mismatch { batch: what, problem: "add should count all of a batch or none of it" }
   }
 }
 
