@@ -18,6 +18,7 @@ import ./core/report
 import ./core/terrain
 
 pub type Case = cases.Case
+pub type Merges = moments.Merges
 pub type Terrain = terrain.Terrain
 pub type MemberCount = ranks.MemberCount
 pub type Description = description.Description
@@ -95,6 +96,7 @@ pub fn Verifier.new(
   description: Description = Description {},
 ) -> Verifier {
   claim result.cases().is_empty() and result.raw_cases().is_empty()
+  claim result.merges() is :unmerged
   claim identical(result.description(), description)
   claim result.member_count == member_count and identical(result.event_list(), events)
 
@@ -153,6 +155,10 @@ pub fn Verifier.add_skipping_missing(
 // the same member count, the same events in the same order and, unless the other is empty, the same
 // description.
 pub fn Verifier.merge(edit self, other: Verifier) fails BadMerge {
+  claim succeeds == @can_merge(other)
+  claim if succeeds { @is_merge_of(old self, other) }
+  claim if fails { identical(self, old self) }
+
   if other.member_count != @member_count { fail :member_count(@member_count, other.member_count) }
   if other.events != @events { fail :events_differ }
 
@@ -162,6 +168,7 @@ pub fn Verifier.merge(edit self, other: Verifier) fails BadMerge {
     fail :descriptions_differ
   }
 
+  proof description.equal_ones_read_alike(@description(), other.description(), other.raw_cases())
   @groups.merge(other.groups)
 }
 
@@ -186,7 +193,12 @@ pub fn Verifier.report(self, terrain: Terrain, policy: Policy = Policy {}) -> Re
   claim if result.diagnosis.confidence is :about_right { result.diagnosis.bias is :unbiased }
 
   // Spread and error come from the counted cases alone.
-  claim group.are_errors(result.errors, sums_of(@cases(), terrain), result.cases, @member_count)
+  claim group.are_errors(
+    result.errors,
+    sums_of(@cases(), @merges(), terrain),
+    result.cases,
+    @member_count,
+  )
 
   // With a dry limit, and only then, the compared cases are ranked among their wet members. They
   // get a verdict exactly when there are enough of them.
@@ -256,6 +268,9 @@ pub spec fn Verifier.raw_cases(self) -> [Case] { @groups.raw_cases }
 // The same cases, read as the description says.
 pub spec fn Verifier.cases(self) -> [Case] { @groups.cases }
 
+// Which of them were merged in.
+pub spec fn Verifier.merges(self) -> Merges { @groups.merges }
+
 pub spec fn Verifier.description(self) -> Description { @groups.description }
 pub spec fn Verifier.event_list(self) -> [Event] { @events }
 
@@ -263,9 +278,30 @@ pub spec fn Verifier.event_list(self) -> [Event] { @events }
 pub spec fn Verifier.extends(self, earlier: Verifier, added: [Case]) -> Bool {
   identical(@raw_cases(), earlier.raw_cases() + added)
     and identical(@cases(), earlier.cases() + @description().read_cases(added))
-    and identical(@description(), earlier.description())
+    and identical(@merges(), earlier.merges())
+    and @has_settings_of(earlier)
+}
+
+// Whether this is the earlier verifier, with the other's cases as its own description reads them.
+pub spec fn Verifier.is_merge_of(self, earlier: Verifier, other: Verifier) -> Bool {
+  merges = Merges.merged(earlier.merges(), earlier.cases().size, @cases().size, other.merges())
+  identical(@raw_cases(), earlier.raw_cases() + other.raw_cases())
+    and identical(@cases(), earlier.cases() + other.cases())
+    and identical(other.cases(), @description().read_cases(other.raw_cases()))
+    and (identical(@merges(), merges) or (other.cases().is_empty() and identical(self, earlier)))
+    and @has_settings_of(earlier)
+}
+
+pub spec fn Verifier.has_settings_of(self, earlier: Verifier) -> Bool {
+  identical(@description(), earlier.description())
     and @member_count == earlier.member_count
     and identical(@events, earlier.events)
+}
+
+pub spec fn Verifier.can_merge(self, other: Verifier) -> Bool {
+  other.member_count == @member_count
+    and other.events == @events
+    and (other.description() == @description() or other.raw_cases().is_empty())
 }
 
 pub spec fn Verifier.fits(self, terrains: [Terrain], observed: [F32], members: [[F32]]) -> Bool {

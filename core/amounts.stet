@@ -171,6 +171,8 @@ pub fn AmountTally.add(edit self, cases: [Compared]) {
 
 // The other tally has to be for the same dry limit.
 pub fn AmountTally.merge(edit self, other: AmountTally) {
+  claim @is_sum_of(old self, other)
+
   @table.grow_to(other.table.size, Pieces {})
   for cell, pieces in other.table {
     @table[cell].lower += pieces.lower

@@ -78,13 +78,26 @@ pub fn Counts.merge(edit self, other: Counts) {
   claim other.size() <= @size() == (old self).size()
   claim every cell in 0..@size() { @at(cell) == (old self).at(cell) + other.at(cell) }
 
+  spec before = self
   for cell, amount in other.low {
+    invariant @size() == before.size() and every i in 0..@size() {
+      @at(i) == before.at(i) + if i < cell { Int(other.low[i]) } else { 0 }
+    }
+
     low = @low[cell] +% amount
     @low[cell] = low
     if low < amount { @carries.get_or_insert(cell, 0) += 1 }
   }
 
-  for cell, times in other.carries { @carries.get_or_insert(cell, 0) += times }
+  spec carried = @carries
+  for cell, times in other.carries {
+    invariant every i in 0..@size() {
+      (@carries.get(i) else 0)
+        == (carried.get(i) else 0) + if _rest.has(i) { 0 } else { other.carries.get(i) else 0 }
+    }
+
+    @carries.get_or_insert(cell, 0) += times
+  }
 }
 
 // Returns the counts of `size` cells in a row.

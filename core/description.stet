@@ -151,6 +151,22 @@ pub proof fn Description.keeps_cases(self, cases: [Case]) {
   claim every terrain: Terrain { @count_out_of_range(cases, terrain) == 0 }
 }
 
+// They needn't be identical, since -0 equals 0.
+pub proof fn equal_ones_read_alike(a: Description, b: Description, raw: [Case]) {
+  require a == b
+
+  claim identical(a.read_cases(raw), b.read_cases(raw))
+  claim every terrain: Terrain {
+    a.count_out_of_range(raw, terrain) == b.count_out_of_range(raw, terrain)
+  }
+
+  prove every value: F32 { a.is_out_of_range(value) == b.is_out_of_range(value) }
+  prove every case in raw { a.has_out_of_range(case) == b.has_out_of_range(case) }
+  prove identical(a.step, b.step)
+  prove every value: F32 { identical(a.reading(value), b.reading(value)) }
+  prove every case in raw { identical(a.read_case(case), b.read_case(case)) }
+}
+
 pub proof fn out_of_range_is_missing(description: Description, raw: [Case], terrain: Terrain) {
   claim description.count_out_of_range(raw, terrain)
     <= cases.count_missing(description.read_cases(raw), terrain)

@@ -178,6 +178,15 @@ pub fn EventTally.add_counts(edit self, counts: [u8]) {
   @table.add_each(counts)
 }
 
+// Whether each event's limit has the same values under it in both tallies.
+pub spec fn EventTally.divides_like(self, other: EventTally) -> Bool {
+  other.limits.size == @limits.size and every i, limit in @limits {
+    every value: F32 {
+      if value.is_finite() { (value < limit) == (value < other.limits[i]) }
+    }
+  }
+}
+
 // The other tally has to be for the same events.
 pub fn EventTally.merge(edit self, other: EventTally) {
   proved require other.member_count == @member_count and other.limits.size == @limits.size

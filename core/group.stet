@@ -11,7 +11,7 @@ import ./description { Description }
 import ./diagnosis { Policy }
 import ./events { Event, EventTally, Outcomes, Slot }
 import ./lanes { times_listed }
-import ./moments { Sums, error_of, sums_of, variance_of }
+import ./moments { Merges, Sums, error_of, sums_of, variance_of }
 import ./part { Batch, Part, are_moments_of, wide }
 import ./plan { Plan }
 import ./ranks { MemberCount, Rank, RankCount, RankTally }
@@ -25,10 +25,11 @@ const sum_lanes = terrain_count + 1
 pub type Groups {
   pub readonly description: Description,
 
-  // Every case that has been added, in order, as it was given and as it was read. Only claims use
-  // these, so they take no memory.
+  // Every case that has been added or merged in, in order, as it was given and as it was read, and
+  // where the merges were. Only claims use these, so they take no memory.
   pub readonly raw_cases: ProofOnly<List<Case>> = proof_only([]),
   pub readonly cases: ProofOnly<List<Case>> = proof_only([]),
+  pub readonly merges: ProofOnly<Merges> = proof_only(:unmerged),
 
   pub readonly ranks: RankTally,
   pub readonly events: EventTally,
@@ -46,11 +47,13 @@ pub type Groups {
   claim @amount_tally.holds(@cases, @description.dry_limit)
   claim has_skipped(@skipped, @cases)
   claim @description.has_counts(@out_of_range, @raw_cases)
-  claim has_sums(@error_sums, @squared_error_sums, @variance_sums, @cases)
+  claim @merges.fit(@cases.size)
+  claim has_sums(@error_sums, @squared_error_sums, @variance_sums, @cases, @merges)
 
 // Whether these are the earlier groups, with some more cases.
 pub spec fn Groups.extends(self, earlier: Groups, cases: [Case]) -> Bool {
   identical(@cases, earlier.cases + cases)
+    and identical(@merges, earlier.merges)
     and @ranks.member_count == earlier.ranks.member_count
     and identical(@events.limits, earlier.events.limits)
     and identical(@description, earlier.description)
@@ -78,7 +81,7 @@ pub data Errors {
 }
 
 pub fn Groups.new(member_count: MemberCount, events: [Event], description: Description) -> Groups {
-  claim result.cases.is_empty() and result.raw_cases.is_empty()
+  claim result.cases.is_empty() and result.raw_cases.is_empty() and result.merges is :unmerged
   claim identical(result.description, description)
   claim result.ranks.member_count == member_count and result.events.is_for(events)
 
@@ -107,6 +110,8 @@ pub fn Groups.rank_counts(self, terrain: Terrain) -> List<RankCount> {
 
 // Whether no case has been counted or skipped.
 pub fn Groups.is_empty(self) -> Bool {
+  claim result == @cases.is_empty()
+
   Terrain.all.all(terrain => @skipped[Int(terrain)] == 0 and @rank_counts(terrain).is_empty())
 }
 
@@ -148,7 +153,7 @@ pub fn Groups.amounts(self, terrain: Terrain, policy: Policy) -> Amounts? {
 
 // `case_count` is the number of cases that the terrain's ranks hold.
 pub fn Groups.errors(self, terrain: Terrain, case_count: Int) -> Errors? {
-  claim are_errors(result, sums_of(@cases, terrain), case_count, @ranks.member_count)
+  claim are_errors(result, sums_of(@cases, @merges, terrain), case_count, @ranks.member_count)
 
   if case_count == 0 { return none }
 
@@ -185,6 +190,15 @@ pub spec fn are_errors(
 
 // Adds all that the other groups have tallied, terrain by terrain.
 pub fn Groups.merge(edit self, other: Groups) {
+  proved require other.ranks.member_count == @ranks.member_count
+  proved require @events.divides_like(other.events) and other.description == @description
+
+  claim identical(@cases, old @cases + other.cases)
+  claim identical(@raw_cases, old @raw_cases + other.raw_cases)
+  claim identical(@merges, Merges.merged(old @merges, old @cases.size, @cases.size, other.merges))
+  claim @ranks.member_count == old @ranks.member_count
+  claim identical(@events.limits, old @events.limits) and identical(@description, old @description)
+
   @ranks.merge(other.ranks)
   @events.merge(other.events)
   @amount_tally.merge(other.amount_tally)
@@ -196,6 +210,24 @@ pub fn Groups.merge(edit self, other: Groups) {
     @variance_sums[group] += other.variance_sums[group]
   }
 
+  proof {
+    description.equal_ones_read_alike(@description, other.description, other.raw_cases)
+    prove every terrain: Terrain {
+      identical(
+        lane_of(@error_sums, @squared_error_sums, @variance_sums, terrain),
+        lane_of(old @error_sums, old @squared_error_sums, old @variance_sums, terrain)
+          .plus(lane_of(other.error_sums, other.squared_error_sums, other.variance_sums, terrain)),
+      )
+    }
+
+    moments.sums_merge(@cases, @merges, other.cases, other.merges)
+    events_merge(old @events, other.events, @events, @cases, other.cases)
+    amounts.equal_limits_hold_alike(
+      other.amount_tally, other.cases, other.description.dry_limit, @description.dry_limit,
+    )
+  }
+
+  @merges = proof_only(:merged(@merges, @cases.size, @cases.size + other.cases.size, other.merges))
   @cases = proof_only(@cases + other.cases)
   @raw_cases = proof_only(@raw_cases + other.raw_cases)
 }
@@ -297,7 +329,7 @@ simd fn Groups.add_part(edit self, part: Part, batch: Batch) {
   (case_errors, case_variances) = (part.errors()[..part.size], part.variances()[..part.size])
   prove every i, case in added { are_moments_of(case_errors[i], case_variances[i], case) }
   for case, terrain in batch.terrains[part.start..part.start + part.size] {
-    invariant has_sums(errors, squared_errors, variances, @cases + added[..case])
+    invariant has_sums(errors, squared_errors, variances, @cases + added[..case], @merges)
 
     spec before = (errors, squared_errors, variances)
     is_own = own_lanes[Int(terrain)]
@@ -324,11 +356,12 @@ simd fn Groups.add_part(edit self, part: Part, batch: Batch) {
     prove every group: Terrain {
       identical(
         lane_of(errors, squared_errors, variances, group),
-        sums_of(@cases + added[..case] + [added[case]], group),
+        sums_of(@cases + added[..case] + [added[case]], @merges, group),
       )
     } by {
       sums_take_case(
         @cases + added[..case],
+        @merges,
         added[case],
         case_errors[case],
         case_variances[case],
@@ -463,7 +496,13 @@ inline fn Groups.add_block<n>(edit self, batch: Batch, at: Size) {
     invariant @ranks.member_count == old @ranks.member_count
     invariant has_ranks(@ranks, @cases + added[..k])
     invariant has_skipped(@skipped, @cases + added[..k])
-    invariant has_sums(@error_sums, @squared_error_sums, @variance_sums, @cases + added[..k])
+    invariant has_sums(
+      @error_sums,
+      @squared_error_sums,
+      @variance_sums,
+      @cases + added[..k],
+      @merges,
+    )
 
     spec before = (@ranks, @error_sums, @squared_error_sums, @variance_sums)
     prove identical(@cases + added[..k + 1], @cases + added[..k] + [added[k]])
@@ -483,10 +522,10 @@ inline fn Groups.add_block<n>(edit self, batch: Batch, at: Size) {
       prove every group: Terrain {
         identical(
           lane_of(@error_sums, @squared_error_sums, @variance_sums, group),
-          sums_of(@cases + added[..k] + [added[k]], group),
+          sums_of(@cases + added[..k] + [added[k]], @merges, group),
         )
       } by {
-        one_more(@cases + added[..k], added[k], group)
+        one_more(@cases + added[..k], @merges, added[k], group)
       }
     }
   }

@@ -33,15 +33,47 @@ pub spec fn square_sum(members: [F32], origin: F64) -> F64 {
 
 pub spec data Sums { errors: F64 = 0.0, squared_errors: F64 = 0.0, variances: F64 = 0.0 }
 
-// Adds up a group's cases in order, and leaves out those with a missing value.
-pub spec fn sums_of(cases: [Case], terrain: Terrain) -> Sums {
+pub spec fn Sums.plus(self, other: Sums) -> Sums {
+  opaque
+
+  claim if @has_no_negative_zero() { result.has_no_negative_zero() }
+
+  Sums {
+    errors: @errors + other.errors,
+    squared_errors: @squared_errors + other.squared_errors,
+    variances: @variances + other.variances,
+  }
+}
+
+pub spec fn Sums.has_no_negative_zero(self) -> Bool {
+  not identical(@errors, -0.0)
+    and not identical(@squared_errors, -0.0)
+    and not identical(@variances, -0.0)
+}
+
+// Where a list of cases was merged, which decides how its sums are rounded. The latest merge
+// brought the cases from `start` to `end`. Those before them had `earlier` merges, and they had
+// `others`.
+pub spec type Merges = unmerged | merged(earlier: Merges, start: Int, end: Int, others: Merges)
+
+// Whether the merges are all within a list of that many cases.
+pub spec fn Merges.fit(self, case_count: Int) -> Bool {
+  :merged(_, start, end, _) = self else return true
+  0 <= start <= end <= case_count
+}
+
+// Adds up a group's cases in order, and leaves out those with a missing value. Cases that were
+// merged in are added up by themselves first.
+pub spec fn sums_of(cases: [Case], merges: Merges, terrain: Terrain) -> Sums {
   // So adding a zero changes nothing.
-  claim not identical(result.errors, -0.0)
-    and not identical(result.squared_errors, -0.0)
-    and not identical(result.variances, -0.0)
+  claim result.has_no_negative_zero()
 
   last = cases.last() else return Sums {}
-  sums = sums_of(cases[..cases.size - 1], terrain)
+  if merges is :merged(earlier, start, end, others) and 0 <= start <= end == cases.size {
+    return sums_of(cases[..start], earlier, terrain).plus(sums_of(cases[start..], others, terrain))
+  }
+
+  sums = sums_of(cases[..cases.size - 1], merges, terrain)
   if not last.is_counted_in(terrain) { return sums }
 
   error = error_of(last.observed, last.members)
@@ -50,6 +82,18 @@ pub spec fn sums_of(cases: [Case], terrain: Terrain) -> Sums {
     squared_errors: sums.squared_errors + error * error,
     variances: sums.variances + variance_of(last.members),
   }
+}
+
+pub proof fn sums_merge(a: [Case], of_a: Merges, b: [Case], of_b: Merges) {
+  claim every terrain: Terrain {
+    identical(
+      sums_of(a + b, :merged(of_a, a.size, a.size + b.size, of_b), terrain),
+      sums_of(a, of_a, terrain).plus(sums_of(b, of_b, terrain)),
+    )
+  }
+
+  prove identical(Sums {}.plus(Sums {}), Sums {})
+  prove identical((a + b)[..a.size], a) and identical((a + b)[a.size..], b)
 }
 
 // This is how the vector code finds missing values.

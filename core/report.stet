@@ -75,7 +75,7 @@ pub fn of(terrain: Terrain, groups: Groups, events: [Event], policy: Policy) -> 
   claim ranks.are_rank_counts(result.rank_counts, groups.cases, terrain)
   claim are_errors(
     result.errors,
-    sums_of(groups.cases, terrain),
+    sums_of(groups.cases, groups.merges, terrain),
     result.cases,
     groups.ranks.member_count,
   )

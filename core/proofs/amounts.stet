@@ -134,6 +134,27 @@ pub proof fn tally_takes(
   claim after.holds(cases + added, dry_limit)
 }
 
+pub spec fn AmountTally.is_sum_of(self, a: AmountTally, b: AmountTally) -> Bool {
+  (every terrain: Terrain {
+    @compared[Int(terrain)] == a.compared[Int(terrain)] + b.compared[Int(terrain)]
+  }) and every pile: Pile { @size_of(pile) == a.size_of(pile) + b.size_of(pile) }
+}
+
+// The limits needn't be identical, since -0 equals 0.
+pub proof fn equal_limits_hold_alike(tally: AmountTally, cases: [Case], a: Limit?, b: Limit?) {
+  require tally.holds(cases, a), a == b
+
+  claim tally.holds(cases, b)
+
+  prove every terrain: Terrain {
+    count_compared(cases, terrain, a) == count_compared(cases, terrain, b)
+  }
+
+  prove every pile: Pile { pile.size_in(cases, a) == pile.size_in(cases, b) } by {
+    prove every case in cases { pile.pieces_of(case, a) == pile.pieces_of(case, b) }
+  }
+}
+
 // Whether these are a case's own counts.
 spec fn are_wet_counts(
   case: Case,

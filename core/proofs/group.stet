@@ -19,9 +19,15 @@ spec fn has_skipped(skipped: [Int; terrain_count], cases: [Case]) -> Bool {
   every terrain: Terrain { skipped[Int(terrain)] == count_missing(cases, terrain) }
 }
 
-spec fn has_sums(errors: Lanes, squares: Lanes, variances: Lanes, cases: [Case]) -> Bool {
+spec fn has_sums(
+  errors: Lanes,
+  squares: Lanes,
+  variances: Lanes,
+  cases: [Case],
+  merges: Merges,
+) -> Bool {
   every terrain: Terrain {
-    identical(lane_of(errors, squares, variances, terrain), sums_of(cases, terrain))
+    identical(lane_of(errors, squares, variances, terrain), sums_of(cases, merges, terrain))
   }
 }
 
@@ -64,32 +70,41 @@ spec fn with_moments(sums: Sums, is_own: Bool, error: F64, variance: F64) -> Sum
   }
 }
 
-proof fn one_more(cases: [Case], case: Case, terrain: Terrain) {
+proof fn one_more(cases: [Case], merges: Merges, case: Case, terrain: Terrain) {
+  require merges.fit(cases.size)
+
   claim identical(
-    sums_of(cases + [case], terrain),
+    sums_of(cases + [case], merges, terrain),
     if case.is_counted_in(terrain) {
       with_moments(
-        sums_of(cases, terrain),
+        sums_of(cases, merges, terrain),
         true,
         error_of(case.observed, case.members),
         variance_of(case.members),
       )
     } else {
-      sums_of(cases, terrain)
+      sums_of(cases, merges, terrain)
     },
   )
 }
 
 // Another group's case, or one with a missing value, only adds zeros.
-proof fn sums_take_case(cases: [Case], case: Case, error: F64, variance: F64, terrain: Terrain) {
-  require are_moments_of(error, variance, case)
+proof fn sums_take_case(
+  cases: [Case],
+  merges: Merges,
+  case: Case,
+  error: F64,
+  variance: F64,
+  terrain: Terrain,
+) {
+  require merges.fit(cases.size), are_moments_of(error, variance, case)
 
   claim identical(
-    sums_of(cases + [case], terrain),
-    with_moments(sums_of(cases, terrain), terrain == case.terrain, error, variance),
+    sums_of(cases + [case], merges, terrain),
+    with_moments(sums_of(cases, merges, terrain), terrain == case.terrain, error, variance),
   )
 
-  sums = sums_of(cases, terrain)
+  sums = sums_of(cases, merges, terrain)
   zero_adds_nothing(sums.errors)
   zero_adds_nothing(sums.squared_errors)
   zero_adds_nothing(sums.variances)
@@ -161,6 +176,46 @@ proof fn events_take_case(
   }
 
   claim has_events_up_to(after, cases, added, index, count + 1)
+}
+
+// Merging.
+
+proof fn events_merge(
+  before: EventTally,
+  other: EventTally,
+  after: EventTally,
+  cases: [Case],
+  others: [Case],
+) {
+  require has_events(before, cases), has_events(other, others), before.divides_like(other)
+  require after.member_count == before.member_count == other.member_count
+  require identical(after.limits, before.limits)
+  require every slot: Slot {
+    if after.has(slot) {
+      after.cases_at(slot) == before.cases_at(slot) + other.cases_at(slot)
+    }
+  }
+
+  claim has_events(after, cases + others)
+
+  prove every slot: Slot {
+    if after.has(slot) {
+      slot.count_in(others, before.limits[slot.index])
+        == slot.count_in(others, other.limits[slot.index])
+    }
+  } by {
+    limits_count_alike(slot, before.limits[slot.index], other.limits[slot.index], others)
+  }
+}
+
+proof fn limits_count_alike(slot: Slot, a: F32, b: F32, cases: [Case]) {
+  require every value: F32 {
+    if value.is_finite() { (value < a) == (value < b) }
+  }
+
+  claim slot.count_in(cases, a) == slot.count_in(cases, b)
+
+  prove every case in cases { slot.has(case, a) == slot.has(case, b) }
 }
 
 // Reading the ranks back.

@@ -38,9 +38,54 @@ proof fn reordered_count_alike(a: [Case], b: [Case], terrain: Terrain) {
 proof fn complete_ones_count_alike(all: [Case], terrain: Terrain) {
   claim count_alike(all, complete_ones(all), terrain)
   claim count_missing(complete_ones(all), terrain) == 0
-  claim identical(sums_of(all, terrain), sums_of(complete_ones(all), terrain))
 
   if all.size > 0 { complete_ones_count_alike(all[..all.size - 1], terrain) }
+}
+
+proof fn complete_ones_sum_alike(all: [Case], merges: Merges, terrain: Terrain) {
+  claim identical(
+    sums_of(all, merges, terrain),
+    sums_of(complete_ones(all), merges_of_complete_ones(all, merges), terrain),
+  )
+
+  if all.is_empty() { return }
+
+  (kept, moved) = (complete_ones(all), merges_of_complete_ones(all, merges))
+  if merges is :merged(earlier, start, end, others) and 0 <= start <= end == all.size {
+    (first, second) = (all[..start], all[start..])
+    complete_ones_sum_alike(first, earlier, terrain)
+    complete_ones_sum_alike(second, others, terrain)
+    prove identical(kept, complete_ones(first) + complete_ones(second))
+    prove identical(all[..end], all) and identical(all[start..end], second)
+    prove identical(
+      moved,
+      Merges.merged(
+        merges_of_complete_ones(first, earlier),
+        complete_ones(first).size,
+        kept.size,
+        merges_of_complete_ones(second, others),
+      ),
+    )
+    moments.sums_merge(
+      complete_ones(first),
+      merges_of_complete_ones(first, earlier),
+      complete_ones(second),
+      merges_of_complete_ones(second, others),
+    )
+    prove identical(sums_of(all, merges, terrain), sums_of(kept, moved, terrain))
+  } else {
+    (rest, last) = (all[..all.size - 1], all[all.size - 1])
+    complete_ones_sum_alike(rest, merges, terrain)
+    prove identical(moved, merges_of_complete_ones(rest, merges))
+    prove moved.fit(complete_ones(rest).size)
+    if cases.is_complete(last.observed, last.members) {
+      prove identical(kept, complete_ones(rest) + [last])
+      prove identical(sums_of(all, merges, terrain), sums_of(kept, moved, terrain))
+    } else {
+      prove identical(kept, complete_ones(rest))
+      prove identical(sums_of(all, merges, terrain), sums_of(kept, moved, terrain))
+    }
+  }
 }
 
 proof fn batches_are_reordered(
@@ -113,6 +158,27 @@ proof fn rank_counts_agree(
   claim identical(one, other)
 
   prove every count in one { other.has(count) }
+}
+
+// Merges.
+
+proof fn merged_with_nothing(all: [Case], merges: Merges, others: Merges, terrain: Terrain) {
+  spec sums = sums_of(all, merges, terrain)
+
+  claim identical(sums_of(all, :merged(merges, all.size, all.size, others), terrain), sums)
+  claim identical(sums_of(all, :merged(others, 0, all.size, merges), terrain), sums)
+
+  zeros_add_nothing(sums)
+}
+
+proof fn zeros_add_nothing(sums: Sums) {
+  require sums.has_no_negative_zero()
+
+  claim identical(sums.plus(Sums {}), sums) and identical(Sums {}.plus(sums), sums)
+
+  prove identical(sums.errors + 0.0, sums.errors)
+  prove identical(sums.squared_errors + 0.0, sums.squared_errors)
+  prove identical(sums.variances + 0.0, sums.variances)
 }
 
 // Descriptions.
