@@ -146,10 +146,6 @@ pub proof fn equal_limits_hold_alike(tally: AmountTally, cases: [Case], a: Limit
 
   claim tally.holds(cases, b)
 
-  prove every terrain: Terrain {
-    count_compared(cases, terrain, a) == count_compared(cases, terrain, b)
-  }
-
   prove every pile: Pile { pile.size_in(cases, a) == pile.size_in(cases, b) } by {
     prove every case in cases { pile.pieces_of(case, a) == pile.pieces_of(case, b) }
   }

@@ -56,7 +56,6 @@ proof fn complete_ones_sum_alike(all: [Case], merges: Merges, terrain: Terrain) 
     complete_ones_sum_alike(first, earlier, terrain)
     complete_ones_sum_alike(second, others, terrain)
     prove identical(kept, complete_ones(first) + complete_ones(second))
-    prove identical(all[..end], all) and identical(all[start..end], second)
     prove identical(
       moved,
       Merges.merged(
@@ -72,19 +71,10 @@ proof fn complete_ones_sum_alike(all: [Case], merges: Merges, terrain: Terrain) 
       complete_ones(second),
       merges_of_complete_ones(second, others),
     )
-    prove identical(sums_of(all, merges, terrain), sums_of(kept, moved, terrain))
   } else {
-    (rest, last) = (all[..all.size - 1], all[all.size - 1])
+    rest = all[..all.size - 1]
     complete_ones_sum_alike(rest, merges, terrain)
     prove identical(moved, merges_of_complete_ones(rest, merges))
-    prove moved.fit(complete_ones(rest).size)
-    if cases.is_complete(last.observed, last.members) {
-      prove identical(kept, complete_ones(rest) + [last])
-      prove identical(sums_of(all, merges, terrain), sums_of(kept, moved, terrain))
-    } else {
-      prove identical(kept, complete_ones(rest))
-      prove identical(sums_of(all, merges, terrain), sums_of(kept, moved, terrain))
-    }
   }
 }
 
