@@ -39,6 +39,7 @@ but needs at least one case.
 | `Verifier.new(member_count, events, description)` | Needs at least 2 members, and the rest is optional. An event is like `Event { name: "wet", when: :at_or_above, threshold: 0.1 }`, and `ensemble.frost` is below 0 °C. |
 | `add(terrains, observed, members)` | Adds a batch, or fails with `BadBatch` if its sizes disagree or a value is missing, which means NaN, infinite or out of range. |
 | `add_skipping_missing(…)` | Leaves out each case that has such a value, and counts it as `skipped`. |
+| `merge(other)` | Adds all that another verifier has tallied, or fails with `BadMerge` (see Merging). |
 | `report(terrain, policy)` | Returns a `Report`, which you can print. core/report.stet describes its fields. The policy is optional. |
 
 **Ties.** An observation that equals t members gives 1/(t + 1) to each of the t + 1 ranks that it could
@@ -125,6 +126,49 @@ alone, with ties shared as usual, and a middle rank is half in each half. `amoun
 cases on, it also has a `bias`, which comes from the upper half's share by the interval and the policy
 that the ranks' bias uses. To judge how often it rains, add an event.
 
+## Merging
+A rare event may need a whole season to get a diagnosis. Merge the months' verifiers, and you don't need
+their forecasts again.
+
+```stet
+import weather/ensemble { Verifier }
+
+fn main() {
+  var january = Verifier.new(3, [ensemble.frost])
+  january.add([:valley], [-3.0], [[-1.0], [0.5], [-2.0]])
+
+  var february = Verifier.new(3, [ensemble.frost])
+  february.add([:valley, :coastal], [0.5, 4.0], [[0.5, 3.5], [1.0, 4.2], [2.0, 5.0]])
+
+  var winter = Verifier.new(3, [ensemble.frost])
+  winter.merge(january)
+  winter.merge(february)
+  Console.print("{winter.report(:valley)}")
+}
+```
+
+```text
+valley: 2 cases
+  ranks  █▃__
+    bias 1.42, RMSE 1.60, spread 1.04, spread/error 0.75
+    bias unclear, confidence unclear
+  frost: observed 1 time, Brier score 0.056, skill 0.78
+    too few events for a diagnosis
+```
+
+The receiver keeps its own settings, and its reports are those of one verifier that was given every
+batch, apart from the rounding of bias, RMSE, spread and spread/error. The other isn't changed, and both
+can go on taking batches and being merged. A verifier can't tell which cases it already has, so a month
+that's merged twice is counted twice.
+
+A refused merge changes nothing, and gives the first of these reasons that applies:
+
+| `BadMerge` | Prints as | When |
+|-|-|-|
+| `member_count(expected, found)` | expected 3 members, but got 4 | The member counts differ. The receiver's is first. |
+| `events_differ` | the events differ | They differ in number, order, name, comparison or threshold. |
+| `descriptions_differ` | the descriptions differ | The step, range or dry limit differs, and the other has counted or skipped a case. Its tallies can't be read again in the receiver's way, so **give the season the months' description.** |
+
 ## Diagnoses
 The ranks and each event get a `bias` (`too_low`, `unbiased` or `too_high`) and a `confidence`
 (`overconfident`, `about_right` or `underconfident`). Either is `unclear` if the cases can neither show
@@ -186,9 +230,11 @@ set `STET_CORES=1` if other programs need the cores. If you have many verifiers,
 ones with `verifiers.parallel_each(…)` is twice as fast again.
 
 ## What's proved
-These hold for any batches, ensemble, events and description, on any number of cores. They're claims on
-`new`, `add`, `add_skipping_missing` and `report` in ensemble.stet, and laws in proved.stet. They
-compare a report with a list of all the cases that were added, which only proofs keep (core/cases.stet).
+These hold for any batches, merges, ensemble, events and description, on any number of cores. They're
+claims on `new`, `add`, `add_skipping_missing`, `merge` and `report` in ensemble.stet, and laws in
+proved.stet. They compare a report with a list of all the cases that were added or merged in, which only
+proofs keep (core/cases.stet). Where a law compares two verifiers' `errors`, they're taken to have been
+merged at the same places, if at all.
 
 - **Refusals.** `add` accepts a batch exactly when its sizes agree and no value is missing, and
   `add_skipping_missing` exactly when its sizes agree. A batch that's refused changes nothing.
@@ -216,18 +262,25 @@ compare a report with a list of all the cases that were added, which only proofs
   are sums of floats, so their rounding can depend on the order, and no proof says by how much. If
   rounding is the only error, `spread_to_error` can be huge in one order and none in another.
 - **Batches.** A report is the same to its last digit however the cases were cut into batches.
+- **Merging.** `merge` is accepted exactly when the member counts and events are equal, and either the
+  descriptions are too or the other is empty. A refused one changes nothing, and the verifier that's
+  merged in is only read. The receiver keeps its settings. Apart from `errors`, its reports are those of
+  one verifier that was given every case, in whatever order the months were merged. Its `errors` come
+  from the two verifiers' sums, added together. That those differ only by rounding is only tested.
+- **Empty verifiers.** Merging one in changes no digit of a report, and merging into one that has the
+  same settings gives the other's reports to the last digit.
 
 **Where the proofs stop.** They cover the calls that return. Indexes and overflows, such as that of a
 part's counts in bytes, are checked at run time wherever the compiler can't rule them out. So a bug
-there would panic, and not miscount, and it's only tested that no batch panics. The proofs are about
-the source, and not about the instructions or the threads that it's compiled to.
+there would panic, and not miscount, and it's only tested that no batch or merge panics. The proofs are
+about the source, and not about the instructions or the threads that it's compiled to.
 
 ## What's only tested
 - That the real vector instructions give those answers, with and without AVX-512. test/paths.sh
   compares them with the plain version in tests/plain.stet for 0 to 8 and 13 events, on each size of
-  block, with missing values in each lane and with refused batches, and for each part of a description.
-  test/vectors.sh does so for large batches, and test/year.sh checks a year's reports to the last digit
-  on 1, 2 and 4 cores, with and without descriptions.
+  block, with missing values in each lane, with refused batches, with merges, and for each part of a
+  description. test/vectors.sh does so for large batches, and test/year.sh checks a year's reports to the
+  last digit on 1, 2 and 4 cores, with and without descriptions.
 - That rounding to a step never makes a finite value infinite, and so missing.
 - That the formulas for bias, RMSE, spread and the Brier scores are the right ones, and that rounding
   doesn't spoil them or make a variance negative. The proofs only say which cases go into them. They're
