@@ -230,11 +230,8 @@ set `STET_CORES=1` if other programs need the cores. If you have many verifiers,
 ones with `verifiers.parallel_each(…)` is twice as fast again.
 
 ## What's proved
-These hold for any batches, merges, ensemble, events and description, on any number of cores. They're
-claims on `new`, `add`, `add_skipping_missing`, `merge` and `report` in ensemble.stet, and laws in
-proved.stet. They compare a report with a list of all the cases that were added or merged in, which only
-proofs keep (core/cases.stet). Where a law compares two verifiers' `errors`, they're taken to have been
-merged at the same places, if at all.
+These hold for any batches, merges, ensemble, events and description. The claims are in ensemble.stet
+and proved.stet. A report's `errors` are its bias, RMSE, spread and spread/error.
 
 - **Refusals.** `add` accepts a batch exactly when its sizes agree and no value is missing, and
   `add_skipping_missing` exactly when its sizes agree. A batch that's refused changes nothing.
@@ -247,33 +244,35 @@ merged at the same places, if at all.
 - **Rare events.** An event has a diagnosis exactly when the group really observed it at least
   `min_events` × `cases_per_sample` times, not counting skipped cases. That's a floating-point product,
   and one that's too large to reach means no diagnosis.
-- **The all-clear.** The ranks' confidence is never `about_right` unless their bias is `unbiased`. That a
-  sound ensemble does get the all-clear is only tested.
+- **The all-clear.** The ranks' confidence is never `about_right` unless their bias is `unbiased`.
 - **Steps and ranges.** A report is, to its last digit, the one that you'd get by rounding each value by
-  the formula above and putting NaN for those out of range, apart from `out_of_range`. That's exactly
+  the formula above and putting NaN for those out of range. Only `out_of_range` differs. It's exactly
   the number of the group's cases that had such a value, and is never more than `skipped`.
 - **Amounts.** A report has them exactly when there's a dry limit, which changes nothing else in it. Their
   count and totals are those of a plain count, rank by rank (core/proofs/amounts.stet), and only the
   group's compared cases affect them. There's a verdict exactly when those reach `min_events` ×
-  `cases_per_sample`. The choice of verdict is only tested.
+  `cases_per_sample`.
 - **Missing values.** A case that has one changes nothing in a report but `skipped` and `out_of_range`.
   It's in no count, score or diagnosis, and adds nothing to bias, RMSE or spread.
-- **Order.** Reordering the members, or the cases, changes nothing in a report but its `errors`. Those
-  are sums of floats, so their rounding can depend on the order, and no proof says by how much. If
-  rounding is the only error, `spread_to_error` can be huge in one order and none in another.
+- **Order.** Reordering the members, the cases or the months that are merged changes nothing in a report
+  but its `errors`.
 - **Batches.** A report is the same to its last digit however the cases were cut into batches.
-- **Merging.** `merge` is accepted exactly when the member counts and events are equal, and either the
-  descriptions are too or the other is empty. A refused one changes nothing, and the verifier that's
-  merged in is only read. The receiver keeps its settings. Apart from `errors`, its reports are those of
-  one verifier that was given every case, in whatever order the months were merged. Its `errors` come
-  from the two verifiers' sums, added together. That those differ only by rounding is only tested.
-- **Empty verifiers.** Merging one in changes no digit of a report, and merging into one that has the
-  same settings gives the other's reports to the last digit.
+- **Refused merges.** `merge` is accepted exactly when the member counts and events are equal, and either
+  the descriptions are too or the other verifier is empty. A merge that's refused changes nothing.
+- **Merging.** Apart from `errors`, the receiver's reports are those of one verifier that was given every
+  case. It keeps its settings, and the other verifier isn't changed.
+- **Empty verifiers** have neither counted nor skipped a case. Merging one in changes no digit of a
+  report. Merging into one that has the same settings gives the other's reports to the last digit.
 
-**Where the proofs stop.** They cover the calls that return. Indexes and overflows, such as that of a
-part's counts in bytes, are checked at run time wherever the compiler can't rule them out. So a bug
-there would panic, and not miscount, and it's only tested that no batch or merge panics. The proofs are
-about the source, and not about the instructions or the threads that it's compiled to.
+**Where the proofs stop.**
+- No proof says that a diagnosis is right: neither that a sound ensemble gets the all-clear, nor that a
+  flawed one doesn't. That's only tested, and REVIEWS.md lists the wrong ones that have been found.
+- `errors` are sums of floats, so they're only the same to the last digit if the order and the merges
+  are the same too. No proof says how far rounding can move them otherwise. If rounding is the only
+  error, spread/error can be huge in one order and absent in another.
+- It's only tested that no call panics. Indexes and overflows are checked at run time wherever the
+  compiler can't rule them out, so a bug there would panic, and not miscount.
+- The proofs are about the source, and not about the instructions or the threads that it's compiled to.
 
 ## What's only tested
 - That the real vector instructions give those answers, with and without AVX-512. test/paths.sh
