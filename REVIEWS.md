@@ -66,3 +66,92 @@ All of it ran through a caller outside the project.
 - Each refusal of a merge, README.md's three examples, the demo and the year's benchmark.
 - 200,000 members, and 500 events. Each run took under a second.
 - Diagnoses of rain with planted flaws, which found the bugs above.
+
+## 2027-01-07, second review, at e578b58
+I found three more bugs, all wrong diagnoses of confidence, and none needs rain or a description. They're
+numbered on from the review above, and cases are written in the same way. Random errors are normal, and
+their size is their standard deviation.
+
+### Bug 3: weather that's often far outside the ensemble gets "confidence about right"
+**Input.** 31 members always forecast 1, 2, … 31. The observations are -20 and 52, 8,000 times each, and
+8.5, 9.5, … 23.5, 1,000 times each. Nothing ties.
+
+**Right answer.** `overconfident`, or at least `unclear`. Half of the observations are outside the whole
+ensemble, where one in 16 should be, so the weather isn't "like one more member", as SPEC.md wants.
+README.md promises `unclear` unless the cases rule a fault out.
+
+**What it did.**
+```text
+  ranks  █_______▁▁▁▁▁▁▁▁▁▁▁▁▁▁▁▁_______█
+    bias 0.00, RMSE 25.66, spread 9.09, spread/error 0.36
+    unbiased, confidence about right
+```
+
+It can even name the opposite fault. With the same members, -20 and 52 observed 1,500 times each, and 16
+observed 7,000 times, it prints "spread/error 0.47" and "unbiased, **underconfident**".
+
+Random temperatures with occasional large misses do it too. Each row is 36,000 cases of 30 members whose
+spread is 1 °C, so 6.5% of the observations should be outside.
+
+| Errors | Outside | Spread/error | The ranks say |
+|-|-|-|-|
+| 1 °C, but 5 °C in a tenth of the cases | 13% | 0.55 | unbiased, confidence about right |
+| 0.85 °C, but 5 °C in a fifth | 16% | 0.43 | unbiased, confidence about right |
+| 0.4 °C, but 5 °C in a fifth | 13% | 0.45 | unbiased, underconfident |
+
+### Bug 4: frost gets "confidence about right" though every certain forecast of it is wrong
+**Input.** Four members and the event frost, with:
+- 1,000 of -1 with 1, 2, 3, 4, and 1,000 of 1 with -4, -3, -2, -1.
+- 4,000 cases with -3, -2, 2, 3, half observed as -1 and half as 1.
+
+**Right answer.** Frost is `overconfident`, or at least `unclear`. All 2,000 forecasts of 0% or 100% were
+wrong, and they alone get "overconfident". The rest said 50%, and frost came in just half of those.
+
+**What it did.** "frost: observed 3,000 times, Brier score 0.500, skill -1.00", and under it "unbiased,
+confidence about right". The ranks name no fault either.
+
+**Random weather gets bugs 3 and 4 at once.** I gave 30 members 36,000 cases, centered on 2 ± 5 °C. Half
+had a spread of 0.5 and errors of 2, and half a spread of 2 and errors of 0.5, so the ensemble is surest
+when it's most wrong. Frost came 560 times when no member forecast it, against 43 with errors to match
+the spreads. Both the ranks and frost got "unbiased, confidence about right", with a spread/error of 1.00.
+
+### Bug 5: a small ensemble is cleared though its spread is far past `spread_tolerance`
+**Input.** Five members, `Policy { spread_tolerance: 2.0 }`, and 100,000 random cases around 0, with errors
+of 1 and a spread of 100.
+
+**Right answer.** `underconfident`. README.md says that the tolerance is "the factor by which the spread
+may be off", and this one is off by 100.
+
+**What it did.** "spread/error 2.44" and "unbiased, confidence about right". It also cleared ten members
+that were 3 times too wide at a tolerance of 2, and two members that were at 1.5. The default of 1.15 is
+only a little off: it cleared five members that were 1.2 times too wide, and two that were 1.25.
+
+### For the owner to decide
+The first three aren't in README.md. Each is 36,000 random cases of 30 members.
+- **One broken member gets the all-clear.** With one member left in kelvins, the ranks say "unbiased,
+  confidence about right" beside "bias 9.09" and "spread/error 5.54".
+- **So do missed cold nights.** If 5% of the observations are 10 °C colder than an otherwise sound forecast,
+  the ranks say the same beside "bias 0.50" and "spread/error 0.41". Frost does get "probabilities too low".
+- **A wrong spread can look like a bias.** Skewed wind with the right mean and 0.3 of the right spread gets
+  "bias 0.03" and "forecasts too high". With twice the right spread it's "bias 0.00" and "forecasts too low".
+- **Shared errors can be worse than README.md's "one time in six".** With 20 identical stations, 30 days
+  and ten members, a sound ensemble's ranks were blamed in 100 of 400 runs. With `cases_per_sample` 20, it
+  was 1.
+- **Three other limits are as README.md says.** Observations with noise of 0.8 make a sound spread of 1
+  "overconfident". A bias of 1.5 leaves half the right spread "unclear". Traces of drizzle with no step make
+  sound rain "too high".
+
+### What I tried
+All of it ran through callers outside the project, which added the package by `stet add`.
+- Planted flaws in temperature, wind and cloud cover, with 2 to 51 members, which found the bugs above.
+- 2,000 sound ensembles of cloud cover, humidity that stops at 100, yes-or-no values and heavy tails. None
+  was blamed in its ranks, its amounts or its event.
+- 600 random inputs under ordinary and extreme policies. Negating the values, or taking an event's opposite,
+  always mirrored the diagnoses. Giving each case 16 times with `cases_per_sample` 16 changed none, except
+  from `unclear` to an all-clear at an event's tolerance of 1e308, which is harmless. The printed scores
+  followed README.md's rules, the Brier score's parts added up, and nothing panicked.
+- 300 bad batches of 1 to 9,000 cases, most with several faults. Each gave the right reason, and left the
+  report as it was.
+- A batch of 5 million cases, rain with up to 16,383 members, flat lists by `chunks`, and verifiers inside
+  `parallel_each`. Each report equaled that of adding a case at a time, and no batch took over 0.2 s.
+- `stet release` on a copy of the package, which passed.
