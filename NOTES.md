@@ -1,12 +1,7 @@
 # Notes
 
 ## Open questions
-- **Should verifiers whose descriptions differ be merged?** The ticket on merging names no refusal for
-  them, and says that the receiver keeps its own settings. But tallies can't be rounded, cut to a range
-  or compared again, so the receiver would break rules 1, 6, 10 or 11. For now such a merge is refused
-  with "the descriptions differ", unless the verifier that's merged in is empty. That includes a
-  receiver that only lacks the other's dry limit, since it could neither gain the other's amounts nor,
-  if it's empty, give the other's reports.
+None.
 
 ## Rules that must always hold
 1. My rank counts are exactly those of a plain count, member by member.
