@@ -4,6 +4,8 @@ import random
 import ./plain { Batch, Case }
 
 const all_clear = Diagnosis { bias: :unbiased, confidence: :about_right }
+const overconfident = Diagnosis { bias: :unbiased, confidence: :overconfident }
+const only_unbiased = Diagnosis { bias: :unbiased, confidence: :unclear }
 
 fn report_on(
   cases: [Case],
@@ -15,6 +17,10 @@ fn report_on(
   var verifier = Verifier.new(member_count, [ensemble.frost], description)
   verifier.add(batch.terrains, batch.observed, batch.members())
   verifier.report(:valley, policy)
+}
+
+fn repeated(count: Size, observed: F32, members: [F32]) -> List<Case> {
+  List.filled(count, Case { terrain: :valley, observed, members })
 }
 
 // Temperatures with normal errors. `errors` is the standard deviation of the observation's, and
@@ -55,4 +61,39 @@ test "a warm ensemble is only blamed for its spread if that's wrong too" {
 
   expect report_on(Drawn { spread, bias: 0.5 }.cases(20_000)).diagnosis
     == Diagnosis { bias: :too_high, confidence }
+}
+
+// The members forecast 1, 2, … 31.
+fn with_31_members(count: Size, observed: F32) -> List<Case> {
+  repeated(count, observed, List.filled_by(31, member => F32(member + 1)))
+}
+
+test "weather that's often outside both ends is overconfident, however the rest falls" {
+  spread_out = List.filled_by(16, rank => with_31_members(1000, 8.5 + F32(rank))).flatten()
+  (outside, inside) = each((8000, spread_out), (1500, with_31_members(7000, 16.0)))
+  cases = with_31_members(outside, -20.0) + with_31_members(outside, 52.0) + inside
+  expect report_on(cases).diagnosis == overconfident
+}
+
+test "an ensemble that's missed more often than a sound one isn't underconfident" {
+  cases = with_31_members(1000, each(F32(-20.0), 52.0)) + with_31_members(9000, 16.0)
+  expect report_on(cases).diagnosis.confidence == :unclear
+}
+
+test "temperatures with some large misses are overconfident" {
+  (errors, large) = each((1.0, 3600), (0.4, 7200))
+  cases = Drawn { errors }.cases(36_000 - large) + Drawn { errors: 5.0 }.cases(large, seed: 2)
+  expect report_on(cases).diagnosis == overconfident
+}
+
+test "missed cold nights take the all-clear away" {
+  var cases = Drawn {}.cases(36_000)
+  for edit case in cases[..1800] { case.observed -= 10.0 }
+  expect report_on(cases).diagnosis == only_unbiased
+}
+
+test "a member that's left in kelvins takes the all-clear away" {
+  var cases = Drawn {}.cases(36_000)
+  for edit case in cases { case.members[0] += 273.15 }
+  expect report_on(cases).diagnosis == only_unbiased
 }
