@@ -1,3 +1,4 @@
+import math
 import random
 
 test "a rough finding is the exact one, and most findings can be rough" (seed: u32) {
@@ -38,11 +39,83 @@ test "a bias of any shape is never taken for a wrong spread" (rank_count: u8, mo
   }
 
   for histogram in [bins, bins.reversed()] {
-    counts = List.filled_by(size, below => {
-      RankCount { below, tied: 0, cases: histogram[below].to_int() else panic("it's whole") }
-    })
+    expect of_untied(histogram).confidence is :about_right | :unclear
+  }
+}
 
-    expect of_ranks(counts, histogram, Policy {}).confidence is :about_right | :unclear
+// Diagnoses a histogram that has no ties, with each rank's cases rounded to a whole number.
+fn of_untied(histogram: [F64], policy: Policy = Policy {}) -> Diagnosis {
+  bins = histogram.map(bin => bin.round())
+  counts = List.filled_by(bins.size, below => {
+    RankCount { below, tied: 0, cases: bins[below].to_int() else panic("it's whole") }
+  })
+
+  of_ranks(counts, bins, policy)
+}
+
+// So many cases that chance explains next to nothing.
+const plenty = 1e14
+
+// The histogram of plenty of cases with unbiased normal errors, for members that have `spread`
+// times the right spread. It goes through the observation's errors, and counts the ways for each
+// number of members to be below.
+fn normal_ranks(member_count: Size, spread: F64) -> List<F64> {
+  var bins = List.filled(member_count + 1, 0.0)
+  step = 0.05 * min(spread, 1.0)
+  var error = -8.0
+  while error < 8.0 {
+    cases = plenty * step * (-error * error / 2.0).exp() / math.tau.sqrt()
+    below = (-error / spread / F64(2).sqrt()).erfc() / 2.0
+    var ways = 1.0
+    for rank, edit bin in bins {
+      bin += cases * ways * below.powi(rank) * (1.0 - below).powi(member_count - rank)
+      ways *= F64(member_count - rank) / F64(rank + 1)
+    }
+
+    error += step
+  }
+
+  bins
+}
+
+test "the plain histogram is flat for the right spread, and has the ticket's outermost shares" {
+  expect normal_ranks(30, 1.0).all(bin => (31.0 * bin / plenty - 1.0).abs() < 1e-9)
+  expect (normal_ranks(30, 1.15)[0] / plenty).round_to(3) == 0.019
+  expect (normal_ranks(30, 1.0 / 1.15)[0] / plenty).round_to(3) == 0.05
+}
+
+// Large misses fill an outermost rank from anywhere, and a stray member empties it into the next.
+fn disturb_bottom(edit bins: [F64], edit rng: random.Rng) {
+  if rng.chance(0.7) {
+    missed = 0.15 * rng.float().powi(2)
+    for edit bin in bins { bin *= 1.0 - missed }
+    bins[0] += missed * plenty
+  } else {
+    moved = rng.float() * bins[0]
+    bins[0] -= moved
+    bins[1] += moved
+  }
+}
+
+test "no verdict goes against the outermost ranks, whatever the others hold" (seed: u32) {
+  var rng = random.new(seed)
+  (member_count, tolerance) = (2 + rng.below(50), [1.05, 1.15, 1.5, 2.0][rng.below(4)])
+  fewest = normal_ranks(member_count, tolerance)[0]
+  most = normal_ranks(member_count, 1.0 / tolerance)[0]
+  undisturbed = normal_ranks(member_count, 0.8 + 1.5 * rng.float())
+  for _ in 0..50 {
+    var bins = copy undisturbed
+    disturb_bottom(edit bins, edit rng)
+    bins.reverse()
+    disturb_bottom(edit bins, edit rng)
+
+    ends = [bins[0], bins[member_count]]
+    confidence = of_untied(bins, Policy { spread_tolerance: tolerance }).confidence
+    if ends.all(end => end > 1.001 * most) { expect confidence == :overconfident }
+    if confidence is :about_right { expect ends.all(end => fewest / 1.001 < end < 1.001 * most) }
+    if confidence is :underconfident {
+      expect ends[0] + ends[1] < 1.001 * 2.0 * plenty / F64(bins.size)
+    }
   }
 }
 
