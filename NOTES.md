@@ -28,6 +28,8 @@ None.
 14. Merging never changes the verifier that's merged in, and a merge that's refused changes nothing.
 15. The order in which I merge months into a season changes nothing in its reports but the rounding of
     bias, RMSE, spread and spread/error.
+16. Ranks whose two outermost are both clearly too full are never called about right or underconfident.
+    "Clearly" means by more than chance explains, as my policy judges evidence.
 
 ## Other rules
 - A case in which every member equals the observation is in the histogram, but isn't evidence for a
@@ -35,6 +37,7 @@ None.
 - If over 80% of the observations fall in one half of the ensemble, its confidence is `unclear`.
 - A fault of confidence has to show at both ends of the histogram, in each one's outer quarter or its
   outermost rank.
+- An outermost rank's cases, and those "outside the whole ensemble", include their shares of ties.
 - If an observation ties with over 5% of the members on average, as with rain, an ensemble is
   only called `unbiased` if it meets `bias_tolerance` in just the cases that could have fallen wholly
   in either half, which for rain are those where most members are wet. So rain that most members

@@ -176,6 +176,13 @@ a fault nor rule one out, and ruling one out takes thousands of them. The ranks'
 histogram's halves, and their confidence from its two ends. They only call the confidence
 `about_right` if they also call the ensemble `unbiased`.
 
+**Large misses.** Each outermost rank is held against the shares that it would have with unbiased normal
+errors and a spread within `spread_tolerance`. For 30 members, that's 1.9% to 5.0% by default. "Clearly"
+means by more than chance explains, under your policy.
+- If both clearly hold more, the ranks are `overconfident`, unless over 80% of the cases are in one half.
+- If either clearly holds more or fewer, they aren't `about_right`.
+- If the two together clearly hold more than a sound ensemble's would, they aren't `underconfident`.
+
 Ranks can't show everything:
 - Rain that most members seldom forecast usually has an `unclear` bias, whether it's sound or its
   amounts are far off. Give it a dry limit and look at `amounts`, and add events for heavy rain.

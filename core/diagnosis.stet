@@ -4,6 +4,7 @@ import math
 import ./events { Outcomes }
 import ./evidence { Finding, Interval, normal_quantile, rough_normal_quantile }
 import ./ranks { RankCount }
+import ./spread { tolerated_shares }
 
 // Whether the forecasts are higher or lower than what's observed. For an event it's about the
 // probabilities, so `too_low` means that the event is forecast too seldom.
@@ -95,8 +96,12 @@ pub fn of_ranks(counts: [RankCount], bins: [F64], policy: Policy) -> Diagnosis {
 
   if max(lower, upper) > lopsided_share * cases { return Diagnosis { bias, confidence: :unclear } }
 
-  quarters = Tails.of(bins, max(1, bins.size / 4), policy)
+  // Large misses crowd the outermost ranks, and the quarters can look right in spite of them.
   outermost = Tails.of(bins, 1, policy)
+  ends = outermost.against(tolerated_shares(bins.size - 1, 1, policy.spread_tolerance))
+  if ends.all(end => end is :over) { return Diagnosis { bias, confidence: :overconfident } }
+
+  quarters = Tails.of(bins, max(1, bins.size / 4), policy)
   tolerated = Interval { low: 1.0 / policy.spread_tolerance, high: policy.spread_tolerance }
   spread = quarters.rough_finding(tolerated) else quarters.relative_spread().against(tolerated)
 
@@ -104,7 +109,9 @@ pub fn of_ranks(counts: [RankCount], bins: [F64], policy: Policy) -> Diagnosis {
   // fault has to show at both ends, as a bias never does, and an all-clear needs a bias ruled out.
   confidence: Confidence = match spread {
     :under if shows_at_both_ends([quarters, outermost], :over) => :overconfident
+    :over if are_too_many_outside(bins, policy) => :unclear
     :over if shows_at_both_ends([quarters, outermost], :under) => :underconfident
+    :within if ends.any(end => end is :under | :over) => :unclear
     :within if bias is :unbiased => :about_right
     else => :unclear
   }
@@ -161,6 +168,20 @@ fn Tails.of(bins: [F64], width: Size, policy: Policy) -> Tails {
     at_bottom: policy.against_chance(bottom, above, flat),
     at_top: policy.against_chance(top, below, flat),
   }
+}
+
+// Compares each end with the shares that are tolerated, and keeps only what chance can't explain.
+fn Tails.against(self, tolerated: Interval) -> [Finding; 2] {
+  [
+    if @bottom.against(tolerated) == @at_bottom { @at_bottom } else { :unclear },
+    if @top.against(tolerated) == @at_top { @at_top } else { :unclear },
+  ]
+}
+
+// Whether the two outermost ranks together clearly hold more than a sound ensemble's would.
+fn are_too_many_outside(bins: [F64], policy: Policy) -> Bool {
+  (outside, inside) = (bins[0] + bins[bins.size - 1], math.sum(bins[1..bins.size - 1]))
+  policy.against_chance(outside, inside, 2.0 / F64(bins.size)) is :over
 }
 
 // A bias leaves too few cases at one end and too many at the other, however many ranks are taken.

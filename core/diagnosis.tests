@@ -119,6 +119,43 @@ test "no verdict goes against the outermost ranks, whatever the others hold" (se
   }
 }
 
+// Thirty members' cases, with these many at the outermost ranks. Their neighbors make up the
+// difference, so that the quarters look right.
+fn with_ends(per_rank: F64, bottom: F64, top: F64) -> List<F64> {
+  var bins = List.filled(31, per_rank)
+  bins[..2].copy_from([bottom, 2.0 * per_rank - bottom])
+  bins[29..].copy_from([2.0 * per_rank - top, top])
+  bins
+}
+
+// Of 31,000 cases, the default tolerance explains 590 to 1,563 at each end.
+test "an outermost rank only counts once it's clearly past the tolerance" {
+  (bottom, top, confidence) = each(
+    (1600.0, 1600.0, Confidence.about_right),
+    (560.0, 560.0, Confidence.about_right),
+    (1700.0, 1700.0, Confidence.overconfident),
+    (1700.0, 1600.0, Confidence.unclear),
+    (1000.0, 500.0, Confidence.unclear),
+    (500.0, 500.0, Confidence.unclear),
+  )
+
+  expect of_untied(with_ends(1000.0, bottom, top)).confidence == confidence
+}
+
+test "the policy says how clear crowded ends have to be" {
+  policy = each(Policy { cases_per_sample: 3.0 }, Policy { standard_errors: 4.0 })
+  expect of_untied(with_ends(1000.0, 1700.0, 1700.0), policy).confidence == :about_right
+}
+
+test "crowded ends are unclear with over 80% of the cases in one half" {
+  expect of_untied([8000.0] + List.filled(29, 0.0) + [2000.0]).confidence == :overconfident
+  expect of_untied([8001.0] + List.filled(29, 0.0) + [2000.0]).confidence == :unclear
+}
+
+test "a miss at each end is too little to blame a large ensemble for" {
+  expect of_untied([1.0] + List.filled(999, 0.0) + [1.0]).confidence == :unclear
+}
+
 // Some cases that are alike in how many values had the event, of the members and the observation
 // together. In a sound ensemble, the observation is as likely to be one of those as any member is.
 type Spell { cases: SpellLength, with_event: u8 }

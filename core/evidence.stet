@@ -61,7 +61,8 @@ pub fn normal_quantile(share_below: F64) -> F64 {
   (low + high) / 2.0
 }
 
-fn normal_share(point: F64) -> F64 { (-point / F64(2).sqrt()).erfc() / 2.0 }
+// Returns the share of the standard normal distribution that's below a point.
+pub fn normal_share(point: F64) -> F64 { (-point / F64(2).sqrt()).erfc() / 2.0 }
 
 // The points from -2.5 to 2.5 that `normal_quantile` can reach in its first 13 halvings.
 const step = 80.0 / 8192.0

@@ -211,8 +211,12 @@ test "the policy sets the evidence that's needed, and the flaws that are tolerat
   expect report_on(cases).diagnosis == Diagnosis { bias: :too_high, confidence: :overconfident }
   expect report_on(cases, Policy { cases_per_sample: 500.0 }).diagnosis == unclear
   expect report_on(cases, Policy { standard_errors: 50.0 }).diagnosis == unclear
-  expect report_on(cases, Policy { bias_tolerance: 0.3, spread_tolerance: 2.5 }).diagnosis
+  expect report_on(cases, Policy { bias_tolerance: 0.3, spread_tolerance: 4.0 }).diagnosis
     == Diagnosis { bias: :unbiased, confidence: :about_right }
+
+  // The lowest rank has a quarter of the cases, and this tolerance only explains 21%.
+  expect report_on(cases, Policy { bias_tolerance: 0.3, spread_tolerance: 2.5 }).diagnosis
+    == Diagnosis { bias: :unbiased, confidence: :unclear }
 }
 
 fn frost_diagnosis(cases: [Case], policy: Policy = Policy {}) -> Diagnosis? {

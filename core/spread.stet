@@ -1,0 +1,38 @@
+// Says what a spread that's off by some factor does to the ends of a rank histogram, if the errors
+// are normal and unbiased.
+import math { tau }
+import ./evidence { Interval, normal_share }
+
+// Returns the shares of the cases that `width` ranks at one end could hold, if the spread were off
+// by at most the factor `tolerance`.
+pub fn tolerated_shares(member_count: Size, width: Size, tolerance: F64) -> Interval {
+  Interval {
+    low: tail_share(member_count, width, tolerance),
+    high: tail_share(member_count, width, 1.0 / tolerance),
+  }
+}
+
+// Returns the chance that the observation is under the `width`th lowest member, if the members have
+// `spread` times the right spread. It's an integral over that member's error, in their own units.
+fn tail_share(member_count: Size, width: Size, spread: F64) -> F64 {
+  (below, above) = (F64(width - 1), F64(member_count - width))
+  ln_ways = (below + above + 2.0).ln_gamma() - (below + 1.0).ln_gamma() - (above + 1.0).ln_gamma()
+
+  // The more members there are, the less that error varies. And with a wide spread, the
+  // observation's chance changes abruptly as the error passes 0, so the points crowd together
+  // there.
+  step = 0.5 / (F64(member_count) + 25.0).sqrt()
+  scale = (1.0 / spread).clamp(1e-9, 1.0)
+
+  // An error past 10 is too rare to matter.
+  var total = 0.0, point = -(10.0 / scale).asinh()
+  while scale * point.sinh() < 10.0 {
+    error = scale * point.sinh()
+    ln_places = below * normal_share(error).ln() + above * normal_share(-error).ln()
+    density = (ln_ways + ln_places - error * error / 2.0).exp() / tau.sqrt()
+    total += normal_share(spread * error) * density * scale * point.cosh() * step
+    point += step
+  }
+
+  total
+}
