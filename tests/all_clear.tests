@@ -6,6 +6,9 @@ import ./plain { Batch, Case }
 const all_clear = Diagnosis { bias: :unbiased, confidence: :about_right }
 const overconfident = Diagnosis { bias: :unbiased, confidence: :overconfident }
 const only_unbiased = Diagnosis { bias: :unbiased, confidence: :unclear }
+const unclear = Diagnosis { bias: :unclear, confidence: :unclear }
+
+const rain = Description { step: 0.1, lowest: 0.0, highest: 500.0, dry_limit: 0.0 }
 
 fn report_on(
   cases: [Case],
@@ -96,4 +99,47 @@ test "a member that's left in kelvins takes the all-clear away" {
   var cases = Drawn {}.cases(36_000)
   for edit case in cases { case.members[0] += 273.15 }
   expect report_on(cases).diagnosis == only_unbiased
+}
+
+// The members forecast 2, 4, 6 and 8, and each rank has this many observations.
+fn wet_days(counts: [Size; 5]) -> List<Case> {
+  List
+    .filled_by(5, rank => repeated(counts[rank], F32(2 * rank + 1), [2.0, 4.0, 6.0, 8.0]))
+    .flatten()
+}
+
+fn false_drizzle(count: Size) -> List<Case> { repeated(count, 0.0, [0.0, 0.0, 0.0, 0.1]) }
+
+test "sound dry days don't clear overconfident rain" {
+  wet = wet_days([3600, 600, 600, 600, 3600])
+  expect report_on(wet, rain).diagnosis == overconfident
+
+  missed_drizzle = repeated(18_000, 0.1, [0.0, 0.0, 0.0, 0.0])
+  report = report_on(wet + false_drizzle(72_000) + missed_drizzle, rain)
+  expect report.diagnosis.bias == :unclear
+  expect report.diagnosis.confidence is :unclear | :overconfident
+  expect report.amounts?.bias == :unbiased
+}
+
+test "false drizzle doesn't clear rain that's too low" {
+  wet = wet_days([1000, 1000, 1000, 1000, 4000])
+  expect report_on(wet, rain).diagnosis == Diagnosis { bias: :too_low, confidence: :unclear }
+
+  cases = wet + false_drizzle(12_000)
+  report = report_on(cases, rain)
+  expect report.diagnosis == unclear
+  expect report.amounts?.bias == :too_low
+  expect report_on(cases).diagnosis == unclear
+}
+
+test "the all-clear goes with the case that takes ties with half of the members past 5%" {
+  at_the_limit = wet_days([1875, 1875, 1875, 1875, 2000]) + false_drizzle(500)
+  (more, expected) = each(
+    (List<Case>(), all_clear),
+    (repeated(10_000, 0.0, [0.0, 0.0, 0.0, 0.0]), all_clear),
+    (repeated(1, 0.0, [0.0, 0.1, 0.1, 0.1]), all_clear),
+    (repeated(1, 0.0, [0.0, 0.0, 0.1, 0.1]), unclear),
+  )
+
+  expect report_on(at_the_limit + more).diagnosis == expected
 }
