@@ -6,7 +6,7 @@
 pub module
 
 import ./core/amounts
-import ./core/cases { cases_of, count_complete, count_missing }
+import ./core/cases { cases_of, count_complete, count_missing, count_tied }
 import ./core/description { first_missing }
 import ./core/diagnosis
 import ./core/events
@@ -191,6 +191,13 @@ pub fn Verifier.report(self, terrain: Terrain, policy: Policy = Policy {}) -> Re
 
   // A bias can hide a wrong spread, so nobody is told to trust the spread until one is ruled out.
   claim if result.diagnosis.confidence is :about_right { result.diagnosis.bias is :unbiased }
+
+  // Wide ties can hide any fault. So the ranks clear nothing if the observation ties with half of
+  // the members or more in over 5% of the cases, leaving out those where it ties with them all.
+  claim if 100 * count_tied(@cases(), terrain, @member_count.ceil_div(2), @member_count)
+      > 5 * count_tied(@cases(), terrain, 0, @member_count) {
+    result.diagnosis.bias is not :unbiased and result.diagnosis.confidence is not :about_right
+  }
 
   // Spread and error come from the counted cases alone.
   claim group.are_errors(

@@ -55,6 +55,12 @@ pub spec fn count_at_rank(cases: [Case], terrain: Terrain, below: Int, tied: Int
   })
 }
 
+// How many of a group's cases have `tied` members equal to the observation, for some `tied` in
+// `least..end`.
+pub spec fn count_tied(cases: [Case], terrain: Terrain, least: Int, end: Int) -> Int {
+  cases.count(case => case.is_counted_in(terrain) and least <= case.members_tied() < end)
+}
+
 // How many of a group's cases have a missing value.
 pub spec fn count_missing(cases: [Case], terrain: Terrain) -> Int {
   cases.count(case => case.terrain == terrain and not is_complete(case.observed, case.members))

@@ -143,3 +143,31 @@ test "the all-clear goes with the case that takes ties with half of the members 
 
   expect report_on(at_the_limit + more).diagnosis == expected
 }
+
+// Takes some values, of which `tied + 1` are equal, and makes each the observation in turn. So the
+// cases are exactly sound.
+fn in_turn(member_count: Size, below: Size, tied: Size) -> List<Case> {
+  values = List.filled_by(
+    member_count + 1,
+    at => F32(if below <= at <= below + tied { below } else { at }),
+  )
+  List.filled_by(values.size, at => {
+    Case { terrain: :valley, observed: values[at], members: values[..at] + values[at + 1..] }
+  })
+}
+
+test "sound cases lose the all-clear to ties with half of the members, and to no others" (
+  seed: u32,
+) {
+  var rng = random.new(seed)
+  member_count = 2 + rng.below(11)
+  tied = 1 + rng.below(member_count)
+  below = rng.below(member_count - tied + 1)
+  (rounds, tied_rounds) = (30_000 / (member_count + 1), rng.below([300, 3000][rng.below(2)]))
+  cases = List.filled(rounds, in_turn(member_count, 0, 0)).flatten()
+    + List.filled(tied_rounds, in_turn(member_count, below, tied)).flatten()
+
+  is_wide = member_count <= 2 * tied < 2 * member_count
+  is_hidden = is_wide and 20 * tied_rounds * (tied + 1) > cases.size
+  expect report_on(cases).diagnosis == if is_hidden { unclear } else { all_clear }
+}
