@@ -30,6 +30,8 @@ None.
     bias, RMSE, spread and spread/error.
 16. Ranks whose two outermost are both clearly too full are never called about right or underconfident.
     "Clearly" means by more than chance explains, as my policy judges evidence.
+17. The ranks give no all-clear, for bias or confidence, when the observation ties with at least half of
+    the members in over 5% of the cases. Those in which it ties with them all are left out.
 
 ## Other rules
 - A case in which every member equals the observation is in the histogram, but isn't evidence for a
@@ -38,10 +40,6 @@ None.
 - A fault of confidence has to show at both ends of the histogram, in each one's outer quarter or its
   outermost rank.
 - An outermost rank's cases, and those "outside the whole ensemble", include their shares of ties.
-- If an observation ties with over 5% of the members on average, as with rain, an ensemble is
-  only called `unbiased` if it meets `bias_tolerance` in just the cases that could have fallen wholly
-  in either half, which for rain are those where most members are wet. So rain that most members
-  seldom forecast stays `unclear`, even if it's sound.
 - An event's fault of confidence has to show both in its misses and in its false alarms.
 - An event gets a fault only if chance can't explain it, with the observation taken as one more
   member. So one surprise is never enough, even for an event that nearly always happens.

@@ -183,9 +183,13 @@ means by more than chance explains, under your policy.
 - If either clearly holds more or fewer, they aren't `about_right`.
 - If the two together clearly hold more than a sound ensemble's would, they aren't `underconfident`.
 
+**Rain, and other wide ties.** Leave out the cases in which every member equals the observation. If it
+ties with at least half of the members in over 5% of the rest, the ranks say `unclear` in place of
+`unbiased` or `about_right`. They still name faults. So **sound rain will seldom get the ranks'
+all-clear.** Give it a dry limit and look at `amounts`, and add events for how often it rains and for
+heavy rain. The rule goes for any quantity, such as a temperature whose step is coarser than its errors.
+
 Ranks can't show everything:
-- Rain that most members seldom forecast usually has an `unclear` bias, whether it's sound or its
-  amounts are far off. Give it a dry limit and look at `amounts`, and add events for heavy rain.
 - Opposite biases at a group's stations look like overconfidence, and so does noise in the observations.
 - A bias can hide a wrong spread, above all if it's strong, the members are few or the weather is
   skewed, as wind and rain are. The confidence is then `unclear`, so take the bias out and verify again.
@@ -251,7 +255,9 @@ and proved.stet. A report's `errors` are its bias, RMSE, spread and spread/error
 - **Rare events.** An event has a diagnosis exactly when the group really observed it at least
   `min_events` × `cases_per_sample` times, not counting skipped cases. That's a floating-point product,
   and one that's too large to reach means no diagnosis.
-- **The all-clear.** The ranks' confidence is never `about_right` unless their bias is `unbiased`.
+- **The all-clear.** The ranks' confidence is never `about_right` unless their bias is `unbiased`. They're
+  neither if the observation ties with at least half of the members in over 5% of the group's counted
+  cases, leaving out those in which it ties with them all.
 - **Steps and ranges.** A report is, to its last digit, the one that you'd get by rounding each value by
   the formula above and putting NaN for those out of range. Only `out_of_range` differs. It's exactly
   the number of the group's cases that had such a value, and is never more than `skipped`.
@@ -294,7 +300,7 @@ and proved.stet. A report's `errors` are its bias, RMSE, spread and spread/error
 - Which reason a refusal gives.
 - How a report is printed, including that small scores don't print as zero. The tests read its numbers
   back, in units from the smallest to the largest.
-- Which diagnosis is given, apart from the rule about the all-clear. That's tested on simulated
+- Which diagnosis is given, apart from the rules about the all-clear. That's tested on simulated
   temperature, rain and wind with known flaws, and hasn't been tried on real forecasts. In those tests,
   whose cases are independent, chance blames a sound ensemble in under 1% of diagnoses. That goes for
   amounts too, with gauges that read in steps of 0.1, 1 and 5.

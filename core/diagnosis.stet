@@ -72,10 +72,7 @@ fn Policy.against_chance(self, hits: F64, misses: F64, chance: F64) -> Finding {
 // about its spread may come from the bias alone.
 const lopsided_share = 0.8
 
-// Ties are wide if the observation equals more than this share of the members, on average.
-const wide_tie_share = 0.05
-
-// `bins` is the histogram of the counts.
+// `bins` is the histogram of the counts. They leave out the cases in which every member ties.
 pub fn of_ranks(counts: [RankCount], bins: [F64], policy: Policy) -> Diagnosis {
   // If there's a middle rank, half of it is on each side.
   half = bins.size / 2
@@ -83,14 +80,9 @@ pub fn of_ranks(counts: [RankCount], bins: [F64], policy: Policy) -> Diagnosis {
   lower = math.sum(bins[..half]) + middle
   upper = math.sum(bins[bins.size - half..]) + middle
   cases = lower + upper
-  tied_members = math.sum_of(counts, count => F64(count.cases) * F64(count.tied))
-  is_blurred = tied_members > wide_tie_share * F64(bins.size - 1) * cases
 
-  // Cases that can't show a bias even out the halves, so they mustn't help to rule one out.
-  share = policy.share(upper, lower)
-  able = if is_blurred { F64(cases_able_to_show_bias(counts, bins.size - 1)) / cases } else { 1.0 }
-  bias: Bias = match share.against(around_half(policy.bias_tolerance)) {
-    :within if share.against(around_half(able * policy.bias_tolerance)) != :within => :unclear
+  bias: Bias = match policy.share(upper, lower).against(around_half(policy.bias_tolerance)) {
+    :within if has_many_wide_ties(counts, bins.size - 1) => :unclear
     finding => bias_from(finding)
   }
 
@@ -130,18 +122,11 @@ pub fn of_amounts(compared: Int, lower: F64, upper: F64, policy: Policy) -> Bias
 
 fn around_half(reach: F64) -> Interval { Interval { low: 0.5 - reach, high: 0.5 + reach } }
 
-// Estimates the cases in which the observation could have been wholly in either half. If most
-// members are dry, any rain is in the upper half, however wrong the amounts that were forecast.
-// None of those cases is wholly in the lower half, so the smaller of the two counts leaves them
-// out.
-fn cases_able_to_show_bias(counts: [RankCount], member_count: Int) -> Int {
-  var lower = 0, upper = 0
-  for count in counts {
-    if 2 * (count.below + count.tied) < member_count { lower += count.cases }
-    if 2 * count.below > member_count { upper += count.cases }
-  }
-
-  2 * min(lower, upper)
+// Whether the observation ties with at least half of the members in over 5% of the cases. Such ties
+// are shared out so widely that they can even out any fault of the other cases.
+fn has_many_wide_ties(counts: [RankCount], member_count: Int) -> Bool {
+  wide = counts.sum(count => if 2 * count.tied >= member_count { count.cases } else { 0 })
+  wide > counts.sum(count => count.cases) / 20
 }
 
 // The finding is about how often the observation is in the upper half, or how often an event

@@ -4,7 +4,7 @@ part proofs/group
 import ./amounts { AmountTally, Amounts }
 import ./block
 import ./cases {
-  Case, are_complete, column, count_at_rank, count_complete, count_missing, is_complete,
+  Case, are_complete, column, count_at_rank, count_complete, count_missing, count_tied, is_complete,
   rows_are_members,
 }
 import ./description { Description }

@@ -295,6 +295,11 @@ pub spec fn are_rank_counts(counts: [RankCount], cases: [Case], terrain: Terrain
     }
 }
 
+// The cases of the counts whose `tied` is in `least..end`.
+pub spec fn sum_tied(counts: [RankCount], least: Int, end: Int) -> Int {
+  counts.sum(count => if least <= count.tied < end { count.cases } else { 0 })
+}
+
 // By `tied` and then by `below`, with no rank twice.
 pub spec fn is_in_order(counts: [RankCount]) -> Bool {
   every j in 0..counts.size {

@@ -1,12 +1,12 @@
 // Turns a group's tallies into what a forecaster reads.
 import ./amounts { Amounts }
-import ./cases { Case, count_complete, count_missing }
+import ./cases { Case, count_complete, count_missing, count_tied }
 import ./diagnosis { Diagnosis, Policy }
 import ./events { Event, Outcomes, Scores, are_outcomes, count_observed, scores }
 import ./group { Errors, Groups, are_errors }
 import ./moments { sums_of }
 import ./printing
-import ./ranks { MemberCount, RankCount }
+import ./ranks { MemberCount, RankCount, sum_tied }
 import ./terrain { Terrain }
 
 pub data Report {
@@ -68,6 +68,8 @@ internal spec fn EventReport.is_of(self, cases: [Case], terrain: Terrain, policy
 pub fn of(terrain: Terrain, groups: Groups, events: [Event], policy: Policy) -> Report {
   proved require groups.events.is_for(events)
 
+  spec members = groups.ranks.member_count
+
   claim result.terrain == terrain
   claim result.cases == count_complete(groups.cases, terrain)
   claim result.skipped == count_missing(groups.cases, terrain)
@@ -82,6 +84,11 @@ pub fn of(terrain: Terrain, groups: Groups, events: [Event], policy: Policy) -> 
   claim result.histogram.size == groups.ranks.member_count + 1
   claim ranks.is_histogram(result.histogram, result.rank_counts)
   claim if result.diagnosis.confidence is :about_right { result.diagnosis.bias is :unbiased }
+  claim if 20 * count_tied(groups.cases, terrain, members.ceil_div(2), members)
+      > count_tied(groups.cases, terrain, 0, members) {
+    result.diagnosis.bias is not :unbiased
+  }
+
   claim identical(result.amounts, groups.amounts(terrain, policy))
   claim result.events.size == events.size
   claim every index, each in result.events {
@@ -100,6 +107,8 @@ pub fn of(terrain: Terrain, groups: Groups, events: [Event], policy: Policy) -> 
   rank_counts = groups.rank_counts(terrain)
   cases = rank_counts.sum(count => count.cases)
   (histogram, of_all) = of_ranks(rank_counts, groups.ranks.member_count, policy)
+  proof group.ties_add_up(rank_counts, groups.cases, terrain, members.ceil_div(2), members)
+  proof group.ties_add_up(rank_counts, groups.cases, terrain, 0, members)
   Report {
     terrain,
     cases,
@@ -124,6 +133,12 @@ pub fn of_ranks(
 ) -> (List<F64>, Diagnosis) {
   claim result.0.size == member_count + 1 and ranks.is_histogram(result.0, counts)
   claim if result.1.confidence is :about_right { result.1.bias is :unbiased }
+  claim if ranks.is_in_order(counts)
+      and counts.all(count => count.tied >= 0 and count.cases > 0)
+      and 20 * sum_tied(counts, member_count.ceil_div(2), member_count)
+        > sum_tied(counts, 0, member_count) {
+    result.1.bias is not :unbiased
+  }
 
   // A case in which everything ties says nothing, and a dry spell would hide the wet days' faults.
   // So the diagnosis is made before those cases, which come last, go into the histogram.

@@ -182,8 +182,10 @@ test "a sound ensemble isn't called overconfident for a thermometer's whole degr
     case_of(values[0].round(), values[1..])
   })
 
-  expect report_on(cases, Description { step: 1.0 }).diagnosis
-    == Diagnosis { bias: :unbiased, confidence: :about_right }
+  // The step makes the histogram flat, but its ties are too wide for an all-clear.
+  rounded = report_on(cases, Description { step: 1.0 })
+  expect rounded.histogram.all(bin => (21.0 * bin / 20_000.0).is_near(1.0, 0.05))
+  expect rounded.diagnosis == Diagnosis { bias: :unclear, confidence: :unclear }
   expect report_on(cases, Description {}).diagnosis
     == Diagnosis { bias: :unbiased, confidence: :overconfident }
 }

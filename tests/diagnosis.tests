@@ -33,13 +33,13 @@ test "each flaw that's planted is named, and no other" {
   // members that are too wet and too close together still miss the heaviest rain.
   is_hidden = quantity is :rain and bias != 0.0 and not (bias > 0.0 and spread < 1.0)
 
-  // With a bias, even the right spread doesn't get the all-clear.
-  named = if is_hidden or (bias != 0.0 and spread == 1.0) { Confidence.unclear } else { confidence }
+  // They keep rain from being called unbiased too.
+  expected_bias = if quantity is :rain and bias == 0.0 { Bias.unclear } else { named_bias }
 
-  // Rain can't go below zero, so a spread this wide also forecasts a fifth too much of it.
-  is_too_wet = quantity is :rain and bias == 0.0 and spread > 1.0
-  expect report_on(cases).diagnosis
-    == Diagnosis { bias: if is_too_wet { :unclear } else { named_bias }, confidence: named }
+  // Until a bias is ruled out, even the right spread doesn't get the all-clear.
+  is_withheld = expected_bias != :unbiased and spread == 1.0
+  named = if is_hidden or is_withheld { Confidence.unclear } else { confidence }
+  expect report_on(cases).diagnosis == Diagnosis { bias: expected_bias, confidence: named }
 }
 
 // Both of these were once called overconfident.

@@ -243,6 +243,27 @@ proof fn ranks_add_up(counts: [RankCount], cases: [Case], terrain: Terrain) {
   )
 }
 
+// So the cases with ties of some widths are those that are listed with them.
+pub proof fn ties_add_up(
+  counts: [RankCount],
+  cases: [Case],
+  terrain: Terrain,
+  least: Int,
+  end: Int,
+) {
+  require ranks.are_rank_counts(counts, cases, terrain)
+
+  claim ranks.sum_tied(counts, least, end) == count_tied(cases, terrain, least, end)
+
+  sum_by_rows_or_columns(
+    counts,
+    cases,
+    (count, case) => Int(is_at(case, terrain, count) and least <= count.tied < end),
+    count => if least <= count.tied < end { count.cases } else { 0 },
+    case => Int(case.is_counted_in(terrain) and least <= case.members_tied() < end),
+  )
+}
+
 spec fn is_at(case: Case, terrain: Terrain, count: RankCount) -> Bool {
   case.is_counted_in(terrain)
     and case.members_below() == count.below
