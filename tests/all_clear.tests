@@ -171,3 +171,31 @@ test "sound cases lose the all-clear to ties with half of the members, and to no
   is_hidden = is_wide and 20 * tied_rounds * (tied + 1) > cases.size
   expect report_on(cases).diagnosis == if is_hidden { unclear } else { all_clear }
 }
+
+// Half of the members forecast frost.
+fn toss_ups(frosts: Size, thaws: Size) -> List<Case> {
+  members = [F32(-3.0), -2.0, 2.0, 3.0]
+  repeated(frosts, -1.0, members) + repeated(thaws, 1.0, members)
+}
+
+fn unforeseen_frosts(count: Size) -> List<Case> { repeated(count, -1.0, [1.0, 2.0, 3.0, 4.0]) }
+fn unforeseen_thaws(count: Size) -> List<Case> { repeated(count, 1.0, [-4.0, -3.0, -2.0, -1.0]) }
+
+test "frost is overconfident if both kinds of certain forecast fail" {
+  cases = unforeseen_frosts(1000) + unforeseen_thaws(1000) + toss_ups(2000, 2000)
+  expect report_on(cases).events[0].diagnosis == overconfident
+}
+
+test "frost isn't underconfident if one kind of certain forecast fails" {
+  likely = repeated(1000, -1.0, [-3.0, -2.0, -1.0, 3.0])
+  expect report_on(unforeseen_frosts(1000) + likely + toss_ups(4000, 5000)).events[0].diagnosis
+    == Diagnosis { bias: :too_low, confidence: :unclear }
+}
+
+test "an ensemble that's surest when it's most wrong is overconfident" {
+  sure = Drawn { spread: 0.5, errors: 2.0 }.cases(18_000)
+  unsure = Drawn { spread: 2.0, errors: 0.5 }.cases(18_000, seed: 2)
+  report = report_on(sure + unsure)
+  expect report.diagnosis == overconfident
+  expect report.events[0].diagnosis == overconfident
+}
