@@ -32,6 +32,8 @@ None.
     "Clearly" means by more than chance explains, as my policy judges evidence.
 17. The ranks give no all-clear, for bias or confidence, when the observation ties with at least half of
     the members in over 5% of the cases. Those in which it ties with them all are left out.
+18. An event with a kind of certain forecast that clearly fails too often is never called about right or
+    underconfident.
 
 ## Other rules
 - A case in which every member equals the observation is in the histogram, but isn't evidence for a
@@ -40,7 +42,8 @@ None.
 - A fault of confidence has to show at both ends of the histogram, in each one's outer quarter or its
   outermost rank.
 - An outermost rank's cases, and those "outside the whole ensemble", include their shares of ties.
-- An event's fault of confidence has to show both in its misses and in its false alarms.
+- An event's fault of confidence has to show both in its misses and in its false alarms, either among
+  all its forecasts or, for overconfidence, among the certain ones.
 - An event gets a fault only if chance can't explain it, with the observation taken as one more
   member. So one surprise is never enough, even for an event that nearly always happens.
 - A range and a dry limit are 32-bit, as values and thresholds are. So a reading of 0.1 is dry at a dry

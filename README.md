@@ -189,6 +189,11 @@ ties with at least half of the members in over 5% of the rest, the ranks say `un
 all-clear.** Give it a dry limit and look at `amounts`, and add events for how often it rains and for
 heavy rain. The rule goes for any quantity, such as a temperature whose step is coarser than its errors.
 
+**Certain forecasts.** An event has two kinds: no member has it, or all do. Each is also judged by itself,
+with the observation taken as one more member. If both are wrong clearly more often than
+`event_confidence_tolerance` allows, the event is `overconfident`. If just one is, it's neither
+`about_right` nor `underconfident`. One surprise is never enough.
+
 Ranks can't show everything:
 - Opposite biases at a group's stations look like overconfidence, and so does noise in the observations.
 - A bias can hide a wrong spread, above all if it's strong, the members are few or the weather is
@@ -206,7 +211,7 @@ yours to set too, and their defaults were only tried on simulated weather.
 | `bias_tolerance` | 0.05 | 45% to 55% of the observations may be in the ensemble's lower half, or for amounts, in its wet members'. |
 | `spread_tolerance` | 1.15 | The factor by which the spread may be off. |
 | `event_bias_tolerance` | 1.1 | The factor by which an event's overall odds may be off. |
-| `event_confidence_tolerance` | 1.25 | The same, for the odds that most members are wrong about it. |
+| `event_confidence_tolerance` | 1.25 | The same, for the odds that most members are wrong about it, or all of them. |
 
 ## Speed
 bench/year.stet times a year of 700 stations at 60 lead times, for temperature (30 members, three

@@ -40,7 +40,7 @@ pub data Policy {
   // The factor by which an event's overall odds may be off.
   event_bias_tolerance: Factor = 1.1,
 
-  // The factor by which the odds that most members are wrong about an event may be off.
+  // The factor by which the odds that most or all members are wrong about an event may be off.
   event_confidence_tolerance: Factor = 1.25,
 }
   where min_events >= 1
@@ -224,12 +224,13 @@ pub fn of_event(outcomes: [Outcomes], policy: Policy) -> Diagnosis? {
   bias = split_cases(outcomes).confirm(all.against(policy.event_bias_tolerance, policy), policy)
 
   // A bias brings more surprises of one kind and fewer of the other, so the two have to agree.
-  (missed, false_alarm) = surprises(outcomes)
-  tolerance = policy.event_confidence_tolerance
-  misses = missed.confirm(missed.against(tolerance, policy), policy)
-  false_alarms = false_alarm.confirm(false_alarm.against(tolerance, policy), policy)
-  confidence: Confidence = match (misses, false_alarms) {
+  // Timid forecasts can make up for certain ones that fail, so those are judged by themselves too.
+  overall = surprises(outcomes, policy, largest_minority: (outcomes.size - 1) / 2)
+  certain = surprises(outcomes, policy, largest_minority: 1)
+  confidence: Confidence = match overall {
+    _ if certain is (:over, :over) => :overconfident
     (:over, :over) => :overconfident
+    _ if certain is (:over, _) | (_, :over) => :unclear
     (:within, :within) => :about_right
     (:under, :under) => :underconfident
     else => :unclear
@@ -251,13 +252,14 @@ fn split_cases(outcomes: [Outcomes]) -> Trials {
   trials
 }
 
-// Returns the split cases where a minority had the event. The forecast's own probability would
-// blame a small ensemble just for being small.
+// Finds how often the observation had the event, in the split cases where a minority did. The
+// forecast's own probability would blame a small ensemble just for being small. If it's a minority
+// of one, then no member had the event, and a certain forecast failed.
 //
 // The second result is the same for the cases where a minority didn't have the event.
-fn surprises(outcomes: [Outcomes]) -> (Trials, Trials) {
+fn surprises(outcomes: [Outcomes], policy: Policy, largest_minority: Int) -> (Finding, Finding) {
   var with_event = Trials {}, without_event = Trials {}
-  for minority in 1..outcomes.size.ceil_div(2) {
+  for minority in 1..=largest_minority {
     chance = F64(minority) / F64(outcomes.size)
     with_event.add(outcomes[minority - 1].happened, outcomes[minority].did_not_happen(), chance)
 
@@ -265,7 +267,11 @@ fn surprises(outcomes: [Outcomes]) -> (Trials, Trials) {
     without_event.add(outcomes[majority].did_not_happen(), outcomes[majority - 1].happened, chance)
   }
 
-  (with_event, without_event)
+  tolerance = policy.event_confidence_tolerance
+  (
+    with_event.confirm(with_event.against(tolerance, policy), policy),
+    without_event.confirm(without_event.against(tolerance, policy), policy),
+  )
 }
 
 // How often something happened and didn't, and how often each was expected.

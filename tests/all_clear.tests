@@ -199,3 +199,18 @@ test "an ensemble that's surest when it's most wrong is overconfident" {
   expect report.diagnosis == overconfident
   expect report.events[0].diagnosis == overconfident
 }
+
+// A sound ensemble of 1,000 would give the observation such a surprise one time in 1,001.
+test "one surprise of each kind is never enough, and the policy says how many are" {
+  members = List.filled(1000, F32(5.0))
+  frosts = repeated(100, -5.0, members.map(value => -value))
+  (count, policy, confidence) = each(
+    (1, Policy {}, Confidence.unclear),
+    (1, Policy { standard_errors: 0.01 }, Confidence.unclear),
+    (3, Policy {}, Confidence.overconfident),
+    (3, Policy { cases_per_sample: 3.0 }, Confidence.unclear),
+  )
+
+  surprises = repeated(count, -1.0, members) + repeated(count, 1.0, members.map(value => -value))
+  expect report_on(frosts + surprises, policy: policy).events[0].diagnosis?.confidence == confidence
+}

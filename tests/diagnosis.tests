@@ -280,11 +280,13 @@ test "the policy sets how many events are needed, and the odds that are tolerate
   expect frost_diagnosis(five, Policy { min_events: 6 }) is none
   expect frost_diagnosis(five, Policy { min_events: 5 }) == unclear
 
+  // When no member has frost, its odds are 6.3 times what they should be.
   warm = Model { bias: 0.8 }.cases(20_000, 7)
+  (tolerance, confidence) = each((5.0, Confidence.unclear), (7.0, Confidence.about_right))
   expect frost_diagnosis(warm, Policy {
     event_bias_tolerance: 5.0,
-    event_confidence_tolerance: 5.0,
-  }) == Diagnosis { bias: :unbiased, confidence: :about_right }
+    event_confidence_tolerance: tolerance,
+  }) == Diagnosis { bias: :unbiased, confidence }
 }
 
 // A thousand cases in which none of 30 members forecast frost.
