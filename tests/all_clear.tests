@@ -214,3 +214,25 @@ test "one surprise of each kind is never enough, and the policy says how many ar
   surprises = repeated(count, -1.0, members) + repeated(count, 1.0, members.map(value => -value))
   expect report_on(frosts + surprises, policy: policy).events[0].diagnosis?.confidence == confidence
 }
+
+test "a small ensemble's spread is held to the tolerance" {
+  set_time_limit(120s)
+  (member_count, spread_tolerance, spread, confidence) = each(
+    (5, 2.0, 100.0, Confidence.underconfident),
+    (5, 2.0, 1.7, Confidence.about_right),
+    (5, 2.0, 0.6, Confidence.about_right),
+    (5, 2.0, 0.4, Confidence.overconfident),
+    (10, 2.0, 3.0, Confidence.underconfident),
+    (2, 1.5, 3.0, Confidence.underconfident),
+    (5, 1.15, 1.1, Confidence.about_right),
+  )
+
+  cases = Drawn { member_count, spread }.cases(100_000)
+  expect report_on(cases, policy: Policy { spread_tolerance }).diagnosis
+    == Diagnosis { bias: :unbiased, confidence }
+}
+
+test "five members that are just past the default tolerance aren't cleared" {
+  diagnosis = report_on(Drawn { member_count: 5, spread: 1.2 }.cases(100_000)).diagnosis
+  expect diagnosis.bias == :unbiased and diagnosis.confidence is :underconfident | :unclear
+}
