@@ -84,6 +84,21 @@ test "the plain histogram is flat for the right spread, and has the ticket's out
   expect (normal_ranks(30, 1.0 / 1.15)[0] / plenty).round_to(3) == 0.05
 }
 
+test "with enough cases, a spread is named if it's past the tolerance, and else cleared" (
+  seed: u32,
+) {
+  var rng = random.new(seed)
+  member_count = 2 + rng.below([5, 50][rng.below(2)])
+  tolerance = 1.02 + 3.0 * rng.float().powi(2)
+  policy = Policy { spread_tolerance: tolerance }
+  for factor in [tolerance / 1.001, 1.001 * tolerance, tolerance.pow(2.0 * rng.float())] {
+    too_wide = of_untied(normal_ranks(member_count, factor), policy).confidence
+    too_narrow = of_untied(normal_ranks(member_count, 1.0 / factor), policy).confidence
+    expect too_wide == if factor > tolerance { Confidence.underconfident } else { :about_right }
+    expect too_narrow == if factor > tolerance { Confidence.overconfident } else { :about_right }
+  }
+}
+
 // Large misses fill an outermost rank from anywhere, and a stray member empties it into the next.
 fn disturb_bottom(edit bins: [F64], edit rng: random.Rng) {
   if rng.chance(0.7) {
