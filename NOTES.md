@@ -41,6 +41,8 @@ None.
 - If over 80% of the observations fall in one half of the ensemble, its confidence is `unclear`.
 - A fault of confidence has to show at both ends of the histogram, in each one's outer quarter or its
   outermost rank.
+- Given enough cases with unbiased normal errors, a spread past `spread_tolerance` is named, and one
+  inside it is cleared.
 - An outermost rank's cases, and those "outside the whole ensemble", include their shares of ties.
 - An event's fault of confidence has to show both in its misses and in its false alarms, either among
   all its forecasts or, for overconfidence, among the certain ones.

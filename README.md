@@ -195,6 +195,8 @@ with the observation taken as one more member. If both are wrong clearly more of
 `about_right` nor `underconfident`. One surprise is never enough.
 
 Ranks can't show everything:
+- Opposite flaws in one group can still cancel out, such as a spread that's too wide at some stations and
+  too narrow at others.
 - Opposite biases at a group's stations look like overconfidence, and so does noise in the observations.
 - A bias can hide a wrong spread, above all if it's strong, the members are few or the weather is
   skewed, as wind and rain are. The confidence is then `unclear`, so take the bias out and verify again.
@@ -209,7 +211,7 @@ yours to set too, and their defaults were only tried on simulated weather.
 | `standard_errors` | 2.5 | How far past a tolerance, or inside it, the evidence has to be. |
 | `cases_per_sample` | 1 | How many cases are worth one independent case. **Raise it if nearby stations or times share their errors,** or verdicts will come too soon. |
 | `bias_tolerance` | 0.05 | 45% to 55% of the observations may be in the ensemble's lower half, or for amounts, in its wet members'. |
-| `spread_tolerance` | 1.15 | The factor by which the spread may be off. |
+| `spread_tolerance` | 1.15 | The factor by which the spread may be off, however few the members. It supposes that the errors are normal and unbiased. |
 | `event_bias_tolerance` | 1.1 | The factor by which an event's overall odds may be off. |
 | `event_confidence_tolerance` | 1.25 | The same, for the odds that most members are wrong about it, or all of them. |
 

@@ -4,7 +4,7 @@ import math
 import ./events { Outcomes }
 import ./evidence { Finding, Interval, normal_quantile, rough_normal_quantile }
 import ./ranks { RankCount }
-import ./spread { tolerated_shares }
+import ./spread { Tolerated, quarter_width }
 
 // Whether the forecasts are higher or lower than what's observed. For an event it's about the
 // probabilities, so `too_low` means that the event is forecast too seldom.
@@ -34,7 +34,7 @@ pub data Policy {
   // How far from a half the share of observations in the ensemble's lower half may be.
   bias_tolerance: F64 = 0.05,
 
-  // The factor by which the spread may be too small or too large.
+  // The factor by which the spread may be too small or too large, if the errors are normal.
   spread_tolerance: Factor = 1.15,
 
   // The factor by which an event's overall odds may be off.
@@ -74,6 +74,8 @@ const lopsided_share = 0.8
 
 // `bins` is the histogram of the counts. They leave out the cases in which every member ties.
 pub fn of_ranks(counts: [RankCount], bins: [F64], policy: Policy) -> Diagnosis {
+  member_count = bins.size - 1
+
   // If there's a middle rank, half of it is on each side.
   half = bins.size / 2
   middle = math.sum(bins[half..bins.size - half]) / 2.0
@@ -82,20 +84,22 @@ pub fn of_ranks(counts: [RankCount], bins: [F64], policy: Policy) -> Diagnosis {
   cases = lower + upper
 
   bias: Bias = match policy.share(upper, lower).against(around_half(policy.bias_tolerance)) {
-    :within if has_many_wide_ties(counts, bins.size - 1) => :unclear
+    :within if has_many_wide_ties(counts, member_count) => :unclear
     finding => bias_from(finding)
   }
 
   if max(lower, upper) > lopsided_share * cases { return Diagnosis { bias, confidence: :unclear } }
 
+  tolerated = Tolerated.of(member_count, policy.spread_tolerance)
+
   // Large misses crowd the outermost ranks, and the quarters can look right in spite of them.
   outermost = Tails.of(bins, 1, policy)
-  ends = outermost.against(tolerated_shares(bins.size - 1, 1, policy.spread_tolerance))
+  ends = outermost.against(tolerated.outermost)
   if ends.all(end => end is :over) { return Diagnosis { bias, confidence: :overconfident } }
 
-  quarters = Tails.of(bins, max(1, bins.size / 4), policy)
-  tolerated = Interval { low: 1.0 / policy.spread_tolerance, high: policy.spread_tolerance }
-  spread = quarters.rough_finding(tolerated) else quarters.relative_spread().against(tolerated)
+  quarters = Tails.of(bins, quarter_width(member_count), policy)
+  spread = quarters.rough_finding(tolerated.relative_spread)
+    else quarters.relative_spread().against(tolerated.relative_spread)
 
   // With wide ties or skewed weather, such as wind, a bias changes the relative spread too. So a
   // fault has to show at both ends, as a bias never does, and an all-clear needs a bias ruled out.
@@ -175,9 +179,9 @@ fn shows_at_both_ends(all: [Tails], finding: Finding) -> Bool {
   all.any(tails => tails.at_bottom == finding) and all.any(tails => tails.at_top == finding)
 }
 
-// Estimates the ensemble's spread over the spread that it should have. A bias alone puts more cases
-// in the two tails together. But if the errors are normal, it moves one as far up as the other down
-// on that distribution's scale, so it drops out of their sum.
+// Measures the ensemble's spread against the spread that it should have, which gives 1. A bias
+// alone puts more cases in the two tails together. But if the errors are normal, it moves one as
+// far up as the other down on that distribution's scale, so it drops out of their sum.
 fn Tails.relative_spread(self) -> Interval {
   // This is negative, so the high ends of the shares give the low end of the result.
   flat = 2.0 * normal_quantile(@flat)

@@ -99,6 +99,13 @@ test "with enough cases, a spread is named if it's past the tolerance, and else 
   }
 }
 
+// Any spread that's wide enough would leave the quarters empty, so none can be ruled out.
+test "empty quarters aren't cleared under any tolerance" {
+  side = List.filled(each(15, 5000), 0.0)
+  policy = Policy { spread_tolerance: each(2.0, 100.0, F64.max_value()) }
+  expect of_untied(side + [plenty] + side, policy).confidence is :underconfident | :unclear
+}
+
 // Large misses fill an outermost rank from anywhere, and a stray member empties it into the next.
 fn disturb_bottom(edit bins: [F64], edit rng: random.Rng) {
   if rng.chance(0.7) {

@@ -1,16 +1,39 @@
 // Says what a spread that's off by some factor does to the ends of a rank histogram, if the errors
 // are normal and unbiased.
 import math { tau }
-import ./evidence { Interval, normal_share }
+import ./evidence { Interval, normal_quantile, normal_share }
 
-// Returns the shares of the cases that `width` ranks at one end could hold, if the spread were off
-// by at most the factor `tolerance`.
-pub fn tolerated_shares(member_count: Size, width: Size, tolerance: F64) -> Interval {
-  Interval {
-    low: tail_share(member_count, width, tolerance),
-    high: tail_share(member_count, width, 1.0 / tolerance),
+// What a histogram could show if the spread were off by no more than some factor.
+pub data Tolerated {
+  // The share of the cases in each outermost rank.
+  outermost: Interval,
+
+  // The relative spread that the outer quarters give. It's only close to the real factor if the
+  // members are many. With few, it stays near 1 however wide they are.
+  relative_spread: Interval,
+}
+
+pub fn Tolerated.of(member_count: Size, factor: F64) -> Tolerated {
+  width = quarter_width(member_count)
+  flat = normal_quantile(F64(width) / F64(member_count + 1))
+
+  // A share that's too small for a float mustn't become 0, or any spread would be tolerated.
+  fewest = max(tail_share(member_count, width, factor), F64.smallest_normal())
+  most = tail_share(member_count, width, 1.0 / factor)
+  Tolerated {
+    outermost: Interval {
+      low: tail_share(member_count, 1, factor),
+      high: tail_share(member_count, 1, 1.0 / factor),
+    },
+    relative_spread: Interval {
+      low: normal_quantile(most) / flat,
+      high: normal_quantile(fewest) / flat,
+    },
   }
 }
+
+// How many ranks are in each outer quarter of a histogram.
+pub fn quarter_width(member_count: Size) -> Size { max(1, (member_count + 1) / 4) }
 
 // Returns the chance that the observation is under the `width`th lowest member, if the members have
 // `spread` times the right spread. It's an integral over that member's error, in their own units.

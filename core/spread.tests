@@ -1,9 +1,8 @@
 import math { pi }
-import ./evidence { normal_quantile }
 
 test "the right spread gives every rank the same share" {
   member_count = each(2, 3, 5, 30, 51, 1000, 200_000)
-  width = each(1, max(1, (member_count + 1) / 4))
+  width = each(1, quarter_width(member_count))
   expect (tail_share(member_count, width, 1.0) * F64(member_count + 1) / F64(width)).is_near(
     1.0,
     1e-8,
