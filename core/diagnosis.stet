@@ -68,6 +68,18 @@ fn Policy.against_chance(self, hits: F64, misses: F64, chance: F64) -> Finding {
   evidence.against_chance(sample_hits, sample_misses, chance, @standard_errors)
 }
 
+// Working these out takes ten times as long as the rest of a report, so the build does it for the
+// default tolerance and the usual ensembles, from 2 members up.
+const usually_tolerated: List<Tolerated> =
+  List.filled_by(100, index => Tolerated.of(index + 2, Policy {}.spread_tolerance))
+
+fn Policy.tolerated(self, member_count: Size) -> Tolerated {
+  is_default = @spread_tolerance == Policy {}.spread_tolerance
+  if is_default and usually_tolerated.get(member_count - 2) is some(known) { return known }
+
+  Tolerated.of(member_count, @spread_tolerance)
+}
+
 // With more of the observations than this on one side of the ensemble, what its ranks seem to say
 // about its spread may come from the bias alone.
 const lopsided_share = 0.8
@@ -90,7 +102,7 @@ pub fn of_ranks(counts: [RankCount], bins: [F64], policy: Policy) -> Diagnosis {
 
   if max(lower, upper) > lopsided_share * cases { return Diagnosis { bias, confidence: :unclear } }
 
-  tolerated = Tolerated.of(member_count, policy.spread_tolerance)
+  tolerated = policy.tolerated(member_count)
 
   // Large misses crowd the outermost ranks, and the quarters can look right in spite of them.
   outermost = Tails.of(bins, 1, policy)

@@ -23,6 +23,12 @@ test "a rough finding is the exact one, and most findings can be rough" (seed: u
   expect rough_count >= 20
 }
 
+test "the limits that the build works out are the ones that a report would" {
+  (member_count, spread_tolerance) = (each(2..110), each(1.15, 1.2))
+  expect Policy { spread_tolerance }.tolerated(member_count)
+    == Tolerated.of(member_count, spread_tolerance)
+}
+
 // Moves a percentage of one rank's cases up by some ranks.
 type Move { from: u8, distance: u8, percent: u8 }
 
