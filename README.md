@@ -239,6 +239,9 @@ are from another machine, a shared EPYC, and each is the median of seven runs:
 | One core, with descriptions | 1.4 s | 2.15 s |
 | One core, without | 0.57 s | 0.95 s |
 
+One of those reports takes about 4 microseconds. It takes at least 50 more if you change
+`spread_tolerance`, or have over 101 members.
+
 A described verifier still keeps only tallies. While it adds a batch, each core rounds a copy of at most
 240 cases at a time.
 
@@ -286,7 +289,7 @@ and proved.stet. A report's `errors` are its bias, RMSE, spread and spread/error
 
 **Where the proofs stop.**
 - No proof says that a diagnosis is right: neither that a sound ensemble gets the all-clear, nor that a
-  flawed one doesn't. That's only tested, and REVIEWS.md lists the wrong ones that have been found.
+  flawed one doesn't. Apart from the rules under "The all-clear", that's only tested.
 - `errors` are sums of floats, so they're only the same to the last digit if the order and the merges
   are the same too. No proof says how far rounding can move them otherwise. If rounding is the only
   error, spread/error can be huge in one order and absent in another.
@@ -311,3 +314,5 @@ and proved.stet. A report's `errors` are its bias, RMSE, spread and spread/error
   temperature, rain and wind with known flaws, and hasn't been tried on real forecasts. In those tests,
   whose cases are independent, chance blames a sound ensemble in under 1% of diagnoses. That goes for
   amounts too, with gauges that read in steps of 0.1, 1 and 5.
+- The rules on large misses, certain forecasts and `spread_tolerance`. They're tested on drawn histograms
+  and outcomes of 2 to 51 members, with the shares for normal errors worked out in a second, plain way.

@@ -1,4 +1,6 @@
 # Reviews
+Each review describes the commit that it names. Bugs 1 to 5 have since been fixed, and their inputs are
+in tests/all_clear.tests.
 
 ## 2027-01-07, at 33bb662
 I found two bugs, both false all-clears for rain, and none in counting, scoring or merging.
