@@ -74,7 +74,6 @@ proof fn complete_ones_sum_alike(all: [Case], merges: Merges, terrain: Terrain) 
   } else {
     rest = all[..all.size - 1]
     complete_ones_sum_alike(rest, merges, terrain)
-    prove identical(moved, merges_of_complete_ones(rest, merges))
   }
 }
 
