@@ -1,30 +1,8 @@
 // Which ensembles get the all-clear, and which mustn't.
-import ensemble { Confidence, Description, Diagnosis, Policy, Report, Verifier }
+import ensemble { Confidence, Description, Diagnosis, Policy }
 import random
-import ./plain { Batch, Case }
-
-const all_clear = Diagnosis { bias: :unbiased, confidence: :about_right }
-const overconfident = Diagnosis { bias: :unbiased, confidence: :overconfident }
-const only_unbiased = Diagnosis { bias: :unbiased, confidence: :unclear }
-const unclear = Diagnosis { bias: :unclear, confidence: :unclear }
-
-const rain = Description { step: 0.1, lowest: 0.0, highest: 500.0, dry_limit: 0.0 }
-
-fn report_on(
-  cases: [Case],
-  description: Description = Description {},
-  policy: Policy = Policy {},
-) -> Report {
-  member_count = cases[0].members.size
-  batch = Batch.of(cases, member_count)
-  var verifier = Verifier.new(member_count, [ensemble.frost], description)
-  verifier.add(batch.terrains, batch.observed, batch.members())
-  verifier.report(:valley, policy)
-}
-
-fn repeated(count: Size, observed: F32, members: [F32]) -> List<Case> {
-  List.filled(count, Case { terrain: :valley, observed, members })
-}
+import ./helpers { all_clear, only_unbiased, overconfident, rain, repeated, report_on, unclear }
+import ./plain { Case }
 
 // Temperatures with normal errors. `errors` is the standard deviation of the observation's, and
 // `spread` that of each member's.

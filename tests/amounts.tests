@@ -1,25 +1,8 @@
-import ensemble { Amounts, Bias, Description, Policy, Report, Terrain, Verifier }
+import ensemble { Amounts, Bias, Description, Policy, Report, Terrain, Verifier, frost }
 import random
 import ./awkward { Weather, cases_of }
-import ./plain { Batch, Case }
-
-const rain = Description { step: 0.1, lowest: 0.0, highest: 500.0, dry_limit: 0.0 }
-
-fn case_of(observed: F32, members: [F32]) -> Case { Case { terrain: :valley, observed, members } }
-
-fn verifier_of(batches: [[Case]], member_count: Size, description: Description) -> Verifier {
-  var verifier = Verifier.new(member_count, [ensemble.frost], description)
-  for cases in batches {
-    batch = Batch.of(cases, member_count)
-    verifier.add_skipping_missing(batch.terrains, batch.observed, batch.members())
-  }
-
-  verifier
-}
-
-fn report_on(cases: [Case], description: Description = rain, policy: Policy = Policy {}) -> Report {
-  verifier_of([cases], cases[0].members.size, description).report(:valley, policy)
-}
+import ./helpers { add_skipping_missing, case_of, rain, repeated, report_on, with_cases }
+import ./plain { Case }
 
 fn amounts_of(report: Report) -> Amounts { report.amounts else panic("there's a dry limit") }
 
@@ -37,11 +20,11 @@ const worked: List<(Case, F64, F64)> = [
 test "a wet observation is ranked among its wet members alone" {
   (case, lower_half, upper_half) = worked[each(0..worked.size)]
   compared = Int(lower_half + upper_half > 0.0)
-  expect report_on([case]).amounts == Amounts { compared, lower_half, upper_half, bias: none }
+  expect report_on([case], rain).amounts == Amounts { compared, lower_half, upper_half, bias: none }
 }
 
 test "amounts add up, and are printed between the ranks and the events" {
-  report = report_on(worked.map(each => each.0))
+  report = report_on(worked.map(each => each.0), rain)
   expect report.cases == 7 and report.rank_counts.sum(count => count.cases) == 7
   expect report.amounts
     == Amounts { compared: 4, lower_half: 13.0 / 6.0, upper_half: 11.0 / 6.0, bias: none }
@@ -55,13 +38,13 @@ test "amounts add up, and are printed between the ranks and the events" {
 
 // Some cases whose observation is under both wet members, and some where it's over both.
 fn under_and_over(under: Size, over: Size) -> List<Case> {
-  List.filled(under, case_of(1.0, [0.0, 2.0, 3.0]))
-    + List.filled(over, case_of(4.0, [0.0, 2.0, 3.0]))
+  repeated(under, 1.0, [0.0, 2.0, 3.0]) + repeated(over, 4.0, [0.0, 2.0, 3.0])
 }
 
 test "compared cases are printed as other counts are" {
   (count, words) = each((1, "1 case"), (1000, "1,000 cases"))
-  expect "{report_on(under_and_over(count, 0))}".lines()[4] == "  amounts: compared in {words}"
+  expect "{report_on(under_and_over(count, 0), rain)}".lines()[4]
+    == "  amounts: compared in {words}"
 }
 
 test "a group with no counted cases has empty amounts, and prints one line" {
@@ -71,10 +54,11 @@ test "a group with no counted cases has empty amounts, and prints one line" {
 }
 
 test "dry, skipped and other groups' cases bring a verdict no sooner" {
-  dry = List.filled(1000, case_of(0.0, [0.0, 0.0, 0.0]))
-  skipped = List.filled(100, case_of(1.0, [-999.0, 2.0, 3.0]))
+  dry = repeated(1000, 0.0, [0.0, 0.0, 0.0])
+  skipped = repeated(100, 1.0, [-999.0, 2.0, 3.0])
   coast = under_and_over(100, 0).map(case => Case { ..case, terrain: :coastal })
-  expect report_on(under_and_over(29, 0) + dry + skipped + coast).amounts
+  cases = under_and_over(29, 0) + dry + skipped + coast
+  expect with_cases(Verifier.new(3, [frost], rain), cases).report(:valley).amounts
     == Amounts { compared: 29, lower_half: 29.0, upper_half: 0.0, bias: none }
 }
 
@@ -87,13 +71,13 @@ test "the verdict comes from the upper half's share" {
     (600, 400, Bias.too_high, "amounts too high"),
   )
 
-  report = report_on(under_and_over(under, over))
+  report = report_on(under_and_over(under, over), rain)
   expect amounts_of(report).bias == bias
   expect "{report}".lines()[5] == "    {words}"
 }
 
 fn verdict(under: Size, over: Size, policy: Policy) -> Bias? {
-  amounts_of(report_on(under_and_over(under, over), rain, policy)).bias
+  amounts_of(report_on(under_and_over(under, over), rain, policy: policy)).bias
 }
 
 test "the verdict follows the policy" {
@@ -120,7 +104,7 @@ fn raw_rain(count: Size, member_count: Size, factor: F64, gauge: F64, seed: Int)
 
 test "sound raw rain is cleared, though its traces look like a bias with no description" {
   cases = raw_rain(15_000, 20, 1.0, 0.1, 1)
-  report = report_on(cases)
+  report = report_on(cases, rain)
   expect 4150 <= amounts_of(report).compared <= 4450
   expect amounts_of(report).bias == :unbiased
   expect report.diagnosis.bias is :unbiased | :unclear
@@ -130,7 +114,7 @@ test "sound raw rain is cleared, though its traces look like a bias with no desc
 
 test "four times too much rain, or too little, is named" {
   (factor, bias) = each((4.0, Bias.too_high), (0.25, Bias.too_low))
-  expect amounts_of(report_on(raw_rain(15_000, 20, factor, 0.1, 1))).bias == bias
+  expect amounts_of(report_on(raw_rain(15_000, 20, factor, 0.1, 1), rain)).bias == bias
 }
 
 test "chance blames sound amounts in under 1% of verdicts, however coarse the gauge" {
@@ -168,8 +152,9 @@ test "the halves are even if each value takes a turn as the observation" (
 }
 
 fn expect_plain_amounts(cases: [Case], dry_limit: F32) {
-  with_limit = verifier_of([cases], cases[0].members.size, Description { dry_limit })
-  without = verifier_of([cases], cases[0].members.size, Description {})
+  member_count = cases[0].members.size
+  with_limit = with_cases(Verifier.new(member_count, [frost], Description { dry_limit }), cases)
+  without = with_cases(Verifier.new(member_count, [frost]), cases)
   for terrain in Terrain.all {
     report = with_limit.report(terrain)
     expect plain.amounts(cases, terrain, dry_limit).agrees_with(amounts_of(report))
@@ -207,6 +192,8 @@ test "order and batches change no digit of the amounts" (
   var shuffled = copy cases, rng = random.stream(seed, 1)
   rng.shuffle(edit shuffled)
   for edit case in shuffled { rng.shuffle(edit case.members) }
-  in_batches = verifier_of(shuffled.chunks(cut).list(), member_count, rain)
-  expect in_batches.report(:valley).amounts == report_on(cases).amounts
+  empty = Verifier.new(member_count, [frost], rain)
+  var in_batches = copy empty
+  for batch in shuffled.chunks(cut) { add_skipping_missing(edit in_batches, batch) }
+  expect in_batches.report(:valley).amounts == with_cases(empty, cases).report(:valley).amounts
 }

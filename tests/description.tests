@@ -1,37 +1,20 @@
 import ensemble {
-  Comparison, Description, Diagnosis, Errors, Event, Limit, RankCount, Report, Step, Terrain,
-  Verifier,
+  Comparison, Description, Errors, Event, Limit, RankCount, Report, Step, Terrain, Verifier,
 }
 import random
 import sim
 import tasks
 import ./awkward { Weather, cases_of }
-import ./plain { Batch, Case }
+import ./helpers {
+  add, case_of, events_at_zero, overconfident, rain, repeated, report_on, reports_of, unclear,
+  with_cases,
+}
+import ./plain { Case }
 
-const rain = Description { step: 0.1, lowest: 0.0, highest: 500.0, dry_limit: 0.0 }
 const nan = F32.nan()
 
-const events_at_zero: List<Event> =
-  Comparison.all.map(when => Event { name: when.name, when, threshold: 0.0 })
-
-fn case_of(observed: F32, members: [F32]) -> Case { Case { terrain: :valley, observed, members } }
-
-fn add(edit verifier: Verifier, cases: [Case]) {
-  batch = Batch.of(cases, verifier.member_count)
-  verifier.add(batch.terrains, batch.observed, batch.members())
-}
-
-fn report_on(cases: [Case], description: Description, events: [Event] = []) -> Report {
-  var verifier = Verifier.new(cases[0].members.size, events, description)
-  add(edit verifier, cases)
-  verifier.report(:valley)
-}
-
 fn reports_skipping(cases: [Case], description: Description) -> List<Report> {
-  batch = Batch.of(cases, cases[0].members.size)
-  var verifier = Verifier.new(batch.values.size, events_at_zero, description)
-  verifier.add_skipping_missing(batch.terrains, batch.observed, batch.members())
-  Terrain.all.map(terrain => verifier.report(terrain))
+  reports_of(with_cases(Verifier.new(cases[0].members.size, events_at_zero, description), cases))
 }
 
 // For a report of one case, returns whether each event happened, and how many members forecast it.
@@ -64,12 +47,12 @@ test "a threshold isn't rounded" {
 }
 
 test "halves round away from zero" {
-  report = report_on([case_of(-0.4, [-0.5, 0.4, 2.5])], Description { step: 1.0 }, [ensemble.frost])
+  report = report_on([case_of(-0.4, [-0.5, 0.4, 2.5])], Description { step: 1.0 })
   expect report.histogram == [0.0, 0.5, 0.5, 0.0]
   expect report.errors is some(errors) and errors.bias.is_near(2.0 / 3.0, 1e-15)
   expect votes(report) == [(false, 1)]
   expect report.amounts is none and not "{report}".contains("amounts")
-  expect report == report_on([case_of(0.0, [-1.0, 0.0, 3.0])], Description {}, [ensemble.frost])
+  expect report == report_on([case_of(0.0, [-1.0, 0.0, 3.0])], Description {})
 }
 
 test "a step is from 1e-12 to 1e12" {
@@ -120,7 +103,7 @@ test "a report says how many of its skipped cases were out of range" {
   expect report.rank_counts == [RankCount { below: 2, tied: 1, cases: 1 }]
   expect "{report}".lines()[0] == "valley: 1 case, and 3 skipped (2 out of range)"
   expect "{valley_skipping(gappy[3..])}" == "valley: 0 cases, and 1 skipped"
-  expect "{valley_skipping(List.filled(1000, case_of(-999.0, [-999.0, 9999.0])))}"
+  expect "{valley_skipping(repeated(1000, -999.0, [-999.0, 9999.0]))}"
     == "valley: 0 cases, and 1,000 skipped (1,000 out of range)"
 }
 
@@ -185,7 +168,6 @@ test "a sound ensemble isn't called overconfident for a thermometer's whole degr
   // The step makes the histogram flat, but its ties are too wide for an all-clear.
   rounded = report_on(cases, Description { step: 1.0 })
   expect rounded.histogram.all(bin => (21.0 * bin / 20_000.0).is_near(1.0, 0.05))
-  expect rounded.diagnosis == Diagnosis { bias: :unclear, confidence: :unclear }
-  expect report_on(cases, Description {}).diagnosis
-    == Diagnosis { bias: :unbiased, confidence: :overconfident }
+  expect rounded.diagnosis == unclear
+  expect report_on(cases, Description {}).diagnosis == overconfident
 }

@@ -1,21 +1,17 @@
-import ensemble { Bias, Confidence, Diagnosis, Event, Policy, Report, Verifier }
+import ensemble { Bias, Confidence, Diagnosis, Event, Policy, Verifier }
 import random
-import ./plain { Batch, Case }
+import ./helpers {
+  all_clear, only_unbiased, overconfident, repeated, report_on, unclear, with_cases,
+}
+import ./plain { Case }
 import ./weather { Model, Quantity }
 
 const wet = Event { name: "wet", when: :above, threshold: 0.0 }
-const unclear = Diagnosis { bias: :unclear, confidence: :unclear }
 
-fn report_on(cases: [Case], policy: Policy = Policy {}) -> Report {
-  member_count = cases[0].members.size
-  batch = Batch.of(cases, member_count)
-  var verifier = Verifier.new(member_count, [ensemble.frost, wet])
-  verifier.add(batch.terrains, batch.observed, batch.members())
-  verifier.report(:valley, policy)
-}
-
-fn repeated(count: Size, observed: F32, members: [F32]) -> List<Case> {
-  List.filled(count, Case { terrain: :valley, observed, members })
+// Returns the ranks' diagnosis, and those that frost and wet weather get.
+fn diagnoses_of(cases: [Case]) -> List<Diagnosis> {
+  report = report_on(cases, events: [ensemble.frost, wet])
+  [report.diagnosis] + report.events.filter_map(event => event.diagnosis)
 }
 
 test "each flaw that's planted is named, and no other" {
@@ -60,8 +56,7 @@ test "biased rain is still overconfident if that shows at both ends" {
 
 test "a sound ensemble isn't blamed, however few its members or cases" {
   model = Model { quantity: each(Quantity.all), member_count: each(2, 3, 10, 51) }
-  report = report_on(model.cases(each(1, 10, 100, 1000, 10_000), 2))
-  for diagnosis in [report.diagnosis] + report.events.filter_map(event => event.diagnosis) {
+  for diagnosis in diagnoses_of(model.cases(each(1, 10, 100, 1000, 10_000), 2)) {
     expect diagnosis.bias is :unbiased | :unclear
     expect diagnosis.confidence is :about_right | :unclear
   }
@@ -69,10 +64,7 @@ test "a sound ensemble isn't blamed, however few its members or cases" {
 
 test "chance blames a sound ensemble in under 1% of diagnoses" {
   model = Model { quantity: each(Quantity.all), member_count: each(2, 10) }
-  diagnoses = List.filled_by(500, seed => report_on(model.cases(200, seed))).flat_map(report => {
-    [report.diagnosis] + report.events.filter_map(event => event.diagnosis)
-  })
-
+  diagnoses = List.filled_by(500, seed => diagnoses_of(model.cases(200, seed))).flatten()
   blamed = diagnoses.count(diagnosis => {
     diagnosis.bias is :too_low | :too_high
       or diagnosis.confidence is :overconfident | :underconfident
@@ -127,8 +119,7 @@ fn diagnosis_of_ranks(counts: [Size; 4]) -> Diagnosis {
 }
 
 test "a bias takes away the all-clear, but not a fault of confidence" {
-  expect diagnosis_of_ranks([2500, 2500, 2500, 2500])
-    == Diagnosis { bias: :unbiased, confidence: :about_right }
+  expect diagnosis_of_ranks([2500, 2500, 2500, 2500]) == all_clear
   expect diagnosis_of_ranks([5000, 1000, 1000, 3000])
     == Diagnosis { bias: :too_high, confidence: :overconfident }
   expect diagnosis_of_ranks([4300, 2600, 1900, 1200])
@@ -145,7 +136,7 @@ test "traces of drizzle look like a wet bias, and not like overconfidence" {
 
 test "members that all agree are overconfident" {
   cases = Model { spread: 0.0 }.cases(2000, 4)
-  expect report_on(cases).diagnosis == Diagnosis { bias: :unbiased, confidence: :overconfident }
+  expect report_on(cases).diagnosis == overconfident
 }
 
 test "no cases, or only dry days that everyone forecast, say nothing" {
@@ -209,18 +200,18 @@ test "rain that's three or more times off is never cleared, in any climate and w
 test "the policy sets the evidence that's needed, and the flaws that are tolerated" {
   cases = Model { bias: 0.5, spread: 0.6 }.cases(5000, 5)
   expect report_on(cases).diagnosis == Diagnosis { bias: :too_high, confidence: :overconfident }
-  expect report_on(cases, Policy { cases_per_sample: 500.0 }).diagnosis == unclear
-  expect report_on(cases, Policy { standard_errors: 50.0 }).diagnosis == unclear
-  expect report_on(cases, Policy { bias_tolerance: 0.3, spread_tolerance: 4.0 }).diagnosis
-    == Diagnosis { bias: :unbiased, confidence: :about_right }
+  expect report_on(cases, policy: Policy { cases_per_sample: 500.0 }).diagnosis == unclear
+  expect report_on(cases, policy: Policy { standard_errors: 50.0 }).diagnosis == unclear
+  expect report_on(cases, policy: Policy { bias_tolerance: 0.3, spread_tolerance: 4.0 }).diagnosis
+    == all_clear
 
   // The lowest rank has a quarter of the cases, and this tolerance only explains 21%.
-  expect report_on(cases, Policy { bias_tolerance: 0.3, spread_tolerance: 2.5 }).diagnosis
-    == Diagnosis { bias: :unbiased, confidence: :unclear }
+  expect report_on(cases, policy: Policy { bias_tolerance: 0.3, spread_tolerance: 2.5 }).diagnosis
+    == only_unbiased
 }
 
 fn frost_diagnosis(cases: [Case], policy: Policy = Policy {}) -> Diagnosis? {
-  report_on(cases, policy).events[0].diagnosis
+  report_on(cases, policy: policy).events[0].diagnosis
 }
 
 test "an event's confidence is named, with few members or many" {
@@ -297,7 +288,7 @@ fn missed_frosts(count: Size) -> List<Case> {
 
 test "thirty stations that share their weather need thirty cold nights, and not three" {
   policy = Policy { cases_per_sample: 30.0 }
-  three_nights = report_on(missed_frosts(90), policy).events[0]
+  three_nights = report_on(missed_frosts(90), policy: policy).events[0]
   expect three_nights.happened == 90 and three_nights.scores?.brier == 0.09
   expect three_nights.diagnosis is none
   expect frost_diagnosis(missed_frosts(899), policy) is none
@@ -323,9 +314,7 @@ test "a policy that asks for more events than there could be gives no diagnosis"
 test "events in another group, or in skipped cases, don't help toward a diagnosis" {
   in_valley = repeated(29, -1.0, [-1.0, -1.0]) + repeated(10, -1.0, [-1.0, F32.nan()])
   on_coast = repeated(30, -1.0, [-1.0, -1.0]).map(case => Case { ..case, terrain: :coastal })
-  batch = Batch.of(in_valley + on_coast, 2)
-  var verifier = Verifier.new(2, [ensemble.frost])
-  verifier.add_skipping_missing(batch.terrains, batch.observed, batch.members())
+  verifier = with_cases(Verifier.new(2, [ensemble.frost]), in_valley + on_coast)
   expect verifier.report(:valley).events[0].diagnosis is none
   expect verifier.report(:coastal).events[0].diagnosis is not none
 }
@@ -334,7 +323,7 @@ test "under any policy, forecasts that are always too warm are never called too 
   policy: Policy,
   count: u8,
 ) {
-  report = report_on(repeated(Int(count) + 1, -1.0, [1.0, 2.0]), policy)
+  report = report_on(repeated(Int(count) + 1, -1.0, [1.0, 2.0]), policy: policy)
   expect report.diagnosis.bias != :too_low and report.diagnosis.confidence == :unclear
   expect report.events[0].diagnosis?.bias != Bias.too_high
 }

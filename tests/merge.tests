@@ -1,24 +1,12 @@
 import ensemble {
-  Amounts, BadMerge, Comparison, Description, Diagnosis, Event, Policy, Report, Terrain, Verifier,
-  frost,
+  Amounts, BadMerge, Comparison, Description, Diagnosis, Event, Policy, Terrain, Verifier, frost,
 }
 import random
 import ./awkward { Weather, cases_of }
-import ./plain { Batch, Case }
-
-const rain = Description { step: 0.1, lowest: 0.0, highest: 500.0, dry_limit: 0.0 }
-
-fn case_of(observed: F32, members: [F32]) -> Case { Case { terrain: :valley, observed, members } }
-
-fn add(edit verifier: Verifier, cases: [Case]) {
-  batch = Batch.of(cases, verifier.member_count)
-  verifier.add_skipping_missing(batch.terrains, batch.observed, batch.members())
+import ./helpers {
+  add_skipping_missing, case_of, rain, repeated, reports_of, with_cases, without_errors,
 }
-
-fn with_cases(take verifier: Verifier, cases: [Case]) -> Verifier {
-  add(edit verifier, cases)
-  verifier
-}
+import ./plain { Case }
 
 fn frost_verifier(cases: [Case]) -> Verifier { with_cases(Verifier.new(3, [frost]), cases) }
 fn rain_verifier(cases: [Case]) -> Verifier { with_cases(Verifier.new(3, [], rain), cases) }
@@ -26,10 +14,6 @@ fn rain_verifier(cases: [Case]) -> Verifier { with_cases(Verifier.new(3, [], rai
 fn merged(take receiver: Verifier, other: Verifier) -> Verifier {
   receiver.merge(other)
   receiver
-}
-
-fn reports_of(verifier: Verifier) -> List<Report> {
-  Terrain.all.map(terrain => verifier.report(terrain))
 }
 
 const january_cases: List<Case> = [case_of(-3.0, [-1.0, 0.5, -2.0])]
@@ -54,22 +38,22 @@ test "January gains February's cases, and the two stay apart" {
     """
   expect reports_of(february) == before
 
-  add(edit february, january_cases)
+  add_skipping_missing(edit february, january_cases)
   expect january.report(:valley).cases == 2 and february.report(:valley).cases == 2
-  add(edit january, january_cases)
+  add_skipping_missing(edit january, january_cases)
   expect january.report(:valley).cases == 3 and february.report(:valley).cases == 2
 }
 
 test "errors come from the totals, and not from the mean of two reports" {
   one = frost_verifier([case_of(1.0, [1.0, 4.0, 7.0])])
-  three = frost_verifier(List.filled(3, case_of(5.0, [3.0, 4.0, 5.0])))
+  three = frost_verifier(repeated(3, 5.0, [3.0, 4.0, 5.0]))
   report = each(merged(one, three), merged(three, one)).report(:valley)
   expect report.histogram == [0.5, 0.5, 1.5, 1.5]
   errors = report.errors else panic("there are cases")
   expect errors.bias == 0.0 and errors.rmse == F64(3).sqrt() and errors.spread == F64(3).sqrt()
 }
 
-fn frosts(count: Size) -> List<Case> { List.filled(count, case_of(-1.0, [-2.0, 0.0, 1.0])) }
+fn frosts(count: Size) -> List<Case> { repeated(count, -1.0, [-2.0, 0.0, 1.0]) }
 
 test "an event gets its diagnosis once the months have observed it often enough between them" {
   var season = merged(frost_verifier(frosts(20)), frost_verifier(frosts(9)))
@@ -77,7 +61,7 @@ test "an event gets its diagnosis once the months have observed it often enough 
   expect too_few.happened == 29 and too_few.diagnosis is none
 
   if each(true, false) {
-    add(edit season, frosts(1))
+    add_skipping_missing(edit season, frosts(1))
   } else {
     season.merge(frost_verifier(frosts(1)))
   }
@@ -109,8 +93,8 @@ test "amounts add up, and so do the cases that were skipped or out of range" {
 }
 
 test "the amounts' verdict is made afresh" {
-  high = rain_verifier(List.filled(500, case_of(1.0, [0.0, 2.0, 3.0])))
-  low = rain_verifier(List.filled(500, case_of(4.0, [0.0, 2.0, 3.0])))
+  high = rain_verifier(repeated(500, 1.0, [0.0, 2.0, 3.0]))
+  low = rain_verifier(repeated(500, 4.0, [0.0, 2.0, 3.0]))
   expect high.report(:valley).amounts?.bias == :too_high
   expect low.report(:valley).amounts?.bias == :too_low
   expect merged(high, low).report(:valley).amounts
@@ -144,7 +128,7 @@ fn merged_january() -> Verifier {
 
 test "another member count is refused, whatever else differs" {
   events: List<Event> = each([frost], [])
-  cases = List.filled(each(0, 1), case_of(1.0, [1.0, 2.0, 3.0, 4.0]))
+  cases = repeated(each(0, 1), 1.0, [1.0, 2.0, 3.0, 4.0])
   four = with_cases(Verifier.new(4, events, each(Description {}, rain)), cases)
   expect_refusal(merged_january(), four, :member_count(3, 4))
 }
@@ -215,12 +199,8 @@ test "a refusal says what differs" {
   expect "{BadMerge.descriptions_differ}" == "the descriptions differ"
 }
 
-fn without_errors(verifier: Verifier) -> List<Report> {
-  reports_of(verifier).map(report => Report { ..report, errors: none })
-}
-
 fn expect_same_but_for_rounding(found: Verifier, expected: Verifier) {
-  expect without_errors(found) == without_errors(expected)
+  expect without_errors(reports_of(found)) == without_errors(reports_of(expected))
   for terrain in Terrain.all {
     (one, other) = (found.report(terrain).errors, expected.report(terrain).errors)
     expect (one is none) == (other is none)
@@ -255,9 +235,13 @@ test "months that are merged or added, in any order or grouping, give one verifi
   var whole = copy empty, seasons = List.filled(3, empty)
   for index, (weather, size) in months {
     cases = cases_of(weather, size, member_count, seed +% u32(index))
-    add(edit whole, cases)
+    add_skipping_missing(edit whole, cases)
     edit season = seasons[rng.below(seasons.size)]
-    if rng.chance(0.5) { season.merge(with_cases(empty, cases)) } else { add(edit season, cases) }
+    if rng.chance(0.5) {
+      season.merge(with_cases(empty, cases))
+    } else {
+      add_skipping_missing(edit season, cases)
+    }
   }
 
   expect_same_but_for_rounding(merged(merged(seasons[0], seasons[1]), seasons[2]), whole)

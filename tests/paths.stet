@@ -2,6 +2,7 @@
 // test/paths.sh builds this, since the other tests run vector code a lane at a time.
 import ensemble { BadBatch, Comparison, Description, Event, Report, Terrain, Verifier }
 import ./awkward { Weather, cases_of }
+import ./helpers { add, rain, reports_of, with_cases }
 import ./plain { Batch, Case }
 
 // Each number of events up to six has a loop of its own, and the rest take a pass each.
@@ -40,7 +41,7 @@ const missing_values = [F32.nan(), F32.infinity(), -F32.infinity()]
 const fill_values: [F32] = [-999.0, 9999.0]
 
 const descriptions: List<Description> = [
-  Description { step: 0.1, lowest: 0.0, highest: 500.0, dry_limit: 0.0 },
+  rain,
 
   // Rain comes in whole numbers, so this step leaves many exact halves.
   Description { step: 2.0 },
@@ -118,9 +119,8 @@ fn check_each_gap(shape: Shape, events: [Event], description: Description) {
 fn check_batch(cases: [Case], member_count: Size, events: [Event], description: Description) {
   what = "{cases.size} cases, {member_count} members, {events.size} events and {description}"
   earlier = cases_of(:rain, 3, member_count, 2)
-  first = Batch.of(earlier, member_count)
   var strict = Verifier.new(member_count, events, description)
-  strict.add(first.terrains, first.observed, first.members())
+  add(edit strict, earlier)
   var lenient = copy strict
   before = reports_of(strict)
 
@@ -145,10 +145,8 @@ fn check_merge(cases: [Case], member_count: Size, events: [Event], description: 
   what = "a merge of {cases.size} cases, {member_count} members and {description}"
   var season = Verifier.new(member_count, events, description)
   for third in 0..3 {
-    batch = Batch.of(cases[third * cases.size / 3..(third + 1) * cases.size / 3], member_count)
-    var month = Verifier.new(member_count, events, description)
-    month.add_skipping_missing(batch.terrains, batch.observed, batch.members())
-    season.merge(month)
+    month = cases[third * cases.size / 3..(third + 1) * cases.size / 3]
+    season.merge(with_cases(Verifier.new(member_count, events, description), month))
   }
 
   check_reports(reports_of(season), cases, member_count, events, description, what)
@@ -177,10 +175,6 @@ fn check_reports(
       fail Mismatch { batch: what, problem: "wrong {field}" }
     }
   }
-}
-
-fn reports_of(verifier: Verifier) -> List<Report> {
-  Terrain.all.map(terrain => verifier.report(terrain))
 }
 
 fn first_gap(batch: Batch, description: Description) -> BadBatch? {

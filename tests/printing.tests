@@ -1,16 +1,7 @@
-import ensemble { Errors, Report, Verifier }
+import ensemble { Errors, Report }
 import ./awkward { cases_of }
-import ./plain { Batch, Case }
-
-fn report_on(cases: [Case]) -> Report {
-  member_count = cases[0].members.size
-  batch = Batch.of(cases, member_count)
-  var verifier = Verifier.new(member_count, [ensemble.frost])
-  verifier.add(batch.terrains, batch.observed, batch.members())
-  verifier.report(:valley)
-}
-
-fn case_of(observed: F32, members: [F32]) -> Case { Case { terrain: :valley, observed, members } }
+import ./helpers { case_of, repeated, report_on }
+import ./plain
 
 fn errors_line(report: Report) -> Text { "{report}".lines()[2].trim() }
 fn frost_line(report: Report) -> Text { "{report}".lines()[4].trim() }
@@ -29,7 +20,7 @@ test "a bias that prints as zero has no minus sign" {
 }
 
 test "one missed frost in 4,000 cases shows in the Brier score" {
-  mild = List.filled(3999, case_of(2.0, [1.0, 2.0, 3.0]))
+  mild = repeated(3999, 2.0, [1.0, 2.0, 3.0])
   report = report_on(mild + [case_of(-1.0, [1.0, 2.0, 3.0])])
   expect frost_line(report) == "frost: observed 1 time, Brier score 0.00025, skill 0.00"
 }
@@ -108,7 +99,7 @@ test "an event's scores can be read, however seldom it's forecast or observed" (
   voters: u8,
   froze: Bool,
 ) {
-  mild = List.filled(mild_count, case_of(1.0, List.filled(member_count, F32(1.0))))
+  mild = repeated(mild_count, 1.0, List.filled(member_count, F32(1.0)))
   members = List.filled_by(member_count, member => F32(member - Int(voters) % (member_count + 1)))
   expect_readable(report_on(mild + [case_of(if froze { -1.0 } else { 1.0 }, members)]))
 }

@@ -1,31 +1,15 @@
-import ensemble { Comparison, Event, Report, Terrain, Verifier }
+import ensemble { Comparison, Event, Report, Verifier }
 import random
 import ./awkward { Weather, cases_of }
+import ./helpers { add_skipping_missing, events_at_zero, reports_of, with_cases, without_errors }
 import ./plain { Batch, Case }
-
-const events_at_zero: List<Event> =
-  Comparison.all.map(when => Event { name: when.name, when, threshold: 0.0 })
 
 // These reach past several wide blocks.
 type CaseCount = Int where 0 <= it <= 100
 type FewMembers = Int where 2 <= it <= 52
 
-fn reports_of(
-  batches: [[Case]],
-  member_count: Size,
-  events: [Event] = events_at_zero,
-) -> List<Report> {
-  var verifier = Verifier.new(member_count, events)
-  for cases in batches {
-    batch = Batch.of(cases, member_count)
-    verifier.add_skipping_missing(batch.terrains, batch.observed, batch.members())
-  }
-
-  Terrain.all.map(terrain => verifier.report(terrain))
-}
-
 fn expect_plain_answers(cases: [Case], member_count: Size, events: [Event] = events_at_zero) {
-  for report in reports_of([cases], member_count, events) {
+  for report in reports_of(with_cases(Verifier.new(member_count, events), cases)) {
     summary = plain.summarize(cases, report.terrain, member_count, events)
     expect "{report}".starts_with(report.terrain.name)
     expect (report.cases, report.skipped) == (summary.cases, summary.skipped)
@@ -97,6 +81,12 @@ test "an ensemble may have more members than 16 bits can count" {
   expect_plain_answers([Case { terrain: :valley, observed: 69_000.0, members }], members.size)
 }
 
+fn reports_after(batches: [[Case]], member_count: Size) -> List<Report> {
+  var verifier = Verifier.new(member_count, events_at_zero)
+  for cases in batches { add_skipping_missing(edit verifier, cases) }
+  reports_of(verifier)
+}
+
 test "reordering members changes no count" (
   weather: Weather,
   count: CaseCount,
@@ -106,18 +96,14 @@ test "reordering members changes no count" (
   cases = cases_of(weather, count, member_count, seed)
   var shuffled = copy cases, rng = random.stream(seed, 1)
   for edit case in shuffled { rng.shuffle(edit case.members) }
-  expect without_sums(reports_of([shuffled], member_count))
-    == without_sums(reports_of([cases], member_count))
+  expect without_errors(reports_after([shuffled], member_count))
+    == without_errors(reports_after([cases], member_count))
 }
 
 test "reordering cases changes no count" (weather: Weather, count: CaseCount, seed: u32) {
   cases = cases_of(weather, count, 5, seed)
-  expect without_sums(reports_of([cases.reversed()], 5)) == without_sums(reports_of([cases], 5))
-}
-
-// Spread and error may differ in their last digits when the order changes.
-fn without_sums(reports: [Report]) -> List<Report> {
-  reports.map(report => Report { ..report, errors: none })
+  expect without_errors(reports_after([cases.reversed()], 5))
+    == without_errors(reports_after([cases], 5))
 }
 
 test "cutting a batch in two changes nothing at all" (
@@ -127,7 +113,7 @@ test "cutting a batch in two changes nothing at all" (
   seed: u32,
 ) {
   cases = cases_of(weather, first + second, 5, seed)
-  expect reports_of([cases[..first], cases[first..]], 5) == reports_of([cases], 5)
+  expect reports_after([cases[..first], cases[first..]], 5) == reports_after([cases], 5)
 }
 
 // The sizes are too small for a part, a few parts, and more parts than are measured at once.
@@ -146,7 +132,7 @@ test "one missing value anywhere refuses a batch of any size, and changes nothin
     expect verifier.add(bad.terrains, bad.observed, bad.members()) fails :missing_observation(_)
   }
 
-  expect Terrain.all.map(terrain => verifier.report(terrain)) == reports_of([cases], 3)
+  expect reports_of(verifier) == reports_after([cases], 3)
 }
 
 test "a batch is refused exactly when it has a missing value" (
@@ -159,6 +145,5 @@ test "a batch is refused exactly when it has a missing value" (
   var verifier = Verifier.new(2, events_at_zero), is_refused = false
   verifier.add(batch.terrains, batch.observed, batch.members()) catch _ { is_refused = true }
   expect is_refused == (batch.observed + batch.values.flatten()).any(value => not value.is_finite())
-  expect Terrain.all.map(terrain => verifier.report(terrain))
-    == reports_of(if is_refused { [] } else { [cases] }, 2)
+  expect reports_of(verifier) == reports_after(if is_refused { [] } else { [cases] }, 2)
 }
