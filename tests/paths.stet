@@ -2,6 +2,7 @@
 // test/paths.sh builds this, since the other tests run vector code a lane at a time.
 import ensemble { BadBatch, Comparison, Description, Event, Report, Terrain, Verifier }
 import ./awkward { Weather, cases_of }
+import ./comparison { difference }
 import ./helpers { add, rain, reports_of, with_cases }
 import ./plain { Batch, Case }
 
@@ -160,18 +161,8 @@ fn check_reports(
   description: Description,
   what: Str,
 ) {
-  cleaned = plain.cleaned(all, description)
   for report in reports {
-    summary = plain.summarize(cleaned, report.terrain, member_count, events)
-    if report.out_of_range != plain.count_out_of_range(all, report.terrain, description) {
-      fail Mismatch { batch: what, problem: "wrong count of cases out of range" }
-    }
-
-    if not has_plain_amounts(report, cleaned, description) {
-      fail Mismatch { batch: what, problem: "wrong amounts" }
-    }
-
-    if difference(report, summary) is some(field) {
+    if difference(report, all, member_count, events, description) is some(field) {
       fail Mismatch { batch: what, problem: "wrong {field}" }
     }
   }
@@ -191,26 +182,4 @@ fn first_gap(batch: Batch, description: Description) -> BadBatch? {
   }
 
   none
-}
-
-fn has_plain_amounts(report: Report, cleaned: [Case], description: Description) -> Bool {
-  dry_limit = description.dry_limit else return report.amounts is none
-  report.amounts is some(found)
-    and plain.amounts(cleaned, report.terrain, dry_limit).agrees_with(found)
-}
-
-// Names a part of the report that isn't the plain version's.
-fn difference(report: Report, summary: plain.Summary) -> Text? {
-  if (report.cases, report.skipped) != (summary.cases, summary.skipped) { return "cases" }
-  if report.rank_counts != summary.rank_counts() { return "ranks" }
-  if report.events.map(event => event.outcomes) != summary.outcomes { return "events" }
-  if (report.errors is none) != (summary.cases == 0) { return "errors" }
-
-  // These are sums of floats, which the two versions add in different orders.
-  errors = try report.errors
-  count = F64(summary.cases)
-  rmse = (summary.squared_error_sum / count).sqrt()
-  spread = (summary.variance_sum / count).sqrt()
-  gaps = [errors.bias - summary.error_sum / count, errors.rmse - rmse, errors.spread - spread]
-  if gaps.all(gap => gap.abs() <= 1e-12 * (rmse + spread)) { none } else { "errors" }
 }

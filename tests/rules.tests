@@ -1,6 +1,7 @@
 import ensemble { Comparison, Event, Report, Verifier }
 import random
 import ./awkward { Weather, cases_of }
+import ./comparison { difference }
 import ./helpers { add_skipping_missing, events_at_zero, reports_of, with_cases, without_errors }
 import ./plain { Batch, Case }
 
@@ -10,27 +11,7 @@ type FewMembers = Int where 2 <= it <= 52
 
 fn expect_plain_answers(cases: [Case], member_count: Size, events: [Event] = events_at_zero) {
   for report in reports_of(with_cases(Verifier.new(member_count, events), cases)) {
-    summary = plain.summarize(cases, report.terrain, member_count, events)
-    expect "{report}".starts_with(report.terrain.name)
-    expect (report.cases, report.skipped) == (summary.cases, summary.skipped)
-    expect report.rank_counts == summary.rank_counts()
-    expect report.events.map(event => event.outcomes) == summary.outcomes
-
-    // The rest are sums of floats, which the two versions add in different orders.
-    for rank, share in summary.histogram { expect (report.histogram[rank] - share).abs() < 1e-10 }
-    expect (report.errors is none) == (summary.cases == 0)
-    errors = report.errors else continue
-    count = F64(summary.cases)
-    rmse = (summary.squared_error_sum / count).sqrt()
-    spread = (summary.variance_sum / count).sqrt()
-    tolerance = 1e-12 * (rmse + spread)
-    expect (errors.bias - summary.error_sum / count).abs() <= tolerance
-    expect (errors.rmse - rmse).abs() <= tolerance
-    expect (errors.spread - spread).abs() <= tolerance
-    for index, event in report.events {
-      expect event.scores is some(scores)
-        and (scores.brier - summary.brier_sums[index] / count).abs() < 1e-12
-    }
+    expect difference(report, cases, member_count, events) is none
   }
 }
 
