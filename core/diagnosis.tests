@@ -84,7 +84,7 @@ fn normal_ranks(member_count: Size, spread: F64) -> List<F64> {
   bins
 }
 
-test "the plain histogram is flat for the right spread, and has the ticket's outermost shares" {
+test "normal ranks are flat for the right spread, and end in 1.9% to 5% within the tolerance" {
   expect normal_ranks(30, 1.0).all(bin => (31.0 * bin / plenty - 1.0).abs() < 1e-9)
   expect (normal_ranks(30, 1.15)[0] / plenty).round_to(3) == 0.019
   expect (normal_ranks(30, 1.0 / 1.15)[0] / plenty).round_to(3) == 0.05

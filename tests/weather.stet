@@ -40,3 +40,19 @@ fn Model.reading(self, value: F32) -> F32 {
     :rain => if value < 1.0 { 0.0 } else { (value - 1.0).powi(2).round_to(1) }
   }
 }
+
+// Temperatures with normal errors. `errors` is the standard deviation of the observation's, and
+// `spread` that of each member's.
+pub data Drawn { member_count: Size = 30, errors: F64 = 1.0, spread: F64 = 1.0, bias: F64 = 0.0 }
+
+pub fn Drawn.cases(self, count: Size, seed: Int = 1) -> List<Case> {
+  var rng = random.new(seed)
+  List.filled_by(count, _ => {
+    center = 2.0 + 5.0 * rng.normal()
+    Case {
+      terrain: :valley,
+      observed: F32(center + @errors * rng.normal()),
+      members: List.filled_by(@member_count, _ => F32(center + @bias + @spread * rng.normal())),
+    }
+  })
+}
