@@ -99,6 +99,16 @@ test "a refusal says what was wrong" {
   expect "{BadBatch.missing_forecast(2, 7)}" == "member 2 of case 7 is NaN or infinite"
 }
 
+test "a batch with several faults gives the first reason that applies" {
+  var verifier = Verifier.new(2)
+  observed = [1.0, nan]
+  two = [Terrain.valley, :valley]
+  expect verifier.add([:valley], observed, [[1.0]]) fails :member_count(2, 1)
+  expect verifier.add([:valley], observed, [[1.0], [1.0]]) fails :terrain_count(2, 1)
+  expect verifier.add(two, observed, [[1.0], [1.0]]) fails :member_size(0, 2, 1)
+  expect verifier.add(two, observed, [[nan, 1.0], [nan, 1.0]]) fails :missing_observation(1)
+}
+
 test "a report prints only what's known" {
   var verifier = Verifier.new(3, [frost])
   verifier.add_skipping_missing(

@@ -182,6 +182,15 @@ test "a reading that's written as the dry limit is dry, and the limit isn't roun
   expect amounts_of(report_on(cases, Description { ..rain, dry_limit: 0.09 })).compared == 1
 }
 
+test "a dry limit may lie outside the range" {
+  (dry_limit, compared) = each((-1.0, 1), (600.0, 0))
+  description = Description { lowest: 0.0, highest: 500.0, dry_limit: F32(dry_limit) }
+  report = report_on([case_of(0.0, [0.0, 1.0, 2.0])], description)
+  expect report.amounts
+    == Amounts { compared, lower_half: F64(compared), upper_half: 0.0, bias: none }
+  expect report.histogram == [0.5, 0.5, 0.0, 0.0]
+}
+
 test "order and batches change no digit of the amounts" (
   weather: Weather,
   cut: Few,

@@ -55,6 +55,14 @@ test "halves round away from zero" {
   expect report == report_on([case_of(0.0, [-1.0, 0.0, 3.0])], Description {})
 }
 
+test "a step counts from zero, so it can round the freezing point in kelvins to a frost" {
+  (description, happened) = each((Description { step: 0.1 }, true), (Description {}, false))
+  frost = Event { name: "frost", when: :below, threshold: 273.15 }
+  report = report_on([case_of(273.15, [272.0, 274.0])], description, [frost])
+  expect votes(report) == [(happened, 1)]
+  expect report.events[0].scores?.brier == 0.25
+}
+
 test "a step is from 1e-12 to 1e12" {
   expect Step.of(each(1e-12, 1e12)) is not none
   expect Step.of(each(0.0, -0.1, 0.9e-12, 1.1e12, F64.nan(), F64.infinity())) is none

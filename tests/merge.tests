@@ -4,7 +4,8 @@ import ensemble {
 import random
 import ./awkward { Weather, cases_of }
 import ./helpers {
-  add_skipping_missing, case_of, rain, repeated, reports_of, with_cases, without_errors,
+  add_skipping_missing, case_of, overconfident, rain, repeated, reports_of, with_cases,
+  without_errors,
 }
 import ./plain { Case }
 
@@ -99,6 +100,23 @@ test "the amounts' verdict is made afresh" {
   expect low.report(:valley).amounts?.bias == :too_low
   expect merged(high, low).report(:valley).amounts
     == Amounts { compared: 1000, lower_half: 500.0, upper_half: 500.0, bias: :unbiased }
+}
+
+// The members forecast 2, 4 and 6, and each rank has this many observations.
+fn month_with_ranks(counts: [Size; 4]) -> Verifier {
+  ranks = List.filled_by(4, rank => repeated(counts[rank], F32(2 * rank + 1), [2.0, 4.0, 6.0]))
+  frost_verifier(ranks.flatten())
+}
+
+test "opposite biases in two months look like overconfidence" {
+  high = month_with_ranks([600, 200, 100, 100])
+  low = month_with_ranks([100, 100, 200, 600])
+  expect high.report(:valley).diagnosis == Diagnosis { bias: :too_high, confidence: :unclear }
+  expect low.report(:valley).diagnosis == Diagnosis { bias: :too_low, confidence: :unclear }
+
+  both = merged(high, low).report(:valley)
+  expect both.histogram == [700.0, 300.0, 300.0, 700.0]
+  expect both.diagnosis == overconfident
 }
 
 test "counts go on past 16 bits, in any order" {

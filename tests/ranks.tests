@@ -133,6 +133,24 @@ test "weather that's often outside both ends is overconfident, however the rest 
   expect report_on(cases).diagnosis == overconfident
 }
 
+test "shares of ties are enough to crowd the outermost ranks" {
+  cases = with_31_members(1500, 1.0) + with_31_members(1500, 31.0) + with_31_members(7000, 16.0)
+  report = report_on(cases)
+  expect report.histogram[0] == 750.0 and report.histogram[31] == 750.0
+  expect report.diagnosis == overconfident
+}
+
+// The build works out what's tolerated for up to 101 members, and a report does for more.
+test "large misses are found alike with 101 members and with 102" {
+  member_count = each(101, 102)
+  members = List.filled_by(member_count, member => F32(member + 1))
+  flat = List.filled_by(member_count + 1, rank => repeated(100, F32(rank) + 0.5, members)).flatten()
+  expect report_on(flat).diagnosis == all_clear
+
+  misses = repeated(200, 0.0, members) + repeated(200, 200.0, members)
+  expect report_on(flat + misses).diagnosis == overconfident
+}
+
 test "an ensemble that's missed more often than a sound one isn't underconfident" {
   cases = with_31_members(1000, each(F32(-20.0), 52.0)) + with_31_members(9000, 16.0)
   expect report_on(cases).diagnosis.confidence == :unclear
