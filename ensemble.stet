@@ -6,13 +6,13 @@
 pub module
 
 import ./core/amounts
+import ./core/batch { Batch }
 import ./core/cases { cases_of, count_complete, count_missing, count_tied }
 import ./core/description { first_missing }
 import ./core/diagnosis
 import ./core/events
 import ./core/group
 import ./core/moments { sums_of }
-import ./core/part { Batch }
 import ./core/ranks
 import ./core/report
 import ./core/terrain
@@ -20,7 +20,7 @@ import ./core/terrain
 pub type Case = cases.Case
 pub type Merges = moments.Merges
 pub type Terrain = terrain.Terrain
-pub type MemberCount = ranks.MemberCount
+pub type MemberCount = batch.MemberCount
 pub type Description = description.Description
 pub type Step = description.Step
 pub type Limit = description.Limit

@@ -2,12 +2,11 @@
 part core/proofs/laws
 
 import ./core/amounts { Half, Pile, count_compared, is_compared_in, total_in }
+import ./core/batch { medium, narrow, wide }
 import ./core/block
-import ./core/cases { Case, cases_of, column, count_at_rank, count_complete, count_missing }
+import ./core/cases { Case, cases_of, count_at_rank, count_complete, count_missing }
 import ./core/events { Event, Outcomes, count_observed_with_votes, count_with_votes }
-import ./core/group { medium, narrow }
 import ./core/moments { Merges, Sums, sums_of }
-import ./core/part { wide }
 import ./core/ranks { RankCount, are_rank_counts }
 import ./ensemble { Description, Limit, Policy, Report, Terrain, Verifier }
 

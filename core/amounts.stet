@@ -5,12 +5,10 @@
 // totals don't depend on the order of the cases.
 part proofs/amounts
 
+import ./batch { Batch, MemberCount, narrow, wide }
 import ./cases { Case, column }
 import ./description { Limit }
 import ./diagnosis { Bias, Policy }
-import ./group { narrow }
-import ./part { Batch, wide }
-import ./ranks { MemberCount }
 import ./terrain { Terrain, terrain_count }
 
 pub data Amounts {

@@ -1,7 +1,7 @@
 // What a forecaster says about a quantity, and how that turns a raw value into the one that's
 // verified, which is its reading.
+import ./batch { wide }
 import ./cases { Case }
-import ./part { wide }
 import ./terrain { Terrain, terrain_count }
 
 // This is 64-bit, since nine 32-bit tenths are more than a threshold of 0.9.

@@ -1,8 +1,8 @@
 // Events such as frost, and the scores of the probabilities that an ensemble gives them. The
 // probability of an event is the share of the members that forecast it.
+import ./batch { FewMembers, MemberCount }
 import ./cases { Case }
 import ./counts { Counts }
-import ./ranks { FewMembers, MemberCount }
 import ./terrain { Group, Terrain, terrain_count }
 
 pub type Comparison = below | at_or_below | above | at_or_above

@@ -2,21 +2,21 @@
 part proofs/group
 
 import ./amounts { AmountTally, Amounts }
+import ./batch { Batch, MemberCount, medium, narrow, wide }
 import ./block
 import ./cases {
-  Case, are_complete, column, count_at_rank, count_complete, count_missing, count_tied, is_complete,
-  rows_are_members,
+  Case, are_complete, column, count_complete, count_missing, count_tied, rows_are_members,
 }
 import ./description { Description }
 import ./diagnosis { Policy }
 import ./events { Event, EventTally, Outcomes, Slot }
-import ./lanes { times_listed }
+import ./lanes
 import ./moments { Merges, Sums, error_of, sums_of, variance_of }
-import ./part { Batch, Part, are_moments_of, wide }
+import ./part { Part, are_moments_of }
 import ./plan { Plan }
-import ./ranks { MemberCount, Rank, RankCount, RankTally }
-import ./terrain { Terrain, terrain_count }
+import ./ranks { Rank, RankCount, RankTally }
 import ./readings { Readings }
+import ./terrain { Terrain, terrain_count }
 
 // A sum for each terrain, and a spare one that makes them a whole vector.
 const sum_lanes = terrain_count + 1
@@ -416,10 +416,6 @@ inline fn add_ranks(edit tally: RankTally, part: Part) {
     tally.add_cell(cell)
   }
 }
-
-// The sizes of the blocks for what's too small for a wide one.
-pub const medium = 8
-pub const narrow = 4
 
 // Adds the cases to the tallies one by one, for a tiny batch or a huge ensemble.
 fn Groups.add_directly(edit self, batch: Batch) {

@@ -1,7 +1,7 @@
 // Counts some of a block's lanes, each in the cell that the vector code chose for it. `lanes` has a
 // bit for each lane to count, and `rows` has a row of cells for each event.
 import masks
-import ./part { wide }
+import ./batch { wide }
 
 // How many of the lanes have one cell.
 pub spec fn hits(lanes: u64, cells: [u32], cell: Int) -> Int {

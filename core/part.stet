@@ -4,18 +4,16 @@ part proofs/part
 
 import masks
 import ./amounts { Compared }
+import ./batch { Batch, FewMembers, wide }
 import ./block
-import ./cases { Case, cases_of, column, count_missing, is_complete, rows_are_members }
+import ./cases { Case, column, count_missing, is_complete, rows_are_members }
 import ./description { Description, Limit }
 import ./events { Slot }
 import ./lanes { hits, hits_in_rows, times_listed }
 import ./moments { error_of, variance_of }
-import ./ranks { FewMembers, Rank, first_rows_size }
+import ./ranks { Rank, first_rows_size }
 import ./readings { Readings }
 import ./terrain { Group, Terrain, terrain_count }
-
-// The cases in a block.
-pub const wide = 16
 
 // A part counts in bytes, so it has fewer than 256 cases.
 pub const max_blocks = 15
@@ -23,16 +21,6 @@ pub const max_blocks = 15
 // How many cases ahead of a block's start to fetch, which is to the end of the block after next.
 const fetch_distance = 3 * wide - 1
 const cache_line = 64
-
-pub data Batch { terrains: [Terrain], observed: [F32], members: [[F32]] }
-
-pub spec fn Batch.fits(self, member_count: Int) -> Bool {
-  @members.size == member_count
-    and @terrains.size == @observed.size
-    and every values in @members { values.size == @observed.size }
-}
-
-pub spec fn Batch.cases(self) -> [Case] { cases_of(@terrains, @observed, @members) }
 
 pub type Part {
   pub readonly start: Size,

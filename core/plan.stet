@@ -1,8 +1,8 @@
 // Cuts a batch into parts, and measures them on several cores if that's worth it. A case's answer
 // is the same in any part, so none of the choices here can change a report.
+import ./batch { Batch, FewMembers, wide }
 import ./description { Description }
-import ./part { Batch, Part, max_blocks, wide }
-import ./ranks { FewMembers }
+import ./part { Part, max_blocks }
 
 // Handing work to other cores takes some microseconds, which fewer forecasts than this don't repay.
 const min_values_to_share = 12_000

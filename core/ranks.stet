@@ -1,10 +1,8 @@
 // Counts where observations fall among the members of an ensemble.
+import ./batch { FewMembers, MemberCount }
 import ./cases { Case, count_at_rank }
 import ./counts { Counts }
 import ./terrain { Group, Terrain, terrain_count }
-
-// One member has no spread. The upper limit is what a vector lane can count.
-pub type MemberCount = Int where 2 <= it <= 0xffff_ffff
 
 // The number of cases in which `below` members were under the observation and `tied` equaled it.
 pub data RankCount { below: Int, tied: Int, cases: Int }
@@ -134,9 +132,6 @@ pub fn RankTally.merge(edit self, other: RankTally) {
   @table.merge(other.table)
   for rank, cases in other.overflow { @overflow.get_or_insert(rank, 0) += cases }
 }
-
-// Few enough members that vector code can work out a case's cells in 32 bits.
-pub type FewMembers = Int where 2 <= it < 0x4000
 
 // How many cells the first rows have.
 pub fn cell_count(member_count: FewMembers) -> Size {

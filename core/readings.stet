@@ -2,9 +2,9 @@
 // it's measured, and the caller's lists aren't changed.
 part proofs/readings
 
-import ./cases { Case, cases_of }
+import ./batch { Batch, wide }
+import ./cases { cases_of }
 import ./description { Description }
-import ./part { Batch, wide }
 import ./terrain { Terrain, terrain_count }
 
 // A run's rows are too short for the processor to fetch ahead by itself.

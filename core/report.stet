@@ -1,12 +1,13 @@
 // Turns a group's tallies into what a forecaster reads.
 import ./amounts { Amounts }
+import ./batch { MemberCount }
 import ./cases { Case, count_complete, count_missing, count_tied }
 import ./diagnosis { Diagnosis, Policy }
 import ./events { Event, Outcomes, Scores, are_outcomes, count_observed, scores }
 import ./group { Errors, Groups, are_errors }
 import ./moments { sums_of }
 import ./printing
-import ./ranks { MemberCount, RankCount, sum_tied }
+import ./ranks { RankCount, sum_tied }
 import ./terrain { Terrain }
 
 pub data Report {
