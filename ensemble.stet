@@ -13,6 +13,7 @@ import ./core/diagnosis
 import ./core/events
 import ./core/group
 import ./core/moments { sums_of }
+import ./core/policy
 import ./core/ranks
 import ./core/report
 import ./core/terrain
@@ -32,8 +33,8 @@ pub type Comparison = events.Comparison
 pub type Threshold = events.Threshold
 pub type Outcomes = events.Outcomes
 pub type Scores = events.Scores
-pub type Policy = diagnosis.Policy
-pub type Factor = diagnosis.Factor
+pub type Policy = policy.Policy
+pub type Factor = policy.Factor
 pub type Diagnosis = diagnosis.Diagnosis
 pub type Bias = diagnosis.Bias
 pub type Confidence = diagnosis.Confidence

@@ -8,7 +8,8 @@ part proofs/amounts
 import ./batch { Batch, MemberCount, narrow, wide }
 import ./cases { Case, column }
 import ./description { Limit }
-import ./diagnosis { Bias, Policy }
+import ./diagnosis { Bias, bias_of_halves }
+import ./policy { Policy }
 import ./terrain { Terrain, terrain_count }
 
 pub data Amounts {
@@ -198,7 +199,7 @@ pub fn AmountTally.amounts(
 
   claim result.are_of(cases, terrain, dry_limit, member_count)
   claim result.bias
-    == diagnosis.of_amounts(result.compared, result.lower_half, result.upper_half, policy)
+    == diagnose_amounts(result.compared, result.lower_half, result.upper_half, policy)
 
   var lower_half = 0.0, upper_half = 0.0
   for tied in 0..member_count {
@@ -211,6 +212,15 @@ pub fn AmountTally.amounts(
   }
 
   compared = @compared[Int(terrain)]
-  bias = diagnosis.of_amounts(compared, lower_half, upper_half, policy)
+  bias = diagnose_amounts(compared, lower_half, upper_half, policy)
   Amounts { compared, lower_half, upper_half, bias }
+}
+
+// `lower` and `upper` are the totals in each half. Returns none if too few cases were compared.
+pub fn diagnose_amounts(compared: Int, lower: F64, upper: F64, policy: Policy) -> Bias? {
+  claim (result is not none) == policy.has_enough_events(compared)
+
+  if not policy.has_enough_events(compared) { return none }
+
+  bias_of_halves(lower, upper, policy)
 }

@@ -1,19 +1,19 @@
 // All that's known about the groups of stations, and the loop that adds a batch to them.
 part proofs/group
 
-import ./amounts { AmountTally, Amounts }
+import ./amounts { AmountTally, Amounts, diagnose_amounts }
 import ./batch { Batch, MemberCount, medium, narrow, wide }
 import ./block
 import ./cases {
   Case, are_complete, column, count_complete, count_missing, count_tied, rows_are_members,
 }
 import ./description { Description }
-import ./diagnosis { Policy }
 import ./events { Event, EventTally, Outcomes, Slot }
 import ./lanes
 import ./moments { Merges, Sums, error_of, sums_of, variance_of }
 import ./part { Part, are_moments_of }
 import ./plan { Plan }
+import ./policy { Policy }
 import ./ranks { Rank, RankCount, RankTally }
 import ./readings { Readings }
 import ./terrain { Terrain, terrain_count }
@@ -143,8 +143,7 @@ pub fn Groups.amounts(self, terrain: Terrain, policy: Policy) -> Amounts? {
   claim (result is none) == (@description.dry_limit is none)
   claim if result is some(found) {
     found.are_of(@cases, terrain, @description.dry_limit, @ranks.member_count)
-      and found.bias
-        == diagnosis.of_amounts(found.compared, found.lower_half, found.upper_half, policy)
+      and found.bias == diagnose_amounts(found.compared, found.lower_half, found.upper_half, policy)
   }
 
   limit = try @description.dry_limit

@@ -2,11 +2,14 @@
 import ./amounts { Amounts }
 import ./batch { MemberCount }
 import ./cases { Case, count_complete, count_missing, count_tied }
-import ./diagnosis { Diagnosis, Policy }
+import ./diagnosis { Diagnosis }
+import ./event_diagnosis { diagnose_event }
 import ./events { Event, Outcomes, Scores, are_outcomes, count_observed, scores }
 import ./group { Errors, Groups, are_errors }
 import ./moments { sums_of }
+import ./policy { Policy }
 import ./printing
+import ./rank_diagnosis { diagnose_ranks }
 import ./ranks { RankCount, sum_tied }
 import ./terrain { Terrain }
 
@@ -145,7 +148,7 @@ pub fn of_ranks(
   // So the diagnosis is made before those cases, which come last, go into the histogram.
   telling = counts.partition_point(count => count.tied < member_count)
   var histogram = ranks.histogram(counts[..telling], member_count)
-  found = diagnosis.of_ranks(counts[..telling], histogram, policy)
+  found = diagnose_ranks(counts[..telling], histogram, policy)
   for at in telling..counts.size { ranks.share_out(counts[at], edit histogram) }
 
   (histogram, found)
@@ -157,7 +160,7 @@ pub fn of_event(event: Event, take outcomes: List<Outcomes>, policy: Policy) -> 
     event,
     happened,
     scores: scores(outcomes),
-    diagnosis: diagnosis.of_event(outcomes, policy),
+    diagnosis: diagnose_event(outcomes, policy),
     outcomes,
   }
 }
