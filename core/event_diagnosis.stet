@@ -2,7 +2,7 @@
 import ./diagnosis { Confidence, Diagnosis, bias_from }
 import ./events { Outcomes }
 import ./evidence { Finding, Interval }
-import ./policy { Factor, Policy }
+import ./policy { Factor, Frequency, Policy }
 
 // Returns none if the event was observed too few times.
 pub fn diagnose_event(outcomes: [Outcomes], policy: Policy) -> Diagnosis? {
@@ -16,7 +16,8 @@ pub fn diagnose_event(outcomes: [Outcomes], policy: Policy) -> Diagnosis? {
   }
 
   // What's expected comes from a few members, so chance affects it as well as what's observed.
-  bias = split_cases(outcomes).confirm(all.against(policy.event_bias_tolerance, policy), policy)
+  exact = split_cases(outcomes).frequency()
+  bias = all.against(policy.event_bias_tolerance, policy, exact)
 
   // A bias brings more surprises of one kind and fewer of the other, so the two have to agree.
   // Timid forecasts can make up for certain ones that fail, so those are judged by themselves too.
@@ -63,10 +64,7 @@ fn surprises(outcomes: [Outcomes], policy: Policy, largest_minority: Int) -> (Fi
   }
 
   tolerance = policy.event_confidence_tolerance
-  (
-    with_event.confirm(with_event.against(tolerance, policy), policy),
-    without_event.confirm(without_event.against(tolerance, policy), policy),
-  )
+  (with_event.against(tolerance, policy), without_event.against(tolerance, policy))
 }
 
 // How often something happened and didn't, and how often each was expected.
@@ -79,8 +77,18 @@ fn Trials.add(edit self, hits: Int, misses: Int, chance: F64) {
   @expected_misses += F64(hits + misses) * (1.0 - chance)
 }
 
-// Finds whether there were more hits or fewer than were expected.
-fn Trials.against(self, odds_tolerance: Factor, policy: Policy) -> Finding {
+fn Trials.frequency(self) -> Frequency {
+  chance = @expected_hits / (@expected_hits + @expected_misses)
+  Frequency { hits: F64(@hits), misses: F64(@misses), chance }
+}
+
+// Finds whether the odds of a hit are clearly higher or lower than the tolerance allows.
+fn Trials.against(
+  self,
+  odds_tolerance: Factor,
+  policy: Policy,
+  exact: Frequency? = none,
+) -> Finding {
   if @hits + @misses == 0 { return :unclear }
 
   tolerated = Interval {
@@ -88,17 +96,5 @@ fn Trials.against(self, odds_tolerance: Factor, policy: Policy) -> Finding {
     high: @expected_hits / (@expected_hits + @expected_misses / odds_tolerance),
   }
 
-  policy.share(F64(@hits), F64(@misses)).against(tolerated)
-}
-
-// Keeps a fault only if chance can't explain these trials, whose own chances have to be exact.
-fn Trials.confirm(self, finding: Finding, policy: Policy) -> Finding {
-  if finding is :within | :unclear { return finding }
-
-  chance = @expected_hits / (@expected_hits + @expected_misses)
-  if policy.against_chance(F64(@hits), F64(@misses), chance) == finding {
-    finding
-  } else {
-    :unclear
-  }
+  policy.against_tolerance(@frequency(), tolerated, exact)
 }

@@ -43,11 +43,30 @@ internal fn Policy.has_enough_events(self, happened: Int) -> Bool {
   happened >= @min_events and F64(happened) >= F64(@min_events) * @cases_per_sample
 }
 
-internal fn Policy.share(self, hits: F64, misses: F64) -> Interval {
-  evidence.share(hits / @cases_per_sample, misses / @cases_per_sample, @standard_errors)
+// How often something happened and didn't, and its chance if the ensemble were sound.
+pub data Frequency { hits: F64, misses: F64, chance: F64 }
+
+// Returns the interval in which the true share of hits lies.
+internal fn Policy.share(self, seen: Frequency) -> Interval {
+  evidence.share(seen.hits / @cases_per_sample, seen.misses / @cases_per_sample, @standard_errors)
 }
 
-internal fn Policy.against_chance(self, hits: F64, misses: F64, chance: F64) -> Finding {
-  (sample_hits, sample_misses) = (hits / @cases_per_sample, misses / @cases_per_sample)
-  evidence.against_chance(sample_hits, sample_misses, chance, @standard_errors)
+// Finds whether there are more hits or fewer than chance explains, with no tolerance.
+internal fn Policy.against_chance(self, seen: Frequency) -> Finding {
+  (hits, misses) = (seen.hits / @cases_per_sample, seen.misses / @cases_per_sample)
+  evidence.against_chance(hits, misses, seen.chance, @standard_errors)
+}
+
+// A share is clearly past a tolerance if its whole interval is, and chance can't explain the hits.
+// If `seen.chance` is only an estimate, `exact` gives the cases to hold against chance instead.
+internal fn Policy.against_tolerance(
+  self,
+  seen: Frequency,
+  tolerated: Interval,
+  exact: Frequency? = none,
+) -> Finding {
+  finding = @share(seen).against(tolerated)
+  if finding is :within | :unclear { return finding }
+
+  if @against_chance(exact else seen) == finding { finding } else { :unclear }
 }

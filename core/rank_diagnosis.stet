@@ -1,8 +1,8 @@
 // Names the faults that an ensemble's rank histogram shows.
-import math
+import math { sum }
 import ./diagnosis { Bias, Confidence, Diagnosis, bias_of_halves }
 import ./evidence { Finding, Interval, normal_quantile, rough_normal_quantile }
-import ./policy { Policy }
+import ./policy { Frequency, Policy }
 import ./ranks { RankCount }
 import ./spread { Tolerated, quarter_width }
 
@@ -16,9 +16,9 @@ pub fn diagnose_ranks(counts: [RankCount], bins: [F64], policy: Policy) -> Diagn
 
   // If there's a middle rank, half of it is on each side.
   half = bins.size / 2
-  middle = math.sum(bins[half..bins.size - half]) / 2.0
-  lower = math.sum(bins[..half]) + middle
-  upper = math.sum(bins[bins.size - half..]) + middle
+  middle = sum(bins[half..bins.size - half]) / 2.0
+  lower = sum(bins[..half]) + middle
+  upper = sum(bins[bins.size - half..]) + middle
   cases = lower + upper
 
   bias: Bias = match bias_of_halves(lower, upper, policy) {
@@ -62,14 +62,16 @@ fn has_many_wide_ties(counts: [RankCount], member_count: Int) -> Bool {
 
 // Whether the two outermost ranks together clearly hold more than a sound ensemble's would.
 fn are_too_many_outside(bins: [F64], policy: Policy) -> Bool {
-  (outside, inside) = (bins[0] + bins[bins.size - 1], math.sum(bins[1..bins.size - 1]))
-  policy.against_chance(outside, inside, 2.0 / F64(bins.size)) is :over
+  (outside, inside) = (bins[0] + bins[bins.size - 1], sum(bins[1..bins.size - 1]))
+  chance = 2.0 / F64(bins.size)
+  policy.against_chance(Frequency { hits: outside, misses: inside, chance }) is :over
 }
 
 // A bias leaves too few cases at one end and too many at the other, however many ranks are taken.
 // So each end may show the finding in any of the tails.
 fn shows_at_both_ends(all: [Tails], finding: Finding) -> Bool {
-  all.any(tails => tails.at_bottom == finding) and all.any(tails => tails.at_top == finding)
+  all.any(tails => tails.policy.against_chance(tails.bottom) == finding)
+    and all.any(tails => tails.policy.against_chance(tails.top) == finding)
 }
 
 // Working these out takes ten times as long as the rest of a report, so the build does it for the
@@ -84,48 +86,42 @@ fn tolerated_by(policy: Policy, member_count: Size) -> Tolerated {
   Tolerated.of(member_count, policy.spread_tolerance)
 }
 
-// The shares of the cases in some ranks at each end of a histogram, what each would be if it were
-// flat, and whether each is over or under that.
-type Tails { bottom: Interval, top: Interval, flat: F64, at_bottom: Finding, at_top: Finding }
+// The cases in some ranks at each end of a histogram, and the policy that they're judged by.
+type Tails { bottom: Frequency, top: Frequency, policy: Policy }
 
 fn Tails.of(bins: [F64], width: Size, policy: Policy) -> Tails {
-  (bottom, above) = (math.sum(bins[..width]), math.sum(bins[width..]))
-  (top, below) = (math.sum(bins[bins.size - width..]), math.sum(bins[..bins.size - width]))
-  flat = F64(width) / F64(bins.size)
+  (top_start, chance) = (bins.size - width, F64(width) / F64(bins.size))
   Tails {
-    bottom: policy.share(bottom, above),
-    top: policy.share(top, below),
-    flat,
-    at_bottom: policy.against_chance(bottom, above, flat),
-    at_top: policy.against_chance(top, below, flat),
+    bottom: Frequency { hits: sum(bins[..width]), misses: sum(bins[width..]), chance },
+    top: Frequency { hits: sum(bins[top_start..]), misses: sum(bins[..top_start]), chance },
+    policy,
   }
 }
 
-// Compares each end with the shares that are tolerated, and keeps only what chance can't explain.
 fn Tails.against(self, tolerated: Interval) -> [Finding; 2] {
-  [
-    if @bottom.against(tolerated) == @at_bottom { @at_bottom } else { :unclear },
-    if @top.against(tolerated) == @at_top { @at_top } else { :unclear },
-  ]
+  [@policy.against_tolerance(@bottom, tolerated), @policy.against_tolerance(@top, tolerated)]
 }
 
 // Measures the ensemble's spread against the spread that it should have, which gives 1. A bias
 // alone puts more cases in the two tails together. But if the errors are normal, it moves one as
 // far up as the other down on that distribution's scale, so it drops out of their sum.
 fn Tails.relative_spread(self) -> Interval {
+  (bottom, top) = (@policy.share(@bottom), @policy.share(@top))
+
   // This is negative, so the high ends of the shares give the low end of the result.
-  flat = 2.0 * normal_quantile(@flat)
+  flat = 2.0 * normal_quantile(@bottom.chance)
   Interval {
-    low: (normal_quantile(@bottom.high) + normal_quantile(@top.high)) / flat,
-    high: (normal_quantile(@bottom.low) + normal_quantile(@top.low)) / flat,
+    low: (normal_quantile(bottom.high) + normal_quantile(top.high)) / flat,
+    high: (normal_quantile(bottom.low) + normal_quantile(top.low)) / flat,
   }
 }
 
 // Compares the relative spread with what's tolerated, by rough quantiles. Returns none if the exact
 // ones could give another finding.
 fn Tails.rough_finding(self, tolerated: Interval) -> Finding? {
-  low = try @rough_spread(@bottom.high, @top.high)
-  high = try @rough_spread(@bottom.low, @top.low)
+  (bottom, top) = (@policy.share(@bottom), @policy.share(@top))
+  low = try @rough_spread(bottom.high, top.high)
+  high = try @rough_spread(bottom.low, top.low)
   widest = Interval { low: low.low, high: high.high }.against(tolerated)
   narrowest = Interval { low: low.high, high: high.low }.against(tolerated)
   if widest == narrowest { widest } else { none }
@@ -135,7 +131,7 @@ fn Tails.rough_finding(self, tolerated: Interval) -> Finding? {
 fn Tails.rough_spread(self, bottom_share: F64, top_share: F64) -> Interval? {
   bottom = try rough_normal_quantile(bottom_share)
   top = try rough_normal_quantile(top_share)
-  flat = try rough_normal_quantile(@flat)
+  flat = try rough_normal_quantile(@bottom.chance)
   (least, most) = (bottom.low + top.low, bottom.high + top.high)
   Interval {
     low: min(most / (2.0 * flat.low), most / (2.0 * flat.high)),
