@@ -1,77 +1,119 @@
 // Names the faults that an ensemble's rank histogram shows.
 import math { sum }
 import ./diagnosis { Bias, Confidence, Diagnosis, bias_of_halves }
-import ./evidence { Finding, Interval, normal_quantile, rough_normal_quantile }
 import ./policy { Frequency, Policy }
 import ./ranks { RankCount }
 import ./spread { Tolerated, quarter_width }
-
-// With more of the observations than this on one side of the ensemble, what its ranks seem to say
-// about its spread may come from the bias alone.
-const lopsided_share = 0.8
+import ./tails { Fill, Spread, Tails }
 
 // `bins` is the histogram of the counts. They leave out the cases in which every member ties.
 pub fn diagnose_ranks(counts: [RankCount], bins: [F64], policy: Policy) -> Diagnosis {
-  member_count = bins.size - 1
-
-  // If there's a middle rank, half of it is on each side.
-  half = bins.size / 2
-  middle = sum(bins[half..bins.size - half]) / 2.0
-  lower = sum(bins[..half]) + middle
-  upper = sum(bins[bins.size - half..]) + middle
-  cases = lower + upper
-
-  bias: Bias = match bias_of_halves(lower, upper, policy) {
-    :unbiased if has_many_wide_ties(counts, member_count) => :unclear
+  halves = Halves.of(bins)
+  bias: Bias = match bias_of_halves(halves.lower, halves.upper, policy) {
+    :unbiased if has_many_wide_ties(counts, bins.size - 1) => :unclear
     found => found
   }
 
-  if max(lower, upper) > lopsided_share * cases { return Diagnosis { bias, confidence: :unclear } }
-
-  tolerated = tolerated_by(policy, member_count)
-
-  // Large misses crowd the outermost ranks, and the quarters can look right in spite of them.
-  outermost = Tails.of(bins, 1, policy)
-  ends = outermost.against(tolerated.outermost)
-  if ends.all(end => end is :over) { return Diagnosis { bias, confidence: :overconfident } }
-
-  quarters = Tails.of(bins, quarter_width(member_count), policy)
-  spread = quarters.rough_finding(tolerated.relative_spread)
-    else quarters.relative_spread().against(tolerated.relative_spread)
-
-  // With wide ties or skewed weather, such as wind, a bias changes the relative spread too. So a
-  // fault has to show at both ends, as a bias never does, and an all-clear needs a bias ruled out.
-  confidence: Confidence = match spread {
-    :under if shows_at_both_ends([quarters, outermost], :over) => :overconfident
-    :over if are_too_many_outside(bins, policy) => :unclear
-    :over if shows_at_both_ends([quarters, outermost], :under) => :underconfident
-    :within if ends.any(end => end is :under | :over) => :unclear
-    :within if bias is :unbiased => :about_right
-    else => :unclear
-  }
-
-  Diagnosis { bias, confidence }
+  Diagnosis { bias, confidence: confidence_of(bins, halves, bias, policy) }
 }
 
-// Whether the observation ties with at least half of the members in over 5% of the cases. Such ties
-// are shared out so widely that they can even out any fault of the other cases.
+// The first rule that applies wins.
+fn confidence_of(bins: [F64], halves: Halves, bias: Bias, policy: Policy) -> Confidence {
+  if is_lopsided(halves) { return :unclear }
+
+  ends = Ends.of(bins, policy)
+  if has_large_misses(ends) { return :overconfident }
+
+  // Each of these needs a different spread, so their order doesn't matter.
+  spread = ends.spread()
+  if is_too_narrow(spread, ends) { return :overconfident }
+  if is_too_wide(spread, ends) and not is_missed_too_often(bins, policy) { return :underconfident }
+  if earns_all_clear(spread, ends, bias) { return :about_right }
+  :unclear
+}
+
+// The rules, in the order that they're asked.
+
+// The all-clear allows one wide tie in this many cases, which is 5%.
+const cases_per_wide_tie = 20
+
+// A tie is wide if it's with at least half of the members. Such ties are shared out so widely that
+// they can even out any fault of the other cases.
 fn has_many_wide_ties(counts: [RankCount], member_count: Int) -> Bool {
   wide = counts.sum(count => if 2 * count.tied >= member_count { count.cases } else { 0 })
-  wide > counts.sum(count => count.cases) / 20
+  wide > counts.sum(count => count.cases) / cases_per_wide_tie
 }
 
-// Whether the two outermost ranks together clearly hold more than a sound ensemble's would.
-fn are_too_many_outside(bins: [F64], policy: Policy) -> Bool {
+const lopsided_share = 0.8
+
+// With so many of the observations on one side of the ensemble, what its ranks seem to say about
+// its spread may come from the bias alone.
+fn is_lopsided(halves: Halves) -> Bool {
+  max(halves.lower, halves.upper) > lopsided_share * (halves.lower + halves.upper)
+}
+
+// Large misses crowd both outermost ranks, and the quarters can look right in spite of them.
+fn has_large_misses(ends: Ends) -> Bool { ends.outermost_fills.all(fill => fill is :too_full) }
+
+// With wide ties or skewed weather, such as wind, a bias changes the spread that the quarters
+// measure. So a wrong spread also has to show at both ends, as a bias never does.
+fn is_too_narrow(spread: Spread, ends: Ends) -> Bool {
+  spread is :too_narrow and ends.are_both(:too_full)
+}
+
+fn is_too_wide(spread: Spread, ends: Ends) -> Bool {
+  spread is :too_wide and ends.are_both(:too_empty)
+}
+
+// Whether the two outermost ranks together clearly hold more than a sound ensemble's would. Nobody
+// should be told to narrow an ensemble that the weather already escapes too often.
+fn is_missed_too_often(bins: [F64], policy: Policy) -> Bool {
   (outside, inside) = (bins[0] + bins[bins.size - 1], sum(bins[1..bins.size - 1]))
   chance = 2.0 / F64(bins.size)
   policy.against_chance(Frequency { hits: outside, misses: inside, chance }) is :over
 }
 
+// A bias can hide a wrong spread, and so can the quarters if an outermost rank is off.
+fn earns_all_clear(spread: Spread, ends: Ends, bias: Bias) -> Bool {
+  spread is :tolerable and bias is :unbiased and ends.outermost_fills.all(fill => fill is :neither)
+}
+
+// What the rules look at.
+
+type Halves { lower: F64, upper: F64 }
+
+// If there's a middle rank, half of it is on each side.
+fn Halves.of(bins: [F64]) -> Halves {
+  half = bins.size / 2
+  middle = sum(bins[half..bins.size - half]) / 2.0
+  Halves { lower: sum(bins[..half]) + middle, upper: sum(bins[bins.size - half..]) + middle }
+}
+
+type Ends {
+  outermost: Tails,
+  quarters: Tails,
+  tolerated: Tolerated,
+
+  // How each outermost rank compares with what a tolerated spread would give it.
+  outermost_fills: [Fill; 2],
+}
+
+fn Ends.of(bins: [F64], policy: Policy) -> Ends {
+  member_count = bins.size - 1
+  outermost = Tails.of(bins, 1, policy)
+  quarters = Tails.of(bins, quarter_width(member_count), policy)
+  tolerated = tolerated_by(policy, member_count)
+  outermost_fills = outermost.against_tolerance(tolerated.outermost)
+  Ends { outermost, quarters, tolerated, outermost_fills }
+}
+
+fn Ends.spread(self) -> Spread { @quarters.spread(@tolerated.relative_spread) }
+
 // A bias leaves too few cases at one end and too many at the other, however many ranks are taken.
-// So each end may show the finding in any of the tails.
-fn shows_at_both_ends(all: [Tails], finding: Finding) -> Bool {
-  all.any(tails => tails.policy.against_chance(tails.bottom) == finding)
-    and all.any(tails => tails.policy.against_chance(tails.top) == finding)
+// So each end may have the fill in its quarter or in its outermost rank.
+fn Ends.are_both(self, fill: Fill) -> Bool {
+  (@quarters.bottom_fill() == fill or @outermost.bottom_fill() == fill)
+    and (@quarters.top_fill() == fill or @outermost.top_fill() == fill)
 }
 
 // Working these out takes ten times as long as the rest of a report, so the build does it for the
@@ -84,57 +126,4 @@ fn tolerated_by(policy: Policy, member_count: Size) -> Tolerated {
   if is_default and usually_tolerated.get(member_count - 2) is some(known) { return known }
 
   Tolerated.of(member_count, policy.spread_tolerance)
-}
-
-// The cases in some ranks at each end of a histogram, and the policy that they're judged by.
-type Tails { bottom: Frequency, top: Frequency, policy: Policy }
-
-fn Tails.of(bins: [F64], width: Size, policy: Policy) -> Tails {
-  (top_start, chance) = (bins.size - width, F64(width) / F64(bins.size))
-  Tails {
-    bottom: Frequency { hits: sum(bins[..width]), misses: sum(bins[width..]), chance },
-    top: Frequency { hits: sum(bins[top_start..]), misses: sum(bins[..top_start]), chance },
-    policy,
-  }
-}
-
-fn Tails.against(self, tolerated: Interval) -> [Finding; 2] {
-  [@policy.against_tolerance(@bottom, tolerated), @policy.against_tolerance(@top, tolerated)]
-}
-
-// Measures the ensemble's spread against the spread that it should have, which gives 1. A bias
-// alone puts more cases in the two tails together. But if the errors are normal, it moves one as
-// far up as the other down on that distribution's scale, so it drops out of their sum.
-fn Tails.relative_spread(self) -> Interval {
-  (bottom, top) = (@policy.share(@bottom), @policy.share(@top))
-
-  // This is negative, so the high ends of the shares give the low end of the result.
-  flat = 2.0 * normal_quantile(@bottom.chance)
-  Interval {
-    low: (normal_quantile(bottom.high) + normal_quantile(top.high)) / flat,
-    high: (normal_quantile(bottom.low) + normal_quantile(top.low)) / flat,
-  }
-}
-
-// Compares the relative spread with what's tolerated, by rough quantiles. Returns none if the exact
-// ones could give another finding.
-fn Tails.rough_finding(self, tolerated: Interval) -> Finding? {
-  (bottom, top) = (@policy.share(@bottom), @policy.share(@top))
-  low = try @rough_spread(bottom.high, top.high)
-  high = try @rough_spread(bottom.low, top.low)
-  widest = Interval { low: low.low, high: high.high }.against(tolerated)
-  narrowest = Interval { low: low.high, high: high.low }.against(tolerated)
-  if widest == narrowest { widest } else { none }
-}
-
-// Returns an interval that holds one end of the relative spread.
-fn Tails.rough_spread(self, bottom_share: F64, top_share: F64) -> Interval? {
-  bottom = try rough_normal_quantile(bottom_share)
-  top = try rough_normal_quantile(top_share)
-  flat = try rough_normal_quantile(@bottom.chance)
-  (least, most) = (bottom.low + top.low, bottom.high + top.high)
-  Interval {
-    low: min(most / (2.0 * flat.low), most / (2.0 * flat.high)),
-    high: max(least / (2.0 * flat.low), least / (2.0 * flat.high)),
-  }
 }
