@@ -1,5 +1,5 @@
 // Names the faults in an ensemble's probabilities of an event.
-import ./diagnosis { Confidence, Diagnosis, bias_from }
+import ./diagnosis { Bias, Confidence, Diagnosis, bias_from }
 import ./events { Outcomes }
 import ./evidence { Finding, Interval }
 import ./policy { Factor, Frequency, Policy }
@@ -10,6 +10,11 @@ pub fn diagnose_event(outcomes: [Outcomes], policy: Policy) -> Diagnosis? {
 
   if not policy.has_enough_events(outcomes.sum(row => row.happened)) { return none }
 
+  Diagnosis { bias: bias_of(outcomes, policy), confidence: confidence_of(outcomes, policy) }
+}
+
+// Compares how often the event happened with how often its probabilities said that it would.
+fn bias_of(outcomes: [Outcomes], policy: Policy) -> Bias {
   var all = Trials {}
   for voters, row in outcomes {
     all.add(row.happened, row.did_not_happen(), F64(voters) / F64(outcomes.size - 1))
@@ -17,22 +22,7 @@ pub fn diagnose_event(outcomes: [Outcomes], policy: Policy) -> Diagnosis? {
 
   // What's expected comes from a few members, so chance affects it as well as what's observed.
   exact = split_cases(outcomes).frequency()
-  bias = all.against(policy.event_bias_tolerance, policy, exact)
-
-  // A bias brings more surprises of one kind and fewer of the other, so the two have to agree.
-  // Timid forecasts can make up for certain ones that fail, so those are judged by themselves too.
-  overall = surprises(outcomes, policy, largest_minority: (outcomes.size - 1) / 2)
-  certain = surprises(outcomes, policy, largest_minority: 1)
-  confidence: Confidence = match overall {
-    _ if certain is (:over, :over) => :overconfident
-    (:over, :over) => :overconfident
-    _ if certain is (:over, _) | (_, :over) => :unclear
-    (:within, :within) => :about_right
-    (:under, :under) => :underconfident
-    else => :unclear
-  }
-
-  Diagnosis { bias: bias_from(bias), confidence }
+  bias_from(all.against(policy.event_bias_tolerance, policy, exact))
 }
 
 // Takes the observation as one more member, and looks at the cases where only some of them all had
@@ -48,12 +38,43 @@ fn split_cases(outcomes: [Outcomes]) -> Trials {
   trials
 }
 
-// Finds how often the observation had the event, in the split cases where a minority did. The
-// forecast's own probability would blame a small ensemble just for being small. If it's a minority
-// of one, then no member had the event, and a certain forecast failed.
-//
-// The second result is the same for the cases where a minority didn't have the event.
-fn surprises(outcomes: [Outcomes], policy: Policy, largest_minority: Int) -> (Finding, Finding) {
+// The first rule that applies wins. Timid forecasts can make up for certain ones that fail, so the
+// certain ones are judged by themselves too.
+fn confidence_of(outcomes: [Outcomes], policy: Policy) -> Confidence {
+  overall = Surprises.of(outcomes, policy, largest_minority: (outcomes.size - 1) / 2)
+  certain = Surprises.of(outcomes, policy, largest_minority: 1)
+
+  if overall.are_both_too_common() or certain.are_both_too_common() { return :overconfident }
+  if certain.is_either_too_common() { return :unclear }
+  if overall.are_both_too_rare() { return :underconfident }
+  if overall.are_both_tolerable() { return :about_right }
+  :unclear
+}
+
+// How often the event came though few members forecast it, and stayed away though most did. A bias
+// brings more of one kind and fewer of the other, so a verdict needs the two to agree.
+type Surprises { missed_events: Finding, false_alarms: Finding }
+
+fn Surprises.are_both_too_common(self) -> Bool {
+  @missed_events is :over and @false_alarms is :over
+}
+
+fn Surprises.is_either_too_common(self) -> Bool {
+  @missed_events is :over or @false_alarms is :over
+}
+
+fn Surprises.are_both_too_rare(self) -> Bool {
+  @missed_events is :under and @false_alarms is :under
+}
+
+fn Surprises.are_both_tolerable(self) -> Bool {
+  @missed_events is :within and @false_alarms is :within
+}
+
+// Finds how often the observation was in the minority of a split case. The forecast's own
+// probability would blame a small ensemble just for being small. If it's a minority of one, then
+// all the members agreed, and a certain forecast failed.
+fn Surprises.of(outcomes: [Outcomes], policy: Policy, largest_minority: Int) -> Surprises {
   var with_event = Trials {}, without_event = Trials {}
   for minority in 1..=largest_minority {
     chance = F64(minority) / F64(outcomes.size)
@@ -64,7 +85,10 @@ fn surprises(outcomes: [Outcomes], policy: Policy, largest_minority: Int) -> (Fi
   }
 
   tolerance = policy.event_confidence_tolerance
-  (with_event.against(tolerance, policy), without_event.against(tolerance, policy))
+  Surprises {
+    missed_events: with_event.against(tolerance, policy),
+    false_alarms: without_event.against(tolerance, policy),
+  }
 }
 
 // How often something happened and didn't, and how often each was expected.
