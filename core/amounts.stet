@@ -178,7 +178,7 @@ pub fn AmountTally.merge(edit self, other: AmountTally) {
     @table[cell].upper += pieces.upper
   }
 
-  for group, count in other.compared { @compared[group] += count }
+  for index, count in other.compared { @compared[index] += count }
 }
 
 fn cell_of(terrain: Terrain, tied: u32) -> Size { Int(tied) * terrain_count + Int(terrain) }

@@ -35,7 +35,7 @@ internal inline fn Description.read<n>(self, values: [F32]) -> ([F32; n], [u32; 
     identical(result.0[k], @reading(values[k])) and result.1[k] == u32(@is_out_of_range(values[k]))
   }
 
-  var readings = [F32(0); n], strays = [u32(0); n]
+  var readings = [F32(0); n], out_of_range = [u32(0); n]
   readings.copy_from(values)
   if @step is some(step) {
     // A value that isn't finite comes through this as it is.
@@ -45,14 +45,14 @@ internal inline fn Description.read<n>(self, values: [F32]) -> ([F32; n], [u32; 
   prove every k in 0..n { identical(readings[k], @rounded(values[k])) }
   (lowest, highest) = (F32(@lowest else -F32.infinity()), F32(@highest else F32.infinity()))
   for k in 0..n {
-    strays[k] = u32(values[k].is_finite() and (readings[k] < lowest or readings[k] > highest))
+    out_of_range[k] = u32(values[k].is_finite() and (readings[k] < lowest or readings[k] > highest))
   }
 
   for k in 0..n {
-    readings[k] = if strays[k] != 0 { F32.nan() } else { readings[k] }
+    readings[k] = if out_of_range[k] != 0 { F32.nan() } else { readings[k] }
   }
 
-  (readings, strays)
+  (readings, out_of_range)
 }
 
 // Finds the first value that's NaN, infinite or out of range.

@@ -3,7 +3,7 @@
 import ./batch { FewMembers, MemberCount }
 import ./cases { Case }
 import ./counts { Counts }
-import ./terrain { Group, Terrain, terrain_count }
+import ./terrain { Terrain, TerrainIndex, terrain_count }
 
 pub type Comparison = below | at_or_below | above | at_or_above
 pub type Threshold = F32 where it.is_finite()
@@ -204,28 +204,27 @@ pub fn EventTally.merge(edit self, other: EventTally) {
 // Leaves room in 32 bits for the cells that follow it.
 pub type FirstCell = u32 where it < 1 << 31
 
-// How many cells each event has.
-pub fn cell_count(member_count: FewMembers) -> Size { terrain_count * 2 * (member_count + 1) }
+pub fn cells_per_event(member_count: FewMembers) -> Size { terrain_count * 2 * (member_count + 1) }
 
 // Returns the cell that `add` would choose for each of n cases, if the event's cells start at
 // `first`.
 pub inline fn cells<n>(
   member_count: FewMembers,
   first: FirstCell,
-  groups: [Group; n],
+  terrain_indexes: [TerrainIndex; n],
   under: [u32; n],
   observed: [F32; n],
   limit: F32,
 ) -> [u32; n] {
   claim every k in 0..n {
     if under[k] <= member_count {
-      result[k] == first + own_cell(member_count, groups[k], under[k], observed[k] < limit)
+      result[k] == first + own_cell(member_count, terrain_indexes[k], under[k], observed[k] < limit)
     }
   }
 
   var cells = [u32(0); n]
   for k in 0..n {
-    pair = groups[k] * u32(member_count + 1) + u32(u16(under[k]))
+    pair = terrain_indexes[k] * u32(member_count + 1) + u32(u16(under[k]))
     cells[k] = first + pair + pair + u32(observed[k] < limit)
   }
 
@@ -287,8 +286,13 @@ pub spec fn cells_before(member_count: Int, index: Int) -> Int {
 }
 
 // A slot's place among its event's cells.
-pub spec fn own_cell(member_count: Int, group: Int, under: Int, is_observed_under: Bool) -> Int {
-  2 * (group * (member_count + 1) + under) + Int(is_observed_under)
+pub spec fn own_cell(
+  member_count: Int,
+  terrain_index: Int,
+  under: Int,
+  is_observed_under: Bool,
+) -> Int {
+  2 * (terrain_index * (member_count + 1) + under) + Int(is_observed_under)
 }
 
 pub spec fn own_cell_of(member_count: Int, case: Case, limit: F32) -> Int {

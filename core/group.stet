@@ -201,12 +201,12 @@ pub fn Groups.merge(edit self, other: Groups) {
   @ranks.merge(other.ranks)
   @events.merge(other.events)
   @amount_tally.merge(other.amount_tally)
-  for group in 0..terrain_count {
-    @skipped[group] += other.skipped[group]
-    @out_of_range[group] += other.out_of_range[group]
-    @error_sums[group] += other.error_sums[group]
-    @squared_error_sums[group] += other.squared_error_sums[group]
-    @variance_sums[group] += other.variance_sums[group]
+  for index in 0..terrain_count {
+    @skipped[index] += other.skipped[index]
+    @out_of_range[index] += other.out_of_range[index]
+    @error_sums[index] += other.error_sums[index]
+    @squared_error_sums[index] += other.squared_error_sums[index]
+    @variance_sums[index] += other.variance_sums[index]
   }
 
   proof {
@@ -372,8 +372,8 @@ simd fn Groups.add_part(edit self, part: Part, batch: Batch) {
   (@error_sums, @squared_error_sums, @variance_sums) = (errors, squared_errors, variances)
   proof part.shows(added, @events.limits)
   add_ranks(edit @ranks, part)
-  for group, skipped in part.skipped { @skipped[group] += skipped }
-  for group, count in part.out_of_range { @out_of_range[group] += count }
+  for index, skipped in part.skipped { @skipped[index] += skipped }
+  for index, count in part.out_of_range { @out_of_range[index] += count }
   @events.add_counts(part.event_counts())
   @amount_tally.add(part.compared)
   proof {
@@ -439,7 +439,7 @@ fn Groups.add_directly(edit self, batch: Batch) {
     members = run.members()
     proof run.shows(members, batch, at, size, @description)
     @add_readings(Batch { terrains: run.terrains, observed: run.observed, members })
-    for group, count in run.out_of_range { @out_of_range[group] += count }
+    for index, count in run.out_of_range { @out_of_range[index] += count }
     @raw_cases = proof_only(@raw_cases + batch.cases()[at..at + size])
     at += size
   }

@@ -5,7 +5,7 @@ part proofs/part
 import masks
 import ./amounts { Compared }
 import ./batch { Batch, FewMembers, wide }
-import ./block
+import ./block { Measures, count_under, measure }
 import ./cases { Case, column, count_missing, is_complete, rows_are_members }
 import ./description { Description, Limit }
 import ./events { Slot }
@@ -13,7 +13,7 @@ import ./lanes { hits, hits_in_rows, times_listed }
 import ./moments { error_of, variance_of }
 import ./ranks { Rank, first_rows_size }
 import ./readings { Readings }
-import ./terrain { Group, Terrain, terrain_count }
+import ./terrain { Terrain, TerrainIndex, terrain_count }
 
 // A part counts in bytes, so it has fewer than 256 cases.
 pub const max_blocks = 15
@@ -48,8 +48,8 @@ pub type Part {
 
 pub fn Part.errors(self) -> [F64] { @moments[..@size] }
 pub fn Part.variances(self) -> [F64] { @moments[@size..] }
-pub fn Part.rank_counts(self) -> [u8] { @counts[..ranks.cell_count(@member_count)] }
-pub fn Part.event_counts(self) -> [u8] { @counts[ranks.cell_count(@member_count)..] }
+pub fn Part.rank_counts(self) -> [u8] { @counts[..ranks.cells_in_first_rows(@member_count)] }
+pub fn Part.event_counts(self) -> [u8] { @counts[ranks.cells_in_first_rows(@member_count)..] }
 
 pub spec fn Part.is_blank(self) -> Bool {
   @moments.is_empty()
@@ -112,7 +112,7 @@ pub fn Part.new(start: Size, size: Size, member_count: FewMembers) -> Part {
 // fetch it from this one's cache.
 pub fn Part.reserve(edit self, event_count: Size) {
   @moments.reserve(2 * @size)
-  @counts.reserve(@cell_count(event_count))
+  @counts.reserve(@total_cells(event_count))
   @other_cells.reserve(@size)
 }
 
@@ -123,8 +123,8 @@ pub fn Part.prefetch(self) {
   @other_cells.prefetch(0)
 }
 
-fn Part.cell_count(self, event_count: Size) -> Size {
-  ranks.cell_count(@member_count) + event_count * events.cell_count(@member_count)
+fn Part.total_cells(self, event_count: Size) -> Size {
+  ranks.cells_in_first_rows(@member_count) + event_count * events.cells_per_event(@member_count)
 }
 
 // `limits` has each event's limit.
@@ -160,7 +160,7 @@ fn Part.measure_readings(edit self, batch: Batch, start: Size, limits: [F32], dr
   }
 
   @moments.grow_to(2 * @size, 0.0)
-  @counts.grow_to(@cell_count(limits.size), 0)
+  @counts.grow_to(@total_cells(limits.size), 0)
   match limits.size {
     0 => @fill<0>(batch, start, limits)
     1 => @fill<1>(batch, start, limits)
@@ -203,19 +203,19 @@ simd fn Part.fill<e>(edit self, batch: Batch, start: Size, limits: [F32]) {
     new_lanes = lanes_from(done - offset)
     at = start + offset
     next = start + min(offset + fetch_distance, size - 1)
-    measures = block.measure<wide, e>(members, observed, first_limits, at, next)
+    measures = measure<wide, e>(members, observed, first_limits, at, next)
 
-    var groups: [Group; wide] = [0; wide], seen = [F32(0); wide]
+    var terrain_indexes: [TerrainIndex; wide] = [0; wide], seen = [F32(0); wide]
     block_terrains = terrains[at..at + wide]
-    for k in 0..wide { groups[k] = u32(Int(block_terrains[k])) }
+    for k in 0..wide { terrain_indexes[k] = u32(Int(block_terrains[k])) }
     seen.copy_from(observed[at..at + wide])
     complete = u64(masks.bitmask_x16(k => measures.error[k].is_finite()))
     counted = complete & new_lanes
 
-    spec step = Step { member_count, cases, done, offset }
-    prove step.is_valid()
+    spec block = Block { member_count, cases, done, offset }
+    prove block.is_valid()
     prove every k in 0..wide {
-      identical(step.lane(k), Case {
+      identical(block.lane(k), Case {
         terrain: terrains[at + k],
         observed: observed[at + k],
         members: column(members, at + k),
@@ -223,55 +223,55 @@ simd fn Part.fill<e>(edit self, batch: Batch, start: Size, limits: [F32]) {
     }
 
     prove every k in 0..wide {
-      measures.below[k] == step.lane(k).members_below()
-        and measures.tied[k] == step.lane(k).members_tied()
+      measures.below[k] == block.lane(k).members_below()
+        and measures.tied[k] == block.lane(k).members_tied()
         and every j in 0..e {
-          measures.under[j][k] == step.lane(k).members_under(limits[j])
+          measures.under[j][k] == block.lane(k).members_under(limits[j])
         }
     } by {
       rows_are_members(members, at + k)
     }
 
-    prove step.has_complete(complete)
-    prove step.has_counted(counted)
+    prove block.has_complete(complete)
+    prove block.has_counted(counted)
 
-    put_moments<e>(edit moments, size, offset, measures, complete, proof_only(step))
+    put_moments<e>(edit moments, size, offset, measures, complete, proof_only(block))
     if complete != 0xffff {
-      count_skipped(edit @skipped, groups, ~complete & new_lanes, proof_only(step))
+      count_skipped(edit @skipped, terrain_indexes, ~complete & new_lanes, proof_only(block))
     } else {
-      proof none_skipped(@skipped, step)
+      proof none_skipped(@skipped, block)
     }
 
     count_block<e>(
       edit counts,
       edit @other_cells,
       member_count,
-      groups,
+      terrain_indexes,
       seen,
       measures,
       first_limits,
       counted,
-      proof_only(step),
+      proof_only(block),
       proof_only(limits),
     )
     for j in e..limits.size {
-      invariant has_ranks(member_count, counts, @other_cells, step.after())
-      invariant has_events(member_count, counts, limits, 0, j, step.after())
-      invariant has_events(member_count, counts, limits, j, limits.size, step.before())
+      invariant has_ranks(member_count, counts, @other_cells, block.after())
+      invariant has_events(member_count, counts, limits, 0, j, block.after())
+      invariant has_events(member_count, counts, limits, j, limits.size, block.before())
 
-      under = block.count_under<wide>(members, limits[j], at)
-      more = events.cells<wide>(member_count, 0, groups, under, seen, limits[j])
-      first = ranks.cell_count(member_count) + j * events.cell_count(member_count)
+      under = count_under<wide>(members, limits[j], at)
+      more = events.cells<wide>(member_count, 0, terrain_indexes, under, seen, limits[j])
+      first = ranks.cells_in_first_rows(member_count) + j * events.cells_per_event(member_count)
       spec before = counts
       lanes.count(edit counts, first, counted, more)
       proof {
-        prove every k in 0..wide { under[k] == step.lane(k).members_under(limits[j]) } by {
+        prove every k in 0..wide { under[k] == block.lane(k).members_under(limits[j]) } by {
           rows_are_members(members, at + k)
         }
 
-        prove step.has_under(under, limits[j])
-        prove step.has_event_cells(more, first, j, limits[j])
-        event_is_counted(step, counted, before, counts, @other_cells, limits, j, more)
+        prove block.has_under(under, limits[j])
+        prove block.has_event_cells(more, first, j, limits[j])
+        event_is_counted(block, counted, before, counts, @other_cells, limits, j, more)
       }
     }
 
@@ -293,15 +293,16 @@ inline fn put_moments<e>(
   edit moments: [F64],
   size: Size,
   offset: Size,
-  measures: block.Measures<wide, e>,
+  measures: Measures<wide, e>,
   complete: u64,
-  step: ProofOnly<Step>,
+  block: ProofOnly<Block>,
 ) {
-  proved require step.is_valid() and step.offset == offset and step.cases.size == size
-  proved require step.has_moments(measures.error, measures.variance) and step.has_complete(complete)
-  proved require has_moments(moments, size, step.before())
+  proved require block.is_valid() and block.offset == offset and block.cases.size == size
+  proved require block.has_moments(measures.error, measures.variance)
+    and block.has_complete(complete)
+  proved require has_moments(moments, size, block.before())
 
-  claim has_moments(moments, size, step.after())
+  claim has_moments(moments, size, block.after())
 
   moments[offset..offset + wide].copy_from(measures.error)
   moments[size + offset..size + offset + wide].copy_from(measures.variance)
@@ -311,7 +312,7 @@ inline fn put_moments<e>(
       if i >= offset and has_bit(missing, i - offset) {
         not has_bit(complete, i - offset)
       } else {
-        are_moments_of(moments[i], moments[size + i], step.cases[i])
+        are_moments_of(moments[i], moments[size + i], block.cases[i])
       }
     }
 
@@ -323,23 +324,25 @@ inline fn put_moments<e>(
 
 inline fn count_skipped(
   edit skipped: [u8],
-  groups: [Group; wide],
+  terrain_indexes: [TerrainIndex; wide],
   missing: u64,
-  step: ProofOnly<Step>,
+  block: ProofOnly<Block>,
 ) {
-  proved require step.is_valid() and step.has_groups(groups) and step.has_missing(missing)
-  proved require has_skipped(skipped, step.before())
+  proved require block.is_valid()
+    and block.has_terrains(terrain_indexes)
+    and block.has_missing(missing)
+  proved require has_skipped(skipped, block.before())
 
-  claim has_skipped(skipped, step.after())
+  claim has_skipped(skipped, block.after())
 
   var cells = [u32(0); wide]
-  for k in 0..wide { cells[k] = groups[k] }
+  for k in 0..wide { cells[k] = terrain_indexes[k] }
   lanes.count(edit skipped, 0, missing, cells)
   prove every terrain: Terrain {
-    count_missing(step.after(), terrain)
-      == count_missing(step.before(), terrain) + hits(missing, cells, Int(terrain))
+    count_missing(block.after(), terrain)
+      == count_missing(block.before(), terrain) + hits(missing, cells, Int(terrain))
   } by {
-    missing_hits(step, missing, cells, terrain)
+    missing_hits(block, missing, cells, terrain)
   }
 }
 
@@ -348,54 +351,65 @@ inline fn count_block<e>(
   edit counts: [u8],
   edit other_cells: List<u32>,
   member_count: FewMembers,
-  groups: [Group; wide],
+  terrain_indexes: [TerrainIndex; wide],
   seen: [F32; wide],
-  measures: block.Measures<wide, e>,
+  measures: Measures<wide, e>,
   first_limits: [F32; e],
   counted: u64,
-  step: ProofOnly<Step>,
+  block: ProofOnly<Block>,
   limits: ProofOnly<List<F32>>,
 ) {
-  proved require step.is_valid() and step.member_count == member_count and step.has_counted(counted)
-  proved require step.has_groups(groups)
-    and step.has_observed(seen)
-    and step.has_ranks(measures.below, measures.tied)
+  proved require block.is_valid()
+    and block.member_count == member_count
+    and block.has_counted(counted)
+  proved require block.has_terrains(terrain_indexes)
+    and block.has_observed(seen)
+    and block.has_ranks(measures.below, measures.tied)
   proved require e <= limits.size and every j in 0..e {
-    identical(first_limits[j], limits[j]) and step.has_under(measures.under[j], limits[j])
+    identical(first_limits[j], limits[j]) and block.has_under(measures.under[j], limits[j])
   }
 
-  proved require has_ranks(member_count, counts, other_cells, step.before())
-  proved require has_events(member_count, counts, limits, 0, limits.size, step.before())
+  proved require has_ranks(member_count, counts, other_cells, block.before())
+  proved require has_events(member_count, counts, limits, 0, limits.size, block.before())
 
-  claim has_ranks(member_count, counts, other_cells, step.after())
-  claim has_events(member_count, counts, limits, 0, e, step.after())
-  claim has_events(member_count, counts, limits, e, limits.size, step.before())
+  claim has_ranks(member_count, counts, other_cells, block.after())
+  claim has_events(member_count, counts, limits, 0, e, block.after())
+  claim has_events(member_count, counts, limits, e, limits.size, block.before())
 
-  rank_cells = ranks.cells<wide>(member_count, groups, measures.below, measures.tied)
+  rank_cells = ranks.cells<wide>(member_count, terrain_indexes, measures.below, measures.tied)
   var rows = [[u32(0); wide]; e]
   for j in 0..e {
-    invariant every i in 0..j { step.has_event_cells(rows[i], 0, i, limits[i]) }
+    invariant every i in 0..j { block.has_event_cells(rows[i], 0, i, limits[i]) }
 
-    first = u32(ranks.cell_count(member_count) + j * events.cell_count(member_count))
-    rows[j] =
-      events.cells<wide>(member_count, first, groups, measures.under[j], seen, first_limits[j])
+    first = u32(ranks.cells_in_first_rows(member_count) + j * events.cells_per_event(member_count))
+    rows[j] = events.cells<wide>(
+      member_count,
+      first,
+      terrain_indexes,
+      measures.under[j],
+      seen,
+      first_limits[j],
+    )
   }
 
   // Two loops are faster than one with a branch that can't be predicted.
-  in_first_rows = u64(masks.bitmask_x16(k => rank_cells[k] < u32(ranks.cell_count(member_count))))
+  in_first_rows =
+    u64(masks.bitmask_x16(k => rank_cells[k] < u32(ranks.cells_in_first_rows(member_count))))
   (early, later) = (counted & in_first_rows, counted & ~in_first_rows)
   spec (counts_before, others_before) = (counts, other_cells)
   lanes.count_with_rows<e>(edit counts, early, rank_cells, rows)
   lanes.list_with_rows<e>(edit counts, edit other_cells, later, rank_cells, rows)
   proof {
-    prove step.has_rank_cells(rank_cells)
-    prove step.has_rows(rows, limits)
-    prove step.splits(counted, early, later, rank_cells)
+    prove block.has_rank_cells(rank_cells)
+    prove block.has_rows(rows, limits)
+    prove block.splits(counted, early, later, rank_cells)
     prove is_counted(counts_before, counts, early, later, rank_cells, rows)
     ranks_are_counted(
-      step, counted, early, later, rank_cells, rows, limits, counts_before, counts, others_before,
+      block, counted, early, later, rank_cells, rows, limits, counts_before, counts, others_before,
       other_cells,
     )
-    events_are_counted(step, counted, early, later, rank_cells, rows, limits, counts_before, counts)
+    events_are_counted(
+      block, counted, early, later, rank_cells, rows, limits, counts_before, counts,
+    )
   }
 }

@@ -2,7 +2,7 @@
 import ./batch { FewMembers, MemberCount }
 import ./cases { Case, count_at_rank }
 import ./counts { Counts }
-import ./terrain { Group, Terrain, terrain_count }
+import ./terrain { Terrain, TerrainIndex, terrain_count }
 
 // The number of cases in which `below` members were under the observation and `tied` equaled it.
 pub data RankCount { below: Int, tied: Int, cases: Int }
@@ -133,21 +133,20 @@ pub fn RankTally.merge(edit self, other: RankTally) {
   for rank, cases in other.overflow { @overflow.get_or_insert(rank, 0) += cases }
 }
 
-// How many cells the first rows have.
-pub fn cell_count(member_count: FewMembers) -> Size {
+pub fn cells_in_first_rows(member_count: FewMembers) -> Size {
   first_rows * terrain_count * (member_count + 1)
 }
 
 // Returns the cell that `add` would choose for each of n cases, if the table had every row.
 pub inline fn cells<n>(
   member_count: FewMembers,
-  groups: [Group; n],
+  terrain_indexes: [TerrainIndex; n],
   below: [u32; n],
   tied: [u32; n],
 ) -> [u32; n] {
   claim every k in 0..n {
     if below[k] <= member_count and tied[k] <= member_count {
-      result[k] == cell_for(member_count, groups[k], below[k], tied[k])
+      result[k] == cell_for(member_count, terrain_indexes[k], below[k], tied[k])
     }
   }
 
@@ -156,7 +155,7 @@ pub inline fn cells<n>(
     (under, equal) = (u32(u16(below[k])), u32(u16(tied[k])))
     row = if under == 0 { 0 } else { equal + 1 }
     place = if under == 0 { equal } else { under }
-    cells[k] = (row * terrain_count + groups[k]) * u32(member_count + 1) + place
+    cells[k] = (row * terrain_count + terrain_indexes[k]) * u32(member_count + 1) + place
   }
 
   cells
@@ -358,13 +357,13 @@ pub spec fn Rank.cell(self, member_count: Int) -> Int {
   cell_at(member_count, @row(), Int(@terrain), @place())
 }
 
-pub spec fn cell_for(member_count: Int, group: Int, below: Int, tied: Int) -> Int {
+pub spec fn cell_for(member_count: Int, terrain_index: Int, below: Int, tied: Int) -> Int {
   opaque
 
   if below == 0 {
-    cell_at(member_count, 0, group, tied)
+    cell_at(member_count, 0, terrain_index, tied)
   } else {
-    cell_at(member_count, tied + 1, group, below)
+    cell_at(member_count, tied + 1, terrain_index, below)
   }
 }
 
@@ -372,8 +371,8 @@ pub spec fn cell_of(member_count: Int, case: Case) -> Int {
   cell_for(member_count, Int(case.terrain), case.members_below(), case.members_tied())
 }
 
-pub spec fn cell_at(member_count: Int, row: Int, group: Int, place: Int) -> Int {
-  (row * terrain_count + group) * (member_count + 1) + place
+pub spec fn cell_at(member_count: Int, row: Int, terrain_index: Int, place: Int) -> Int {
+  (row * terrain_count + terrain_index) * (member_count + 1) + place
 }
 
 pub spec fn first_rows_size(member_count: Int) -> Int { cell_at(member_count, first_rows, 0, 0) }

@@ -44,12 +44,12 @@ pub simd fn Readings.new(
 
   var observed = List.filled(size, F32(0))
   var forecasts = List.filled(batch.members.size * size, F32(0))
-  var strays = List.filled(size, u32(0))
-  read_row(batch.observed[start..start + size], description, edit observed, edit strays)
+  var out_of_range = List.filled(size, u32(0))
+  read_row(batch.observed[start..start + size], description, edit observed, edit out_of_range)
   for member, values in batch.members {
     invariant has_rows(forecasts, batch.members[..member], start, size, description)
     invariant every i in 0..size {
-      (strays[i] != 0)
+      (out_of_range[i] != 0)
         == (description.is_out_of_range(batch.observed[start + i])
           or batch.members[..member].count(each => description.is_out_of_range(each[start + i]))
             > 0)
@@ -60,36 +60,36 @@ pub simd fn Readings.new(
     }
 
     edit row = forecasts[member * size..(member + 1) * size]
-    read_row(values[start..start + size], description, edit row, edit strays)
+    read_row(values[start..start + size], description, edit row, edit out_of_range)
   }
 
   terrains = batch.terrains[start..start + size]
-  var out_of_range = [0; terrain_count]
+  var counts = [0; terrain_count]
   spec raw = batch.cases()[start..start + size]
-  prove every i, case in raw { (strays[i] != 0) == description.has_out_of_range(case) }
+  prove every i, case in raw { (out_of_range[i] != 0) == description.has_out_of_range(case) }
   for case, terrain in terrains {
-    invariant description.has_counts(out_of_range, raw[..case])
+    invariant description.has_counts(counts, raw[..case])
 
-    if strays[case] != 0 { out_of_range[Int(terrain)] += 1 }
+    if out_of_range[case] != 0 { counts[Int(terrain)] += 1 }
   }
 
-  Readings { terrains, observed, member_count: batch.members.size, forecasts, out_of_range }
+  Readings { terrains, observed, member_count: batch.members.size, forecasts, out_of_range: counts }
 }
 
-// Sets a case's place in `strays` if its value is out of range.
+// Sets a case's flag if its value is out of range, and keeps the flags that earlier rows set.
 inline fn read_row(
   values: [F32],
   description: Description,
   edit readings: [F32],
-  edit strays: [u32],
+  edit out_of_range: [u32],
 ) {
-  require readings.size == values.size == strays.size
+  require readings.size == values.size == out_of_range.size
 
-  claim is_read_up_to(values.size, values, description, readings, old strays, strays)
+  claim is_read_up_to(values.size, values, description, readings, old out_of_range, out_of_range)
 
   if values.size < wide {
     for at in 0..values.size {
-      read_block<1>(values, at, description, edit readings, edit strays)
+      read_block<1>(values, at, description, edit readings, edit out_of_range)
     }
 
     return
@@ -98,9 +98,15 @@ inline fn read_row(
   // The last block may overlap the one before it.
   for done in 0..values.size by wide {
     // Reading a value twice changes nothing.
-    invariant is_read_up_to(done, values, description, readings, old strays, strays)
+    invariant is_read_up_to(done, values, description, readings, old out_of_range, out_of_range)
 
-    read_block<wide>(values, min(done, values.size - wide), description, edit readings, edit strays)
+    read_block<wide>(
+      values,
+      min(done, values.size - wide),
+      description,
+      edit readings,
+      edit out_of_range,
+    )
   }
 }
 
@@ -109,21 +115,22 @@ inline fn read_block<n>(
   at: Size,
   description: Description,
   edit readings: [F32],
-  edit strays: [u32],
+  edit out_of_range: [u32],
 ) {
-  require readings.size == values.size == strays.size, at + n <= values.size
+  require readings.size == values.size == out_of_range.size, at + n <= values.size
 
   claim every i, value in values {
     if at <= i < at + n {
       identical(readings[i], description.reading(value))
-        and (strays[i] != 0) == ((old strays)[i] != 0 or description.is_out_of_range(value))
+        and (out_of_range[i] != 0)
+          == ((old out_of_range)[i] != 0 or description.is_out_of_range(value))
     } else {
-      identical(readings[i], (old readings)[i]) and strays[i] == (old strays)[i]
+      identical(readings[i], (old readings)[i]) and out_of_range[i] == (old out_of_range)[i]
     }
   }
 
-  (found, new_strays) = description.read<n>(values[at..at + n])
+  (found, new_out_of_range) = description.read<n>(values[at..at + n])
   readings[at..at + n].copy_from(found)
-  edit row = strays[at..at + n]
-  for k in 0..n { row[k] |= new_strays[k] }
+  edit row = out_of_range[at..at + n]
+  for k in 0..n { row[k] |= new_out_of_range[k] }
 }

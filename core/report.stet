@@ -104,13 +104,15 @@ pub fn of(terrain: Terrain, groups: Groups, events: [Event], policy: Policy) -> 
   // The rest is worked out from the whole counts alone.
   claim identical(
     (result.histogram, result.diagnosis),
-    of_ranks(result.rank_counts, groups.ranks.member_count, policy),
+    histogram_and_diagnosis(result.rank_counts, groups.ranks.member_count, policy),
   )
-  claim every each in result.events { identical(each, of_event(each.event, each.outcomes, policy)) }
+  claim every each in result.events {
+    identical(each, EventReport.of(each.event, each.outcomes, policy))
+  }
 
   rank_counts = groups.rank_counts(terrain)
   cases = rank_counts.sum(count => count.cases)
-  (histogram, of_all) = of_ranks(rank_counts, groups.ranks.member_count, policy)
+  (histogram, diagnosis) = histogram_and_diagnosis(rank_counts, groups.ranks.member_count, policy)
   proof group.ties_add_up(rank_counts, groups.cases, terrain, members.ceil_div(2), members)
   proof group.ties_add_up(rank_counts, groups.cases, terrain, 0, members)
   Report {
@@ -120,17 +122,17 @@ pub fn of(terrain: Terrain, groups: Groups, events: [Event], policy: Policy) -> 
     out_of_range: groups.out_of_range[Int(terrain)],
     histogram,
     errors: groups.errors(terrain, cases),
-    diagnosis: of_all,
+    diagnosis,
     amounts: groups.amounts(terrain, policy),
     rank_counts,
     events: List.filled_by(events.size, index => {
-      of_event(events[index], groups.outcomes(index, events[index], terrain), policy)
+      EventReport.of(events[index], groups.outcomes(index, events[index], terrain), policy)
     }),
   }
 }
 
 // Returns the histogram, and what it says about the forecasts.
-pub fn of_ranks(
+pub fn histogram_and_diagnosis(
   counts: [RankCount],
   member_count: MemberCount,
   policy: Policy,
@@ -154,7 +156,7 @@ pub fn of_ranks(
   (histogram, found)
 }
 
-pub fn of_event(event: Event, take outcomes: List<Outcomes>, policy: Policy) -> EventReport {
+pub fn EventReport.of(event: Event, take outcomes: List<Outcomes>, policy: Policy) -> EventReport {
   happened = outcomes.sum(row => row.happened)
   EventReport {
     event,

@@ -4,4 +4,4 @@ pub type Terrain = coastal | valley | mountain
 pub const terrain_count = 3
 
 // A terrain's position, as the vector code holds it.
-pub type Group = u32 where it < terrain_count
+pub type TerrainIndex = u32 where it < terrain_count

@@ -86,33 +86,33 @@ spec fn Part.is_zeroed(self, limits: [F32]) -> Bool {
 }
 
 // One block of a part's cases, which starts at `offset`. Those before `done` have been counted.
-spec data Step { member_count: Int, cases: List<Case>, done: Int, offset: Int }
+spec data Block { member_count: Int, cases: List<Case>, done: Int, offset: Int }
 
-spec fn Step.is_valid(self) -> Bool {
+spec fn Block.is_valid(self) -> Bool {
   2 <= @member_count < 0x4000
     and 0 <= @offset <= @done < @offset + wide <= @cases.size
     and every case in @cases { case.members.size == @member_count }
 }
 
-spec fn Step.before(self) -> [Case] {
+spec fn Block.before(self) -> [Case] {
   require @is_valid()
 
   @cases[..@done]
 }
 
-spec fn Step.after(self) -> [Case] {
+spec fn Block.after(self) -> [Case] {
   require @is_valid()
 
   @cases[..@offset + wide]
 }
 
-spec fn Step.lane(self, k: Int) -> Case {
+spec fn Block.lane(self, k: Int) -> Case {
   require @is_valid(), 0 <= k < wide
 
   @cases[@offset + k]
 }
 
-spec fn Step.is_complete(self, k: Int) -> Bool {
+spec fn Block.is_complete(self, k: Int) -> Bool {
   require @is_valid(), 0 <= k < wide
 
   is_complete(@lane(k).observed, @lane(k).members)
@@ -120,7 +120,7 @@ spec fn Step.is_complete(self, k: Int) -> Bool {
 
 // What the vector code has found for each lane.
 
-spec fn Step.has_moments(self, errors: [F64; wide], variances: [F64; wide]) -> Bool {
+spec fn Block.has_moments(self, errors: [F64; wide], variances: [F64; wide]) -> Bool {
   require @is_valid()
 
   every k in 0..wide {
@@ -128,13 +128,13 @@ spec fn Step.has_moments(self, errors: [F64; wide], variances: [F64; wide]) -> B
   }
 }
 
-spec fn Step.has_complete(self, mask: u64) -> Bool {
+spec fn Block.has_complete(self, mask: u64) -> Bool {
   require @is_valid()
 
   every k in 0..wide { has_bit(mask, k) == @is_complete(k) }
 }
 
-spec fn Step.has_counted(self, mask: u64) -> Bool {
+spec fn Block.has_counted(self, mask: u64) -> Bool {
   require @is_valid()
 
   every k in 0..wide {
@@ -142,7 +142,7 @@ spec fn Step.has_counted(self, mask: u64) -> Bool {
   }
 }
 
-spec fn Step.has_missing(self, mask: u64) -> Bool {
+spec fn Block.has_missing(self, mask: u64) -> Bool {
   require @is_valid()
 
   every k in 0..wide {
@@ -150,19 +150,19 @@ spec fn Step.has_missing(self, mask: u64) -> Bool {
   }
 }
 
-spec fn Step.has_groups(self, groups: [u32; wide]) -> Bool {
+spec fn Block.has_terrains(self, terrain_indexes: [u32; wide]) -> Bool {
   require @is_valid()
 
-  every k in 0..wide { groups[k] == Int(@lane(k).terrain) }
+  every k in 0..wide { terrain_indexes[k] == Int(@lane(k).terrain) }
 }
 
-spec fn Step.has_observed(self, seen: [F32; wide]) -> Bool {
+spec fn Block.has_observed(self, seen: [F32; wide]) -> Bool {
   require @is_valid()
 
   every k in 0..wide { identical(seen[k], @lane(k).observed) }
 }
 
-spec fn Step.has_ranks(self, below: [u32; wide], tied: [u32; wide]) -> Bool {
+spec fn Block.has_ranks(self, below: [u32; wide], tied: [u32; wide]) -> Bool {
   require @is_valid()
 
   every k in 0..wide {
@@ -171,20 +171,20 @@ spec fn Step.has_ranks(self, below: [u32; wide], tied: [u32; wide]) -> Bool {
   }
 }
 
-spec fn Step.has_under(self, under: [u32; wide], limit: F32) -> Bool {
+spec fn Block.has_under(self, under: [u32; wide], limit: F32) -> Bool {
   require @is_valid()
 
   every k in 0..wide { under[k] == @lane(k).members_under(limit) <= @member_count }
 }
 
-spec fn Step.has_rank_cells(self, cells: [u32]) -> Bool {
+spec fn Block.has_rank_cells(self, cells: [u32]) -> Bool {
   require @is_valid()
 
   cells.size == wide and every k in 0..wide { cells[k] == ranks.cell_of(@member_count, @lane(k)) }
 }
 
 // The cells are counted from `first`.
-spec fn Step.has_event_cells(self, cells: [u32], first: Int, index: Int, limit: F32) -> Bool {
+spec fn Block.has_event_cells(self, cells: [u32], first: Int, index: Int, limit: F32) -> Bool {
   require @is_valid()
 
   cells.size == wide and every k in 0..wide {
@@ -195,7 +195,7 @@ spec fn Step.has_event_cells(self, cells: [u32], first: Int, index: Int, limit: 
   }
 }
 
-spec fn Step.splits(self, counted: u64, early: u64, later: u64, cells: [u32]) -> Bool {
+spec fn Block.splits(self, counted: u64, early: u64, later: u64, cells: [u32]) -> Bool {
   cells.size == wide and every k in 0..wide {
     has_bit(early, k) == (has_bit(counted, k) and cells[k] < first_rows_size(@member_count))
       and has_bit(later, k) == (has_bit(counted, k) and cells[k] >= first_rows_size(@member_count))
@@ -219,69 +219,76 @@ spec fn is_counted(
   }
 }
 
-proof fn none_skipped(skipped: [u8], step: Step) {
-  require step.is_valid(), has_skipped(skipped, step.before())
-  require every k in 0..wide { step.is_complete(k) }
+proof fn none_skipped(skipped: [u8], block: Block) {
+  require block.is_valid(), has_skipped(skipped, block.before())
+  require every k in 0..wide { block.is_complete(k) }
 
-  claim has_skipped(skipped, step.after())
+  claim has_skipped(skipped, block.after())
 }
 
-spec fn Step.block(self) -> [Case] {
+spec fn Block.lane_cases(self) -> [Case] {
   require @is_valid()
 
   @cases[@offset..@offset + wide]
 }
 
-spec fn Step.added(self) -> [Case] {
+spec fn Block.added(self) -> [Case] {
   require @is_valid()
 
-  @block()[@done - @offset..]
+  @lane_cases()[@done - @offset..]
 }
 
-proof fn step_adds(step: Step) {
-  require step.is_valid()
+proof fn block_adds(block: Block) {
+  require block.is_valid()
 
-  claim identical(step.after(), step.before() + step.added())
+  claim identical(block.after(), block.before() + block.added())
 }
 
-proof fn missing_hits(step: Step, missing: u64, groups: [u32; wide], terrain: Terrain) {
-  require step.is_valid(), step.has_missing(missing), step.has_groups(groups)
+proof fn missing_hits(block: Block, missing: u64, terrain_indexes: [u32; wide], terrain: Terrain) {
+  require block.is_valid(), block.has_missing(missing), block.has_terrains(terrain_indexes)
 
-  claim count_missing(step.after(), terrain)
-    == count_missing(step.before(), terrain) + hits(missing, groups, Int(terrain))
+  claim count_missing(block.after(), terrain)
+    == count_missing(block.before(), terrain) + hits(missing, terrain_indexes, Int(terrain))
 
-  lanes.hits_count(missing, groups, Int(terrain), step.block(), step.done - step.offset, case => {
-    case.terrain == terrain and not is_complete(case.observed, case.members)
-  })
+  lanes.hits_count(
+    missing,
+    terrain_indexes,
+    Int(terrain),
+    block.lane_cases(),
+    block.done - block.offset,
+    case => {
+      case.terrain == terrain and not is_complete(case.observed, case.members)
+    },
+  )
 }
 
 // The lanes in a rank's cell are the new cases of that rank.
-proof fn rank_hits(step: Step, counted: u64, early: u64, later: u64, cells: [u32], rank: Rank) {
-  require step.is_valid(), step.has_counted(counted), step.has_rank_cells(cells)
-  require step.splits(counted, early, later, cells), rank.fits(step.member_count)
+proof fn rank_hits(block: Block, counted: u64, early: u64, later: u64, cells: [u32], rank: Rank) {
+  require block.is_valid(), block.has_counted(counted), block.has_rank_cells(cells)
+  require block.splits(counted, early, later, cells), rank.fits(block.member_count)
 
-  spec cell = rank.cell(step.member_count)
-  spec is_early = cell < first_rows_size(step.member_count)
+  spec cell = rank.cell(block.member_count)
+  spec is_early = cell < first_rows_size(block.member_count)
 
-  claim rank.count_in(step.after())
-    == rank.count_in(step.before()) + hits(if is_early { early } else { later }, cells, cell)
+  claim rank.count_in(block.after())
+    == rank.count_in(block.before()) + hits(if is_early { early } else { later }, cells, cell)
 
   prove every k in 0..wide {
     (cells[k] == cell)
-      == (step.lane(k).terrain == rank.terrain
-        and step.lane(k).members_below() == rank.below
-        and step.lane(k).members_tied() == rank.tied)
+      == (block.lane(k).terrain == rank.terrain
+        and block.lane(k).members_below() == rank.below
+        and block.lane(k).members_tied() == rank.tied)
   } by {
     // No two ranks share a cell.
-    ranks.case_has_cell(step.member_count, step.lane(k))
+    ranks.case_has_cell(block.member_count, block.lane(k))
   }
 
   lanes.hits_count(
     if is_early { early } else { later },
     cells,
     cell,
-    step.block(),
-    step.done - step.offset,
+    block.lane_cases(),
+    block.done - block.offset,
     case => {
       case.is_counted_in(rank.terrain)
         and case.members_below() == rank.below
@@ -292,7 +299,7 @@ proof fn rank_hits(step: Step, counted: u64, early: u64, later: u64, cells: [u32
 
 // An event's lanes are in none of the ranks' cells.
 proof fn event_misses_ranks(
-  step: Step,
+  block: Block,
   mask: u64,
   cells: [u32],
   first: Int,
@@ -300,8 +307,8 @@ proof fn event_misses_ranks(
   limit: F32,
   cell: Int,
 ) {
-  require step.is_valid(), step.has_event_cells(cells, first, index, limit)
-  require cell < first_rows_size(step.member_count)
+  require block.is_valid(), block.has_event_cells(cells, first, index, limit)
+  require cell < first_rows_size(block.member_count)
 
   claim hits(mask, cells, cell - first) == 0
 
@@ -310,7 +317,7 @@ proof fn event_misses_ranks(
 
 // The lanes in a slot's cell are the new cases of that slot, and there are none for another event.
 proof fn slot_hits(
-  step: Step,
+  block: Block,
   counted: u64,
   cells: [u32],
   first: Int,
@@ -318,28 +325,28 @@ proof fn slot_hits(
   limit: F32,
   slot: Slot,
 ) {
-  require step.is_valid(),
-    step.has_counted(counted),
-    step.has_event_cells(cells, first, index, limit)
-  require slot.under <= step.member_count
+  require block.is_valid(),
+    block.has_counted(counted),
+    block.has_event_cells(cells, first, index, limit)
+  require slot.under <= block.member_count
 
-  spec cell = first_rows_size(step.member_count) + slot.cell(step.member_count) - first
+  spec cell = first_rows_size(block.member_count) + slot.cell(block.member_count) - first
 
   claim hits(counted, cells, cell)
     == if slot.index == index {
-      slot.count_in(step.after(), limit) - slot.count_in(step.before(), limit)
+      slot.count_in(block.after(), limit) - slot.count_in(block.before(), limit)
     } else {
       0
     }
 
-  step_adds(step)
+  block_adds(block)
   prove every k in 0..wide {
-    if step.is_complete(k) {
-      (cells[k] == cell) == (slot.index == index and slot.has(step.lane(k), limit))
+    if block.is_complete(k) {
+      (cells[k] == cell) == (slot.index == index and slot.has(block.lane(k), limit))
     }
   } by {
     // No two slots share a cell.
-    events.case_has_cell(step.member_count, step.lane(k), index, limit)
+    events.case_has_cell(block.member_count, block.lane(k), index, limit)
   }
 
   if slot.index == index {
@@ -347,32 +354,32 @@ proof fn slot_hits(
       counted,
       cells,
       cell,
-      step.block(),
-      step.done - step.offset,
+      block.lane_cases(),
+      block.done - block.offset,
       case => slot.has(case, limit),
     )
   }
 }
 
-spec fn Step.has_rows(self, rows: [[u32]], limits: [F32]) -> Bool {
+spec fn Block.has_rows(self, rows: [[u32]], limits: [F32]) -> Bool {
   require @is_valid()
 
   rows.size <= min(limits.size, 1 << 48)
     and every j, row in rows { @has_event_cells(row, 0, j, limits[j]) }
 }
 
-proof fn rows_miss_ranks(step: Step, mask: u64, rows: [[u32]], limits: [F32], cell: Int) {
-  require step.is_valid(), step.has_rows(rows, limits), cell < first_rows_size(step.member_count)
+proof fn rows_miss_ranks(block: Block, mask: u64, rows: [[u32]], limits: [F32], cell: Int) {
+  require block.is_valid(), block.has_rows(rows, limits), cell < first_rows_size(block.member_count)
 
   claim hits_in_rows(mask, rows, cell) == 0
 
   prove every j in 0..rows.size { hits(mask, rows[j], cell) == 0 } by {
-    event_misses_ranks(step, mask, rows[j], 0, j, limits[j], cell)
+    event_misses_ranks(block, mask, rows[j], 0, j, limits[j], cell)
   }
 }
 
 proof fn ranks_are_counted(
-  step: Step,
+  block: Block,
   counted: u64,
   early: u64,
   later: u64,
@@ -384,23 +391,23 @@ proof fn ranks_are_counted(
   others_before: [u32],
   others_after: [u32],
 ) {
-  spec member_count = step.member_count
+  spec member_count = block.member_count
 
-  require step.is_valid(),
-    step.has_counted(counted),
-    step.has_rank_cells(cells),
-    step.has_rows(rows, limits)
-  require step.splits(counted, early, later, cells),
+  require block.is_valid(),
+    block.has_counted(counted),
+    block.has_rank_cells(cells),
+    block.has_rows(rows, limits)
+  require block.splits(counted, early, later, cells),
     is_counted(before, after, early, later, cells, rows)
   require every cell: Int {
     times_listed(others_after, cell) == times_listed(others_before, cell) + hits(later, cells, cell)
   }
 
-  require has_ranks(member_count, before, others_before, step.before())
+  require has_ranks(member_count, before, others_before, block.before())
 
-  claim has_ranks(member_count, after, others_after, step.after())
+  claim has_ranks(member_count, after, others_after, block.after())
 
-  unfold has_ranks(member_count, before, others_before, step.before())
+  unfold has_ranks(member_count, before, others_before, block.before())
   prove every k in 0..wide {
     cells[k] < first_rows_size(member_count) or ranks.is_later_cell(member_count, cells[k])
   }
@@ -412,20 +419,20 @@ proof fn ranks_are_counted(
   prove every cell in 0..first_rows_size(member_count) {
     after[cell] == before[cell] + hits(early, cells, cell)
   } by {
-    rows_miss_ranks(step, early, rows, limits, cell)
+    rows_miss_ranks(block, early, rows, limits, cell)
   }
 
   prove every rank: Rank {
     if rank.fits(member_count) {
-      rank.count_in(step.after()) == cases_at(member_count, after, others_after, rank)
+      rank.count_in(block.after()) == cases_at(member_count, after, others_after, rank)
     }
   } by {
-    rank_hits(step, counted, early, later, cells, rank)
+    rank_hits(block, counted, early, later, cells, rank)
   }
 }
 
 proof fn events_are_counted(
-  step: Step,
+  block: Block,
   counted: u64,
   early: u64,
   later: u64,
@@ -435,15 +442,15 @@ proof fn events_are_counted(
   before: [u8],
   after: [u8],
 ) {
-  spec member_count = step.member_count
+  spec member_count = block.member_count
 
-  require step.is_valid(), step.has_counted(counted), step.has_rows(rows, limits)
-  require step.splits(counted, early, later, cells),
+  require block.is_valid(), block.has_counted(counted), block.has_rows(rows, limits)
+  require block.splits(counted, early, later, cells),
     is_counted(before, after, early, later, cells, rows)
-  require has_events(member_count, before, limits, 0, limits.size, step.before())
+  require has_events(member_count, before, limits, 0, limits.size, block.before())
 
-  claim has_events(member_count, after, limits, 0, rows.size, step.after())
-  claim has_events(member_count, after, limits, rows.size, limits.size, step.before())
+  claim has_events(member_count, after, limits, 0, rows.size, block.after())
+  claim has_events(member_count, after, limits, rows.size, limits.size, block.before())
 
   prove every slot: Slot {
     if slot.fits(member_count, limits.size) {
@@ -452,26 +459,26 @@ proof fn events_are_counted(
         after,
         limits,
         slot,
-        if slot.index < rows.size { step.after() } else { step.before() },
+        if slot.index < rows.size { block.after() } else { block.before() },
       )
     }
   } by {
     cell = first_rows_size(member_count) + slot.cell(member_count)
     lanes.hits_split(counted, early, later, rows, cell)
     prove every j in 0..rows.size { j == slot.index or hits(counted, rows[j], cell) == 0 } by {
-      slot_hits(step, counted, rows[j], 0, j, limits[j], slot)
+      slot_hits(block, counted, rows[j], 0, j, limits[j], slot)
     }
 
     lanes.hits_in_one_row(counted, rows, cell, slot.index)
     if slot.index < rows.size {
-      slot_hits(step, counted, rows[slot.index], 0, slot.index, limits[slot.index], slot)
+      slot_hits(block, counted, rows[slot.index], 0, slot.index, limits[slot.index], slot)
     }
   }
 }
 
 // The same for an event that has a pass of its own.
 proof fn event_is_counted(
-  step: Step,
+  block: Block,
   counted: u64,
   before: [u8],
   after: [u8],
@@ -480,23 +487,23 @@ proof fn event_is_counted(
   index: Size,
   cells: [u32],
 ) {
-  spec member_count = step.member_count
+  spec member_count = block.member_count
   spec first = first_rows_size(member_count) + events.cells_before(member_count, index)
 
-  require step.is_valid(), step.has_counted(counted), index < limits.size
-  require step.has_event_cells(cells, first, index, limits[index])
+  require block.is_valid(), block.has_counted(counted), index < limits.size
+  require block.has_event_cells(cells, first, index, limits[index])
   require after.size == before.size
   require every cell in 0..after.size {
     after[cell] == before[cell] + hits(counted, cells, cell - first)
   }
 
-  require has_ranks(member_count, before, others, step.after())
-  require has_events(member_count, before, limits, 0, index, step.after())
-  require has_events(member_count, before, limits, index, limits.size, step.before())
+  require has_ranks(member_count, before, others, block.after())
+  require has_events(member_count, before, limits, 0, index, block.after())
+  require has_events(member_count, before, limits, index, limits.size, block.before())
 
-  claim has_ranks(member_count, after, others, step.after())
-  claim has_events(member_count, after, limits, 0, index + 1, step.after())
-  claim has_events(member_count, after, limits, index + 1, limits.size, step.before())
+  claim has_ranks(member_count, after, others, block.after())
+  claim has_events(member_count, after, limits, 0, index + 1, block.after())
+  claim has_events(member_count, after, limits, index + 1, limits.size, block.before())
 
   prove every slot: Slot {
     if slot.fits(member_count, limits.size) {
@@ -505,10 +512,10 @@ proof fn event_is_counted(
         after,
         limits,
         slot,
-        if slot.index <= index { step.after() } else { step.before() },
+        if slot.index <= index { block.after() } else { block.before() },
       )
     }
   } by {
-    slot_hits(step, counted, cells, first, index, limits[index], slot)
+    slot_hits(block, counted, cells, first, index, limits[index], slot)
   }
 }

@@ -6,14 +6,15 @@ spec fn is_read_up_to(
   values: [F32],
   description: Description,
   readings: [F32],
-  strays_before: [u32],
-  strays: [u32],
+  out_of_range_before: [u32],
+  out_of_range: [u32],
 ) -> Bool {
-  readings.size == values.size == strays.size == strays_before.size and every i, value in values {
-    (i >= done or identical(readings[i], description.reading(value)))
-      and (strays[i] != 0)
-        == (strays_before[i] != 0 or (i < done and description.is_out_of_range(value)))
-  }
+  readings.size == values.size == out_of_range.size == out_of_range_before.size
+    and every i, value in values {
+      (i >= done or identical(readings[i], description.reading(value)))
+        and (out_of_range[i] != 0)
+          == (out_of_range_before[i] != 0 or (i < done and description.is_out_of_range(value)))
+    }
 }
 
 spec fn row_of(forecasts: [F32], member: Int, size: Int) -> [F32] {
