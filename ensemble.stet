@@ -10,6 +10,7 @@ import ./core/batch { Batch }
 import ./core/cases { cases_of, count_complete, count_missing, count_tied }
 import ./core/description { first_missing }
 import ./core/diagnosis
+import ./core/errors
 import ./core/events
 import ./core/group
 import ./core/moments { sums_of }
@@ -26,7 +27,7 @@ pub type Description = description.Description
 pub type Step = description.Step
 pub type Limit = description.Limit
 pub type RankCount = ranks.RankCount
-pub type Errors = group.Errors
+pub type Errors = errors.Errors
 pub type Amounts = amounts.Amounts
 pub type Event = events.Event
 pub type Comparison = events.Comparison
@@ -201,7 +202,7 @@ pub fn Verifier.report(self, terrain: Terrain, policy: Policy = Policy {}) -> Re
   }
 
   // Spread and error come from the counted cases alone.
-  claim group.are_errors(
+  claim errors.are_errors(
     result.errors,
     sums_of(@cases(), @merges(), terrain),
     result.cases,

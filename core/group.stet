@@ -8,18 +8,16 @@ import ./cases {
   Case, are_complete, column, count_complete, count_missing, count_tied, rows_are_members,
 }
 import ./description { Description }
+import ./errors { ErrorTally, Errors, are_errors }
 import ./events { Event, EventTally, Outcomes, Slot }
 import ./lanes
-import ./moments { Merges, Sums, error_of, sums_of, variance_of }
-import ./part { Part, are_moments_of }
+import ./moments { Merges, sums_of }
+import ./part { Part }
 import ./plan { Plan }
 import ./policy { Policy }
 import ./ranks { Rank, RankCount, RankTally }
 import ./readings { Readings }
 import ./terrain { Terrain, terrain_count }
-
-// A sum for each terrain, and a spare one that makes them a whole vector.
-const sum_lanes = terrain_count + 1
 
 // The arrays are in the order of Terrain's cases.
 pub type Groups {
@@ -33,12 +31,10 @@ pub type Groups {
 
   pub readonly ranks: RankTally,
   pub readonly events: EventTally,
+  error_tally: ErrorTally = ErrorTally.new(),
   amount_tally: AmountTally = AmountTally.new(),
   pub readonly skipped: [Int; terrain_count] = [0; terrain_count],
   pub readonly out_of_range: [Int; terrain_count] = [0; terrain_count],
-  error_sums: [F64; sum_lanes] = [0.0; sum_lanes],
-  squared_error_sums: [F64; sum_lanes] = [0.0; sum_lanes],
-  variance_sums: [F64; sum_lanes] = [0.0; sum_lanes],
 }
   claim @events.member_count == @ranks.member_count
   claim every case in @cases { case.members.size == @ranks.member_count }
@@ -48,7 +44,7 @@ pub type Groups {
   claim has_skipped(@skipped, @cases)
   claim @description.has_counts(@out_of_range, @raw_cases)
   claim @merges.fit(@cases.size)
-  claim has_sums(@error_sums, @squared_error_sums, @variance_sums, @cases, @merges)
+  claim @error_tally.holds(@cases, @merges)
 
 // Whether these are the earlier groups, with some more cases.
 pub spec fn Groups.extends(self, earlier: Groups, cases: [Case]) -> Bool {
@@ -62,22 +58,6 @@ pub spec fn Groups.extends(self, earlier: Groups, cases: [Case]) -> Bool {
 // The same, for cases that had yet to be read.
 pub spec fn Groups.extends_raw(self, earlier: Groups, raw: [Case]) -> Bool {
   identical(@raw_cases, earlier.raw_cases + raw) and @extends(earlier, @description.read_cases(raw))
-}
-
-// These are in the unit of the values, apart from the ratio.
-pub data Errors {
-  // The mean of the ensemble's mean minus the observation. It's positive if forecasts are too high.
-  bias: F64,
-
-  // The root mean square of the same difference.
-  rmse: F64,
-
-  // The square root of the members' mean variance.
-  spread: F64,
-
-  // The spread over the RMSE, adjusted so that it's near 1 for a sound ensemble of any size. A bias
-  // lowers it too. It's none if there was no error at all.
-  spread_to_error: F64?,
 }
 
 pub fn Groups.new(member_count: MemberCount, events: [Event], description: Description) -> Groups {
@@ -154,37 +134,7 @@ pub fn Groups.amounts(self, terrain: Terrain, policy: Policy) -> Amounts? {
 pub fn Groups.errors(self, terrain: Terrain, case_count: Int) -> Errors? {
   claim are_errors(result, sums_of(@cases, @merges, terrain), case_count, @ranks.member_count)
 
-  if case_count == 0 { return none }
-
-  cases = F64(case_count)
-  rmse = (@squared_error_sums[Int(terrain)] / cases).sqrt()
-  spread = (@variance_sums[Int(terrain)] / cases).sqrt()
-
-  // The mean of a few members has some error of its own, even if they're drawn perfectly.
-  small_ensemble = (1.0 + 1.0 / F64(@ranks.member_count)).sqrt()
-  Errors {
-    bias: @error_sums[Int(terrain)] / cases,
-    rmse,
-    spread,
-    spread_to_error: if rmse > 0.0 { small_ensemble * spread / rmse } else { none },
-  }
-}
-
-// Whether these are the errors of a group that has those sums.
-pub spec fn are_errors(
-  errors: Errors?,
-  sums: Sums,
-  case_count: Int,
-  member_count: MemberCount,
-) -> Bool {
-  some(found) = errors else return case_count == 0
-  cases = F64(case_count)
-  ratio = (1.0 + 1.0 / F64(member_count)).sqrt() * found.spread / found.rmse
-  case_count != 0
-    and identical(found.bias, sums.errors / cases)
-    and identical(found.rmse, (sums.squared_errors / cases).sqrt())
-    and identical(found.spread, (sums.variances / cases).sqrt())
-    and identical(found.spread_to_error, if found.rmse > 0.0 { some(ratio) } else { none })
+  @error_tally.errors(terrain, case_count, @ranks.member_count)
 }
 
 // Adds all that the other groups have tallied, terrain by terrain.
@@ -200,25 +150,15 @@ pub fn Groups.merge(edit self, other: Groups) {
 
   @ranks.merge(other.ranks)
   @events.merge(other.events)
+  @error_tally.merge(other.error_tally)
   @amount_tally.merge(other.amount_tally)
   for index in 0..terrain_count {
     @skipped[index] += other.skipped[index]
     @out_of_range[index] += other.out_of_range[index]
-    @error_sums[index] += other.error_sums[index]
-    @squared_error_sums[index] += other.squared_error_sums[index]
-    @variance_sums[index] += other.variance_sums[index]
   }
 
   proof {
     description.equal_ones_read_alike(@description, other.description, other.raw_cases)
-    prove every terrain: Terrain {
-      identical(
-        lane_of(@error_sums, @squared_error_sums, @variance_sums, terrain),
-        lane_of(old @error_sums, old @squared_error_sums, old @variance_sums, terrain)
-          .plus(lane_of(other.error_sums, other.squared_error_sums, other.variance_sums, terrain)),
-      )
-    }
-
     moments.sums_merge(@cases, @merges, other.cases, other.merges)
     events_merge(old @events, other.events, @events, @cases, other.cases)
     amounts.equal_limits_hold_alike(
@@ -310,7 +250,6 @@ fn Groups.add_parts(edit self, parts: [Part], batch: Batch) {
   }
 }
 
-// The sums are added in the order of the cases, so they don't depend on where batches were cut.
 simd fn Groups.add_part(edit self, part: Part, batch: Batch) {
   proved require batch.fits(@ranks.member_count)
   proved require part.member_count == @ranks.member_count
@@ -323,53 +262,9 @@ simd fn Groups.add_part(edit self, part: Part, batch: Batch) {
 
   spec added = @description.read_cases(raw)
 
-  // Each terrain has a lane, and gets a zero from the others' cases.
-  var errors = @error_sums, squared_errors = @squared_error_sums, variances = @variance_sums
-  (case_errors, case_variances) = (part.errors()[..part.size], part.variances()[..part.size])
-  prove every i, case in added { are_moments_of(case_errors[i], case_variances[i], case) }
-  for case, terrain in batch.terrains[part.start..part.start + part.size] {
-    invariant has_sums(errors, squared_errors, variances, @cases + added[..case], @merges)
-
-    spec before = (errors, squared_errors, variances)
-    is_own = own_lanes[Int(terrain)]
-    for k in 0..sum_lanes {
-      error = if is_own[k] != 0 { case_errors[case] } else { 0.0 }
-      errors[k] += error
-      squared_errors[k] += error * error
-      variances[k] += if is_own[k] != 0 { case_variances[case] } else { 0.0 }
-    }
-
-    prove every group: Terrain {
-      identical(
-        lane_of(errors, squared_errors, variances, group),
-        with_moments(
-          lane_of(before.0, before.1, before.2, group),
-          group == terrain,
-          case_errors[case],
-          case_variances[case],
-        ),
-      )
-    }
-
-    prove identical(@cases + added[..case + 1], @cases + added[..case] + [added[case]])
-    prove every group: Terrain {
-      identical(
-        lane_of(errors, squared_errors, variances, group),
-        sums_of(@cases + added[..case] + [added[case]], @merges, group),
-      )
-    } by {
-      sums_take_case(
-        @cases + added[..case],
-        @merges,
-        added[case],
-        case_errors[case],
-        case_variances[case],
-        group,
-      )
-    }
-  }
-
-  (@error_sums, @squared_error_sums, @variance_sums) = (errors, squared_errors, variances)
+  terrains = batch.terrains[part.start..part.start + part.size]
+  @error_tally.add_run(terrains, part.errors(), part.variances())
+  proof errors.run_adds_cases(terrains, part.errors(), part.variances(), @cases, @merges, added)
   proof part.shows(added, @events.limits)
   add_ranks(edit @ranks, part)
   for index, skipped in part.skipped { @skipped[index] += skipped }
@@ -393,8 +288,6 @@ simd fn Groups.add_part(edit self, part: Part, batch: Batch) {
   @cases = proof_only(@cases + added)
   @raw_cases = proof_only(@raw_cases + raw)
 }
-
-const own_lanes: [[u64; sum_lanes]; terrain_count] = [[1, 0, 0, 0], [0, 1, 0, 0], [0, 0, 1, 0]]
 
 inline fn add_ranks(edit tally: RankTally, part: Part) {
   proved require part.member_count == tally.member_count
@@ -491,37 +384,22 @@ inline fn Groups.add_block<n>(edit self, batch: Batch, at: Size) {
     invariant @ranks.member_count == old @ranks.member_count
     invariant has_ranks(@ranks, @cases + added[..k])
     invariant has_skipped(@skipped, @cases + added[..k])
-    invariant has_sums(
-      @error_sums,
-      @squared_error_sums,
-      @variance_sums,
-      @cases + added[..k],
-      @merges,
-    )
+    invariant @error_tally.holds(@cases + added[..k], @merges)
 
-    spec before = (@ranks, @error_sums, @squared_error_sums, @variance_sums)
+    spec before = (@ranks, @error_tally)
     prove identical(@cases + added[..k + 1], @cases + added[..k] + [added[k]])
     proof rows_are_members(members, at + k)
     error = measures.error[k]
     if error.is_finite() {
       @ranks.add(terrain, measures.below[k], measures.tied[k])
-      @error_sums[Int(terrain)] += error
-      @squared_error_sums[Int(terrain)] += error * error
-      @variance_sums[Int(terrain)] += measures.variance[k]
+      @error_tally.add(terrain, error, measures.variance[k])
     } else {
       @skipped[Int(terrain)] += 1
     }
 
     proof {
       ranks_take_case(before.0, @ranks, @cases + added[..k], added[k])
-      prove every group: Terrain {
-        identical(
-          lane_of(@error_sums, @squared_error_sums, @variance_sums, group),
-          sums_of(@cases + added[..k] + [added[k]], @merges, group),
-        )
-      } by {
-        one_more(@cases + added[..k], @merges, added[k], group)
-      }
+      errors.tally_takes_case(before.1, @error_tally, @cases + added[..k], @merges, added[k])
     }
   }
 

@@ -31,6 +31,18 @@ pub spec fn square_sum(members: [F32], origin: F64) -> F64 {
   offset.mul_add(offset, square_sum(members[..members.size - 1], origin))
 }
 
+// Whether these are what a case adds to its group's sums, which is zeros if it has a missing value.
+pub spec fn are_moments_of(error: F64, variance: F64, case: Case) -> Bool {
+  opaque
+
+  if is_complete(case.observed, case.members) {
+    identical(error, error_of(case.observed, case.members))
+      and identical(variance, variance_of(case.members))
+  } else {
+    identical(error, 0.0) and identical(variance, 0.0)
+  }
+}
+
 pub spec data Sums { errors: F64 = 0.0, squared_errors: F64 = 0.0, variances: F64 = 0.0 }
 
 pub spec fn Sums.plus(self, other: Sums) -> Sums {

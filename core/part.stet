@@ -10,7 +10,7 @@ import ./cases { Case, column, count_missing, is_complete, rows_are_members }
 import ./description { Description, Limit }
 import ./events { Slot }
 import ./lanes { hits, hits_in_rows, times_listed }
-import ./moments { error_of, variance_of }
+import ./moments { are_moments_of }
 import ./ranks { Rank, first_rows_size }
 import ./readings { Readings }
 import ./terrain { Terrain, TerrainIndex, terrain_count }

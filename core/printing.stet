@@ -1,7 +1,7 @@
 // Writes a report for a person to read.
 import ./amounts { Amounts }
 import ./diagnosis { Bias, Diagnosis }
-import ./group { Errors }
+import ./errors { Errors }
 import ./report { EventReport, Report }
 
 pub fn text_of(report: Report) -> Text {

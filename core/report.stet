@@ -3,9 +3,10 @@ import ./amounts { Amounts }
 import ./batch { MemberCount }
 import ./cases { Case, count_complete, count_missing, count_tied }
 import ./diagnosis { Diagnosis }
+import ./errors { Errors, are_errors }
 import ./event_diagnosis { diagnose_event }
 import ./events { Event, Outcomes, Scores, are_outcomes, count_observed, scores }
-import ./group { Errors, Groups, are_errors }
+import ./group { Groups }
 import ./moments { sums_of }
 import ./policy { Policy }
 import ./printing

@@ -19,28 +19,6 @@ spec fn has_skipped(skipped: [Int; terrain_count], cases: [Case]) -> Bool {
   every terrain: Terrain { skipped[Int(terrain)] == count_missing(cases, terrain) }
 }
 
-spec fn has_sums(
-  errors: Lanes,
-  squares: Lanes,
-  variances: Lanes,
-  cases: [Case],
-  merges: Merges,
-) -> Bool {
-  every terrain: Terrain {
-    identical(lane_of(errors, squares, variances, terrain), sums_of(cases, merges, terrain))
-  }
-}
-
-type Lanes = [F64; sum_lanes]
-
-spec fn lane_of(errors: Lanes, squares: Lanes, variances: Lanes, terrain: Terrain) -> Sums {
-  Sums {
-    errors: errors[Int(terrain)],
-    squared_errors: squares[Int(terrain)],
-    variances: variances[Int(terrain)],
-  }
-}
-
 // Adding parts.
 
 // Where the first `count` parts end.
@@ -59,61 +37,6 @@ proof fn none_missing(before: Groups, after: Groups, added: [Case]) {
   require has_skipped(before.skipped, before.cases), has_skipped(after.skipped, after.cases)
 
   claim are_complete(added)
-}
-
-spec fn with_moments(sums: Sums, is_own: Bool, error: F64, variance: F64) -> Sums {
-  own_error = if is_own { error } else { 0.0 }
-  Sums {
-    errors: sums.errors + own_error,
-    squared_errors: sums.squared_errors + own_error * own_error,
-    variances: sums.variances + if is_own { variance } else { 0.0 },
-  }
-}
-
-proof fn one_more(cases: [Case], merges: Merges, case: Case, terrain: Terrain) {
-  require merges.fit(cases.size)
-
-  claim identical(
-    sums_of(cases + [case], merges, terrain),
-    if case.is_counted_in(terrain) {
-      with_moments(
-        sums_of(cases, merges, terrain),
-        true,
-        error_of(case.observed, case.members),
-        variance_of(case.members),
-      )
-    } else {
-      sums_of(cases, merges, terrain)
-    },
-  )
-}
-
-// Another group's case, or one with a missing value, only adds zeros.
-proof fn sums_take_case(
-  cases: [Case],
-  merges: Merges,
-  case: Case,
-  error: F64,
-  variance: F64,
-  terrain: Terrain,
-) {
-  require merges.fit(cases.size), are_moments_of(error, variance, case)
-
-  claim identical(
-    sums_of(cases + [case], merges, terrain),
-    with_moments(sums_of(cases, merges, terrain), terrain == case.terrain, error, variance),
-  )
-
-  sums = sums_of(cases, merges, terrain)
-  zero_adds_nothing(sums.errors)
-  zero_adds_nothing(sums.squared_errors)
-  zero_adds_nothing(sums.variances)
-}
-
-proof fn zero_adds_nothing(sum: F64) {
-  require not identical(sum, -0.0)
-
-  claim identical(sum + 0.0, sum) and identical(sum + 0.0 * 0.0, sum)
 }
 
 // Adding cases one by one.

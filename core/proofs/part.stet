@@ -9,17 +9,6 @@ spec fn has_moments(moments: [F64], size: Int, cases: [Case]) -> Bool {
     and every i, case in cases { are_moments_of(moments[i], moments[size + i], case) }
 }
 
-pub spec fn are_moments_of(error: F64, variance: F64, case: Case) -> Bool {
-  opaque
-
-  if is_complete(case.observed, case.members) {
-    identical(error, error_of(case.observed, case.members))
-      and identical(variance, variance_of(case.members))
-  } else {
-    identical(error, 0.0) and identical(variance, 0.0)
-  }
-}
-
 spec fn has_skipped(skipped: [u8], cases: [Case]) -> Bool {
   skipped.size == terrain_count
     and every terrain: Terrain { skipped[Int(terrain)] == count_missing(cases, terrain) }
