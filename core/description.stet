@@ -147,6 +147,8 @@ internal spec fn Description.has_counts(
 pub proof fn Description.keeps_cases(self, cases: [Case]) {
   require not @changes_values()
 
+  about @read_cases(cases)
+
   claim identical(@read_cases(cases), cases)
   claim every terrain: Terrain { @count_out_of_range(cases, terrain) == 0 }
 }

@@ -16,7 +16,7 @@ import ./part { Part }
 import ./plan { Plan }
 import ./policy { Policy }
 import ./ranks { Rank, RankCount, RankTally }
-import ./readings { Readings }
+import ./readings { with_readings }
 import ./terrain { Terrain, terrain_count }
 
 // The arrays are in the order of Terrain's cases.

@@ -12,7 +12,7 @@ import ./events { Slot }
 import ./lanes { hits, hits_in_rows, times_listed }
 import ./moments { are_moments_of }
 import ./ranks { Rank, first_rows_size }
-import ./readings { Readings }
+import ./readings { with_readings }
 import ./terrain { Terrain, TerrainIndex, terrain_count }
 
 // A part counts in bytes, so it has fewer than 256 cases.
@@ -134,17 +134,11 @@ pub fn Part.measure(edit self, batch: Batch, limits: [F32], description: Descrip
   claim @start == old @start and @size == old @size and @member_count == old @member_count
   claim @is_of(batch, limits, description)
 
-  if not description.changes_values() {
-    proof description.keeps_cases(batch.cases()[@start..@start + @size])
-    return @measure_readings(batch, @start, limits, description.dry_limit)
-  }
+  out_of_range = with_readings(batch, @start, @size, description, (readings, start) => {
+    @measure_readings(readings, start, limits, description.dry_limit)
+  })
 
-  run = Readings.new(batch, @start, @size, description)
-  members = run.members()
-  proof run.shows(members, batch, @start, @size, description)
-  readings = Batch { terrains: run.terrains, observed: run.observed, members }
-  @measure_readings(readings, 0, limits, description.dry_limit)
-  @out_of_range = run.out_of_range
+  @out_of_range = out_of_range
 }
 
 // The batch's values are taken as they are, and the part's cases are those from `start` on.

@@ -7,23 +7,47 @@ import ./cases { cases_of }
 import ./description { Description }
 import ./terrain { Terrain, terrain_count }
 
+// Reads `size` cases from `start` on, and gives `use` a batch of their readings and the place where
+// they start in it. Returns how many of them had a value out of range, in each terrain.
+//
+// Its callers make the claims, since one here would have to hold whatever `use` had captured.
+pub inline fn with_readings(
+  batch: Batch,
+  start: Size,
+  size: Size,
+  description: Description,
+  use: fn(Batch, Size),
+) -> [Int; terrain_count] {
+  proved require batch.fits(batch.members.size) and start + size <= batch.observed.size
+
+  if not description.changes_values() {
+    use(batch, start)
+    return [0; terrain_count]
+  }
+
+  run = Readings.new(batch, start, size, description)
+  members = run.members()
+  use(Batch { terrains: run.terrains, observed: run.observed, members }, 0)
+  run.out_of_range
+}
+
 // A run's rows are too short for the processor to fetch ahead by itself.
 const rows_ahead = 4
 
-pub type Readings {
-  pub readonly terrains: [Terrain],
-  pub readonly observed: List<F32>,
+type Readings {
+  terrains: [Terrain],
+  observed: List<F32>,
   member_count: Size,
 
   // These are a member at a time.
   forecasts: List<F32>,
 
   // The cases in each terrain that had any value out of range.
-  pub readonly out_of_range: [Int; terrain_count],
+  out_of_range: [Int; terrain_count],
 }
   claim @terrains.size == @observed.size and @forecasts.size == @member_count * @observed.size
 
-pub fn Readings.members(self) -> List<[F32]> {
+fn Readings.members(self) -> List<[F32]> {
   claim @has_members(result)
 
   size = @observed.size
@@ -31,12 +55,7 @@ pub fn Readings.members(self) -> List<[F32]> {
 }
 
 // Reads `size` cases, from `start` on.
-pub simd fn Readings.new(
-  batch: Batch,
-  start: Size,
-  size: Size,
-  description: Description,
-) -> Readings {
+simd fn Readings.new(batch: Batch, start: Size, size: Size, description: Description) -> Readings {
   proved require batch.fits(batch.members.size) and start + size <= batch.observed.size
 
   claim result.is_of(batch, start, size, description)

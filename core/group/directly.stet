@@ -7,49 +7,44 @@ fn Groups.add_directly(edit self, batch: Batch) {
 
   claim @extends_raw(old self, batch.cases())
 
-  if not @description.changes_values() {
-    proof @description.keeps_cases(batch.cases())
-    @add_readings(batch)
-    @raw_cases = proof_only(@raw_cases + batch.cases())
-    return
-  }
-
   // A huge ensemble is only copied a block at a time.
   var at: Size = 0
   while at < batch.observed.size {
     invariant at <= batch.observed.size and @extends_raw(old self, batch.cases()[..at])
 
     size = min(wide, batch.observed.size - at)
-    run = Readings.new(batch, at, size, @description)
-    members = run.members()
-    proof run.shows(members, batch, at, size, @description)
-    @add_readings(Batch { terrains: run.terrains, observed: run.observed, members })
-    for index, count in run.out_of_range { @out_of_range[index] += count }
+    out_of_range = with_readings(batch, at, size, copy @description, (readings, start) => {
+      @add_readings(readings, start, start + size)
+    })
+
+    // Without this step, the proof needs a long search.
+    prove @description.has_counts(out_of_range, batch.cases()[at..at + size])
+    for index, count in out_of_range { @out_of_range[index] += count }
     @raw_cases = proof_only(@raw_cases + batch.cases()[at..at + size])
     at += size
   }
 }
 
-// The batch's values are taken as they are.
-simd fn Groups.add_readings(edit self, batch: Batch) {
-  proved require batch.fits(@ranks.member_count)
+// Adds the cases in `start..end`, whose values are taken as they are.
+simd fn Groups.add_readings(edit self, batch: Batch, start: Size, end: Size) {
+  proved require batch.fits(@ranks.member_count) and start <= end <= batch.observed.size
 
-  claim @extends(old self, batch.cases())
+  claim @extends(old self, batch.cases()[start..end])
 
-  var at: Size = 0
-  @add_blocks<wide>(batch, edit at)
-  @add_blocks<medium>(batch, edit at)
-  @add_blocks<narrow>(batch, edit at)
-  @add_blocks<1>(batch, edit at)
+  var at = start
+  @add_blocks<wide>(batch, edit at, end)
+  @add_blocks<medium>(batch, edit at, end)
+  @add_blocks<narrow>(batch, edit at, end)
+  @add_blocks<1>(batch, edit at, end)
 }
 
-inline fn Groups.add_blocks<n>(edit self, batch: Batch, edit at: Size) {
-  proved require batch.fits(@ranks.member_count) and at <= batch.observed.size
+inline fn Groups.add_blocks<n>(edit self, batch: Batch, edit at: Size, end: Size) {
+  proved require batch.fits(@ranks.member_count) and at <= end <= batch.observed.size
 
-  claim old at <= at <= batch.observed.size < at + n
+  claim old at <= at <= end < at + n
   claim @extends(old self, batch.cases()[old at..at])
 
-  while at + n <= batch.observed.size {
+  while at + n <= end {
     @add_block<n>(batch, at)
     at += n
   }

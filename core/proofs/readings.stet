@@ -38,7 +38,7 @@ spec fn has_rows(
   }
 }
 
-pub spec fn Readings.is_of(
+spec fn Readings.is_of(
   self,
   batch: Batch,
   start: Size,
@@ -54,14 +54,14 @@ pub spec fn Readings.is_of(
     }
 }
 
-pub spec fn Readings.has_members(self, members: [[F32]]) -> Bool {
+spec fn Readings.has_members(self, members: [[F32]]) -> Bool {
   members.size == @member_count and every member, values in members {
     identical(values, row_of(@forecasts, member, @observed.size))
   }
 }
 
 // What `is_of` means to whoever measures the copy.
-pub proof fn Readings.shows(
+proof fn Readings.shows(
   self,
   members: [[F32]],
   batch: Batch,
@@ -70,6 +70,8 @@ pub proof fn Readings.shows(
   description: Description,
 ) {
   require @is_of(batch, start, size, description), @has_members(members)
+
+  about @is_of(batch, start, size, description), @has_members(members)
 
   claim members.size == batch.members.size and @terrains.size == @observed.size == size
   claim every values in members { values.size == size }
