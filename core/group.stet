@@ -3,15 +3,15 @@ part group/in_parts, group/directly, group/merging, proofs/group
 
 import ./amounts { AmountTally, Amounts, diagnose_amounts }
 import ./batch { Batch, MemberCount, medium, narrow, wide }
-import ./block
+import ./block { Measures }
 import ./cases {
-  Case, are_complete, column, count_complete, count_missing, count_tied, rows_are_members,
+  Case, are_complete, column, count_complete, count_missing, count_tied, is_complete,
+  rows_are_members,
 }
-import ./description { Description }
+import ./description { Description, Limit }
 import ./errors { ErrorTally, Errors, are_errors }
 import ./events { Event, EventTally, Outcomes, Slot }
-import ./lanes
-import ./moments { Merges, sums_of }
+import ./moments { Merges, error_of, sums_of, variance_of }
 import ./part { Part }
 import ./plan { Plan }
 import ./policy { Policy }

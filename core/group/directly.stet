@@ -57,64 +57,131 @@ inline fn Groups.add_block<n>(edit self, batch: Batch, at: Size) {
 
   claim @extends(old self, added)
 
-  Batch { terrains, observed, members } = batch
-  measures = block.measure<n, 0>(members, observed, [], at, at + n)
-  prove every k, case in added {
-    identical(case, Case {
-      terrain: terrains[at + k],
-      observed: observed[at + k],
-      members: column(members, at + k),
-    })
+  terrains = batch.terrains[at..at + n]
+  measures = block.measure<n, 0>(batch.members, batch.observed, [], at, at + n)
+  prove every k, case in added { is_measured(case, terrains[k], measures, k) } by {
+    rows_are_members(batch.members, at + k)
   }
 
-  for k, terrain in terrains[at..at + n] {
-    invariant @ranks.member_count == old @ranks.member_count
-    invariant has_ranks(@ranks, @cases + added[..k])
-    invariant has_skipped(@skipped, @cases + added[..k])
-    invariant @error_tally.holds(@cases + added[..k], @merges)
+  count_or_skip<n>(
+    edit @ranks,
+    edit @error_tally,
+    edit @skipped,
+    terrains,
+    measures,
+    @cases,
+    @merges,
+    proof_only(added),
+  )
+  add_block_events<n>(edit @events, batch, at, measures, @cases)
+  add_block_amounts<n>(edit @amount_tally, batch, at, @description.dry_limit, @cases)
+  @cases = proof_only(@cases + added)
+}
 
-    spec before = (@ranks, @error_tally)
-    prove identical(@cases + added[..k + 1], @cases + added[..k] + [added[k]])
-    proof rows_are_members(members, at + k)
+// Each of these brings tallies that hold the `earlier` cases up to date with a block.
+
+// Gives each case its rank and its errors, or counts it as skipped if it has a missing value. A
+// loop for each of the three tallies would be slower.
+inline fn count_or_skip<n>(
+  edit rank_tally: RankTally,
+  edit error_tally: ErrorTally,
+  edit skipped: [Int; terrain_count],
+  terrains: [Terrain],
+  measures: Measures<n, 0>,
+  earlier: ProofOnly<List<Case>>,
+  merges: ProofOnly<Merges>,
+  added: ProofOnly<List<Case>>,
+) {
+  proved require has_ranks(rank_tally, earlier) and has_skipped(skipped, earlier)
+  proved require merges.fit(earlier.size) and error_tally.holds(earlier, merges)
+  proved require are_measured(added, terrains, measures)
+
+  claim rank_tally.member_count == old rank_tally.member_count
+  claim has_ranks(rank_tally, earlier + added) and has_skipped(skipped, earlier + added)
+  claim error_tally.holds(earlier + added, merges)
+
+  for k, terrain in terrains {
+    invariant rank_tally.member_count == old rank_tally.member_count
+    invariant has_ranks(rank_tally, earlier + added[..k])
+    invariant has_skipped(skipped, earlier + added[..k])
+    invariant error_tally.holds(earlier + added[..k], merges)
+
+    spec before = (rank_tally, error_tally)
     error = measures.error[k]
     if error.is_finite() {
-      @ranks.add(terrain, measures.below[k], measures.tied[k])
-      @error_tally.add(terrain, error, measures.variance[k])
+      rank_tally.add(terrain, measures.below[k], measures.tied[k])
+      error_tally.add(terrain, error, measures.variance[k])
     } else {
-      @skipped[Int(terrain)] += 1
+      skipped[Int(terrain)] += 1
     }
 
     proof {
-      ranks_take_case(before.0, @ranks, @cases + added[..k], added[k])
-      errors.tally_takes_case(before.1, @error_tally, @cases + added[..k], @merges, added[k])
+      prove identical(earlier + added[..k + 1], earlier + added[..k] + [added[k]])
+      ranks_take_case(before.0, rank_tally, earlier + added[..k], added[k])
+      errors.tally_takes_case(before.1, error_tally, earlier + added[..k], merges, added[k])
     }
   }
+}
 
-  for index in 0..@events.limits.size {
-    invariant @events.member_count == old @events.member_count
-      and identical(@events.limits, old @events.limits)
-    invariant has_events_up_to(@events, @cases, added, index, 0)
+inline fn add_block_events<n>(
+  edit tally: EventTally,
+  batch: Batch,
+  at: Size,
+  measures: Measures<n, 0>,
+  earlier: ProofOnly<List<Case>>,
+) {
+  proved require batch.fits(tally.member_count) and at + n <= batch.observed.size
 
-    under = block.count_under<n>(members, @events.limits[index], at)
+  spec added = batch.cases()[at..at + n]
+
+  proved require has_events(tally, earlier)
+  proved require are_measured(added, batch.terrains[at..at + n], measures)
+
+  claim tally.member_count == old tally.member_count and identical(tally.limits, old tally.limits)
+  claim has_events(tally, earlier + added)
+
+  Batch { terrains, observed, members } = batch
+  prove every k, case in added {
+    identical(case.observed, observed[at + k]) and identical(case.members, column(members, at + k))
+  }
+
+  for index in 0..tally.limits.size {
+    invariant tally.member_count == old tally.member_count
+      and identical(tally.limits, old tally.limits)
+    invariant has_events_up_to(tally, earlier, added, index, 0)
+
+    under = block.count_under<n>(members, tally.limits[index], at)
     for k, terrain in terrains[at..at + n] {
-      invariant @events.member_count == old @events.member_count
-        and identical(@events.limits, old @events.limits)
-      invariant has_events_up_to(@events, @cases, added, index, k)
+      invariant tally.member_count == old tally.member_count
+        and identical(tally.limits, old tally.limits)
+      invariant has_events_up_to(tally, earlier, added, index, k)
 
-      spec before = @events
-      if measures.error[k].is_finite() { @events.add(index, terrain, under[k], observed[at + k]) }
+      spec before = tally
+      if measures.error[k].is_finite() { tally.add(index, terrain, under[k], observed[at + k]) }
       proof {
         rows_are_members(members, at + k)
-        events_take_case(before, @events, @cases, added, index, k)
+        events_take_case(before, tally, earlier, added, index, k)
       }
     }
   }
+}
 
-  if @description.dry_limit is some(limit) {
-    compared = amounts.compare(batch, at, n, limit)
-    @amount_tally.add(compared)
-    proof amounts.tally_takes(old @amount_tally, @amount_tally, compared, @cases, added, limit)
-  }
+inline fn add_block_amounts<n>(
+  edit tally: AmountTally,
+  batch: Batch,
+  at: Size,
+  dry_limit: Limit?,
+  earlier: ProofOnly<List<Case>>,
+) {
+  proved require batch.fits(batch.members.size) and at + n <= batch.observed.size
+  proved require tally.holds(earlier, dry_limit)
 
-  @cases = proof_only(@cases + added)
+  spec added = batch.cases()[at..at + n]
+
+  claim tally.holds(earlier + added, dry_limit)
+
+  limit = dry_limit else return
+  compared = amounts.compare(batch, at, n, limit)
+  tally.add(compared)
+  proof amounts.tally_takes(old tally, tally, compared, earlier, added, dry_limit)
 }

@@ -95,7 +95,7 @@ simd fn Groups.add_part(edit self, part: Part, batch: Batch) {
   @error_tally.add_run(terrains, part.errors(), part.variances())
   proof errors.run_adds_cases(terrains, part.errors(), part.variances(), @cases, @merges, added)
   proof part.shows(added, @events.limits)
-  add_ranks(edit @ranks, part)
+  add_part_ranks(edit @ranks, part)
   for index, skipped in part.skipped { @skipped[index] += skipped }
   for index, count in part.out_of_range { @out_of_range[index] += count }
   @events.add_counts(part.event_counts())
@@ -118,7 +118,7 @@ simd fn Groups.add_part(edit self, part: Part, batch: Batch) {
   @raw_cases = proof_only(@raw_cases + raw)
 }
 
-inline fn add_ranks(edit tally: RankTally, part: Part) {
+inline fn add_part_ranks(edit tally: RankTally, part: Part) {
   proved require part.member_count == tally.member_count
   proved require every cell in part.other_cells { ranks.is_later_cell(tally.member_count, cell) }
 

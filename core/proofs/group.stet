@@ -41,6 +41,22 @@ proof fn none_missing(before: Groups, after: Groups, added: [Case]) {
 
 // Adding cases one by one.
 
+// Whether lane k has the case's measures.
+spec fn is_measured<n>(case: Case, terrain: Terrain, measures: Measures<n, 0>, k: Int) -> Bool {
+  0 <= k < n
+    and terrain == case.terrain
+    and measures.below[k] == case.members_below()
+    and measures.tied[k] == case.members_tied()
+    and identical(measures.error[k], error_of(case.observed, case.members))
+    and identical(measures.variance[k], variance_of(case.members))
+    and measures.error[k].is_finite() == is_complete(case.observed, case.members)
+}
+
+spec fn are_measured<n>(cases: [Case], terrains: [Terrain], measures: Measures<n, 0>) -> Bool {
+  cases.size == terrains.size == n
+    and every k, case in cases { is_measured(case, terrains[k], measures, k) }
+}
+
 proof fn ranks_take_case(before: RankTally, after: RankTally, cases: [Case], case: Case) {
   require has_ranks(before, cases), after.member_count == before.member_count
   require every rank: Rank {
