@@ -2,13 +2,13 @@
 part core/proofs/laws
 
 import ./core/amounts { Half, Pile, count_compared, is_compared_in, total_in }
-import ./core/batch { medium, narrow, wide }
-import ./core/block
 import ./core/cases { Case, cases_of, count_at_rank, count_complete, count_missing }
 import ./core/events { Event, Outcomes, count_observed_with_votes, count_with_votes }
 import ./core/moments { Merges, Sums, sums_of }
 import ./core/ranks { RankCount, are_rank_counts }
 import ./ensemble { Description, Limit, Policy, Report, Terrain, Verifier }
+
+// Order and batches.
 
 // Reordering the members changes nothing in a report but its sums of floats. Each case's members
 // may be in an order of their own.
@@ -26,7 +26,31 @@ pub proof fn members_may_be_reordered(a: Verifier, b: Verifier, terrain: Terrain
   amounts_agree(a, b, terrain, policy)
 }
 
-// Nor does reordering the cases.
+// So a batch may have its members' rows in any order. This goes through the real calls.
+pub fn rows_may_be_reordered(
+  start: Verifier,
+  terrains: [Terrain],
+  observed: [F32],
+  a: [[F32]],
+  b: [[F32]],
+  terrain: Terrain,
+  policy: Policy,
+) -> ProofOnly<Bool> {
+  claim if is_permutation(a, b) and start.fits(terrains, observed, a) { succeeds and result }
+
+  var first = copy start, second = copy start
+  first.add_skipping_missing(terrains, observed, a)
+  second.add_skipping_missing(terrains, observed, b)
+  (one, other) = (first.report(terrain, policy), second.report(terrain, policy))
+  proof if is_permutation(a, b) {
+    batches_are_reordered(start.cases(), terrains, observed, a, b)
+    members_may_be_reordered(first, second, terrain, policy)
+  }
+
+  proof_only(agree_but_for_errors(one, other))
+}
+
+// Reordering the cases changes nothing in a report but its sums of floats.
 pub proof fn cases_may_be_reordered(a: Verifier, b: Verifier, terrain: Terrain, policy: Policy) {
   require have_same_settings(a, b), is_permutation(a.raw_cases(), b.raw_cases())
 
@@ -36,6 +60,28 @@ pub proof fn cases_may_be_reordered(a: Verifier, b: Verifier, terrain: Terrain, 
 
   reports_agree(a, b, terrain, policy)
   amounts_agree(a, b, terrain, policy)
+}
+
+// The order in which two months are merged into a season changes neither whether they're accepted,
+// nor anything in a report but its sums of floats. Swapping neighbors leads to any order.
+pub fn months_may_be_reordered(
+  season: Verifier,
+  a: Verifier,
+  b: Verifier,
+  terrain: Terrain,
+  policy: Policy,
+) -> ProofOnly<Bool> {
+  claim succeeds == (season.can_merge(a) and season.can_merge(b))
+  claim if succeeds { result }
+
+  var first = copy season, second = copy season
+  first.merge(a)
+  first.merge(b)
+  second.merge(b)
+  second.merge(a)
+  (one, other) = (first.report(terrain, policy), second.report(terrain, policy))
+  proof cases_may_be_reordered(first, second, terrain, policy)
+  proof_only(agree_but_for_errors(one, other))
 }
 
 // The same cases give the same report to its last digit, however they were cut into batches.
@@ -50,6 +96,8 @@ pub proof fn batches_are_ignored(a: Verifier, b: Verifier, terrain: Terrain, pol
   reports_agree(a, b, terrain, policy)
   amounts_agree(a, b, terrain, policy)
 }
+
+// Missing values and descriptions.
 
 // A report is what it would have been without the cases that have a missing value, apart from its
 // counts of them.
@@ -114,51 +162,7 @@ pub proof fn only_compared_cases_count(a: Verifier, b: Verifier, terrain: Terrai
   amounts_agree(a, b, terrain, policy)
 }
 
-// The first law again, through the real calls, for a batch whose rows come in another order.
-pub fn rows_may_be_reordered(
-  start: Verifier,
-  terrains: [Terrain],
-  observed: [F32],
-  a: [[F32]],
-  b: [[F32]],
-  terrain: Terrain,
-  policy: Policy,
-) -> ProofOnly<Bool> {
-  claim if is_permutation(a, b) and start.fits(terrains, observed, a) { succeeds and result }
-
-  var first = copy start, second = copy start
-  first.add_skipping_missing(terrains, observed, a)
-  second.add_skipping_missing(terrains, observed, b)
-  (one, other) = (first.report(terrain, policy), second.report(terrain, policy))
-  proof if is_permutation(a, b) {
-    batches_are_reordered(start.cases(), terrains, observed, a, b)
-    members_may_be_reordered(first, second, terrain, policy)
-  }
-
-  proof_only(agree_but_for_errors(one, other))
-}
-
-// The order in which two months are merged into a season changes neither whether they're accepted,
-// nor anything in a report but its sums of floats. Swapping neighbors leads to any order.
-pub fn months_may_be_reordered(
-  season: Verifier,
-  a: Verifier,
-  b: Verifier,
-  terrain: Terrain,
-  policy: Policy,
-) -> ProofOnly<Bool> {
-  claim succeeds == (season.can_merge(a) and season.can_merge(b))
-  claim if succeeds { result }
-
-  var first = copy season, second = copy season
-  first.merge(a)
-  first.merge(b)
-  second.merge(b)
-  second.merge(a)
-  (one, other) = (first.report(terrain, policy), second.report(terrain, policy))
-  proof cases_may_be_reordered(first, second, terrain, policy)
-  proof_only(agree_but_for_errors(one, other))
-}
+// Merging.
 
 // A merge gives the report of one verifier that was given every case, but for its sums of floats.
 pub proof fn merging_is_adding(
@@ -220,6 +224,8 @@ pub proof fn empty_one_gains_everything(
   amounts_agree(merged, month, terrain, policy)
 }
 
+// The laws above are written in terms of these definitions.
+
 spec fn have_same_settings(a: Verifier, b: Verifier) -> Bool {
   have_same_ensemble(a, b) and identical(a.description(), b.description())
 }
@@ -261,47 +267,4 @@ spec fn compared_ones(all: [Case], terrain: Terrain, dry_limit: Limit?) -> [Case
 
 spec fn agree_but_for_errors(a: Report, b: Report) -> Bool {
   identical(Report { ..a, errors: none }, Report { ..b, errors: none })
-}
-
-// Reordering the members changes no case's rank, ties or votes, in a block of any size that's used.
-pub fn order_is_ignored(a: [[F32]], b: [[F32]], observed: [F32], limit: F32, at: Size) -> Bool {
-  claim if is_permutation(a, b) { result }
-
-  counts_agree<wide>(a, b, observed, limit, at)
-    and counts_agree<medium>(a, b, observed, limit, at)
-    and counts_agree<narrow>(a, b, observed, limit, at)
-    and counts_agree<1>(a, b, observed, limit, at)
-}
-
-fn counts_agree<n>(a: [[F32]], b: [[F32]], observed: [F32], limit: F32, at: Size) -> Bool {
-  require every member in a { at + n <= member.size }
-  require every member in b { at + n <= member.size }
-
-  claim if is_permutation(a, b) { result }
-
-  first = block.measure<n, 1>(a, observed, [limit], at, at)
-  second = block.measure<n, 1>(b, observed, [limit], at, at)
-  first_under = block.count_under<n>(a, limit, at)
-  second_under = block.count_under<n>(b, limit, at)
-  for k in 0..n {
-    seen = observed[at + k]
-
-    // Each of the three is a count of the members that pass some test.
-    proof same_count(a, b, at + k, value => value < seen)
-    proof same_count(a, b, at + k, value => value == seen)
-    proof same_count(a, b, at + k, value => value < limit)
-    if first.below[k] != second.below[k] or first.tied[k] != second.tied[k] { return false }
-    if first.under[0][k] != second.under[0][k] or first_under[k] != second_under[k] { return false }
-  }
-
-  true
-}
-
-proof fn same_count(a: [[F32]], b: [[F32]], case: Int, passes: fn(F32) -> Bool) {
-  require every member in a { 0 <= case < member.size }
-  require every member in b { 0 <= case < member.size }
-
-  claim if is_permutation(a, b) {
-    a.count(member => passes(member[case])) == b.count(member => passes(member[case]))
-  }
 }
