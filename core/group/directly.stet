@@ -7,6 +7,13 @@ fn Groups.add_directly(edit self, batch: Batch) {
 
   claim @extends_raw(old self, batch.cases())
 
+  // With nothing to copy, there's no need to cut the batch up.
+  if not @description.changes_values() {
+    @add_readings(batch, 0, batch.observed.size)
+    @raw_cases = proof_only(@raw_cases + batch.cases())
+    return
+  }
+
   // A huge ensemble is only copied a block at a time.
   var at: Size = 0
   while at < batch.observed.size {
