@@ -1,83 +1,160 @@
 # ensemble
 
-A Stet package that checks whether an ensemble of weather forecasts is as uncertain as it should be.
-Give it forecasts and station observations. For coastal, valley and mountain stations separately, it
-returns a rank histogram, spread and error, Brier scores for events such as frost, and a diagnosis of
-bias and overconfidence. It can clean raw data for you, and judge the amount of rain.
+This Stet package checks whether an ensemble of weather forecasts is as uncertain as it should be. You
+give it forecasts and station observations. It tells you whether the forecasts are biased or too sure of
+themselves, separately for coastal, valley and mountain stations.
 
-## Using it
-Add it to your project with `stet add PATH_TO_THIS_FOLDER weather/ensemble`.
+An **ensemble** is a bundle of slightly different forecasts of the same weather, and each of them is a
+*member*. The members should disagree by just as much as the weather is uncertain. If they do, the real
+weather behaves like one more member, and we call the ensemble *sound*.
+
+A **rank histogram** shows whether that's so. A *case* is one observation, together with each member's
+forecast of it, and its *rank* is the number of members that are below the observation. The histogram
+counts the cases at each rank. For a sound ensemble it's flat, since every rank is equally likely. It
+slopes if the forecasts are biased. It's shaped like a U if the members are too close together, and like
+a dome if they're too far apart.
+
+## Verifying an ensemble
+Make a program, and add this package to it:
+
+```sh
+stet new verify tool empty
+cd verify
+stet add PATH_TO_THIS_FOLDER weather/ensemble
+```
+
+Put this in src/main.stet. It makes up temperatures for three stations, with flaws in the forecasts for
+two of them, and gives a verifier one *batch* of cases for each day.
 
 ```stet
-import weather/ensemble { Verifier }
+import random
+import weather/ensemble { Terrain, Verifier }
+
+fn draw(edit rng: random.Rng, mean: F64, spread: F64) -> F32 { F32(mean + spread * rng.normal()) }
 
 fn main() {
-  var verifier = Verifier.new(3, [ensemble.frost])
-  verifier.add(
-    [:coastal, :valley, :valley],  // The terrain of each case's station.
-    [4.0, -3.0, 0.5],  // What was observed.
-    [
-      [3.5, -1.0, 0.5],  // The first member's forecast for each case.
-      [4.2, 0.5, 1.0],
-      [5.0, -2.0, 2.0],
-    ],
-  )
+  stations: [Terrain] = [:coastal, :valley, :mountain]
+  var verifier = Verifier.new(10, [ensemble.frost])  // The ensemble has ten members.
+  var rng = random.new(1)
 
-  report = verifier.report(:valley)
-  Console.print("{report.histogram}")  // [1.5, 0.5, 0, 0]
-  Console.print("{report}")
+  for _day in 0..20_000 {
+    outlook = 3.0 * rng.normal()
+    observed = stations.map(_ => draw(edit rng, outlook, 1.0))
+
+    // Each member has a forecast for each station.
+    members = List.filled_by(10, _ => [
+      draw(edit rng, outlook, 1.0),  // The coast's forecasts are sound.
+      draw(edit rng, outlook + 0.7, 1.0),  // The valley's are too warm.
+      draw(edit rng, outlook, 0.5),  // The mountain's are too close together.
+    ])
+
+    verifier.add(stations, observed, members.map(member => member[..]))
+  }
+
+  for terrain in Terrain.all { Console.print("{verifier.report(terrain)}") }
 }
 ```
 
-A *case* is one observation, with each member's forecast of it. Make a verifier for each quantity and
-lead time, and add as many batches as you like. It keeps tallies, and not the cases. If a model gives
-you one flat list, a member at a time, pass `values.chunks(case_count).list()`, which copies no values
-but needs at least one case.
-
-| Call | What it does |
-|-|-|
-| `Verifier.new(member_count, events, description)` | Needs at least 2 members, and the rest is optional. An event is like `Event { name: "wet", when: :at_or_above, threshold: 0.1 }`, and `ensemble.frost` is below 0 °C. |
-| `add(terrains, observed, members)` | Adds a batch, or fails with `BadBatch` if its sizes disagree or a value is missing, which means NaN, infinite or out of range. |
-| `add_skipping_missing(…)` | Leaves out each case that has such a value, and counts it as `skipped`. |
-| `merge(other)` | Adds all that another verifier has tallied, or fails with `BadMerge` (see Merging). |
-| `report(terrain, policy)` | Returns a `Report`, which you can print. core/report.stet describes its fields. The policy is optional. |
-
-**Ties.** An observation that equals t members gives 1/(t + 1) to each of the t + 1 ranks that it could
-have. `rank_counts` has the whole numbers behind the histogram. Only equal values tie, so give rain a
-`step` (see Raw data), or a model's traces of drizzle will look like a wet bias.
-
-**Fill values.** Give a range that leaves out those such as -999, or they're taken for weather. A -999
-in one case of a thousand can make the RMSE dozens of times too large, without a warning.
-
-demo/main.stet verifies a year of made-up forecasts. Run it with
-`stet build demo/main.stet -o tmp/demo && tmp/demo`. This is part of what it prints:
+Then `stet run` prints a report for each terrain:
 
 ```text
-valley: 36,153 cases, and 347 skipped
-  ranks  █▇▆▅▅▅▄▄▄▄▃▃▃▃▃▃▃▃▃▂▂▂▂▂▂▂▂▂▂▁▁
-    bias 0.88, RMSE 1.76, spread 1.50, spread/error 0.87
+coastal: 20,000 cases
+  ranks  ███████████
+    bias 0.01, RMSE 1.04, spread 1.00, spread/error 1.01
+    unbiased, confidence about right
+  frost: observed 10,016 times, Brier score 0.080, skill 0.68
+    unbiased, confidence about right
+valley: 20,000 cases
+  ranks  █▆▅▄▄▃▃▂▂▂▁
+    bias 0.69, RMSE 1.25, spread 1.00, spread/error 0.84
     forecasts too high, confidence unclear
-  frost: observed 14,702 times, Brier score 0.048, skill 0.80
+  frost: observed 10,045 times, Brier score 0.097, skill 0.61
     probabilities too low, confidence unclear
-  severe cold: observed 23 times, Brier score 0.00049, skill 0.23
-    too few events for a diagnosis
-mountain: 36,108 cases, and 392 skipped
-  ranks  █▃▂▂▂▂▂▁▁▁▁▁▁▁▁▁▁▁▁▁▁▁▁▁▂▂▂▂▂▃█
-    bias 0.01, RMSE 1.50, spread 0.75, spread/error 0.51
+mountain: 20,000 cases
+  ranks  █▃▃▂▂▂▂▂▃▃█
+    bias 0.01, RMSE 1.01, spread 0.50, spread/error 0.52
     unbiased, overconfident
-  frost: observed 23,106 times, Brier score 0.045, skill 0.81
+  frost: observed 10,011 times, Brier score 0.082, skill 0.67
     unbiased, overconfident
-  severe cold: observed 820 times, Brier score 0.011, skill 0.51
-    probabilities too low, overconfident
 ```
 
-Bias, RMSE and spread are printed with the fewest decimal places, and at least two, that show two
-significant digits of the larger of RMSE and spread. A Brier score gets the fewest that show two of its
-own, and at least three. If the number that decides is zero, there are no extra places. Spread/error and
-skill always get two. No number has an exponent, and one that prints as zero has no minus sign. The
-report's fields have every digit.
+With real data, make a verifier for each quantity and lead time, and add as many batches as you like. It
+keeps tallies, and not the cases. demo/main.stet is a larger example, with 300 stations and gaps in their
+observations.
 
-## Raw data
+## Reading a report
+A report is about one *group*, which is all the stations in one terrain. The valley's says this, line by
+line:
+
+1. The group had 20,000 cases.
+2. The rank histogram runs from observations under all the members, on the left, to those over all of
+   them. This one leans left, so the weather was often colder than most members said.
+3. The members' mean was 0.69 degrees too high on average, which is the **bias**. The **RMSE** is that
+   mean's typical error (its root mean square), and the **spread** is the members' standard deviation.
+   **Spread/error** is adjusted for the number of members, so that it's near 1 for a sound ensemble.
+4. The ranks' **diagnosis** has one verdict on bias and one on confidence.
+5. Frost is an *event*, and its probability is the share of the members that forecast it. The **Brier
+   score** is the mean squared error of those probabilities, so 0 is perfect. **Skill** is 1 at best, and 0
+   if always forecasting the observed rate of frost would have done as well.
+6. The event has a diagnosis of its own. These warm members forecast frost too seldom.
+
+| Verdict | What it means |
+|-|-|
+| `too_high`, `too_low` | The forecasts, or an event's probabilities, are biased in that direction. |
+| `overconfident` | The members agree with each other more than they do with the weather. |
+| `underconfident` | The members disagree more than they need to. |
+| `unbiased`, `about_right` | Any flaw of that kind is small enough to tolerate. This is the *all-clear*. |
+| `unclear` | The cases can neither show a fault nor rule one out. Ruling one out usually takes thousands. |
+
+All of this is in a `Report`'s fields too, and core/report.stet describes them.
+
+## The limits of a diagnosis
+- **Cases are taken as independent,** so stations that share their errors bring verdicts too soon. With 20
+  identical stations for 30 days, the ranks of a sound ensemble of 30 members were blamed in 120 of 400
+  runs. Raise the policy's `cases_per_sample` if nearby stations or times share their errors.
+- **Opposite biases look like overconfidence,** whether they're at different stations of a group or in
+  different months that you merge. A month that's `too_high` and one that's `too_low` can make a season
+  that's `unbiased` and `overconfident`.
+- **Noise in the observations looks like overconfidence too.**
+- **Opposite flaws can cancel out,** such as a spread that's too wide at some stations and too narrow at
+  others.
+- **A bias can hide a wrong spread,** above all if it's strong, the members are few or the weather is
+  skewed, as wind and rain are. The confidence is then `unclear`, so take the bias out and verify again.
+- **The ranks' bias is about the median,** while the printed number is about the mean. So skewed wind with
+  the right mean and a wrong spread can be called biased.
+- **Sound rain seldom gets the ranks' all-clear,** because dry days tie with so many members. Give it a dry
+  limit and look at its amounts, and add events for how often it rains and for heavy rain.
+- **Raw values are taken for weather unless you describe them.** Without a step, a model's traces of drizzle
+  look like a wet bias. Without a range, a fill value of -999 in one case of a thousand can make the RMSE
+  dozens of times too large, with no warning.
+- **A step counts from zero, which doesn't suit kelvins.** With a step of 0.1, an observation of 273.15 is
+  rounded down, and counts as "below 273.15". Convert such values to degrees Celsius first.
+- **The default tolerances have only been tried on simulated weather.**
+
+## The finer rules
+
+### Calls
+| Call | What it does |
+|-|-|
+| `Verifier.new(member_count, events, description)` | This makes a verifier for at least 2 members. The events and the description are optional. |
+| `add(terrains, observed, members)` | This adds a batch, or fails with `BadBatch`. Case i is `observed[i]`, at a station in `terrains[i]`, and member m forecast `members[m][i]` for it. |
+| `add_skipping_missing(…)` | This does the same, but leaves out each case that has a missing value, and counts it as `skipped`. |
+| `merge(other)` | This adds all that another verifier has tallied, or fails with `BadMerge`. |
+| `report(terrain, policy)` | This returns a `Report`. The policy is optional. |
+
+An event is written like `Event { name: "wet", when: :at_or_above, threshold: 0.1 }`, and `ensemble.frost`
+is below 0 °C. If a model gives you one flat list, a member at a time, pass
+`values.chunks(case_count).list()` as the members. That copies no values, but needs at least one case.
+
+A value is *missing* if it's NaN, infinite or out of range. A batch with several faults is refused for the
+first of these: the number of members, the number of terrains, a member's number of values, a missing
+observation, and a missing forecast.
+
+### Ties
+An observation that equals t members gives 1/(t + 1) to each of the t + 1 ranks that it could have. Only
+equal values tie. A report's `rank_counts` has the whole numbers behind its histogram.
+
+### Raw data
 Describe the quantity, and the verifier cleans each value as it reads it. Your lists aren't changed.
 
 ```stet
@@ -111,22 +188,21 @@ valley: 3 cases, and 1 skipped (1 out of range)
 
 | `Description` field | Meaning |
 |-|-|
-| `step` | The instrument's resolution, from 1e-12 to 1e12. Each finite observation and forecast is first rounded to it, with halves away from zero, as `F32((F64(value) / step).round() * step)`. Everything uses the rounded values. Thresholds and limits aren't rounded. |
+| `step` | This is the instrument's resolution, from 1e-12 to 1e12. Each finite observation and forecast is first rounded to it, with halves away from zero, as `F32((F64(value) / step).round() * step)`. Everything uses the rounded values. Thresholds and limits aren't rounded. |
 | `lowest`, `highest` | A finite value that's under the lowest or over the highest, once rounded, is out of range and counts as missing. `add` gives it a reason of its own. A report's `out_of_range` says how many skipped cases had one, so that you notice a range that's too tight. |
-| `dry_limit` | A value above it is wet. With one, a report also has `amounts`, and nothing else in it changes. |
+| `dry_limit` | A value above it is wet. With one, a report also has `amounts`. |
 
 Each field is optional. A description can't be made with a step outside its bounds, a limit that isn't
 finite, or a lowest value over the highest. Trying to is a panic, as with a bad policy. So if the numbers
 come from outside, check them with `Step.of`, `Limit.of` and `lowest <= highest`.
 
-**Amounts** are about how much falls when it does rain. A counted case is *compared* if its observation
-is wet, and at least one wet member differs from it. The observation is ranked among the wet members
-alone, with ties shared as usual, and a middle rank is half in each half. `amounts` has the number
-`compared`, and the totals `lower_half` and `upper_half`. From `min_events` × `cases_per_sample` compared
-cases on, it also has a `bias`, which comes from the upper half's share by the interval and the policy
-that the ranks' bias uses. To judge how often it rains, add an event.
+### Amounts of rain
+Amounts are about how much falls when it does rain. A counted case is *compared* if its observation is
+wet, and at least one wet member differs from it. The observation is ranked among the wet members alone,
+with ties shared as usual, and a middle rank is half in each half. `amounts` has the number `compared`,
+and the totals `lower_half` and `upper_half`. Its `bias` comes from those halves, just as the ranks' does.
 
-## Merging
+### Merging
 A rare event may need a whole season to get a diagnosis. Merge the months' verifiers, and you don't need
 their forecasts again.
 
@@ -161,7 +237,7 @@ batch, apart from the rounding of bias, RMSE, spread and spread/error. The other
 can go on taking batches and being merged. A verifier can't tell which cases it already has, so a month
 that's merged twice is counted twice.
 
-A refused merge changes nothing, and gives the first of these reasons that applies:
+A refused merge gives the first of these reasons that applies:
 
 | `BadMerge` | Prints as | When |
 |-|-|-|
@@ -169,90 +245,61 @@ A refused merge changes nothing, and gives the first of these reasons that appli
 | `events_differ` | the events differ | They differ in number, order, name, comparison or threshold. |
 | `descriptions_differ` | the descriptions differ | The step, range or dry limit differs, and the other has counted or skipped a case. Its tallies can't be read again in the receiver's way, so **give the season the months' description.** |
 
-## Diagnoses
-The ranks and each event get a `bias` (`too_low`, `unbiased` or `too_high`) and a `confidence`
-(`overconfident`, `about_right` or `underconfident`). Either is `unclear` if the cases can neither show
-a fault nor rule one out, and ruling one out takes thousands of them. The ranks' bias comes from the
-histogram's halves, and their confidence from its two ends. They only call the confidence
-`about_right` if they also call the ensemble `unbiased`.
-
-**Large misses.** Each outermost rank is held against the shares that it would have with unbiased normal
-errors and a spread within `spread_tolerance`. For 30 members, that's 1.9% to 5.0% by default. "Clearly"
-means by more than chance explains, under your policy.
-- If both clearly hold more, the ranks are `overconfident`, unless over 80% of the cases are in one half.
-- If either clearly holds more or fewer, they aren't `about_right`.
-- If the two together clearly hold more than a sound ensemble's would, they aren't `underconfident`.
-
-**Rain, and other wide ties.** Leave out the cases in which every member equals the observation. If it
-ties with at least half of the members in over 5% of the rest, the ranks say `unclear` in place of
-`unbiased` or `about_right`. They still name faults. So **sound rain will seldom get the ranks'
-all-clear.** Give it a dry limit and look at `amounts`, and add events for how often it rains and for
-heavy rain. The rule goes for any quantity, such as a temperature whose step is coarser than its errors.
-
-**Certain forecasts.** An event has two kinds: no member has it, or all do. Each is also judged by itself,
-with the observation taken as one more member. If both are wrong clearly more often than
-`event_confidence_tolerance` allows, the event is `overconfident`. If just one is, it's neither
-`about_right` nor `underconfident`. One surprise is never enough.
-
-Ranks can't show everything:
-- Opposite flaws in one group can still cancel out, such as a spread that's too wide at some stations and
-  too narrow at others.
-- Opposite biases at a group's stations look like overconfidence, and so does noise in the observations.
-- A bias can hide a wrong spread, above all if it's strong, the members are few or the weather is
-  skewed, as wind and rain are. The confidence is then `unclear`, so take the bias out and verify again.
-
-Cases are taken as independent unless your policy says otherwise. If 20 stations share their errors, a
-sound ensemble is blamed about one time in six until you raise `cases_per_sample`. The tolerances are
-yours to set too, and their defaults were only tried on simulated weather.
+### The policy
+A `Policy` says how much evidence a verdict needs, and how large a flaw is tolerated. Pass one to a report,
+as in `verifier.report(:valley, Policy { cases_per_sample: 20.0 })`.
 
 | `Policy` field | Default | Meaning |
 |-|-|-|
 | `min_events` | 30 | An event that a group observed fewer than `min_events` × `cases_per_sample` times gets no diagnosis. Its counts and scores are still given, unscaled. The same goes for amounts, and their compared cases. |
-| `standard_errors` | 2.5 | How far past a tolerance, or inside it, the evidence has to be. |
-| `cases_per_sample` | 1 | How many cases are worth one independent case. **Raise it if nearby stations or times share their errors,** or verdicts will come too soon. |
-| `bias_tolerance` | 0.05 | 45% to 55% of the observations may be in the ensemble's lower half, or for amounts, in its wet members'. |
-| `spread_tolerance` | 1.15 | The factor by which the spread may be off, however few the members. It supposes that the errors are normal and unbiased. |
-| `event_bias_tolerance` | 1.1 | The factor by which an event's overall odds may be off. |
-| `event_confidence_tolerance` | 1.25 | The same, for the odds that most members are wrong about it, or all of them. |
+| `standard_errors` | 2.5 | The evidence has to be this far past a tolerance, or inside it. |
+| `cases_per_sample` | 1 | This many cases are worth one independent case. |
+| `bias_tolerance` | 0.05 | From 45% to 55% of the observations may be in the ensemble's lower half, or for amounts, in its wet members'. |
+| `spread_tolerance` | 1.15 | The spread may be off by this factor, however few the members. Given enough cases with unbiased normal errors, a spread past it is named, and one inside it is cleared. |
+| `event_bias_tolerance` | 1.1 | An event's overall odds may be off by this factor. |
+| `event_confidence_tolerance` | 1.25 | The odds that most or all of the members are wrong about an event may be off by this factor. |
+
+### How verdicts are reached
+The ranks' bias comes from the histogram's halves, and their confidence from its two ends. A case in which
+every member equals the observation is in the histogram, but isn't evidence for either. Below, "clearly"
+means by more than chance explains, under your policy.
+
+- **Bias comes first.** The ranks' confidence is only `about_right` if they're also `unbiased`. It's always
+  `unclear` if over 80% of the cases are in one half.
+- **Wide ties withhold the all-clear.** If the observation ties with at least half of the members in over 5%
+  of the cases that are evidence, the ranks say `unclear` in place of `unbiased` or `about_right`. They
+  still name faults. This goes for any quantity, such as a temperature whose step is coarser than its errors.
+- **Large misses count by themselves.** Each outermost rank is held against the shares that it would have
+  with unbiased normal errors and a spread within `spread_tolerance`. For 30 members, that's 1.9% to 5.0%
+  by default.
+  - If both clearly hold more, the ranks are `overconfident`.
+  - If either clearly holds more or fewer, they aren't `about_right`.
+  - If the two together clearly hold more than a sound ensemble's would, they aren't `underconfident`.
+- **So do an event's certain forecasts.** There are two kinds: no member has the event, or all do. If both
+  are wrong clearly more often than `event_confidence_tolerance` allows, the event is `overconfident`. If
+  just one is, it's neither `about_right` nor `underconfident`.
+
+### Printed numbers
+Bias, RMSE and spread are printed with the fewest decimal places, and at least two, that show two
+significant digits of the larger of RMSE and spread. A Brier score gets the fewest that show two of its
+own, and at least three. If the number that decides is zero, there are no extra places. Spread/error and
+skill always get two. No number has an exponent, and one that prints as zero has no minus sign. The
+report's fields have every digit.
 
 ## Speed
-bench/year.stet times a year of 700 stations at 60 lead times, for temperature (30 members, three
-events) and rain (51 members, five events), with monthly reports. That's 31 million cases. On a shared
-Xeon, where times vary by a fifth:
+A year of temperature and rain for 700 stations at 60 lead times is 31 million cases. On shared servers,
+that takes from half a second to two seconds, depending on the cores and the vector instructions.
+Descriptions make it take about twice as long. To measure your own machine, run
+`stet build bench/year.stet -o tmp/year && tmp/year`. A report takes a few microseconds, or at least 50 if
+you change `spread_tolerance` or have over 101 members.
 
-| | AVX-512 | AVX2 |
-|-|-|-|
-| Four cores | 0.75 s | 1.1 s |
-| One core | 1.3 s | 1.9 s |
-
-Its 120 verifiers hold under 1 MB in all. To measure yours, run
-`stet build bench/year.stet -o tmp/year && tmp/year`. bench/main.stet times other sizes, beside the
-plain version.
-
-`tmp/year 5 241 described` gives both quantities a step and a range, and rain a dry limit. These times
-are from another machine, a shared EPYC, and each is the median of seven runs:
-
-| | AVX-512 | AVX2 |
-|-|-|-|
-| Four cores, with descriptions | 0.75 s | 1.05 s |
-| Four cores, without | 0.45 s | 0.55 s |
-| One core, with descriptions | 1.4 s | 2.15 s |
-| One core, without | 0.57 s | 0.95 s |
-
-One of those reports takes about 4 microseconds. It takes at least 50 more if you change
-`spread_tolerance`, or have over 101 members.
-
-A described verifier still keeps only tallies. While it adds a batch, each core rounds a copy of at most
-240 cases at a time.
-
-A batch of about 12,000 forecasts or more is usually shared among the cores, which changes no digit of
-a report. That takes over twice the CPU time, and gains little if the batch was only just written, so
-set `STET_CORES=1` if other programs need the cores. If you have many verifiers, giving each core whole
-ones with `verifiers.parallel_each(…)` is twice as fast again.
+A batch of about 12,000 forecasts or more is usually shared among the cores. That takes over twice the CPU
+time, so set `STET_CORES=1` if other programs need them. If you have many verifiers, it's faster to give
+each core whole ones, with `verifiers.parallel_each(…)`.
 
 ## What's proved
-These hold for any batches, merges, ensemble, events and description. The claims are in ensemble.stet
-and proved.stet. A report's `errors` are its bias, RMSE, spread and spread/error.
+The compiler proves these for any batches, merges, ensemble, events and description. The claims are in
+ensemble.stet and proved.stet. A report's `errors` are its bias, RMSE, spread and spread/error.
 
 - **Refusals.** `add` accepts a batch exactly when its sizes agree and no value is missing, and
   `add_skipping_missing` exactly when its sizes agree. A batch that's refused changes nothing.
@@ -298,21 +345,41 @@ and proved.stet. A report's `errors` are its bias, RMSE, spread and spread/error
 - The proofs are about the source, and not about the instructions or the threads that it's compiled to.
 
 ## What's only tested
-- That the real vector instructions give those answers, with and without AVX-512. test/paths.sh
-  compares them with the plain version in tests/plain.stet for 0 to 8 and 13 events, on each size of
-  block, with missing values in each lane, with refused batches, with merges, and for each part of a
-  description. test/vectors.sh does so for large batches, and test/year.sh checks a year's reports to the
-  last digit on 1, 2 and 4 cores, with and without descriptions.
-- That rounding to a step never makes a finite value infinite, and so missing.
-- That the formulas for bias, RMSE, spread and the Brier scores are the right ones, and that rounding
-  doesn't spoil them or make a variance negative. The proofs only say which cases go into them. They're
-  compared with the plain version, and with examples worked by hand.
-- Which reason a refusal gives.
-- How a report is printed, including that small scores don't print as zero. The tests read its numbers
-  back, in units from the smallest to the largest.
-- Which diagnosis is given, apart from the rules about the all-clear. That's tested on simulated
-  temperature, rain and wind with known flaws, and hasn't been tried on real forecasts. In those tests,
-  whose cases are independent, chance blames a sound ensemble in under 1% of diagnoses. That goes for
-  amounts too, with gauges that read in steps of 0.1, 1 and 5.
-- The rules on large misses, certain forecasts and `spread_tolerance`. They're tested on drawn histograms
-  and outcomes of 2 to 51 members, with the shares for normal errors worked out in a second, plain way.
+- **Diagnoses** are tested on simulated temperature, rain and wind with known flaws, and haven't been tried
+  on real forecasts. In those tests, whose cases are independent, chance blames a sound ensemble in under
+  1% of diagnoses. That goes for amounts too, with gauges that read in steps of 0.1, 1 and 5.
+- **The rules on large misses, certain forecasts and `spread_tolerance`** are tested on drawn histograms and
+  outcomes of 2 to 51 members, with the shares for normal errors worked out in a second, plain way.
+- **The formulas** for bias, RMSE, spread and the Brier scores are compared with the plain version in
+  tests/plain.stet, and with examples worked by hand. The proofs only say which cases go into them. Tests
+  also check that rounding doesn't spoil them or make a variance negative.
+- **The real vector instructions** are compared with the plain version, with and without AVX-512.
+  test/paths.sh does that for 0 to 8 and 13 events, on each size of block, with missing values in each lane,
+  with refused batches, with merges, and for each part of a description. test/vectors.sh does it for large
+  batches, and test/year.sh checks a year's reports to the last digit on 1, 2 and 4 cores.
+- **Printed reports** have their numbers read back, in units from the smallest to the largest, to check that
+  small scores don't print as zero.
+- **The reason that a refusal gives** is only tested, and so is the rule that rounding to a step never makes
+  a finite value infinite.
+
+## Working on the package
+Run `stet prove --thorough` and then `stet test --thorough --scripts` before you commit a change. NOTES.md
+has the rules that must always hold.
+
+ensemble.stet is all that a user imports. The rest is in core/, and can be read in this order, since no
+file imports one from a later row.
+
+| Files | Their job |
+|-|-|
+| terrain, cases, batch, moments | These are the basic definitions, and the terms that the claims use. |
+| description, readings | They round raw values, and mark those that are out of range. |
+| evidence, policy, diagnosis | They say what a verdict is, and how much evidence one needs. |
+| counts, ranks, events, errors, amounts | Each keeps one kind of tally. |
+| block, lanes, part, plan | This is the vector code that measures a batch. |
+| group, and the files in group/ | They hold a verifier's tallies, add batches to them and merge them. |
+| spread, tails, rank_diagnosis, event_diagnosis | They turn counts into verdicts. |
+| report, printing | They make a report, and write it out. |
+
+The longer proofs are in core/proofs/. The tests in tests/ call the package as a user would, and share
+tests/helpers.stet. Keep the spec functions, tests/plain.stet and the tests' `normal_ranks` apart from the
+code that they check, however alike they look, or one slip could change both.
