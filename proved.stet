@@ -128,7 +128,6 @@ pub proof fn cleaning_by_hand_agrees(a: Verifier, b: Verifier, terrain: Terrain,
     identical(Report { ..one, out_of_range: 0 }, other)
   }
 
-  b.description().keeps_cases(b.raw_cases())
   reports_agree(a, b, terrain, policy)
   amounts_agree(a, b, terrain, policy)
 }

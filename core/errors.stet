@@ -3,7 +3,7 @@ part proofs/errors
 
 import ./batch { MemberCount }
 import ./cases { Case }
-import ./moments { Merges, Sums, are_moments_of, error_of, sums_of, variance_of }
+import ./moments { Merges, Sums, are_moments_of, sums_of }
 import ./terrain { Terrain, terrain_count }
 
 // These are in the unit of the values, apart from the ratio.
@@ -82,6 +82,7 @@ pub inline fn ErrorTally.add_run(edit self, terrains: [Terrain], errors: [F64], 
   // The copy can stay in registers. Each terrain's lane gets a zero from the others' cases.
   var tally = copy self
   for case, terrain in terrains {
+    // The copy has the cases so far.
     invariant tally.has_run(self, terrains[..case], errors, variances)
 
     is_own = own_lanes[Int(terrain)]

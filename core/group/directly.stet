@@ -9,6 +9,8 @@ fn Groups.add_directly(edit self, batch: Batch) {
 
   // With nothing to copy, there's no need to cut the batch up.
   if not @description.changes_values() {
+    // The raw cases are their own readings.
+    proof @description.keeps_cases(batch.cases())
     @add_readings(batch, 0, batch.observed.size)
     @raw_cases = proof_only(@raw_cases + batch.cases())
     return
@@ -108,12 +110,11 @@ inline fn count_or_skip<n>(
   claim error_tally.holds(earlier + added, merges)
 
   for k, terrain in terrains {
-    invariant rank_tally.member_count == old rank_tally.member_count
     invariant has_ranks(rank_tally, earlier + added[..k])
     invariant has_skipped(skipped, earlier + added[..k])
     invariant error_tally.holds(earlier + added[..k], merges)
 
-    spec before = (rank_tally, error_tally)
+    spec before = rank_tally
     error = measures.error[k]
     if error.is_finite() {
       rank_tally.add(terrain, measures.below[k], measures.tied[k])
@@ -122,11 +123,7 @@ inline fn count_or_skip<n>(
       skipped[Int(terrain)] += 1
     }
 
-    proof {
-      prove identical(earlier + added[..k + 1], earlier + added[..k] + [added[k]])
-      ranks_take_case(before.0, rank_tally, earlier + added[..k], added[k])
-      errors.tally_takes_case(before.1, error_tally, earlier + added[..k], merges, added[k])
-    }
+    proof ranks_take_case(before, rank_tally, earlier + added[..k], added[k])
   }
 }
 
@@ -153,14 +150,10 @@ inline fn add_block_events<n>(
   }
 
   for index in 0..tally.limits.size {
-    invariant tally.member_count == old tally.member_count
-      and identical(tally.limits, old tally.limits)
     invariant has_events_up_to(tally, earlier, added, index, 0)
 
     under = block.count_under<n>(members, tally.limits[index], at)
     for k, terrain in terrains[at..at + n] {
-      invariant tally.member_count == old tally.member_count
-        and identical(tally.limits, old tally.limits)
       invariant has_events_up_to(tally, earlier, added, index, k)
 
       spec before = tally

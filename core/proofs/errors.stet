@@ -10,24 +10,6 @@ spec fn with_moments(sums: Sums, is_own: Bool, error: F64, variance: F64) -> Sum
   }
 }
 
-proof fn one_more(cases: [Case], merges: Merges, case: Case, terrain: Terrain) {
-  require merges.fit(cases.size)
-
-  claim identical(
-    sums_of(cases + [case], merges, terrain),
-    if case.is_counted_in(terrain) {
-      with_moments(
-        sums_of(cases, merges, terrain),
-        true,
-        error_of(case.observed, case.members),
-        variance_of(case.members),
-      )
-    } else {
-      sums_of(cases, merges, terrain)
-    },
-  )
-}
-
 pub spec fn ErrorTally.has_one_more(
   self,
   earlier: ErrorTally,
@@ -44,34 +26,6 @@ pub spec fn ErrorTally.has_one_more(
         earlier.sums(terrain)
       },
     )
-  }
-}
-
-pub proof fn tally_takes_case(
-  before: ErrorTally,
-  after: ErrorTally,
-  cases: [Case],
-  merges: Merges,
-  case: Case,
-) {
-  require merges.fit(cases.size), before.holds(cases, merges)
-  require if case.is_counted_in(case.terrain) {
-    after.has_one_more(
-      before,
-      case.terrain,
-      error_of(case.observed, case.members),
-      variance_of(case.members),
-    )
-  } else {
-    identical(after, before)
-  }
-
-  claim after.holds(cases + [case], merges)
-
-  prove every terrain: Terrain {
-    identical(after.sums(terrain), sums_of(cases + [case], merges, terrain))
-  } by {
-    one_more(cases, merges, case, terrain)
   }
 }
 
@@ -130,7 +84,6 @@ pub proof fn run_adds_cases(
   } by {
     if added.size > 0 {
       last = added.size - 1
-      prove identical(cases + added, cases + added[..last] + [added[last]])
       sums_take_case(
         cases + added[..last],
         merges,
