@@ -200,7 +200,8 @@ come from outside, check them with `Step.of`, `Limit.of` and `lowest <= highest`
 Amounts are about how much falls when it does rain. A counted case is *compared* if its observation is
 wet, and at least one wet member differs from it. The observation is ranked among the wet members alone,
 with ties shared as usual, and a middle rank is half in each half. `amounts` has the number `compared`,
-and the totals `lower_half` and `upper_half`. Its `bias` comes from those halves, just as the ranks' does.
+and the totals `lower_half` and `upper_half`. Its `bias` holds those halves to the policy's
+`bias_tolerance`.
 
 ### Merging
 A rare event may need a whole season to get a diagnosis. Merge the months' verifiers, and you don't need
